@@ -1,0 +1,44 @@
+# Notes
+
+## Open questions
+The brief is silent on these. Each says what the app does today.
+
+- **Does a moment that nobody has watched belong to a missed run?** No. A run counts only moments
+  that were reported lost, one after another, so an unwatched moment ends it. Where the unwatched
+  ones could make it longer, the app also says how long it could be.
+- **Is a run measured in moments or in minutes?** In moments. Of two equal runs, the earlier is shown.
+- **May a watcher change their mind?** Yes. Each has one verdict for each moment and section, and a
+  new one replaces it. So someone who reported trouble can later make that "clear", or take it back.
+- **How much trouble means that a moment needs restaging?** One report from one section. The moments
+  that lose the most seats are listed first.
+
+## Rules that must always hold
+
+### Who may see and do what
+One server is for one company.
+
+| Person | Sees | Does |
+|-|-|-|
+| A visitor | Only the sign-in form | Joins, with a code that's mailed to them |
+| Someone who is waiting | Only their own name | Waits for a director to let them in |
+| A watcher | Every play, its diagrams and its counts, and their own reports | Gives, changes and takes back their own verdicts and notes |
+| A director | That, and who reported what, with their notes | That, and sets up plays, restages moments, and lets in, invites and disables watchers |
+| An admin | What a director sees | That, and gives out roles |
+
+### The rules
+1. A section is clear for a moment only when someone watched from there, and nobody there reported
+   trouble. One report of trouble outweighs any number of clear ones.
+2. A section that nobody has watched from is never shown as clear, or as lost.
+3. Restaging a moment clears all of its verdicts, and none of any other moment's.
+4. A report on an earlier staging is refused, however late it arrives.
+5. A moment's staging can't change without a restaging, and an earlier staging never comes back.
+6. Nobody reports in someone else's name, or changes someone else's report. Not even a director can
+   remove one, except by restaging or removing its moment, or by removing its section or its play.
+7. Only a director changes a play, its sections or its moments.
+8. Nobody sees a play or reports on it until they've been let in.
+9. Only directors see who gave a verdict. Only they and its writer can read a note.
+10. The longest run that's shown for a section is really missed, and no longer one is.
+11. No two sections of a play have the same name, or overlap in the diagram.
+12. Nothing is left behind when a play, a section or a moment is removed.
+
+## Other rules that a user would notice
