@@ -1,0 +1,58 @@
+// The first screen, which lists the company's plays.
+import icons { Icon }
+import widgets/dialog
+import ../../src/account
+import ../../src/plays { ListedPlay }
+import ./layout { Field }
+import ./shell { Shell }
+
+view PlaysScreen() at "/" in Shell {
+  live all_plays = await Server.plays.list()
+  live is_staff = await Server.account.is_staff()
+  var is_adding = false
+
+  <header>
+    <hgroup>
+      <h1>"Plays"</h1>
+      <p>"Which seats lose which signed moments, and which moments need restaging."</p>
+    </hgroup>
+    if @is_staff {
+      <button class="primary" on.click={@is_adding = true}>
+        <Icon name={icons.plus}/>"New play"
+      </button>
+    }
+  </header>
+  if @all_plays.is_empty() { <p class="empty">"There are no plays yet."</p> }
+  <ul class="cards">
+    for play in @all_plays { <PlayCard play={play}/> }
+  </ul>
+  if @is_adding { <NewPlayDialog on.close={@is_adding = false}/> }
+}
+
+view PlayCard(play: ListedPlay) {
+  <li class="card stack">
+    <hgroup>
+      <h2>{play.details.title}</h2>
+      <p>{play.details.venue}</p>
+    </hgroup>
+  </li>
+}
+
+view NewPlayDialog(on.close) {
+  <dialog.Dialog aria-label="New play" on.close={on.close()}>
+    <form
+      on.submit={
+        _ = await Server.plays.add(form)
+        on.close()
+      }
+    >
+      <h2>"New play"</h2>
+      <Field label="Title" name="title" required autofocus/>
+      <Field label="Venue" name="venue"/>
+      <footer>
+        <button type="button" on.click={on.close()}>"Cancel"</button>
+        <button class="primary">"Add play"</button>
+      </footer>
+    </form>
+  </dialog.Dialog>
+}

@@ -1,0 +1,45 @@
+// The frame around every screen that needs an account.
+import avatar { Avatar }
+import icons { Icon }
+import router
+import widgets/menus
+import ../../src/account
+import ./layout { Layout }
+
+pub view Shell(children: view()) in Layout {
+  live name = await Server.account.my_name()
+  live is_staff = await Server.account.is_staff()
+  live area = router.segments().first() else "plays"
+
+  // At a rehearsal, verdicts and restagings reach every screen as they happen.
+  task live { await Server.follow_changes() }
+
+  <div class="shell">
+    <header>
+      <a class="brand" href="/"><Icon name={icons.hand}/>"Could You See the Signing"</a>
+      if @is_staff {
+        <nav aria-label="Company">
+          <a href="/" aria-current={if @area == "plays" { "page" }}>
+            <Icon name={icons.drama}/>"Plays"
+          </a>
+          <a href="/people" aria-current={if @area == "people" { "page" }}>
+            <Icon name={icons.users}/>"People"
+          </a>
+        </nav>
+      }
+      <AccountMenu name={@name}/>
+    </header>
+    <main class="flow">children()</main>
+  </div>
+}
+
+view AccountMenu(name: Str) {
+  <menus.Menu aria-label="Your account" class="ghost end">
+    view label() {
+      <Avatar name={name}/>
+      <span class="wide-only">{name}</span>
+    }
+    <menus.MenuLink href="/account">"Change password"</menus.MenuLink>
+    <menus.MenuItem on.click={Server.sign_out("/")}>"Sign out"</menus.MenuItem>
+  </menus.Menu>
+}
