@@ -29,3 +29,4 @@ fieldset[name=code] { display: contents }
   padding: 0;
   list-style: none;
 }
+.actions { justify-content: end; flex-wrap: nowrap; --gap: 0.25rem }

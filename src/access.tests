@@ -3,54 +3,55 @@ import server/scenarios { anonymous }
 import server/two_worlds
 import ./account { joined, signed_in }
 import ./main { play }
-import ./people { invited }
+import ./people { director, invited, watcher }
 
-// This fails if a user can see or change what's another's, or use what's only for staff. It finds
-// each export by itself, so keep it when you replace the example. If the app is meant to share
-// something, list that here.
-test "each route keeps users apart" with scenarios {
+// The whole company works on the same plays, so this tests the roles. It finds each export by
+// itself, so one that's added later is tested too.
+test "each route refuses those whose role doesn't allow it" with scenarios {
   set_time_limit(5m)
-  access_test.run(play, set_up_users, [
-    :shared("/_calls/account/join"),
-    :shared("/_calls/reset/*"),
-    :shared("/_calls/plays/list"),
-  ])
+  access_test.run(play, set_up_users, [:shared("/*")])
 }
 
-// The test above lets a `:shared` route send anything. This one plays a scene twice, changing only
-// a secret, and fails if any route then sends an outsider something different. Copy it for each
-// thing that your app hides, such as a private title or a bid.
-test "only staff can tell what a member's email address is" with scenarios {
+// This plays a scene twice, changing only a secret, and fails if any route then sends an outsider
+// something different.
+test "only directors can tell what a member's email address is" with scenarios {
   set_time_limit(5m)
   two_worlds.run(play, worlds => {
     (admin, (bo, _)) = (signed_in("admin"), invited("bo"))
     _ = worlds.secretly_either(
       owner: admin,
       outsiders: [bo, anonymous()],
-      () => admin.post_call(Server.people.invite("Ann", "ann@example.com", :member)),
-      () => admin.post_call(Server.people.invite("Ann", "amy@example.com", :member)),
+      () => admin.post_call(Server.people.invite("Ann", "ann@example.com", :watcher)),
+      () => admin.post_call(Server.people.invite("Ann", "amy@example.com", :watcher)),
     )
   })
 }
 
-// List what a lower role may use after `except`, so that a route that's added later is refused too.
+// Each of these lists what a role may use after `except`, so that a new route is refused too.
+const for_any_account =
+  "/_calls/account/* /_calls/reset/* /_calls/session /_calls/sign_out /_calls/live"
+
+const for_watchers = "/_calls/plays/list"
 const only_for_admins = """
   /_calls/people/* except /_calls/people/list /_calls/people/invite /_calls/people/withdraw
-  /_calls/people/set_disabled
+  /_calls/people/set_disabled /_calls/people/let_in
   """
 
-// This is called for each of two users, on one server. If the test can't make an export work, it
-// prints a line to add here, and a release waits for that.
+// This is called twice, on one server.
 fn set_up_users(name: Str) -> Customer {
-  (user, signed_out, admin) = (joined(name), joined("old-{name}"), signed_in("admin"))
+  (admin, boss) = (signed_in("admin"), director("director-{name}"))
+  (member, newcomer, signed_out) = (watcher(name), joined("new-{name}"), watcher("old-{name}"))
+  (leaver, leaver_id) = invited("left-{name}", :director)
   expect signed_out.post("/_calls/sign_out", "").status() == 204
-  ((clerk, _), (leaver, leaver_id)) =
-    (invited("clerk-{name}", :staff), invited("left-{name}", :staff))
+  admin.send(Server.people.set_disabled(leaver_id, true))
   Customer {
-    people: [user],
-    staff: [copy admin, copy clerk],  // They may see every user's data.
-    staff_only: ["/_calls/people/*", "/_calls/plays/add"],
-    refused: [(signed_out, "/_calls/account/my_name"), (clerk, only_for_admins)],
-    leavers: [(leaver, admin.new_call(Server.people.set_disabled(leaver_id, true)))],
+    people: [admin, copy boss, copy member],
+    refused: [
+      (signed_out, "/_calls/account/me /_calls/plays/*"),
+      (leaver, "/_calls/account/me /_calls/plays/* /_calls/people/*"),
+      (newcomer, "/_calls/* except {for_any_account}"),
+      (member, "/_calls/* except {for_any_account} {for_watchers}"),
+      (boss, only_for_admins),
+    ],
   }
 }

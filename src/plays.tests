@@ -1,7 +1,8 @@
 import test_tabs { css }
 import server/scenarios { anonymous, kill, start }
-import ./account { joined, signed_in }
+import ./account { joined }
 import ./main { play }
+import ./people { director, watcher }
 
 with scenarios
 
@@ -9,7 +10,7 @@ const tempest = PlayDetails { title: "The Tempest", venue: "Main house" }
 
 test "a director adds plays, and the newest is listed first" with test_tabs {
   play(() => {
-    tab = signed_in("admin").open_tab("/")
+    tab = director().open_tab("/")
     expect tab.has_text(css(".empty"), "There are no plays yet.")
     for title in ["Antigone", "Medea"] {
       tab.visit("/")
@@ -23,23 +24,24 @@ test "a director adds plays, and the newest is listed first" with test_tabs {
   })
 }
 
-test "a watcher can't add a play, and a visitor can't list them" with test_tabs {
+test "a watcher can't add a play, and outsiders can't list them" with test_tabs {
   play(() => {
-    ann = joined("ann")
+    ann = watcher("ann")
     expect not ann.open_tab("/").is_visible("New play")
     expect ann.send(Server.plays.add(tempest)) fails e and e.kind is :forbidden
+    expect joined("new").send(Server.plays.list()) fails e and e.kind is :forbidden
     expect anonymous().send(Server.plays.list()) fails e and e.kind is :signed_out
   })
 }
 
 test "a play is added once, even if it's sent again after the server is killed" {
   play(() => {
-    director = signed_in("admin")
-    same_call = director.with_header("idempotency-key", "k1")
+    dee = director()
+    same_call = dee.with_header("idempotency-key", "k1")
     id = same_call.send(Server.plays.add(tempest))
     kill()
     start([])
     expect same_call.send(Server.plays.add(tempest)) == id
-    expect director.send(Server.plays.list()).size == 1
+    expect dee.send(Server.plays.list()).size == 1
   })
 }

@@ -19,12 +19,12 @@ fn is_allowed(user_id: Str, role: Role, make_edit: fn(edit State)) -> Bool {
 }
 
 test "only a director can set someone else's name" {
-  expect is_allowed("ann", :member, db => db.names.put("ann", "Ann"))
-  expect not is_allowed("bo", :member, db => db.names.put("ann", "Ann"))
-  expect is_allowed("dee", :staff, db => db.names.put("ann", "Ann"))
+  expect is_allowed("ann", :watcher, db => db.names.put("ann", "Ann"))
+  expect not is_allowed("bo", :watcher, db => db.names.put("ann", "Ann"))
+  expect is_allowed("dee", :director, db => db.names.put("ann", "Ann"))
 }
 
 test "only a director can add a play" {
-  expect is_allowed("dee", :staff, db => db.plays.put("other", tempest))
-  expect not is_allowed("ann", :member, db => db.plays.put("other", tempest))
+  expect is_allowed("dee", :director, db => db.plays.put("other", tempest))
+  expect not is_allowed("ann", :watcher, db => db.plays.put("other", tempest))
 }

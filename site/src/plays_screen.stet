@@ -8,7 +8,7 @@ import ./shell { Shell }
 
 view PlaysScreen() at "/" in Shell {
   live all_plays = await Server.plays.list()
-  live is_staff = await Server.account.is_staff()
+  live me = await Server.account.me()
   var is_adding = false
 
   <header>
@@ -16,7 +16,7 @@ view PlaysScreen() at "/" in Shell {
       <h1>"Plays"</h1>
       <p>"Which seats lose which signed moments, and which moments need restaging."</p>
     </hgroup>
-    if @is_staff {
+    if @me.is_director {
       <button class="primary" on.click={@is_adding = true}>
         <Icon name={icons.plus}/>"New play"
       </button>
