@@ -2,8 +2,10 @@
 // user themselves. An export that's only for directors takes `Staff`.
 import calls
 import server/backend { User }
+import ../share/board { Board }
+import ./boards
 import ./roles { Role }
-import ./state { Play, State }
+import ./state { State }
 
 pub fn is_director(user: User) -> Bool { user.role >= Role.director.rank() }
 pub fn is_admin(user: User) -> Bool { user.role >= Role.admin.rank() }
@@ -15,9 +17,18 @@ fn check_let_in(user: User) {
 }
 
 // The newest comes first.
-pub fn plays(db: State, user: User) -> List<(Text, Play)> {
-  claim succeeds == (user.role >= Role.watcher.rank())
+pub fn all_boards(db: State, user: User) -> List<Board> {
+  claim if succeeds { user.role >= Role.watcher.rank() }
 
   check_let_in(user)
-  db.plays.all().reversed().to_list()
+  var found = List<Board>()
+  for id in db.plays.all().reversed().keys() { found.push(board_of(db, user, id)) }
+  found
+}
+
+pub fn board_of(db: State, user: User, play_id: Str) -> Board {
+  claim if succeeds { user.role >= Role.watcher.rank() }
+
+  check_let_in(user)
+  boards.build(db, play_id, may_direct: is_director(user))
 }

@@ -1,8 +1,13 @@
-// What the server saves, and the rules that it follows. Rows are held in memory, and each change is
-// synced to a log on disk before the reply is sent.
+// What the server saves. Rows are held in memory, and each change is synced to a log on disk before
+// the reply is sent.
+part rules
+
+import calls
+import unicode
 import server/members
 import server/saved_state
 import server/store
+import ../share/house { SectionDetails }
 import ../share/play { PlayDetails }
 import ./roles { Role }
 
@@ -11,11 +16,13 @@ pub type UserName = Text
   where not it.is_blank() and it.char_count() <= 100, "Enter a name of up to 100 characters."
 
 pub data Play { details: PlayDetails }
+pub data Section { details: SectionDetails }
 
 pub type State {
   // By user id. Show these to others, and not email addresses.
   pub names: store.Table<Text, UserName> = store.Table(),
-  pub plays: store.Table<Text, Play> = store.Table(),  // by id
+  pub plays: store.Table<Text, Play> = store.Table(),                // by id
+  pub sections: store.Table<(Text, Text), Section> = store.Table(),  // by play and id
 }
 
 pub State is store.Tables
@@ -37,18 +44,35 @@ pub State is saved_state.Stored {
   keeps_jobs = true
   staff_role = Role.director.rank()  // The lowest rank for an export that takes `Staff`.
 
-  // This runs after every change, whichever mutation, job or sign-up made it. If a rule is broken,
-  // nothing is saved.
+  // Every change has to pass both of these, whichever mutation made it. They're in rules.stet.
   fn rules(before: State, after: State, edit tx: saved_state.Tx) {
-    State { names, plays } = after
-    is_director = tx.role >= Role.director.rank()
-
-    only_own_name = names.all_changes(before.names, (member_id, _, _) => member_id == tx.user_id)
-    tx.guard_rule("only a director can set someone else's name", only_own_name or is_director)
-
-    is_setup_unchanged = plays.all_changes(before.plays, (_, _, _) => false)
-    kept_setup =
-      tx.keeps_rule("only a director can set up a play", is_director or is_setup_unchanged)
-    proved require kept_setup
+    check_who_changed(before, after, edit tx)
   }
+
+  fn invariants(before: State, after: State, edit checks: saved_state.Checks) {
+    check_rows_agree(before, after, edit checks)
+  }
+}
+
+// ## Finding rows
+// Anyone's screen may be out of date, so these fail with a sentence for them.
+
+pub fn State.play(self, id: Str) -> Play {
+  @plays.get(id) else fail calls.not_found("That play has been removed.")
+}
+
+pub fn State.section(self, play_id: Str, id: Str) -> Section {
+  @sections.get((play_id, id)) else fail calls.not_found("That section has been removed.")
+}
+
+pub fn State.other_sections(self, play_id: Str, id: Str) -> List<SectionDetails> {
+  @sections.all()
+    .under(play_id)
+    .to_list()
+    .filter(row => row.0.1 != id)
+    .map(row => copy row.1.details)
+}
+
+pub fn have_same_name(a: SectionDetails, b: SectionDetails) -> Bool {
+  unicode.name_key(a.name) == unicode.name_key(b.name)
 }

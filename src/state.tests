@@ -1,11 +1,22 @@
 // These tests break each rule on purpose. The mutations never do, so nothing else would notice if
 // a rule were weakened or removed.
+import ../share/house
 
 const tempest = Play { details: PlayDetails { title: "The Tempest", venue: "" } }
+
+const left = front_section("Left", :left, :center)
+const right = front_section("Right", :right, :right)
+
+fn front_section(name: house.SectionName, from: house.Side, to: house.Side) -> Section {
+  require Int(from) <= Int(to)
+
+  Section { details: SectionDetails { name, seats: 10, tier: :front, from, to } }
+}
 
 fn rehearsal() -> State {
   var db = State {}
   db.plays.insert("play", tempest)
+  db.sections.insert(("play", "left"), left)
   db
 }
 
@@ -27,4 +38,19 @@ test "only a director can set someone else's name" {
 test "only a director can add a play" {
   expect is_allowed("dee", :director, db => db.plays.put("other", tempest))
   expect not is_allowed("ann", :watcher, db => db.plays.put("other", tempest))
+}
+
+test "only a director can change the seating" {
+  expect is_allowed("dee", :director, db => db.sections.put(("play", "right"), right))
+  expect not is_allowed("ann", :watcher, db => db.sections.put(("play", "right"), right))
+  expect not is_allowed("ann", :watcher, db => db.sections.remove(("play", "left")))
+}
+
+test "no two sections have the same name or place" {
+  clash = each(front_section("left", :right, :right), front_section("Right", :center, :right))
+  expect not is_allowed("dee", :director, db => db.sections.put(("play", "right"), clash))
+}
+
+test "nothing is added to a play that has gone" {
+  expect not is_allowed("dee", :director, db => db.sections.put(("gone", "right"), right))
 }

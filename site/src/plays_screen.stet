@@ -1,8 +1,9 @@
 // The first screen, which lists the company's plays.
 import icons { Icon }
 import widgets/dialog
+import ../../share/board { Board }
 import ../../src/account
-import ../../src/plays { ListedPlay }
+import ../../src/plays
 import ./layout { Field }
 import ./shell { Shell }
 
@@ -29,7 +30,7 @@ view PlaysScreen() at "/" in Shell {
   if @is_adding { <NewPlayDialog on.close={@is_adding = false}/> }
 }
 
-view PlayCard(play: ListedPlay) {
+view PlayCard(play: Board) {
   <li class="card stack">
     <hgroup>
       <h2>{play.details.title}</h2>

@@ -1,0 +1,36 @@
+// A small play for scenes to work on.
+import server/scenarios { TestClient }
+import ../share/board { Board }
+import ../share/house { SectionDetails, SectionName, SeatCount, Side, Tier }
+import ../share/play { PlayDetails }
+import ./people { director }
+import ./plays
+import ./sections
+
+pub data Rehearsal { dee: TestClient, id: Text }
+
+pub fn section_at(name: SectionName, seats: SeatCount, tier: Tier, side: Side) -> SectionDetails {
+  SectionDetails { name, seats, tier, from: side, to: side }
+}
+
+// Dee directs. The sections differ in size, so that a wrong sum of seats shows.
+pub fn rehearsal() -> Rehearsal { rehearsal_by(director()) }
+
+pub fn rehearsal_by(dee: TestClient) -> Rehearsal {
+  id = dee.send(Server.plays.add(PlayDetails { title: "The Tempest", venue: "Main house" }))
+  for details in [
+    SectionDetails { name: "Balcony", seats: 40, tier: :balcony, from: :left, to: :right },
+    section_at("Right", 20, :front, :right),
+    section_at("Left", 10, :front, :left),
+  ] {
+    _ = dee.send(Server.sections.add(id, details))
+  }
+
+  Rehearsal { dee, id }
+}
+
+pub fn Rehearsal.board(self) -> Board { @dee.send(Server.plays.one(@id)) }
+
+pub fn Rehearsal.section(self, name: Str) -> board.Section {
+  @board().sections.first_where(it => it.details.name == name) else panic("no such section")
+}

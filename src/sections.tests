@@ -1,0 +1,63 @@
+import tasks
+import server/scenarios
+import ./company { rehearsal, section_at }
+import ./main { play }
+import ./people { director }
+
+with scenarios
+
+test "sections are listed from front to back, and then from left to right" {
+  play(() => {
+    expect rehearsal().board().sections.map(it => Text(it.details.name))
+      == ["Left", "Right", "Balcony"]
+  })
+}
+
+test "a section can't take another's name or place, but may keep its own" {
+  play(() => {
+    show = rehearsal()
+    expect show.dee.send(Server.sections.add(show.id, section_at(" LEFT", 5, :rear, :left))) fails e
+      and e.message == "There's already a section called Left."
+    expect show.dee.send(
+      Server.sections.add(show.id, section_at("Box", 5, :balcony, :center))
+    ) fails e and e.message.starts_with("That overlaps Balcony.")
+
+    left = show.section("Left")
+    too_wide = Edit.of(left.details, SectionDetails { ..left.details, to: :right })
+    expect show.dee.send(Server.sections.update(show.id, left.id, too_wide)) fails e
+      and e.message.starts_with("That overlaps Right.")
+    wider = Edit.of(left.details, SectionDetails { ..left.details, to: :center })
+    _ = show.dee.send(Server.sections.update(show.id, left.id, wider))
+    expect show.section("Left").details.to == :center
+  })
+}
+
+test "of two directors who fill the same place at once, one is refused" {
+  play(() => {
+    show = rehearsal()
+    directors = [copy show.dee, director("eve")]
+    simulate(only: [], () => {
+      _ = tasks.map_index(2, i => {
+        details = section_at(if i == 0 { "Pit" } else { "Stalls" }, 5, :front, :center)
+        directors[i].post_call(Server.sections.add(show.id, details))
+      })
+    })
+
+    expect show.board().sections.size == 4
+  })
+}
+
+test "a section isn't removed if it has changed since the director saw it" {
+  play(() => {
+    show = rehearsal()
+    seen = show.section("Left")
+    renaming = Edit.of(seen.details, SectionDetails { ..seen.details, name: "Aisle" })
+    _ = show.dee.send(Server.sections.update(show.id, seen.id, renaming))
+    expect show.dee.send(Server.sections.remove(show.id, Seen.of(seen))) fails e
+      and e.message.contains("changed since you saw it")
+    show.dee.send(Server.sections.remove(show.id, Seen.of(show.section("Aisle"))))
+    expect show.board().sections.size == 2
+    expect show.dee.send(Server.sections.update(show.id, seen.id, renaming)) fails e
+      and e.message == "That section has been removed."
+  })
+}
