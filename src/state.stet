@@ -1,5 +1,5 @@
 // What the server saves. Rows are held in memory, and each change is synced to a log on disk before
-// the reply is sent.
+// the reply is sent. rules.stet says which changes are allowed.
 part rules
 
 import calls
@@ -37,21 +37,6 @@ pub const store_options: saved_state.Options = saved_state.Options {
     // This lets an admin who leaves be removed by another.
     top_role: Role.admin.rank(),
   },
-}
-
-pub State is saved_state.Stored {
-  keeps_members = true
-  keeps_jobs = true
-  staff_role = Role.director.rank()  // The lowest rank for an export that takes `Staff`.
-
-  // Every change has to pass both of these, whichever mutation made it. They're in rules.stet.
-  fn rules(before: State, after: State, edit tx: saved_state.Tx) {
-    check_who_changed(before, after, edit tx)
-  }
-
-  fn invariants(before: State, after: State, edit checks: saved_state.Checks) {
-    check_rows_agree(before, after, edit checks)
-  }
 }
 
 // ## Finding rows
