@@ -1,12 +1,17 @@
 // A play as the whole company sees it. The server sends this, and each screen draws from it.
 import ./house { SectionDetails }
 import ./play { PlayDetails }
+import ./staging { MomentDetails, Staging }
 
 pub data Section { key id: Text, details: SectionDetails }
+
+// `number` is its place in the story, from 1.
+pub data SignedMoment { key id: Text, number: Int, details: MomentDetails, staging: Staging }
 
 pub data Board {
   key id: Text,
   details: PlayDetails,
-  sections: List<Section>,  // from front to back, and then from left to right
+  sections: List<Section>,      // from front to back, and then from left to right
+  moments: List<SignedMoment>,  // in the order of the story
   may_direct: Bool,
 }

@@ -1,8 +1,11 @@
 // A small play for scenes to work on.
+import calls
 import server/scenarios { TestClient }
 import ../share/board { Board }
 import ../share/house { SectionDetails, SectionName, SeatCount, Side, Tier }
-import ../share/play { PlayDetails }
+import ../share/play { PlayDetails, Title }
+import ../share/staging { MomentDetails }
+import ./moments
 import ./people { director }
 import ./plays
 import ./sections
@@ -11,6 +14,10 @@ pub data Rehearsal { dee: TestClient, id: Text }
 
 pub fn section_at(name: SectionName, seats: SeatCount, tier: Tier, side: Side) -> SectionDetails {
   SectionDetails { name, seats, tier, from: side, to: side }
+}
+
+pub fn moment_called(title: Title) -> MomentDetails {
+  MomentDetails { title, scene: "Act 1", signer: "Ariel", cue: "" }
 }
 
 // Dee directs. The sections differ in size, so that a wrong sum of seats shows.
@@ -26,6 +33,11 @@ pub fn rehearsal_by(dee: TestClient) -> Rehearsal {
     _ = dee.send(Server.sections.add(id, details))
   }
 
+  titles: List<Title> = ["Storm", "Secret", "Vow", "Feast", "Pardon"]
+  for title in titles {
+    _ = dee.send(Server.moments.add(id, moment_called(title), :center))
+  }
+
   Rehearsal { dee, id }
 }
 
@@ -33,4 +45,14 @@ pub fn Rehearsal.board(self) -> Board { @dee.send(Server.plays.one(@id)) }
 
 pub fn Rehearsal.section(self, name: Str) -> board.Section {
   @board().sections.first_where(it => it.details.name == name) else panic("no such section")
+}
+
+pub fn Rehearsal.moment(self, title: Str) -> board.SignedMoment {
+  @board().moments.first_where(it => it.details.title == title) else panic("no such moment")
+}
+
+pub fn Rehearsal.remove_moment(self, title: Str) {
+  seen = @moment(title)
+  removal = moments.Removal { id: seen.id, details: seen.details }
+  @dee.send(Server.moments.remove(@id, calls.Seen.of(removal)))
 }

@@ -9,7 +9,7 @@ pub State is saved_state.Stored {
 
   fn rules(before: State, after: State, edit tx: saved_state.Tx) {
     // A new table won't compile until it's listed here.
-    State { names, plays, sections } = after
+    State { names, plays, sections, moments } = after
     is_director = tx.role >= Role.director.rank()
 
     only_own_name = names.all_changes(before.names, (member_id, _, _) => member_id == tx.user_id)
@@ -17,6 +17,7 @@ pub State is saved_state.Stored {
 
     is_setup_unchanged = plays.all_changes(before.plays, (_, _, _) => false)
       and sections.all_changes(before.sections, (_, _, _) => false)
+      and moments.all_changes(before.moments, (_, _, _) => false)
     kept_setup =
       tx.keeps_rule("only a director can set up a play", is_director or is_setup_unchanged)
     proved require kept_setup
@@ -41,8 +42,7 @@ fn sections_fit(before: State, after: State) -> Bool {
 }
 
 fn are_in_a_play(before: State, after: State) -> Bool {
-  after.sections.all_changes(
-    before.sections,
-    (key, was, _) => was is not none or after.plays.has(key.0),
-  )
+  State { plays, sections, moments, .. } = after
+  sections.all_changes(before.sections, (key, was, _) => was is not none or plays.has(key.0))
+    and moments.all_changes(before.moments, (key, was, _) => was is not none or plays.has(key.0))
 }

@@ -9,6 +9,7 @@ import server/saved_state
 import server/store
 import ../share/house { SectionDetails }
 import ../share/play { PlayDetails }
+import ../share/staging { MomentDetails, Staging }
 import ./roles { Role }
 
 // A form shows the message that follows each `where`.
@@ -18,11 +19,15 @@ pub type UserName = Text
 pub data Play { details: PlayDetails }
 pub data Section { details: SectionDetails }
 
+// `position` only sorts the moments, so there may be gaps.
+pub data SignedMoment { position: Int, details: MomentDetails, staging: Staging }
+
 pub type State {
   // By user id. Show these to others, and not email addresses.
   pub names: store.Table<Text, UserName> = store.Table(),
-  pub plays: store.Table<Text, Play> = store.Table(),                // by id
-  pub sections: store.Table<(Text, Text), Section> = store.Table(),  // by play and id
+  pub plays: store.Table<Text, Play> = store.Table(),                    // by id
+  pub sections: store.Table<(Text, Text), Section> = store.Table(),      // by play and id
+  pub moments: store.Table<(Text, Text), SignedMoment> = store.Table(),  // by play and id
 }
 
 pub State is store.Tables
@@ -48,6 +53,16 @@ pub fn State.play(self, id: Str) -> Play {
 
 pub fn State.section(self, play_id: Str, id: Str) -> Section {
   @sections.get((play_id, id)) else fail calls.not_found("That section has been removed.")
+}
+
+pub fn State.moment(self, play_id: Str, id: Str) -> SignedMoment {
+  @moments.get((play_id, id)) else fail calls.not_found("That moment has been removed.")
+}
+
+// Each comes with its id.
+pub fn State.moments_in_order(self, play_id: Str) -> List<(Text, SignedMoment)> {
+  rows = @moments.all().under(play_id).to_list().map(((key, moment)) => (key.1, moment))
+  rows.sorted_by(row => row.1.position)
 }
 
 pub fn State.other_sections(self, play_id: Str, id: Str) -> List<SectionDetails> {

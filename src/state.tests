@@ -7,6 +7,12 @@ const tempest = Play { details: PlayDetails { title: "The Tempest", venue: "" } 
 const left = front_section("Left", :left, :center)
 const right = front_section("Right", :right, :right)
 
+const vow = SignedMoment {
+  position: 1,
+  details: MomentDetails { title: "Vow", scene: "", signer: "", cue: "" },
+  staging: Staging { number: 2, spot: :center, since: Moment.epoch() },
+}
+
 fn front_section(name: house.SectionName, from: house.Side, to: house.Side) -> Section {
   require Int(from) <= Int(to)
 
@@ -17,6 +23,7 @@ fn rehearsal() -> State {
   var db = State {}
   db.plays.insert("play", tempest)
   db.sections.insert(("play", "left"), left)
+  db.moments.insert(("play", "vow"), vow)
   db
 }
 
@@ -46,6 +53,11 @@ test "only a director can change the seating" {
   expect not is_allowed("ann", :watcher, db => db.sections.remove(("play", "left")))
 }
 
+test "only a director can change the moments" {
+  expect is_allowed("dee", :director, db => db.moments.put(("play", "other"), vow))
+  expect not is_allowed("ann", :watcher, db => db.moments.put(("play", "other"), vow))
+}
+
 test "no two sections have the same name or place" {
   clash = each(front_section("left", :right, :right), front_section("Right", :center, :right))
   expect not is_allowed("dee", :director, db => db.sections.put(("play", "right"), clash))
@@ -53,4 +65,5 @@ test "no two sections have the same name or place" {
 
 test "nothing is added to a play that has gone" {
   expect not is_allowed("dee", :director, db => db.sections.put(("gone", "right"), right))
+  expect not is_allowed("dee", :director, db => db.moments.put(("gone", "vow"), vow))
 }

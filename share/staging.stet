@@ -1,0 +1,24 @@
+// A signed moment, and how it's staged.
+import ./play { Remark, Title }
+
+pub type Label = Text where it.char_count() <= 60, "Keep this to 60 characters."
+
+// `cue` tells a watcher what to look for.
+pub data MomentDetails { title: Title, scene: Label, signer: Label, cue: Remark }
+
+// Where the signer stands. As in any theater, left and right are the actor's, so stage left is on
+// the audience's right. `across` and `forward` place it as the audience sees it.
+pub table Spot | label: Str         | across: Int | forward: Int {
+  up_right     | "Upstage right"    | -1          | -1
+  up_center    | "Upstage center"   | 0           | -1
+  up_left      | "Upstage left"     | 1           | -1
+  right        | "Stage right"      | -1          | 0
+  center       | "Center stage"     | 0           | 0
+  left         | "Stage left"       | 1           | 0
+  down_right   | "Downstage right"  | -1          | 1
+  down_center  | "Downstage center" | 0           | 1
+  down_left    | "Downstage left"   | 1           | 1
+}
+
+// `change` says how this differs from the staging before it.
+pub data Staging { number: Int = 1, spot: Spot, change: Remark = "", since: Moment }

@@ -1,0 +1,60 @@
+import server/scenarios
+import ./company { Rehearsal, moment_called, rehearsal }
+import ./main { play }
+
+with scenarios
+
+fn running_order(show: Rehearsal) -> Text {
+  show.board().moments.map(it => "{it.number} {it.details.title}").join(", ")
+}
+
+test "a moment can be moved to the start, the middle or the end" {
+  play(() => {
+    show = rehearsal()
+    (storm, vow) = (show.moment("Storm").id, show.moment("Vow").id)
+    expect running_order(show) == "1 Storm, 2 Secret, 3 Vow, 4 Feast, 5 Pardon"
+    show.dee.send(Server.moments.move(show.id, vow, storm))
+    expect running_order(show) == "1 Vow, 2 Storm, 3 Secret, 4 Feast, 5 Pardon"
+    show.dee.send(Server.moments.move(show.id, storm, none))
+    expect running_order(show) == "1 Vow, 2 Secret, 3 Feast, 4 Pardon, 5 Storm"
+    show.dee.send(Server.moments.move(show.id, vow, storm))
+    show.dee.send(Server.moments.move(show.id, vow, vow))
+    expect running_order(show) == "1 Secret, 2 Feast, 3 Pardon, 4 Vow, 5 Storm"
+  })
+}
+
+test "removing a moment closes the gap, and a new one goes last" {
+  play(() => {
+    show = rehearsal()
+    show.remove_moment("Storm")
+    show.remove_moment("Vow")
+    _ = show.dee.send(Server.moments.add(show.id, moment_called("Bows"), :center))
+    expect running_order(show) == "1 Secret, 2 Feast, 3 Pardon, 4 Bows"
+  })
+}
+
+test "a move from an old screen is refused if either moment has gone" {
+  play(() => {
+    show = rehearsal()
+    (storm, vow) = (show.moment("Storm").id, show.moment("Vow").id)
+    show.remove_moment("Storm")
+    expect show.dee.send(Server.moments.move(show.id, vow, storm)) fails e
+      and e.message.contains("Move it again.")
+    expect show.dee.send(Server.moments.move(show.id, storm, vow)) fails e
+      and e.message == "That moment has been removed."
+  })
+}
+
+test "a rewording from an old screen doesn't overwrite a newer one" {
+  play(() => {
+    show = rehearsal()
+    seen = show.moment("Vow")
+    _ = show.dee.send(
+      Server.moments.update(show.id, seen.id, Edit.of(seen.details, moment_called("Oath")))
+    )
+    late = Edit.of(seen.details, moment_called("Promise"))
+    expect show.dee.send(Server.moments.update(show.id, seen.id, late)) fails e
+      and e.code == "changed_elsewhere"
+    expect show.moment("Oath").id == seen.id
+  })
+}
