@@ -1,0 +1,44 @@
+// Stretches of the story that a section misses.
+import ./verdicts { Outcome }
+
+// The moments from index `start` up to `end`, which isn't one of them.
+pub data Run { start: Size, end: Size } where start <= end
+
+pub fn Run.size(self) -> Size { @end - @start }
+pub fn Run.has(self, index: Int) -> Bool { @start <= index < @end }
+
+// The longest stretch in which every moment was lost. It's empty if none was.
+pub fn longest_missed(outcomes: [Outcome]) -> Run {
+  claim result.end <= outcomes.size
+  claim every i in result.start..result.end { outcomes[i] == :lost }
+  claim has_no_run_over(outcomes, result.size(), outcomes.size)
+
+  var longest = Run { start: 0, end: 0 }, start: Size = 0
+  for index, outcome in outcomes {
+    invariant start <= index and index - start <= longest.size()
+    invariant start == 0 or outcomes[start - 1] != :lost
+    invariant has_no_run_over(outcomes, longest.size(), index)
+
+    if outcome != :lost {
+      start = index + 1
+    } else if index + 1 - start > longest.size() {
+      longest = Run { start, end: index + 1 }
+    }
+  }
+
+  longest
+}
+
+// Among the first `count` moments, no more than `limit` in a row were lost.
+spec fn has_no_run_over(outcomes: [Outcome], limit: Int, count: Int) -> Bool {
+  every from in 0..count {
+    every to in from..=count {
+      to - from <= limit or any i in from..to { outcomes.get(i) != :lost }
+    }
+  }
+}
+
+// What `longest_missed` would be if every unwatched moment turned out to be lost.
+pub fn longest_possible(outcomes: [Outcome]) -> Run {
+  longest_missed(outcomes.map(outcome => if outcome == :clear { Outcome.clear } else { :lost }))
+}
