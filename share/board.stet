@@ -2,11 +2,24 @@
 import ./house { SectionDetails }
 import ./play { PlayDetails }
 import ./staging { MomentDetails, Staging }
+import ./verdicts { Tally }
 
 pub data Section { key id: Text, details: SectionDetails }
 
 // `number` is its place in the story, from 1.
-pub data SignedMoment { key id: Text, number: Int, details: MomentDetails, staging: Staging }
+pub data SignedMoment {
+  key id: Text,
+  number: Int,
+  details: MomentDetails,
+  staging: Staging,
+  tallies: Map<Text, Tally>,  // by section id, and only of the current staging
+}
+
+pub fn SignedMoment.tally(self, section: Section) -> Tally {
+  @tallies.get(section.id) else Tally {}
+}
+
+pub fn SignedMoment.report_count(self) -> Int { @tallies.values().sum(tally => tally.total()) }
 
 pub data Board {
   key id: Text,
@@ -14,4 +27,8 @@ pub data Board {
   sections: List<Section>,      // from front to back, and then from left to right
   moments: List<SignedMoment>,  // in the order of the story
   may_direct: Bool,
+}
+
+pub fn Board.reports_from(self, section: Section) -> Int {
+  @moments.sum(moment => moment.tally(section).total())
 }

@@ -5,7 +5,7 @@ import server/backend { User }
 import ../share/board { Board }
 import ./boards
 import ./roles { Role }
-import ./state { State }
+import ./state { Report, ReportKey, State }
 
 pub fn is_director(user: User) -> Bool { user.role >= Role.director.rank() }
 pub fn is_admin(user: User) -> Bool { user.role >= Role.admin.rank() }
@@ -31,4 +31,20 @@ pub fn board_of(db: State, user: User, play_id: Str) -> Board {
 
   check_let_in(user)
   boards.build(db, play_id, may_direct: is_director(user))
+}
+
+// The user's reports from one section, each with its moment's id.
+pub fn own_reports(db: State, user: User, play_id: Str, section_id: Str) -> List<(Text, Report)> {
+  check_let_in(user)
+  _ = db.section(play_id, section_id)
+  db.moments.keys_in(:under(play_id)).filter_map(((_, moment_id)) => {
+    report = try db.reports.get((play_id, moment_id, section_id, user.id))
+    (moment_id, report)
+  })
+}
+
+// The only report that the user may write for this moment and section.
+pub fn own_report_key(user: User, play_id: Str, moment_id: Str, section_id: Str) -> ReportKey {
+  check_let_in(user)
+  (play_id, moment_id, section_id, user.id)
 }

@@ -32,7 +32,9 @@ test "only directors can tell what a member's email address is" with scenarios {
 const for_any_account =
   "/_calls/account/* /_calls/reset/* /_calls/session /_calls/sign_out /_calls/live"
 
-const for_watchers = "/_calls/plays/list /_calls/plays/one"
+const for_watchers =
+  "/_calls/plays/list /_calls/plays/one /_calls/reports/mine /_calls/reports/mark"
+
 const only_for_admins = """
   /_calls/people/* except /_calls/people/list /_calls/people/invite /_calls/people/withdraw
   /_calls/people/set_disabled /_calls/people/let_in
@@ -45,7 +47,7 @@ fn set_up_users(name: Str) -> Customer {
   (leaver, leaver_id) = invited("left-{name}", :director)
   expect signed_out.post("/_calls/sign_out", "").status() == 204
   admin.send(Server.people.set_disabled(leaver_id, true))
-  _ = rehearsal_by(boss)
+  rehearsal_by(boss).mark(member, "Vow", "Left", :blocked)
   Customer {
     people: [admin, copy boss, copy member],
     refused: [

@@ -1,15 +1,13 @@
 // Gathers a play's rows into what the company sees of it. access.stet decides who that is.
 import ../share/board { Board, Section, SignedMoment }
+import ../share/verdicts { Tally }
 import ./state { State }
 
 pub fn build(db: State, play_id: Str, may_direct: Bool) -> Board {
-  Board {
-    id: play_id,
-    details: db.play(play_id).details,
-    sections: sections_of(db, play_id),
-    moments: moments_of(db, play_id),
-    may_direct,
-  }
+  details = db.play(play_id).details
+  sections = sections_of(db, play_id)
+  moments = moments_of(db, play_id, sections)
+  Board { id: play_id, details, sections, moments, may_direct }
 }
 
 fn sections_of(db: State, play_id: Str) -> List<Section> {
@@ -18,7 +16,7 @@ fn sections_of(db: State, play_id: Str) -> List<Section> {
   sections.sorted_by(section => (Int(section.details.tier), Int(section.details.from)))
 }
 
-fn moments_of(db: State, play_id: Str) -> List<SignedMoment> {
+fn moments_of(db: State, play_id: Str, sections: [Section]) -> List<SignedMoment> {
   var moments = List<SignedMoment>()
   for index, row in db.moments_in_order(play_id) {
     (id, saved) = row
@@ -27,8 +25,31 @@ fn moments_of(db: State, play_id: Str) -> List<SignedMoment> {
       number: index + 1,
       details: saved.details,
       staging: saved.staging,
+      tallies: Map.of(sections, section => (section.id, tally_of(db, play_id, id, section.id))),
     })
   }
 
   moments
+}
+
+pub fn tally_of(db: State, play_id: Str, moment_id: Str, section_id: Str) -> Tally {
+  // Tally's claims say this of a list of verdicts. These say it of the reports that are saved.
+  spec has_report = any watcher: Text {
+    db.reports.row((play_id, moment_id, section_id, watcher)) is not none
+  }
+
+  spec has_trouble = any watcher: Text {
+    db.reports.row((play_id, moment_id, section_id, watcher)) is some(report)
+      and report.verdict != :clear
+  }
+
+  claim (result.outcome() == :clear) == (has_report and not has_trouble)
+  claim (result.outcome() == :lost) == has_trouble
+
+  keys = db.reports.keys_in(:under((play_id, moment_id, section_id)))
+  verdicts = keys.map(key => db.reports.get(key)?.verdict else panic("its key was just listed"))
+  prove every key in keys { key == (play_id, moment_id, section_id, key.3) }
+  prove has_report == not keys.is_empty()
+  prove has_trouble == verdicts.any(it => it != :clear)
+  Tally(verdicts)
 }

@@ -5,9 +5,11 @@ import ../share/board { Board }
 import ../share/house { SectionDetails, SectionName, SeatCount, Side, Tier }
 import ../share/play { PlayDetails, Title }
 import ../share/staging { MomentDetails }
+import ../share/verdicts { Tally, Verdict }
 import ./moments
 import ./people { director }
 import ./plays
+import ./reports { Viewpoint }
 import ./sections
 
 pub data Rehearsal { dee: TestClient, id: Text }
@@ -53,6 +55,32 @@ pub fn Rehearsal.moment(self, title: Str) -> board.SignedMoment {
 
 pub fn Rehearsal.remove_moment(self, title: Str) {
   seen = @moment(title)
-  removal = moments.Removal { id: seen.id, details: seen.details }
+  removal = moments.Removal {
+    id: seen.id,
+    details: seen.details,
+    report_count: seen.report_count(),
+  }
+
   @dee.send(Server.moments.remove(@id, calls.Seen.of(removal)))
+}
+
+pub fn Rehearsal.remove_section(self, name: Str) {
+  seen = @section(name)
+  report_count = @board().reports_from(seen)
+  removal = sections.Removal { id: seen.id, details: seen.details, report_count }
+  @dee.send(Server.sections.remove(@id, calls.Seen.of(removal)))
+}
+
+pub fn Rehearsal.viewpoint(self, title: Str, section_name: Str) -> Viewpoint {
+  Viewpoint { play_id: @id, moment_id: @moment(title).id, section_id: @section(section_name).id }
+}
+
+// Gives a verdict on the moment's current staging.
+pub fn Rehearsal.mark(self, watcher: TestClient, title: Str, section_name: Str, verdict: Verdict?) {
+  staging = @moment(title).staging.number
+  watcher.send(Server.reports.mark(@viewpoint(title, section_name), staging, verdict))
+}
+
+pub fn Rehearsal.tally(self, title: Str, section_name: Str) -> Tally {
+  @moment(title).tally(@section(section_name))
 }

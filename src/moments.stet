@@ -1,11 +1,12 @@
 // A director lists a play's signed moments, in the order of the story.
 import calls { Edit, Seen }
 import server/backend { Staff, Tx }
+import server/store
 import ../share/staging { MomentDetails, Spot, Staging }
 import ./state { SignedMoment, State }
 
 // What a director saw of a moment when they chose to remove it.
-pub data Removal { id: Text, details: MomentDetails }
+pub data Removal { id: Text, details: MomentDetails, report_count: Int }
 
 export mutation add(
   _: Staff,
@@ -50,14 +51,22 @@ export mutation move(_: Staff, edit db: State, play_id: Text, id: Text, before: 
   }
 
   order.insert(place, id)
-  for index, moment_id in order {
-    _ = db.moments.update((play_id, moment_id), moment => { moment.position = index + 1 })
+  renumber(edit db.moments, play_id, order)
+}
+
+fn renumber(edit moments: store.Table<(Text, Text), SignedMoment>, play_id: Str, order: [Text]) {
+  claim every key: (Text, Text) { moments.row(key)?.staging == (old moments).row(key)?.staging }
+
+  for index, id in order {
+    _ = moments.update((play_id, id), moment => { moment.position = index + 1 })
   }
 }
 
 export mutation remove(_: Staff, edit db: State, play_id: Text, seen: Seen<Removal>) {
   id = seen.value.id
   saved = db.moments.get((play_id, id)) else return
-  seen.check_unchanged(Removal { id, details: saved.details })
+  report_count = db.reports.count_under((play_id, id))
+  seen.check_unchanged(Removal { id, details: saved.details, report_count })
+  _ = db.reports.remove_range(:under((play_id, id)))
   db.moments.remove((play_id, id))
 }

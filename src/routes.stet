@@ -6,6 +6,7 @@ import ./account_mail
 import ./moments
 import ./people
 import ./plays
+import ./reports
 import ./reset
 import ./sections
 import ./state { database }
@@ -23,6 +24,7 @@ pub fn add(edit router: backend.Router) {
   moments.add_routes(edit router)
   people.add_routes(edit router)
   plays.add_routes(edit router)
+  reports.add_routes(edit router)
   reset.add_routes(edit router)
   sections.add_routes(edit router)
   backend.add_sign_out(edit router, database)

@@ -9,7 +9,7 @@ pub State is saved_state.Stored {
 
   fn rules(before: State, after: State, edit tx: saved_state.Tx) {
     // A new table won't compile until it's listed here.
-    State { names, plays, sections, moments } = after
+    State { names, plays, sections, moments, reports } = after
     is_director = tx.role >= Role.director.rank()
 
     only_own_name = names.all_changes(before.names, (member_id, _, _) => member_id == tx.user_id)
@@ -21,6 +21,18 @@ pub State is saved_state.Stored {
     kept_setup =
       tx.keeps_rule("only a director can set up a play", is_director or is_setup_unchanged)
     proved require kept_setup
+
+    only_own_reports = reports.all_changes(before.reports, (key, _, report) => {
+      key.3 == tx.user_id or (report is none and is_cleared(before, after, key))
+    })
+
+    kept_reports = tx.keeps_rule("only its watcher can make or change a report", only_own_reports)
+    proved require kept_reports
+
+    is_let_in =
+      tx.role >= Role.watcher.rank() or reports.all_changes(before.reports, (_, _, _) => false)
+    kept_let_in = tx.keeps_rule("nobody reports until they've been let in", is_let_in)
+    proved require kept_let_in
   }
 
   // These are also tested on all of the saved rows when a new release starts.
@@ -30,6 +42,18 @@ pub State is saved_state.Stored {
     kept_in_play =
       checks.keeps_rule("nothing is added to a play that has gone", are_in_a_play(before, after))
     proved require kept_in_play
+
+    kept_current =
+      checks.keeps_rule("a report is on the current staging", are_current(before, after))
+    proved require kept_current
+
+    kept_cleared =
+      checks.keeps_rule("a moment's reports go with its staging", go_with_staging(before, after))
+    proved require kept_cleared
+
+    kept_section =
+      checks.keeps_rule("a section's reports go with it", go_with_section(before, after))
+    proved require kept_section
   }
 }
 
@@ -45,4 +69,39 @@ fn are_in_a_play(before: State, after: State) -> Bool {
   State { plays, sections, moments, .. } = after
   sections.all_changes(before.sections, (key, was, _) => was is not none or plays.has(key.0))
     and moments.all_changes(before.moments, (key, was, _) => was is not none or plays.has(key.0))
+}
+
+fn State.staging_number(self, play_id: Str, moment_id: Str) -> Int? {
+  @moments.get((play_id, moment_id))?.staging.number
+}
+
+// Whether this change has ended the staging that a report was on, or removed its section.
+fn is_cleared(before: State, after: State, key: ReportKey) -> Bool {
+  (play_id, moment_id, section_id, _) = key
+  number = after.staging_number(play_id, moment_id) else return true
+  before.staging_number(play_id, moment_id) != number
+    or not after.sections.has((play_id, section_id))
+}
+
+fn are_current(before: State, after: State) -> Bool {
+  after.reports.all_changes(before.reports, (key, _, new_report) => {
+    report = new_report else return true
+    (play_id, moment_id, section_id, _) = key
+    after.staging_number(play_id, moment_id) == report.staging
+      and after.sections.has((play_id, section_id))
+  })
+}
+
+fn go_with_staging(before: State, after: State) -> Bool {
+  after.moments.all_changes(before.moments, (key, was, moment) => {
+    was is none
+      or was?.staging.number == moment?.staging.number
+      or after.reports.count_under(key) == 0
+  })
+}
+
+fn go_with_section(before: State, after: State) -> Bool {
+  after.sections.all_changes(before.sections, (key, _, section) => {
+    section is not none or after.reports_from(key.0, key.1).is_empty()
+  })
 }

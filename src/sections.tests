@@ -53,9 +53,10 @@ test "a section isn't removed if it has changed since the director saw it" {
     seen = show.section("Left")
     renaming = Edit.of(seen.details, SectionDetails { ..seen.details, name: "Aisle" })
     _ = show.dee.send(Server.sections.update(show.id, seen.id, renaming))
-    expect show.dee.send(Server.sections.remove(show.id, Seen.of(seen))) fails e
+    removal = Removal { id: seen.id, details: seen.details, report_count: 0 }
+    expect show.dee.send(Server.sections.remove(show.id, Seen.of(removal))) fails e
       and e.message.contains("changed since you saw it")
-    show.dee.send(Server.sections.remove(show.id, Seen.of(show.section("Aisle"))))
+    show.remove_section("Aisle")
     expect show.board().sections.size == 2
     expect show.dee.send(Server.sections.update(show.id, seen.id, renaming)) fails e
       and e.message == "That section has been removed."

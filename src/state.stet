@@ -10,6 +10,7 @@ import server/store
 import ../share/house { SectionDetails }
 import ../share/play { PlayDetails }
 import ../share/staging { MomentDetails, Staging }
+import ../share/verdicts { Verdict }
 import ./roles { Role }
 
 // A form shows the message that follows each `where`.
@@ -22,12 +23,20 @@ pub data Section { details: SectionDetails }
 // `position` only sorts the moments, so there may be gaps.
 pub data SignedMoment { position: Int, details: MomentDetails, staging: Staging }
 
+// The ids of the play, the moment, the section and the watcher. So each watcher has one verdict
+// from each section, and a moment's reports are next to each other.
+pub type ReportKey = (Text, Text, Text, Text)
+
+// `staging` is the number of the one that was watched.
+pub data Report { verdict: Verdict, staging: Int, at: Moment }
+
 pub type State {
   // By user id. Show these to others, and not email addresses.
   pub names: store.Table<Text, UserName> = store.Table(),
   pub plays: store.Table<Text, Play> = store.Table(),                    // by id
   pub sections: store.Table<(Text, Text), Section> = store.Table(),      // by play and id
   pub moments: store.Table<(Text, Text), SignedMoment> = store.Table(),  // by play and id
+  pub reports: store.Table<ReportKey, Report> = store.Table(),
 }
 
 pub State is store.Tables
@@ -71,6 +80,10 @@ pub fn State.other_sections(self, play_id: Str, id: Str) -> List<SectionDetails>
     .to_list()
     .filter(row => row.0.1 != id)
     .map(row => copy row.1.details)
+}
+
+pub fn State.reports_from(self, play_id: Str, section_id: Str) -> List<ReportKey> {
+  @reports.keys_in(:under(play_id)).filter(key => key.2 == section_id)
 }
 
 pub fn have_same_name(a: SectionDetails, b: SectionDetails) -> Bool {

@@ -13,6 +13,10 @@ const vow = SignedMoment {
   staging: Staging { number: 2, spot: :center, since: Moment.epoch() },
 }
 
+const blocked = Report { verdict: :blocked, staging: 2, at: Moment.epoch() }
+const anns: ReportKey = ("play", "vow", "left", "ann")
+const bos: ReportKey = ("play", "vow", "left", "bo")
+
 fn front_section(name: house.SectionName, from: house.Side, to: house.Side) -> Section {
   require Int(from) <= Int(to)
 
@@ -24,6 +28,7 @@ fn rehearsal() -> State {
   db.plays.insert("play", tempest)
   db.sections.insert(("play", "left"), left)
   db.moments.insert(("play", "vow"), vow)
+  db.reports.insert(anns, blocked)
   db
 }
 
@@ -50,7 +55,10 @@ test "only a director can add a play" {
 test "only a director can change the seating" {
   expect is_allowed("dee", :director, db => db.sections.put(("play", "right"), right))
   expect not is_allowed("ann", :watcher, db => db.sections.put(("play", "right"), right))
-  expect not is_allowed("ann", :watcher, db => db.sections.remove(("play", "left")))
+  expect not is_allowed("ann", :watcher, db => {
+    db.reports.remove(anns)
+    db.sections.remove(("play", "left"))
+  })
 }
 
 test "only a director can change the moments" {
@@ -66,4 +74,40 @@ test "no two sections have the same name or place" {
 test "nothing is added to a play that has gone" {
   expect not is_allowed("dee", :director, db => db.sections.put(("gone", "right"), right))
   expect not is_allowed("dee", :director, db => db.moments.put(("gone", "vow"), vow))
+}
+
+test "only its watcher can make, change or remove a report" {
+  clear = Report { ..blocked, verdict: :clear }
+  expect is_allowed("ann", :watcher, db => db.reports.put(anns, clear))
+  expect is_allowed("ann", :watcher, db => db.reports.remove(anns))
+  expect not is_allowed("dee", :admin, db => db.reports.put(each(anns, bos), clear))
+  expect not is_allowed("dee", :admin, db => db.reports.remove(anns))
+}
+
+test "nobody reports until they've been let in" {
+  expect is_allowed("bo", :watcher, db => db.reports.put(bos, blocked))
+  expect not is_allowed("bo", :waiting, db => db.reports.put(bos, blocked))
+}
+
+test "a report is on the current staging of a moment, from one of its play's sections" {
+  expect not is_allowed("bo", :watcher, db => db.reports.put(bos, Report {
+    ..blocked,
+    staging: each(1, 3),
+  }))
+
+  expect not is_allowed(
+    "bo",
+    :watcher,
+    db => db.reports.put(("play", "gone", "left", "bo"), blocked),
+  )
+  expect not is_allowed(
+    "bo",
+    :watcher,
+    db => db.reports.put(("play", "vow", "gone", "bo"), blocked),
+  )
+}
+
+test "a moment or a section can't be removed without its reports" {
+  expect not is_allowed("dee", :director, db => db.moments.remove(("play", "vow")))
+  expect not is_allowed("dee", :director, db => db.sections.remove(("play", "left")))
 }

@@ -1,0 +1,83 @@
+import tasks
+import server/scenarios { anonymous, power_loss, start }
+import ../share/verdicts { Tally }
+import ./account { joined }
+import ./company { rehearsal }
+import ./main { play }
+import ./people { watcher }
+
+with scenarios
+
+test "a verdict counts for its own moment and section, and for no other" {
+  play(() => {
+    (show, ann, bo) = (rehearsal(), watcher("ann"), watcher("bo"))
+    show.mark(ann, "Vow", "Left", :clear)
+    show.mark(bo, "Vow", "Left", :too_dim)
+    show.mark(ann, "Vow", "Right", :clear)
+    expect show.tally("Vow", "Left") == Tally { clear: 1, too_dim: 1 }
+    expect show.tally("Vow", "Right") == Tally { clear: 1 }
+    expect show.tally("Vow", "Balcony") == Tally {} and show.tally("Storm", "Left") == Tally {}
+    mine = bo.send(Server.reports.mine(show.id, show.section("Left").id))
+    expect mine == [OwnReport { moment_id: show.moment("Vow").id, verdict: :too_dim }]
+  })
+}
+
+test "a watcher can change or take back their own verdict, and nobody else's" {
+  play(() => {
+    (show, ann, bo) = (rehearsal(), watcher("ann"), watcher("bo"))
+    show.mark(ann, "Vow", "Left", :blocked)
+    show.mark(bo, "Vow", "Left", :blocked)
+    show.mark(ann, "Vow", "Left", :clear)
+    expect show.tally("Vow", "Left") == Tally { clear: 1, blocked: 1 }
+    show.mark(ann, "Vow", "Left", none)
+    show.mark(show.dee, "Vow", "Left", none)
+    expect show.tally("Vow", "Left") == Tally { blocked: 1 }
+  })
+}
+
+test "nobody reports until they've been let in" {
+  play(() => {
+    marking = Server.reports.mark(rehearsal().viewpoint("Vow", "Left"), 1, :blocked)
+    expect joined("new").send(marking) fails e and e.message.contains("Ask a director")
+    expect anonymous().send(marking) fails e and e.kind is :signed_out
+  })
+}
+
+test "a report can't name another play's section, or a staging that's yet to come" {
+  play(() => {
+    show = rehearsal()
+    other_section = company.rehearsal_by(show.dee).section("Left")
+    at = show.viewpoint("Vow", "Left")
+    mixed = Viewpoint { ..at, section_id: other_section.id }
+    expect show.dee.send(Server.reports.mark(mixed, 1, :clear)) fails e and e.kind is :not_found
+    expect show.dee.send(Server.reports.mark(at, 2, :clear)) fails e and e.kind is :invalid
+  })
+}
+
+test "verdicts that are given at once are all kept, even through a power cut" {
+  play(() => {
+    (show, watchers) = (rehearsal(), [watcher("ann"), watcher("bo"), watcher("cy")])
+    at = show.viewpoint("Vow", "Left")
+    simulate(only: [], () => {
+      _ = tasks.map_index(3, i => watchers[i].send(Server.reports.mark(at, 1, Verdict.all[i])))
+    })
+
+    power_loss()
+    start([])
+    expect show.tally("Vow", "Left") == Tally { clear: 1, blocked: 1, too_dim: 1 }
+  })
+}
+
+test "removing a moment or a section removes its reports, and no others" {
+  play(() => {
+    (show, ann) = (rehearsal(), watcher("ann"))
+    for title in ["Storm", "Vow"] {
+      for name in ["Left", "Right"] { show.mark(ann, title, name, :blocked) }
+    }
+
+    show.remove_moment("Storm")
+    show.remove_section("Left")
+    expect scenarios.stored_rows("reports").size == 1
+    expect show.tally("Vow", "Right") == Tally { blocked: 1 }
+  })
+}
