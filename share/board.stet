@@ -1,7 +1,7 @@
 // A play as the whole company sees it. The server sends this, and each screen draws from it.
 import ./house { SectionDetails }
 import ./play { PlayDetails }
-import ./staging { MomentDetails, Staging }
+import ./staging { MomentDetails, PastStaging, Staging }
 import ./verdicts { Tally }
 
 pub data Section { key id: Text, details: SectionDetails }
@@ -12,7 +12,8 @@ pub data SignedMoment {
   number: Int,
   details: MomentDetails,
   staging: Staging,
-  tallies: Map<Text, Tally>,  // by section id, and only of the current staging
+  earlier: List<PastStaging>,  // oldest first
+  tallies: Map<Text, Tally>,   // by section id, and only of the current staging
 }
 
 pub fn SignedMoment.tally(self, section: Section) -> Tally {

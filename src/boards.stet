@@ -10,7 +10,7 @@ pub fn build(db: State, play_id: Str, may_direct: Bool) -> Board {
   Board { id: play_id, details, sections, moments, may_direct }
 }
 
-fn sections_of(db: State, play_id: Str) -> List<Section> {
+pub fn sections_of(db: State, play_id: Str) -> List<Section> {
   rows = db.sections.all().under(play_id).to_list()
   sections = rows.map(((key, saved)) => Section { id: key.1, details: saved.details })
   sections.sorted_by(section => (Int(section.details.tier), Int(section.details.from)))
@@ -25,6 +25,7 @@ fn moments_of(db: State, play_id: Str, sections: [Section]) -> List<SignedMoment
       number: index + 1,
       details: saved.details,
       staging: saved.staging,
+      earlier: saved.earlier,
       tallies: Map.of(sections, section => (section.id, tally_of(db, play_id, id, section.id))),
     })
   }

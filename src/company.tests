@@ -10,6 +10,7 @@ import ./moments
 import ./people { director }
 import ./plays
 import ./reports { Viewpoint }
+import ./restaging
 import ./sections
 
 pub data Rehearsal { dee: TestClient, id: Text }
@@ -83,4 +84,10 @@ pub fn Rehearsal.mark(self, watcher: TestClient, title: Str, section_name: Str, 
 
 pub fn Rehearsal.tally(self, title: Str, section_name: Str) -> Tally {
   @moment(title).tally(@section(section_name))
+}
+
+pub fn Rehearsal.restage(self, title: Str) {
+  moment = @moment(title)
+  seen = calls.Seen.of(moment.staging.number)
+  @dee.send(Server.restaging.restage(@id, moment.id, seen, :down_center, "Ariel comes forward."))
 }

@@ -8,6 +8,7 @@ import ./people
 import ./plays
 import ./reports
 import ./reset
+import ./restaging
 import ./sections
 import ./state { database }
 
@@ -26,6 +27,7 @@ pub fn add(edit router: backend.Router) {
   plays.add_routes(edit router)
   reports.add_routes(edit router)
   reset.add_routes(edit router)
+  restaging.add_routes(edit router)
   sections.add_routes(edit router)
   backend.add_sign_out(edit router, database)
   router.background(() => account_mail.send_codes(database))

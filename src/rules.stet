@@ -22,6 +22,10 @@ pub State is saved_state.Stored {
       tx.keeps_rule("only a director can set up a play", is_director or is_setup_unchanged)
     proved require kept_setup
 
+    kept_stagings =
+      tx.keeps_rule("a staging only gives way to the next", stagings_go_forward(before, after))
+    proved require kept_stagings
+
     only_own_reports = reports.all_changes(before.reports, (key, _, report) => {
       key.3 == tx.user_id or (report is none and is_cleared(before, after, key))
     })
@@ -73,6 +77,14 @@ fn are_in_a_play(before: State, after: State) -> Bool {
 
 fn State.staging_number(self, play_id: Str, moment_id: Str) -> Int? {
   @moments.get((play_id, moment_id))?.staging.number
+}
+
+fn stagings_go_forward(before: State, after: State) -> Bool {
+  after.moments.all_changes(before.moments, (_, old_moment, new_moment) => {
+    was = old_moment?.staging else return true
+    staging = new_moment?.staging else return true
+    staging == was or staging.number > was.number
+  })
 }
 
 // Whether this change has ended the staging that a report was on, or removed its section.

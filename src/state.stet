@@ -9,7 +9,7 @@ import server/saved_state
 import server/store
 import ../share/house { SectionDetails }
 import ../share/play { PlayDetails }
-import ../share/staging { MomentDetails, Staging }
+import ../share/staging { MomentDetails, PastStaging, Staging }
 import ../share/verdicts { Verdict }
 import ./roles { Role }
 
@@ -21,7 +21,12 @@ pub data Play { details: PlayDetails }
 pub data Section { details: SectionDetails }
 
 // `position` only sorts the moments, so there may be gaps.
-pub data SignedMoment { position: Int, details: MomentDetails, staging: Staging }
+pub data SignedMoment {
+  position: Int,
+  details: MomentDetails,
+  staging: Staging,
+  earlier: List<PastStaging> = [],
+}
 
 // The ids of the play, the moment, the section and the watcher. So each watcher has one verdict
 // from each section, and a moment's reports are next to each other.

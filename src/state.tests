@@ -111,3 +111,23 @@ test "a moment or a section can't be removed without its reports" {
   expect not is_allowed("dee", :director, db => db.moments.remove(("play", "vow")))
   expect not is_allowed("dee", :director, db => db.sections.remove(("play", "left")))
 }
+
+fn restage(edit db: State, number: Int) {
+  staging = Staging { ..vow.staging, number, spot: :left }
+  db.moments.put(("play", "vow"), SignedMoment { ..vow, staging })
+}
+
+test "a restaging has to clear the moment's reports" {
+  expect not is_allowed("dee", :director, db => restage(edit db, 3))
+  expect is_allowed("dee", :director, db => {
+    restage(edit db, 3)
+    db.reports.remove(anns)
+  })
+}
+
+test "a staging can't change under its own number, or go back to an earlier one" {
+  expect not is_allowed("ann", :director, db => {
+    restage(edit db, each(1, 2))
+    db.reports.remove(anns)
+  })
+}
