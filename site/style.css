@@ -30,3 +30,34 @@ fieldset[name=code] { display: contents }
   list-style: none;
 }
 .actions { justify-content: end; flex-wrap: nowrap; --gap: 0.25rem }
+.actions.row { flex: none; margin-inline-start: auto }
+.fields { display: grid; grid-template-columns: repeat(auto-fit, minmax(7.5rem, 1fr)); gap: 0.75rem; align-items: start }
+.setup { --column-width: 22rem; --gap: 3rem }
+dialog:has(> form) { width: 32rem }
+
+/* Trouble is solid and dark, so that it stands out from what's clear even without its hue. */
+.tone-plain { --tone-fill: var(--muted); --tone-edge: var(--border); --tone-ink: var(--foreground) }
+.tone-chosen { --tone-fill: var(--primary); --tone-edge: var(--primary); --tone-ink: var(--primary-foreground) }
+.tone-unwatched { --tone-fill: var(--background); --tone-edge: light-dark(#948b86, #7d746f); --tone-ink: var(--muted-foreground) }
+.tone-clear { --tone-fill: light-dark(#d9f0e1, #143524); --tone-edge: light-dark(#9fd3b2, #2b6144); --tone-ink: light-dark(#14532d, #b4e8c7) }
+.tone-blocked { --tone-fill: #bf2a3a; --tone-edge: #bf2a3a; --tone-ink: #fff }
+.tone-too_dim { --tone-fill: light-dark(#37458f, #4858b3); --tone-edge: var(--tone-fill); --tone-ink: #fff }
+.tone-turned_away { --tone-fill: #f0a232; --tone-edge: #d98a18; --tone-ink: #331d00 }
+
+.verdict {
+  display: inline-flex;
+  gap: 0.3rem;
+  align-items: center;
+  padding: 0.1rem 0.55rem 0.1rem 0.4rem;
+  border: 1px solid var(--tone-edge);
+  border-radius: 1rem;
+  background: var(--tone-fill);
+  color: var(--tone-ink);
+  font-size: 0.85rem;
+  font-weight: 500;
+  white-space: nowrap;
+  print-color-adjust: exact;
+}
+
+.verdict svg { width: 0.9rem; height: 0.9rem }
+.verdict.tone-unwatched { border-style: dashed }

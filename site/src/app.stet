@@ -7,6 +7,7 @@ import ./account_screen
 import ./people_screen
 import ./plays_screen
 import ./reset_screens
+import ./setup_screen
 import ./welcome { WaitingRoom, Welcome }
 
 const config = site.Config {}

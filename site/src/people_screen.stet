@@ -7,7 +7,7 @@ import widgets/menus { Menu, MenuItem }
 import ../../src/account
 import ../../src/people { Person }
 import ../../src/roles { Role }
-import ./layout { Field }
+import ./layout { DialogButtons, Field }
 import ./shell { Shell }
 
 view PeopleScreen() at "/people" in Shell {
@@ -107,10 +107,7 @@ view InviteDialog(is_admin: Bool, on.close) {
       if is_admin {
         <p class="muted">"An admin can demote or disable any other admin, including you."</p>
       }
-      <footer>
-        <button type="button" on.click={on.close()}>"Cancel"</button>
-        <button class="primary">"Invite"</button>
-      </footer>
+      <DialogButtons accept="Invite" on.cancel={on.close()}/>
     </form>
   </dialog.Dialog>
 }

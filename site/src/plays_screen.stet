@@ -1,10 +1,11 @@
 // The first screen, which lists the company's plays.
 import icons { Icon }
+import router
 import widgets/dialog
 import ../../share/board { Board }
 import ../../src/account
 import ../../src/plays
-import ./layout { Field }
+import ./layout { DialogButtons, Field }
 import ./shell { Shell }
 
 view PlaysScreen() at "/" in Shell {
@@ -43,17 +44,14 @@ view NewPlayDialog(on.close) {
   <dialog.Dialog aria-label="New play" on.close={on.close()}>
     <form
       on.submit={
-        _ = await Server.plays.add(form)
-        on.close()
+        id = await Server.plays.add(form)
+        router.push("/plays/{id}/setup")
       }
     >
       <h2>"New play"</h2>
       <Field label="Title" name="title" required autofocus/>
       <Field label="Venue" name="venue"/>
-      <footer>
-        <button type="button" on.click={on.close()}>"Cancel"</button>
-        <button class="primary">"Add play"</button>
-      </footer>
+      <DialogButtons accept="Add play" on.cancel={on.close()}/>
     </form>
   </dialog.Dialog>
 }

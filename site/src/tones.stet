@@ -1,0 +1,33 @@
+// How an outcome looks. Each has a word and an icon, so that color is never the only sign of it.
+import icons { Icon }
+import ../../share/verdicts { Verdict }
+
+// style.css has a class for each of these. The first two are for a diagram that shows no verdicts.
+pub type Tone = plain | chosen | unwatched | clear | blocked | too_dim | turned_away
+
+pub table tone_of(verdict: Verdict?) -> Tone {
+  none               => :unwatched
+  some(:clear)       => :clear
+  some(:blocked)     => :blocked
+  some(:too_dim)     => :too_dim
+  some(:turned_away) => :turned_away
+}
+
+pub fn word_for(verdict: Verdict?) -> Text { verdict?.label else "Unwatched" }
+
+pub view VerdictIcon(verdict: Verdict?) {
+  match verdict {
+    none => <Icon name={icons.circle_dashed}/>
+    some(:clear) => <Icon name={icons.check}/>
+    some(:blocked) => <Icon name={icons.ban}/>
+    some(:too_dim) => <Icon name={icons.moon}/>
+    some(:turned_away) => <Icon name={icons.undo_2}/>
+  }
+}
+
+pub view VerdictChip(verdict: Verdict?, count: Int? = none) {
+  <span class="verdict tone-{tone_of(verdict).name}">
+    <VerdictIcon verdict={verdict}/>
+    if count is some(times) { "{word_for(verdict)} × {times}" } else { {word_for(verdict)} }
+  </span>
+}

@@ -1,0 +1,60 @@
+// Scenes in which a director sets up a play on the page.
+import test_tabs { css }
+import server/scenarios
+import ./company { rehearsal }
+import ./main { play }
+import ./people { watcher }
+
+with scenarios, test_tabs
+
+test "a director adds a section, which starts in the first free place" {
+  play(() => {
+    show = rehearsal()
+    tab = show.dee.open_tab("/plays/{show.id}/setup")
+    tab.click("Add a section")
+    tab.type("Name", "Pit")
+    tab.type("Seats", "0")
+    tab.click("Add section")
+    expect tab.is_visible("Enter a number of seats from 1 to 9,999.")
+    tab.type("Seats", "12")
+    tab.type("Across to", "Left")
+    tab.click("Add section")
+    expect tab.is_visible("A section has to start at its left end.")
+    tab.type("Across to", "Right")
+    tab.click("Add section")
+    expect tab.has_text(css("dialog"), "That overlaps Right.")
+    tab.type("Across to", "Center")
+    tab.click("Add section")
+    expect tab.texts(css(".diagram .name")) == ["Left", "Pit", "Right", "Balcony"]
+    expect tab.texts(css(".seating li small")) == [
+      "Front, left · 10 seats",
+      "Front, center · 12 seats",
+      "Front, right · 20 seats",
+      "Balcony, left to right · 40 seats",
+    ]
+  })
+}
+
+test "a director renames a section, and is told what removing it will delete" {
+  play(() => {
+    show = rehearsal()
+    show.mark(show.dee, "Vow", "Left", :blocked)
+    show.mark(show.dee, "Feast", "Left", :clear)
+    show.mark(show.dee, "Feast", "Right", :clear)
+    tab = show.dee.open_tab("/plays/{show.id}/setup")
+    tab.click("Edit Left")
+    tab.type("Name", "Aisle")
+    tab.click("Save")
+    tab.click("Remove Aisle")
+    expect tab.is_visible("Its 2 reports will be deleted too.")
+    tab.click("Remove")
+    expect tab.texts(css(".seating li strong")) == ["Right", "Balcony"]
+  })
+}
+
+test "a watcher isn't offered the setup" {
+  play(() => {
+    tab = watcher("ann").open_tab("/plays/{rehearsal().id}/setup")
+    expect tab.is_visible("Only a director can set up a play.") and not tab.is_visible("Set up")
+  })
+}
