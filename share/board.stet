@@ -22,6 +22,11 @@ pub fn SignedMoment.tally(self, section: Section) -> Tally {
 
 pub fn SignedMoment.report_count(self) -> Int { @tallies.values().sum(tally => tally.total()) }
 
+// As in "Act 1 · Ariel".
+pub fn SignedMoment.byline(self) -> Text {
+  [@details.scene, @details.signer].filter(part => not part.is_blank()).join(" · ")
+}
+
 pub data Board {
   key id: Text,
   details: PlayDetails,
@@ -33,3 +38,5 @@ pub data Board {
 pub fn Board.reports_from(self, section: Section) -> Int {
   @moments.sum(moment => moment.tally(section).total())
 }
+
+pub fn Board.report_count(self) -> Int { @moments.sum(moment => moment.report_count()) }

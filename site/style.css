@@ -61,3 +61,18 @@ dialog:has(> form) { width: 32rem }
 
 .verdict svg { width: 0.9rem; height: 0.9rem }
 .verdict.tone-unwatched { border-style: dashed }
+
+.moment-number {
+  display: inline-grid;
+  flex: none;
+  place-content: center;
+  min-width: 1.9rem;
+  height: 1.9rem;
+  border-radius: 1rem;
+  background: color-mix(in oklab, var(--primary) 13%, transparent);
+  color: var(--primary-text);
+  font: 600 0.9rem var(--font-sans);
+}
+
+.setup-row { display: flex; flex: 1; gap: 0.75rem; align-items: center; min-width: 0; overflow-wrap: anywhere }
+.setup-row small { display: block; color: var(--muted-foreground) }

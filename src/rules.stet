@@ -47,6 +47,9 @@ pub State is saved_state.Stored {
       checks.keeps_rule("nothing is added to a play that has gone", are_in_a_play(before, after))
     proved require kept_in_play
 
+    kept_play = checks.keeps_rule("a play's rows go with it", go_with_play(before, after))
+    proved require kept_play
+
     kept_current =
       checks.keeps_rule("a report is on the current staging", are_current(before, after))
     proved require kept_current
@@ -101,6 +104,12 @@ fn are_current(before: State, after: State) -> Bool {
     (play_id, moment_id, section_id, _) = key
     after.staging_number(play_id, moment_id) == report.staging
       and after.sections.has((play_id, section_id))
+  })
+}
+
+fn go_with_play(before: State, after: State) -> Bool {
+  after.plays.all_changes(before.plays, (id, _, play) => {
+    play is not none or (after.sections.count_under(id) == 0 and after.moments.count_under(id) == 0)
   })
 }
 

@@ -1,5 +1,5 @@
 // Scenes in which a director sets up a play on the page.
-import test_tabs { css }
+import test_tabs { css, wait }
 import server/scenarios
 import ./company { rehearsal }
 import ./main { play }
@@ -56,5 +56,51 @@ test "a watcher isn't offered the setup" {
   play(() => {
     tab = watcher("ann").open_tab("/plays/{rehearsal().id}/setup")
     expect tab.is_visible("Only a director can set up a play.") and not tab.is_visible("Set up")
+  })
+}
+
+test "a director adds, rewords, drags and removes moments" {
+  play(() => {
+    show = rehearsal()
+    tab = show.dee.open_tab("/plays/{show.id}/setup")
+    tab.click("Add a moment")
+    expect tab.value("Scene") == "Act 1"
+    tab.type("Title", "Bows")
+    tab.click("Downstage left")
+    tab.click("Add moment")
+    expect show.moment("Bows").staging.spot == :down_left
+
+    tab.click("Edit Bows")
+    tab.type("Who signs", "Everyone")
+    tab.click("Save")
+    expect tab.texts(css(".running-order small")).last() == "Act 1 · Everyone"
+
+    tab.click("Remove Secret")
+    tab.click("Remove")
+    tab.set_network(:late_request(5s))
+    for key in ["space", "up", "space"] { tab.press_in("Move Vow", key) }
+    expected: List<Text> = ["Vow", "Storm", "Feast", "Pardon", "Bows"]
+    expect tab.texts(css(".running-order strong")) == expected
+    wait(6s)
+    expect show.board().moments.map(it => Text(it.details.title)) == expected
+  })
+}
+
+test "a director renames a play and removes it, which leaves only the other play's rows" {
+  play(() => {
+    show = rehearsal()
+    other = company.rehearsal_by(show.dee)
+    for each_show in [copy show, other] { each_show.mark(show.dee, "Vow", "Left", :blocked) }
+    tab = show.dee.open_tab("/plays/{show.id}/setup")
+    tab.type("Play's title", "Caliban")
+    tab.click("Save details")
+    expect tab.texts(css("h1")) == ["Caliban"]
+    tab.click("Remove this play")
+    expect tab.is_visible("Its 1 report will be deleted too.")
+    tab.click("Remove")
+    expect tab.texts(css(".cards h2")) == ["The Tempest"]
+    expect ["sections", "moments", "reports"].map(it => scenarios.stored_rows(it).size) == [3, 5, 1]
+    tab.visit("/plays/{show.id}/setup")
+    expect tab.is_visible("That play has been removed.")
   })
 }

@@ -107,7 +107,8 @@ test "a report is on the current staging of a moment, from one of its play's sec
   )
 }
 
-test "a moment or a section can't be removed without its reports" {
+test "a play, a moment or a section can't be removed without its rows" {
+  expect not is_allowed("dee", :director, db => db.plays.remove("play"))
   expect not is_allowed("dee", :director, db => db.moments.remove(("play", "vow")))
   expect not is_allowed("dee", :director, db => db.sections.remove(("play", "left")))
 }

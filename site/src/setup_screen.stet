@@ -1,5 +1,11 @@
 // Where a director lays out the seating and lists the signed moments.
-import ../../src/plays
+import calls
+import editing { Draft }
+import router
+import ../../share/board { Board }
+import ../../src/plays { Removal }
+import ./layout { Field, confirm_removal }
+import ./moments_setup { MomentsSetup }
 import ./play_header { PlayHeader }
 import ./seating_setup { SeatingSetup }
 import ./shell { Shell }
@@ -11,8 +17,45 @@ view SetupScreen(id: Text) at "/plays/{id}/setup" in Shell {
   if @board.may_direct {
     <div class="columns setup">
       <SeatingSetup board={@board}/>
+      <MomentsSetup board={@board}/>
     </div>
+    <PlaySettings board={@board}/>
   } else {
     <p class="empty">"Only a director can set up a play."</p>
   }
+}
+
+view PlaySettings(board: Board) {
+  live reports = board.report_count()
+  live decision =
+    calls.deciding_on(Removal { id: board.id, details: board.details, report_count: @reports })
+  var draft = Draft.of(board.details)
+
+  <section class="stack">
+    <h2>"The play"</h2>
+    <form
+      class="short-form"
+      edits={edit @draft}
+      key={board.id}
+      on.submit={await Server.plays.update(board.id, form)}
+    >
+      <Field label="Play's title" value={edit @draft.title} required/>
+      <Field label="Venue" value={edit @draft.venue}/>
+      <div class="row">
+        <button>"Save details"</button>
+        <button
+          type="button"
+          class="ghost danger end"
+          on.click={
+            if await confirm_removal(board.details.title, @reports) {
+              await Server.plays.remove(@decision.seen)
+              router.replace("/")
+            }
+          }
+        >
+          "Remove this play"
+        </button>
+      </div>
+    </form>
+  </section>
 }
