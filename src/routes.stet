@@ -9,6 +9,7 @@ import ./plays
 import ./reports
 import ./reset
 import ./restaging
+import ./sample
 import ./sections
 import ./state { database }
 
@@ -28,6 +29,7 @@ pub fn add(edit router: backend.Router) {
   reports.add_routes(edit router)
   reset.add_routes(edit router)
   restaging.add_routes(edit router)
+  sample.add_routes(edit router)
   sections.add_routes(edit router)
   backend.add_sign_out(edit router, database)
   router.background(() => account_mail.send_codes(database))

@@ -5,6 +5,7 @@ import widgets/dialog
 import ../../share/board { Board }
 import ../../src/account
 import ../../src/plays
+import ../../src/sample
 import ./layout { DialogButtons, Field }
 import ./shell { Shell }
 
@@ -24,7 +25,15 @@ view PlaysScreen() at "/" in Shell {
       </button>
     }
   </header>
-  if @all_plays.is_empty() { <p class="empty">"There are no plays yet."</p> }
+  if @all_plays.is_empty() {
+    <div class="empty">
+      <Icon name={icons.drama}/>
+      <p>"There are no plays yet."</p>
+      if @me.is_director {
+        <button on.click={_ = await Server.sample.add()}>"Load a sample play"</button>
+      }
+    </div>
+  }
   <ul class="cards">
     for play in @all_plays { <PlayCard play={play}/> }
   </ul>
