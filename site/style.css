@@ -10,7 +10,8 @@
 }
 
 h1 { font-size: 2rem }
-h2 { font-size: 1.35rem }
+h2 { font: 700 1.4rem/1.25 var(--font-heading) }
+main section { border-top-color: transparent; padding-top: 0 }
 h1, h2, h3 { overflow-wrap: anywhere }
 .short-form { max-width: 28rem }
 
@@ -32,7 +33,8 @@ fieldset[name=code] { display: contents }
 .actions { justify-content: end; flex-wrap: nowrap; --gap: 0.25rem }
 .actions.row { flex: none; margin-inline-start: auto }
 .fields { display: grid; grid-template-columns: repeat(auto-fit, minmax(7.5rem, 1fr)); gap: 0.75rem; align-items: start }
-.setup { --column-width: 22rem; --gap: 3rem }
+.setup { --column-width: 22rem; column-gap: 3rem }
+.list > li { align-items: center }
 dialog:has(> form) { width: 32rem }
 
 /* Trouble is solid and dark, so that it stands out from what's clear even without its hue. */

@@ -33,7 +33,7 @@ export mutation mark(
 }
 
 // The saved rules would all hold if every report were refused, so this claims just when one isn't.
-fn check_is_current(db: State, at: Viewpoint, staging: Int) {
+pub fn check_is_current(db: State, at: Viewpoint, staging: Int) {
   claim succeeds
     == (db.sections.row((at.play_id, at.section_id)) is not none
       and db.moments.row((at.play_id, at.moment_id))?.staging.number == staging)

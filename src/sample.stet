@@ -4,7 +4,8 @@ import ../share/house { SeatCount, SectionDetails, SectionName, Side, Tier }
 import ../share/play { PlayDetails, Remark, Title }
 import ../share/staging { Label, MomentDetails, Spot, Staging }
 import ../share/verdicts { Verdict }
-import ./state { Play, Report, Section, SignedMoment, State }
+import ./reports { Viewpoint }
+import ./state { Play, Report, ReportKey, Section, SignedMoment, State }
 
 const seating = [
   section("Front left", 24, :front, :left, :left),
@@ -32,42 +33,44 @@ table Beat | marks: Str | spot: Spot   | scene: Label | signer: Label | title: T
   epilogue | "?c?????"  | :down_center | "Epilogue"   | "Prospero"    | "Set me free"        | "He asks for our hands."
 }
 
-// Nobody may report in another's name, so the sample's verdicts are the director's own.
-export mutation add(staff: Staff, edit db: State, edit tx: Tx) -> Text {
+export mutation add(_: Staff, edit db: State, edit tx: Tx) -> Text {
   play_id = tx.new_id()
-  db.plays.insert(play_id, Play {
-    details: PlayDetails { title: "The Tempest", venue: "A sample, with made-up verdicts" },
-  })
+  details = PlayDetails { title: "The Tempest", venue: "A sample, with made-up verdicts" }
+  db.plays.insert(play_id, Play { details })
 
-  var section_ids = List<Text>()
-  for details in seating {
-    id = tx.new_id()
-    db.sections.insert((play_id, id), Section { details })
-    section_ids.push(id)
+  for seats in seating {
+    db.sections.insert((play_id, tx.new_id()), Section { details: seats })
   }
 
-  for position, beat in Beat.all {
-    id = tx.new_id()
-    details = MomentDetails {
-      title: beat.title,
-      scene: beat.scene,
-      signer: beat.signer,
-      cue: beat.cue,
-    }
-
-    staging = Staging { spot: beat.spot, since: tx.now }
-    db.moments.insert((play_id, id), SignedMoment { position, details, staging })
-    for index, section_id in section_ids {
-      verdict = verdict_for(beat.marks[index]) else continue
-      db.reports.put((play_id, id, section_id, staff.id), Report {
-        verdict,
-        staging: 1,
-        at: tx.now,
-      })
-    }
+  for beat in Beat.all {
+    db.moments.insert((play_id, tx.new_id()), beat.staged(tx.now))
   }
 
+  add_verdicts(edit db, tx, play_id)
   play_id
+}
+
+// Nobody may report in another's name, so these are the director's own. Ids sort in the order that
+// they were made, so the saved rows line up with the tables above.
+fn add_verdicts(edit db: State, tx: Tx, play_id: Str) {
+  section_keys = db.sections.keys_in(:under(play_id))
+  for row, moment_key in db.moments.keys_in(:under(play_id)) {
+    for column, section_key in section_keys {
+      verdict = verdict_for(Beat.all[row].marks[column]) else continue
+      at = Viewpoint { play_id, moment_id: moment_key.1, section_id: section_key.1 }
+      reports.check_is_current(db, at, 1)
+      key: ReportKey = (at.play_id, at.moment_id, at.section_id, tx.user_id)
+      db.reports.put(key, Report { verdict, staging: 1, at: tx.now })
+    }
+  }
+}
+
+fn Beat.staged(self, since: Moment) -> SignedMoment {
+  SignedMoment {
+    position: Int(self),
+    details: MomentDetails { title: @title, scene: @scene, signer: @signer, cue: @cue },
+    staging: Staging { spot: @spot, since },
+  }
 }
 
 table verdict_for(mark: u8) -> Verdict? {

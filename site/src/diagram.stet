@@ -36,17 +36,20 @@ view Seats(shading: Shading, wedge: Wedge) {
   live name = wedge.fit(shading.section.details.name, 19.0)
   live caption = wedge.fit(shading.caption, 17.0)
 
-  <a
-    class="seats tone-{shading.tone.name}"
-    href={shading.link}
-    role={if shading.link is none { "img" }}
-    aria-label="{shading.section.details.name}: {shading.caption}"
-  >
-    <path class="floor" d={wedge.outline()}/>
-    <path class="rows" d={wedge.rows()}/>
-    <g transform="translate({@center.x} {@center.y}) rotate({wedge.tilt()})">
-      <text class="name" y="-3" font-size={@name.size}>{@name.text}</text>
-      <text y="18" font-size={@caption.size}>{@caption.text}</text>
-    </g>
-  </a>
+  // Without the group around it, this link would be HTML's and not SVG's.
+  <g>
+    <a
+      class="seats tone-{shading.tone.name}"
+      href={shading.link}
+      role={if shading.link is none { "img" }}
+      aria-label="{shading.section.details.name}: {shading.caption}"
+    >
+      <path class="floor" d={wedge.outline()}/>
+      <path class="rows" d={wedge.rows()}/>
+      <g transform="translate({@center.x} {@center.y}) rotate({wedge.tilt()})">
+        <text class="name" y="-3" font-size={@name.size}>{@name.text}</text>
+        <text y="18" font-size={@caption.size}>{@caption.text}</text>
+      </g>
+    </a>
+  </g>
 }
