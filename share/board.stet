@@ -40,3 +40,7 @@ pub fn Board.reports_from(self, section: Section) -> Int {
 }
 
 pub fn Board.report_count(self) -> Int { @moments.sum(moment => moment.report_count()) }
+
+pub fn Board.is_set_up(self) -> Bool { not @sections.is_empty() and not @moments.is_empty() }
+
+pub fn Board.section(self, id: Str) -> Section? { @sections.first_where(it => it.id == id) }

@@ -78,3 +78,6 @@ dialog:has(> form) { width: 32rem }
 
 .setup-row { display: flex; flex: 1; gap: 0.75rem; align-items: center; min-width: 0; overflow-wrap: anywhere }
 .setup-row small { display: block; color: var(--muted-foreground) }
+
+.beside-diagram { display: grid; gap: 1.5rem 3rem; align-items: start; grid-template-columns: minmax(0, 1fr) }
+@media (min-width: 56rem) { .beside-diagram { grid-template-columns: minmax(0, 6fr) minmax(0, 5fr) } }

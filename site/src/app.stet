@@ -4,10 +4,12 @@ import calls { CallError }
 import site
 import ./layout { Layout }
 import ./account_screen
+import ./choose_seat_screen
 import ./people_screen
 import ./plays_screen
 import ./reset_screens
 import ./setup_screen
+import ./watch_screen
 import ./welcome { WaitingRoom, Welcome }
 
 const config = site.Config {}

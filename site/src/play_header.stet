@@ -3,6 +3,7 @@ import icons { Icon }
 import ../../share/board { Board }
 
 pub table Page | label: Str {
+  watch        | "Watch"
   setup        | "Set up"
 }
 
@@ -14,11 +15,31 @@ pub view PlayHeader(board: Board, current: Page) {
       <p>{board.details.venue}</p>
     </hgroup>
     <nav aria-label="This play">
-      if board.may_direct {
-        <a href="/plays/{board.id}/setup" aria-current={if current == :setup { "page" }}>
-          <Icon name={icons.pencil_ruler}/>"Set up"
+      for page in Page.all if page != :setup or board.may_direct {
+        <a href={address_of(page, board.id)} aria-current={if page == current { "page" }}>
+          <Icon name={icon_for(page)}/>
+          {page.label}
         </a>
       }
     </nav>
+  </div>
+}
+
+fn address_of(page: Page, id: Str) -> Href { "/plays/{id}/{page.name}" }
+
+fn icon_for(page: Page) -> icons.Drawing {
+  match page {
+    :watch => icons.eye
+    :setup => icons.pencil_ruler
+  }
+}
+
+pub view NotSetUp(board: Board) {
+  <div class="empty">
+    <Icon name={icons.armchair}/>
+    <p>"This play needs its seating sections and its signed moments before anyone can watch."</p>
+    if board.may_direct {
+      <a class="button primary" href="/plays/{board.id}/setup">"Set it up"</a>
+    }
   </div>
 }

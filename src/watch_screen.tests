@@ -1,0 +1,97 @@
+// Scenes in which watchers mark moments on the page.
+import test_tabs { BrowserTab, becomes_true, css, wait }
+import server/scenarios { TestClient }
+import ../share/verdicts { Tally }
+import ./company { Rehearsal, rehearsal }
+import ./main { play }
+import ./people { watcher }
+
+with scenarios, test_tabs
+
+fn seated(show: Rehearsal, person: TestClient, section_name: Str) -> BrowserTab {
+  person.open_tab("/plays/{show.id}/watch/{show.section(section_name).id}")
+}
+
+fn pressed(tab: BrowserTab) -> List<Text> { tab.texts(css(".verdicts [aria-pressed=true]")) }
+
+test "a watcher is sent where they'd help most, and marks moments from there" {
+  play(() => {
+    show = rehearsal()
+    for title in ["Storm", "Vow"] { show.mark(show.dee, title, "Left", :clear) }
+    show.mark(show.dee, "Storm", "Balcony", :blocked)
+    tab = watcher("ann").open_tab("/plays/{show.id}/watch")
+    expect tab.is_visible("If you're free to choose, you'd help most in Right.")
+    expect tab.texts(css("main li small")) == ["3 unwatched", "5 unwatched", "4 unwatched"]
+
+    tab.click("Left: 3 unwatched")
+    expect pressed(tab).is_empty()
+    tab.click("Too dim: Secret")
+    tab.click("Blocked: Vow")
+    tab.click("Turned away: Vow")
+    tab.click("Clear: Pardon")
+    tab.click("Take back Pardon")
+    tab.reload()
+    expect pressed(tab) == ["Too dim", "Turned away"]
+    expect tab.is_visible("2 of 5 marked · The Tempest")
+    expect show.tally("Vow", "Left") == Tally { clear: 1, turned_away: 1 }
+
+    tab.click("Change seat")
+    tab.click("Sit here, in Balcony")
+    expect pressed(tab).is_empty()
+  })
+}
+
+test "after a restaging, a watcher has to say that they've seen it before they mark it" {
+  play(() => {
+    show = rehearsal()
+    tab = seated(show, watcher("ann"), "Left")
+    tab.click("Blocked: Vow")
+    show.restage("Vow")
+    expect becomes_true(15s, () => not tab.is_visible("Clear: Vow"))
+    expect tab.texts(css(".restaged")) == ["Staging 2. Ariel comes forward."]
+    tab.click("I've watched the new staging")
+    expect pressed(tab).is_empty()
+    tab.click("Clear: Vow")
+    expect show.tally("Vow", "Left") == Tally { clear: 1 }
+  })
+}
+
+test "a tap that arrives after a restaging is refused, and the watcher is told why" {
+  play(() => {
+    show = rehearsal()
+    tab = seated(show, watcher("ann"), "Left")
+    tab.set_network(:late_request(5s))
+    tab.click("Clear: Vow")
+    expect pressed(tab) == ["Clear"] and tab.is_visible("Saving…")
+    show.restage("Vow")
+    expect becomes_true(
+      20s,
+      () => tab.screen().contains("“Vow” has been restaged, so that wasn't saved."),
+    )
+    wait(10s)  // By now both the tap and the page's repeat of it have arrived.
+    expect show.tally("Vow", "Left") == Tally {}
+  })
+}
+
+test "on a bad network, the last tap is the one that counts" {
+  play(() => {
+    show = rehearsal()
+    tab = seated(show, watcher("ann"), "Left")
+    tab.set_network(each(:lost_reply(1), :late_request(5s), :offline))
+    tab.click("Clear: Vow")
+    wait(1s)
+    tab.set_network(:ok)
+    tab.click("Blocked: Vow")
+    wait(40s)
+    expect show.tally("Vow", "Left") == Tally { blocked: 1 } and pressed(tab) == ["Blocked"]
+  })
+}
+
+test "a watcher whose section is removed is told so" {
+  play(() => {
+    show = rehearsal()
+    tab = seated(show, watcher("ann"), "Left")
+    show.remove_section("Left")
+    expect becomes_true(15s, () => tab.is_visible("That section has been removed."))
+  })
+}
