@@ -81,3 +81,15 @@ dialog:has(> form) { width: 32rem }
 
 .beside-diagram { display: grid; gap: 1.5rem 3rem; align-items: start; grid-template-columns: minmax(0, 1fr) }
 @media (min-width: 56rem) { .beside-diagram { grid-template-columns: minmax(0, 6fr) minmax(0, 5fr) } }
+
+.chips { display: inline-flex; flex-wrap: wrap; gap: 0.3rem 0.4rem; align-items: center; font-size: 0.85rem }
+.moment-heading { display: flex; flex: 1; gap: 0.75rem; align-items: start; min-width: 0; overflow-wrap: anywhere }
+.remedies { --gap: 0.5rem }
+.seat-counts { grid-template-columns: repeat(3, 1fr); text-align: center }
+
+/* The link in such a card's heading covers the whole card. */
+.linked-card { position: relative; display: grid; grid-template: 1fr auto auto / minmax(0, 1fr); gap: 0.9rem }
+.linked-card:hover { border-color: var(--primary) }
+.linked-card h2 { font-size: 1.2rem }
+.linked-card h2 a { color: inherit; text-decoration: none }
+.linked-card h2 a::after { content: ""; position: absolute; inset: 0 }

@@ -7,7 +7,7 @@ import ../share/play { PlayDetails, Title }
 import ../share/staging { MomentDetails }
 import ../share/verdicts { Tally, Verdict }
 import ./moments
-import ./people { director }
+import ./people { director, watcher }
 import ./plays
 import ./reports { Viewpoint }
 import ./restaging
@@ -42,6 +42,27 @@ pub fn rehearsal_by(dee: TestClient) -> Rehearsal {
   }
 
   Rehearsal { dee, id }
+}
+
+// Ann and Bo have reported this much. A dash is unwatched.
+//
+//             Storm  Secret   Vow              Feast  Pardon
+//   Left      clear  too dim  blocked, clear   -      blocked, too dim
+//   Right     clear  clear    -                clear  turned away
+//   Balcony   clear  clear    too dim          -      -
+pub fn watched_rehearsal() -> Rehearsal {
+  (show, ann, bo) = (rehearsal(), watcher("ann"), watcher("bo"))
+  for name in ["Left", "Right", "Balcony"] { show.mark(ann, "Storm", name, :clear) }
+  show.mark(ann, "Secret", "Left", :too_dim)
+  for name in ["Right", "Balcony"] { show.mark(bo, "Secret", name, :clear) }
+  show.mark(ann, "Vow", "Left", :blocked)
+  show.mark(bo, "Vow", "Left", :clear)
+  show.mark(bo, "Vow", "Balcony", :too_dim)
+  show.mark(bo, "Feast", "Right", :clear)
+  show.mark(ann, "Pardon", "Left", :blocked)
+  show.mark(bo, "Pardon", "Left", :too_dim)
+  show.mark(bo, "Pardon", "Right", :turned_away)
+  show
 }
 
 pub fn Rehearsal.board(self) -> Board { @dee.send(Server.plays.one(@id)) }

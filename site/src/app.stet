@@ -5,6 +5,8 @@ import site
 import ./layout { Layout }
 import ./account_screen
 import ./choose_seat_screen
+import ./moment_screen
+import ./moments_screen
 import ./people_screen
 import ./plays_screen
 import ./reset_screens

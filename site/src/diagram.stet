@@ -48,7 +48,7 @@ view Seats(shading: Shading, wedge: Wedge) {
       <path class="rows" d={wedge.rows()}/>
       <g transform="translate({@center.x} {@center.y}) rotate({wedge.tilt()})">
         <text class="name" y="-3" font-size={@name.size}>{@name.text}</text>
-        <text y="18" font-size={@caption.size}>{@caption.text}</text>
+        <text class="caption" y="18" font-size={@caption.size}>{@caption.text}</text>
       </g>
     </a>
   </g>

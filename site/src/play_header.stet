@@ -3,6 +3,7 @@ import icons { Icon }
 import ../../share/board { Board }
 
 pub table Page | label: Str {
+  moments      | "Moments"
   watch        | "Watch"
   setup        | "Set up"
 }
@@ -29,6 +30,7 @@ fn address_of(page: Page, id: Str) -> Href { "/plays/{id}/{page.name}" }
 
 fn icon_for(page: Page) -> icons.Drawing {
   match page {
+    :moments => icons.layout_grid
     :watch => icons.eye
     :setup => icons.pencil_ruler
   }

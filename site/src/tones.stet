@@ -1,6 +1,6 @@
 // How an outcome looks. Each has a word and an icon, so that color is never the only sign of it.
 import icons { Icon }
-import ../../share/verdicts { Verdict }
+import ../../share/verdicts { Tally, Verdict }
 
 // style.css has a class for each of these. The first two are for a diagram that shows no verdicts.
 pub type Tone = plain | chosen | unwatched | clear | blocked | too_dim | turned_away
@@ -29,5 +29,21 @@ pub view VerdictChip(verdict: Verdict?, count: Int? = none) {
   <span class="verdict tone-{tone_of(verdict).name}">
     <VerdictIcon verdict={verdict}/>
     if count is some(times) { "{word_for(verdict)} × {times}" } else { {word_for(verdict)} }
+  </span>
+}
+
+// Clear verdicts from a lost section are only mentioned, so that it can't be taken for a clear one.
+pub view TallyChips(tally: Tally) {
+  <span class="chips">
+    match tally.outcome() {
+      :unwatched => <VerdictChip verdict={none}/>
+      :clear => <VerdictChip verdict={:clear} count={tally.clear}/>
+      :lost => {
+        for trouble in tally.troubles() {
+          <VerdictChip verdict={trouble} count={tally.count(trouble)}/>
+        }
+        if tally.clear > 0 { <span class="muted">"though {tally.clear} saw it"</span> }
+      }
+    }
   </span>
 }

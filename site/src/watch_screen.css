@@ -7,8 +7,6 @@ progress { width: 100% }
 
 .seat-bar { display: grid; gap: 0.5rem }
 .seat-bar > .row { flex-wrap: nowrap }
-.heading { display: flex; gap: 0.75rem; align-items: start }
-.heading hgroup { gap: 0 }
 .restaged { display: flex; gap: 0.5rem; color: var(--primary-text) }
 .restaged :global(svg) { flex: none; width: 1rem; height: 1rem; margin-top: 0.2rem }
 .just-restaged { padding: 0.9rem; border: 2px solid var(--primary); border-radius: var(--radius) }

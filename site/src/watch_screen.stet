@@ -51,7 +51,7 @@ view MomentCard(at: Viewpoint, moment: SignedMoment, report: OwnReport?) {
   var watched = moment.staging.number
 
   <li class="card stack" id="moment-{moment.id}" tabindex="-1">
-    <div class="heading">
+    <div class="moment-heading">
       <span class="moment-number">{moment.number}</span>
       <hgroup>
         <h2>{moment.details.title}</h2>

@@ -1,0 +1,104 @@
+// One moment: its diagram, and what each section reported.
+import icons { Icon }
+import ../../share/board { Board, Section, SignedMoment }
+import ../../share/findings
+import ../../share/verdicts { Tally, Verdict }
+import ../../src/plays
+import ./moment_parts { MomentDiagram, StandingBadge }
+import ./play_header { PlayHeader }
+import ./shell { Shell }
+import ./tones { TallyChips }
+
+view MomentScreen(id: Text, moment_id: Text) at "/plays/{id}/moments/{moment_id}" in Shell {
+  live board = await Server.plays.one(id)
+
+  <PlayHeader board={@board} current={:moments}/>
+  if @board.moments.first_where(it => it.id == moment_id) is some(moment) {
+    <title>"{moment.details.title} · {@board.details.title}"</title>
+    <Heading board={@board} moment={moment}/>
+    <div class="beside-diagram">
+      <div class="stack">
+        <MomentDiagram board={@board} moment={moment} has_links/>
+        <SeatCounts board={@board} moment={moment}/>
+      </div>
+      <div class="stack">
+        <Remedies troubles={findings.troubles(@board, moment)}/>
+        <ul class="list by-section">
+          for section in @board.sections {
+            <SectionRow play_id={id} section={section} tally={moment.tally(section)}/>
+          }
+        </ul>
+      </div>
+    </div>
+  } else {
+    <p class="empty">"That moment has been removed."</p>
+  }
+}
+
+view Heading(board: Board, moment: SignedMoment) {
+  <div class="row">
+    <div class="moment-heading">
+      <span class="moment-number">{moment.number}</span>
+      <hgroup>
+        <div class="row">
+          <h2>{moment.details.title}</h2><StandingBadge board={board} moment={moment}/>
+        </div>
+        <p>
+          {[moment.byline(), Text(moment.staging.spot.label)]
+            .filter(it => not it.is_empty())
+            .join(" · ")}
+        </p>
+        if not moment.details.cue.is_blank() { <p>{moment.details.cue}</p> }
+      </hgroup>
+    </div>
+    <nav class="row actions" aria-label="Other moments">
+      // A moment's number is one more than its index.
+      if board.moments.get(moment.number - 2) is some(previous) {
+        <a
+          class="button icon"
+          href="/plays/{board.id}/moments/{previous.id}"
+          aria-label="Previous moment"
+          data-tip={previous.details.title}
+        >
+          <Icon name={icons.chevron_left}/>
+        </a>
+      }
+      if board.moments.get(moment.number) is some(next) {
+        <a
+          class="button icon"
+          href="/plays/{board.id}/moments/{next.id}"
+          aria-label="Next moment"
+          data-tip={next.details.title}
+        >
+          <Icon name={icons.chevron_right}/>
+        </a>
+      }
+    </nav>
+  </div>
+}
+
+view SeatCounts(board: Board, moment: SignedMoment) {
+  <dl class="stats seat-counts">
+    <div><dt>"Seats lost"</dt><dd>{findings.seats_where(board, moment, :lost)}</dd></div>
+    <div><dt>"Seats clear"</dt><dd>{findings.seats_where(board, moment, :clear)}</dd></div>
+    <div><dt>"Unwatched"</dt><dd>{findings.seats_where(board, moment, :unwatched)}</dd></div>
+  </dl>
+}
+
+view Remedies(troubles: List<Verdict>) {
+  if not troubles.is_empty() {
+    <div class="card stack remedies">
+      <h3>"What to try"</h3>
+      for trouble in troubles {
+        <p><strong>"{trouble.label}. "</strong>{trouble.remedy}</p>
+      }
+    </div>
+  }
+}
+
+view SectionRow(play_id: Str, section: Section, tally: Tally) {
+  <li>
+    <div><a href="/plays/{play_id}/sections/{section.id}">{section.details.name}</a></div>
+    <TallyChips tally={tally}/>
+  </li>
+}

@@ -1,0 +1,72 @@
+// Scenes that read back the diagrams, and the figures beside them.
+import test_tabs { BrowserTab, becomes_true, css }
+import server/scenarios
+import ./company { Rehearsal, rehearsal }
+import ./main { play }
+import ./people { watcher }
+
+with scenarios, test_tabs
+
+// Returns each section's name and color, as the diagram draws them.
+fn shadings(tab: BrowserTab) -> List<Text> {
+  var found = List<Text>()
+  for tone in ["clear", "blocked", "too_dim", "turned_away", "unwatched"] {
+    for name in tab.texts(css(".diagram .tone-{tone} .name")) { found.push("{name} {tone}") }
+  }
+
+  found
+}
+
+test "every moment has a diagram, and the filters pick the right ones" {
+  play(() => {
+    show = company.watched_rehearsal()
+    tab = watcher("cy").open_tab("/plays/{show.id}/moments")
+    expect tab.count(css(".diagram")) == 5
+    expect tab.texts(css(".cards .badge")) == [
+      "Clear everywhere",
+      "Restage: lost in 10 seats",
+      "Restage: lost in 50 seats",
+      "2 sections unwatched",
+      "Restage: lost in 30 seats",
+    ]
+
+    tab.click("To restage (3)")
+    expect tab.texts(css(".cards h2")) == ["Secret", "Vow", "Pardon"]
+    tab.click("To watch (3)")
+    expect tab.texts(css(".cards h2")) == ["Vow", "Feast", "Pardon"]
+  })
+}
+
+test "a moment's screen shows each section's verdicts, and one trouble outweighs a clear" {
+  play(() => {
+    show = company.watched_rehearsal()
+    tab = watcher("cy").open_tab("/plays/{show.id}/moments")
+    tab.click("Vow")
+    expect shadings(tab) == ["Left blocked", "Balcony too_dim", "Right unwatched"]
+    expect tab.texts(css(".diagram .caption")) == ["Blocked", "Unwatched", "Too dim"]
+    expect tab.texts(css(".seat-counts dd")) == ["50", "0", "20"]
+    expect tab.texts(css(".by-section .chips > *"))
+      == ["Blocked × 1", "though 1 saw it", "Unwatched", "Too dim × 1"]
+    expect tab.texts(css(".remedies strong")) == ["Blocked.", "Too dim."]
+
+    tab.click("Next moment")
+    expect shadings(tab) == ["Right clear", "Left unwatched", "Balcony unwatched"]
+    expect tab.texts(css(".seat-counts dd")) == ["0", "20", "50"]
+    tab.click("Next moment")
+    expect tab.texts(css(".diagram .caption")) == ["Blocked +1", "Turned away", "Unwatched"]
+    expect not tab.is_visible("Next moment")
+    tab.click("Previous moment")
+    expect tab.texts(css("h2")).first() == "Feast"
+  })
+}
+
+test "a diagram follows the verdicts as they come in" {
+  play(() => {
+    show = rehearsal()
+    tab = show.dee.open_tab("/plays/{show.id}/moments/{show.moment("Vow").id}")
+    show.mark(watcher("ann"), "Vow", "Right", :turned_away)
+    expect becomes_true(15s, () => shadings(tab).has("Right turned_away"))
+    show.remove_moment("Vow")
+    expect becomes_true(15s, () => tab.is_visible("That moment has been removed."))
+  })
+}
