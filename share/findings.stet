@@ -77,7 +77,16 @@ pub fn to_watch(play: Board) -> List<Journey> {
 
 // ## The whole play
 
-// Out of all the pairs of a moment and a section, how many have this outcome.
-pub fn views_where(play: Board, outcome: Outcome) -> Int {
-  play.moments.sum(moment => sections_where(play, moment, outcome).size)
+// A sightline is one moment, from one section.
+pub data Coverage { watched: Int, sightlines: Int }
+
+pub fn coverage(play: Board) -> Coverage {
+  sightlines = play.moments.size * play.sections.size
+  unwatched = play.moments.sum(moment => sections_where(play, moment, :unwatched).size)
+  Coverage { watched: sightlines - unwatched, sightlines }
+}
+
+// This rounds down, so that it's only 100 when nothing is left.
+pub fn Coverage.percent(self) -> Int {
+  if @sightlines == 0 { 0 } else { @watched * 100 / @sightlines }
 }

@@ -44,7 +44,8 @@ test "the moments to restage are ranked by seats, and not by sections" {
   expect to_restage(show).map(moment => moment.number) == [3, 1, 5]
   expect show.moments.map(moment => seats_where(show, moment, :lost)) == [30, 0, 40, 0, 30]
   expect troubles(show, show.moments[4]) == [:blocked, :too_dim]
-  expect Outcome.all.map(outcome => views_where(show, outcome)) == [5, 5, 5]
+  expect coverage(show) == Coverage { watched: 10, sightlines: 15 }
+    and coverage(show).percent() == 66
 }
 
 test "a moment isn't clear while a section is unwatched, or if there are no sections" {

@@ -33,7 +33,7 @@ fieldset[name=code] { display: contents }
 .actions { justify-content: end; flex-wrap: nowrap; --gap: 0.25rem }
 .actions.row { flex: none; margin-inline-start: auto }
 .fields { display: grid; grid-template-columns: repeat(auto-fit, minmax(7.5rem, 1fr)); gap: 0.75rem; align-items: start }
-.setup { --column-width: 22rem; column-gap: 3rem }
+.spaced { --column-width: 22rem; column-gap: 3rem }
 .list > li { align-items: center }
 dialog:has(> form) { width: 32rem }
 

@@ -13,6 +13,8 @@ import ./reports { Viewpoint }
 import ./restaging
 import ./sections
 
+pub const tempest = PlayDetails { title: "The Tempest", venue: "Main house" }
+
 pub data Rehearsal { dee: TestClient, id: Text }
 
 pub fn section_at(name: SectionName, seats: SeatCount, tier: Tier, side: Side) -> SectionDetails {
@@ -27,7 +29,7 @@ pub fn moment_called(title: Title) -> MomentDetails {
 pub fn rehearsal() -> Rehearsal { rehearsal_by(director()) }
 
 pub fn rehearsal_by(dee: TestClient) -> Rehearsal {
-  id = dee.send(Server.plays.add(PlayDetails { title: "The Tempest", venue: "Main house" }))
+  id = dee.send(Server.plays.add(tempest))
   for details in [
     SectionDetails { name: "Balcony", seats: 40, tier: :balcony, from: :left, to: :right },
     section_at("Right", 20, :front, :right),

@@ -1,12 +1,11 @@
 import test_tabs { css }
 import server/scenarios { anonymous, kill, start }
 import ./account { joined }
+import ./company { tempest }
 import ./main { play }
 import ./people { director, watcher }
 
 with scenarios
-
-const tempest = PlayDetails { title: "The Tempest", venue: "Main house" }
 
 test "a director adds plays, and the newest is listed first" with test_tabs {
   play(() => {

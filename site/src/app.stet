@@ -7,6 +7,7 @@ import ./account_screen
 import ./choose_seat_screen
 import ./moment_screen
 import ./moments_screen
+import ./overview_screen
 import ./people_screen
 import ./plays_screen
 import ./reset_screens

@@ -3,6 +3,7 @@ import icons { Icon }
 import ../../share/board { Board }
 
 pub table Page | label: Str {
+  overview     | "Overview"
   moments      | "Moments"
   watch        | "Watch"
   setup        | "Set up"
@@ -26,10 +27,13 @@ pub view PlayHeader(board: Board, current: Page) {
   </div>
 }
 
-fn address_of(page: Page, id: Str) -> Href { "/plays/{id}/{page.name}" }
+fn address_of(page: Page, id: Str) -> Href {
+  if page == :overview { "/plays/{id}" } else { "/plays/{id}/{page.name}" }
+}
 
 fn icon_for(page: Page) -> icons.Drawing {
   match page {
+    :overview => icons.rows_3
     :moments => icons.layout_grid
     :watch => icons.eye
     :setup => icons.pencil_ruler

@@ -3,9 +3,11 @@ import icons { Icon }
 import router
 import widgets/dialog
 import ../../share/board { Board }
+import ../../share/findings { Journey }
 import ../../src/account
 import ../../src/plays
 import ../../src/sample
+import ./diagram { Diagram, Shading }
 import ./layout { DialogButtons, Field }
 import ./shell { Shell }
 
@@ -41,12 +43,40 @@ view PlaysScreen() at "/" in Shell {
 }
 
 view PlayCard(play: Board) {
-  <li class="card stack">
+  live to_restage = findings.to_restage(play).size
+  live coverage = findings.coverage(play)
+
+  <li class="card linked-card">
     <hgroup>
-      <h2>{play.details.title}</h2>
+      <h2><a href="/plays/{play.id}">{play.details.title}</a></h2>
       <p>{play.details.venue}</p>
     </hgroup>
+    if play.is_set_up() {
+      <Diagram
+        label="Moments lost by each section"
+        shadings={findings.journeys(play).map(shading_for)}
+      />
+      <div class="row">
+        if @to_restage > 0 { <span class="badge danger">"{@to_restage} to restage"</span> }
+        <span class="badge">"{@coverage.percent()}% watched"</span>
+      </div>
+    } else {
+      <p class="muted">"It isn't set up yet."</p>
+    }
   </li>
+}
+
+fn shading_for(journey: Journey) -> Shading {
+  (section, lost, unwatched) = (journey.section, journey.count(:lost), journey.count(:unwatched))
+  if lost > 0 {
+    return Shading { section, tone: :chosen, caption: "Loses {lost}" }
+  }
+
+  if unwatched > 0 {
+    return Shading { section, tone: :unwatched, caption: "{unwatched} unwatched" }
+  }
+
+  Shading { section, tone: :clear, caption: "All clear" }
 }
 
 view NewPlayDialog(on.close) {

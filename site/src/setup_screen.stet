@@ -15,7 +15,7 @@ view SetupScreen(id: Text) at "/plays/{id}/setup" in Shell {
 
   <PlayHeader board={@board} current={:setup}/>
   if @board.may_direct {
-    <div class="columns setup">
+    <div class="columns spaced">
       <SeatingSetup board={@board}/>
       <MomentsSetup board={@board}/>
     </div>

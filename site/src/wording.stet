@@ -1,0 +1,29 @@
+// Phrases that several screens use.
+import ../../share/board { Section }
+import ../../share/findings { Journey }
+import ../../share/runs { Run }
+import ../../share/verdicts { Outcome }
+
+// As in "5–8". People count moments from 1.
+pub fn span_of(run: Run) -> Text {
+  if run.size() == 1 { "{run.end}" } else { "{run.start + 1}–{run.end}" }
+}
+
+// As in "moments 2, 5–8".
+pub fn moments_where(journey: Journey, wanted: Outcome) -> Text {
+  var stretches = List<Run>()
+  for index, outcome in journey.outcomes {
+    if outcome != wanted { continue }
+    start = if stretches.last()?.end == index { stretches.pop()?.start else index } else { index }
+    stretches.push(Run { start, end: index + 1 })
+  }
+
+  noun = if journey.count(wanted) == 1 { "moment" } else { "moments" }
+  "{noun} {stretches.map(span_of).join(", ")}"
+}
+
+pub fn moment_count(count: Int) -> Text { count.with_noun("moment", "moments") }
+
+pub fn names_of(sections: [Section]) -> Text {
+  sections.map(section => Text(section.details.name)).join(", ")
+}

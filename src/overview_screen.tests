@@ -1,0 +1,83 @@
+// Scenes that read back what a play's verdicts add up to. company.tests lays those verdicts out.
+import test_tabs { css }
+import server/scenarios
+import ./company { rehearsal, watched_rehearsal }
+import ./main { play }
+import ./moments
+import ./people { director }
+import ./plays
+
+with scenarios, test_tabs
+
+test "the overview says what to restage, who misses the most, and what's unwatched" {
+  play(() => {
+    show = watched_rehearsal()
+    tab = show.dee.open_tab("/")
+    expect tab.texts(css(".cards .badge")) == ["3 to restage", "73% watched"]
+    expect tab.texts(css(".diagram .caption")) == ["Loses 3", "Loses 1", "Loses 1"]
+    tab.click("The Tempest")
+    expect tab.texts(css(".headlines dd")) == [
+      "3 moments", "1 of 5 clear everywhere",
+      "2 moments", "Left loses 2–3",
+      "73%", "11 of 15 sightlines",
+    ]
+
+    expect tab.texts(css(".to-restage a")) == ["Vow", "Pardon", "Secret"]
+    expect tab.texts(css(".to-restage small"))
+      == ["50 seats: Left, Balcony", "30 seats: Left, Right", "10 seats: Left"]
+    expect tab.texts(css(".to-watch strong")) == ["Balcony", "Left", "Right"]
+    expect tab.texts(css(".to-watch small"))
+      == ["Not yet moments 4–5", "Not yet moment 4", "Not yet moment 3"]
+  })
+}
+
+test "each section's row shows its moments, its longest run and its counts" {
+  play(() => {
+    show = watched_rehearsal()
+    tab = show.dee.open_tab("/plays/{show.id}")
+    left = "tbody tr:has([href$='{show.section("Left").id}'])"
+    expect tab.texts(css("{left} .tone-clear")) == ["1"]
+      and tab.texts(css("{left} .tone-too_dim")) == ["2"]
+    expect tab.texts(css("{left} .tone-blocked")) == ["3", "5"]
+      and tab.texts(css("{left} .tone-unwatched")) == ["4"]
+    expect tab.texts(css(".in-run")) == ["2", "3", "5", "3"]
+    expect tab.texts(css(".run-length")) == ["2 could be 4", "1", "1 could be 3"]
+    expect tab.texts(css("tbody td:nth-child(4)")) == ["3", "1", "1"]
+    expect tab.texts(css("tbody td:nth-child(5)")) == ["1", "1", "2"]
+  })
+}
+
+test "a run follows the order of the story, and a restaging breaks it" {
+  play(() => {
+    show = watched_rehearsal()
+    show.dee.send(Server.moments.move(show.id, show.moment("Feast").id, none))
+    tab = show.dee.open_tab("/plays/{show.id}")
+    expect tab.is_visible("Left loses 2–4")
+    show.restage("Vow")
+    tab.reload()
+    expect tab.texts(css(".run-length")).first() == "1 could be 4"
+    expect tab.texts(css(".to-restage a")) == ["Pardon", "Secret"]
+  })
+}
+
+test "a play that nobody has watched isn't called clear" {
+  play(() => {
+    show = rehearsal()
+    tab = show.dee.open_tab("/plays/{show.id}")
+    expect tab.texts(css(".headlines dd"))
+      == ["0 moments", "0 of 5 clear everywhere", "None so far", "0%", "0 of 15 sightlines"]
+    expect tab.count(css(".strip .tone-unwatched")) == 15
+  })
+}
+
+test "a new play's screens say what it needs" {
+  play(() => {
+    dee = director()
+    id = dee.send(Server.plays.add(company.tempest))
+    tab = dee.open_tab("/plays/{id}")
+    for page in ["Moments", "Watch", "Overview"] {
+      tab.click(page)
+      expect tab.is_visible("Set it up")
+    }
+  })
+}
