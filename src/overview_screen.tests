@@ -81,3 +81,26 @@ test "a new play's screens say what it needs" {
     }
   })
 }
+
+test "a section's screen follows it through the story" {
+  play(() => {
+    show = watched_rehearsal()
+    tab = show.dee.open_tab("/plays/{show.id}")
+    tab.click("Left")
+    expect tab.texts(css(".summary p")) == [
+      "1 clear, 3 lost and 1 unwatched.",
+      "The longest run that it misses is 2 moments, from “Secret” to “Vow”.",
+      "If what's unwatched is lost too, it misses 4 moments at a stretch (2–5).",
+    ]
+
+    expect tab.texts(css(".in-run a")) == ["Secret", "Vow"]
+    expect tab.texts(css(".story .verdict"))
+      == ["Clear × 1", "Too dim × 1", "Blocked × 1", "Unwatched", "Blocked × 1", "Too dim × 1"]
+
+    tab.click("Right: 20 seats")
+    expect tab.texts(css(".summary p")) == [
+      "3 clear, 1 lost and 1 unwatched.",
+      "The longest run that it misses is 1 moment, “Pardon”.",
+    ]
+  })
+}

@@ -11,6 +11,7 @@ import ./overview_screen
 import ./people_screen
 import ./plays_screen
 import ./reset_screens
+import ./section_screen
 import ./setup_screen
 import ./watch_screen
 import ./welcome { WaitingRoom, Welcome }
