@@ -1,9 +1,9 @@
 // Scenes that read back the diagrams, and the figures beside them.
-import test_tabs { BrowserTab, becomes_true, css }
+import test_tabs { BrowserTab, becomes_true, css, role, wait }
 import server/scenarios
 import ./company { Rehearsal, rehearsal }
 import ./main { play }
-import ./people { watcher }
+import ./people { director, watcher }
 
 with scenarios, test_tabs
 
@@ -68,5 +68,44 @@ test "a diagram follows the verdicts as they come in" {
     expect becomes_true(15s, () => shadings(tab).has("Right turned_away"))
     show.remove_moment("Vow")
     expect becomes_true(15s, () => tab.is_visible("That moment has been removed."))
+  })
+}
+
+test "a director restages a moment, and its diagram starts over" {
+  play(() => {
+    show = company.watched_rehearsal()
+    address = "/plays/{show.id}/moments/{show.moment("Vow").id}"
+    expect not watcher("cy").open_tab(address).is_visible(role(:button, "Restage"))
+
+    tab = show.dee.open_tab(address)
+    expect tab.attribute(css(".signer"), "transform") == "translate(0 54)"
+    tab.click("Restage")
+    expect tab.has_text(css("dialog .alert"), "This clears its 3 verdicts for good.")
+    tab.type(css("textarea"), "The mast is struck first.")
+    tab.click("Downstage left")
+    tab.set_network(:lost_reply(1))
+    tab.click("Restage and clear")
+    expect becomes_true(30s, () => not tab.is_visible("Restage and clear"))
+
+    expect shadings(tab) == ["Left unwatched", "Right unwatched", "Balcony unwatched"]
+    expect tab.texts(css(".stagings strong"))
+      == ["Staging 2: Downstage left", "Staging 1: Center stage"]
+    expect tab.is_visible("The mast is struck first.")
+      and tab.is_visible("Was lost in Left, Balcony")
+
+    // Stage left is on the audience's right.
+    expect tab.attribute(css(".signer"), "transform") == "translate(108 82)"
+  })
+}
+
+test "a director whose form was open during another's restaging is stopped" {
+  play(() => {
+    show = rehearsal()
+    tab = director("eve").open_tab("/plays/{show.id}/moments/{show.moment("Vow").id}")
+    tab.click("Restage")
+    show.restage("Vow")
+    wait(each(0s, 20s))
+    tab.click("Restage and clear")
+    expect tab.is_visible("Restage and clear") and show.moment("Vow").staging.number == 2
   })
 }

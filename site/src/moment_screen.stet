@@ -6,6 +6,7 @@ import ../../share/verdicts { Tally, Verdict }
 import ../../src/plays
 import ./moment_parts { MomentDiagram, StandingBadge }
 import ./play_header { PlayHeader }
+import ./restaging_panel { RestageButton, StagingHistory }
 import ./shell { Shell }
 import ./tones { TallyChips }
 
@@ -30,6 +31,7 @@ view MomentScreen(id: Text, moment_id: Text) at "/plays/{id}/moments/{moment_id}
         </ul>
       </div>
     </div>
+    if not moment.earlier.is_empty() { <StagingHistory moment={moment}/> }
   } else {
     <p class="empty">"That moment has been removed."</p>
   }
@@ -51,30 +53,37 @@ view Heading(board: Board, moment: SignedMoment) {
         if not moment.details.cue.is_blank() { <p>{moment.details.cue}</p> }
       </hgroup>
     </div>
-    <nav class="row actions" aria-label="Other moments">
-      // A moment's number is one more than its index.
-      if board.moments.get(moment.number - 2) is some(previous) {
-        <a
-          class="button icon"
-          href="/plays/{board.id}/moments/{previous.id}"
-          aria-label="Previous moment"
-          data-tip={previous.details.title}
-        >
-          <Icon name={icons.chevron_left}/>
-        </a>
-      }
-      if board.moments.get(moment.number) is some(next) {
-        <a
-          class="button icon"
-          href="/plays/{board.id}/moments/{next.id}"
-          aria-label="Next moment"
-          data-tip={next.details.title}
-        >
-          <Icon name={icons.chevron_right}/>
-        </a>
-      }
-    </nav>
+    <div class="row toolbar">
+      if board.may_direct { <RestageButton play_id={board.id} moment={moment}/> }
+      <Neighbors board={board} moment={moment}/>
+    </div>
   </div>
+}
+
+view Neighbors(board: Board, moment: SignedMoment) {
+  <nav class="row actions" aria-label="Other moments">
+    // A moment's number is one more than its index.
+    if board.moments.get(moment.number - 2) is some(previous) {
+      <a
+        class="button icon"
+        href="/plays/{board.id}/moments/{previous.id}"
+        aria-label="Previous moment"
+        data-tip={previous.details.title}
+      >
+        <Icon name={icons.chevron_left}/>
+      </a>
+    }
+    if board.moments.get(moment.number) is some(next) {
+      <a
+        class="button icon"
+        href="/plays/{board.id}/moments/{next.id}"
+        aria-label="Next moment"
+        data-tip={next.details.title}
+      >
+        <Icon name={icons.chevron_right}/>
+      </a>
+    }
+  </nav>
 }
 
 view SeatCounts(board: Board, moment: SignedMoment) {

@@ -22,7 +22,10 @@ view SectionScreen(id: Text, section_id: Text) at "/plays/{id}/sections/{section
         <Story board={@board} journey={journey}/>
       </div>
       <div class="stack">
-        <Diagram label="Follow another section" shadings={findings.journeys(@board).map(it => shading_for(id, it, section_id))}/>
+        <Diagram
+          label="Follow another section"
+          shadings={findings.journeys(@board).map(it => shading_for(id, it, section_id))}
+        />
         <a class="button" href="/plays/{id}/watch/{section_id}">"Watch from here"</a>
       </div>
     </div>
@@ -44,7 +47,9 @@ view Summary(board: Board, journey: Journey) {
   live (missed, possible) = (journey.missed, journey.possible)
 
   <div class="summary">
-    <p>"{journey.count(:clear)} clear, {journey.count(:lost)} lost and {journey.count(:unwatched)} unwatched."</p>
+    <p>
+      "{journey.count(:clear)} clear, {journey.count(:lost)} lost and {journey.count(:unwatched)} unwatched."
+    </p>
     if @missed.size() > 0 {
       first = board.moments[@missed.start].details.title
       last = board.moments[@missed.end - 1].details.title
@@ -54,7 +59,9 @@ view Summary(board: Board, journey: Journey) {
       </p>
     }
     if @possible.size() > @missed.size() {
-      <p>"If what's unwatched is lost too, it misses {moment_count(@possible.size())} at a stretch ({span_of(@possible)})."</p>
+      <p>
+        "If what's unwatched is lost too, it misses {moment_count(@possible.size())} at a stretch ({span_of(@possible)})."
+      </p>
     }
   </div>
 }
