@@ -2,7 +2,9 @@
 // user themselves. An export that's only for directors takes `Staff`.
 import calls
 import server/backend { User }
+import server/private_rows
 import ../share/board { Board }
+import ../share/play { Remark }
 import ./boards
 import ./roles { Role }
 import ./state { Report, ReportKey, State }
@@ -47,4 +49,29 @@ pub fn own_reports(db: State, user: User, play_id: Str, section_id: Str) -> List
 pub fn own_report_key(user: User, play_id: Str, moment_id: Str, section_id: Str) -> ReportKey {
   check_let_in(user)
   (play_id, moment_id, section_id, user.id)
+}
+
+// A director may know who made each report on a moment, and a watcher only which are their own.
+pub fn signed_reports(
+  db: State,
+  user: User,
+  play_id: Str,
+  moment_id: Str,
+) -> List<(ReportKey, Report)> {
+  claim if succeeds {
+    every row in result { row.0.3 == user.id or user.role >= Role.director.rank() }
+  }
+
+  check_let_in(user)
+  rows = db.reports.all().under((play_id, moment_id)).to_list()
+  rows.filter(row => row.0.3 == user.id or is_director(user))
+}
+
+// This is empty if there's no note, or if the user may not read it.
+pub fn note_of(user: User, report: Report) -> Remark {
+  claim result.is_empty() or report.note?.owner == user.id or user.role >= Role.director.rank()
+
+  stored = report.note else return ""
+  reader = private_rows.read_as(if is_director(user) { stored.owner } else { user.id })
+  stored.read(reader)?.text else ""
 }

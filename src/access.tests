@@ -1,10 +1,12 @@
+import calls { Edit }
 import server/access_test { Customer }
 import server/scenarios { anonymous }
 import server/two_worlds
 import ./account { joined, signed_in }
-import ./company { rehearsal_by }
+import ./company { rehearsal, rehearsal_by }
 import ./main { play }
 import ./people { director, invited, watcher }
+import ./reports
 
 // The whole company works on the same plays, so this tests the roles. It finds each export by
 // itself, so one that's added later is tested too.
@@ -28,12 +30,40 @@ test "only directors can tell what a member's email address is" with scenarios {
   })
 }
 
+test "another watcher can't tell what a note says" with scenarios {
+  set_time_limit(5m)
+  two_worlds.run(play, worlds => {
+    (show, ann, bo) = (rehearsal(), watcher("ann"), watcher("bo"))
+    at = show.viewpoint("Vow", "Left")
+    for person in [copy ann, copy bo] { show.mark(person, "Vow", "Left", :blocked) }
+    _ = worlds.secretly_either(
+      owner: ann,
+      outsiders: [bo, joined("new"), anonymous()],
+      () => ann.post_call(Server.reports.set_note(at, 1, Edit.of("", "Kit was in the way"))),
+      () => ann.post_call(Server.reports.set_note(at, 1, Edit.of("", "The mast"))),
+    )
+  })
+}
+
+test "another watcher can't tell who gave a verdict" with scenarios {
+  set_time_limit(5m)
+  two_worlds.run(play, worlds => {
+    (show, ann, bo, cy) = (rehearsal(), watcher("ann"), watcher("bo"), watcher("cy"))
+    marking = Server.reports.mark(show.viewpoint("Vow", "Left"), 1, :blocked)
+    _ = worlds.secretly_either(
+      owner: ann,
+      outsiders: [cy],
+      () => ann.post_call(marking),
+      () => bo.post_call(marking),
+    )
+  })
+}
+
 // Each of these lists what a role may use after `except`, so that a new route is refused too.
 const for_any_account =
   "/_calls/account/* /_calls/reset/* /_calls/session /_calls/sign_out /_calls/live"
 
-const for_watchers =
-  "/_calls/plays/list /_calls/plays/one /_calls/reports/mine /_calls/reports/mark"
+const for_watchers = "/_calls/plays/list /_calls/plays/one /_calls/reports/*"
 
 const only_for_admins = """
   /_calls/people/* except /_calls/people/list /_calls/people/invite /_calls/people/withdraw
@@ -47,7 +77,11 @@ fn set_up_users(name: Str) -> Customer {
   (leaver, leaver_id) = invited("left-{name}", :director)
   expect signed_out.post("/_calls/sign_out", "").status() == 204
   admin.send(Server.people.set_disabled(leaver_id, true))
-  rehearsal_by(boss).mark(member, "Vow", "Left", :blocked)
+  show = rehearsal_by(boss)
+  show.mark(member, "Vow", "Left", :blocked)
+  _ = member.send(
+    Server.reports.set_note(show.viewpoint("Vow", "Left"), 1, Edit.of("", "By {name}"))
+  )
   Customer {
     people: [admin, copy boss, copy member],
     refused: [

@@ -1,18 +1,56 @@
 // What watchers say that they could see.
-import calls
+import calls { Edit }
+import fields
 import server/backend { Tx, User }
+import server/private_rows { Private }
+import ../share/play { Remark }
 import ../share/verdicts { Verdict }
 import ./access
-import ./state { Report, State }
+import ./account
+import ./state { Note, Report, State }
 
 // One moment, as it's seen from one section.
 pub data Viewpoint { play_id: Text, moment_id: Text, section_id: Text }
 
-pub data OwnReport { key moment_id: Text, verdict: Verdict }
+pub data OwnReport { key moment_id: Text, verdict: Verdict, note: Remark }
 
 export query mine(user: User, db: State, play_id: Text, section_id: Text) -> List<OwnReport> {
-  access.own_reports(db, user, play_id, section_id)
-    .map(((moment_id, report)) => OwnReport { moment_id, verdict: report.verdict })
+  own = access.own_reports(db, user, play_id, section_id)
+  own.map(((moment_id, report)) => OwnReport {
+    moment_id,
+    verdict: report.verdict,
+    note: access.note_of(user, report),
+  })
+}
+
+pub data SignedReport {
+  key id: Text,
+  section: Text,
+  watcher: Text,
+  verdict: Verdict,
+  note: Text,
+  at: Moment,
+}
+
+pub SignedReport is fields.Fields
+
+export query on_moment(
+  user: User,
+  db: State,
+  play_id: Text,
+  moment_id: Text,
+) -> List<SignedReport> {
+  access.signed_reports(db, user, play_id, moment_id).map(((key, report)) => {
+    (_, _, section_id, watcher_id) = key
+    SignedReport {
+      id: "{section_id} {watcher_id}",
+      section: db.section(play_id, section_id).details.name,
+      watcher: account.name_of(db, watcher_id),
+      verdict: report.verdict,
+      note: access.note_of(user, report),
+      at: report.at,
+    }
+  })
 }
 
 // `staging` is the number of the one that they watched. With no verdict, this takes theirs back.
@@ -26,10 +64,24 @@ export mutation mark(
 ) {
   key = access.own_report_key(user, at.play_id, at.moment_id, at.section_id)
   check_is_current(db, at, staging)
-  match verdict {
-    some(given) => db.reports.put(key, Report { verdict: given, staging, at: tx.now })
-    none => db.reports.remove(key)
-  }
+  given = verdict else return db.reports.remove(key)
+  note = db.reports.get(key)?.note
+  db.reports.put(key, Report { verdict: given, staging, at: tx.now, note })
+}
+
+export mutation set_note(
+  user: User,
+  edit db: State,
+  at: Viewpoint,
+  staging: Int,
+  change: Edit<Remark>,
+) -> Remark {
+  key = access.own_report_key(user, at.play_id, at.moment_id, at.section_id)
+  check_is_current(db, at, staging)
+  saved = db.reports.get(key) else fail calls.invalid("Give your verdict before you add a note.")
+  text = change.over(access.note_of(user, saved))
+  db.reports.put(key, Report { ..saved, staging, note: Private(user.id, Note { text }) })
+  text
 }
 
 // The saved rules would all hold if every report were refused, so this claims just when one isn't.

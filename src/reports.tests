@@ -18,7 +18,7 @@ test "a verdict counts for its own moment and section, and for no other" {
     expect show.tally("Vow", "Right") == Tally { clear: 1 }
     expect show.tally("Vow", "Balcony") == Tally {} and show.tally("Storm", "Left") == Tally {}
     mine = bo.send(Server.reports.mine(show.id, show.section("Left").id))
-    expect mine == [OwnReport { moment_id: show.moment("Vow").id, verdict: :too_dim }]
+    expect mine == [OwnReport { moment_id: show.moment("Vow").id, verdict: :too_dim, note: "" }]
   })
 }
 
@@ -79,5 +79,20 @@ test "removing a moment or a section removes its reports, and no others" {
     show.remove_section("Left")
     expect scenarios.stored_rows("reports").size == 1
     expect show.tally("Vow", "Right") == Tally { blocked: 1 }
+  })
+}
+
+test "a note needs a verdict on the current staging, and is cleared with it" {
+  play(() => {
+    (show, ann) = (rehearsal(), watcher("ann"))
+    noting = Server.reports.set_note(show.viewpoint("Vow", "Left"), 1, Edit.of("", "The mast"))
+    expect ann.send(noting) fails e and e.message == "Give your verdict before you add a note."
+    show.mark(ann, "Vow", "Left", :blocked)
+    _ = ann.send(noting)
+
+    show.restage("Vow")
+    show.mark(ann, "Vow", "Left", :clear)
+    expect ann.send(noting) fails e and e.message.contains("has been restaged")
+    expect ann.send(Server.reports.mine(show.id, show.section("Left").id))[0].note == ""
   })
 }

@@ -5,10 +5,11 @@ part rules
 import calls
 import unicode
 import server/members
+import server/private_rows { Private }
 import server/saved_state
 import server/store
 import ../share/house { SectionDetails }
-import ../share/play { PlayDetails }
+import ../share/play { PlayDetails, Remark }
 import ../share/staging { MomentDetails, PastStaging, Staging }
 import ../share/verdicts { Verdict }
 import ./roles { Role }
@@ -33,7 +34,10 @@ pub data SignedMoment {
 pub type ReportKey = (Text, Text, Text, Text)
 
 // `staging` is the number of the one that was watched.
-pub data Report { verdict: Verdict, staging: Int, at: Moment }
+pub data Report { verdict: Verdict, staging: Int, at: Moment, note: Private<Note>? = none }
+
+// A note may be frank about a castmate, so only access.note_of can look inside one.
+pub data Note { text: Remark }
 
 pub type State {
   // By user id. Show these to others, and not email addresses.

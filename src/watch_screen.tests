@@ -95,3 +95,26 @@ test "a watcher whose section is removed is told so" {
     expect becomes_true(15s, () => tab.is_visible("That section has been removed."))
   })
 }
+
+test "a note reaches the director with its writer's name, and no other watcher" {
+  play(() => {
+    show = rehearsal()
+    tab = seated(show, watcher("ann"), "Left")
+    tab.click("Too dim: Vow")
+    tab.click("Add a note on Vow")
+    tab.type(css("textarea"), "Kit stood in front.")
+    tab.click("Save note")
+    tab.click("Blocked: Vow")
+    expect tab.texts(css(".note")) == ["Kit stood in front."]
+
+    bo = watcher("bo")
+    show.mark(bo, "Vow", "Right", :clear)
+    address = "/plays/{show.id}/moments/{show.moment("Vow").id}"
+    cells = css(".reports td:not(:last-child)")
+    expect show.dee.open_tab(address).texts(cells)
+      == ["Left", "ann", "Blocked", "Kit stood in front.", "Right", "bo", "Clear", ""]
+    bos_tab = bo.open_tab(address)
+    expect bos_tab.texts(cells) == ["Right", "bo", "Clear", ""]
+    expect not bos_tab.received_text().contains("Kit stood")
+  })
+}

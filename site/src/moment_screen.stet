@@ -4,14 +4,17 @@ import ../../share/board { Board, Section, SignedMoment }
 import ../../share/findings
 import ../../share/verdicts { Tally, Verdict }
 import ../../src/plays
+import ../../src/reports
 import ./moment_parts { MomentDiagram, StandingBadge }
 import ./play_header { PlayHeader }
+import ./reports_table { ReportsTable }
 import ./restaging_panel { RestageButton, StagingHistory }
 import ./shell { Shell }
 import ./tones { TallyChips }
 
 view MomentScreen(id: Text, moment_id: Text) at "/plays/{id}/moments/{moment_id}" in Shell {
   live board = await Server.plays.one(id)
+  live signed = await Server.reports.on_moment(id, moment_id)
 
   <PlayHeader board={@board} current={:moments}/>
   if @board.moments.first_where(it => it.id == moment_id) is some(moment) {
@@ -31,6 +34,9 @@ view MomentScreen(id: Text, moment_id: Text) at "/plays/{id}/moments/{moment_id}
         </ul>
       </div>
     </div>
+    if not @signed.is_empty() {
+      <ReportsTable signed={@signed} is_everyones={@board.may_direct}/>
+    }
     if not moment.earlier.is_empty() { <StagingHistory moment={moment}/> }
   } else {
     <p class="empty">"That moment has been removed."</p>

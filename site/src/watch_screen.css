@@ -32,3 +32,6 @@ progress { width: 100% }
 .verdicts button:hover { border-color: var(--tone-edge) }
 .verdicts button[aria-pressed=true] { border-color: var(--tone-edge); background: var(--tone-fill); color: var(--tone-ink) }
 .verdicts .tone-clear[aria-pressed=true] { border-color: var(--tone-ink) }
+
+.after-verdict { --gap: 1.25rem; min-height: 1.75rem }
+.note { margin: 0; white-space: pre-line }

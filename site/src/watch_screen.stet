@@ -5,6 +5,7 @@ import ../../share/board { SignedMoment }
 import ../../share/verdicts { Verdict }
 import ../../src/plays
 import ../../src/reports { OwnReport, Viewpoint }
+import ./note_editor { NoteEditor }
 import ./shell { Shell }
 import ./tones { VerdictIcon, tone_of }
 
@@ -66,12 +67,7 @@ view MomentCard(at: Viewpoint, moment: SignedMoment, report: OwnReport?) {
       </p>
     }
     if @watched == moment.staging.number {
-      <VerdictButtons
-        at={at}
-        title={moment.details.title}
-        staging={@watched}
-        saved={report?.verdict}
-      />
+      <VerdictButtons at={at} title={moment.details.title} staging={@watched} report={report}/>
     } else {
       <div class="just-restaged stack" role="alert">
         <strong>"This has just been restaged, so its verdicts were cleared."</strong>
@@ -81,13 +77,15 @@ view MomentCard(at: Viewpoint, moment: SignedMoment, report: OwnReport?) {
   </li>
 }
 
-view VerdictButtons(at: Viewpoint, title: Str, staging: Int, saved: Verdict?) {
+view VerdictButtons(at: Viewpoint, title: Str, staging: Int, report: OwnReport?) {
   live pending = Server.reports.mark.pending_for(at)
   live chosen = if @pending is some(call) and call.staging == staging {
     call.verdict
   } else {
-    saved
+    report?.verdict
   }
+
+  var is_writing = false
 
   <div class="verdicts" role="group" aria-label="Could you see the signing in {title}?">
     for verdict in Verdict.all {
@@ -102,18 +100,34 @@ view VerdictButtons(at: Viewpoint, title: Str, staging: Int, saved: Verdict?) {
       </button>
     }
   </div>
-  if @chosen is not none {
-    <div class="row">
-      <small class="muted saving">
-        if @pending is none { "Saved" } else { "Saving…" }
+  if @is_writing and report is some(own) {
+    <NoteEditor at={at} staging={staging} note={own.note} on.close={@is_writing = false}/>
+  } else {
+    note = report?.note else ""
+    if not note.is_blank() { <blockquote class="note">{note}</blockquote> }
+    <div class="row after-verdict">
+      <small class="muted">
+        if @pending is not none {
+          "Saving…"
+        } else if report is none {
+          "Not marked"
+        } else {
+          "Saved"
+        }
       </small>
-      <button
-        class="link end"
-        aria-label="Take back {title}"
-        on.click={Server.reports.mark(at, staging, none)}
-      >
-        "Take back"
-      </button>
+      if report is not none {
+        verb = if note.is_blank() { "Add a note" } else { "Edit note" }
+        <button class="link end" aria-label="{verb} on {title}" on.click={@is_writing = true}>
+          {verb}
+        </button>
+        <button
+          class="link"
+          aria-label="Take back {title}"
+          on.click={Server.reports.mark(at, staging, none)}
+        >
+          "Take back"
+        </button>
+      }
     </div>
   }
 }
