@@ -32,6 +32,7 @@ pub data Board {
   details: PlayDetails,
   sections: List<Section>,      // from front to back, and then from left to right
   moments: List<SignedMoment>,  // in the order of the story
+  on_stage_id: Text? = none,
   may_direct: Bool,
 }
 
@@ -44,3 +45,7 @@ pub fn Board.report_count(self) -> Int { @moments.sum(moment => moment.report_co
 pub fn Board.is_set_up(self) -> Bool { not @sections.is_empty() and not @moments.is_empty() }
 
 pub fn Board.section(self, id: Str) -> Section? { @sections.first_where(it => it.id == id) }
+
+pub fn Board.moment(self, id: Str) -> SignedMoment? { @moments.first_where(it => it.id == id) }
+
+pub fn Board.moment_on_stage(self) -> SignedMoment? { @moment(try @on_stage_id) }

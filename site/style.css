@@ -7,6 +7,7 @@
   --font-heading: "Iowan Old Style", "Palatino Linotype", Palatino, Georgia, "Liberation Serif", serif;
   --font-size: 15px;
   --radius: 10px;
+  --limelight: #ffd166;
 }
 
 h1 { font-size: 2rem }
@@ -93,3 +94,6 @@ dialog:has(> form) { width: 32rem }
 .linked-card h2 { font-size: 1.2rem }
 .linked-card h2 a { color: inherit; text-decoration: none }
 .linked-card h2 a::after { content: ""; position: absolute; inset: 0 }
+
+.on-stage { outline: 3px solid light-dark(#d99a00, var(--limelight)); outline-offset: -1px }
+main:has(.on-stage-bar) { padding-bottom: 7rem }

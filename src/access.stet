@@ -19,20 +19,20 @@ fn check_let_in(user: User) {
 }
 
 // The newest comes first.
-pub fn all_boards(db: State, user: User) -> List<Board> {
+pub fn all_boards(db: State, user: User, now: Moment) -> List<Board> {
   claim if succeeds { user.role >= Role.watcher.rank() }
 
   check_let_in(user)
   var found = List<Board>()
-  for id in db.plays.all().reversed().keys() { found.push(board_of(db, user, id)) }
+  for id in db.plays.all().reversed().keys() { found.push(board_of(db, user, id, now)) }
   found
 }
 
-pub fn board_of(db: State, user: User, play_id: Str) -> Board {
+pub fn board_of(db: State, user: User, play_id: Str, now: Moment) -> Board {
   claim if succeeds { user.role >= Role.watcher.rank() }
 
   check_let_in(user)
-  boards.build(db, play_id, may_direct: is_director(user))
+  boards.build(db, play_id, now, may_direct: is_director(user))
 }
 
 // The user's reports from one section, each with its moment's id.

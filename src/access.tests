@@ -1,6 +1,6 @@
 import calls { Edit }
 import server/access_test { Customer }
-import server/scenarios { anonymous }
+import server/scenarios { TestClient, anonymous }
 import server/two_worlds
 import ./account { joined, signed_in }
 import ./company { rehearsal, rehearsal_by }
@@ -38,10 +38,11 @@ test "another watcher can't tell what a note says" with scenarios {
     for person in [copy ann, copy bo] { show.mark(person, "Vow", "Left", :blocked) }
     _ = worlds.secretly_either(
       owner: ann,
-      outsiders: [bo, joined("new"), anonymous()],
+      outsiders: [copy bo, joined("new"), anonymous()],
       () => ann.post_call(Server.reports.set_note(at, 1, Edit.of("", "Kit was in the way"))),
       () => ann.post_call(Server.reports.set_note(at, 1, Edit.of("", "The mast"))),
     )
+    look_for_reports(bo, at)
   })
 }
 
@@ -49,14 +50,21 @@ test "another watcher can't tell who gave a verdict" with scenarios {
   set_time_limit(5m)
   two_worlds.run(play, worlds => {
     (show, ann, bo, cy) = (rehearsal(), watcher("ann"), watcher("bo"), watcher("cy"))
-    marking = Server.reports.mark(show.viewpoint("Vow", "Left"), 1, :blocked)
+    at = show.viewpoint("Vow", "Left")
+    marking = Server.reports.mark(at, 1, :blocked)
     _ = worlds.secretly_either(
       owner: ann,
-      outsiders: [cy],
+      outsiders: [copy cy],
       () => ann.post_call(marking),
       () => bo.post_call(marking),
     )
+    look_for_reports(cy, at)
   })
+}
+
+fn look_for_reports(outsider: TestClient, at: reports.Viewpoint) {
+  _ = outsider.send(Server.reports.mine(at.play_id, at.section_id))
+  _ = outsider.send(Server.reports.on_moment(at.play_id, at.moment_id))
 }
 
 // Each of these lists what a role may use after `except`, so that a new route is refused too.

@@ -3,11 +3,20 @@ import ../share/board { Board, Section, SignedMoment }
 import ../share/verdicts { Tally }
 import ./state { State }
 
-pub fn build(db: State, play_id: Str, may_direct: Bool) -> Board {
-  details = db.play(play_id).details
+// A call that nobody ended shouldn't still be showing at the next rehearsal.
+const call_lasts = 3h
+
+pub fn build(db: State, play_id: Str, now: Moment, may_direct: Bool) -> Board {
+  play = db.play(play_id)
   sections = sections_of(db, play_id)
   moments = moments_of(db, play_id, sections)
-  Board { id: play_id, details, sections, moments, may_direct }
+  on_stage_id = if play.call is some(call) and now - call.at < call_lasts {
+    some(call.moment_id)
+  } else {
+    none
+  }
+
+  Board { id: play_id, details: play.details, sections, moments, on_stage_id, may_direct }
 }
 
 pub fn sections_of(db: State, play_id: Str) -> List<Section> {

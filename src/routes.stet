@@ -9,6 +9,7 @@ import ./plays
 import ./reports
 import ./reset
 import ./restaging
+import ./run_through
 import ./sample
 import ./sections
 import ./state { database }
@@ -29,6 +30,7 @@ pub fn add(edit router: backend.Router) {
   reports.add_routes(edit router)
   reset.add_routes(edit router)
   restaging.add_routes(edit router)
+  run_through.add_routes(edit router)
   sample.add_routes(edit router)
   sections.add_routes(edit router)
   backend.add_sign_out(edit router, database)

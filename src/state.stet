@@ -18,7 +18,10 @@ import ./roles { Role }
 pub type UserName = Text
   where not it.is_blank() and it.char_count() <= 100, "Enter a name of up to 100 characters."
 
-pub data Play { details: PlayDetails }
+// The moment that a director last said was on stage.
+pub data Call { moment_id: Text, at: Moment }
+
+pub data Play { details: PlayDetails, call: Call? = none }
 pub data Section { details: SectionDetails }
 
 // `position` only sorts the moments, so there may be gaps.

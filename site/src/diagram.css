@@ -3,7 +3,7 @@
 .stage { fill: light-dark(#2b1d2a, #120b12); stroke: light-dark(#2b1d2a, #5b4659); stroke-width: 4; stroke-linejoin: round }
 .stage-name { fill: #c9b3c6; font-size: 18px; letter-spacing: 0.3em }
 .signer { fill: #fff6dc }
-.light { fill: #ffd166; opacity: 0.33 }
+.light { fill: var(--limelight); opacity: 0.33 }
 
 .seats { fill: var(--tone-ink); text-decoration: none; outline: none }
 .floor { fill: var(--tone-fill); stroke: var(--tone-edge); stroke-width: 2; stroke-linejoin: round }

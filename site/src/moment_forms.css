@@ -23,6 +23,6 @@ fieldset { display: block; padding: 0; border: 0 }
 }
 
 .spots label:hover { background: #fff2 }
-.spots label:has(:checked) { background: #ffd166; color: #2b1d2a }
+.spots label:has(:checked) { background: var(--limelight); color: #2b1d2a }
 .spots label:has(:focus-visible) { outline: 2px solid #fff }
 .audience { display: block; margin-top: 0.25rem; color: var(--muted-foreground); text-align: center }

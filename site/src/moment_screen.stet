@@ -6,6 +6,7 @@ import ../../share/verdicts { Tally, Verdict }
 import ../../src/plays
 import ../../src/reports
 import ./moment_parts { MomentDiagram, StandingBadge }
+import ./on_stage_bar { CallButton }
 import ./play_header { PlayHeader }
 import ./reports_table { ReportsTable }
 import ./restaging_panel { RestageButton, StagingHistory }
@@ -17,7 +18,7 @@ view MomentScreen(id: Text, moment_id: Text) at "/plays/{id}/moments/{moment_id}
   live signed = await Server.reports.on_moment(id, moment_id)
 
   <PlayHeader board={@board} current={:moments}/>
-  if @board.moments.first_where(it => it.id == moment_id) is some(moment) {
+  if @board.moment(moment_id) is some(moment) {
     <title>"{moment.details.title} · {@board.details.title}"</title>
     <Heading board={@board} moment={moment}/>
     <div class="beside-diagram">
@@ -60,7 +61,10 @@ view Heading(board: Board, moment: SignedMoment) {
       </hgroup>
     </div>
     <div class="row toolbar">
-      if board.may_direct { <RestageButton play_id={board.id} moment={moment}/> }
+      if board.may_direct {
+        <CallButton board={board} moment={moment} label="Put on stage"/>
+        <RestageButton play_id={board.id} moment={moment}/>
+      }
       <Neighbors board={board} moment={moment}/>
     </div>
   </div>

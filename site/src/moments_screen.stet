@@ -3,6 +3,7 @@ import ../../share/board { Board, SignedMoment }
 import ../../share/findings
 import ../../src/plays
 import ./moment_parts { MomentDiagram, StandingBadge }
+import ./on_stage_bar { CallButton }
 import ./play_header { NotSetUp, PlayHeader }
 import ./shell { Shell }
 
@@ -34,6 +35,11 @@ view MomentsScreen(id: Text, edit show: Filter = :every_moment) at "/plays/{id}/
           </button>
         }
       </div>
+      if @board.may_direct and @board.moment_on_stage() is none {
+        <div class="end">
+          <CallButton board={@board} moment={@board.moments[0]} label="Start a run-through"/>
+        </div>
+      }
     </div>
     if @shown.is_empty() { <p class="empty">{@show.if_empty}</p> }
     <ol class="cards">
@@ -45,7 +51,7 @@ view MomentsScreen(id: Text, edit show: Filter = :every_moment) at "/plays/{id}/
 }
 
 view MomentCard(board: Board, moment: SignedMoment) {
-  <li class="card linked-card">
+  <li class="card linked-card" class.on-stage={moment.id == board.on_stage_id}>
     <div class="moment-heading">
       <span class="moment-number">{moment.number}</span>
       <hgroup>

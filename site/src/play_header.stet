@@ -1,6 +1,7 @@
 // The top of each of a play's screens, with its title and the links to the others.
 import icons { Icon }
 import ../../share/board { Board }
+import ./on_stage_bar { OnStageBar }
 
 pub table Page | label: Str {
   overview     | "Overview"
@@ -25,6 +26,7 @@ pub view PlayHeader(board: Board, current: Page) {
       }
     </nav>
   </div>
+  <OnStageBar board={board}/>
 }
 
 fn address_of(page: Page, id: Str) -> Href {

@@ -6,6 +6,7 @@ import ../../share/verdicts { Verdict }
 import ../../src/plays
 import ../../src/reports { OwnReport, Viewpoint }
 import ./note_editor { NoteEditor }
+import ./on_stage_bar { OnStageBar }
 import ./shell { Shell }
 import ./tones { VerdictIcon, tone_of }
 
@@ -37,6 +38,7 @@ view WatchScreen(id: Text, section_id: Text) at "/plays/{id}/watch/{section_id}"
         <MomentCard
           at={Viewpoint { play_id: id, moment_id: moment.id, section_id }}
           moment={moment}
+          is_on_stage={moment.id == @board.on_stage_id}
           report={@mine.first_where(report => report.moment_id == moment.id)}
         />
       }
@@ -44,14 +46,15 @@ view WatchScreen(id: Text, section_id: Text) at "/plays/{id}/watch/{section_id}"
     <p class="muted">"Each tap is saved. Skip any moment that you didn't watch."</p>
     <a href="/plays/{id}">"See what everyone found"</a>
   </div>
+  <OnStageBar board={@board} is_marking/>
 }
 
-view MomentCard(at: Viewpoint, moment: SignedMoment, report: OwnReport?) {
+view MomentCard(at: Viewpoint, moment: SignedMoment, is_on_stage: Bool, report: OwnReport?) {
   // This doesn't follow a restaging by itself. If it did, a tap that was meant for the old staging
   // would be counted for the new one.
   var watched = moment.staging.number
 
-  <li class="card stack" id="moment-{moment.id}" tabindex="-1">
+  <li class="card stack" class.on-stage={is_on_stage} id="moment-{moment.id}" tabindex="-1">
     <div class="moment-heading">
       <span class="moment-number">{moment.number}</span>
       <hgroup>

@@ -1,0 +1,25 @@
+.on-stage-bar {
+  position: fixed;
+  inset: auto 0.75rem 0.75rem;
+  z-index: 5;
+  display: flex;
+  gap: 0.5rem;
+  align-items: center;
+  max-width: 30rem;
+  margin: 0 auto;
+  padding: 0.6rem 0.75rem 0.6rem 1rem;
+  border: 2px solid var(--limelight);
+  border-radius: var(--radius);
+  background: #2b1d2a;
+  box-shadow: 0 6px 24px #0005;
+}
+
+.on-stage-bar > div { display: grid; flex: 1; min-width: 0 }
+small { color: #e5d5e2 }
+a { overflow: hidden; color: var(--limelight); font-size: 1.15rem; font-weight: 600; text-overflow: ellipsis; white-space: nowrap }
+button { background: #fff2; color: #fff }
+button:hover { background: #fff3 }
+
+/* On a phone, a director's menu is at the bottom too. */
+@media (max-width: 48rem) { .on-stage-bar:has(button) { bottom: 4.5rem } }
+@media print { .on-stage-bar { display: none } }
