@@ -36,12 +36,16 @@ fieldset[name=code] { display: contents }
 .fields { display: grid; grid-template-columns: repeat(auto-fit, minmax(7.5rem, 1fr)); gap: 0.75rem; align-items: start }
 .spaced { --column-width: 22rem; column-gap: 3rem }
 .list > li { align-items: center }
+.list > li > div > :is(small, p) { white-space: normal }
+.list > li > div > a { width: fit-content; font-weight: 600 }
+.headlines > div { border-top: 0 }
 dialog:has(> form) { width: 32rem }
 
 /* Trouble is solid and dark, so that it stands out from what's clear even without its hue. */
 .tone-plain { --tone-fill: var(--muted); --tone-edge: var(--border); --tone-ink: var(--foreground) }
 .tone-chosen { --tone-fill: var(--primary); --tone-edge: var(--primary); --tone-ink: var(--primary-foreground) }
 .tone-unwatched { --tone-fill: var(--background); --tone-edge: light-dark(#948b86, #7d746f); --tone-ink: var(--muted-foreground) }
+.tone-losing { --tone-fill: light-dark(#fbe0e0, #45191e); --tone-edge: light-dark(#eaa6aa, #8c3640); --tone-ink: light-dark(#861824, #ffc9cd) }
 .tone-clear { --tone-fill: light-dark(#d9f0e1, #143524); --tone-edge: light-dark(#9fd3b2, #2b6144); --tone-ink: light-dark(#14532d, #b4e8c7) }
 .tone-blocked { --tone-fill: #bf2a3a; --tone-edge: #bf2a3a; --tone-ink: #fff }
 .tone-too_dim { --tone-fill: light-dark(#37458f, #4858b3); --tone-edge: var(--tone-fill); --tone-ink: #fff }
@@ -83,8 +87,8 @@ dialog:has(> form) { width: 32rem }
 .beside-diagram { display: grid; gap: 1.5rem 3rem; align-items: start; grid-template-columns: minmax(0, 1fr) }
 @media (min-width: 56rem) { .beside-diagram { grid-template-columns: minmax(0, 6fr) minmax(0, 5fr) } }
 
-.chips { display: inline-flex; flex-wrap: wrap; gap: 0.3rem 0.4rem; align-items: center; font-size: 0.85rem }
-.moment-heading { display: flex; flex: 1; gap: 0.75rem; align-items: start; min-width: 0; overflow-wrap: anywhere }
+.chips { display: inline-flex; max-width: none; flex-wrap: wrap; gap: 0.3rem 0.4rem; align-items: center; font-size: 0.85rem }
+.moment-heading { display: flex; flex: 1 1 18rem; gap: 0.75rem; align-items: start; min-width: 0; overflow-wrap: anywhere }
 .remedies { --gap: 0.5rem }
 .seat-counts { grid-template-columns: repeat(3, 1fr); text-align: center }
 
@@ -97,3 +101,10 @@ dialog:has(> form) { width: 32rem }
 
 .on-stage { outline: 3px solid light-dark(#d99a00, var(--limelight)); outline-offset: -1px }
 main:has(.on-stage-bar) { padding-bottom: 7rem }
+.shell nav .badge { background: var(--limelight); color: #2b1d2a }
+
+/* When a section's row becomes a card, its moments need the card's whole width. */
+@media (max-width: 48rem) {
+  .journeys td:has(.strip) { display: block; flex-basis: 100%; grid-column: 1 / -1 }
+  .journeys td:has(.strip)::before { content: none }
+}

@@ -24,10 +24,10 @@ test "every moment has a diagram, and the filters pick the right ones" {
     expect tab.count(css(".diagram")) == 5
     expect tab.texts(css(".cards .badge")) == [
       "Clear everywhere",
-      "Restage: lost in 10 seats",
-      "Restage: lost in 50 seats",
+      "Needs restaging: 10 seats",
+      "Needs restaging: 50 seats",
       "2 sections unwatched",
-      "Restage: lost in 30 seats",
+      "Needs restaging: 30 seats",
     ]
 
     tab.click("To restage (3)")

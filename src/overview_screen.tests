@@ -27,7 +27,7 @@ test "the overview says what to restage, who misses the most, and what's unwatch
       == ["50 seats: Left, Balcony", "30 seats: Left, Right", "10 seats: Left"]
     expect tab.texts(css(".to-watch strong")) == ["Balcony", "Left", "Right"]
     expect tab.texts(css(".to-watch small"))
-      == ["Not yet moments 4–5", "Not yet moment 4", "Not yet moment 3"]
+      == ["Unwatched: moments 4–5", "Unwatched: moment 4", "Unwatched: moment 3"]
   })
 }
 

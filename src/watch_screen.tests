@@ -48,7 +48,8 @@ test "after a restaging, a watcher has to say that they've seen it before they m
     tab.click("Blocked: Vow")
     show.restage("Vow")
     expect becomes_true(15s, () => not tab.is_visible("Clear: Vow"))
-    expect tab.texts(css(".restaged")) == ["Staging 2. Ariel comes forward."]
+    wait(5m)
+    expect tab.texts(css(".restaged")) == ["Restaged 5 minutes ago. Ariel comes forward."]
     tab.click("I've watched the new staging")
     expect pressed(tab).is_empty()
     tab.click("Clear: Vow")

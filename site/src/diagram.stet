@@ -33,8 +33,8 @@ view Signer(spot: Spot) {
 
 view Seats(shading: Shading, wedge: Wedge) {
   live center = wedge.center()
-  live name = wedge.fit(shading.section.details.name, 19.0)
-  live caption = wedge.fit(shading.caption, 17.0)
+  live name = wedge.fit(shading.section.details.name, 22.0)
+  live caption = wedge.fit(shading.caption, min(19.0, @name.size))
 
   // Without the group around it, this link would be HTML's and not SVG's.
   <g>
@@ -48,7 +48,7 @@ view Seats(shading: Shading, wedge: Wedge) {
       <path class="rows" d={wedge.rows()}/>
       <g transform="translate({@center.x} {@center.y}) rotate({wedge.tilt()})">
         <text class="name" y="-3" font-size={@name.size}>{@name.text}</text>
-        <text class="caption" y="18" font-size={@caption.size}>{@caption.text}</text>
+        <text class="caption" y="19" font-size={@caption.size}>{@caption.text}</text>
       </g>
     </a>
   </g>

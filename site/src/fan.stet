@@ -7,7 +7,6 @@ const first_radius = 622.0
 const tier_depth = 84.0
 const tier_gap = 9.0
 const aisle_width = 9.0
-const half_angle = 0.37  // in radians
 
 pub data Point { x: F64, y: F64 }
 
@@ -28,16 +27,21 @@ pub fn Fan.new(sections: [SectionDetails]) -> Fan {
   }
 }
 
+// In radians. Five sections abreast need a wider fan, or their names wouldn't fit.
+fn Fan.half_angle(self) -> F64 {
+  if @has_far_sides { 0.54 } else { 0.37 }
+}
+
 pub fn Fan.view_box(self) -> Text {
   radius = first_radius + F64(max(1, @tiers.size)) * (tier_depth + tier_gap)
-  half_width = point_at(radius, half_angle).x
+  half_width = point_at(radius, @half_angle()).x
   "{(-half_width).to_fixed(0)} -4 {(2.0 * half_width).to_fixed(0)} {(focus_y + radius + 4.0).to_fixed(0)}"
 }
 
 // The angle of a side's left edge, or of its right edge if `edge` is 1.
 fn Fan.angle_of(self, side: Side, edge: F64) -> F64 {
   columns = if @has_far_sides { 5.0 } else { 3.0 }
-  (F64(Int(side) - Int(Side.center)) + edge - 0.5) / columns * 2.0 * half_angle
+  (F64(Int(side) - Int(Side.center)) + edge - 0.5) / columns * 2.0 * @half_angle()
 }
 
 // The part of the fan that one section covers.

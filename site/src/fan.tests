@@ -15,6 +15,7 @@ test "sections that don't overlap in the house don't in the diagram" (
 ) {
   if a.overlaps(b) { return }
   (first, second) = (Fan([a, b]).wedge(a), Fan([a, b]).wedge(b))
+  half_angle = Fan([a, b]).half_angle()
   expect -half_angle < first.left < first.right < half_angle
   expect (first.inner - second.inner).abs() > tier_depth
     or first.right < second.left
@@ -25,5 +26,5 @@ test "a long name is cut short, and a short one isn't" {
   house = [section(:front, :far_left)]
   wedge = Fan(house).wedge(house[0])
   expect wedge.fit("Box", 20.0) == Lettering { text: "Box", size: 20.0 }
-  expect wedge.fit("The wheelchair bay by the door", 20.0).text == "The whee…"
+  expect wedge.fit("The wheelchair bay by the door", 20.0).text == "The wheelchai…"
 }

@@ -26,8 +26,8 @@ pub view JourneyTable(board: Board) {
     column("name", "Section", cell_class: "wrap"),
     column("story", "Moment by moment", cell_class: "wrap", has_data: false),
     column("run", "Longest run"),
-    column("lost", "Lost"),
-    column("unwatched", "Unwatched"),
+    column("lost", "Lost", cell_class: "wide-only"),
+    column("unwatched", "Unwatched", cell_class: "wide-only"),
   ]
   live table = data_table.table(@journeys.map(journey => Row(journey)), row => row.id, @columns)
 

@@ -1,16 +1,20 @@
 // What all the screens share, whether or not anyone is signed in.
 import icons { Icon }
+import router
 import widgets/dialog
 import widgets/toasts
 import widgets/tooltips
 import ./sign_in { SignInAgain }
 
 pub view Layout(children: view()) {
+  // In a dark house, a bright screen would dazzle its watcher and distract the signers.
+  live is_marking = router.segments() is ["plays", _, "watch", _]
+
   <title>"Could You See the Signing"</title>
   if Server.session_ended { <SignInAgain/> }
 
   // An invisible screen keeps its typing and its scroll position.
-  <div class.signed-out={Server.session_ended}>
+  <div class.signed-out={Server.session_ended} class.dark={@is_marking}>
     children()
     <dialog.ConfirmDialog/>
     <toasts.ToastList/>

@@ -30,7 +30,7 @@ pub view StandingBadge(board: Board, moment: SignedMoment) {
 
   match findings.standing(board, moment) {
     :lost => <span class="badge danger">
-      "Restage: lost in {@lost_seats.with_noun("seat", "seats")}"
+      "Needs restaging: {@lost_seats.with_noun("seat", "seats")}"
     </span>
     :clear => <span class="badge success">"Clear everywhere"</span>
     :unwatched => <span class="badge">

@@ -60,7 +60,7 @@ view Heading(board: Board, moment: SignedMoment) {
         if not moment.details.cue.is_blank() { <p>{moment.details.cue}</p> }
       </hgroup>
     </div>
-    <div class="row toolbar">
+    <div class="row">
       if board.may_direct {
         <CallButton board={board} moment={moment} label="Put on stage"/>
         <RestageButton play_id={board.id} moment={moment}/>

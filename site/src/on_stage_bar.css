@@ -17,8 +17,8 @@
 .on-stage-bar > div { display: grid; flex: 1; min-width: 0 }
 small { color: #e5d5e2 }
 a { overflow: hidden; color: var(--limelight); font-size: 1.15rem; font-weight: 600; text-overflow: ellipsis; white-space: nowrap }
-button { background: #fff2; color: #fff }
-button:hover { background: #fff3 }
+.on-stage-bar button { background: #fff2; color: #fff }
+.on-stage-bar button:hover { background: #fff3 }
 
 /* On a phone, a director's menu is at the bottom too. */
 @media (max-width: 48rem) { .on-stage-bar:has(button) { bottom: 4.5rem } }

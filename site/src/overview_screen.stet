@@ -91,7 +91,7 @@ view ToWatch(board: Board) {
         name = journey.section.details.name
         <li>
           <div>
-            <strong>{name}</strong><small>"Not yet {moments_where(journey, :unwatched)}"</small>
+            <strong>{name}</strong><small>"Unwatched: {moments_where(journey, :unwatched)}"</small>
           </div>
           <a
             class="button small"

@@ -69,7 +69,7 @@ view PlayCard(play: Board) {
 fn shading_for(journey: Journey) -> Shading {
   (section, lost, unwatched) = (journey.section, journey.count(:lost), journey.count(:unwatched))
   if lost > 0 {
-    return Shading { section, tone: :chosen, caption: "Loses {lost}" }
+    return Shading { section, tone: :losing, caption: "Loses {lost}" }
   }
 
   if unwatched > 0 {

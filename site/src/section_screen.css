@@ -1,4 +1,5 @@
 .summary { display: grid; gap: 0.25rem }
+.summary p { margin: 0 }
 .story { margin: 0; padding: 0; list-style: none }
 
 .story li {

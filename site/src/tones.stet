@@ -2,8 +2,8 @@
 import icons { Icon }
 import ../../share/verdicts { Tally, Verdict }
 
-// style.css has a class for each of these. The first two are for a diagram that shows no verdicts.
-pub type Tone = plain | chosen | unwatched | clear | blocked | too_dim | turned_away
+// style.css has a class for each of these. The first three are for a diagram of no one moment.
+pub type Tone = plain | chosen | losing | unwatched | clear | blocked | too_dim | turned_away
 
 pub table tone_of(verdict: Verdict?) -> Tone {
   none               => :unwatched

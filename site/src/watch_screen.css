@@ -11,16 +11,17 @@ progress { width: 100% }
 .restaged :global(svg) { flex: none; width: 1rem; height: 1rem; margin-top: 0.2rem }
 .just-restaged { padding: 0.9rem; border: 2px solid var(--primary); border-radius: var(--radius) }
 
+.moment-heading { flex: none }
 .verdicts { display: grid; grid-template-columns: repeat(4, 1fr); gap: 0.4rem }
 
 .verdicts button {
   display: grid;
   gap: 0.25rem;
+  grid-template-rows: auto 2em;
   place-content: center;
-  justify-items: center;
-  min-height: 4.5rem;
-  padding: 0.25rem 0;
-  border: 2px solid var(--border);
+  place-items: center;
+  padding: 0.6rem 0 0.3rem;
+  border: 2px solid color-mix(in oklab, var(--foreground) 24%, transparent);
   border-radius: var(--radius);
   font-size: 0.85rem;
   font-weight: 600;

@@ -1,6 +1,7 @@
 // Where a watcher marks each moment. Their eyes belong on the stage, so a verdict takes one tap on
 // a large button. Other people's verdicts aren't shown here, where they'd sway this one.
 import icons { Icon }
+import widgets/relative_time { RelativeTime }
 import ../../share/board { SignedMoment }
 import ../../share/verdicts { Verdict }
 import ../../src/plays
@@ -66,7 +67,10 @@ view MomentCard(at: Viewpoint, moment: SignedMoment, is_on_stage: Bool, report: 
     if moment.staging.number > 1 {
       <p class="restaged">
         <Icon name={icons.refresh_cw}/>
-        <span><strong>"Staging {moment.staging.number}. "</strong>{moment.staging.change}</span>
+        <span>
+          <strong>"Restaged " <RelativeTime at={moment.staging.since} is_past/> ". "</strong>
+          {moment.staging.change}
+        </span>
       </p>
     }
     if @watched == moment.staging.number {

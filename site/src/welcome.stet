@@ -8,7 +8,7 @@ pub view Welcome() {
       <Icon name={icons.hand} class="emblem"/>
       <h1>"Could you see the signing?"</h1>
       <p>
-        "A line that can't be seen is a line that was never said. Watch a rehearsal, mark each signed moment from your seat, and show the director who would miss the story."
+        "A line that can't be seen is a line that's lost. Watch a rehearsal, mark each signed moment from your seat, and show the director who would miss the story."
       </p>
     </div>
     <SignInForm/>
