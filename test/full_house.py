@@ -1,0 +1,86 @@
+#!/usr/bin/env python3
+"""Runs a very large play through the built server: all 20 sections, 100 moments and a verdict for
+each pair, sent eight at a time. Then it kills the server, and checks that every verdict is back."""
+import http.client, json, os, subprocess, tempfile, time, uuid
+from concurrent.futures import ThreadPoolExecutor
+
+TIERS = ["front", "middle", "rear", "balcony"]
+SIDES = ["far_left", "left", "center", "right", "far_right"]
+VERDICTS = ["clear", "blocked", "too_dim", "turned_away"]
+ADMIN = {"email": "admin@example.com", "password": "a-long-password"}
+
+
+def send(method, path, body=None, cookie=""):
+    connection = http.client.HTTPConnection("127.0.0.1", int(os.environ["PORT"]), timeout=30)
+    headers = {"content-type": "application/json", "idempotency-key": str(uuid.uuid4()),
+               "origin": os.environ["URL"], "cookie": cookie}
+    connection.request(method, path, body, headers)
+    reply = connection.getresponse()
+    text = reply.read()
+    connection.close()
+    assert reply.status < 300, (path, reply.status, text)
+    return reply, text
+
+
+def call(cookie, name, **arguments):
+    _, text = send("POST", f"/_calls/{name}", json.dumps(arguments), cookie)
+    return json.loads(text) if text else None
+
+
+def start(folder):
+    settings = {"DATA": folder, "ADMIN_EMAIL": ADMIN["email"], "ADMIN_PASSWORD": ADMIN["password"]}
+    return subprocess.Popen([os.environ["PROGRAM"]], env=os.environ | settings, stderr=subprocess.DEVNULL)
+
+
+def sign_in():
+    for _ in range(300):
+        try:
+            reply, _ = send("POST", "/_calls/account/sign_in", json.dumps(ADMIN))
+            return "; ".join(value.split(";")[0] for value in reply.headers.get_all("set-cookie"))
+        except ConnectionError:
+            time.sleep(0.1)
+    raise SystemExit("the server didn't start")
+
+
+def rehearse(cookie):
+    """Returns the play's id, and the verdict that was given for each moment and section."""
+    play = call(cookie, "plays/add", details={"title": "Hamlet", "venue": ""})
+    places = [{"name": f"{tier} {side}", "seats": 50, "tier": tier, "from": side, "to": side}
+              for tier in TIERS for side in SIDES]
+    sections = [call(cookie, "sections/add", play_id=play, details=place) for place in places]
+    details = {"title": "t" * 100, "scene": "s" * 60, "signer": "w" * 60, "cue": "c" * 500}
+    moments = [call(cookie, "moments/add", play_id=play, details=details, spot="center") for _ in range(100)]
+    given = {(moment, section): VERDICTS[(i + j * j) % 4]
+             for i, moment in enumerate(moments) for j, section in enumerate(sections)}
+
+    def mark(pair):
+        at = {"play_id": play, "moment_id": pair[0], "section_id": pair[1]}
+        call(cookie, "reports/mark", at=at, staging=1, verdict=given[pair])
+
+    with ThreadPoolExecutor(8) as pool:
+        list(pool.map(mark, given))
+    return play, given
+
+
+def check(cookie, play, given):
+    began = time.monotonic()
+    board = call(cookie, "plays/one", id=play)
+    print(f"read {len(given)} verdicts in {time.monotonic() - began:.3f} s")
+    tallies = {moment["id"]: moment["tallies"] for moment in board["moments"]}
+    for (moment, section), verdict in given.items():
+        counts = {name: count for name, count in tallies[moment][section].items() if count}
+        assert counts == {verdict: 1}, (counts, verdict)
+
+
+def while_serving(folder, work):
+    server = start(folder)
+    try:
+        return work(sign_in())
+    finally:
+        server.kill()
+        server.wait()
+
+
+with tempfile.TemporaryDirectory() as folder:
+    play, given = while_serving(folder, rehearse)
+    while_serving(folder, lambda cookie: check(cookie, play, given))
