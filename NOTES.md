@@ -11,6 +11,8 @@ The brief is silent on these. Each says what the app does today.
   new one replaces it. So someone who reported trouble can later make that "clear", or take it back.
 - **How much trouble means that a moment needs restaging?** One report from one section. The moments
   that lose the most seats are listed first.
+- **Does moving or resizing a section clear its verdicts?** No. That's taken for a correction to the
+  diagram, and the form says to add a new section if the seats are different ones.
 
 ## Rules that must always hold
 
@@ -36,9 +38,25 @@ One server is for one company.
    remove one, except by restaging or removing its moment, or by removing its section or its play.
 7. Only a director changes a play, its sections or its moments.
 8. Nobody sees a play or reports on it until they've been let in.
-9. Only directors see who gave a verdict. Only they and its writer can read a note.
+9. A watcher isn't told who gave any verdict but their own. Only directors and its writer can read
+   a note.
 10. The longest run that's shown for a section is really missed, and no longer one is.
 11. No two sections of a play have the same name, or overlap in the diagram.
 12. Nothing is left behind when a play, a section or a moment is removed.
 
 ## Other rules that a user would notice
+- A house has four tiers and five places across, and a section covers one or more neighboring places
+  in one tier. Its left and right are the audience's. A signer's are the actor's, as in "stage left".
+- Rewording or reordering a moment keeps its verdicts. Changing where its signer stands is a restaging.
+- A restaging keeps the names of the sections that had lost the moment, as history. That never counts
+  as a verdict.
+- If a moment is restaged while a watcher has it on their screen, they have to say that they've
+  watched the new staging before they can mark it.
+- If two directors restage the same staging, the second is refused.
+- If a section has several kinds of trouble, the diagram shows the one that was reported most. In a
+  tie, blocked comes before too dim, and that before turned away.
+- A note stays when its verdict is changed, and goes when that's taken back or cleared.
+- A watcher who is disabled can't sign in, but their reports still count.
+- The marking screen is always dark, and doesn't show other people's verdicts.
+- "On stage now" lapses three hours after the director last called a moment.
+- The sample play is offered while there are no plays. Its verdicts are in the name of whoever loads it.
