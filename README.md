@@ -24,7 +24,9 @@ until there's an admin. Any admin can demote or disable another.
   and nobody reported trouble, and lost just when someone did report trouble.
 - A moment needs restaging just when a section loses it, and the list of those has each one once. It's
   clear everywhere only when every section is clear.
-- Every moment in a section's longest run was lost, and it has no longer run of lost moments.
+- Every moment in a section's longest run was lost, and no run of lost moments is longer.
+- A verdict is only accepted if the staging that it names is the current one, and it's then saved as
+  it was given.
 - No mutation saves a report on any staging but the current one, or changes a staging without
   raising its number and clearing that moment's reports.
 - No mutation lets someone make or change another person's report. One can remove another's only by
@@ -37,7 +39,7 @@ until there's an admin. Any admin can demote or disable another.
 That no two sections share a name or a place is checked on every save, and isn't proved.
 
 The rest is only tested, by `stet test`. That includes putting each tally under the right moment and
-section, saving a good report, the order of lists, counts of seats, how long a run "could be", all
+section, accepting every good report, the order of lists, counts of seats, how long a run "could be", all
 that the page draws, and that no reply shows a play to an outsider, or a note or its writer to another
 watcher. The tests also try late, lost and simultaneous calls, and restarts. `stet test --scripts`
 adds the built server, with 2,000 verdicts.

@@ -15,8 +15,10 @@ pub fn longest_missed(outcomes: [Outcome]) -> Run {
 
   var longest = Run { start: 0, end: 0 }, start: Size = 0
   for index, outcome in outcomes {
-    invariant start <= index and index - start <= longest.size()
+    // `start` is where the latest run began.
     invariant start == 0 or outcomes[start - 1] != :lost
+
+    // No run so far is longer than `longest`.
     invariant has_no_run_over(outcomes, longest.size(), index)
 
     if outcome != :lost {

@@ -62,6 +62,12 @@ export mutation mark(
   staging: Int,
   verdict: Verdict?,
 ) {
+  // A report on any other staging is refused, and one that's accepted is saved as it was given.
+  claim if succeeds {
+    db.moments.row((at.play_id, at.moment_id))?.staging.number == staging
+      and db.reports.row((at.play_id, at.moment_id, at.section_id, user.id))?.verdict == verdict
+  }
+
   key = access.own_report_key(user, at.play_id, at.moment_id, at.section_id)
   check_is_current(db, at, staging)
   given = verdict else return db.reports.remove(key)
