@@ -119,3 +119,18 @@ test "a note reaches the director with its writer's name, and no other watcher" 
     expect not bos_tab.received_text().contains("Kit stood")
   })
 }
+
+test "taking back a verdict asks first if that would delete a note" {
+  play(() => {
+    show = rehearsal()
+    tab = seated(show, watcher("ann"), "Left")
+    tab.click("Blocked: Vow")
+    tab.click("Add a note on Vow")
+    tab.type(css("textarea"), "The mast.")
+    tab.click("Save note")
+    tab.click("Take back Vow")
+    expect show.tally("Vow", "Left") == Tally { blocked: 1 }
+    tab.click("Take both back")
+    expect show.tally("Vow", "Left") == Tally {} and tab.count(css(".note")) == 0
+  })
+}

@@ -4,8 +4,8 @@ import icons { Icon }
 import extra/sortable { Sortable }
 import ../../share/board { Board, SignedMoment }
 import ../../src/moments { Removal }
-import ./layout { RowButtons }
 import ./moment_forms { EditMoment, NewMoment }
+import ./row_buttons { RowButtons }
 
 pub view MomentsSetup(board: Board) {
   live in_order = with_pending_moves(

@@ -7,7 +7,8 @@ import ../../share/board { Board, Section }
 import ../../share/house { SectionDetails, Side, Tier }
 import ../../src/sections { Removal }
 import ./diagram { Diagram, Shading }
-import ./layout { DialogButtons, Field, RowButtons }
+import ./layout { DialogButtons, Field }
+import ./row_buttons { RowButtons }
 
 pub view SeatingSetup(board: Board) {
   var is_adding = false

@@ -4,9 +4,10 @@ import editing { Draft }
 import router
 import ../../share/board { Board }
 import ../../src/plays { Removal }
-import ./layout { Field, confirm_removal }
+import ./layout { Field }
 import ./moments_setup { MomentsSetup }
 import ./play_header { PlayHeader }
+import ./row_buttons { confirm_removal }
 import ./seating_setup { SeatingSetup }
 import ./shell { Shell }
 

@@ -10,29 +10,4 @@ progress { width: 100% }
 .restaged { display: flex; gap: 0.5rem; color: var(--primary-text) }
 .restaged :global(svg) { flex: none; width: 1rem; height: 1rem; margin-top: 0.2rem }
 .just-restaged { padding: 0.9rem; border: 2px solid var(--primary); border-radius: var(--radius) }
-
 .moment-heading { flex: none }
-.verdicts { display: grid; grid-template-columns: repeat(4, 1fr); gap: 0.4rem }
-
-.verdicts button {
-  display: grid;
-  gap: 0.25rem;
-  grid-template-rows: auto 2em;
-  place-content: center;
-  place-items: center;
-  padding: 0.6rem 0 0.3rem;
-  border: 2px solid color-mix(in oklab, var(--foreground) 24%, transparent);
-  border-radius: var(--radius);
-  font-size: 0.85rem;
-  font-weight: 600;
-  line-height: 1.1;
-  text-align: center;
-}
-
-.verdicts :global(svg) { width: 1.5rem; height: 1.5rem }
-.verdicts button:hover { border-color: var(--tone-edge) }
-.verdicts button[aria-pressed=true] { border-color: var(--tone-edge); background: var(--tone-fill); color: var(--tone-ink) }
-.verdicts .tone-clear[aria-pressed=true] { border-color: var(--tone-ink) }
-
-.after-verdict { --gap: 1.25rem; min-height: 1.75rem }
-.note { margin: 0; white-space: pre-line }

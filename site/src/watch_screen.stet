@@ -3,13 +3,11 @@
 import icons { Icon }
 import widgets/relative_time { RelativeTime }
 import ../../share/board { SignedMoment }
-import ../../share/verdicts { Verdict }
 import ../../src/plays
 import ../../src/reports { OwnReport, Viewpoint }
-import ./note_editor { NoteEditor }
 import ./on_stage_bar { OnStageBar }
 import ./shell { Shell }
-import ./tones { VerdictIcon, tone_of }
+import ./verdict_buttons { VerdictButtons }
 
 view WatchScreen(id: Text, section_id: Text) at "/plays/{id}/watch/{section_id}" in Shell {
   live board = await Server.plays.one(id)
@@ -82,59 +80,4 @@ view MomentCard(at: Viewpoint, moment: SignedMoment, is_on_stage: Bool, report: 
       </div>
     }
   </li>
-}
-
-view VerdictButtons(at: Viewpoint, title: Str, staging: Int, report: OwnReport?) {
-  live pending = Server.reports.mark.pending_for(at)
-  live chosen = if @pending is some(call) and call.staging == staging {
-    call.verdict
-  } else {
-    report?.verdict
-  }
-
-  var is_writing = false
-
-  <div class="verdicts" role="group" aria-label="Could you see the signing in {title}?">
-    for verdict in Verdict.all {
-      <button
-        class="plain tone-{tone_of(verdict).name}"
-        aria-label="{verdict.label}: {title}"
-        aria-pressed={@chosen == verdict}
-        on.click={Server.reports.mark(at, staging, verdict)}
-      >
-        <VerdictIcon verdict={verdict}/>
-        {verdict.label}
-      </button>
-    }
-  </div>
-  if @is_writing and report is some(own) {
-    <NoteEditor at={at} staging={staging} note={own.note} on.close={@is_writing = false}/>
-  } else {
-    note = report?.note else ""
-    if not note.is_blank() { <blockquote class="note">{note}</blockquote> }
-    <div class="row after-verdict">
-      <small class="muted">
-        if @pending is not none {
-          "Saving…"
-        } else if report is none {
-          "Not marked"
-        } else {
-          "Saved"
-        }
-      </small>
-      if report is not none {
-        verb = if note.is_blank() { "Add a note" } else { "Edit note" }
-        <button class="link end" aria-label="{verb} on {title}" on.click={@is_writing = true}>
-          {verb}
-        </button>
-        <button
-          class="link"
-          aria-label="Take back {title}"
-          on.click={Server.reports.mark(at, staging, none)}
-        >
-          "Take back"
-        </button>
-      }
-    </div>
-  }
 }
