@@ -16,6 +16,7 @@ main section { border-top-color: transparent; padding-top: 0 }
 h1, h2, h3 { overflow-wrap: anywhere }
 .short-form { max-width: 28rem }
 
+/* ## Signing in */
 .sign-in { width: 100%; max-width: 24rem; margin-inline: auto }
 .signed-out { visibility: hidden }
 .sign-in-again { width: 26rem; border: 0; background: none; box-shadow: none }
@@ -24,6 +25,7 @@ h1, h2, h3 { overflow-wrap: anywhere }
 .sign-in-again::backdrop { background: var(--background) }
 fieldset[name=code] { display: contents }
 
+/* ## Lists and forms */
 .cards {
   display: grid;
   grid-template-columns: repeat(auto-fill, minmax(min(100%, 19rem), 1fr));
@@ -31,8 +33,8 @@ fieldset[name=code] { display: contents }
   padding: 0;
   list-style: none;
 }
-.actions { justify-content: end; flex-wrap: nowrap; --gap: 0.25rem }
-.actions.row { flex: none; margin-inline-start: auto }
+
+.actions { flex: none; flex-wrap: nowrap; justify-content: end; margin-inline-start: auto; --gap: 0.25rem }
 .fields { display: grid; grid-template-columns: repeat(auto-fit, minmax(7.5rem, 1fr)); gap: 0.75rem; align-items: start }
 .spaced { --column-width: 22rem; column-gap: 3rem }
 .list > li { align-items: center }
@@ -41,7 +43,8 @@ fieldset[name=code] { display: contents }
 .headlines > div { border-top: 0 }
 dialog:has(> form) { width: 32rem }
 
-/* Trouble is solid and dark, so that it stands out from what's clear even without its hue. */
+/* ## Verdicts
+   Trouble is a solid color, so that it stands out from what's clear even without its hue. */
 .tone-plain { --tone-fill: var(--muted); --tone-edge: var(--border); --tone-ink: var(--foreground) }
 .tone-chosen { --tone-fill: var(--primary); --tone-edge: var(--primary); --tone-ink: var(--primary-foreground) }
 .tone-unwatched { --tone-fill: var(--background); --tone-edge: light-dark(#948b86, #7d746f); --tone-ink: var(--muted-foreground) }
@@ -69,6 +72,7 @@ dialog:has(> form) { width: 32rem }
 .verdict svg { width: 0.9rem; height: 0.9rem }
 .verdict.tone-unwatched { border-style: dashed }
 
+/* ## Moments */
 .moment-number {
   display: inline-grid;
   flex: none;
@@ -99,6 +103,7 @@ dialog:has(> form) { width: 32rem }
 .linked-card h2 a { color: inherit; text-decoration: none }
 .linked-card h2 a::after { content: ""; position: absolute; inset: 0 }
 
+/* ## What asks for attention */
 .on-stage { outline: 3px solid light-dark(#d99a00, var(--limelight)); outline-offset: -1px }
 main:has(.on-stage-bar) { padding-bottom: 7rem }
 .shell nav .badge { background: var(--limelight); color: #2b1d2a }
