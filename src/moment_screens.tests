@@ -109,3 +109,24 @@ test "a director whose form was open during another's restaging is stopped" {
     expect tab.is_visible("Restage and clear") and show.moment("Vow").staging.number == 2
   })
 }
+
+test "the diagram draws each section where it is in the house" {
+  play(() => {
+    show = rehearsal()
+    tab = show.dee.open_tab("/plays/{show.id}/moments/{show.moment("Vow").id}")
+    stage = tab.bounding_box(css(".stage"))
+    [left, right, balcony] = tab.bounding_boxes(css(".diagram .name")) else panic("three sections")
+    expect left.x < balcony.x < right.x and stage.y + stage.height < left.y < balcony.y
+  })
+}
+
+test "a restaging leaves the signer where they were, unless the director moves them" {
+  play(() => {
+    show = rehearsal()
+    show.restage("Vow")
+    tab = show.dee.open_tab("/plays/{show.id}/moments/{show.moment("Vow").id}")
+    tab.click("Restage")
+    tab.click("Restage and clear")
+    expect tab.texts(css(".stagings strong")).first() == "Staging 3: Downstage center"
+  })
+}

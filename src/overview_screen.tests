@@ -98,9 +98,24 @@ test "a section's screen follows it through the story" {
       == ["Clear × 1", "Too dim × 1", "Blocked × 1", "Unwatched", "Blocked × 1", "Too dim × 1"]
 
     tab.click("Right: 20 seats")
+    expect tab.texts(css(".tone-chosen .name")) == ["Right"]
     expect tab.texts(css(".summary p")) == [
       "3 clear, 1 lost and 1 unwatched.",
       "The longest run that it misses is 1 moment, “Pardon”.",
     ]
+  })
+}
+
+test "a play's card only calls a section clear once it's clear for every moment" {
+  play(() => {
+    show = rehearsal()
+    for title in ["Storm", "Secret", "Vow", "Feast", "Pardon"] {
+      show.mark(show.dee, title, "Left", :clear)
+    }
+
+    show.mark(show.dee, "Vow", "Right", :clear)
+    tab = show.dee.open_tab("/")
+    expect tab.texts(css(".diagram .caption")) == ["All clear", "4 unwatched", "5 unwatched"]
+    expect tab.texts(css(".diagram .tone-clear .name")) == ["Left"]
   })
 }

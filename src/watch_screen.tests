@@ -134,3 +134,12 @@ test "taking back a verdict asks first if that would delete a note" {
     expect show.tally("Vow", "Left") == Tally {} and tab.count(css(".note")) == 0
   })
 }
+
+test "someone who sits down after a restaging can mark it at once" {
+  play(() => {
+    show = rehearsal()
+    show.restage("Vow")
+    seated(show, watcher("ann"), "Left").click("Too dim: Vow")
+    expect show.tally("Vow", "Left") == Tally { too_dim: 1 }
+  })
+}
