@@ -38,7 +38,7 @@ One server is for one company.
    remove one, except by restaging or removing its moment, or by removing its section or its play.
 7. Only a director changes a play, its sections or its moments.
 8. Nobody sees a play or reports on it until they've been let in.
-9. A watcher isn't told who gave any verdict but their own. Only directors and its writer can read
+9. A watcher isn't told who gave any verdict but their own. Only directors, admins and its writer can read
    a note.
 10. The longest run that's shown for a section is really missed, and no longer one is.
 11. No two sections of a play have the same name, or overlap in the diagram.

@@ -1,6 +1,7 @@
 // The page. Each screen is a view with an address. To add one, write it in a file of its own and
 // import that file here.
 import calls { CallError }
+import icons { Icon }
 import site
 import ./layout { Layout }
 import ./account_screen
@@ -14,7 +15,7 @@ import ./reset_screens
 import ./section_screen
 import ./setup_screen
 import ./watch_screen
-import ./welcome { WaitingRoom, Welcome }
+import ./welcome { Welcome }
 
 const config = site.Config {}
 
@@ -25,11 +26,15 @@ view ErrorPage(error: CallError) at else in Layout {
   if error.kind is :signed_out and not Server.session_ended {
     <Welcome/>
   } else if error.code == "waiting" {
-    <WaitingRoom message={error.message}/>
+    <div class="notice">
+      <Icon name={icons.door_open}/>
+      <h1>"Nearly in"</h1>
+      <p>"{error.message} This page will open as soon as they do."</p>
+    </div>
   } else {
-    <main class="flow narrow">
+    <div class="notice">
       <h1>{error.message}</h1>
       <a href="/">"Go to the plays"</a>
-    </main>
+    </div>
   }
 }

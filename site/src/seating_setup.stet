@@ -132,7 +132,7 @@ view EditSection(board: Board, section: Section, on.close) {
 
 view SectionFields(edit section: Draft<SectionDetails>) {
   <div class="fields">
-    <Field label="Name" value={edit @section.name} placeholder="Front left" required autofocus/>
+    <Field label="Name" value={edit @section.name} required autofocus/>
     <Field label="Seats" value={edit @section.seats} inputmode="numeric" required/>
   </div>
   <div class="fields">

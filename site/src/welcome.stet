@@ -1,4 +1,4 @@
-// What someone sees before they're part of the company.
+// What someone sees before they sign in.
 import icons { Icon }
 import ./sign_in { SignInForm }
 
@@ -12,19 +12,5 @@ pub view Welcome() {
       </p>
     </div>
     <SignInForm/>
-  </main>
-}
-
-pub view WaitingRoom(message: Str) {
-  // The refused screen is asked for again at each change, so it opens once they've been let in.
-  task live { await Server.follow_changes() }
-
-  <main class="welcome">
-    <div class="stack">
-      <Icon name={icons.door_open} class="emblem"/>
-      <h1>"Nearly in"</h1>
-      <p>"{message} This page will open as soon as they do."</p>
-      <div><button on.click={Server.sign_out("/")}>"Sign out"</button></div>
-    </div>
   </main>
 }
