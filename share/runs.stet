@@ -13,6 +13,9 @@ pub fn longest_missed(outcomes: [Outcome]) -> Run {
   claim every i in result.start..result.end { outcomes[i] == :lost }
   claim has_no_run_over(outcomes, result.size(), outcomes.size)
 
+  // Of two equal runs, this is the earlier.
+  claim result.size() == 0 or has_no_run_over(outcomes, result.size() - 1, result.end - 1)
+
   var longest = Run { start: 0, end: 0 }, start: Size = 0
   for index, outcome in outcomes {
     // `start` is where the latest run began.
@@ -20,6 +23,7 @@ pub fn longest_missed(outcomes: [Outcome]) -> Run {
 
     // No run so far is longer than `longest`.
     invariant has_no_run_over(outcomes, longest.size(), index)
+    invariant longest.size() == 0 or has_no_run_over(outcomes, longest.size() - 1, longest.end - 1)
 
     if outcome != :lost {
       start = index + 1
@@ -42,5 +46,16 @@ spec fn has_no_run_over(outcomes: [Outcome], limit: Int, count: Int) -> Bool {
 
 // What `longest_missed` would be if every unwatched moment turned out to be lost.
 pub fn longest_possible(outcomes: [Outcome]) -> Run {
+  claim result.end <= outcomes.size
+  claim every i in result.start..result.end { outcomes[i] != :clear }
+
+  // Any longer stretch has a clear moment in it, so no later verdict on the others can make it a
+  // run.
+  claim every from in 0..outcomes.size {
+    every to in from..=outcomes.size {
+      to - from <= result.size() or any i in from..to { outcomes[i] == :clear }
+    }
+  }
+
   longest_missed(outcomes.map(outcome => if outcome == :clear { Outcome.clear } else { :lost }))
 }

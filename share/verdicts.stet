@@ -52,6 +52,12 @@ pub fn Tally.headline(self) -> Verdict? {
   claim (result is none) == (@outcome() == :unwatched)
   claim (result == :clear) == (@outcome() == :clear)
   claim if result is some(verdict) { @count(verdict) > 0 }
+  claim every trouble: Verdict {
+    if trouble != :clear and result is some(shown) {
+      @count(trouble) < @count(shown)
+        or (@count(trouble) == @count(shown) and Int(shown) <= Int(trouble))
+    }
+  }
 
   match @outcome() {
     :unwatched => none
@@ -63,5 +69,9 @@ pub fn Tally.headline(self) -> Verdict? {
 
 // The kinds of trouble that anyone reported.
 pub fn Tally.troubles(self) -> List<Verdict> {
+  claim every verdict: Verdict {
+    result.has(verdict) == (verdict != :clear and @count(verdict) > 0)
+  }
+
   Verdict.all.filter(verdict => verdict != :clear and @count(verdict) > 0)
 }
