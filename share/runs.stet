@@ -1,4 +1,4 @@
-// Stretches of the story that a section misses.
+// Stretches of the story that a section misses, or that nobody has watched from it.
 import ./verdicts { Outcome }
 
 // The moments from index `start` up to `end`, which isn't one of them.
@@ -58,4 +58,26 @@ pub fn longest_possible(outcomes: [Outcome]) -> Run {
   }
 
   longest_missed(outcomes.map(outcome => if outcome == :clear { Outcome.clear } else { :lost }))
+}
+
+// Each unbroken stretch of moments that have this outcome, in the order of the story.
+pub fn stretches(outcomes: [Outcome], wanted: Outcome) -> List<Run> {
+  claim every run in result { run.start < run.end <= outcomes.size }
+  claim every i, outcome in outcomes { (outcome == wanted) == any run in result { run.has(i) } }
+
+  // Two that touched would be one stretch.
+  claim every i in 1..result.size { result[i - 1].end < result[i].start }
+
+  var found = List<Run>()
+  for index, outcome in outcomes {
+    invariant every run in found { run.start < run.end <= index }
+    invariant every i in 0..index { (outcomes[i] == wanted) == any run in found { run.has(i) } }
+    invariant every i in 1..found.size { found[i - 1].end < found[i].start }
+
+    if outcome != wanted { continue }
+    start = if found.last()?.end == index { found.pop()?.start else index } else { index }
+    found.push(Run { start, end: index + 1 })
+  }
+
+  found
 }

@@ -11,13 +11,7 @@ pub fn span_of(run: Run) -> Text {
 
 // As in "moments 2, 5–8".
 pub fn moments_where(journey: Journey, wanted: Outcome) -> Text {
-  var stretches = List<Run>()
-  for index, outcome in journey.outcomes {
-    if outcome != wanted { continue }
-    start = if stretches.last()?.end == index { stretches.pop()?.start else index } else { index }
-    stretches.push(Run { start, end: index + 1 })
-  }
-
+  stretches = runs.stretches(journey.outcomes, wanted)
   noun = if journey.count(wanted) == 1 { "moment" } else { "moments" }
   "{noun} {stretches.map(span_of).join(", ")}"
 }
