@@ -63,7 +63,9 @@ pub fn longest_possible(outcomes: [Outcome]) -> Run {
 // Each unbroken stretch of moments that have this outcome, in the order of the story.
 pub fn stretches(outcomes: [Outcome], wanted: Outcome) -> List<Run> {
   claim every run in result { run.start < run.end <= outcomes.size }
-  claim every i, outcome in outcomes { (outcome == wanted) == any run in result { run.has(i) } }
+  claim every i, outcome in outcomes {
+    (outcome == wanted) == any run in result { run.has(i) }
+  }
 
   // Two that touched would be one stretch.
   claim every i in 1..result.size { result[i - 1].end < result[i].start }
@@ -71,7 +73,10 @@ pub fn stretches(outcomes: [Outcome], wanted: Outcome) -> List<Run> {
   var found = List<Run>()
   for index, outcome in outcomes {
     invariant every run in found { run.start < run.end <= index }
-    invariant every i in 0..index { (outcomes[i] == wanted) == any run in found { run.has(i) } }
+    invariant every i in 0..index {
+      (outcomes[i] == wanted) == any run in found { run.has(i) }
+    }
+
     invariant every i in 1..found.size { found[i - 1].end < found[i].start }
 
     if outcome != wanted { continue }

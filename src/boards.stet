@@ -1,12 +1,16 @@
 // Gathers a play's rows into what the company sees of it. access.stet decides who that is.
 import ../share/board { Board, Section, SignedMoment }
-import ../share/verdicts { Tally }
-import ./state { State }
+import ../share/verdicts { Tally, Verdict }
+import ./state { ReportKey, State }
 
 // A call that nobody ended shouldn't still be showing at the next rehearsal.
 const call_lasts = 3h
 
 pub fn build(db: State, play_id: Str, now: Moment, may_direct: Bool) -> Board {
+  claim succeeds == (db.plays.row(play_id) is not none)
+  claim if succeeds { result.id == play_id and is_faithful(db, result) }
+  claim if succeeds { result.may_direct == may_direct }
+
   play = db.play(play_id)
   sections = sections_of(db, play_id)
   moments = moments_of(db, play_id, sections)
@@ -20,12 +24,17 @@ pub fn build(db: State, play_id: Str, now: Moment, may_direct: Bool) -> Board {
 }
 
 pub fn sections_of(db: State, play_id: Str) -> List<Section> {
+  claim are_the_sections(db, play_id, result)
+
   rows = db.sections.all().under(play_id).to_list()
   sections = rows.map(((key, saved)) => Section { id: key.1, details: saved.details })
   sections.sorted_by(section => (Int(section.details.tier), Int(section.details.from)))
 }
 
 fn moments_of(db: State, play_id: Str, sections: [Section]) -> List<SignedMoment> {
+  claim are_the_moments(db, play_id, result)
+  claim every moment in result { has_its_tallies(db, play_id, moment, sections) }
+
   var moments = List<SignedMoment>()
   for index, row in db.moments_in_order(play_id) {
     (id, saved) = row
@@ -35,31 +44,157 @@ fn moments_of(db: State, play_id: Str, sections: [Section]) -> List<SignedMoment
       details: saved.details,
       staging: saved.staging,
       earlier: saved.earlier,
-      tallies: Map.of(sections, section => (section.id, tally_of(db, play_id, id, section.id))),
+      tallies: tallies_of(db, play_id, id, sections),
     })
   }
 
   moments
 }
 
+fn tallies_of(db: State, play_id: Str, moment_id: Str, sections: [Section]) -> Map<Text, Tally> {
+  claim every section in sections {
+    result.get(section.id) is some(tally)
+      and is_the_tally(db, play_id, moment_id, section.id, tally)
+  }
+
+  claim every id, _ in result {
+    any section in sections { section.id == id }
+  }
+
+  var tallies = Map<Text, Tally>()
+  for section in sections {
+    tallies[section.id] = tally_of(db, play_id, moment_id, section.id)
+  }
+
+  tallies
+}
+
 pub fn tally_of(db: State, play_id: Str, moment_id: Str, section_id: Str) -> Tally {
-  // Tally's claims say this of a list of verdicts. These say it of the reports that are saved.
-  spec has_report = any watcher: Text {
-    db.reports.row((play_id, moment_id, section_id, watcher)) is not none
-  }
-
-  spec has_trouble = any watcher: Text {
-    db.reports.row((play_id, moment_id, section_id, watcher)) is some(report)
-      and report.verdict != :clear
-  }
-
-  claim (result.outcome() == :clear) == (has_report and not has_trouble)
-  claim (result.outcome() == :lost) == has_trouble
+  claim is_the_tally(db, play_id, moment_id, section_id, result)
 
   keys = db.reports.keys_in(:under((play_id, moment_id, section_id)))
   verdicts = keys.map(key => db.reports.get(key)?.verdict else panic("its key was just listed"))
   prove every key in keys { key == (play_id, moment_id, section_id, key.3) }
-  prove has_report == not keys.is_empty()
-  prove has_trouble == verdicts.any(it => it != :clear)
+  proof same_members_sorted(keys, report_keys(db, play_id, moment_id, section_id), (a, b) => a < b)
+  prove was_watched(db, play_id, moment_id, section_id) == not keys.is_empty()
+  prove had_trouble(db, play_id, moment_id, section_id) == verdicts.any(it => it != :clear)
   Tally(verdicts)
+}
+
+// ## What a board has to show
+
+pub spec fn are_all_the_plays(db: State, listed: [Board]) -> Bool {
+  are_all_there = every id: Text {
+    if db.plays.row(id) is not none {
+      any board in listed { board.id == id }
+    }
+  }
+
+  are_all_there and every board in listed { is_faithful(db, board) }
+}
+
+pub spec fn is_faithful(db: State, board: Board) -> Bool {
+  opaque
+  db.plays.row(board.id)?.details == board.details
+    and are_the_sections(db, board.id, board.sections)
+    and are_the_moments(db, board.id, board.moments)
+    and every moment in board.moments { has_its_tallies(db, board.id, moment, board.sections) }
+}
+
+// Each of the play's sections is there once, from front to back and then from left to right.
+spec fn are_the_sections(db: State, play_id: Str, sections: [Section]) -> Bool {
+  are_saved = every section in sections {
+    db.sections.row((play_id, section.id))?.details == section.details
+  }
+
+  are_all_there = every id: Text {
+    if db.sections.row((play_id, id)) is not none {
+      any section in sections { section.id == id }
+    }
+  }
+
+  are_in_order = every i in 1..sections.size {
+    (first, next) = (sections[i - 1].details, sections[i].details)
+    Int(first.tier) < Int(next.tier)
+      or (first.tier == next.tier and Int(first.from) <= Int(next.from))
+  }
+
+  are_saved and are_all_there and are_in_order and sections.all_distinct(section => section.id)
+}
+
+// Each of the play's moments is there once, numbered in the order of the story.
+spec fn are_the_moments(db: State, play_id: Str, moments: [SignedMoment]) -> Bool {
+  are_saved = every index, moment in moments {
+    db.moments.row((play_id, moment.id)) is some(saved)
+      and moment.number == index + 1
+      and moment.details == saved.details
+      and moment.staging == saved.staging
+      and moment.earlier == saved.earlier
+  }
+
+  are_all_there = every id: Text {
+    if db.moments.row((play_id, id)) is not none {
+      any moment in moments { moment.id == id }
+    }
+  }
+
+  are_in_order = every j in 0..moments.size {
+    every i in 0..j {
+      db.position(play_id, moments[i].id) <= db.position(play_id, moments[j].id)
+    }
+  }
+
+  are_saved and are_all_there and are_in_order and moments.all_distinct(moment => moment.id)
+}
+
+// This looks each tally up as the page does.
+spec fn has_its_tallies(
+  db: State,
+  play_id: Str,
+  moment: SignedMoment,
+  sections: [Section],
+) -> Bool {
+  are_right = every section in sections {
+    is_the_tally(db, play_id, moment.id, section.id, moment.tally(section))
+  }
+
+  are_right and every id, _ in moment.tallies {
+    any section in sections { section.id == id }
+  }
+}
+
+// Tally's claims say this of a list of verdicts. This says it of the reports that are saved.
+spec fn is_the_tally(
+  db: State,
+  play_id: Str,
+  moment_id: Str,
+  section_id: Str,
+  tally: Tally,
+) -> Bool {
+  has_report = was_watched(db, play_id, moment_id, section_id)
+  has_trouble = had_trouble(db, play_id, moment_id, section_id)
+  keys = report_keys(db, play_id, moment_id, section_id)
+  (tally.outcome() == :clear) == (has_report and not has_trouble)
+    and (tally.outcome() == :lost) == has_trouble
+    and every verdict: Verdict {
+      tally.count(verdict) == keys.count(key => db.reports.row(key)?.verdict == verdict)
+    }
+}
+
+spec fn report_keys(db: State, play_id: Str, moment_id: Str, section_id: Str) -> [ReportKey] {
+  all_keys = db.reports.entries().map(row => row.0)
+  all_keys.filter(key => key.0 == play_id and key.1 == moment_id and key.2 == section_id)
+}
+
+spec fn was_watched(db: State, play_id: Str, moment_id: Str, section_id: Str) -> Bool {
+  any watcher: Text {
+    db.reports.row((play_id, moment_id, section_id, watcher)) is not none
+  }
+}
+
+spec fn had_trouble(db: State, play_id: Str, moment_id: Str, section_id: Str) -> Bool {
+  any watcher: Text {
+    db.reports.row((play_id, moment_id, section_id, watcher)) is some(report)
+      and report.verdict != :clear
+  }
 }

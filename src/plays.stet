@@ -4,13 +4,21 @@ import server/backend { Now, Staff, Tx, User }
 import ../share/board { Board }
 import ../share/play { PlayDetails }
 import ./access
+import ./boards
+import ./roles { Role }
 import ./state { Play, State }
 
 export query list(user: User, now: Now, db: State) -> List<Board> {
+  claim succeeds == (user.role >= Role.watcher.rank())
+  claim if succeeds { boards.are_all_the_plays(db, result) }
+
   access.all_boards(db, user, now)
 }
 
 export query one(user: User, now: Now, db: State, id: Text) -> Board {
+  claim succeeds == (user.role >= Role.watcher.rank() and db.plays.row(id) is not none)
+  claim if succeeds { result.id == id and boards.is_faithful(db, result) }
+
   access.board_of(db, user, id, now)
 }
 

@@ -82,8 +82,24 @@ pub fn State.moment(self, play_id: Str, id: Str) -> SignedMoment {
 
 // Each comes with its id.
 pub fn State.moments_in_order(self, play_id: Str) -> List<(Text, SignedMoment)> {
+  claim every (id, moment) in result { identical(@moments.row((play_id, id)), some(moment)) }
+  claim every id: Text {
+    if @moments.row((play_id, id)) is not none {
+      any row in result { row.0 == id }
+    }
+  }
+
+  claim result.all_distinct(row => row.0)
+  claim every j in 0..result.size {
+    every i in 0..j { result[i].1.position <= result[j].1.position }
+  }
+
   rows = @moments.all().under(play_id).to_list().map(((key, moment)) => (key.1, moment))
   rows.sorted_by(row => row.1.position)
+}
+
+pub spec fn State.position(self, play_id: Str, moment_id: Str) -> Int {
+  @moments.row((play_id, moment_id))?.position else 0
 }
 
 pub fn State.other_sections(self, play_id: Str, id: Str) -> List<SectionDetails> {
