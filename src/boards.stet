@@ -192,7 +192,7 @@ spec fn was_watched(db: State, play_id: Str, moment_id: Str, section_id: Str) ->
   }
 }
 
-spec fn had_trouble(db: State, play_id: Str, moment_id: Str, section_id: Str) -> Bool {
+pub spec fn had_trouble(db: State, play_id: Str, moment_id: Str, section_id: Str) -> Bool {
   any watcher: Text {
     db.reports.row((play_id, moment_id, section_id, watcher)) is some(report)
       and report.verdict != :clear

@@ -18,6 +18,28 @@ export mutation restage(
   spot: Spot,
   change: Remark,
 ) {
+  claim succeeds == ((old db).moments.row((play_id, id))?.staging.number == seen.value)
+  claim if fails { identical(db, old db) }
+
+  // This moment gets the staging that was asked for, and the one that it had becomes history.
+  claim if succeeds {
+    (old db).moments.row((play_id, id)) is some(was)
+      and db.moments.row((play_id, id)) is some(now)
+      and now.staging == Staging { number: now.staging.number, spot, change, since: tx.now }
+      and now.staging.number == was.staging.number + 1
+      and now.earlier
+        == was.earlier
+          + [PastStaging { staging: was.staging, lost_in: lost_in(old db, play_id, id) }]
+      and (now.position, now.details) == (was.position, was.details)
+  }
+
+  // Every verdict on it goes, and every verdict on another stays, whoever gave it.
+  claim if succeeds { are_cleared(old db, db, play_id, id) }
+
+  // Nothing else changes, so no other moment is restaged.
+  claim db.moments.differs_only_at((old db).moments, (play_id, id))
+  claim identical(db, State { ..old db, moments: db.moments, reports: db.reports })
+
   var moment = db.moment(play_id, id)
   seen.check_unchanged(moment.staging.number, message: already_restaged)
   moment.earlier.push(PastStaging { staging: moment.staging, lost_in: lost_in(db, play_id, id) })
@@ -31,20 +53,29 @@ const already_restaged =
 
 // The names of the sections that lose this moment.
 fn lost_in(db: State, play_id: Str, id: Str) -> List<Text> {
+  claim result
+    == boards.sections_of(db, play_id)
+      .filter(section => boards.had_trouble(db, play_id, id, section.id))
+      .map(section => Text(section.details.name))
+
   boards.sections_of(db, play_id)
     .filter(section => boards.tally_of(db, play_id, id, section.id).outcome() == :lost)
     .map(section => Text(section.details.name))
 }
 
 fn clear_reports(edit db: State, play_id: Str, id: Str) {
-  // Every verdict on this moment goes, and every verdict on another stays.
-  claim every key: ReportKey {
-    if key.0 == play_id and key.1 == id {
-      db.reports.row(key) is none
-    } else {
-      identical(db.reports.row(key), (old db).reports.row(key))
-    }
-  }
+  claim are_cleared(old db, db, play_id, id)
 
   _ = db.reports.remove_range(:under((play_id, id)))
+}
+
+// Whether every report on this moment has gone, and every other is as it was.
+pub spec fn are_cleared(before: State, after: State, play_id: Str, id: Str) -> Bool {
+  every key: ReportKey {
+    if key.0 == play_id and key.1 == id {
+      after.reports.row(key) is none
+    } else {
+      identical(after.reports.row(key), before.reports.row(key))
+    }
+  }
 }
