@@ -73,6 +73,12 @@ pub fn signed_reports(
 pub fn note_of(user: User, report: Report) -> Remark {
   claim result.is_empty() or report.note?.owner == user.id or user.role >= Role.director.rank()
 
+  // Its writer and the directors get it as it was written.
+  claim if report.note is some(stored)
+      and (stored.owner == user.id or user.role >= Role.director.rank()) {
+    stored.read(private_rows.read_as(stored.owner))?.text == result
+  }
+
   stored = report.note else return ""
   reader = private_rows.read_as(if is_director(user) { stored.owner } else { user.id })
   stored.read(reader)?.text else ""

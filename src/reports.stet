@@ -7,7 +7,8 @@ import ../share/play { Remark }
 import ../share/verdicts { Verdict }
 import ./access
 import ./account
-import ./state { Note, Report, State }
+import ./roles { Role }
+import ./state { Note, Report, ReportKey, State }
 
 // One moment, as it's seen from one section.
 pub data Viewpoint { play_id: Text, moment_id: Text, section_id: Text }
@@ -62,11 +63,19 @@ export mutation mark(
   staging: Int,
   verdict: Verdict?,
 ) {
-  // A report on any other staging is refused, and one that's accepted is saved as it was given.
+  spec own = (at.play_id, at.moment_id, at.section_id, user.id)
+
+  // A report on any other staging is refused, and every good one is accepted.
+  claim succeeds == may_report(old db, user, at, staging)
+  claim if fails { identical(db, old db) }
+
+  // It's saved as it was given, and any note stays with it.
   claim if succeeds {
-    db.moments.row((at.play_id, at.moment_id))?.staging.number == staging
-      and db.reports.row((at.play_id, at.moment_id, at.section_id, user.id))?.verdict == verdict
+    db.reports.row(own)?.verdict == verdict
+      and (verdict is none or identical(db.reports.row(own)?.note, (old db).reports.row(own)?.note))
   }
+
+  claim differs_only_in_report(old db, db, own)
 
   key = access.own_report_key(user, at.play_id, at.moment_id, at.section_id)
   check_is_current(db, at, staging)
@@ -82,12 +91,43 @@ export mutation set_note(
   staging: Int,
   change: Edit<Remark>,
 ) -> Remark {
+  spec own = (at.play_id, at.moment_id, at.section_id, user.id)
+
+  // `over` refuses an edit of a note that has since changed.
+  claim succeeds
+    == (may_report(old db, user, at, staging)
+      and (old db).reports.row(own) is some(was)
+      and change.over(access.note_of(user, was)) returns _)
+  claim if fails { identical(db, old db) }
+
+  // The note is saved as it was written, for its writer, and the verdict stays as it was.
+  claim if succeeds {
+    (old db).reports.row(own) is some(was)
+      and db.reports.row(own) is some(now)
+      and change.over(access.note_of(user, was)) == result
+      and identical(now.note, some(Private(user.id, Note { text: result })))
+      and (now.verdict, now.at) == (was.verdict, was.at)
+  }
+
+  claim differs_only_in_report(old db, db, own)
+
   key = access.own_report_key(user, at.play_id, at.moment_id, at.section_id)
   check_is_current(db, at, staging)
   saved = db.reports.get(key) else fail calls.invalid("Give your verdict before you add a note.")
   text = change.over(access.note_of(user, saved))
   db.reports.put(key, Report { ..saved, staging, note: Private(user.id, Note { text }) })
   text
+}
+
+spec fn may_report(db: State, user: User, at: Viewpoint, staging: Int) -> Bool {
+  user.role >= Role.watcher.rank()
+    and db.sections.row((at.play_id, at.section_id)) is not none
+    and db.moments.row((at.play_id, at.moment_id))?.staging.number == staging
+}
+
+spec fn differs_only_in_report(before: State, after: State, key: ReportKey) -> Bool {
+  after.reports.differs_only_at(before.reports, key)
+    and identical(after, State { ..before, reports: after.reports })
 }
 
 // The saved rules would all hold if every report were refused, so this claims just when one isn't.

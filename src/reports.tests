@@ -96,3 +96,22 @@ test "a note needs a verdict on the current staging, and is cleared with it" {
     expect ann.send(Server.reports.mine(show.id, show.section("Left").id))[0].note == ""
   })
 }
+
+test "a note and a verdict each stay when the other changes, and so do the watcher's other reports" {
+  play(() => {
+    (show, ann) = (rehearsal(), watcher("ann"))
+    (storm, vow) = (show.viewpoint("Storm", "Left"), show.viewpoint("Vow", "Left"))
+    show.mark(ann, "Storm", "Left", :too_dim)
+    show.mark(ann, "Vow", "Left", :blocked)
+    _ = ann.send(Server.reports.set_note(storm, 1, Edit.of("", "No spot")))
+    _ = ann.send(Server.reports.set_note(vow, 1, Edit.of("", "The mast")))
+    show.mark(ann, "Vow", "Left", :turned_away)
+    expect ann.send(Server.reports.set_note(vow, 1, Edit.of("", "From an old screen"))) fails e
+      and e.code == "changed_elsewhere"
+
+    expect ann.send(Server.reports.mine(show.id, vow.section_id)) == [
+      OwnReport { moment_id: storm.moment_id, verdict: :too_dim, note: "No spot" },
+      OwnReport { moment_id: vow.moment_id, verdict: :turned_away, note: "The mast" },
+    ]
+  })
+}
