@@ -98,6 +98,17 @@ pub fn State.moments_in_order(self, play_id: Str) -> List<(Text, SignedMoment)> 
   rows.sorted_by(row => row.1.position)
 }
 
+pub spec fn State.has_moment(self, play_id: Str, id: Str) -> Bool {
+  @moments.row((play_id, id)) is not none
+}
+
+// Whether both are moments of this play, and the first is earlier in the story.
+pub spec fn State.comes_before(self, play_id: Str, first: Str, second: Str) -> Bool {
+  @moments.row((play_id, first)) is some(a)
+    and @moments.row((play_id, second)) is some(b)
+    and a.position < b.position
+}
+
 pub spec fn State.position(self, play_id: Str, moment_id: Str) -> Int {
   @moments.row((play_id, moment_id))?.position else 0
 }
