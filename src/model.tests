@@ -1,62 +1,291 @@
-// Compares the server with a plain model of the brief, over any mix of verdicts and restagings.
-import server/scenarios
+// Compares the server with a plain model of the brief, while a play is set up, watched and
+// restaged. The model uses none of the app's code, so that a mistake there isn't made here too.
+import calls { Edit }
+import server/scenarios { TestClient }
+import ../share/board { Board }
+import ../share/findings { Journey }
+import ../share/house { SeatCount, SectionName, Side, Tier }
+import ../share/play { Remark, Title }
 import ../share/verdicts { Outcome, Verdict }
-import ./company { rehearsal }
-import ./main { play }
-import ./people { watcher }
+import ./company { Rehearsal, moment_called, section_at }
+import ./main
+import ./moments
+import ./people { director, watcher }
+import ./plays
 import ./reports
+import ./sections
 
-type Choice = Int where 0 <= it <= 1
+// With so few of each, steps often name the same one.
+table Scene | title: Title {
+  storm     | "Storm"
+  secret    | "Secret"
+  vow       | "Vow"
+  feast     | "Feast"
+}
 
-// A late watcher reports on the staging before the current one.
-data Mark { watcher: Choice, moment: Choice, section: Choice, verdict: Verdict?, is_late: Bool }
-type Step = mark(Mark) | restage(Choice)
+// These are in the order of the house.
+table Place | label: SectionName | seats: SeatCount | tier: Tier | side: Side {
+  left      | "Left"             | 10               | :front     | :left
+  right     | "Right"            | 20               | :front     | :right
+  balcony   | "Balcony"          | 40               | :balcony   | :far_left
+}
+
+type Person = dee | ann
+data Seat { person: Person, scene: Scene, place: Place }
+
+// A late watcher reports on the staging before the current one. To walk is to give one verdict for
+// every moment, which makes runs. A toggle removes what's there, and adds what isn't.
+type Step =
+  | mark(Seat, Verdict?)
+  | mark_late(Seat, Verdict?)
+  | walk(Person, Place, Verdict)
+  | note(Seat)
+  | restage(Scene)
+  | move(Scene, Scene?)
+  | toggle_moment(Scene)
+  | toggle_section(Place)
+
 type Steps = List<Step> where it.size <= 16
 
-const titles: [Str] = ["Storm", "Vow"]
-const section_names: [Str] = ["Left", "Balcony"]
+// ## The model
 
-// This looks back through the steps for each watcher's last word since the last restaging.
-fn expected_outcome(steps: [Step], moment: Int, section: Int) -> Outcome {
-  var last_words = Map<Int, Verdict?>()
-  for step in steps.reversed() {
-    match step {
-      :restage(restaged) if restaged == moment => break
-      :mark(mark) if mark.moment == moment and mark.section == section and not mark.is_late => {
-        if not last_words.has(mark.watcher) { last_words[mark.watcher] = mark.verdict }
-      }
-      else => {}
+data Word { seat: Seat, verdict: Verdict, note: Text }
+
+data Model {
+  story: List<Scene> = [],
+  house: List<Place> = [],
+  restagings: List<Scene> = [],
+  words: List<Word> = [],
+}
+
+fn Model.staging(self, scene: Scene) -> Int { 1 + @restagings.count(it => it == scene) }
+fn Model.word(self, seat: Seat) -> Word? { @words.first_where(it => it.seat == seat) }
+
+fn Model.mark(edit self, seat: Seat, verdict: Verdict?) {
+  note = @word(seat)?.note else ""
+  @words.retain(it => it.seat != seat)
+  if verdict is some(given) { @words.push(Word { seat, verdict: given, note }) }
+}
+
+fn Model.verdicts(self, scene: Scene, place: Place) -> List<Verdict> {
+  @words.filter(it => it.seat.scene == scene and it.seat.place == place).map(it => it.verdict)
+}
+
+fn Model.outcome(self, scene: Scene, place: Place) -> Outcome {
+  given = @verdicts(scene, place)
+  if given.is_empty() { return :unwatched }
+  if given.all(it => it == :clear) { :clear } else { :lost }
+}
+
+// This tries every stretch, the longest first.
+fn Model.longest_run(self, place: Place) -> List<Scene> {
+  for size in reverse 1..=@story.size {
+    for start in 0..=@story.size - size {
+      stretch = @story[start..start + size]
+      if stretch.all(scene => @outcome(scene, place) == :lost) { return stretch.list() }
     }
   }
 
-  given = last_words.values().filter(word => word is not none)
-  if given.is_empty() { return :unwatched }
-  if given.all(word => word == :clear) { :clear } else { :lost }
+  []
 }
 
-test "each section's outcome is what the brief says, whatever has happened" (steps: Steps)
-    with scenarios {
-  set_time_limit(5m)
-  play(() => {
-    show = rehearsal()
-    watchers = [copy show.dee, watcher("ann")]
-    for step in steps {
-      match step {
-        :restage(moment) => show.restage(titles[moment])
-        :mark(mark) => {
-          at = show.viewpoint(titles[mark.moment], section_names[mark.section])
-          staging =
-            show.moment(titles[mark.moment]).staging.number - (if mark.is_late { 1 } else { 0 })
-          marking = Server.reports.mark(at, staging, mark.verdict)
-          expect (watchers[mark.watcher].send(marking) fails _) == mark.is_late
-        }
-      }
+// ## Taking a step in both
+
+data Both { show: Rehearsal, people: List<TestClient>, model: Model = Model {} }
+
+// A step that names a moment or a section which isn't there does nothing.
+fn Both.take_step(edit self, step: Step) {
+  match step {
+    :mark(seat, verdict) => @mark(seat, verdict)
+    :mark_late(seat, verdict) => @mark_late(seat, verdict)
+    :walk(person, place, verdict) => for scene in Scene.all {
+      @mark(Seat { person, scene, place }, verdict)
+    }
+    :note(seat) => @add_to_note(seat)
+    :restage(scene) => @restage(scene)
+    :move(scene, before) => @move(scene, before)
+    :toggle_moment(scene) => @toggle_moment(scene)
+    :toggle_section(place) => @toggle_section(place)
+  }
+}
+
+fn Both.has(self, seat: Seat) -> Bool {
+  @model.story.has(seat.scene) and @model.house.has(seat.place)
+}
+
+fn Both.viewpoint(self, seat: Seat) -> reports.Viewpoint {
+  @show.viewpoint(seat.scene.title, seat.place.label)
+}
+
+fn Both.mark(edit self, seat: Seat, verdict: Verdict?) {
+  if not @has(seat) { return }
+  staging = @model.staging(seat.scene)
+  @people[Int(seat.person)].send(Server.reports.mark(@viewpoint(seat), staging, verdict))
+  @model.mark(seat, verdict)
+}
+
+fn Both.mark_late(self, seat: Seat, verdict: Verdict?) {
+  if not @has(seat) { return }
+  marking = Server.reports.mark(@viewpoint(seat), @model.staging(seat.scene) - 1, verdict)
+  expect @people[Int(seat.person)].send(marking) fails e and e.message.contains("been restaged")
+}
+
+fn Both.add_to_note(edit self, seat: Seat) {
+  if not @has(seat) { return }
+  was = @model.word(seat)?.note
+  text = "{was else ""}{seat.person.name} "
+  change: Edit<Remark> = Edit.of(Remark(was else ""), Remark(text))
+  noting = Server.reports.set_note(@viewpoint(seat), @model.staging(seat.scene), change)
+  expect (@people[Int(seat.person)].send(noting) fails _) == (was is none)
+  for edit word in @model.words {
+    if word.seat == seat { word.note = text }
+  }
+}
+
+fn Both.restage(edit self, scene: Scene) {
+  if not @model.story.has(scene) { return }
+  @show.restage(scene.title)
+  @model.restagings.push(scene)
+  @model.words.retain(it => it.seat.scene != scene)
+}
+
+fn Both.move(edit self, scene: Scene, before: Scene?) {
+  if not @model.story.has(scene) or not @model.story.has(before else scene) { return }
+  before_id = before.map(next => copy @show.moment(next.title).id)
+  @show.dee.send(Server.moments.move(@show.id, @show.moment(scene.title).id, before_id))
+  if before == scene { return }
+
+  var story = List<Scene>()
+  for other in @model.story {
+    if other == before { story.push(scene) }
+    if other != scene { story.push(other) }
+  }
+
+  if before is none { story.push(scene) }
+  @model.story = story
+}
+
+fn Both.toggle_moment(edit self, scene: Scene) {
+  if @model.story.has(scene) {
+    @show.remove_moment(scene.title)
+    @model.story.retain(it => it != scene)
+    @model.restagings.retain(it => it != scene)
+    @model.words.retain(it => it.seat.scene != scene)
+  } else {
+    _ = @show.dee.send(Server.moments.add(@show.id, moment_called(scene.title), :center))
+    @model.story.push(scene)
+  }
+}
+
+fn Both.toggle_section(edit self, place: Place) {
+  if @model.house.has(place) {
+    @show.remove_section(place.label)
+    @model.house.retain(it => it != place)
+    @model.words.retain(it => it.seat.place != place)
+  } else {
+    details = section_at(place.label, place.seats, place.tier, place.side)
+    _ = @show.dee.send(Server.sections.add(@show.id, details))
+    @model.house = Place.all.filter(it => it == place or @model.house.has(it))
+  }
+}
+
+// ## Comparing them
+
+fn expect_same_board(board: Board, model: Model) {
+  expect board.moments.map(it => Text(it.details.title)) == model.story.map(it => Text(it.title))
+  expect board.sections.map(it => Text(it.details.name)) == model.house.map(it => Text(it.label))
+  for row, scene in model.story {
+    moment = board.moments[row]
+    expect moment.number == row + 1 and moment.staging.number == model.staging(scene)
+    for column, place in model.house {
+      tally = moment.tally(board.sections[column])
+      expect tally.outcome() == model.outcome(scene, place)
+      expect Verdict.all.map(verdict => tally.count(verdict))
+        == Verdict.all.map(verdict => model.verdicts(scene, place).count(it => it == verdict))
     }
 
-    for moment, title in titles {
-      for section, name in section_names {
-        expect show.tally(title, name).outcome() == expected_outcome(steps, moment, section)
-      }
+    losing = model.house.filter(place => model.outcome(scene, place) == :lost)
+    expect findings.seats_where(board, moment, :lost) == losing.sum(place => Int(place.seats))
+  }
+}
+
+fn expect_same_findings(board: Board, model: Model) {
+  for column, place in model.house {
+    missed = Journey(board, board.sections[column]).missed
+    expect model.story[missed.start..missed.end] == model.longest_run(place)
+  }
+
+  longest = model.house.map(place => model.longest_run(place).size).max() else 0
+  expect (findings.worst_journey(board)?.missed.size() else 0) == longest
+
+  unfinished =
+    model.house.filter(place => model.story.any(it => model.outcome(it, place) == :unwatched))
+  expect findings.to_watch(board).map(it => Text(it.section.details.name)).sorted()
+    == unfinished.map(it => Text(it.label)).sorted()
+}
+
+// The director sees every report, and Ann only her own.
+fn Both.expect_same_reports(self) {
+  expect scenarios.stored_rows("reports").size == @model.words.size
+  board = @show.board()
+  for row, scene in @model.story {
+    for person in Person.all {
+      asking = Server.reports.on_moment(@show.id, board.moments[row].id)
+      sent = @people[Int(person)].send(asking)
+      allowed = @model.words.filter(it => {
+        it.seat.scene == scene and (person == :dee or it.seat.person == person)
+      })
+
+      expect sent.map(it => "{it.watcher} {it.section} {it.verdict.name} {it.note}").sorted()
+        == allowed
+          .map(it => {
+            "{it.seat.person.name} {it.seat.place.label} {it.verdict.name} {it.note}"
+          })
+          .sorted()
     }
-  })
+  }
+}
+
+fn compare(steps: [Step]) {
+  dee = director()
+  show = Rehearsal { dee, id: dee.send(Server.plays.add(company.tempest)) }
+  var both = Both { show, people: [copy dee, watcher("ann")] }
+  for place in Place.all.reversed() { both.toggle_section(place) }
+  for scene in Scene.all { both.toggle_moment(scene) }
+
+  for step in steps {
+    both.take_step(step)
+    board = both.show.board()
+    expect_same_board(board, both.model)
+    expect_same_findings(board, both.model)
+  }
+
+  both.expect_same_reports()
+}
+
+test "the board and the findings are what the brief says, whatever has happened" (steps: Steps)
+    with scenarios {
+  set_time_limit(5m)
+  main.play(() => compare(steps))
+}
+
+// Generated steps seldom line up like this.
+test "moving, removing and restaging a moment each join or split a run" with scenarios {
+  secret = Seat { person: :ann, scene: :secret, place: :left }
+  main.play(() => compare([
+    :walk(:ann, :left, :blocked),
+    :walk(:dee, :right, :too_dim),
+    :note(secret),
+    :mark(secret, :clear),
+    :move(:secret, none),
+    :move(:secret, :feast),
+    :move(:feast, :storm),
+    :restage(:storm),
+    :mark_late(Seat { ..secret, scene: :storm }, :blocked),
+    :toggle_moment(:storm),
+    :toggle_moment(:storm),
+    :move(:storm, :vow),
+    :toggle_section(:right),
+    :toggle_section(:right),
+  ]))
 }
