@@ -39,6 +39,15 @@ pub fn board_of(db: State, user: User, play_id: Str, now: Moment) -> Board {
 
 // The user's reports from one section, each with its moment's id.
 pub fn own_reports(db: State, user: User, play_id: Str, section_id: Str) -> List<(Text, Report)> {
+  claim if succeeds {
+    every id: Text {
+      if db.has_moment(play_id, id)
+          and db.reports.row((play_id, id, section_id, user.id)) is not none {
+        any row in result { row.0 == id }
+      }
+    }
+  }
+
   check_let_in(user)
   _ = db.section(play_id, section_id)
   db.moments.keys_in(:under(play_id)).filter_map(((_, moment_id)) => {
@@ -60,12 +69,35 @@ pub fn signed_reports(
   play_id: Str,
   moment_id: Str,
 ) -> List<(ReportKey, Report)> {
+  claim succeeds == (user.role >= Role.watcher.rank())
   claim if succeeds {
     every row in result { row.0.3 == user.id or user.role >= Role.director.rank() }
   }
 
+  // They're this moment's, as they were saved, and none that the user may see is left out.
+  claim if succeeds {
+    every (key, report) in result {
+      key.0 == play_id and key.1 == moment_id and identical(db.reports.row(key), some(report))
+    }
+  }
+
+  claim if succeeds {
+    every key: ReportKey {
+      may_see = key.3 == user.id or user.role >= Role.director.rank()
+      if key.0 == play_id and key.1 == moment_id and db.reports.row(key) is not none and may_see {
+        any row in result { row.0 == key }
+      }
+    }
+  }
+
+  claim if succeeds { result.strictly_sorted((a, b) => a.0 < b.0) }
+
+  // A refusal says no more than that they haven't been let in.
+  claim if fails refusal { check_let_in(user) fails usual and identical(refusal, usual) }
+
   check_let_in(user)
   rows = db.reports.all().under((play_id, moment_id)).to_list()
+  prove rows.strictly_sorted((a, b) => a.0 < b.0)
   rows.filter(row => row.0.3 == user.id or is_director(user))
 }
 

@@ -16,6 +16,27 @@ pub data Viewpoint { play_id: Text, moment_id: Text, section_id: Text }
 pub data OwnReport { key moment_id: Text, verdict: Verdict, note: Remark }
 
 export query mine(user: User, db: State, play_id: Text, section_id: Text) -> List<OwnReport> {
+  claim succeeds
+    == (user.role >= Role.watcher.rank() and db.sections.row((play_id, section_id)) is not none)
+
+  // These are the user's own reports from this section, and none is left out.
+  claim if succeeds {
+    every sent in result {
+      db.reports.row((play_id, sent.moment_id, section_id, user.id)) is some(saved)
+        and sent.verdict == saved.verdict
+        and sent.note == access.note_of(user, saved)
+    }
+  }
+
+  claim if succeeds {
+    every id: Text {
+      if db.has_moment(play_id, id)
+          and db.reports.row((play_id, id, section_id, user.id)) is not none {
+        any sent in result { sent.moment_id == id }
+      }
+    }
+  }
+
   own = access.own_reports(db, user, play_id, section_id)
   own.map(((moment_id, report)) => OwnReport {
     moment_id,
@@ -41,6 +62,8 @@ export query on_moment(
   play_id: Text,
   moment_id: Text,
 ) -> List<SignedReport> {
+  claim if succeeds { user.role >= Role.watcher.rank() }
+
   access.signed_reports(db, user, play_id, moment_id).map(((key, report)) => {
     (_, _, section_id, watcher_id) = key
     SignedReport {
