@@ -21,7 +21,9 @@ fn check_let_in(user: User) {
 // The newest comes first.
 pub fn all_boards(db: State, user: User, now: Moment) -> List<Board> {
   claim succeeds == (user.role >= Role.watcher.rank())
-  claim if succeeds { boards.are_all_the_plays(db, result) }
+  claim if succeeds {
+    boards.are_all_the_plays(db, now, user.role >= Role.director.rank(), result)
+  }
 
   check_let_in(user)
   var found = List<Board>()
@@ -31,7 +33,9 @@ pub fn all_boards(db: State, user: User, now: Moment) -> List<Board> {
 
 pub fn board_of(db: State, user: User, play_id: Str, now: Moment) -> Board {
   claim succeeds == (user.role >= Role.watcher.rank() and db.plays.row(play_id) is not none)
-  claim if succeeds { result.id == play_id and boards.is_faithful(db, result) }
+  claim if succeeds {
+    result.id == play_id and boards.is_faithful(db, now, user.role >= Role.director.rank(), result)
+  }
 
   check_let_in(user)
   boards.build(db, play_id, now, may_direct: is_director(user))

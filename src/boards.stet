@@ -1,15 +1,16 @@
 // Gathers a play's rows into what the company sees of it. access.stet decides who that is.
 import ../share/board { Board, Section, SignedMoment }
 import ../share/verdicts { Tally, Verdict }
-import ./state { ReportKey, State }
+import ./state { State }
 
 // A call that nobody ended shouldn't still be showing at the next rehearsal.
 const call_lasts = 3h
 
 pub fn build(db: State, play_id: Str, now: Moment, may_direct: Bool) -> Board {
   claim succeeds == (db.plays.row(play_id) is not none)
-  claim if succeeds { result.id == play_id and is_faithful(db, result) }
-  claim if succeeds { result.may_direct == may_direct }
+  claim if succeeds {
+    result.id == play_id and is_faithful(db, now, may_direct, result)
+  }
 
   play = db.play(play_id)
   sections = sections_of(db, play_id)
@@ -28,10 +29,13 @@ pub fn sections_of(db: State, play_id: Str) -> List<Section> {
 
   rows = db.sections.all().under(play_id).to_list()
   sections = rows.map(((key, saved)) => Section { id: key.1, details: saved.details })
-  sections.sorted_by(section => (Int(section.details.tier), Int(section.details.from)))
+  sections.sorted_by(
+    section => (Int(section.details.tier), Int(section.details.from), section.id[..])
+  )
 }
 
 fn moments_of(db: State, play_id: Str, sections: [Section]) -> List<SignedMoment> {
+  proved require sections.all_distinct(section => section.id)
   claim are_the_moments(db, play_id, result)
   claim every moment in result { has_its_tallies(db, play_id, moment, sections) }
 
@@ -52,14 +56,13 @@ fn moments_of(db: State, play_id: Str, sections: [Section]) -> List<SignedMoment
 }
 
 fn tallies_of(db: State, play_id: Str, moment_id: Str, sections: [Section]) -> Map<Text, Tally> {
+  proved require sections.all_distinct(section => section.id)
   claim every section in sections {
     result.get(section.id) is some(tally)
       and is_the_tally(db, play_id, moment_id, section.id, tally)
   }
 
-  claim every id, _ in result {
-    any section in sections { section.id == id }
-  }
+  claim result.keys() == sections.map(section => section.id)
 
   var tallies = Map<Text, Tally>()
   for section in sections {
@@ -75,7 +78,10 @@ pub fn tally_of(db: State, play_id: Str, moment_id: Str, section_id: Str) -> Tal
   keys = db.reports.keys_in(:under((play_id, moment_id, section_id)))
   verdicts = keys.map(key => db.reports.get(key)?.verdict else panic("its key was just listed"))
   prove every key in keys { key == (play_id, moment_id, section_id, key.3) }
-  proof same_members_sorted(keys, report_keys(db, play_id, moment_id, section_id), (a, b) => a < b)
+  spec rows = db.reports.entries()
+    .filter(row => row.0.0 == play_id and row.0.1 == moment_id and row.0.2 == section_id)
+  proof same_members_sorted(keys, rows.map(row => row.0), (a, b) => a < b)
+  prove verdicts == rows.map(row => row.1.verdict)
   prove was_watched(db, play_id, moment_id, section_id) == not keys.is_empty()
   prove had_trouble(db, play_id, moment_id, section_id) == verdicts.any(it => it != :clear)
   Tally(verdicts)
@@ -83,19 +89,26 @@ pub fn tally_of(db: State, play_id: Str, moment_id: Str, section_id: Str) -> Tal
 
 // ## What a board has to show
 
-pub spec fn are_all_the_plays(db: State, listed: [Board]) -> Bool {
+// Each play is there once. Ids sort in the order that they were made, so the newest comes first.
+pub spec fn are_all_the_plays(db: State, now: Moment, may_direct: Bool, listed: [Board]) -> Bool {
   are_all_there = every id: Text {
     if db.plays.row(id) is not none {
       any board in listed { board.id == id }
     }
   }
 
-  are_all_there and every board in listed { is_faithful(db, board) }
+  are_all_there
+    and listed.strictly_sorted((a, b) => a.id > b.id)
+    and every board in listed { is_faithful(db, now, may_direct, board) }
 }
 
-pub spec fn is_faithful(db: State, board: Board) -> Bool {
+pub spec fn is_faithful(db: State, now: Moment, may_direct: Bool, board: Board) -> Bool {
   opaque
-  db.plays.row(board.id)?.details == board.details
+  play = db.plays.row(board.id) else return false
+  is_called = play.call is some(call) and now - call.at < 3h
+  board.details == play.details
+    and board.may_direct == may_direct
+    and board.on_stage_id == (if is_called { play.call?.moment_id } else { none })
     and are_the_sections(db, board.id, board.sections)
     and are_the_moments(db, board.id, board.moments)
     and every moment in board.moments { has_its_tallies(db, board.id, moment, board.sections) }
@@ -113,13 +126,13 @@ spec fn are_the_sections(db: State, play_id: Str, sections: [Section]) -> Bool {
     }
   }
 
-  are_in_order = every i in 1..sections.size {
-    (first, next) = (sections[i - 1].details, sections[i].details)
-    Int(first.tier) < Int(next.tier)
-      or (first.tier == next.tier and Int(first.from) <= Int(next.from))
-  }
+  are_saved and are_all_there and sections.strictly_sorted(is_listed_before)
+}
 
-  are_saved and are_all_there and are_in_order and sections.all_distinct(section => section.id)
+spec fn is_listed_before(a: Section, b: Section) -> Bool {
+  if a.details.tier != b.details.tier { return Int(a.details.tier) < Int(b.details.tier) }
+  if a.details.from != b.details.from { return Int(a.details.from) < Int(b.details.from) }
+  a.id < b.id
 }
 
 // Each of the play's moments is there once, numbered in the order of the story.
@@ -139,12 +152,10 @@ spec fn are_the_moments(db: State, play_id: Str, moments: [SignedMoment]) -> Boo
   }
 
   are_in_order = every j in 0..moments.size {
-    every i in 0..j {
-      db.position(play_id, moments[i].id) <= db.position(play_id, moments[j].id)
-    }
+    every i in 0..j { db.comes_before(play_id, moments[i].id, moments[j].id) }
   }
 
-  are_saved and are_all_there and are_in_order and moments.all_distinct(moment => moment.id)
+  are_saved and are_all_there and are_in_order
 }
 
 // This looks each tally up as the page does.
@@ -158,9 +169,7 @@ spec fn has_its_tallies(
     is_the_tally(db, play_id, moment.id, section.id, moment.tally(section))
   }
 
-  are_right and every id, _ in moment.tallies {
-    any section in sections { section.id == id }
-  }
+  are_right and moment.tallies.keys() == sections.map(section => section.id)
 }
 
 // Tally's claims say this of a list of verdicts. This says it of the reports that are saved.
@@ -173,17 +182,26 @@ spec fn is_the_tally(
 ) -> Bool {
   has_report = was_watched(db, play_id, moment_id, section_id)
   has_trouble = had_trouble(db, play_id, moment_id, section_id)
-  keys = report_keys(db, play_id, moment_id, section_id)
   (tally.outcome() == :clear) == (has_report and not has_trouble)
     and (tally.outcome() == :lost) == has_trouble
     and every verdict: Verdict {
-      tally.count(verdict) == keys.count(key => db.reports.row(key)?.verdict == verdict)
+      tally.count(verdict) == times_given(db, play_id, moment_id, section_id, verdict)
     }
 }
 
-spec fn report_keys(db: State, play_id: Str, moment_id: Str, section_id: Str) -> [ReportKey] {
-  all_keys = db.reports.entries().map(row => row.0)
-  all_keys.filter(key => key.0 == play_id and key.1 == moment_id and key.2 == section_id)
+pub spec fn times_given(
+  db: State,
+  play_id: Str,
+  moment_id: Str,
+  section_id: Str,
+  verdict: Verdict,
+) -> Int {
+  db.reports.entries().count(row => {
+    row.0.0 == play_id
+      and row.0.1 == moment_id
+      and row.0.2 == section_id
+      and row.1.verdict == verdict
+  })
 }
 
 spec fn was_watched(db: State, play_id: Str, moment_id: Str, section_id: Str) -> Bool {

@@ -10,14 +10,18 @@ import ./state { Play, State }
 
 export query list(user: User, now: Now, db: State) -> List<Board> {
   claim succeeds == (user.role >= Role.watcher.rank())
-  claim if succeeds { boards.are_all_the_plays(db, result) }
+  claim if succeeds {
+    boards.are_all_the_plays(db, now, user.role >= Role.director.rank(), result)
+  }
 
   access.all_boards(db, user, now)
 }
 
 export query one(user: User, now: Now, db: State, id: Text) -> Board {
   claim succeeds == (user.role >= Role.watcher.rank() and db.plays.row(id) is not none)
-  claim if succeeds { result.id == id and boards.is_faithful(db, result) }
+  claim if succeeds {
+    result.id == id and boards.is_faithful(db, now, user.role >= Role.director.rank(), result)
+  }
 
   access.board_of(db, user, id, now)
 }

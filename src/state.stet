@@ -91,11 +91,11 @@ pub fn State.moments_in_order(self, play_id: Str) -> List<(Text, SignedMoment)> 
 
   claim result.all_distinct(row => row.0)
   claim every j in 0..result.size {
-    every i in 0..j { result[i].1.position <= result[j].1.position }
+    every i in 0..j { @comes_before(play_id, result[i].0, result[j].0) }
   }
 
   rows = @moments.all().under(play_id).to_list().map(((key, moment)) => (key.1, moment))
-  rows.sorted_by(row => row.1.position)
+  rows.sorted_by(row => (row.1.position, row.0[..]))
 }
 
 pub spec fn State.has_moment(self, play_id: Str, id: Str) -> Bool {
@@ -106,11 +106,7 @@ pub spec fn State.has_moment(self, play_id: Str, id: Str) -> Bool {
 pub spec fn State.comes_before(self, play_id: Str, first: Str, second: Str) -> Bool {
   @moments.row((play_id, first)) is some(a)
     and @moments.row((play_id, second)) is some(b)
-    and a.position < b.position
-}
-
-pub spec fn State.position(self, play_id: Str, moment_id: Str) -> Int {
-  @moments.row((play_id, moment_id))?.position else 0
+    and (a.position < b.position or (a.position == b.position and first < second))
 }
 
 pub fn State.other_sections(self, play_id: Str, id: Str) -> List<SectionDetails> {
