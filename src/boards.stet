@@ -216,3 +216,82 @@ pub spec fn had_trouble(db: State, play_id: Str, moment_id: Str, section_id: Str
       and report.verdict != :clear
   }
 }
+
+// ## What a board doesn't show
+
+// Whether these differ only in who gave each verdict, when, and with what note.
+pub spec fn have_same_counts(one: State, other: State) -> Bool {
+  identical(other, State { ..one, reports: other.reports })
+    and every at: (Text, Text, Text, Verdict) {
+      times_given(one, at.0, at.1, at.2, at.3) == times_given(other, at.0, at.1, at.2, at.3)
+    }
+}
+
+pub proof fn only_counts_show(
+  one: State,
+  other: State,
+  now: Moment,
+  may_direct: Bool,
+  a: Board,
+  b: Board,
+) {
+  require have_same_counts(one, other) and a.id == b.id
+  require is_faithful(one, now, may_direct, a) and is_faithful(other, now, may_direct, b)
+  claim identical(a, b)
+
+  same_members_sorted(a.sections, b.sections, is_listed_before)
+  same_members_sorted(
+    a.moments.map(it => it.id),
+    b.moments.map(it => it.id),
+    (x, y) => one.comes_before(a.id, x, y),
+  )
+  prove every i, moment in a.moments { identical(moment, b.moments[i]) } by {
+    prove moment.id == b.moments[i].id
+    tallies_agree(one, other, a.id, a.sections, moment, b.moments[i])
+  }
+}
+
+proof fn tallies_agree(
+  one: State,
+  other: State,
+  play_id: Str,
+  sections: [Section],
+  a: SignedMoment,
+  b: SignedMoment,
+) {
+  require have_same_counts(one, other) and a.id == b.id
+  require has_its_tallies(one, play_id, a, sections)
+    and has_its_tallies(other, play_id, b, sections)
+  claim identical(a.tallies, b.tallies)
+
+  maps_go_by_entries()
+
+  prove every section in sections { a.tally(section) == b.tally(section) } by {
+    prove every verdict: Verdict {
+      a.tally(section).count(verdict) == b.tally(section).count(verdict)
+    }
+
+    prove Verdict.all.all(
+      verdict => a.tally(section).count(verdict) == b.tally(section).count(verdict)
+    )
+  }
+}
+
+pub proof fn only_counts_show_in_all(
+  one: State,
+  other: State,
+  now: Moment,
+  may_direct: Bool,
+  a: [Board],
+  b: [Board],
+) {
+  require have_same_counts(one, other)
+  require are_all_the_plays(one, now, may_direct, a)
+    and are_all_the_plays(other, now, may_direct, b)
+  claim identical(a, b)
+
+  same_members_sorted(a.map(it => it.id), b.map(it => it.id), (x, y) => x > y)
+  prove every i, board in a { identical(board, b[i]) } by {
+    only_counts_show(one, other, now, may_direct, board, b[i])
+  }
+}

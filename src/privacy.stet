@@ -2,10 +2,12 @@
 // this. Each proof sends the same call before and after a secret changes, and compares the replies.
 // Add one for each new export that watchers may use.
 import calls { Edit }
-import server/backend { Tx, User }
+import server/backend { Now, Tx, User }
 import ../share/play { Remark }
 import ../share/verdicts { Verdict }
 import ./access
+import ./boards
+import ./plays
 import ./reports { Viewpoint }
 import ./roles { Role }
 import ./state { Report, ReportKey, State }
@@ -111,4 +113,56 @@ pub fn set_note_keeps(
 
 fn own_report(db: State, user: User, at: Viewpoint) -> Report? {
   db.reports.get((at.play_id, at.moment_id, at.section_id, user.id))
+}
+
+// ## The calls about plays
+// These show how many gave each verdict. They stay the same when a report's note, time or watcher
+// changes.
+
+// A report as it might have been. It keeps its moment, its section and its verdict.
+pub data Disguise { key: ReportKey, watcher: Text, report: Report }
+
+// Returns false, and changes nothing, if this would change a verdict or replace another report.
+fn Disguise.save(self, edit db: State) -> Bool {
+  claim boards.have_same_counts(old db, db)
+
+  new_key: ReportKey = (@key.0, @key.1, @key.2, @watcher)
+  if db.reports.get(@key)?.verdict != @report.verdict { return false }
+  if new_key != @key and db.reports.has(new_key) { return false }
+  db.reports.remove(@key)
+  db.reports.put(new_key, @report)
+  true
+}
+
+pub fn one_keeps(
+  secret: Disguise,
+  edit db: State,
+  user: User,
+  now: Now,
+  id: Text,
+) -> ProofOnly<Bool> fails nothing {
+  claim result
+
+  before = reply_to(() => plays.one(user, now, db, id))
+  if not secret.save(edit db) { return proof_only(true) }
+  after = reply_to(() => plays.one(user, now, db, id))
+  proof if before is :sent(a) and after is :sent(b) {
+    boards.only_counts_show(old db, db, now, user.role >= Role.director.rank(), a, b)
+  }
+
+  proof_only(identical(before, after))
+}
+
+pub fn list_keeps(secret: Disguise, edit db: State, user: User, now: Now) -> ProofOnly<Bool>
+    fails nothing {
+  claim result
+
+  before = reply_to(() => plays.list(user, now, db))
+  if not secret.save(edit db) { return proof_only(true) }
+  after = reply_to(() => plays.list(user, now, db))
+  proof if before is :sent(a) and after is :sent(b) {
+    boards.only_counts_show_in_all(old db, db, now, user.role >= Role.director.rank(), a, b)
+  }
+
+  proof_only(identical(before, after))
 }
