@@ -6,7 +6,7 @@ import ../share/play { PlayDetails }
 import ./access
 import ./boards
 import ./roles { Role }
-import ./state { Play, State }
+import ./state { Play, ReportKey, State }
 
 export query list(user: User, now: Now, db: State) -> List<Board> {
   claim succeeds == (user.role >= Role.watcher.rank())
@@ -38,6 +38,10 @@ export mutation update(
   id: Text,
   change: Edit<PlayDetails>,
 ) -> PlayDetails {
+  claim if succeeds { db.plays.row(id)?.details == result }
+  claim db.plays.differs_only_at((old db).plays, id)
+  claim identical(db, State { ..old db, plays: db.plays })
+
   saved = db.play(id)
   details = change.over(saved.details)
   db.plays.put(id, Play { ..saved, details })
@@ -48,6 +52,32 @@ export mutation update(
 pub data Removal { id: Text, details: PlayDetails, report_count: Int }
 
 export mutation remove(_: Staff, edit db: State, seen: Seen<Removal>) {
+  spec is_removed = succeeds and (old db).plays.row(seen.value.id) is not none
+
+  // All that's in this play goes, and all that's in another stays.
+  claim every key: Text {
+    identical(
+      db.plays.row(key),
+      if is_removed and key == seen.value.id { none } else { (old db).plays.row(key) },
+    )
+  }
+
+  claim every key: (Text, Text) {
+    if is_removed and key.0 == seen.value.id {
+      db.sections.row(key) is none and db.moments.row(key) is none
+    } else {
+      identical(db.sections.row(key), (old db).sections.row(key))
+        and identical(db.moments.row(key), (old db).moments.row(key))
+    }
+  }
+
+  claim every key: ReportKey {
+    identical(
+      db.reports.row(key),
+      if is_removed and key.0 == seen.value.id { none } else { (old db).reports.row(key) },
+    )
+  }
+
   id = seen.value.id
   saved = db.plays.get(id) else return
   seen.check_unchanged(Removal {

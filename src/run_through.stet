@@ -5,6 +5,9 @@ import ./state { Call, Play, State }
 
 // With no moment, this ends the run-through.
 export mutation call(_: Staff, edit db: State, edit tx: Tx, play_id: Text, moment_id: Text?) {
+  claim db.plays.differs_only_at((old db).plays, play_id)
+  claim identical(db, State { ..old db, plays: db.plays })
+
   saved = db.play(play_id)
   if moment_id is some(id) { _ = db.moment(play_id, id) }
   db.plays.put(play_id, Play {

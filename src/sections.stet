@@ -5,6 +5,8 @@ import server/store
 import ../share/house { SectionDetails }
 import ./state { Report, ReportKey, Section, State }
 
+type Reports = store.Table<ReportKey, Report>
+
 // What a director saw of a section when they chose to remove it.
 pub data Removal { id: Text, details: SectionDetails, report_count: Int }
 
@@ -15,6 +17,15 @@ export mutation add(
   play_id: Text,
   details: SectionDetails,
 ) -> Text {
+  claim if succeeds {
+    db.sections.row((play_id, result))?.details == details
+      and db.sections.differs_only_at((old db).sections, (play_id, result))
+  }
+
+  claim succeeds
+    == ((old db).plays.row(play_id) is not none and fits(old db, play_id, none, details))
+  claim identical(db, State { ..old db, sections: db.sections })
+
   _ = db.play(play_id)
   id = tx.new_id()
   check_fits(db, play_id, id, details)
@@ -29,6 +40,19 @@ export mutation update(
   id: Text,
   change: Edit<SectionDetails>,
 ) -> SectionDetails {
+  claim succeeds
+    == ((old db).sections.row((play_id, id)) is some(was)
+      and change.over(was.details) returns details
+      and fits(old db, play_id, id, details))
+
+  // It keeps its verdicts, even if it's moved or resized.
+  claim if succeeds {
+    db.sections.row((play_id, id))?.details == result and fits(old db, play_id, id, result)
+  }
+
+  claim db.sections.differs_only_at((old db).sections, (play_id, id))
+  claim identical(db, State { ..old db, sections: db.sections })
+
   details = change.over(db.section(play_id, id).details)
   check_fits(db, play_id, id, details)
   db.sections.put((play_id, id), Section { details })
@@ -36,6 +60,17 @@ export mutation update(
 }
 
 export mutation remove(_: Staff, edit db: State, play_id: Text, seen: Seen<Removal>) {
+  // It goes with its own reports, and no others.
+  claim if succeeds and (old db).sections.row((play_id, seen.value.id)) is not none {
+    db.sections.row((play_id, seen.value.id)) is none
+      and are_removed((old db).reports, db.reports, play_id, seen.value.id)
+  } else {
+    identical(db, old db)
+  }
+
+  claim db.sections.differs_only_at((old db).sections, (play_id, seen.value.id))
+  claim identical(db, State { ..old db, sections: db.sections, reports: db.reports })
+
   id = seen.value.id
   saved = db.sections.get((play_id, id)) else return
   report_count = db.reports_from(play_id, id).size
@@ -44,14 +79,19 @@ export mutation remove(_: Staff, edit db: State, play_id: Text, seen: Seen<Remov
   db.sections.remove((play_id, id))
 }
 
-fn remove_reports(edit reports: store.Table<ReportKey, Report>, play_id: Str, section_id: Str) {
-  claim every key: ReportKey {
+// Whether every report from this section has gone, and every other is as it was.
+spec fn are_removed(before: Reports, after: Reports, play_id: Str, section_id: Str) -> Bool {
+  every key: ReportKey {
     if key.0 == play_id and key.2 == section_id {
-      reports.row(key) is none
+      after.row(key) is none
     } else {
-      identical(reports.row(key), (old reports).row(key))
+      identical(after.row(key), before.row(key))
     }
   }
+}
+
+fn remove_reports(edit reports: Reports, play_id: Str, section_id: Str) {
+  claim are_removed(old reports, reports, play_id, section_id)
 
   keys = reports.keys_in(:under(play_id))
   for done, key in keys {
@@ -65,7 +105,18 @@ fn remove_reports(edit reports: store.Table<ReportKey, Report>, play_id: Str, se
   }
 }
 
+// Whether no other section of the play has this name, or a place that this covers.
+spec fn fits(db: State, play_id: Str, id: Str?, details: SectionDetails) -> Bool {
+  every (key, other) in db.sections.entries() {
+    if key.0 == play_id and key.1 != id {
+      not state.have_same_name(other.details, details) and not other.details.overlaps(details)
+    }
+  }
+}
+
 fn check_fits(db: State, play_id: Str, id: Str, details: SectionDetails) {
+  claim succeeds == fits(db, play_id, id, details)
+
   for other in db.other_sections(play_id, id) {
     if state.have_same_name(other, details) {
       fail calls.invalid("There's already a section called {other.name}.", field: "name")

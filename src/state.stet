@@ -110,6 +110,16 @@ pub spec fn State.comes_before(self, play_id: Str, first: Str, second: Str) -> B
 }
 
 pub fn State.other_sections(self, play_id: Str, id: Str) -> List<SectionDetails> {
+  claim every details in result {
+    any (key, saved) in @sections.entries() {
+      key.0 == play_id and key.1 != id and saved.details == details
+    }
+  }
+
+  claim every (key, saved) in @sections.entries() {
+    if key.0 == play_id and key.1 != id { result.has(saved.details) }
+  }
+
   @sections.all()
     .under(play_id)
     .to_list()
