@@ -37,6 +37,11 @@ pub State is saved_state.Stored {
       tx.role >= Role.watcher.rank() or reports.all_changes(before.reports, (_, _, _) => false)
     kept_let_in = tx.keeps_rule("nobody reports until they've been let in", is_let_in)
     proved require kept_let_in
+
+    // The invariants below only look at the rows that changed. This is about all of them.
+    if not tx.skips_proof {
+      proved require if before.is_valid() { after.is_valid() }
+    }
   }
 
   // These are also tested on all of the saved rows when a new release starts.
@@ -63,6 +68,24 @@ pub State is saved_state.Stored {
     proved require kept_section
   }
 }
+
+// Every report is on its moment's current staging, and no row outlives what it belongs to.
+spec fn State.is_valid(self) -> Bool {
+  are_in_plays = every key: (Text, Text) {
+    if @sections.row(key) is not none or @moments.row(key) is not none {
+      @plays.row(key.0) is not none
+    }
+  }
+
+  are_in_plays and every key: ReportKey {
+    if @reports.row(key) is some(report) {
+      @moments.row((key.0, key.1))?.staging.number == report.staging
+        and @sections.row((key.0, key.2)) is not none
+    }
+  }
+}
+
+pub proof fn new_state_is_valid() { claim State {}.is_valid() }
 
 fn sections_fit(before: State, after: State) -> Bool {
   after.sections.all_changes(before.sections, (key, _, new_section) => {
