@@ -1,6 +1,8 @@
+import tasks
 import server/scenarios
 import ./company { Rehearsal, moment_called, rehearsal }
 import ./main { play }
+import ./people { director }
 
 with scenarios
 
@@ -56,5 +58,21 @@ test "a rewording from an old screen doesn't overwrite a newer one" {
     expect show.dee.send(Server.moments.update(show.id, seen.id, late)) fails e
       and e.code == "changed_elsewhere"
     expect show.moment("Oath").id == seen.id
+  })
+}
+
+test "two moves and a new moment at once all take effect" {
+  play(() => {
+    (show, eve, flo) = (rehearsal(), director("eve"), director("flo"))
+    ids = show.board().moments.map(it => copy it.id)
+    simulate(only: [], () => {
+      _ = tasks.all(
+        () => show.dee.send(Server.moments.move(show.id, ids[4], ids[0])),
+        () => eve.send(Server.moments.move(show.id, ids[1], ids[3])),
+        () => flo.send(Server.moments.add(show.id, moment_called("Bows"), :center)),
+      )
+    })
+
+    expect running_order(show) == "1 Pardon, 2 Storm, 3 Vow, 4 Secret, 5 Feast, 6 Bows"
   })
 }

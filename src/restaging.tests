@@ -81,6 +81,25 @@ test "a second director can't repeat a restaging, and so clear the new verdicts"
   })
 }
 
+test "of two directors who restage at once, one is refused" {
+  play(() => {
+    show = rehearsal()
+    (directors, id) = ([copy show.dee, director("eve")], copy show.moment("Vow").id)
+    spots = [Spot.left, :right]
+    var statuses = List<Int>()
+    simulate(only: [], () => {
+      statuses = tasks.map_index(2, i => {
+        restaging = Server.restaging.restage(show.id, id, Seen.of(1), spots[i], "")
+        Int(directors[i].post_call(restaging).status())
+      })
+    })
+
+    vow = show.moment("Vow")
+    expect statuses.sorted() == [200, 400] and vow.staging.number == 2 and vow.earlier.size == 1
+    expect vow.staging.spot == spots[statuses.find(200) else panic("neither was accepted")]
+  })
+}
+
 test "rewording or moving a moment keeps its verdicts" {
   play(() => {
     show = rehearsal()
