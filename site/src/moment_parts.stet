@@ -14,6 +14,12 @@ pub view MomentDiagram(board: Board, moment: SignedMoment, has_links: Bool = fal
 }
 
 fn shading_for(board: Board, moment: SignedMoment, section: Section, has_link: Bool) -> Shading {
+  // A section is drawn as clear, or as unwatched, just when it is.
+  claim result.section == section
+  claim (result.tone == :clear) == (moment.tally(section).outcome() == :clear)
+  claim (result.caption == "Clear") == (moment.tally(section).outcome() == :clear)
+  claim (result.tone == :unwatched) == (moment.tally(section).outcome() == :unwatched)
+
   tally = moment.tally(section)
   (word, more) = (word_for(tally.headline()), tally.troubles().size - 1)
   Shading {

@@ -14,6 +14,12 @@ table Filter   | label: Str   | if_empty: Str {
 }
 
 fn Filter.apply(self, board: Board) -> List<SignedMoment> {
+  // A moment that needs restaging may still need watching.
+  claim every moment in board.moments {
+    has_gap = any section in board.sections { moment.tally(section).outcome() == :unwatched }
+    if self == :to_watch { result.has(moment) == has_gap }
+  }
+
   board.moments.filter(moment => match self {
     :every_moment => true
     :to_restage => findings.standing(board, moment) == :lost
