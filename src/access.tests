@@ -2,11 +2,13 @@ import calls { Edit }
 import server/access_test { Customer }
 import server/scenarios { TestClient, anonymous }
 import server/two_worlds
+import ../share/house { SectionName, Side }
 import ./account { joined, signed_in }
-import ./company { rehearsal, rehearsal_by }
+import ./company { rehearsal, rehearsal_by, section_at }
 import ./main { play }
 import ./people { director, invited, watcher }
 import ./reports
+import ./sections
 
 // The whole company works on the same plays, so this tests the roles. It finds each export by
 // itself, so one that's added later is tested too.
@@ -86,6 +88,12 @@ fn set_up_users(name: Str) -> Customer {
   expect signed_out.post("/_calls/sign_out", "").status() == 204
   admin.send(Server.people.set_disabled(leaver_id, true))
   show = rehearsal_by(boss)
+
+  // The test can't find these by itself, since a section's ends have to agree.
+  for side in [Side.center, :far_right] {
+    _ = boss.send(Server.sections.add(show.id, section_at(SectionName(side.label), 5, :rear, side)))
+  }
+
   show.mark(member, "Vow", "Left", :blocked)
   _ = member.send(
     Server.reports.set_note(show.viewpoint("Vow", "Left"), 1, Edit.of("", "By {name}"))
