@@ -20,3 +20,9 @@ pub fn with_rank(rank: Int) -> Role {
 pub fn check_at_least(rank: Int, least: Role) {
   if rank < least.rank() { fail calls.forbidden("Your role doesn't allow that.") }
 }
+
+// The claims about who may do what compare ranks, so they'd all hold even if these were mixed up.
+// A new account has rank 0.
+pub proof fn ranks_go_up() {
+  claim 0 == Role.waiting.rank() < Role.watcher.rank() < Role.director.rank() < Role.admin.rank()
+}
