@@ -19,6 +19,7 @@ fn shading_for(board: Board, moment: SignedMoment, section: Section, has_link: B
   claim (result.tone == :clear) == (moment.tally(section).outcome() == :clear)
   claim (result.caption == "Clear") == (moment.tally(section).outcome() == :clear)
   claim (result.tone == :unwatched) == (moment.tally(section).outcome() == :unwatched)
+  claim if moment.tally(section).headline() is some(verdict) { result.tone.name == verdict.name }
 
   tally = moment.tally(section)
   (word, more) = (word_for(tally.headline()), tally.troubles().size - 1)
