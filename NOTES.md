@@ -13,6 +13,8 @@ The brief is silent on these. Each says what the app does today.
   that lose the most seats are listed first.
 - **Does moving or resizing a section clear its verdicts?** No. That's taken for a correction to the
   diagram, and the form says to add a new section if the seats are different ones.
+- **Does it matter that a watcher can guess who gave a verdict?** The app never says, but every
+  watcher sees each section's counts as they change. So someone who sits alone can't be anonymous.
 
 ## Rules that must always hold
 

@@ -19,35 +19,77 @@ someone a director there too. The server also starts with no settings, but nobod
 until there's an admin. Any admin can demote or disable another.
 
 ## What's proved, and what's only tested
-`stet prove` shows these for every input. It takes Stet's store and sign-in on trust.
-- Going by the saved reports, a section is clear for a moment just when someone reported from there
-  and nobody reported trouble, and lost just when someone did report trouble.
-- A moment needs restaging just when a section loses it, and the list of those has each one once. It's
-  clear everywhere only when every section is clear.
-- Every moment in a section's longest run was lost, and no run of lost moments is longer.
-- A verdict is only accepted if the staging that it names is the current one, and it's then saved as
-  it was given.
-- No mutation saves a report on any staging but the current one, or changes a staging without
-  raising its number and clearing that moment's reports.
-- No mutation lets someone make or change another person's report. One can remove another's only by
-  restaging or removing its moment, or by removing its section.
-- Only a director's mutations change a play, a section or a moment, and only someone who has been let
-  in changes a report.
-- Removing a play removes its sections and moments, and removing one of those removes its reports.
+`stet prove` shows these for every input. It takes Stet's store and sign-in on trust, and says nothing
+of a call that panics.
+
+**What the server sends**
+- Anyone who has been let in gets every play, and nobody else gets one, or any report.
+- A play comes with each of its sections once, from front to back, and each of its moments once, in
+  the order of the story.
+- For each moment and section, it has the number of saved reports that gave each verdict. The section
+  is clear just when someone reported from there and nobody reported trouble, and lost just when
+  someone did report trouble.
+- A watcher gets each of their own reports from the section that they ask about.
+
+**What the page works out from that**
+- A moment's diagram picks the shade for "clear" or "unwatched" just when the section is that.
+  Otherwise it picks the shade for the trouble that was reported most.
+- A moment needs restaging just when a section loses it. The list of those has each one once, with the
+  most lost seats first, and each count of seats is the sum of the right sections. A moment is clear
+  everywhere only when every section is clear.
+- Every moment in a section's longest run was lost, no run is longer, and of two equal runs it's the
+  earlier. The run that it "could be" is the longest stretch with no clear moment. The overview's run
+  is the longest of any section's.
+- "Where nobody has watched yet" has just the sections with an unwatched moment, the neediest first,
+  and just their unwatched moments. The share that has been watched is 100% only when none is left.
+
+**What each change does**
+- A verdict is accepted just when its watcher has been let in, its section exists, and the staging
+  that it names is the current one. It's saved as it was given, and changes no other report.
+- A note is accepted on the same terms, if its writer has a verdict there and the note hasn't changed
+  since they saw it. A note never changes a verdict, and a changed verdict keeps its note.
+- A director's restaging is accepted just when it names the current staging. It replaces that staging,
+  clears all of that moment's reports, and changes nothing else.
+- A new moment goes last, and a moved one goes just where it was put. The others keep their order, and
+  all keep their verdicts. So does a moment that's reworded, or a section that's edited.
+- Removing a play, a section or a moment removes all that belongs to it, and nothing else. That a
+  good removal or rewording is accepted is only tested.
+- A section that a director adds or edits is refused if another has its name or its place. Whether two
+  names count as the same is only tested. The rule is also checked on every save, and the sample play
+  has only that check.
+
+**What no mutation can do,** including any that's added later
+- Leave a report on any staging but the current one, or leave a row whose play, section or moment has
+  gone. Rows that another release saved are checked for that when the server starts, and not proved.
+- Change a staging without raising its number and clearing that moment's reports.
+- Let someone make or change another person's report. One can remove another's only by restaging or
+  removing its moment, or by removing its section or its play.
+- Change a play, a section or a moment for anyone but a director, or a report for someone who is waiting.
+
+**What a watcher can't learn**
+- The four calls about reports give a watcher the same reply, or the same refusal, whatever anyone
+  else has reported. The two about plays give the same whoever gave each verdict, when, and with
+  whatever note.
 - Only one function can open a saved note, and only for the note's owner or a director.
 
-That no two sections share a name or a place is checked on every save, and isn't proved.
+Those proofs cover the six calls in src/privacy.stet, and the other routes are only tested for leaks.
+They don't cover timing. Nor can they stop a guess: the counts are live, so a watcher who sees someone
+sitting alone in a section can tell what that person reported.
 
-The rest is only tested, by `stet test`. That includes putting each tally under the right moment and
-section, accepting every good report, the order of lists, counts of seats, how long a run "could be", all
-that the page draws, and that no reply shows a play to an outsider, or a note or its writer to another
-watcher. The tests also try late, lost and simultaneous calls, and restarts. `stet test --scripts`
-adds the built server, with 2,000 verdicts.
+That only a director can set someone else's name is checked on every save, and isn't proved.
+
+The rest is only tested, by `stet test`. That includes accounts and roles, sending the replies as JSON,
+the names and notes in a director's list of reports, the order of moments that lose as many seats, and
+how the page words and draws what it has worked out. A plain model is compared with the server while
+moments and sections are added, moved, marked, restaged and removed. The tests also try late, lost and
+simultaneous calls, in a few orders each, and restarts. `stet test --scripts` adds the built server,
+with 2,000 verdicts.
 
 ## The code
 - share/ has what the verdicts add up to, as plain functions. Start with verdicts.stet and runs.stet.
 - src/ is the server. state.stet has what's saved, rules.stet says how it may change, and access.stet
-  says who sees it. The scenes in the .tests files share the play in company.tests.
+  says who sees it. board_claims.stet and privacy.stet are only for proofs. The scenes in the .tests
+  files share the play in company.tests.
 - site/src/ is the page, with a file for each screen. fan.stet and diagram.stet draw the seating.
 - After changing a saved type, run `stet accept`, and commit what it writes.
 
