@@ -57,6 +57,17 @@ test "after a restaging, a watcher has to say that they've seen it before they m
   })
 }
 
+test "a reload doesn't say for a watcher that they've seen the new staging" {
+  play(() => {
+    show = rehearsal()
+    tab = seated(show, watcher("ann"), "Left")
+    show.restage("Vow")
+    expect becomes_true(15s, () => tab.is_visible("I've watched the new staging"))
+    tab.reload()
+    expect tab.is_visible("I've watched the new staging") and not tab.is_visible("Clear: Vow")
+  })
+}
+
 test "a tap that arrives after a restaging is refused, and the watcher is told why" {
   play(() => {
     show = rehearsal()
