@@ -1,5 +1,5 @@
 // Scenes in which watchers mark moments on the page.
-import test_tabs { BrowserTab, becomes_true, css, wait }
+import test_tabs { BrowserTab, becomes_true, css, in_row, wait }
 import server/scenarios { TestClient }
 import ../share/verdicts { Tally }
 import ./company { Rehearsal, rehearsal }
@@ -65,6 +65,62 @@ test "a reload doesn't say for a watcher that they've seen the new staging" {
     expect becomes_true(15s, () => tab.is_visible("I've watched the new staging"))
     tab.reload()
     expect tab.is_visible("I've watched the new staging") and not tab.is_visible("Clear: Vow")
+  })
+}
+
+type Absence = reload | back | other_seat | new_tab | locked_phone
+
+// Takes a watcher away from their screen, and returns the tab in which they come back to one.
+fn Absence.take_place(
+  self,
+  show: Rehearsal,
+  person: TestClient,
+  tab: BrowserTab,
+  meanwhile: fn(),
+) -> BrowserTab {
+  match self {
+    :reload => {}
+    :back | :other_seat => tab.visit("/account")
+    :new_tab => tab.close()
+    :locked_phone => tab.hide()
+  }
+
+  meanwhile()
+  match self {
+    :reload => tab.reload()
+    :back => tab.back()
+    :other_seat => tab.visit("/plays/{show.id}/watch/{show.section("Right").id}")
+    :new_tab => return seated(show, person, "Left")
+    :locked_phone => tab.show()
+  }
+
+  wait(5s)
+  copy tab
+}
+
+// The moments that can't be marked until the watcher says that they've seen a new staging.
+fn held_back(tab: BrowserTab) -> List<Text> { tab.texts(css("li:not(:has(.verdicts)) h2")) }
+
+test "however a watcher leaves and comes back, only they can say that they've seen a staging" {
+  set_time_limit(3m)
+  play(() => {
+    (show, ann, absence) = (rehearsal(), watcher("ann"), each(Absence.all))
+    var tab = seated(show, ann, "Left")
+
+    // One moment is restaged before they leave, and another while they're away.
+    show.restage("Vow")
+    wait(5s)
+    tab = absence.take_place(show, ann, tab, () => show.restage("Feast"))
+    expect held_back(tab) == ["Vow", "Feast"]
+
+    // Their word is kept, and it's only for that staging of that moment.
+    tab.click(in_row("Vow", "I've watched the new staging"))
+    tab = absence.take_place(show, ann, tab, () => {})
+    expect held_back(tab) == ["Feast"]
+    tab.click("Clear: Vow")
+    expect show.moment("Vow").report_count() == 1
+    tab = absence.take_place(show, ann, tab, () => show.restage("Vow"))
+    expect held_back(tab) == ["Vow", "Feast"]
   })
 }
 
