@@ -52,8 +52,9 @@ One server is for one company.
 - Rewording or reordering a moment keeps its verdicts. Changing where its signer stands is a restaging.
 - A restaging keeps the names of the sections that had lost the moment, as history. That never counts
   as a verdict.
-- If a moment is restaged while a watcher has it on their screen, they have to say that they've
-  watched the new staging before they can mark it.
+- If a moment is restaged after a watcher has had it on their marking screen, they have to say that
+  they've watched the new staging before they can mark it. Their browser remembers that until they
+  sign out, through a reload or a change of seat.
 - If two directors restage the same staging, the second is refused.
 - If a section has several kinds of trouble, the diagram shows the one that was reported most. In a
   tie, blocked comes before too dim, and that before turned away.

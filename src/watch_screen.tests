@@ -124,6 +124,21 @@ test "however a watcher leaves and comes back, only they can say that they've se
   })
 }
 
+test "a watcher whose browser can't store anything is still asked, and can still answer" {
+  play(() => {
+    show = rehearsal()
+    tab = watcher("ann").open_tab("/account")
+    tab.set_storage_full(true)
+    tab.visit("/plays/{show.id}/watch/{show.section("Left").id}")
+    show.restage("Vow")
+    expect becomes_true(15s, () => held_back(tab) == ["Vow"])
+    wait(1s)
+    tab.click("I've watched the new staging")
+    tab.click("Clear: Vow")
+    expect show.tally("Vow", "Left") == Tally { clear: 1 }
+  })
+}
+
 test "a tap that arrives after a restaging is refused, and the watcher is told why" {
   play(() => {
     show = rehearsal()

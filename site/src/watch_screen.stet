@@ -51,7 +51,13 @@ view WatchScreen(id: Text, section_id: Text) at "/plays/{id}/watch/{section_id}"
 view MomentCard(at: Viewpoint, moment: SignedMoment, is_on_stage: Bool, report: OwnReport?) {
   // This doesn't follow a restaging by itself. If it did, a tap that was meant for the old staging
   // would be counted for the new one.
-  var watched = moment.staging.number
+  var watched = remembered_staging(moment.id) else moment.staging.number
+
+  task remember {
+    restart on @watched
+
+    remember_staging(moment.id, @watched)
+  }
 
   <li class="card stack" class.on-stage={is_on_stage} id="moment-{moment.id}" tabindex="-1">
     <div class="moment-heading">
@@ -75,9 +81,19 @@ view MomentCard(at: Viewpoint, moment: SignedMoment, is_on_stage: Bool, report: 
       <VerdictButtons at={at} title={moment.details.title} staging={@watched} report={report}/>
     } else {
       <div class="just-restaged stack" role="alert">
-        <strong>"This has just been restaged, so its verdicts were cleared."</strong>
+        <strong>"This has been restaged, so its verdicts were cleared."</strong>
         <button on.click={@watched = moment.staging.number}>"I've watched the new staging"</button>
       </div>
     }
   </li>
+}
+
+// The browser keeps this for each account, since a phone may reload the page at any time.
+fn remembered_staging(moment_id: Str) -> Int? {
+  Storage.get(:local, "watched {moment_id}")?.to_int()
+}
+
+// If the browser refuses, marking still works, and the card remembers for as long as it's drawn.
+fn remember_staging(moment_id: Str, number: Int) {
+  _ = Storage.set(:local, "watched {moment_id}", "{number}")
 }
