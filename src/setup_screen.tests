@@ -3,7 +3,8 @@ import test_tabs { css, wait }
 import server/scenarios
 import ./company { rehearsal }
 import ./main { play }
-import ./people { watcher }
+import ./people { director, watcher }
+import ./moments
 
 with scenarios, test_tabs
 
@@ -102,5 +103,16 @@ test "a director renames a play and removes it, which leaves only the other play
     expect ["sections", "moments", "reports"].map(it => scenarios.stored_rows(it).size) == [3, 5, 1]
     tab.visit("/plays/{show.id}/setup")
     expect tab.is_visible("That play has been removed.")
+  })
+}
+
+test "a play isn't removed along with a moment that another director has just added" {
+  play(() => {
+    show = rehearsal()
+    tab = director("eve").open_tab("/plays/{show.id}/setup")
+    tab.click("Remove this play")
+    _ = show.dee.send(Server.moments.add(show.id, company.moment_called("Bows"), :center))
+    tab.click("Remove")
+    expect scenarios.stored_rows("moments").size == 6
   })
 }
