@@ -1,0 +1,83 @@
+// Scenes in which something changes while a director is being asked whether to remove it.
+import calls { Edit }
+import test_tabs { wait }
+import server/scenarios
+import ../share/house { SectionDetails }
+import ../share/play { PlayDetails }
+import ./company { Rehearsal, moment_called, rehearsal_by, section_at, tempest }
+import ./main
+import ./people { director }
+import ./plays
+import ./sections
+import ./moments
+
+with scenarios, test_tabs
+
+// Each kind of work, and whether removing Left or Vow would delete it. Removing the play always
+// would.
+table Work      | is_in_section: Bool | is_in_moment: Bool {
+  edit_play     | false               | false
+  add_section   | false               | false
+  edit_section  | true                | false
+  add_moment    | false               | false
+  reword_moment | false               | true
+  restage       | false               | true
+  report        | true                | true
+}
+
+fn Work.carry_out(self, show: Rehearsal) {
+  (dee, left, vow) = (copy show.dee, show.section("Left"), show.moment("Vow"))
+  match self {
+    :edit_play => {
+      change = Edit.of(tempest, PlayDetails { ..tempest, venue: "Studio" })
+      _ = dee.send(Server.plays.update(show.id, change))
+    }
+    :add_section => _ = dee.send(Server.sections.add(show.id, section_at("Pit", 5, :rear, :left)))
+    :edit_section => {
+      change = Edit.of(left.details, SectionDetails { ..left.details, seats: 11 })
+      _ = dee.send(Server.sections.update(show.id, left.id, change))
+    }
+    :add_moment => _ = dee.send(Server.moments.add(show.id, moment_called("Bows"), :center))
+    :reword_moment => {
+      change = Edit.of(vow.details, moment_called("Oath"))
+      _ = dee.send(Server.moments.update(show.id, vow.id, change))
+    }
+    :restage => show.restage("Vow")
+    :report => show.mark(dee, "Vow", "Left", :blocked)
+  }
+}
+
+fn row_count() -> Int {
+  ["plays", "sections", "moments"].sum(table_name => scenarios.stored_rows(table_name).size)
+}
+
+test "a removal is stopped just when it would delete work that was done since it was asked for" {
+  set_time_limit(3m)
+  main.play(() => {
+    (dee, tab) = (director(), director("eve").open_tab("/account"))
+    button = each("Remove this play", "Remove Left", "Remove Vow")
+
+    // A page that's offline doesn't hear of the work, so then it's the server that has to notice.
+    is_offline = each(false, true)
+    for work in Work.all {
+      show = rehearsal_by(dee)
+      tab.visit("/plays/{show.id}/setup")
+      tab.click(button)
+
+      if is_offline { tab.set_network(:offline) }
+      work.carry_out(show)
+      wait(2s)
+      before = row_count()
+      tab.click("Remove")
+      tab.set_network(:ok)
+      wait(10s)
+      would_delete_it = match button {
+        "Remove Left" => work.is_in_section
+        "Remove Vow" => work.is_in_moment
+        else => true
+      }
+
+      expect (work, row_count() == before) == (work, would_delete_it)
+    }
+  })
+}
