@@ -56,6 +56,8 @@ One server is for one company.
   they've watched the new staging before they can mark it. Their browser remembers that until they
   sign out, through a reload or a change of seat.
 - If two directors restage the same staging, the second is refused.
+- A removal is stopped once if someone else has added to or edited what it would delete, or its number
+  of reports has changed, since the director saw it. A changed verdict or note doesn't stop it.
 - If a section has several kinds of trouble, the diagram shows the one that was reported most. In a
   tie, blocked comes before too dim, and that before turned away.
 - A note stays when its verdict is changed, and goes when that's taken back or cleared.

@@ -4,6 +4,7 @@ import server/scenarios { TestClient }
 import ../share/board { Board }
 import ../share/house { SectionDetails, SectionName, SeatCount, Side, Tier }
 import ../share/play { PlayDetails, Title }
+import ../share/removals { MomentRemoval, SectionRemoval }
 import ../share/staging { MomentDetails }
 import ../share/verdicts { Tally, Verdict }
 import ./moments
@@ -78,20 +79,12 @@ pub fn Rehearsal.moment(self, title: Str) -> board.SignedMoment {
 }
 
 pub fn Rehearsal.remove_moment(self, title: Str) {
-  seen = @moment(title)
-  removal = moments.Removal {
-    id: seen.id,
-    details: seen.details,
-    report_count: seen.report_count(),
-  }
-
+  removal = MomentRemoval(@moment(title))
   @dee.send(Server.moments.remove(@id, calls.Seen.of(removal)))
 }
 
 pub fn Rehearsal.remove_section(self, name: Str) {
-  seen = @section(name)
-  report_count = @board().reports_from(seen)
-  removal = sections.Removal { id: seen.id, details: seen.details, report_count }
+  removal = SectionRemoval(@board(), @section(name))
   @dee.send(Server.sections.remove(@id, calls.Seen.of(removal)))
 }
 

@@ -81,3 +81,15 @@ test "a removal is stopped just when it would delete work that was done since it
     }
   })
 }
+
+test "a director's own changes don't stop them from removing the play" {
+  main.play(() => {
+    show = company.rehearsal()
+    tab = show.dee.open_tab("/plays/{show.id}/setup")
+    for step in each(["Remove Vow", "Remove"], ["Remove Left", "Remove"]) { tab.click(step) }
+    wait(5s)
+    tab.click("Remove this play")
+    tab.click("Remove")
+    expect row_count() == 0
+  })
+}

@@ -2,14 +2,12 @@
 import calls { Edit, Seen }
 import server/backend { Staff, Tx }
 import server/store
+import ../share/removals { MomentRemoval }
 import ../share/staging { MomentDetails, Spot, Staging }
 import ./restaging
 import ./state { SignedMoment, State }
 
 type Moments = store.Table<(Text, Text), SignedMoment>
-
-// What a director saw of a moment when they chose to remove it.
-pub data Removal { id: Text, details: MomentDetails, report_count: Int }
 
 export mutation add(
   _: Staff,
@@ -144,7 +142,7 @@ spec fn only_positions_differ(before: Moments, after: Moments, play_id: Str) -> 
   }
 }
 
-export mutation remove(_: Staff, edit db: State, play_id: Text, seen: Seen<Removal>) {
+export mutation remove(_: Staff, edit db: State, play_id: Text, seen: Seen<MomentRemoval>) {
   // It goes with its own reports and no others, and the rest of the story keeps its order.
   claim if succeeds and (old db).has_moment(play_id, seen.value.id) {
     not db.has_moment(play_id, seen.value.id)
@@ -153,13 +151,19 @@ export mutation remove(_: Staff, edit db: State, play_id: Text, seen: Seen<Remov
     identical(db, old db)
   }
 
+  // Nobody's rewording or restaging goes with it unseen.
+  claim if succeeds and (old db).moments.row((play_id, seen.value.id)) is some(was) {
+    (was.details, was.staging.number) == (seen.value.details, seen.value.staging)
+  }
+
   claim db.moments.differs_only_at((old db).moments, (play_id, seen.value.id))
   claim identical(db, State { ..old db, moments: db.moments, reports: db.reports })
 
   id = seen.value.id
   saved = db.moments.get((play_id, id)) else return
   report_count = db.reports.count_under((play_id, id))
-  seen.check_unchanged(Removal { id, details: saved.details, report_count })
+  staging = saved.staging.number
+  seen.check_unchanged(MomentRemoval { id, details: saved.details, staging, report_count })
   _ = db.reports.remove_range(:under((play_id, id)))
   db.moments.remove((play_id, id))
 }

@@ -3,6 +3,7 @@ import calls { Edit, Seen }
 import server/backend { Now, Staff, Tx, User }
 import ../share/board { Board }
 import ../share/play { PlayDetails }
+import ../share/removals { PlayRemoval }
 import ./access
 import ./boards
 import ./roles { Role }
@@ -48,10 +49,7 @@ export mutation update(
   details
 }
 
-// What a director saw of a play when they chose to remove it.
-pub data Removal { id: Text, details: PlayDetails, report_count: Int }
-
-export mutation remove(_: Staff, edit db: State, seen: Seen<Removal>) {
+export mutation remove(_: Staff, now: Now, edit db: State, seen: Seen<PlayRemoval>) {
   spec is_removed = succeeds and (old db).plays.row(seen.value.id) is not none
 
   // All that's in this play goes, and all that's in another stays.
@@ -78,16 +76,34 @@ export mutation remove(_: Staff, edit db: State, seen: Seen<Removal>) {
     )
   }
 
-  id = seen.value.id
-  saved = db.plays.get(id) else return
-  seen.check_unchanged(Removal {
-    id,
-    details: saved.details,
-    report_count: db.reports.count_under(id),
-  })
+  claim if is_removed { has_all_the_setup(seen.value, old db) }
 
+  id = seen.value.id
+  if not db.plays.has(id) { return }
+  seen.check_unchanged(PlayRemoval(boards.build(db, id, now, may_direct: true)))
   _ = db.reports.remove_range(:under(id))
   _ = db.moments.remove_range(:under(id))
   _ = db.sections.remove_range(:under(id))
   db.plays.remove(id)
+}
+
+// Whether the director saw the play, and each of its sections and moments, as it's saved.
+spec fn has_all_the_setup(seen: PlayRemoval, db: State) -> Bool {
+  has_sections = every id: Text {
+    if db.sections.row((seen.id, id)) is some(saved) {
+      any section in seen.sections { section.id == id and section.details == saved.details }
+    }
+  }
+
+  has_moments = every id: Text {
+    if db.moments.row((seen.id, id)) is some(saved) {
+      any moment in seen.moments {
+        moment.id == id
+          and moment.details == saved.details
+          and moment.staging == saved.staging.number
+      }
+    }
+  }
+
+  db.plays.row(seen.id)?.details == seen.details and has_sections and has_moments
 }

@@ -3,12 +3,10 @@ import calls { Edit, Seen }
 import server/backend { Staff, Tx }
 import server/store
 import ../share/house { SectionDetails }
+import ../share/removals { SectionRemoval }
 import ./state { Report, ReportKey, Section, State }
 
 type Reports = store.Table<ReportKey, Report>
-
-// What a director saw of a section when they chose to remove it.
-pub data Removal { id: Text, details: SectionDetails, report_count: Int }
 
 export mutation add(
   _: Staff,
@@ -59,7 +57,7 @@ export mutation update(
   details
 }
 
-export mutation remove(_: Staff, edit db: State, play_id: Text, seen: Seen<Removal>) {
+export mutation remove(_: Staff, edit db: State, play_id: Text, seen: Seen<SectionRemoval>) {
   // It goes with its own reports, and no others.
   claim if succeeds and (old db).sections.row((play_id, seen.value.id)) is not none {
     db.sections.row((play_id, seen.value.id)) is none
@@ -68,13 +66,18 @@ export mutation remove(_: Staff, edit db: State, play_id: Text, seen: Seen<Remov
     identical(db, old db)
   }
 
+  // Nobody's edit goes with it unseen.
+  claim if succeeds and (old db).sections.row((play_id, seen.value.id)) is some(was) {
+    was.details == seen.value.details
+  }
+
   claim db.sections.differs_only_at((old db).sections, (play_id, seen.value.id))
   claim identical(db, State { ..old db, sections: db.sections, reports: db.reports })
 
   id = seen.value.id
   saved = db.sections.get((play_id, id)) else return
   report_count = db.reports_from(play_id, id).size
-  seen.check_unchanged(Removal { id, details: saved.details, report_count })
+  seen.check_unchanged(SectionRemoval { id, details: saved.details, report_count })
   remove_reports(edit db.reports, play_id, id)
   db.sections.remove((play_id, id))
 }

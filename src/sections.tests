@@ -53,7 +53,7 @@ test "a section isn't removed if it has changed since the director saw it" {
     seen = show.section("Left")
     renaming = Edit.of(seen.details, SectionDetails { ..seen.details, name: "Aisle" })
     _ = show.dee.send(Server.sections.update(show.id, seen.id, renaming))
-    removal = Removal { id: seen.id, details: seen.details, report_count: 0 }
+    removal = SectionRemoval { id: seen.id, details: seen.details, report_count: 0 }
     expect show.dee.send(Server.sections.remove(show.id, Seen.of(removal))) fails e
       and e.message.contains("changed since you saw it")
     show.remove_section("Aisle")

@@ -3,7 +3,8 @@ import calls
 import icons { Icon }
 import extra/sortable { Sortable }
 import ../../share/board { Board, SignedMoment }
-import ../../src/moments { Removal }
+import ../../share/removals { MomentRemoval }
+import ../../src/moments
 import ./moment_forms { EditMoment, NewMoment }
 import ./row_buttons { RowButtons }
 
@@ -59,9 +60,7 @@ fn with_pending_moves(saved: [SignedMoment], moves: [(Text, Text?)]) -> List<Sig
 }
 
 view MomentRow(board: Board, moment: SignedMoment, on.edit) {
-  live reports = moment.report_count()
-  live decision =
-    calls.deciding_on(Removal { id: moment.id, details: moment.details, report_count: @reports })
+  live decision = calls.deciding_on(MomentRemoval(moment))
 
   <div class="setup-row">
     <span class="moment-number">{moment.number}</span>
@@ -71,7 +70,7 @@ view MomentRow(board: Board, moment: SignedMoment, on.edit) {
     </div>
     <RowButtons
       name={moment.details.title}
-      report_count={@reports}
+      report_count={moment.report_count()}
       on.edit={on.edit()}
       on.remove={await Server.moments.remove(board.id, @decision.seen)}
     />

@@ -5,7 +5,8 @@ import icons { Icon }
 import widgets/dialog
 import ../../share/board { Board, Section }
 import ../../share/house { SectionDetails, Side, Tier }
-import ../../src/sections { Removal }
+import ../../share/removals { SectionRemoval }
+import ../../src/sections
 import ./diagram { Diagram, Shading }
 import ./layout { DialogButtons, Field }
 import ./row_buttons { RowButtons }
@@ -42,9 +43,7 @@ pub view SeatingSetup(board: Board) {
 
 view SectionRow(board: Board, section: Section) {
   live details = section.details
-  live reports = board.reports_from(section)
-  live decision =
-    calls.deciding_on(Removal { id: section.id, details: @details, report_count: @reports })
+  live decision = calls.deciding_on(SectionRemoval(board, section))
   var is_editing = false
 
   <li>
@@ -54,7 +53,7 @@ view SectionRow(board: Board, section: Section) {
     </div>
     <RowButtons
       name={@details.name}
-      report_count={@reports}
+      report_count={board.reports_from(section)}
       on.edit={@is_editing = true}
       on.remove={await Server.sections.remove(board.id, @decision.seen)}
     />

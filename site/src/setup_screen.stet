@@ -3,7 +3,8 @@ import calls
 import editing { Draft }
 import router
 import ../../share/board { Board }
-import ../../src/plays { Removal }
+import ../../share/removals { PlayRemoval }
+import ../../src/plays
 import ./layout { Field }
 import ./moments_setup { MomentsSetup }
 import ./play_header { PlayHeader }
@@ -27,9 +28,7 @@ view SetupScreen(id: Text) at "/plays/{id}/setup" in Shell {
 }
 
 view PlaySettings(board: Board) {
-  live reports = board.report_count()
-  live decision =
-    calls.deciding_on(Removal { id: board.id, details: board.details, report_count: @reports })
+  live decision = calls.deciding_on(PlayRemoval(board))
   var draft = Draft.of(board.details)
 
   <section class="stack">
@@ -48,7 +47,7 @@ view PlaySettings(board: Board) {
           type="button"
           class="ghost danger end"
           on.click={
-            if await confirm_removal(board.details.title, @reports) {
+            if await confirm_removal(board.details.title, board.report_count()) {
               await Server.plays.remove(@decision.seen)
               router.replace("/")
             }
