@@ -32,6 +32,16 @@ test "a section can't take another's name or place, but may keep its own" {
   })
 }
 
+test "a second space doesn't make a new name" {
+  play(() => {
+    show = rehearsal()
+    _ = show.dee.send(Server.sections.add(show.id, section_at("Rear left", 5, :rear, :left)))
+    expect show.dee.send(
+      Server.sections.add(show.id, section_at("Rear  left", 5, :rear, :right))
+    ) fails e and e.message == "There's already a section called Rear left."
+  })
+}
+
 test "of two directors who fill the same place at once, one is refused" {
   play(() => {
     show = rehearsal()
