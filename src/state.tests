@@ -71,6 +71,32 @@ test "no two sections have the same name or place" {
   expect not is_allowed("dee", :director, db => db.sections.put(("play", "right"), clash))
 }
 
+type Word = row | rows | stalls | talls
+type Gap = space | two_spaces | tab | no_break | wide | with_zero_width
+type Hidden = nothing | soft_hyphen | zero_width | direction_mark
+
+// A word of a name, and one way of typing it that a reader wouldn't tell from another.
+data Typed { word: Word, is_capital: Bool, inside: Hidden, gap_after: Gap }
+
+fn Typed.text(self) -> Text {
+  letters = if @is_capital { @word.name.upper_ascii() } else { Text(@word.name) }
+  hidden = ["", "\u{AD}", "\u{200B}", "\u{200E}"][Int(@inside)]
+  gap = [" ", "  ", "\t", "\u{A0}", "\u{3000}", " \u{200B} "][Int(@gap_after)]
+  "{letters[..1]}{hidden}{letters[1..]}{gap}"
+}
+
+fn named(words: [Typed]) -> SectionDetails {
+  front_section(house.SectionName(words.map(it => it.text()).join("")), :left, :left).details
+}
+
+test "two names are the same just when they read the same" (one: [Typed; 2], other: [Typed; 2]) {
+  reads_the_same = one.map(it => it.word) == other.map(it => it.word)
+  expect have_same_name(named(one), named(other)) == reads_the_same
+
+  retyped = [Typed { ..other[0], word: one[0].word }, Typed { ..other[1], word: one[1].word }]
+  expect have_same_name(named(one), named(retyped))
+}
+
 test "nothing is added to a play that has gone" {
   expect not is_allowed("dee", :director, db => db.sections.put(("gone", "right"), right))
   expect not is_allowed("dee", :director, db => db.moments.put(("gone", "vow"), vow))
