@@ -49,6 +49,7 @@ One server is for one company.
 ## Other rules that a user would notice
 - A house has four tiers and five places across, and a section covers one or more neighboring places
   in one tier. Its left and right are the audience's. A signer's are the actor's, as in "stage left".
+- Two names for a section are the same if they differ only in capitals, spacing or invisible characters.
 - Rewording or reordering a moment keeps its verdicts. Changing where its signer stands is a restaging.
 - A restaging keeps the names of the sections that had lost the moment, as history. That never counts
   as a verdict.

@@ -132,5 +132,15 @@ pub fn State.reports_from(self, play_id: Str, section_id: Str) -> List<ReportKey
 }
 
 pub fn have_same_name(a: SectionDetails, b: SectionDetails) -> Bool {
-  unicode.name_key(a.name) == unicode.name_key(b.name)
+  as_it_reads(a.name) == as_it_reads(b.name)
+}
+
+// A browser draws any gap as one space, and some characters as nothing.
+fn as_it_reads(name: Str) -> Text {
+  var visible = ""
+  for letter in name.chars {
+    if not unicode.is_default_ignorable(letter) { visible.push_char(letter) }
+  }
+
+  unicode.name_key(unicode.words(visible).join(" "))
 }
