@@ -12,7 +12,15 @@ The brief is silent on these. Each says what the app does today.
 - **How much trouble means that a moment needs restaging?** One report from one section. The moments
   that lose the most seats are listed first.
 - **Does moving or resizing a section clear its verdicts?** No. That's taken for a correction to the
-  diagram, and the form says to add a new section if the seats are different ones.
+  diagram, and the form says to add a new section if the seats are different ones. If a director
+  doesn't, ten clear seats at the front can become 300 clear ones in the balcony, where nobody has sat.
+- **Should everyone have to say that they've watched a restaged moment?** Only those who had it on
+  their marking screen before are asked. Someone who opens it for the first time, on that browser, is
+  shown when it was restaged, but could still mark it from their memory of the earlier staging.
+- **Should a disabled watcher's verdicts still count?** They do, even a lone "clear". Nobody can
+  remove them without restaging the moment.
+- **Should two people be able to have the same name?** They can, and nobody can change theirs. A
+  director's list of reports shows only names, so it doesn't tell them apart.
 - **Does it matter that a watcher can guess who gave a verdict?** The app never says, but every
   watcher sees each section's counts as they change. So someone who sits alone can't be anonymous.
 
@@ -62,7 +70,8 @@ One server is for one company.
 - If a section has several kinds of trouble, the diagram shows the one that was reported most. In a
   tie, blocked comes before too dim, and that before turned away.
 - A note stays when its verdict is changed, and goes when that's taken back or cleared.
-- A watcher who is disabled can't sign in, but their reports still count.
+- A watcher who is disabled can't sign in.
+- A verdict that can't reach the server within 30 seconds is dropped, and its watcher is told which.
 - The marking screen is always dark, and doesn't show other people's verdicts.
 - "On stage now" lapses three hours after the director last called a moment.
 - The sample play is offered while there are no plays. Its verdicts are in the name of whoever loads it.

@@ -43,17 +43,21 @@ of a call that panics.
 - "Where nobody has watched yet" has just the sections with an unwatched moment, the neediest first,
   and just their unwatched moments. The share that has been watched is 100% only when none is left.
 
+The diagram of a whole play on the first screen, and the "To restage" filter, are only tested.
+
 **What each change does**
 - A verdict is accepted just when its watcher has been let in, its section exists, and the staging
   that it names is the current one. It's saved as it was given, and changes no other report.
+  That the page names the staging which the watcher saw is only tested.
 - A note is accepted on the same terms, if its writer has a verdict there and the note hasn't changed
   since they saw it. A note never changes a verdict, and a changed verdict keeps its note.
 - A director's restaging is accepted just when it names the current staging. It replaces that staging,
   clears all of that moment's reports, and changes nothing else.
 - A new moment goes last, and a moved one goes just where it was put. The others keep their order, and
   all keep their verdicts. So does a moment that's reworded, or a section that's edited.
-- Removing a play, a section or a moment removes all that belongs to it, and nothing else. That a
-  good removal or rewording is accepted is only tested.
+- Removing a play, a section or a moment removes all that belongs to it, and nothing else. It never
+  takes a section, a moment or a staging that the director hasn't seen as it is. That a new report
+  stops it is only tested, and so is that a good removal or rewording is accepted.
 - A section that a director adds or edits is refused if another has its name or its place. Whether two
   names count as the same is only tested. The rule is also checked on every save, and the sample play
   has only that check.
