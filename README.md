@@ -55,9 +55,9 @@ The diagram of a whole play on the first screen, and the "To restage" filter, ar
   clears all of that moment's reports, and changes nothing else.
 - A new moment goes last, and a moved one goes just where it was put. The others keep their order, and
   all keep their verdicts. So does a moment that's reworded, or a section that's edited.
-- Removing a play, a section or a moment removes all that belongs to it, and nothing else. It never
-  takes a section, a moment or a staging that the director hasn't seen as it is. That a new report
-  stops it is only tested, and so is that a good removal or rewording is accepted.
+- Removing a play, a section or a moment removes all that belongs to it, and nothing else. It's refused
+  if a section, a moment or a staging that would go isn't as the director's page last had it. That a
+  new report stops it is only tested, and so is that a good removal or rewording is accepted.
 - A section that a director adds or edits is refused if another has its name or its place. Whether two
   names count as the same is only tested. The rule is also checked on every save, and the sample play
   has only that check.
