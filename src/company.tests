@@ -88,6 +88,11 @@ pub fn Rehearsal.remove_section(self, name: Str) {
   @dee.send(Server.sections.remove(@id, calls.Seen.of(removal)))
 }
 
+pub fn Rehearsal.edit_section(self, name: Str, details: SectionDetails) {
+  section = @section(name)
+  _ = @dee.send(Server.sections.update(@id, section.id, calls.Edit.of(section.details, details)))
+}
+
 pub fn Rehearsal.viewpoint(self, title: Str, section_name: Str) -> Viewpoint {
   Viewpoint { play_id: @id, moment_id: @moment(title).id, section_id: @section(section_name).id }
 }
