@@ -34,3 +34,12 @@ pub fn SectionDetails.overlaps(self, other: SectionDetails) -> Bool {
 
   @tier == other.tier and Int(@from) <= Int(other.to) and Int(other.from) <= Int(@to)
 }
+
+// An edit that keeps a section's place is a correction, and any other is a move.
+pub fn SectionDetails.has_same_place(self, other: SectionDetails) -> Bool {
+  claim result == every tier: Tier {
+    every side: Side { @covers(tier, side) == other.covers(tier, side) }
+  }
+
+  (@tier, @from, @to) == (other.tier, other.from, other.to)
+}

@@ -29,6 +29,9 @@ pub State is saved_state.Stored {
       tx.keeps_rule("a staging only gives way to the next", stagings_go_forward(before, after))
     proved require kept_stagings
 
+    kept_places = tx.keeps_rule("a moved section starts unwatched", moves_start_over(before, after))
+    proved require kept_places
+
     only_own_reports = reports.all_changes(before.reports, (key, _, report) => {
       key.3 == tx.user_id or (report is none and is_cleared(before, after, key))
     })
@@ -119,6 +122,14 @@ fn stagings_go_forward(before: State, after: State) -> Bool {
     was = old_moment?.staging else return true
     staging = new_moment?.staging else return true
     staging == was or staging.number > was.number
+  })
+}
+
+fn moves_start_over(before: State, after: State) -> Bool {
+  after.sections.all_changes(before.sections, (key, old_section, new_section) => {
+    was = old_section else return true
+    section = new_section else return true
+    section.details.has_same_place(was.details) or after.reports_from(key.0, key.1).is_empty()
   })
 }
 

@@ -158,3 +158,12 @@ test "a staging can't change under its own number, or go back to an earlier one"
     db.reports.remove(anns)
   })
 }
+
+fn move_left(edit db: State, details: SectionDetails) {
+  db.sections.put(("play", "left"), Section { details })
+}
+
+test "a section can't take its reports to another place" (details: SectionDetails) {
+  stays = (details.tier, details.from, details.to) == (:front, :left, :center)
+  expect is_allowed("dee", :director, db => move_left(edit db, details)) == stays
+}
