@@ -11,9 +11,6 @@ The brief is silent on these. Each says what the app does today.
   new one replaces it. So someone who reported trouble can later make that "clear", or take it back.
 - **How much trouble means that a moment needs restaging?** One report from one section. The moments
   that lose the most seats are listed first.
-- **Does moving or resizing a section clear its verdicts?** No. That's taken for a correction to the
-  diagram, and the form says to add a new section if the seats are different ones. If a director
-  doesn't, ten clear seats at the front can become 300 clear ones in the balcony, where nobody has sat.
 - **Should everyone have to say that they've watched a restaged moment?** Only those who had it on
   their marking screen before are asked. Someone who opens it for the first time, on that browser, is
   shown when it was restaged, but could still mark it from their memory of the earlier staging.
@@ -45,7 +42,8 @@ One server is for one company.
 4. A report on an earlier staging is refused, however late it arrives.
 5. A moment's staging can't change without a restaging, and an earlier staging never comes back.
 6. Nobody reports in someone else's name, or changes someone else's report. Not even a director can
-   remove one, except by restaging or removing its moment, or by removing its section or its play.
+   remove one, except by restaging or removing its moment, by moving or removing its section, or by
+   removing its play.
 7. Only a director changes a play, its sections or its moments.
 8. Nobody sees a play or reports on it until they've been let in.
 9. A watcher isn't told who gave any verdict but their own. Only directors, admins and its writer can read
@@ -53,11 +51,19 @@ One server is for one company.
 10. The longest run that's shown for a section is really missed, and no longer one is.
 11. No two sections of a play have the same name, or overlap in the diagram.
 12. Nothing is left behind when a play, a section or a moment is removed.
+13. A verdict only ever counts for the place in the house that it was given from.
+14. Editing a section never clears another section's reports, or any that the director wasn't warned of.
 
 ## Other rules that a user would notice
 - A house has four tiers and five places across, and a section covers one or more neighboring places
   in one tier. Its left and right are the audience's. A signer's are the actor's, as in "stage left".
 - Two names for a section are the same if they differ only in capitals, spacing or invisible characters.
+- Any change to a section's tier or to either of its ends is a move, even widening or narrowing it. A
+  move clears that section's verdicts and notes for every moment. It restages nothing, and earlier
+  stagings keep their history. Changing only its name or its number of seats keeps its reports.
+- If a move would clear reports, the director is first told how many, and can cancel. It's stopped once
+  if that number has changed since. A changed verdict or note doesn't stop it. An edit that's
+  cancelled, stopped or refused changes nothing.
 - Rewording or reordering a moment keeps its verdicts. Changing where its signer stands is a restaging.
 - A restaging keeps the names of the sections that had lost the moment, as history. That never counts
   as a verdict.

@@ -88,9 +88,16 @@ pub fn Rehearsal.remove_section(self, name: Str) {
   @dee.send(Server.sections.remove(@id, calls.Seen.of(removal)))
 }
 
+// If this is a move, Dee agrees to lose the section's reports.
 pub fn Rehearsal.edit_section(self, name: Str, details: SectionDetails) {
   section = @section(name)
-  _ = @dee.send(Server.sections.update(@id, section.id, calls.Edit.of(section.details, details)))
+  warned = calls.Seen.of(@board().reports_from(section))
+  change = calls.Edit.of(section.details, details)
+  _ = @dee.send(Server.sections.update(@id, section.id, warned, change))
+}
+
+pub fn Rehearsal.move_section(self, name: Str, tier: Tier) {
+  @edit_section(name, SectionDetails { ..@section(name).details, tier })
 }
 
 pub fn Rehearsal.viewpoint(self, title: Str, section_name: Str) -> Viewpoint {

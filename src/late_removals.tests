@@ -33,10 +33,7 @@ fn Work.carry_out(self, show: Rehearsal) {
       _ = dee.send(Server.plays.update(show.id, change))
     }
     :add_section => _ = dee.send(Server.sections.add(show.id, section_at("Pit", 5, :rear, :left)))
-    :edit_section => {
-      change = Edit.of(left.details, SectionDetails { ..left.details, seats: 11 })
-      _ = dee.send(Server.sections.update(show.id, left.id, change))
-    }
+    :edit_section => show.edit_section("Left", SectionDetails { ..left.details, seats: 11 })
     :add_moment => _ = dee.send(Server.moments.add(show.id, moment_called("Bows"), :center))
     :reword_moment => {
       change = Edit.of(vow.details, moment_called("Oath"))

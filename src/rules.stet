@@ -133,12 +133,14 @@ fn moves_start_over(before: State, after: State) -> Bool {
   })
 }
 
-// Whether this change has ended the staging that a report was on, or removed its section.
+// Whether this change has ended the staging that a report was on, or moved or removed its section.
 fn is_cleared(before: State, after: State, key: ReportKey) -> Bool {
   (play_id, moment_id, section_id, _) = key
   number = after.staging_number(play_id, moment_id) else return true
+  section = after.sections.get((play_id, section_id)) else return true
   before.staging_number(play_id, moment_id) != number
-    or not after.sections.has((play_id, section_id))
+    or (before.sections.get((play_id, section_id)) is some(was)
+      and not section.details.has_same_place(was.details))
 }
 
 fn are_current(before: State, after: State) -> Bool {

@@ -31,31 +31,53 @@ export mutation add(
   id
 }
 
+// `warned` is how many reports the director was told would go. Only a move looks at it.
 export mutation update(
   _: Staff,
   edit db: State,
   play_id: Text,
   id: Text,
+  warned: Seen<Int>,
   change: Edit<SectionDetails>,
 ) -> SectionDetails {
   claim succeeds
     == ((old db).sections.row((play_id, id)) is some(was)
       and change.over(was.details) returns details
-      and fits(old db, play_id, id, details))
+      and fits(old db, play_id, id, details)
+      and (details.has_same_place(was.details)
+        or (old db).reports_from(play_id, id).size == warned.value))
+  claim if fails { identical(db, old db) }
 
-  // It keeps its verdicts, even if it's moved or resized.
   claim if succeeds {
     db.sections.row((play_id, id))?.details == result and fits(old db, play_id, id, result)
   }
 
-  claim db.sections.differs_only_at((old db).sections, (play_id, id))
-  claim identical(db, State { ..old db, sections: db.sections })
+  // A correction keeps every report. A move clears this section's, and no others.
+  claim if succeeds and (old db).sections.row((play_id, id)) is some(was) {
+    if result.has_same_place(was.details) {
+      identical(db.reports, (old db).reports)
+    } else {
+      are_removed((old db).reports, db.reports, play_id, id)
+    }
+  }
 
-  details = change.over(db.section(play_id, id).details)
+  claim db.sections.differs_only_at((old db).sections, (play_id, id))
+  claim identical(db, State { ..old db, sections: db.sections, reports: db.reports })
+
+  saved = db.section(play_id, id)
+  details = change.over(saved.details)
   check_fits(db, play_id, id, details)
+  if not details.has_same_place(saved.details) {
+    warned.check_unchanged(db.reports_from(play_id, id).size, message: reports_have_changed)
+    remove_reports(edit db.reports, play_id, id)
+  }
+
   db.sections.put((play_id, id), Section { details })
   details
 }
+
+const reports_have_changed =
+  "Its number of reports has just changed, so it wasn't moved. Save again to see how many would go."
 
 export mutation remove(_: Staff, edit db: State, play_id: Text, seen: Seen<SectionRemoval>) {
   // It goes with its own reports, and no others.

@@ -23,11 +23,9 @@ test "a section can't take another's name or place, but may keep its own" {
     ) fails e and e.message.starts_with("That overlaps Balcony.")
 
     left = show.section("Left")
-    too_wide = Edit.of(left.details, SectionDetails { ..left.details, to: :right })
-    expect show.dee.send(Server.sections.update(show.id, left.id, too_wide)) fails e
+    expect show.edit_section("Left", SectionDetails { ..left.details, to: :right }) fails e
       and e.message.starts_with("That overlaps Right.")
-    wider = Edit.of(left.details, SectionDetails { ..left.details, to: :center })
-    _ = show.dee.send(Server.sections.update(show.id, left.id, wider))
+    show.edit_section("Left", SectionDetails { ..left.details, to: :center })
     expect show.section("Left").details.to == :center
   })
 }
@@ -62,13 +60,13 @@ test "a section isn't removed if it has changed since the director saw it" {
     show = rehearsal()
     seen = show.section("Left")
     renaming = Edit.of(seen.details, SectionDetails { ..seen.details, name: "Aisle" })
-    _ = show.dee.send(Server.sections.update(show.id, seen.id, renaming))
+    _ = show.dee.send(Server.sections.update(show.id, seen.id, Seen.of(0), renaming))
     removal = SectionRemoval { id: seen.id, details: seen.details, report_count: 0 }
     expect show.dee.send(Server.sections.remove(show.id, Seen.of(removal))) fails e
       and e.message.contains("changed since you saw it")
     show.remove_section("Aisle")
     expect show.board().sections.size == 2
-    expect show.dee.send(Server.sections.update(show.id, seen.id, renaming)) fails e
+    expect show.dee.send(Server.sections.update(show.id, seen.id, Seen.of(0), renaming)) fails e
       and e.message == "That section has been removed."
   })
 }

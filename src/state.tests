@@ -167,3 +167,18 @@ test "a section can't take its reports to another place" (details: SectionDetail
   stays = (details.tier, details.from, details.to) == (:front, :left, :center)
   expect is_allowed("dee", :director, db => move_left(edit db, details)) == stays
 }
+
+test "a move may clear others' reports from that section, and a correction can't" (
+  details: SectionDetails,
+) {
+  is_move = (details.tier, details.from, details.to) != (:front, :left, :center)
+  expect is_move == is_allowed("dee", :director, db => {
+    move_left(edit db, details)
+    db.reports.remove(anns)
+  })
+
+  expect not is_allowed("dee", :director, db => {
+    move_left(edit db, SectionDetails { ..left.details, name: details.name, seats: details.seats })
+    db.reports.remove(anns)
+  })
+}

@@ -1,6 +1,7 @@
 // The list of a play's sections, and the form that adds or changes one.
-import calls
+import calls { Edit, Seen }
 import editing { Draft }
+import form_state
 import icons { Icon }
 import widgets/dialog
 import ../../share/board { Board, Section }
@@ -108,25 +109,40 @@ fn first_free_place(board: Board) -> (Tier, Side) {
 view EditSection(board: Board, section: Section, on.close) {
   var draft = Draft.of(section.details)
 
+  // The server stops a move unless it would clear just as many reports as the director was told.
+  fn save(change: Edit<SectionDetails>) {
+    is_move = not form_state.typed(change).has_same_place(section.details)
+    clearing = if is_move { board.reports_from(section) } else { 0 }
+    if clearing > 0 and not await confirm_move(section.details.name, clearing) { return }
+    await Server.sections.update(board.id, section.id, Seen.of(clearing), change)
+    await on.close()
+  }
+
   <dialog.Dialog aria-label="Edit section" on.close={on.close()}>
     <form
       edits={edit @draft}
       key={section.id}
-      on.submit={
-        await Server.sections.update(board.id, section.id, form)
-        on.close()
-      }
+      on.submit={await save(form)}
     >
       <h2>"Edit section"</h2>
       <SectionFields section={edit @draft}/>
       if board.reports_from(section) > 0 {
         <p class="muted">
-          "Its reports stay with it. If these are different seats, add a new section instead."
+          "Changing its tier or either end clears its reports. A new name or number of seats keeps them."
         </p>
       }
       <DialogButtons accept="Save" on.cancel={on.close()}/>
     </form>
   </dialog.Dialog>
+}
+
+fn confirm_move(name: Str, report_count: Int) -> Bool {
+  await dialog.confirm(
+    "Move “{name}”?",
+    detail: "Its {report_count.with_noun("report", "reports")} will be deleted, and it will be unwatched for every moment.",
+    accept: "Move and clear",
+    is_destructive: true,
+  )
 }
 
 view SectionFields(edit section: Draft<SectionDetails>) {
