@@ -225,3 +225,26 @@ test "someone who sits down after a restaging can mark it at once" {
     expect show.tally("Vow", "Left") == Tally { too_dim: 1 }
   })
 }
+
+test "a tap that arrives after its section was moved and moved back is refused" {
+  play(() => {
+    show = rehearsal()
+    tab = seated(show, watcher("ann"), "Left")
+    tab.set_network(:late_request(5s))
+    tab.click("Clear: Feast")
+    show.move_section("Left", :middle)
+    show.move_section("Left", :front)
+    wait(10s)  // By now both the tap and the page's repeat of it have arrived.
+    expect show.tally("Feast", "Left") == Tally {}
+    expect tab.screen().contains("“Left” has been moved, so that wasn't saved.")
+  })
+}
+
+test "a watcher whose section is moved can't go on marking from their old seat" {
+  play(() => {
+    show = rehearsal()
+    tab = seated(show, watcher("ann"), "Left")
+    show.move_section("Left", :rear)
+    expect becomes_true(15s, () => not tab.is_visible("Clear: Vow"))
+  })
+}
