@@ -4,7 +4,7 @@ import calls { Edit }
 import server/scenarios { TestClient }
 import ../share/board { Board }
 import ../share/findings { Journey }
-import ../share/house { SeatCount, SectionName, Side, Tier }
+import ../share/house { SeatCount, SectionDetails, SectionName, Side, Tier }
 import ../share/play { Remark, Title }
 import ../share/verdicts { Outcome, Verdict }
 import ./company { Rehearsal, moment_called, section_at }
@@ -27,14 +27,24 @@ table Scene | title: Title {
 table Place | label: SectionName | seats: SeatCount | tier: Tier | side: Side {
   left      | "Left"             | 10               | :front     | :left
   right     | "Right"            | 20               | :front     | :right
-  balcony   | "Balcony"          | 40               | :balcony   | :far_left
+  balcony   | "Balcony"          | 40               | :balcony   | :left
 }
 
 type Person = dee | ann
 data Seat { person: Person, scene: Scene, place: Place }
 
+// The part of a section that a director changes, and then changes back.
+table Alteration | is_move: Bool {
+  rename         | false
+  recount        | false
+  change_tier    | true
+  widen_left     | true
+  widen_right    | true
+}
+
 // A late watcher reports on the staging before the current one. To walk is to give one verdict for
-// every moment, which makes runs. A toggle removes what's there, and adds what isn't.
+// every moment, which makes runs. A toggle removes what's there, and adds what isn't. While a
+// section is altered, a watcher's verdict or taking back is on its way, and so is a note.
 type Step =
   | mark(Seat, Verdict?)
   | mark_late(Seat, Verdict?)
@@ -44,6 +54,7 @@ type Step =
   | move(Scene, Scene?)
   | toggle_moment(Scene)
   | toggle_section(Place)
+  | alter(Alteration, Seat, Verdict?)
 
 type Steps = List<Step> where it.size <= 16
 
@@ -106,6 +117,7 @@ fn Both.take_step(edit self, step: Step) {
     :move(scene, before) => @move(scene, before)
     :toggle_moment(scene) => @toggle_moment(scene)
     :toggle_section(place) => @toggle_section(place)
+    :alter(alteration, seat, verdict) => @alter(alteration, seat, verdict)
   }
 }
 
@@ -186,6 +198,41 @@ fn Both.toggle_section(edit self, place: Place) {
     details = section_at(place.label, place.seats, place.tier, place.side)
     _ = @show.dee.send(Server.sections.add(@show.id, details))
     @model.house = Place.all.filter(it => it == place or @model.house.has(it))
+  }
+}
+
+fn Alteration.of(self, was: SectionDetails) -> SectionDetails {
+  match self {
+    :rename => SectionDetails { ..was, name: "Aisle" }
+    :recount => SectionDetails { ..was, seats: 300 }
+    :change_tier => SectionDetails { ..was, tier: :rear }
+    :widen_left => SectionDetails { ..was, from: Side.all[Int(was.from) - 1] }
+    :widen_right => SectionDetails { ..was, to: Side.all[Int(was.to) + 1] }
+  }
+}
+
+fn Both.alter(edit self, alteration: Alteration, seat: Seat, verdict: Verdict?) {
+  if not @has(seat) { return }
+  (watcher, staging) = (copy @people[Int(seat.person)], @model.staging(seat.scene))
+  marking = Server.reports.mark(@viewpoint(seat), staging, verdict)
+  noting = Server.reports.set_note(@viewpoint(seat), staging, Edit.of("", "From the old place"))
+
+  original = @show.section(seat.place.label).details
+  altered = alteration.of(original)
+  @show.edit_section(original.name, altered)
+  if alteration.is_move {
+    @model.words.retain(it => it.seat.place != seat.place)
+    expect watcher.send(marking) fails e and e.message.contains("been moved")
+  }
+
+  @show.edit_section(altered.name, original)
+  if alteration.is_move {
+    @mark(seat, :too_dim)  // The late calls mustn't change this, or take it back.
+    expect watcher.send(marking) fails e and e.message.contains("been moved")
+    expect watcher.send(noting) fails e and e.message.contains("been moved")
+  } else {
+    watcher.send(marking)
+    @model.mark(seat, verdict)
   }
 }
 
@@ -288,4 +335,16 @@ test "moving, removing and restaging a moment each join or split a run" with sce
     :toggle_section(:right),
     :toggle_section(:right),
   ]))
+}
+
+test "only a move clears a section's reports, and refuses the calls that were on their way"
+    with scenarios {
+  set_time_limit(2m)
+  secret = Seat { person: :ann, scene: :secret, place: :left }
+  var steps: List<Step> = [:walk(:dee, :right, :too_dim)]
+  for alteration in Alteration.all {
+    steps += [:walk(:dee, :left, :blocked), :note(secret), :alter(alteration, secret, :clear)]
+  }
+
+  main.play(() => compare(steps + [:alter(:change_tier, secret, none)]))
 }

@@ -1,6 +1,7 @@
 // Scenes in which watchers mark moments on the page.
 import test_tabs { BrowserTab, becomes_true, css, in_row, wait }
 import server/scenarios { TestClient }
+import ../share/house { Tier }
 import ../share/verdicts { Tally }
 import ./company { Rehearsal, rehearsal }
 import ./main { play }
@@ -246,5 +247,37 @@ test "a watcher whose section is moved can't go on marking from their old seat" 
     tab = seated(show, watcher("ann"), "Left")
     show.move_section("Left", :rear)
     expect becomes_true(15s, () => not tab.is_visible("Clear: Vow"))
+  })
+}
+
+fn may_mark(tab: BrowserTab) -> Bool { tab.is_visible("Clear: Storm") }
+
+test "however a watcher leaves and comes back, only they can say that they're in the new place" {
+  set_time_limit(3m)
+  play(() => {
+    (show, ann, absence) = (rehearsal(), watcher("ann"), each(Absence.all))
+    var tab = seated(show, ann, "Left")
+    address = tab.address()
+
+    // The section is moved before they leave, moved back while they're away, or left alone.
+    moves: List<(Tier?, Tier?)> = [(:rear, none), (none, :front), (none, none)]
+    for (before, meanwhile) in moves {
+      if before is some(tier) { show.move_section("Left", tier) }
+      wait(5s)
+      tab = absence.take_place(show, ann, tab, () => {
+        if meanwhile is some(tier) { show.move_section("Left", tier) }
+      })
+
+      if absence == :other_seat {
+        expect may_mark(tab)
+        tab.visit(address)
+      }
+
+      is_moved = (before else meanwhile) is not none
+      expect may_mark(tab) != is_moved
+      if is_moved { tab.click("I'm sitting there") }
+      tab.click("Clear: Storm")
+      expect show.tally("Storm", "Left") == Tally { clear: 1 }
+    }
   })
 }
