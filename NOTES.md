@@ -64,6 +64,11 @@ One server is for one company.
 - If a move would clear reports, the director is first told how many, and can cancel. It's stopped once
   if that number has changed since. A changed verdict or note doesn't stop it. An edit that's
   cancelled, stopped or refused changes nothing.
+- A verdict, a note or a taking back that was made for a section's earlier place is refused, however
+  late it arrives, even if the section has been moved back. The watcher is told why.
+- A watcher who had a section's marking screen before it was moved is shown its new place, and has to
+  say once that they're sitting there before they mark anything. Their browser remembers that as it
+  does a restaging.
 - Rewording or reordering a moment keeps its verdicts. Changing where its signer stands is a restaging.
 - A restaging keeps the names of the sections that had lost the moment, as history. That never counts
   as a verdict.

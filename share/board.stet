@@ -4,7 +4,8 @@ import ./play { PlayDetails }
 import ./staging { MomentDetails, PastStaging, Staging }
 import ./verdicts { Tally }
 
-pub data Section { key id: Text, details: SectionDetails }
+// `placing` goes up each time that it's moved.
+pub data Section { key id: Text, details: SectionDetails, placing: Int }
 
 // `number` is its place in the story, from 1.
 pub data SignedMoment {

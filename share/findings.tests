@@ -4,7 +4,11 @@ import ./staging { MomentDetails, Staging }
 import ./verdicts { Tally }
 
 fn section_of(id: Str, seats: SeatCount) -> Section {
-  Section { id, details: SectionDetails { name: "A", seats, tier: :front, from: :left, to: :left } }
+  Section {
+    id,
+    details: SectionDetails { name: "A", seats, tier: :front, from: :left, to: :left },
+    placing: 1,
+  }
 }
 
 fn tally_for(mark: u8) -> Tally {

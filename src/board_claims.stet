@@ -31,7 +31,9 @@ pub spec fn is_faithful(db: State, now: Moment, may_direct: Bool, board: Board) 
 // Each of the play's sections is there once, from front to back and then from left to right.
 spec fn are_the_sections(db: State, play_id: Str, sections: [Section]) -> Bool {
   are_saved = every section in sections {
-    db.sections.row((play_id, section.id))?.details == section.details
+    db.sections.row((play_id, section.id)) is some(saved)
+      and section.details == saved.details
+      and section.placing == saved.placing
   }
 
   are_all_there = every id: Text {

@@ -31,7 +31,12 @@ pub fn sections_of(db: State, play_id: Str) -> List<Section> {
   claim are_the_sections(db, play_id, result)
 
   rows = db.sections.all().under(play_id).to_list()
-  sections = rows.map(((key, saved)) => Section { id: key.1, details: saved.details })
+  sections = rows.map(((key, saved)) => Section {
+    id: key.1,
+    details: saved.details,
+    placing: saved.placing,
+  })
+
   sections.sorted_by(
     section => (Int(section.details.tier), Int(section.details.from), section.id[..])
   )

@@ -101,7 +101,13 @@ pub fn Rehearsal.move_section(self, name: Str, tier: Tier) {
 }
 
 pub fn Rehearsal.viewpoint(self, title: Str, section_name: Str) -> Viewpoint {
-  Viewpoint { play_id: @id, moment_id: @moment(title).id, section_id: @section(section_name).id }
+  section = @section(section_name)
+  Viewpoint {
+    play_id: @id,
+    moment_id: @moment(title).id,
+    section_id: section.id,
+    placing: section.placing,
+  }
 }
 
 // Gives a verdict on the moment's current staging.

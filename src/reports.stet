@@ -10,8 +10,8 @@ import ./account
 import ./roles { Role }
 import ./state { Note, Report, ReportKey, State }
 
-// One moment, as it's seen from one section.
-pub data Viewpoint { play_id: Text, moment_id: Text, section_id: Text }
+// One moment, as it's seen from one section. `placing` is the one that the watcher is sitting in.
+pub data Viewpoint { play_id: Text, moment_id: Text, section_id: Text, placing: Int }
 
 pub data OwnReport { key moment_id: Text, verdict: Verdict, note: Remark }
 
@@ -88,7 +88,8 @@ export mutation mark(
 ) {
   spec own = (at.play_id, at.moment_id, at.section_id, user.id)
 
-  // A report on any other staging is refused, and every good one is accepted.
+  // A report on any other staging or from any other placing is refused, and every good one is
+  // accepted.
   claim succeeds == may_report(old db, user, at, staging)
   claim if fails { identical(db, old db) }
 
@@ -144,7 +145,7 @@ export mutation set_note(
 
 spec fn may_report(db: State, user: User, at: Viewpoint, staging: Int) -> Bool {
   user.role >= Role.watcher.rank()
-    and db.sections.row((at.play_id, at.section_id)) is not none
+    and db.sections.row((at.play_id, at.section_id))?.placing == at.placing
     and db.moments.row((at.play_id, at.moment_id))?.staging.number == staging
 }
 
@@ -156,11 +157,17 @@ spec fn differs_only_in_report(before: State, after: State, key: ReportKey) -> B
 // The saved rules would all hold if every report were refused, so this claims just when one isn't.
 pub fn check_is_current(db: State, at: Viewpoint, staging: Int) {
   claim succeeds
-    == (db.sections.row((at.play_id, at.section_id)) is not none
+    == (db.sections.row((at.play_id, at.section_id))?.placing == at.placing
       and db.moments.row((at.play_id, at.moment_id))?.staging.number == staging)
 
-  _ = db.section(at.play_id, at.section_id)
+  section = db.section(at.play_id, at.section_id)
   moment = db.moment(at.play_id, at.moment_id)
+  if section.placing != at.placing {
+    fail calls.invalid(
+      "“{section.details.name}” has been moved, so that wasn't saved. Watch “{moment.details.title}” from where the section is now, and mark it again."
+    )
+  }
+
   if moment.staging.number != staging {
     fail calls.invalid(
       "“{moment.details.title}” has been restaged, so that wasn't saved. Watch the new staging, and mark it again."

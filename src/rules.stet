@@ -125,11 +125,14 @@ fn stagings_go_forward(before: State, after: State) -> Bool {
   })
 }
 
+// A move clears the reports that have come, and raises the placing, which refuses any that are on
+// their way.
 fn moves_start_over(before: State, after: State) -> Bool {
   after.sections.all_changes(before.sections, (key, old_section, new_section) => {
     was = old_section else return true
     section = new_section else return true
-    section.details.has_same_place(was.details) or after.reports_from(key.0, key.1).is_empty()
+    if section.details.has_same_place(was.details) { return section.placing == was.placing }
+    section.placing > was.placing and after.reports_from(key.0, key.1).is_empty()
   })
 }
 

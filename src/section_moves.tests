@@ -1,5 +1,6 @@
 // Scenes in which a director moves a section that has been watched from.
-import calls { Edit }
+import calls { Edit, Seen }
+import tasks
 import test_tabs { BrowserTab, css, wait }
 import server/scenarios { kill, start }
 import ../share/house { SectionDetails }
@@ -8,6 +9,7 @@ import ./company { Rehearsal, rehearsal, watched_rehearsal }
 import ./main { play }
 import ./people { watcher }
 import ./reports
+import ./sections
 
 with scenarios, test_tabs
 
@@ -181,5 +183,27 @@ test "a move clears the section's notes, and leaves the history of earlier stagi
     expect ann.send(Server.reports.mine(show.id, at.section_id)).map(it => Text(it.note)) == [""]
     expect show.moment("Vow").staging.number == 2
     expect show.moment("Vow").earlier.map(it => it.lost_in.join(", ")) == ["Left, Balcony"]
+  })
+}
+
+test "of a verdict and a move that race, just one goes through" {
+  play(() => {
+    (show, ann) = (rehearsal(), watcher("ann"))
+    left = show.section("Left")
+    marking = Server.reports.mark(show.viewpoint("Vow", "Left"), 1, :clear)
+    change = Edit.of(left.details, SectionDetails { ..left.details, tier: :rear })
+    moving = Server.sections.update(show.id, left.id, Seen.of(0), change)
+    var statuses = (0, 0)
+    simulate(only: [], () => {
+      statuses = tasks.all(
+        () => Int(ann.post_call(marking).status()),
+        () => Int(show.dee.post_call(moving).status()),
+      )
+    })
+
+    (is_marked, is_moved) = (statuses.0 == 200, statuses.1 == 200)
+    expect is_marked != is_moved
+    expect (show.section("Left").details.tier == :rear) == is_moved
+    expect show.tally("Vow", "Left").total() == if is_marked { 1 } else { 0 }
   })
 }

@@ -52,27 +52,32 @@ export mutation update(
     db.sections.row((play_id, id))?.details == result and fits(old db, play_id, id, result)
   }
 
-  // A correction keeps every report. A move clears this section's, and no others.
+  // A correction keeps every report. A move clears this section's and no others, and begins a new
+  // placing.
   claim if succeeds and (old db).sections.row((play_id, id)) is some(was) {
     if result.has_same_place(was.details) {
       identical(db.reports, (old db).reports)
+        and db.sections.row((play_id, id))?.placing == was.placing
     } else {
       are_removed((old db).reports, db.reports, play_id, id)
+        and db.sections.row((play_id, id))?.placing == was.placing + 1
     }
   }
 
   claim db.sections.differs_only_at((old db).sections, (play_id, id))
   claim identical(db, State { ..old db, sections: db.sections, reports: db.reports })
 
-  saved = db.section(play_id, id)
-  details = change.over(saved.details)
+  var section = db.section(play_id, id)
+  details = change.over(section.details)
   check_fits(db, play_id, id, details)
-  if not details.has_same_place(saved.details) {
+  if not details.has_same_place(section.details) {
     warned.check_unchanged(db.reports_from(play_id, id).size, message: reports_have_changed)
     remove_reports(edit db.reports, play_id, id)
+    section.placing += 1
   }
 
-  db.sections.put((play_id, id), Section { details })
+  section.details = details
+  db.sections.put((play_id, id), section)
   details
 }
 

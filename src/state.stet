@@ -22,7 +22,9 @@ pub type UserName = Text
 pub data Call { moment_id: Text, at: Moment }
 
 pub data Play { details: PlayDetails, call: Call? = none }
-pub data Section { details: SectionDetails }
+
+// `placing` goes up at each move, so it tells two stays in the same place apart.
+pub data Section { details: SectionDetails, placing: Int = 1 }
 
 // `position` only sorts the moments, so there may be gaps.
 pub data SignedMoment {

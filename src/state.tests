@@ -159,26 +159,37 @@ test "a staging can't change under its own number, or go back to an earlier one"
   })
 }
 
-fn move_left(edit db: State, details: SectionDetails) {
-  db.sections.put(("play", "left"), Section { details })
+// Whether a director may give Left these details and this placing, with or without Ann's report.
+fn may_edit_left(details: SectionDetails, placing: Int, clears: Bool) -> Bool {
+  is_allowed("dee", :director, db => {
+    db.sections.put(("play", "left"), Section { details, placing })
+    if clears { db.reports.remove(anns) }
+  })
 }
 
-test "a section can't take its reports to another place" (details: SectionDetails) {
-  stays = (details.tier, details.from, details.to) == (:front, :left, :center)
-  expect is_allowed("dee", :director, db => move_left(edit db, details)) == stays
+test "a move has to clear the section's reports and raise its placing" (details: SectionDetails) {
+  if (details.tier, details.from, details.to) == (:front, :left, :center) { return }
+  for placing in 0..=2 {
+    expect may_edit_left(details, placing, true) == (placing == 2)
+    expect not may_edit_left(details, placing, false)
+  }
 }
 
-test "a move may clear others' reports from that section, and a correction can't" (
-  details: SectionDetails,
-) {
-  is_move = (details.tier, details.from, details.to) != (:front, :left, :center)
-  expect is_move == is_allowed("dee", :director, db => {
-    move_left(edit db, details)
-    db.reports.remove(anns)
-  })
+test "a correction can't clear another's report, or change the placing" (other: SectionDetails) {
+  details = SectionDetails { ..left.details, name: other.name, seats: other.seats }
+  for placing in 0..=2 {
+    expect may_edit_left(details, placing, false) == (placing == 1)
+    expect not may_edit_left(details, placing, true)
+  }
+}
 
-  expect not is_allowed("dee", :director, db => {
-    move_left(edit db, SectionDetails { ..left.details, name: details.name, seats: details.seats })
-    db.reports.remove(anns)
-  })
+test "moving one section can't clear another's reports" {
+  var before = rehearsal()
+  before.sections.insert(("play", "right"), right)
+  var after = copy before, tx = saved_state.fake_tx("dee", Moment.epoch(), Role.director.rank())
+  moved = Section { details: SectionDetails { ..right.details, tier: :rear }, placing: 2 }
+  after.sections.put(("play", "right"), moved)
+  after.reports.remove(anns)
+  saved_state.run_rules(before, after, edit tx)
+  expect tx.broken_rule is not none
 }

@@ -3,6 +3,7 @@ import test_tabs { BrowserTab, becomes_true, css, in_row, wait }
 import server/scenarios { TestClient }
 import ../share/house { Tier }
 import ../share/verdicts { Tally }
+import ./account { signed_in }
 import ./company { Rehearsal, rehearsal }
 import ./main { play }
 import ./people { watcher }
@@ -243,10 +244,26 @@ test "a tap that arrives after its section was moved and moved back is refused" 
 
 test "a watcher whose section is moved can't go on marking from their old seat" {
   play(() => {
-    show = rehearsal()
-    tab = seated(show, watcher("ann"), "Left")
+    show = company.watched_rehearsal()
+    (tab, bos_tab) =
+      (seated(show, signed_in("ann"), "Left"), seated(show, signed_in("bo"), "Right"))
     show.move_section("Left", :rear)
     expect becomes_true(15s, () => not tab.is_visible("Clear: Vow"))
+    tab.reload()
+    tab.click("Change seat")
+    tab.click("Sit here, in Left")
+    expect tab.texts(css("main button")) == ["I'm sitting there"]
+    expect tab.screen().contains("Its place is now: Rear, left.")
+    expect tab.texts(css(".diagram .tone-chosen text")) == ["Left", "Now here"]
+
+    tab.click("I'm sitting there")
+    expect pressed(tab).is_empty()
+    for title in ["Storm", "Vow"] {
+      tab.click("Clear: {title}")
+      expect show.tally(title, "Left") == Tally { clear: 1 }
+    }
+
+    expect may_mark(bos_tab) and not bos_tab.is_visible("I'm sitting there")
   })
 }
 
@@ -279,5 +296,34 @@ test "however a watcher leaves and comes back, only they can say that they're in
       tab.click("Clear: Storm")
       expect show.tally("Storm", "Left") == Tally { clear: 1 }
     }
+  })
+}
+
+test "a move and a restaging are each asked about, even if the browser can't store anything" {
+  play(() => {
+    show = rehearsal()
+    tab = watcher("ann").open_tab("/account")
+    tab.set_storage_full(each(false, true))
+    tab.visit("/plays/{show.id}/watch/{show.section("Left").id}")
+    show.move_section("Left", :rear)
+    expect becomes_true(15s, () => not may_mark(tab))
+    show.restage("Vow")
+    wait(5s)
+    tab.click("I'm sitting there")
+    expect held_back(tab) == ["Vow"]
+    tab.click("Clear: Storm")
+    expect show.tally("Storm", "Left") == Tally { clear: 1 }
+  })
+}
+
+test "nobody is asked about a correction, or about a move from before they sat down" {
+  play(() => {
+    show = rehearsal()
+    show.move_section("Left", :rear)
+    tab = seated(show, watcher("ann"), "Left")
+    show.edit_section("Left", company.section_at("Aisle", 12, :rear, :left))
+    expect becomes_true(15s, () => tab.texts(css("h1")) == ["Aisle"])
+    tab.click("Too dim: Vow")
+    expect show.tally("Vow", "Aisle") == Tally { too_dim: 1 }
   })
 }

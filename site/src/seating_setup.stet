@@ -11,6 +11,7 @@ import ../../src/sections
 import ./diagram { Diagram, Shading }
 import ./layout { DialogButtons, Field }
 import ./row_buttons { RowButtons }
+import ./wording { place_of }
 
 pub view SeatingSetup(board: Board) {
   var is_adding = false
@@ -64,11 +65,6 @@ view SectionRow(board: Board, section: Section) {
   </li>
 }
 
-fn place_of(section: SectionDetails) -> Text {
-  (from, to) = (section.from.label.lower_ascii(), section.to.label.lower_ascii())
-  if from == to { "{section.tier.label}, {from}" } else { "{section.tier.label}, {from} to {to}" }
-}
-
 view NewSection(board: Board, on.close) {
   var draft = Draft<SectionDetails>.blank().preset((edit new) => {
     (tier, side) = first_free_place(board)
@@ -119,11 +115,7 @@ view EditSection(board: Board, section: Section, on.close) {
   }
 
   <dialog.Dialog aria-label="Edit section" on.close={on.close()}>
-    <form
-      edits={edit @draft}
-      key={section.id}
-      on.submit={await save(form)}
-    >
+    <form edits={edit @draft} key={section.id} on.submit={await save(form)}>
       <h2>"Edit section"</h2>
       <SectionFields section={edit @draft}/>
       if board.reports_from(section) > 0 {

@@ -1,5 +1,6 @@
 .watching { display: grid; grid-template-columns: minmax(0, 1fr); gap: 1rem; width: 100%; max-width: 40rem; margin-inline: auto }
 ol { display: grid; grid-template-columns: minmax(0, 1fr); gap: 1rem; margin: 0; padding: 0; list-style: none }
+ol[hidden] { display: none }
 li { --gap: 0.75rem; scroll-margin-top: 11rem; overflow-wrap: anywhere }
 h1 { font-size: 1.5rem }
 h2 { font-size: 1.25rem }
@@ -9,5 +10,5 @@ progress { width: 100% }
 .seat-bar > .row { flex-wrap: nowrap }
 .restaged { display: flex; gap: 0.5rem; color: var(--primary-text) }
 .restaged :global(svg) { flex: none; width: 1rem; height: 1rem; margin-top: 0.2rem }
-.just-restaged { padding: 0.9rem; border: 2px solid var(--primary); border-radius: var(--radius) }
+.question { padding: 0.9rem; border: 2px solid var(--primary); border-radius: var(--radius) }
 .moment-heading { flex: none }

@@ -2,12 +2,14 @@
 // a large button. Other people's verdicts aren't shown here, where they'd sway this one.
 import icons { Icon }
 import widgets/relative_time { RelativeTime }
-import ../../share/board { SignedMoment }
+import ../../share/board { Board, Section, SignedMoment }
 import ../../src/plays
 import ../../src/reports { OwnReport, Viewpoint }
+import ./diagram { Diagram, Shading }
 import ./on_stage_bar { OnStageBar }
 import ./shell { Shell }
 import ./verdict_buttons { VerdictButtons }
+import ./wording { place_of }
 
 view WatchScreen(id: Text, section_id: Text) at "/plays/{id}/watch/{section_id}" in Shell {
   live board = await Server.plays.one(id)
@@ -32,31 +34,78 @@ view WatchScreen(id: Text, section_id: Text) at "/plays/{id}/watch/{section_id}"
         max={max(1, @board.moments.size)}
       ></progress>
     </div>
-    <ol>
-      for moment in @board.moments {
-        <MomentCard
-          at={Viewpoint { play_id: id, moment_id: moment.id, section_id }}
-          moment={moment}
-          is_on_stage={moment.id == @board.on_stage_id}
-          report={@mine.first_where(report => report.moment_id == moment.id)}
-        />
-      }
-    </ol>
-    <p class="muted">"Each tap is saved. Skip any moment that you didn't watch."</p>
+    if @board.section(section_id) is some(section) {
+      <Marking key={section.id} board={@board} section={section} mine={@mine}/>
+    }
     <a href="/plays/{id}">"See what everyone found"</a>
   </div>
   <OnStageBar board={@board} is_marking/>
 }
 
+view Marking(board: Board, section: Section, mine: List<OwnReport>) {
+  // This doesn't follow a move by itself. If it did, a tap from the old seats would be counted for
+  // the new ones.
+  var placing = remembered("sat in {section.id}") else section.placing
+  live is_moved = @placing != section.placing
+
+  task remember_placing {
+    restart on @placing
+
+    remember("sat in {section.id}", @placing)
+  }
+
+  if @is_moved {
+    <NewPlace board={board} section={section} on.sit={@placing = section.placing}/>
+  }
+
+  // The cards are only hidden, so that each still knows which staging was watched.
+  <ol hidden={@is_moved}>
+    for moment in board.moments {
+      <MomentCard
+        at={Viewpoint {
+          play_id: board.id,
+          moment_id: moment.id,
+          section_id: section.id,
+          placing: @placing,
+        }}
+        moment={moment}
+        is_on_stage={moment.id == board.on_stage_id}
+        report={mine.first_where(report => report.moment_id == moment.id)}
+      />
+    }
+  </ol>
+  <p class="muted" hidden={@is_moved}>
+    "Each tap is saved. Skip any moment that you didn't watch."
+  </p>
+}
+
+view NewPlace(board: Board, section: Section, on.sit) {
+  <div class="question stack">
+    <p role="alert">
+      <strong>"This section has been moved, so its verdicts were cleared."</strong>
+      " Its place is now: {place_of(section.details)}."
+    </p>
+    <Diagram
+      label="Where {section.details.name} is now"
+      shadings={board.sections.map(it => Shading {
+        section: it,
+        tone: if it.id == section.id { :chosen } else { :plain },
+        caption: if it.id == section.id { "Now here" } else { "" },
+      })}
+    />
+    <button on.click={on.sit()}>"I'm sitting there"</button>
+  </div>
+}
+
 view MomentCard(at: Viewpoint, moment: SignedMoment, is_on_stage: Bool, report: OwnReport?) {
   // This doesn't follow a restaging by itself. If it did, a tap that was meant for the old staging
   // would be counted for the new one.
-  var watched = remembered_staging(moment.id) else moment.staging.number
+  var watched = remembered("watched {moment.id}") else moment.staging.number
 
-  task remember {
+  task remember_staging {
     restart on @watched
 
-    remember_staging(moment.id, @watched)
+    remember("watched {moment.id}", @watched)
   }
 
   <li class="card stack" class.on-stage={is_on_stage} id="moment-{moment.id}" tabindex="-1">
@@ -80,7 +129,7 @@ view MomentCard(at: Viewpoint, moment: SignedMoment, is_on_stage: Bool, report: 
     if @watched == moment.staging.number {
       <VerdictButtons at={at} title={moment.details.title} staging={@watched} report={report}/>
     } else {
-      <div class="just-restaged stack" role="alert">
+      <div class="question stack" role="alert">
         <strong>"This has been restaged, so its verdicts were cleared."</strong>
         <button on.click={@watched = moment.staging.number}>"I've watched the new staging"</button>
       </div>
@@ -88,12 +137,8 @@ view MomentCard(at: Viewpoint, moment: SignedMoment, is_on_stage: Bool, report: 
   </li>
 }
 
-// The browser keeps this for each account, since a phone may reload the page at any time.
-fn remembered_staging(moment_id: Str) -> Int? {
-  Storage.get(:local, "watched {moment_id}")?.to_int()
-}
+// The browser keeps these for each account, since a phone may reload the page at any time.
+fn remembered(name: Str) -> Int? { Storage.get(:local, name)?.to_int() }
 
-// If the browser refuses, marking still works, and the card remembers for as long as it's drawn.
-fn remember_staging(moment_id: Str, number: Int) {
-  _ = Storage.set(:local, "watched {moment_id}", "{number}")
-}
+// If the browser refuses, marking still works, and the view remembers for as long as it's drawn.
+fn remember(name: Str, number: Int) { _ = Storage.set(:local, name, "{number}") }

@@ -1,6 +1,7 @@
 // Phrases that several screens use.
 import ../../share/board { Section }
 import ../../share/findings { Journey }
+import ../../share/house { SectionDetails }
 import ../../share/runs { Run }
 import ../../share/verdicts { Outcome }
 
@@ -17,6 +18,12 @@ pub fn moments_where(journey: Journey, wanted: Outcome) -> Text {
 }
 
 pub fn moment_count(count: Int) -> Text { count.with_noun("moment", "moments") }
+
+// As in "Balcony, left to right".
+pub fn place_of(section: SectionDetails) -> Text {
+  (from, to) = (section.from.label.lower_ascii(), section.to.label.lower_ascii())
+  if from == to { "{section.tier.label}, {from}" } else { "{section.tier.label}, {from} to {to}" }
+}
 
 pub fn names_of(sections: [Section]) -> Text {
   sections.map(section => Text(section.details.name)).join(", ")

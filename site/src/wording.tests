@@ -1,11 +1,9 @@
-import ../../share/house { SectionDetails }
-
 // Reads "?" as unwatched, and anything else as lost.
 fn unwatched_in(marks: Str) -> Text {
   details = SectionDetails { name: "A", seats: 1, tier: :front, from: :left, to: :left }
   outcomes = marks.bytes.map(mark => if mark == '?' { Outcome.unwatched } else { :lost })
   journey = Journey {
-    section: Section { id: "", details },
+    section: Section { id: "", details, placing: 1 },
     outcomes,
     missed: runs.longest_missed(outcomes),
     possible: runs.longest_possible(outcomes),
