@@ -130,6 +130,12 @@ pub fn State.other_sections(self, play_id: Str, id: Str) -> List<SectionDetails>
 }
 
 pub fn State.reports_from(self, play_id: Str, section_id: Str) -> List<ReportKey> {
+  claim every key: ReportKey {
+    result.has(key) == (key.0 == play_id and key.2 == section_id and @reports.row(key) is not none)
+  }
+
+  claim result.all_distinct(key => key)
+
   @reports.keys_in(:under(play_id)).filter(key => key.2 == section_id)
 }
 

@@ -110,6 +110,8 @@ view EditSection(board: Board, section: Section, on.close) {
     is_move = not form_state.typed(change).has_same_place(section.details)
     clearing = if is_move { board.reports_from(section) } else { 0 }
     if clearing > 0 and not await confirm_move(section.details.name, clearing) { return }
+
+    // allow(unchecked-edit): this is the number that the question gave, and no refresh changes it.
     await Server.sections.update(board.id, section.id, Seen.of(clearing), change)
     await on.close()
   }
