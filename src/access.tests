@@ -32,6 +32,26 @@ test "only directors can tell what a member's email address is" with scenarios {
   })
 }
 
+test "a watcher can't tell the address of someone who shares their name" with scenarios {
+  set_time_limit(5m)
+  two_worlds.run(play, worlds => {
+    (show, admin, sam) = (rehearsal(), signed_in("admin"), watcher("sam"))
+    show.mark(sam, "Vow", "Left", :blocked)
+    _ = worlds.secretly_either(
+      owner: admin,
+      outsiders: [copy sam],
+      () => admin.post_call(Server.people.invite("Sam", "sam1@example.com", :watcher)),
+      () => admin.post_call(Server.people.invite("Sam", "sam2@example.com", :watcher)),
+    )
+    look_for_reports(sam, show.viewpoint("Vow", "Left"))
+
+    // The test can't make this call by itself, since a section's ends have to agree.
+    left = show.section("Left")
+    change = Edit.of(left.details, left.details)
+    _ = sam.post_call(Server.sections.update(show.id, left.id, calls.Seen.of(0), change))
+  })
+}
+
 test "another watcher can't tell what a note says" with scenarios {
   set_time_limit(5m)
   two_worlds.run(play, worlds => {
