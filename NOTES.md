@@ -16,8 +16,6 @@ The brief is silent on these. Each says what the app does today.
   shown when it was restaged, but could still mark it from their memory of the earlier staging.
 - **Should a disabled watcher's verdicts still count?** They do, even a lone "clear". Nobody can
   remove them without restaging the moment.
-- **Should two people be able to have the same name?** They can, and nobody can change theirs. A
-  director's list of reports shows only names, so it doesn't tell them apart.
 - **Does it matter that a watcher can guess who gave a verdict?** The app never says, but every
   watcher sees each section's counts as they change. So someone who sits alone can't be anonymous.
 
@@ -47,7 +45,7 @@ One server is for one company.
 7. Only a director changes a play, its sections or its moments.
 8. Nobody sees a play or reports on it until they've been let in.
 9. A watcher isn't told who gave any verdict but their own. Only directors, admins and its writer can read
-   a note.
+   a note. A watcher is never sent anyone else's email address.
 10. The longest run that's shown for a section is really missed, and no longer one is.
 11. No two sections of a play have the same name, or overlap in the diagram.
 12. Nothing is left behind when a play, a section or a moment is removed.
@@ -81,6 +79,9 @@ One server is for one company.
 - If a section has several kinds of trouble, the diagram shows the one that was reported most. In a
   tie, blocked comes before too dim, and that before turned away.
 - A note stays when its verdict is changed, and goes when that's taken back or cleared.
+- People may share a name, and nobody can change theirs. Where two accounts have names that read the
+  same, as sections' names do, "Who reported what" shows a director each one's email address. That's so
+  even if the other has reported nothing, or is disabled.
 - A watcher who is disabled can't sign in.
 - A verdict that can't reach the server within 30 seconds is dropped, and its watcher is told which.
 - The marking screen is always dark, and doesn't show other people's verdicts.

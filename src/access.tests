@@ -97,7 +97,7 @@ const for_watchers = "/_calls/plays/list /_calls/plays/one /_calls/reports/*"
 
 const only_for_admins = """
   /_calls/people/* except /_calls/people/list /_calls/people/invite /_calls/people/withdraw
-  /_calls/people/set_disabled /_calls/people/let_in
+  /_calls/people/set_disabled /_calls/people/let_in /_calls/people/namesakes
   """
 
 // This is called twice, on one server.

@@ -53,6 +53,18 @@ export query list(staff: Staff) -> List<Person> {
   })
 }
 
+// The email address of each account whose name reads the same as another's, by its id.
+export query namesakes(_: Staff) -> Map<Text, Text> {
+  (db, accounts) = (database.state(), database.members().list().items)
+  var by_name = Map<Text, List<members.Member>>()
+  for member in accounts {
+    by_name.get_or_insert(state.as_it_reads(account.name_of(db, member.id)), []).push(member)
+  }
+
+  sharing = by_name.values().filter(group => group.size > 1).flat_map(group => copy group)
+  Map.of(sharing, member => (copy member.id, copy member.name))
+}
+
 // Adds a member, and mails them a link. Until they've used it, inviting them again sends a new one.
 // Checking the mail settings needs a port, which a transaction can't use. So this returns `After`,
 // and Invitation's `save` is the transaction.

@@ -48,6 +48,7 @@ export query mine(user: User, db: State, play_id: Text, section_id: Text) -> Lis
 pub data SignedReport {
   key id: Text,
   section: Text,
+  watcher_id: Text,
   watcher: Text,
   verdict: Verdict,
   note: Text,
@@ -69,6 +70,7 @@ export query on_moment(
     SignedReport {
       id: "{section_id} {watcher_id}",
       section: db.section(play_id, section_id).details.name,
+      watcher_id,
       watcher: account.name_of(db, watcher_id),
       verdict: report.verdict,
       note: access.note_of(user, report),

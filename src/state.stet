@@ -45,7 +45,7 @@ pub data Report { verdict: Verdict, staging: Int, at: Moment, note: Private<Note
 pub data Note { text: Remark }
 
 pub type State {
-  // By user id. Show these to others, and not email addresses.
+  // By user id. Show these to others. Only directors may see email addresses.
   pub names: store.Table<Text, UserName> = store.Table(),
   pub plays: store.Table<Text, Play> = store.Table(),                    // by id
   pub sections: store.Table<(Text, Text), Section> = store.Table(),      // by play and id
@@ -144,7 +144,7 @@ pub fn have_same_name(a: SectionDetails, b: SectionDetails) -> Bool {
 }
 
 // A browser draws any gap as one space, and some characters as nothing.
-fn as_it_reads(name: Str) -> Text {
+pub fn as_it_reads(name: Str) -> Text {
   var visible = ""
   for letter in name.chars {
     if not unicode.is_default_ignorable(letter) { visible.push_char(letter) }
