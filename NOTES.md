@@ -55,6 +55,7 @@ One server is for one company.
 ## Other rules that a user would notice
 - A house has four tiers and five places across, and a section covers one or more neighboring places
   in one tier. Its left and right are the audience's. A signer's are the actor's, as in "stage left".
+- A name stays inside its own wedge of the diagram. One that's too long is shrunk, and then cut short.
 - Two names for a section are the same if they differ only in capitals, spacing or invisible characters.
 - Any change to a section's tier or to either of its ends is a move, even widening or narrowing it. A
   move clears that section's verdicts and notes for every moment. It restages nothing, and earlier

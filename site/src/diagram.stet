@@ -1,7 +1,7 @@
 // A plan of the stage and the seating, in which each section is shaded and captioned.
 import ../../share/board { Section }
 import ../../share/staging { Spot }
-import ./fan { Fan, Wedge }
+import ./fan { Fan, Lettering, Wedge }
 import ./tones { Tone }
 
 pub data Shading { section: Section, tone: Tone = :plain, caption: Text, link: Href? = none }
@@ -47,9 +47,15 @@ view Seats(shading: Shading, wedge: Wedge) {
       <path class="floor" d={wedge.outline()}/>
       <path class="rows" d={wedge.rows()}/>
       <g transform="translate({@center.x} {@center.y}) rotate({wedge.tilt()})">
-        <text class="name" y="-3" font-size={@name.size}>{@name.text}</text>
-        <text class="caption" y="19" font-size={@caption.size}>{@caption.text}</text>
+        <Label class="name" y="-3" lettering={@name}/>
+        <Label class="caption" y="19" lettering={@caption}/>
       </g>
     </a>
   </g>
+}
+
+view Label(lettering: Lettering, ...text) {
+  <text font-size={lettering.size} textLength={lettering.width} lengthAdjust="spacingAndGlyphs" ...>
+    {lettering.text}
+  </text>
 }

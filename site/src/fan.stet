@@ -1,5 +1,6 @@
 // The geometry of a seating diagram. The stage is at the top, with the middle of its back wall at
 // (0, 0), and the tiers fan out below it as arcs around one point.
+import unicode
 import ../../share/house { SectionDetails, Side, Tier }
 
 const focus_y = -480.0
@@ -60,7 +61,8 @@ pub fn Fan.wedge(self, section: SectionDetails) -> Wedge {
 
 pub fn Wedge.center(self) -> Point { point_at(@inner + tier_depth / 2.0, (@left + @right) / 2.0) }
 
-pub fn Wedge.width(self) -> F64 { @inner * (@right - @left) }
+// In a straight line, between its front corners.
+pub fn Wedge.width(self) -> F64 { 2.0 * @inner * ((@right - @left) / 2.0).sin() }
 
 pub fn Wedge.outline(self) -> Text {
   outer = @inner + tier_depth
@@ -82,14 +84,49 @@ fn arc(radius: F64, from: F64, to: F64) -> Text {
   "{point_at(radius, from).text()} A {radius} {radius} 0 0 {sweep} {point_at(radius, to).text()}"
 }
 
-pub data Lettering { text: Text, size: F64 }
+// The diagram stretches or squeezes a label to `width`, since the reader's font isn't known here.
+pub data Lettering { text: Text, size: F64, width: F64 }
 
 // Shrinks a label to fit its wedge, and cuts it short if it would be too small to read.
 pub fn Wedge.fit(self, text: Str, largest: F64) -> Lettering {
-  (room, smallest, letter_width) = (@width() - 8.0, 14.0, 0.56)
-  size = room / letter_width / F64(max(1, text.char_count()))
-  if size >= smallest { return Lettering { text, size: min(size, largest) } }
+  (room, smallest) = (@room(), 14.0)
+  shown = cut_short(text, room / smallest)
+  ems = ems_of(shown)
+  size = if ems * largest > room { room / ems } else { largest }
+  Lettering { text: shown, size, width: ems * size }
+}
 
-  letters = (room / letter_width / smallest).to_int_clamped(1, 100)
-  Lettering { text: "{text.first_chars(letters - 1)}…", size: smallest }
+// A label is straight, so in a wide wedge its ends would cross the back edge before the sides.
+fn Wedge.room(self) -> F64 {
+  (outer, foot) = (@inner + tier_depth, @inner + tier_depth / 2.0 + 4.0)
+  min(@width(), 2.0 * (outer * outer - foot * foot).sqrt()) - 8.0
+}
+
+fn cut_short(text: Str, most_ems: F64) -> Text {
+  if ems_of(text) <= most_ems { return text }
+  var kept = "", ems = letter_ems('…')
+  for letter in text.chars {
+    ems += letter_ems(letter)
+    if ems > most_ems { break }
+    kept.push_char(letter)
+  }
+
+  "{kept}…"
+}
+
+fn ems_of(text: Str) -> F64 {
+  var ems = 0.0
+  for letter in text.chars { ems += letter_ems(letter) }
+  ems
+}
+
+// About how wide a letter is in a sans-serif font of size 1.
+fn letter_ems(letter: Char) -> F64 {
+  match letter {
+    'i' | 'j' | 'l' | 'I' | ' ' | '\'' | '.' | ',' => 0.28
+    'f' | 'r' | 't' | '-' | '(' | ')' => 0.35
+    'm' | 'w' | 'M' | 'W' | '…' => 0.88
+    'A'..='Z' => 0.7
+    else => 0.57 * F64(unicode.char_width(letter))
+  }
 }

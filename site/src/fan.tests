@@ -25,6 +25,15 @@ test "sections that don't overlap in the house don't in the diagram" (
 test "a long name is cut short, and a short one isn't" {
   house = [section(:front, :far_left)]
   wedge = Fan(house).wedge(house[0])
-  expect wedge.fit("Box", 20.0) == Lettering { text: "Box", size: 20.0 }
-  expect wedge.fit("The wheelchair bay by the door", 20.0).text == "The wheelchai…"
+  box = wedge.fit("Box", 20.0)
+  expect box.text == "Box" and box.size == 20.0
+  expect wedge.fit("The wheelchair bay by the door", 20.0).text == "The wheelchair…"
+}
+
+test "any name is given no more than its wedge's width, at a size that can be read" (
+  details: SectionDetails,
+) {
+  wedge = Fan([details]).wedge(details)
+  lettering = wedge.fit(details.name, 22.0)
+  expect lettering.width < wedge.width() and 14.0 <= lettering.size <= 22.0
 }
