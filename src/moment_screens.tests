@@ -130,3 +130,12 @@ test "a restaging leaves the signer where they were, unless the director moves t
     expect tab.texts(css(".stagings strong")).first() == "Staging 3: Downstage center"
   })
 }
+
+test "a moment in a play with no sections says so" {
+  play(() => {
+    show = rehearsal()
+    for name in ["Left", "Right", "Balcony"] { show.remove_section(name) }
+    tab = show.dee.open_tab("/plays/{show.id}/moments/{show.moment("Vow").id}")
+    expect tab.texts(css(".moment-heading .badge")) == ["No sections yet"]
+  })
+}
