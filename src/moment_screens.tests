@@ -139,3 +139,35 @@ test "a moment in a play with no sections says so" {
     expect tab.texts(css(".moment-heading .badge")) == ["No sections yet"]
   })
 }
+
+test "no screen of a play that lacks sections or moments says how much has been watched" {
+  play(() => {
+    show = rehearsal()
+    (vow, left) = (copy show.moment("Vow").id, copy show.section("Left").id)
+    (has_sections, has_moments) = each((false, true), (true, false), (false, false))
+    board = show.board()
+    for it in board.sections {
+      if not has_sections { show.remove_section(it.details.name) }
+    }
+
+    for it in board.moments {
+      if not has_moments { show.remove_moment(it.details.title) }
+    }
+
+    tab = show.dee.open_tab("/")
+    screens: List<Text> = [
+      "",
+      "/moments",
+      "/moments/{vow}",
+      "/sections/{left}",
+      "/watch",
+      "/watch/{left}",
+      "/setup",
+    ]
+    for address in screens.map(it => "/plays/{show.id}{it}") + ["/"] {
+      tab.visit(address)
+      remarks = tab.texts(css("main :is(p, small, .badge, .caption)")).map(it => it.lower_ascii())
+      expect remarks.filter(it => it.contains("watched") or it.contains("clear")) == []
+    }
+  })
+}
