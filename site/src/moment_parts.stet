@@ -40,6 +40,7 @@ pub view StandingBadge(board: Board, moment: SignedMoment) {
       "Needs restaging: {@lost_seats.with_noun("seat", "seats")}"
     </span>
     :clear => <span class="badge success">"Clear everywhere"</span>
+    :unwatched if board.sections.is_empty() => <span class="badge">"No sections yet"</span>
     :unwatched => <span class="badge">
       "{@unwatched.with_noun("section", "sections")} unwatched"
     </span>

@@ -48,7 +48,11 @@ view Summary(board: Board, journey: Journey) {
 
   <div class="summary">
     <p>
-      "{journey.count(:clear)} clear, {journey.count(:lost)} lost and {journey.count(:unwatched)} unwatched."
+      if board.moments.is_empty() {
+        "No moments yet."
+      } else {
+        "{journey.count(:clear)} clear, {journey.count(:lost)} lost and {journey.count(:unwatched)} unwatched."
+      }
     </p>
     if @missed.size() > 0 {
       first = board.moments[@missed.start].details.title
