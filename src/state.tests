@@ -97,6 +97,17 @@ test "two names are the same just when they read the same" (one: [Typed; 2], oth
   expect have_same_name(named(one), named(retyped))
 }
 
+// Otherwise a director could save two names that then stopped the next release from starting.
+test "names that differ only in capitals, accents' form or padding also read the same" (
+  name: Text,
+) {
+  for other in [unicode.upper(name), unicode.nfd(name), unicode.nfc(name), "\u{FEFF} {name}\t"] {
+    if unicode.name_key(other) == unicode.name_key(name) {
+      expect as_it_reads(other) == as_it_reads(name)
+    }
+  }
+}
+
 test "nothing is added to a play that has gone" {
   expect not is_allowed("dee", :director, db => db.sections.put(("gone", "right"), right))
   expect not is_allowed("dee", :director, db => db.moments.put(("gone", "vow"), vow))

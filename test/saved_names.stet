@@ -24,9 +24,14 @@ State is saved_state.Stored {
 }
 
 // A start has to refuse just the pairs that the first release wouldn't have saved.
-table Pair   | one: SectionName | other: SectionName | is_refused: Bool {
-  capitals   | "Left"           | "LEFT"             | true
-  two_spaces | "Rear left"      | "Rear  left"       | false
+table Pair        | one: SectionName | other: SectionName    | is_refused: Bool {
+  exact           | "Left"           | "Left"                | true
+  capitals        | "Left"           | "LEFT"                | true
+  padded          | "Left"           | "\u{FEFF} Left\u{A0}" | true
+  separate_accent | "Café"           | "CAFE\u{301}"         | true
+  two_spaces      | "Rear left"      | "Rear  left"          | false
+  invisible       | "Left"           | "Le\u{200B}ft"        | false
+  no_accent       | "Café"           | "Cafe"                | false
 }
 
 fn Pair.save(self, folder: Path) {
