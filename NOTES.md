@@ -57,6 +57,9 @@ One server is for one company.
   in one tier. Its left and right are the audience's. A signer's are the actor's, as in "stage left".
 - A name stays inside its own wedge of the diagram. One that's too long is shrunk, and then cut short.
 - Two names for a section are the same if they differ only in capitals, spacing or invisible characters.
+  A release doesn't start if two saved names differ only in capitals or in the space around them. It
+  does start with a pair that the first release allowed, such as "Rear  left" and "Rear left", and an
+  edit of either asks for another name.
 - Any change to a section's tier or to either of its ends is a move, even widening or narrowing it. A
   move clears that section's verdicts and notes for every moment. It restages nothing, and earlier
   stagings keep their history. Changing only its name or its number of seats keeps its reports.

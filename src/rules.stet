@@ -15,8 +15,11 @@ pub State is saved_state.Stored {
     only_own_name = names.all_changes(before.names, (member_id, _, _) => member_id == tx.user_id)
     tx.guard_rule("only a director can set someone else's name", only_own_name or is_director)
 
-    // As an invariant, this would stop the server if it came to count two saved names as the same.
-    tx.guard_rule("no two sections have the same name", have_own_names(before, after))
+    // This can't be an invariant, since the first release allowed "Rear  left" beside "Rear left".
+    tx.guard_rule(
+      "no two sections' names read the same",
+      never_clash(before, after, have_same_name),
+    )
 
     is_setup_unchanged = plays.all_changes(before.plays, (_, _, _) => false)
       and sections.all_changes(before.sections, (_, _, _) => false)
@@ -52,7 +55,15 @@ pub State is saved_state.Stored {
 
   // These are also tested on all of the saved rows when a new release starts.
   fn invariants(before: State, after: State, edit checks: saved_state.Checks) {
-    checks.guard_rule("no two sections overlap", have_own_places(before, after))
+    checks.guard_rule(
+      "no two sections overlap",
+      never_clash(before, after, (a, b) => a.overlaps(b)),
+    )
+
+    // No release has allowed two names that differ only in capitals, or in the space around them.
+    have_own_names =
+      never_clash(before, after, (a, b) => unicode.name_key(a.name) == unicode.name_key(b.name))
+    checks.guard_rule("no two sections have the same name", have_own_names)
 
     kept_in_play =
       checks.keeps_rule("nothing is added to a play that has gone", are_in_a_play(before, after))
@@ -93,17 +104,15 @@ spec fn State.is_valid(self) -> Bool {
 
 pub proof fn new_state_is_valid() { claim State {}.is_valid() }
 
-fn have_own_names(before: State, after: State) -> Bool {
+// Whether no section that was added or edited clashes with another of its play's.
+fn never_clash(
+  before: State,
+  after: State,
+  clash: fn(SectionDetails, SectionDetails) -> Bool,
+) -> Bool {
   after.sections.all_changes(before.sections, (key, _, new_section) => {
     section = new_section?.details else return true
-    not after.other_sections(key.0, key.1).any(other => have_same_name(other, section))
-  })
-}
-
-fn have_own_places(before: State, after: State) -> Bool {
-  after.sections.all_changes(before.sections, (key, _, new_section) => {
-    section = new_section?.details else return true
-    not after.other_sections(key.0, key.1).any(other => other.overlaps(section))
+    not after.other_sections(key.0, key.1).any(other => clash(other, section))
   })
 }
 

@@ -67,7 +67,11 @@ test "only a director can change the moments" {
 }
 
 test "no two sections have the same name or place" {
-  clash = each(front_section("left", :right, :right), front_section("Right", :center, :right))
+  clash = each(
+    front_section("left", :right, :right),
+    front_section("Le\u{200B}ft", :right, :right),
+    front_section("Right", :center, :right),
+  )
   expect not is_allowed("dee", :director, db => db.sections.put(("play", "right"), clash))
 }
 
