@@ -1,6 +1,7 @@
 #!/usr/bin/env python3
 """Runs a very large play through the built server: all 20 sections, 100 moments and a verdict for
-each pair, sent eight at a time. Then it kills the server, and checks that every verdict is back."""
+each pair, sent eight at a time. Then it kills the server, checks that every verdict is back, and moves
+a section."""
 import http.client, json, os, subprocess, tempfile, time, uuid
 from concurrent.futures import ThreadPoolExecutor
 
@@ -72,6 +73,21 @@ def check(cookie, play, given):
         assert counts == {verdict: 1}, (counts, verdict)
 
 
+def move(cookie, play, given):
+    """Widens the first section over its neighbor's place, which has to clear only those two."""
+    first, second = call(cookie, "plays/one", id=play)["sections"][:2]
+    removal = {"id": second["id"], "details": second["details"], "report_count": 100}
+    call(cookie, "sections/remove", play_id=play, seen=removal)
+    change = {"was": first["details"], "now": first["details"] | {"to": "left"}}
+    began = time.monotonic()
+    call(cookie, "sections/update", play_id=play, id=first["id"], warned=100, change=change)
+    print(f"moved a section in {time.monotonic() - began:.3f} s")
+    moments = call(cookie, "plays/one", id=play)["moments"]
+    assert not any(count for moment in moments for count in moment["tallies"][first["id"]].values())
+    check(cookie, play, {pair: verdict for pair, verdict in given.items()
+                         if pair[1] not in (first["id"], second["id"])})
+
+
 def while_serving(folder, work):
     server = start(folder)
     try:
@@ -84,3 +100,4 @@ def while_serving(folder, work):
 with tempfile.TemporaryDirectory() as folder:
     play, given = while_serving(folder, rehearse)
     while_serving(folder, lambda cookie: check(cookie, play, given))
+    while_serving(folder, lambda cookie: move(cookie, play, given))
