@@ -1,23 +1,7 @@
 # Notes
 
 ## Open questions
-The brief is silent on these. Each says what the app does today.
-
-- **Does a moment that nobody has watched belong to a missed run?** No. A run counts only moments
-  that were reported lost, one after another, so an unwatched moment ends it. Where the unwatched
-  ones could make it longer, the app also says how long it could be.
-- **Is a run measured in moments or in minutes?** In moments. Of two equal runs, the earlier is shown.
-- **May a watcher change their mind?** Yes. Each has one verdict for each moment and section, and a
-  new one replaces it. So someone who reported trouble can later make that "clear", or take it back.
-- **How much trouble means that a moment needs restaging?** One report from one section. The moments
-  that lose the most seats are listed first.
-- **Should everyone have to say that they've watched a restaged moment?** Only those who had it on
-  their marking screen before are asked. Someone who opens it for the first time, on that browser, is
-  shown when it was restaged, but could still mark it from their memory of the earlier staging.
-- **Should a disabled watcher's verdicts still count?** They do, even a lone "clear". Nobody can
-  remove them without restaging the moment.
-- **Does it matter that a watcher can guess who gave a verdict?** The app never says, but every
-  watcher sees each section's counts as they change. So someone who sits alone can't be anonymous.
+None.
 
 ## Rules that must always hold
 
@@ -71,12 +55,21 @@ One server is for one company.
 - A watcher who had a section's marking screen before it was moved is shown its new place, and has to
   say once that they're sitting there before they mark anything. Their browser remembers that as it
   does a restaging.
+- A run counts only moments that were reported lost, one after another, so an unwatched moment ends it.
+  Where the unwatched ones could make it longer, the app also says how long it could be.
+- A run is counted in moments, and not in minutes. Of two equal runs, the earlier is shown.
+- A watcher has one verdict for each moment and section, and may change it or take it back, even from
+  trouble to "clear".
+- One report of trouble from one section is enough for a moment to need restaging. The moments that
+  lose the most seats are listed first.
 - Rewording or reordering a moment keeps its verdicts. Changing where its signer stands is a restaging.
 - A restaging keeps the names of the sections that had lost the moment, as history. That never counts
   as a verdict.
 - If a moment is restaged after a watcher has had it on their marking screen, they have to say that
   they've watched the new staging before they can mark it. Their browser remembers that until they
   sign out, through a reload or a change of seat.
+- Someone who opens a restaged moment, or a moved section, for the first time on a browser isn't asked
+  about it.
 - If two directors restage the same staging, the second is refused.
 - A removal is stopped once if someone else has added to or edited what it would delete, or its number
   of reports has changed, since the director saw it. A changed verdict or note doesn't stop it.
@@ -86,7 +79,11 @@ One server is for one company.
 - People may share a name, and nobody can change theirs. Where two accounts have names that read the
   same, as sections' names do, "Who reported what" shows a director each one's email address. That's so
   even if the other has reported nothing, or is disabled.
-- A watcher who is disabled can't sign in.
+- A watcher who is disabled can't sign in. Their verdicts still count, since they did watch.
+- Every watcher sees each section's counts as they change, though a lone watcher's verdict can then be
+  guessed.
+- In a play with no sections, a moment says "No sections yet". In one with no moments, a section says
+  "No moments yet."
 - A verdict that can't reach the server within 30 seconds is dropped, and its watcher is told which.
 - The marking screen is always dark, and doesn't show other people's verdicts.
 - "On stage now" lapses three hours after the director last called a moment.

@@ -8,6 +8,11 @@ During a run-through, the director can show every watcher which moment is on sta
 
 [NOTES.md](NOTES.md) has the rules, and who may see and do what.
 
+Restaging a moment, or moving a section, clears its reports. A watcher who had it on their marking
+screen then has to say that they've watched the new staging, or are sitting in the new place. Someone
+who opens it for the first time on a browser isn't asked. The app can't know what they remember, so
+they could still mark it from an earlier staging, or from the old seats.
+
 ## Starting it
 It's written in Stet, and `stet run --watch` and the tests need Node 22.15 or later.
 
@@ -46,28 +51,36 @@ of a call that panics.
 The diagram of a whole play on the first screen, and the "To restage" filter, are only tested.
 
 **What each change does**
-- A verdict is accepted just when its watcher has been let in, its section exists, and the staging
-  that it names is the current one. It's saved as it was given, and changes no other report.
-  That the page names the staging which the watcher saw is only tested.
+- A verdict is accepted just when its watcher has been let in, and it names both the moment's current
+  staging and the section's current *placing*, a number that goes up at each move. It's saved as it
+  was given, and changes no other report. That the page names the staging which the watcher saw, and
+  the placing that they sat in, is only tested.
 - A note is accepted on the same terms, if its writer has a verdict there and the note hasn't changed
   since they saw it. A note never changes a verdict, and a changed verdict keeps its note.
 - A director's restaging is accepted just when it names the current staging. It replaces that staging,
   clears all of that moment's reports, and changes nothing else.
 - A new moment goes last, and a moved one goes just where it was put. The others keep their order, and
-  all keep their verdicts. So does a moment that's reworded, or a section that's edited.
+  all keep their verdicts. So does a moment that's reworded.
+- A section that only gets a new name or number of seats keeps every report. Any other edit is a move,
+  which clears all of that section's reports, raises its placing, and changes no other row. A move is
+  refused unless it would clear just as many reports as the page says that the director was warned of,
+  and a refused edit changes nothing. That the page gives that warning is only tested.
 - Removing a play, a section or a moment removes all that belongs to it, and nothing else. It's refused
   if a section, a moment or a staging that would go isn't as the director's page last had it. That a
   new report stops it is only tested, and so is that a good removal or rewording is accepted.
 - A section that a director adds or edits is refused if another has its name or its place. Whether two
   names count as the same is only tested. The rule is also checked on every save, and the sample play
-  has only that check.
+  has only that check. A release's start checks the saved names too, for those that differ only in
+  capitals or in the space around them.
 
 **What no mutation can do,** including any that's added later
 - Leave a report on any staging but the current one, or leave a row whose play, section or moment has
   gone. Rows that another release saved are checked for that when the server starts, and not proved.
 - Change a staging without raising its number and clearing that moment's reports.
+- Move a section without raising its placing and clearing its reports, or change its placing without
+  moving it. A release that moves saved sections as it upgrades them isn't checked for that.
 - Let someone make or change another person's report. One can remove another's only by restaging or
-  removing its moment, or by removing its section or its play.
+  removing its moment, by moving or removing its section, or by removing its play.
 - Change a play, a section or a moment for anyone but a director, or a report for someone who is waiting.
 
 **What a watcher can't learn**
@@ -83,11 +96,12 @@ sitting alone in a section can tell what that person reported.
 That only a director can set someone else's name is checked on every save, and isn't proved.
 
 The rest is only tested, by `stet test`. That includes accounts and roles, sending the replies as JSON,
-the names and notes in a director's list of reports, the order of moments that lose as many seats, and
-how the page words and draws what it has worked out. A plain model is compared with the server while
-moments and sections are added, moved, marked, restaged and removed. The tests also try late, lost and
-simultaneous calls, in a few orders each, and restarts. `stet test --scripts` adds the built server,
-with 2,000 verdicts.
+the names, addresses and notes in a director's list of reports, that no watcher is sent another's
+address, the order of moments that lose as many seats, and how the page words and draws what it has
+worked out. That a name stays inside its wedge is measured in Chromium alone. A plain model is compared
+with the server while moments and sections are added, moved, marked, restaged and removed. The tests
+also try late, lost and simultaneous calls, in a few orders each, restarts, and data from an earlier
+release. `stet test --scripts` adds the built server, with 2,000 verdicts, and its start on saved names.
 
 ## The code
 - share/ has what the verdicts add up to, as plain functions. Start with verdicts.stet and runs.stet.
@@ -108,5 +122,6 @@ For a hosting service, run `stet release --verify --target x86_64-linux-gnu` and
 - HOST=0.0.0.0 serves other machines, and PORT is 8080 by default. HOSTS lists the names that people call it by, separated by commas, such as notes.example.com or a router's nas.lan or nas.fritz.box. The server refuses any other, apart from an address or a local name such as localhost.
 - STET_BEHIND_PROXY=https says that a proxy in front of it handles TLS. With no proxy, as on a local network, set it to `none`. Passwords and cookies then travel unencrypted.
 - DATA is the folder that it saves in, which has to be on a disk that lasts. After the first start, set DATA_THERE=1, so that it won't start empty if that disk is missing. Back it up with `out/backup --from FOLDER --to NEW_FOLDER`, and never with cp.
+- Back up before an upgrade. This release opens earlier data, but one from before sections had a placing may refuse what this one has saved.
 - ADMIN_EMAIL and ADMIN_PASSWORD add an admin. Use an address that's yours, since its mail can reset the password. If no admin can sign in, a new address adds another.
 - SMTP is the mail relay's HOST:PORT, and SMTP_LOGIN is user:password@HOST if it needs a login. MAIL_FROM is the sender's address, and SITE_URL is where a mail's links lead.
