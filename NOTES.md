@@ -1,7 +1,9 @@
 # Notes
 
 ## Open questions
-None.
+- Should a sheet also show a note that was left on a "clear" verdict? It lists only trouble, so it
+  doesn't. Such a note is in "Who reported what" until its moment is restaged, and is then saved as
+  history but shown nowhere.
 
 ## Rules that must always hold
 
@@ -12,44 +14,56 @@ One server is for one company.
 |-|-|-|
 | A visitor | Only the sign-in form | Joins, with a code that's mailed to them |
 | Someone who is waiting | Only their own name | Waits for a director to let them in |
-| A watcher | Every play, its diagrams and its counts, and their own reports | Gives, changes and takes back their own verdicts and notes |
-| A director | That, and who reported what, with their notes | That, and sets up plays, restages moments, and lets in, invites and disables watchers |
+| A watcher | Every play, its diagrams, its sheets and its counts, and their own reports | Gives, changes and takes back their own verdicts and notes |
+| A director | That, and who reported what, with their notes | That, and sets up plays, starts rehearsals, restages moments, and lets in, invites and disables watchers |
 | An admin | What a director sees | That, and gives out roles |
 
 ### The rules
 1. A section is clear for a moment only when someone watched from there, and nobody there reported
    trouble. One report of trouble outweighs any number of clear ones.
 2. A section that nobody has watched from is never shown as clear, or as lost.
-3. Restaging a moment clears all of its verdicts, and none of any other moment's.
+3. Restaging a moment clears all of its verdicts, from every rehearsal, and none of any other moment's.
+   Those reports stay on their sheets as history, with their notes.
 4. A report on an earlier staging is refused, however late it arrives.
 5. A moment's staging can't change without a restaging, and an earlier staging never comes back.
 6. Nobody reports in someone else's name, or changes someone else's report. Not even a director can
    remove one, except by restaging or removing its moment, by moving or removing its section, or by
    removing its play.
-7. Only a director changes a play, its sections or its moments.
+7. Only a director changes a play, its sections or its moments, or starts a rehearsal.
 8. Nobody sees a play or reports on it until they've been let in.
 9. A watcher isn't told who gave any verdict but their own. Only directors, admins and its writer can read
    a note. A watcher is never sent anyone else's email address.
 10. The longest run that's shown for a section is really missed, and no longer one is.
 11. No two sections of a play have the same name, or overlap in the diagram.
-12. Nothing is left behind when a play, a section or a moment is removed.
+12. Nothing is left behind when a play, a section or a moment is removed, not even history.
 13. A verdict only ever counts for the place in the house that it was given from.
 14. Editing a section never clears another section's reports, or any that the director wasn't warned of.
+15. A play is always in one rehearsal, numbered from 1, and one that has been closed never reopens.
+16. Starting a rehearsal changes no section's result, and a verdict given in one rehearsal never replaces
+    or hides one from another.
+17. A verdict or a note that was made for a closed rehearsal is refused, however late it arrives.
+18. History never makes a section clear, lost or watched for the current staging. Nobody can edit it or
+    take it back.
+19. A sheet shows just what was reported in its rehearsal, and never gives a watcher another's name or note.
 
 ## Other rules that a user would notice
 - A house has four tiers and five places across, and a section covers one or more neighboring places
   in one tier. Its left and right are the audience's. A signer's are the actor's, as in "stage left".
 - A name stays inside its own wedge of the diagram. One that's too long is shrunk, and then cut short.
+  The diagram on a moment's screen can be enlarged, and then has every name in full.
 - Two names for a section are the same if they differ only in capitals, spacing or invisible characters.
   A release doesn't start if two saved names differ only in capitals or in the space around them. It
   does start with a pair that the first release allowed, such as "Rear  left" and "Rear left", and an
   edit of either asks for another name.
 - Any change to a section's tier or to either of its ends is a move, even widening or narrowing it. A
-  move clears that section's verdicts and notes for every moment. It restages nothing, and earlier
-  stagings keep their history. Changing only its name or its number of seats keeps its reports.
+  move deletes that section's verdicts and notes for every moment, from every rehearsal, history
+  included. It restages nothing, and earlier stagings keep their "Was lost in". Changing only its name or
+  its number of seats keeps its reports.
 - If a move would clear reports, the director is first told how many, and can cancel. It's stopped once
   if that number has changed since. A changed verdict or note doesn't stop it. An edit that's
   cancelled, stopped or refused changes nothing.
+- The warning before a move or a removal counts the reports of every rehearsal, history included. The one
+  before a restaging counts only the verdicts on the current staging.
 - A verdict, a note or a taking back that was made for a section's earlier place is refused, however
   late it arrives, even if the section has been moved back. The watcher is told why.
 - A watcher who had a section's marking screen before it was moved is shown its new place, and has to
@@ -58,13 +72,34 @@ One server is for one company.
 - A run counts only moments that were reported lost, one after another, so an unwatched moment ends it.
   Where the unwatched ones could make it longer, the app also says how long it could be.
 - A run is counted in moments, and not in minutes. Of two equal runs, the earlier is shown.
-- A watcher has one verdict for each moment and section, and may change it or take it back, even from
-  trouble to "clear".
+- A watcher has one verdict and note for each moment and section in each rehearsal. Until that's closed,
+  they may change it, even from trouble to "clear". The marking screen names the current rehearsal, and
+  shows only its marks.
+- Verdicts from all rehearsals count together, so trouble in one outweighs "clear" in a later one.
+- Starting a rehearsal closes the current one and ends "On stage now". Its label is optional, and has up
+  to 60 characters. If two directors close the same rehearsal, the second is refused.
+- Rehearsal 1 begins when its play is added. For a play from before there were rehearsals, that time isn't
+  known, and all of its reports are in rehearsal 1.
+- A watcher can take back their own verdict from a closed rehearsal, after confirming, in "What you
+  reported" or "Who reported what". It leaves that sheet too. A late "Take back" from the marking screen
+  is refused, as a late verdict is. Those two lists have only the current staging's reports.
+- A sheet counts a sightline once, on however many stagings it was watched, out of those that the play has
+  now. It lists trouble by moment in story order, then by staging, oldest first, then by section in house
+  order. It uses today's titles, signers and names.
+- A sheet can be narrowed to one signer, to "too dim", or both, and prints that way. Signers' names match
+  as sections' names do. Narrowing doesn't change its count of sightlines.
+- A sheet with no reports says that nothing was watched, and never that there was no trouble. So does one
+  that's narrowed to a signer whose moments weren't watched.
+- A restaged moment's screen compares each section's result on the previous staging with its result now,
+  and the seats that each staging lost, by today's numbers of seats. A section is "Fixed" just when it
+  lost the previous staging and is clear now. A restaging from before there were rehearsals has no
+  comparison.
+- On the overview, "Needs restaging" comes before the sections' strips, on a screen of any width.
 - One report of trouble from one section is enough for a moment to need restaging. The moments that
   lose the most seats are listed first.
 - Rewording or reordering a moment keeps its verdicts. Changing where its signer stands is a restaging.
-- A restaging keeps the names of the sections that had lost the moment, as history. That never counts
-  as a verdict.
+- A restaging keeps the names of the sections that had lost the moment, as "Was lost in". That never
+  counts as a verdict.
 - If a moment is restaged after a watcher has had it on their marking screen, they have to say that
   they've watched the new staging before they can mark it. Their browser remembers that until they
   sign out, through a reload or a change of seat.
@@ -72,13 +107,14 @@ One server is for one company.
   about it.
 - If two directors restage the same staging, the second is refused.
 - A removal is stopped once if someone else has added to or edited what it would delete, or its number
-  of reports has changed, since the director saw it. A changed verdict or note doesn't stop it.
+  of reports has changed, since the director saw it. So a new rehearsal stops its play's removal. A
+  changed verdict or note doesn't stop it.
 - If a section has several kinds of trouble, the diagram shows the one that was reported most. In a
   tie, blocked comes before too dim, and that before turned away.
-- A note stays when its verdict is changed, and goes when that's taken back or cleared.
+- A note stays when its verdict is changed or becomes history, and goes when that's taken back or deleted.
 - People may share a name, and nobody can change theirs. Where two accounts have names that read the
-  same, as sections' names do, "Who reported what" shows a director each one's email address. That's so
-  even if the other has reported nothing, or is disabled.
+  same, as sections' names do, "Who reported what" and a sheet show a director each one's email address.
+  That's so even if the other has reported nothing, or is disabled.
 - A watcher who is disabled can't sign in. Their verdicts still count, since they did watch.
 - Every watcher sees each section's counts as they change, though a lone watcher's verdict can then be
   guessed.
