@@ -16,7 +16,7 @@ import ./sections
 
 pub const tempest = PlayDetails { title: "The Tempest", venue: "Main house" }
 
-pub data Rehearsal { dee: TestClient, id: Text }
+pub data Show { dee: TestClient, id: Text }
 
 pub fn section_at(name: SectionName, seats: SeatCount, tier: Tier, side: Side) -> SectionDetails {
   SectionDetails { name, seats, tier, from: side, to: side }
@@ -27,9 +27,9 @@ pub fn moment_called(title: Title) -> MomentDetails {
 }
 
 // Dee directs. The sections differ in size, so that a wrong sum of seats shows.
-pub fn rehearsal() -> Rehearsal { rehearsal_by(director()) }
+pub fn rehearsal() -> Show { rehearsal_by(director()) }
 
-pub fn rehearsal_by(dee: TestClient) -> Rehearsal {
+pub fn rehearsal_by(dee: TestClient) -> Show {
   id = dee.send(Server.plays.add(tempest))
   for details in [
     SectionDetails { name: "Balcony", seats: 40, tier: :balcony, from: :left, to: :right },
@@ -44,7 +44,7 @@ pub fn rehearsal_by(dee: TestClient) -> Rehearsal {
     _ = dee.send(Server.moments.add(id, moment_called(title), :center))
   }
 
-  Rehearsal { dee, id }
+  Show { dee, id }
 }
 
 // Ann and Bo have reported this much. A dash is unwatched.
@@ -53,7 +53,7 @@ pub fn rehearsal_by(dee: TestClient) -> Rehearsal {
 //   Left      clear  too dim  blocked, clear   -      blocked, too dim
 //   Right     clear  clear    -                clear  turned away
 //   Balcony   clear  clear    too dim          -      -
-pub fn watched_rehearsal() -> Rehearsal {
+pub fn watched_rehearsal() -> Show {
   (show, ann, bo) = (rehearsal(), watcher("ann"), watcher("bo"))
   for name in ["Left", "Right", "Balcony"] { show.mark(ann, "Storm", name, :clear) }
   show.mark(ann, "Secret", "Left", :too_dim)
@@ -68,39 +68,39 @@ pub fn watched_rehearsal() -> Rehearsal {
   show
 }
 
-pub fn Rehearsal.board(self) -> Board { @dee.send(Server.plays.one(@id)) }
+pub fn Show.board(self) -> Board { @dee.send(Server.plays.one(@id)) }
 
-pub fn Rehearsal.section(self, name: Str) -> board.Section {
+pub fn Show.section(self, name: Str) -> board.Section {
   @board().sections.first_where(it => it.details.name == name) else panic("no such section")
 }
 
-pub fn Rehearsal.moment(self, title: Str) -> board.SignedMoment {
+pub fn Show.moment(self, title: Str) -> board.SignedMoment {
   @board().moments.first_where(it => it.details.title == title) else panic("no such moment")
 }
 
-pub fn Rehearsal.remove_moment(self, title: Str) {
+pub fn Show.remove_moment(self, title: Str) {
   removal = MomentRemoval(@moment(title))
   @dee.send(Server.moments.remove(@id, calls.Seen.of(removal)))
 }
 
-pub fn Rehearsal.remove_section(self, name: Str) {
+pub fn Show.remove_section(self, name: Str) {
   removal = SectionRemoval(@board(), @section(name))
   @dee.send(Server.sections.remove(@id, calls.Seen.of(removal)))
 }
 
 // If this is a move, Dee agrees to lose the section's reports.
-pub fn Rehearsal.edit_section(self, name: Str, details: SectionDetails) {
+pub fn Show.edit_section(self, name: Str, details: SectionDetails) {
   section = @section(name)
   warned = calls.Seen.of(@board().reports_from(section))
   change = calls.Edit.of(section.details, details)
   _ = @dee.send(Server.sections.update(@id, section.id, warned, change))
 }
 
-pub fn Rehearsal.move_section(self, name: Str, tier: Tier) {
+pub fn Show.move_section(self, name: Str, tier: Tier) {
   @edit_section(name, SectionDetails { ..@section(name).details, tier })
 }
 
-pub fn Rehearsal.viewpoint(self, title: Str, section_name: Str) -> Viewpoint {
+pub fn Show.viewpoint(self, title: Str, section_name: Str) -> Viewpoint {
   section = @section(section_name)
   Viewpoint {
     play_id: @id,
@@ -111,16 +111,16 @@ pub fn Rehearsal.viewpoint(self, title: Str, section_name: Str) -> Viewpoint {
 }
 
 // Gives a verdict on the moment's current staging.
-pub fn Rehearsal.mark(self, watcher: TestClient, title: Str, section_name: Str, verdict: Verdict?) {
+pub fn Show.mark(self, watcher: TestClient, title: Str, section_name: Str, verdict: Verdict?) {
   staging = @moment(title).staging.number
   watcher.send(Server.reports.mark(@viewpoint(title, section_name), staging, verdict))
 }
 
-pub fn Rehearsal.tally(self, title: Str, section_name: Str) -> Tally {
+pub fn Show.tally(self, title: Str, section_name: Str) -> Tally {
   @moment(title).tally(@section(section_name))
 }
 
-pub fn Rehearsal.restage(self, title: Str) {
+pub fn Show.restage(self, title: Str) {
   moment = @moment(title)
   seen = calls.Seen.of(moment.staging.number)
   @dee.send(Server.restaging.restage(@id, moment.id, seen, :down_center, "Ariel comes forward."))

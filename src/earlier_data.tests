@@ -7,7 +7,7 @@ import ../share/house { SectionDetails, SectionName, Side }
 import ../share/staging { Staging }
 import ../share/verdicts { Tally }
 import ./account { signed_in }
-import ./company { Rehearsal, moment_called, section_at, tempest }
+import ./company { Show, moment_called, section_at, tempest }
 import ./main
 import ./state { Play, Report, ReportKey, SignedMoment, UserName }
 
@@ -72,7 +72,7 @@ test "data from before placings opens with its reports, even with names that rea
     () => {
       expect run_command("", program: "earlier").exit_code == 0
       start_build(1, [])
-      show = Rehearsal { dee: signed_in("admin"), id: "play" }
+      show = Show { dee: signed_in("admin"), id: "play" }
       for name in names { expect show.tally("Vow", name) == Tally { blocked: 1 } }
       show.mark(show.dee, "Vow", "Rear left", :clear)
 

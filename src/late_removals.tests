@@ -4,7 +4,7 @@ import test_tabs { wait }
 import server/scenarios
 import ../share/house { SectionDetails }
 import ../share/play { PlayDetails }
-import ./company { Rehearsal, moment_called, rehearsal_by, section_at, tempest }
+import ./company { Show, moment_called, rehearsal_by, section_at, tempest }
 import ./main
 import ./people { director }
 import ./plays
@@ -25,7 +25,7 @@ table Work      | is_in_section: Bool | is_in_moment: Bool {
   report        | true                | true
 }
 
-fn Work.carry_out(self, show: Rehearsal) {
+fn Work.carry_out(self, show: Show) {
   (dee, left, vow) = (copy show.dee, show.section("Left"), show.moment("Vow"))
   match self {
     :edit_play => {

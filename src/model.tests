@@ -7,7 +7,7 @@ import ../share/findings { Journey }
 import ../share/house { SeatCount, SectionDetails, SectionName, Side, Tier }
 import ../share/play { Remark, Title }
 import ../share/verdicts { Outcome, Verdict }
-import ./company { Rehearsal, moment_called, section_at }
+import ./company { Show, moment_called, section_at }
 import ./main
 import ./moments
 import ./people { director, watcher }
@@ -102,7 +102,7 @@ fn Model.longest_run(self, place: Place) -> List<Scene> {
 
 // ## Taking a step in both
 
-data Both { show: Rehearsal, people: List<TestClient>, model: Model = Model {} }
+data Both { show: Show, people: List<TestClient>, model: Model = Model {} }
 
 // A step that names a moment or a section which isn't there does nothing.
 fn Both.take_step(edit self, step: Step) {
@@ -295,7 +295,7 @@ fn Both.expect_same_reports(self) {
 
 fn compare(steps: [Step]) {
   dee = director()
-  show = Rehearsal { dee, id: dee.send(Server.plays.add(company.tempest)) }
+  show = Show { dee, id: dee.send(Server.plays.add(company.tempest)) }
   var both = Both { show, people: [copy dee, watcher("ann")] }
   for place in Place.all.reversed() { both.toggle_section(place) }
   for scene in Scene.all { both.toggle_moment(scene) }

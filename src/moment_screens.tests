@@ -1,7 +1,7 @@
 // Scenes that read back the diagrams, and the figures beside them.
 import test_tabs { BrowserTab, becomes_true, css, role, wait }
 import server/scenarios
-import ./company { Rehearsal, rehearsal }
+import ./company { Show, rehearsal }
 import ./main { play }
 import ./people { director, watcher }
 

@@ -1,12 +1,12 @@
 import tasks
 import server/scenarios
-import ./company { Rehearsal, moment_called, rehearsal }
+import ./company { Show, moment_called, rehearsal }
 import ./main { play }
 import ./people { director }
 
 with scenarios
 
-fn running_order(show: Rehearsal) -> Text {
+fn running_order(show: Show) -> Text {
   show.board().moments.map(it => "{it.number} {it.details.title}").join(", ")
 }
 

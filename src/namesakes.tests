@@ -2,14 +2,14 @@
 import test_tabs { BrowserTab, css, wait }
 import server/scenarios { TestClient }
 import ./account { signed_in }
-import ./company { Rehearsal, rehearsal }
+import ./company { Show, rehearsal }
 import ./main { play }
 import ./people { invited }
 import ./roles { Role }
 
 with scenarios, test_tabs
 
-fn vow_screen(show: Rehearsal, person: TestClient) -> BrowserTab {
+fn vow_screen(show: Show, person: TestClient) -> BrowserTab {
   person.open_tab("/plays/{show.id}/moments/{show.moment("Vow").id}")
 }
 

@@ -5,7 +5,7 @@ import test_tabs { BrowserTab, css, wait }
 import server/scenarios { kill, start }
 import ../share/house { SectionDetails }
 import ./account { signed_in }
-import ./company { Rehearsal, rehearsal, watched_rehearsal }
+import ./company { Show, rehearsal, watched_rehearsal }
 import ./main { play }
 import ./people { watcher }
 import ./reports
@@ -34,7 +34,7 @@ test "seats that nobody has sat in aren't shown as clear" {
 }
 
 // Opens the section's form, changes one field, and saves.
-fn save_edit(show: Rehearsal, name: Str, field: Str, choice: Str) -> BrowserTab {
+fn save_edit(show: Show, name: Str, field: Str, choice: Str) -> BrowserTab {
   tab = show.dee.open_tab("/plays/{show.id}/setup")
   tab.click("Edit {name}")
   tab.type(field, choice)
@@ -47,7 +47,7 @@ fn warns_of(tab: BrowserTab, reports: Str) -> Bool {
 }
 
 // Gives the number from each section, in the order of the house.
-fn report_counts(show: Rehearsal) -> List<Text> {
+fn report_counts(show: Show) -> List<Text> {
   board = show.board()
   board.sections.map(it => "{it.details.name} {board.reports_from(it)}")
 }

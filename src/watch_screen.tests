@@ -4,13 +4,13 @@ import server/scenarios { TestClient }
 import ../share/house { Tier }
 import ../share/verdicts { Tally }
 import ./account { signed_in }
-import ./company { Rehearsal, rehearsal }
+import ./company { Show, rehearsal }
 import ./main { play }
 import ./people { watcher }
 
 with scenarios, test_tabs
 
-fn seated(show: Rehearsal, person: TestClient, section_name: Str) -> BrowserTab {
+fn seated(show: Show, person: TestClient, section_name: Str) -> BrowserTab {
   person.open_tab("/plays/{show.id}/watch/{show.section(section_name).id}")
 }
 
@@ -75,7 +75,7 @@ type Absence = reload | back | other_seat | new_tab | locked_phone
 // Takes a watcher away from their screen, and returns the tab in which they come back to one.
 fn Absence.take_place(
   self,
-  show: Rehearsal,
+  show: Show,
   person: TestClient,
   tab: BrowserTab,
   meanwhile: fn(),
