@@ -1,6 +1,7 @@
 // A play as the whole company sees it. The server sends this, and each screen draws from it.
 import ./house { SectionDetails }
 import ./play { PlayDetails }
+import ./rehearsal { Rehearsal }
 import ./staging { MomentDetails, PastStaging, Staging }
 import ./verdicts { Tally }
 
@@ -31,6 +32,8 @@ pub fn SignedMoment.byline(self) -> Text {
 pub data Board {
   key id: Text,
   details: PlayDetails,
+  rehearsal: Rehearsal,
+  closed: List<Rehearsal>,      // oldest first
   sections: List<Section>,      // from front to back, and then from left to right
   moments: List<SignedMoment>,  // in the order of the story
   on_stage_id: Text? = none,

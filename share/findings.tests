@@ -1,5 +1,6 @@
 import ./house { SeatCount, SectionDetails }
 import ./play { PlayDetails }
+import ./rehearsal { Rehearsal }
 import ./staging { MomentDetails, Staging }
 import ./verdicts { Tally }
 
@@ -37,6 +38,8 @@ fn play_of(story: [Str]) -> Board {
   Board {
     id: "",
     details: PlayDetails { title: "A", venue: "" },
+    rehearsal: Rehearsal {},
+    closed: [],
     sections,
     moments,
     may_direct: false,

@@ -27,9 +27,11 @@ pub fn MomentRemoval.new(moment: SignedMoment) -> MomentRemoval {
   }
 }
 
+// `rehearsal` is the number of the current one.
 pub data PlayRemoval {
   id: Text,
   details: PlayDetails,
+  rehearsal: Int,
   sections: List<Section>,
   moments: List<MomentRemoval>,
 }
@@ -38,6 +40,7 @@ pub fn PlayRemoval.new(board: Board) -> PlayRemoval {
   PlayRemoval {
     id: board.id,
     details: board.details,
+    rehearsal: board.rehearsal.number,
     sections: board.sections,
     moments: board.moments.map(moment => MomentRemoval(moment)),
   }

@@ -21,6 +21,8 @@ pub spec fn is_faithful(db: State, now: Moment, may_direct: Bool, board: Board) 
   play = db.plays.row(board.id) else return false
   is_called = play.call is some(call) and now - call.at < 3h
   board.details == play.details
+    and board.rehearsal == play.rehearsal
+    and board.closed == play.closed
     and board.may_direct == may_direct
     and board.on_stage_id == (if is_called { play.call?.moment_id } else { none })
     and are_the_sections(db, board.id, board.sections)

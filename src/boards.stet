@@ -24,7 +24,16 @@ pub fn build(db: State, play_id: Str, now: Moment, may_direct: Bool) -> Board {
     none
   }
 
-  Board { id: play_id, details: play.details, sections, moments, on_stage_id, may_direct }
+  Board {
+    id: play_id,
+    details: play.details,
+    rehearsal: play.rehearsal,
+    closed: play.closed,
+    sections,
+    moments,
+    on_stage_id,
+    may_direct,
+  }
 }
 
 pub fn sections_of(db: State, play_id: Str) -> List<Section> {

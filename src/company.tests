@@ -5,11 +5,12 @@ import ../share/board { Board }
 import ../share/house { SectionDetails, SectionName, SeatCount, Side, Tier }
 import ../share/play { PlayDetails, Title }
 import ../share/removals { MomentRemoval, SectionRemoval }
-import ../share/staging { MomentDetails }
+import ../share/staging { Label, MomentDetails }
 import ../share/verdicts { Tally, Verdict }
 import ./moments
 import ./people { director, watcher }
 import ./plays
+import ./rehearsals
 import ./reports { Viewpoint }
 import ./restaging
 import ./sections
@@ -124,4 +125,8 @@ pub fn Show.restage(self, title: Str) {
   moment = @moment(title)
   seen = calls.Seen.of(moment.staging.number)
   @dee.send(Server.restaging.restage(@id, moment.id, seen, :down_center, "Ariel comes forward."))
+}
+
+pub fn Show.start_rehearsal(self, label: Label = "") {
+  @dee.send(Server.rehearsals.start(@id, calls.Seen.of(@board().rehearsal.number), label))
 }

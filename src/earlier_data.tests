@@ -4,16 +4,18 @@ import server/saved_state
 import server/scenarios { run_command, start_build }
 import server/store
 import ../share/house { SectionDetails, SectionName, Side }
+import ../share/play { PlayDetails }
 import ../share/staging { Staging }
 import ../share/verdicts { Tally }
 import ./account { signed_in }
 import ./company { Show, moment_called, section_at, tempest }
 import ./main
-import ./state { Play, Report, ReportKey, SignedMoment, UserName }
+import ./state { Call, Report, ReportKey, SignedMoment, UserName }
 
 with scenarios
 
 // What a release saved before sections had a placing. It has no rules, so it can save any names.
+data Play { details: PlayDetails, call: Call? = none }
 data Section { details: SectionDetails }
 
 type State {

@@ -15,14 +15,15 @@ with scenarios, test_tabs
 
 // Each kind of work, and whether removing Left or Vow would delete it. Removing the play always
 // would.
-table Work      | is_in_section: Bool | is_in_moment: Bool {
-  edit_play     | false               | false
-  add_section   | false               | false
-  edit_section  | true                | false
-  add_moment    | false               | false
-  reword_moment | false               | true
-  restage       | false               | true
-  report        | true                | true
+table Work       | is_in_section: Bool | is_in_moment: Bool {
+  edit_play      | false               | false
+  add_section    | false               | false
+  edit_section   | true                | false
+  add_moment     | false               | false
+  reword_moment  | false               | true
+  restage        | false               | true
+  next_rehearsal | false               | false
+  report         | true                | true
 }
 
 fn Work.carry_out(self, show: Show) {
@@ -40,6 +41,7 @@ fn Work.carry_out(self, show: Show) {
       _ = dee.send(Server.moments.update(show.id, vow.id, change))
     }
     :restage => show.restage("Vow")
+    :next_rehearsal => show.start_rehearsal()
     :report => show.mark(dee, "Vow", "Left", :blocked)
   }
 }

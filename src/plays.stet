@@ -3,6 +3,7 @@ import calls { Edit, Seen }
 import server/backend { Now, Staff, Tx, User }
 import ../share/board { Board }
 import ../share/play { PlayDetails }
+import ../share/rehearsal { Rehearsal }
 import ../share/removals { PlayRemoval }
 import ./access
 import ./boards
@@ -29,7 +30,7 @@ export query one(user: User, now: Now, db: State, id: Text) -> Board {
 
 export mutation add(_: Staff, edit db: State, edit tx: Tx, details: PlayDetails) -> Text {
   id = tx.new_id()
-  db.plays.insert(id, Play { details })
+  db.plays.insert(id, Play { details, rehearsal: Rehearsal { since: tx.now } })
   id
 }
 
@@ -105,5 +106,8 @@ spec fn has_all_the_setup(seen: PlayRemoval, db: State) -> Bool {
     }
   }
 
-  db.plays.row(seen.id)?.details == seen.details and has_sections and has_moments
+  db.plays.row(seen.id) is some(play)
+    and (play.details, play.rehearsal.number) == (seen.details, seen.rehearsal)
+    and has_sections
+    and has_moments
 }

@@ -6,6 +6,7 @@ import ./account_mail
 import ./moments
 import ./people
 import ./plays
+import ./rehearsals
 import ./reports
 import ./reset
 import ./restaging
@@ -27,6 +28,7 @@ pub fn add(edit router: backend.Router) {
   moments.add_routes(edit router)
   people.add_routes(edit router)
   plays.add_routes(edit router)
+  rehearsals.add_routes(edit router)
   reports.add_routes(edit router)
   reset.add_routes(edit router)
   restaging.add_routes(edit router)

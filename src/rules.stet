@@ -28,6 +28,10 @@ pub State is saved_state.Stored {
       tx.keeps_rule("only a director can set up a play", is_director or is_setup_unchanged)
     proved require kept_setup
 
+    kept_rehearsals =
+      tx.keeps_rule("a rehearsal only gives way to the next", rehearsals_go_forward(before, after))
+    proved require kept_rehearsals
+
     kept_stagings =
       tx.keeps_rule("a staging only gives way to the next", stagings_go_forward(before, after))
     proved require kept_stagings
@@ -124,6 +128,16 @@ fn are_in_a_play(before: State, after: State) -> Bool {
 
 fn State.staging_number(self, play_id: Str, moment_id: Str) -> Int? {
   @moments.get((play_id, moment_id))?.staging.number
+}
+
+fn rehearsals_go_forward(before: State, after: State) -> Bool {
+  after.plays.all_changes(before.plays, (_, old_play, new_play) => {
+    was = old_play else return true
+    play = new_play else return true
+    if play.rehearsal == was.rehearsal { return play.closed == was.closed }
+    play.rehearsal.number - 1 == was.rehearsal.number
+      and play.closed == was.closed + [was.rehearsal]
+  })
 }
 
 fn stagings_go_forward(before: State, after: State) -> Bool {

@@ -2,6 +2,7 @@
 import server/backend { Staff, Tx }
 import ../share/house { SeatCount, SectionDetails, SectionName, Side, Tier }
 import ../share/play { PlayDetails, Remark, Title }
+import ../share/rehearsal { Rehearsal }
 import ../share/staging { Label, MomentDetails, Spot, Staging }
 import ../share/verdicts { Verdict }
 import ./reports { Viewpoint }
@@ -36,7 +37,7 @@ table Beat | marks: Str | spot: Spot   | scene: Label | signer: Label | title: T
 export mutation add(_: Staff, edit db: State, edit tx: Tx) -> Text {
   play_id = tx.new_id()
   details = PlayDetails { title: "The Tempest", venue: "A sample, with made-up verdicts" }
-  db.plays.insert(play_id, Play { details })
+  db.plays.insert(play_id, Play { details, rehearsal: Rehearsal { since: tx.now } })
 
   for seats in seating {
     db.sections.insert((play_id, tx.new_id()), Section { details: seats })

@@ -10,6 +10,7 @@ import server/saved_state
 import server/store
 import ../share/house { SectionDetails }
 import ../share/play { PlayDetails, Remark }
+import ../share/rehearsal { Rehearsal }
 import ../share/staging { MomentDetails, PastStaging, Staging }
 import ../share/verdicts { Verdict }
 import ./roles { Role }
@@ -21,7 +22,12 @@ pub type UserName = Text
 // The moment that a director last said was on stage.
 pub data Call { moment_id: Text, at: Moment }
 
-pub data Play { details: PlayDetails, call: Call? = none }
+pub data Play {
+  details: PlayDetails,
+  call: Call? = none,
+  rehearsal: Rehearsal = Rehearsal {},
+  closed: List<Rehearsal> = [],  // oldest first
+}
 
 // `placing` goes up at each move, so it tells two stays in the same place apart.
 pub data Section { details: SectionDetails, placing: Int = 1 }

@@ -52,6 +52,19 @@ test "only a director can add a play" {
   expect not is_allowed("ann", :watcher, db => db.plays.put("other", tempest))
 }
 
+test "a rehearsal only gives way to the next, and only for a director" {
+  first = Rehearsal {}
+  (number, closed) = (each(0..=3), each(List<Rehearsal>(), [first], [Rehearsal { label: "Read" }]))
+  next = Play { ..tempest, rehearsal: Rehearsal { number, label: "Tech run" }, closed }
+  expect is_allowed("dee", :director, db => db.plays.put("play", next))
+    == (number == 2 and closed == [first])
+  expect not is_allowed("ann", :watcher, db => db.plays.put("play", next))
+  expect not is_allowed("dee", :director, db => db.plays.put("play", Play {
+    ..tempest,
+    closed: [first],
+  }))
+}
+
 test "only a director can change the seating" {
   expect is_allowed("dee", :director, db => db.sections.put(("play", "right"), right))
   expect not is_allowed("ann", :watcher, db => db.sections.put(("play", "right"), right))

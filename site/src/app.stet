@@ -11,6 +11,7 @@ import ./moments_screen
 import ./overview_screen
 import ./people_screen
 import ./plays_screen
+import ./rehearsals_screen
 import ./reset_screens
 import ./section_screen
 import ./setup_screen

@@ -7,6 +7,7 @@ pub table Page | label: Str {
   overview     | "Overview"
   moments      | "Moments"
   watch        | "Watch"
+  rehearsals   | "Rehearsals"
   setup        | "Set up"
 }
 
@@ -38,6 +39,7 @@ fn icon_for(page: Page) -> icons.Drawing {
     :overview => icons.rows_3
     :moments => icons.layout_grid
     :watch => icons.eye
+    :rehearsals => icons.clipboard_list
     :setup => icons.pencil_ruler
   }
 }
