@@ -6,6 +6,7 @@ import server/private_rows
 import ../share/board { Board }
 import ../share/play { Remark }
 import ./boards
+import ./reports { Viewpoint }
 import ./roles { Role }
 import ./state { Report, ReportKey, State }
 
@@ -41,12 +42,13 @@ pub fn board_of(db: State, user: User, play_id: Str, now: Moment) -> Board {
   boards.build(db, play_id, now, may_direct: is_director(user))
 }
 
-// The user's reports from one section, each with its moment's id.
+// The user's reports from one section in the current rehearsal, each with its moment's id.
 pub fn own_reports(db: State, user: User, play_id: Str, section_id: Str) -> List<(Text, Report)> {
   claim if succeeds {
     every id: Text {
       if db.has_moment(play_id, id)
-          and db.reports.row((play_id, id, section_id, user.id)) is not none {
+          and db.current_rehearsal(play_id) is some(current)
+          and db.reports.row((play_id, id, section_id, current, user.id)) is not none {
         any row in result { row.0 == id }
       }
     }
@@ -54,16 +56,17 @@ pub fn own_reports(db: State, user: User, play_id: Str, section_id: Str) -> List
 
   check_let_in(user)
   _ = db.section(play_id, section_id)
+  rehearsal = db.play(play_id).rehearsal.number
   db.moments.keys_in(:under(play_id)).filter_map(((_, moment_id)) => {
-    report = try db.reports.get((play_id, moment_id, section_id, user.id))
+    report = try db.reports.get((play_id, moment_id, section_id, rehearsal, user.id))
     (moment_id, report)
   })
 }
 
-// The only report that the user may write for this moment and section.
-pub fn own_report_key(user: User, play_id: Str, moment_id: Str, section_id: Str) -> ReportKey {
+// The only report that the user may write for this moment and section in this rehearsal.
+pub fn own_report_key(user: User, at: Viewpoint) -> ReportKey {
   check_let_in(user)
-  (play_id, moment_id, section_id, user.id)
+  (at.play_id, at.moment_id, at.section_id, at.rehearsal, user.id)
 }
 
 // A director may know who made each report on a moment, and a watcher only which are their own.
@@ -75,7 +78,7 @@ pub fn signed_reports(
 ) -> List<(ReportKey, Report)> {
   claim succeeds == (user.role >= Role.watcher.rank())
   claim if succeeds {
-    every row in result { row.0.3 == user.id or user.role >= Role.director.rank() }
+    every row in result { row.0.4 == user.id or user.role >= Role.director.rank() }
   }
 
   // They're this moment's, as they were saved, and none that the user may see is left out.
@@ -87,7 +90,7 @@ pub fn signed_reports(
 
   claim if succeeds {
     every key: ReportKey {
-      may_see = key.3 == user.id or user.role >= Role.director.rank()
+      may_see = key.4 == user.id or user.role >= Role.director.rank()
       if key.0 == play_id and key.1 == moment_id and db.reports.row(key) is not none and may_see {
         any row in result { row.0 == key }
       }
@@ -102,7 +105,7 @@ pub fn signed_reports(
   check_let_in(user)
   rows = db.reports.all().under((play_id, moment_id)).to_list()
   prove rows.strictly_sorted((a, b) => a.0 < b.0)
-  rows.filter(row => row.0.3 == user.id or is_director(user))
+  rows.filter(row => row.0.4 == user.id or is_director(user))
 }
 
 // This is empty if there's no note, or if the user may not read it.

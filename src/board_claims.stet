@@ -122,15 +122,16 @@ pub spec fn times_given(
   })
 }
 
+// This and had_trouble go by any rehearsal and any watcher.
 spec fn was_watched(db: State, play_id: Str, moment_id: Str, section_id: Str) -> Bool {
-  any watcher: Text {
-    db.reports.row((play_id, moment_id, section_id, watcher)) is not none
+  any by: (Int, Text) {
+    db.reports.row((play_id, moment_id, section_id, by.0, by.1)) is not none
   }
 }
 
 pub spec fn had_trouble(db: State, play_id: Str, moment_id: Str, section_id: Str) -> Bool {
-  any watcher: Text {
-    db.reports.row((play_id, moment_id, section_id, watcher)) is some(report)
+  any by: (Int, Text) {
+    db.reports.row((play_id, moment_id, section_id, by.0, by.1)) is some(report)
       and report.verdict != :clear
   }
 }

@@ -94,7 +94,7 @@ pub fn tally_of(db: State, play_id: Str, moment_id: Str, section_id: Str) -> Tal
 
   keys = db.reports.keys_in(:under((play_id, moment_id, section_id)))
   verdicts = keys.map(key => db.reports.get(key)?.verdict else panic("its key was just listed"))
-  prove every key in keys { key == (play_id, moment_id, section_id, key.3) }
+  prove every key in keys { key == (play_id, moment_id, section_id, key.3, key.4) }
   spec rows = db.reports.entries()
     .filter(row => row.0.0 == play_id and row.0.1 == moment_id and row.0.2 == section_id)
   proof same_members_sorted(keys, rows.map(row => row.0), (a, b) => a < b)

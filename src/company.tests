@@ -3,10 +3,11 @@ import calls
 import server/scenarios { TestClient }
 import ../share/board { Board }
 import ../share/house { SectionDetails, SectionName, SeatCount, Side, Tier }
-import ../share/play { PlayDetails, Title }
+import ../share/play { PlayDetails, Remark, Title }
 import ../share/removals { MomentRemoval, SectionRemoval }
 import ../share/staging { Label, MomentDetails }
 import ../share/verdicts { Tally, Verdict }
+import ./account { signed_in }
 import ./moments
 import ./people { director, watcher }
 import ./plays
@@ -69,6 +70,16 @@ pub fn watched_rehearsal() -> Show {
   show
 }
 
+pub const anns_note: Remark = "Mast hides her hands"
+
+// The same, but Miranda signs Vow, and Ann has left a note on it.
+pub fn noted_rehearsal() -> Show {
+  show = watched_rehearsal()
+  show.set_signer("Vow", "Miranda")
+  show.note(signed_in("ann"), "Vow", "Left", anns_note)
+  show
+}
+
 pub fn Show.board(self) -> Board { @dee.send(Server.plays.one(@id)) }
 
 pub fn Show.section(self, name: Str) -> board.Section {
@@ -77,6 +88,12 @@ pub fn Show.section(self, name: Str) -> board.Section {
 
 pub fn Show.moment(self, title: Str) -> board.SignedMoment {
   @board().moments.first_where(it => it.details.title == title) else panic("no such moment")
+}
+
+pub fn Show.set_signer(self, title: Str, signer: Label) {
+  moment = @moment(title)
+  change = calls.Edit.of(moment.details, MomentDetails { ..moment.details, signer })
+  _ = @dee.send(Server.moments.update(@id, moment.id, change))
 }
 
 pub fn Show.remove_moment(self, title: Str) {
@@ -108,6 +125,7 @@ pub fn Show.viewpoint(self, title: Str, section_name: Str) -> Viewpoint {
     moment_id: @moment(title).id,
     section_id: section.id,
     placing: section.placing,
+    rehearsal: @board().rehearsal.number,
   }
 }
 
@@ -115,6 +133,12 @@ pub fn Show.viewpoint(self, title: Str, section_name: Str) -> Viewpoint {
 pub fn Show.mark(self, watcher: TestClient, title: Str, section_name: Str, verdict: Verdict?) {
   staging = @moment(title).staging.number
   watcher.send(Server.reports.mark(@viewpoint(title, section_name), staging, verdict))
+}
+
+// Adds a first note to the watcher's verdict.
+pub fn Show.note(self, watcher: TestClient, title: Str, section_name: Str, text: Remark) {
+  (at, staging) = (@viewpoint(title, section_name), @moment(title).staging.number)
+  _ = watcher.send(Server.reports.set_note(at, staging, calls.Edit.of("", text)))
 }
 
 pub fn Show.tally(self, title: Str, section_name: Str) -> Tally {

@@ -1,29 +1,42 @@
-// A scene in which the server starts on rows that an earlier release saved.
-import server/rules
+// Scenes in which the server starts on rows that an earlier release saved.
+import test_tabs { css }
+import server/members
+import server/private_rows { Private }
 import server/saved_state
-import server/scenarios { run_command, start_build }
+import server/scenarios { kill, run_command, start_build }
 import server/store
 import ../share/house { SectionDetails, SectionName, Side }
 import ../share/play { PlayDetails }
-import ../share/staging { Staging }
+import ../share/rehearsal { Rehearsal }
+import ../share/staging { MomentDetails, Staging }
 import ../share/verdicts { Tally }
 import ./account { signed_in }
 import ./company { Show, moment_called, section_at, tempest }
 import ./main
-import ./state { Call, Report, ReportKey, SignedMoment, UserName }
+import ./roles { Role }
+import ./state { Call, Note, Report, UserName }
 
-with scenarios
+with scenarios, test_tabs
 
-// What a release saved before sections had a placing. It has no rules, so it can save any names.
+// What a release saved before there were rehearsals, and before sections had a placing. It has no
+// rules, so it can save any names.
 data Play { details: PlayDetails, call: Call? = none }
 data Section { details: SectionDetails }
+data PastStaging { staging: Staging, lost_in: List<Text> }
+
+data SignedMoment {
+  position: Int,
+  details: MomentDetails,
+  staging: Staging,
+  earlier: List<PastStaging> = [],
+}
 
 type State {
   names: store.Table<Text, UserName> = store.Table(),
   plays: store.Table<Text, Play> = store.Table(),
   sections: store.Table<(Text, Text), Section> = store.Table(),
   moments: store.Table<(Text, Text), SignedMoment> = store.Table(),
-  reports: store.Table<ReportKey, Report> = store.Table(),
+  reports: store.Table<(Text, Text, Text, Text), Report> = store.Table(),
 }
 
 State is store.Tables
@@ -37,34 +50,45 @@ State is saved_state.Stored {
 
 const names: List<SectionName> = ["Rear left", "Rear  left"]
 
-// Saves a play in which Ann lost Vow from both of those sections.
+// Saves a play in which Vow has been restaged, and the admin has lost it from both of those
+// sections.
 fn save_earlier() -> u8 {
   earlier = saved_state.Database<State>.new()
   with saved_state.Store = earlier.open(state.store_options) catch e { panic("{e}") } {
-    earlier.change(rules.no_caller(), (db, _) => add_rows(edit db)) catch e { panic("{e}") }
+    members.add_admin_from_env_with(
+      "ADMIN_EMAIL",
+      "ADMIN_PASSWORD",
+      earlier,
+      Role.admin.rank(),
+      (draft, admin) => add_rows(edit draft.state, admin.id),
+    ) catch e {
+      panic("{e}")
+    }
   }
 
   0
 }
 
-fn add_rows(edit db: State) {
+fn add_rows(edit db: State, watcher_id: Str) {
   db.plays.insert("play", Play { details: tempest })
-  staging = Staging { spot: :center, since: Moment.epoch() }
+  first = Staging { spot: :center, since: Moment.epoch() }
   db.moments.insert(("play", "vow"), SignedMoment {
     position: 1,
     details: moment_called("Vow"),
-    staging,
+    staging: Staging { ..first, number: 2 },
+    earlier: [PastStaging { staging: first, lost_in: ["Pit"] }],
   })
 
   for index, name in names {
     details = section_at(name, 10, :rear, Side.all[index])
     db.sections.insert(("play", "{index}"), Section { details })
-    report = Report { verdict: :blocked, staging: 1, at: Moment.epoch() }
-    db.reports.insert(("play", "vow", "{index}", "ann"), report)
+    note = Private(watcher_id, Note { text: "The mast" })
+    report = Report { verdict: :blocked, staging: 2, at: Moment.epoch(), note }
+    db.reports.insert(("play", "vow", "{index}", watcher_id), report)
   }
 }
 
-test "data from before placings opens with its reports, even with names that read the same" {
+fn after_upgrade(scene: fn(Show)) {
   settings: [Str] = ["ADMIN_EMAIL=admin@example.com", "ADMIN_PASSWORD=a-password"]
   scenarios.run(
     main.main,
@@ -72,15 +96,41 @@ test "data from before placings opens with its reports, even with names that rea
     settings: settings,
     other_programs: _ => save_earlier(),
     () => {
-      expect run_command("", program: "earlier").exit_code == 0
+      expect run_command(settings.join(" "), program: "earlier").exit_code == 0
       start_build(1, [])
-      show = Show { dee: signed_in("admin"), id: "play" }
-      for name in names { expect show.tally("Vow", name) == Tally { blocked: 1 } }
-      show.mark(show.dee, "Vow", "Rear left", :clear)
-
-      show.edit_section("Rear  left", section_at("Box", 10, :balcony, :left))
-      expect show.tally("Vow", "Rear left") == Tally { clear: 1, blocked: 1 }
-      expect show.tally("Vow", "Box") == Tally {}
+      scene(Show { dee: signed_in("admin"), id: "play" })
     },
   )
+}
+
+test "data from before placings opens with its reports, even with names that read the same" {
+  after_upgrade(show => {
+    for name in names { expect show.tally("Vow", name) == Tally { blocked: 1 } }
+    show.start_rehearsal()
+    show.mark(show.dee, "Vow", "Rear left", :clear)
+
+    show.edit_section("Rear  left", section_at("Box", 10, :balcony, :left))
+    expect show.tally("Vow", "Rear left") == Tally { clear: 1, blocked: 1 }
+    expect show.tally("Vow", "Box") == Tally {}
+  })
+}
+
+test "data from before rehearsals opens in the first, with its marks lit and its notes" {
+  after_upgrade(show => {
+    if each(false, true) {
+      kill()
+      start_build(1, [])
+    }
+
+    expect show.board().rehearsal == Rehearsal { number: 1, label: "", since: none }
+    tab = show.dee.open_tab("/plays/play/watch/0")
+    expect tab.texts(css(".verdicts [aria-pressed=true], .note")) == ["Blocked", "The mast"]
+    tab.click("Too dim: Vow")
+    expect show.tally("Vow", "Rear left") == Tally { too_dim: 1 }
+
+    tab.visit("/plays/play/rehearsals")
+    expect tab.texts(css(".rehearsals li > div")) == ["Rehearsal 1"]
+    tab.visit("/plays/play/moments/vow")
+    expect tab.is_visible("Was lost in Pit")
+  })
 }

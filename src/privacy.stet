@@ -26,7 +26,7 @@ fn reply_to<T, E>(call: fn() -> T fails E) -> Reply<T, E> {
 pub data Secret { key: ReportKey, report: Report? }
 
 fn Secret.is_kept_from(self, user: User) -> Bool {
-  @key.3 != user.id and user.role < Role.director.rank()
+  @key.4 != user.id and user.role < Role.director.rank()
 }
 
 fn Secret.save(self, edit db: State) {
@@ -112,21 +112,21 @@ pub fn set_note_keeps(
 }
 
 fn own_report(db: State, user: User, at: Viewpoint) -> Report? {
-  db.reports.get((at.play_id, at.moment_id, at.section_id, user.id))
+  db.reports.get((at.play_id, at.moment_id, at.section_id, at.rehearsal, user.id))
 }
 
 // ## The calls about plays
 // These show how many gave each verdict. They stay the same when a report's note, time or watcher
 // changes.
 
-// A report as it might have been. It keeps its moment, its section and its verdict.
+// A report as it might have been. It keeps its moment, its section, its rehearsal and its verdict.
 pub data Disguise { key: ReportKey, watcher: Text, report: Report }
 
 // Returns false, and changes nothing, if this would change a verdict or replace another report.
 fn Disguise.save(self, edit db: State) -> Bool {
   claim boards.have_same_counts(old db, db)
 
-  new_key: ReportKey = (@key.0, @key.1, @key.2, @watcher)
+  new_key: ReportKey = (@key.0, @key.1, @key.2, @key.3, @watcher)
   if db.reports.get(@key)?.verdict != @report.verdict { return false }
   if new_key != @key and db.reports.has(new_key) { return false }
   db.reports.remove(@key)

@@ -4,6 +4,7 @@ import server/scenarios { kill, start }
 import ./company { rehearsal, watched_rehearsal }
 import ./main { play }
 import ./people { director, watcher }
+import ./reports
 import ./run_through
 
 with scenarios, test_tabs
@@ -91,5 +92,22 @@ test "a watcher sees the rehearsals, and can't start one" {
     expect tab.is_visible("Rehearsal 1") and not tab.is_visible("Start the next rehearsal")
     expect ann.send(Server.rehearsals.start(show.id, Seen.of(1), "")) fails e
       and e.kind is :forbidden
+  })
+}
+
+test "a verdict that races a start is either in the closed rehearsal or refused" {
+  play(() => {
+    (show, ann) = (rehearsal(), watcher("ann"))
+    at = show.viewpoint("Vow", "Left")
+    var status = 0
+    simulate(only: [], () => {
+      (status, _) = tasks.all(
+        () => Int(ann.post_call(Server.reports.mark(at, 1, :clear)).status()),
+        () => show.dee.send(Server.rehearsals.start(show.id, Seen.of(1), "")),
+      )
+    })
+
+    saved_in = ann.send(Server.reports.on_moment(show.id, at.moment_id)).map(it => it.rehearsal)
+    expect (status == 200 and saved_in == [1]) or (status == 400 and saved_in == [])
   })
 }

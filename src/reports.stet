@@ -10,19 +10,29 @@ import ./account
 import ./roles { Role }
 import ./state { Note, Report, ReportKey, State }
 
-// One moment, as it's seen from one section. `placing` is the one that the watcher is sitting in.
-pub data Viewpoint { play_id: Text, moment_id: Text, section_id: Text, placing: Int }
+// One moment, as it's seen from one section in one rehearsal. `placing` is the one that the watcher
+// is sitting in.
+pub data Viewpoint {
+  play_id: Text,
+  moment_id: Text,
+  section_id: Text,
+  placing: Int,
+  rehearsal: Int,
+}
 
 pub data OwnReport { key moment_id: Text, verdict: Verdict, note: Remark }
 
 export query mine(user: User, db: State, play_id: Text, section_id: Text) -> List<OwnReport> {
   claim succeeds
-    == (user.role >= Role.watcher.rank() and db.sections.row((play_id, section_id)) is not none)
+    == (user.role >= Role.watcher.rank()
+      and db.plays.row(play_id) is not none
+      and db.sections.row((play_id, section_id)) is not none)
 
-  // These are the user's own reports from this section, and none is left out.
+  // These are the user's own reports from this section in this rehearsal, and none is left out.
   claim if succeeds {
     every sent in result {
-      db.reports.row((play_id, sent.moment_id, section_id, user.id)) is some(saved)
+      db.current_rehearsal(play_id) is some(current)
+        and db.reports.row((play_id, sent.moment_id, section_id, current, user.id)) is some(saved)
         and sent.verdict == saved.verdict
         and sent.note == access.note_of(user, saved)
     }
@@ -31,7 +41,8 @@ export query mine(user: User, db: State, play_id: Text, section_id: Text) -> Lis
   claim if succeeds {
     every id: Text {
       if db.has_moment(play_id, id)
-          and db.reports.row((play_id, id, section_id, user.id)) is not none {
+          and db.current_rehearsal(play_id) is some(current)
+          and db.reports.row((play_id, id, section_id, current, user.id)) is not none {
         any sent in result { sent.moment_id == id }
       }
     }
@@ -47,6 +58,7 @@ export query mine(user: User, db: State, play_id: Text, section_id: Text) -> Lis
 
 pub data SignedReport {
   key id: Text,
+  rehearsal: Int,
   section: Text,
   watcher_id: Text,
   watcher: Text,
@@ -66,9 +78,10 @@ export query on_moment(
   claim if succeeds { user.role >= Role.watcher.rank() }
 
   access.signed_reports(db, user, play_id, moment_id).map(((key, report)) => {
-    (_, _, section_id, watcher_id) = key
+    (_, _, section_id, rehearsal, watcher_id) = key
     SignedReport {
-      id: "{section_id} {watcher_id}",
+      id: "{section_id} {rehearsal} {watcher_id}",
+      rehearsal,
       section: db.section(play_id, section_id).details.name,
       watcher_id,
       watcher: account.name_of(db, watcher_id),
@@ -88,10 +101,10 @@ export mutation mark(
   staging: Int,
   verdict: Verdict?,
 ) {
-  spec own = (at.play_id, at.moment_id, at.section_id, user.id)
+  spec own = (at.play_id, at.moment_id, at.section_id, at.rehearsal, user.id)
 
-  // A report on any other staging or from any other placing is refused, and every good one is
-  // accepted.
+  // A report on any other staging, from any other placing or for any other rehearsal is refused,
+  // and every good one is accepted.
   claim succeeds == may_report(old db, user, at, staging)
   claim if fails { identical(db, old db) }
 
@@ -101,9 +114,10 @@ export mutation mark(
       and (verdict is none or identical(db.reports.row(own)?.note, (old db).reports.row(own)?.note))
   }
 
+  // So it never replaces a verdict from another rehearsal.
   claim differs_only_in_report(old db, db, own)
 
-  key = access.own_report_key(user, at.play_id, at.moment_id, at.section_id)
+  key = access.own_report_key(user, at)
   check_is_current(db, at, staging)
   given = verdict else return db.reports.remove(key)
   note = db.reports.get(key)?.note
@@ -117,7 +131,7 @@ export mutation set_note(
   staging: Int,
   change: Edit<Remark>,
 ) -> Remark {
-  spec own = (at.play_id, at.moment_id, at.section_id, user.id)
+  spec own = (at.play_id, at.moment_id, at.section_id, at.rehearsal, user.id)
 
   // `over` refuses an edit of a note that has since changed.
   claim succeeds
@@ -137,7 +151,7 @@ export mutation set_note(
 
   claim differs_only_in_report(old db, db, own)
 
-  key = access.own_report_key(user, at.play_id, at.moment_id, at.section_id)
+  key = access.own_report_key(user, at)
   check_is_current(db, at, staging)
   saved = db.reports.get(key) else fail calls.invalid("Give your verdict before you add a note.")
   text = change.over(access.note_of(user, saved))
@@ -149,6 +163,7 @@ spec fn may_report(db: State, user: User, at: Viewpoint, staging: Int) -> Bool {
   user.role >= Role.watcher.rank()
     and db.sections.row((at.play_id, at.section_id))?.placing == at.placing
     and db.moments.row((at.play_id, at.moment_id))?.staging.number == staging
+    and db.current_rehearsal(at.play_id) == at.rehearsal
 }
 
 spec fn differs_only_in_report(before: State, after: State, key: ReportKey) -> Bool {
@@ -160,7 +175,8 @@ spec fn differs_only_in_report(before: State, after: State, key: ReportKey) -> B
 pub fn check_is_current(db: State, at: Viewpoint, staging: Int) {
   claim succeeds
     == (db.sections.row((at.play_id, at.section_id))?.placing == at.placing
-      and db.moments.row((at.play_id, at.moment_id))?.staging.number == staging)
+      and db.moments.row((at.play_id, at.moment_id))?.staging.number == staging
+      and db.current_rehearsal(at.play_id) == at.rehearsal)
 
   section = db.section(at.play_id, at.section_id)
   moment = db.moment(at.play_id, at.moment_id)
@@ -173,6 +189,13 @@ pub fn check_is_current(db: State, at: Viewpoint, staging: Int) {
   if moment.staging.number != staging {
     fail calls.invalid(
       "“{moment.details.title}” has been restaged, so that wasn't saved. Watch the new staging, and mark it again."
+    )
+  }
+
+  current = db.play(at.play_id).rehearsal.number
+  if current != at.rehearsal {
+    fail calls.invalid(
+      "Rehearsal {at.rehearsal} has been closed, so that wasn't saved. Mark “{moment.details.title}” again once you've watched it in rehearsal {current}."
     )
   }
 }

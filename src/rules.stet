@@ -40,11 +40,19 @@ pub State is saved_state.Stored {
     proved require kept_places
 
     only_own_reports = reports.all_changes(before.reports, (key, _, report) => {
-      key.3 == tx.user_id or (report is none and is_cleared(before, after, key))
+      key.4 == tx.user_id or (report is none and is_cleared(before, after, key))
     })
 
     kept_reports = tx.keeps_rule("only its watcher can make or change a report", only_own_reports)
     proved require kept_reports
+
+    is_in_time = reports.all_changes(before.reports, (key, _, report) => {
+      report is none or plays.get(key.0)?.rehearsal.number == key.3
+    })
+
+    kept_closed =
+      tx.keeps_rule("a closed rehearsal's reports aren't added to or edited", is_in_time)
+    proved require kept_closed
 
     is_let_in =
       tx.role >= Role.watcher.rank() or reports.all_changes(before.reports, (_, _, _) => false)
@@ -161,7 +169,7 @@ fn moves_start_over(before: State, after: State) -> Bool {
 
 // Whether this change has ended the staging that a report was on, or moved or removed its section.
 fn is_cleared(before: State, after: State, key: ReportKey) -> Bool {
-  (play_id, moment_id, section_id, _) = key
+  (play_id, moment_id, section_id, _, _) = key
   number = after.staging_number(play_id, moment_id) else return true
   section = after.sections.get((play_id, section_id)) else return true
   before.staging_number(play_id, moment_id) != number
@@ -172,7 +180,7 @@ fn is_cleared(before: State, after: State, key: ReportKey) -> Bool {
 fn are_current(before: State, after: State) -> Bool {
   after.reports.all_changes(before.reports, (key, _, new_report) => {
     report = new_report else return true
-    (play_id, moment_id, section_id, _) = key
+    (play_id, moment_id, section_id, _, _) = key
     after.staging_number(play_id, moment_id) == report.staging
       and after.sections.has((play_id, section_id))
   })

@@ -40,9 +40,10 @@ pub data SignedMoment {
   earlier: List<PastStaging> = [],
 }
 
-// The ids of the play, the moment, the section and the watcher. So each watcher has one verdict
-// from each section, and a moment's reports are next to each other.
-pub type ReportKey = (Text, Text, Text, Text)
+// The ids of the play, the moment and the section, the rehearsal's number, and the watcher's id. So
+// each watcher has one verdict from each section in each rehearsal, and a moment's reports are next
+// to each other.
+pub type ReportKey = (Text, Text, Text, Int, Text)
 
 // `staging` is the number of the one that was watched.
 pub data Report { verdict: Verdict, staging: Int, at: Moment, note: Private<Note>? = none }
@@ -59,7 +60,12 @@ pub type State {
   pub reports: store.Table<ReportKey, Report> = store.Table(),
 }
 
-pub State is store.Tables
+pub State is store.Tables { reports as store.key_version(2, by: in_first_rehearsal) }
+
+// Reports were once saved with no rehearsal.
+fn in_first_rehearsal(key: (Text, Text, Text, Text)) -> ReportKey? {
+  (key.0, key.1, key.2, 1, key.3)
+}
 
 pub const database = saved_state.Database<State>.new()
 
@@ -104,6 +110,10 @@ pub fn State.moments_in_order(self, play_id: Str) -> List<(Text, SignedMoment)> 
 
   rows = @moments.all().under(play_id).to_list().map(((key, moment)) => (key.1, moment))
   rows.sorted_by(row => (row.1.position, row.0[..]))
+}
+
+pub spec fn State.current_rehearsal(self, play_id: Str) -> Int? {
+  @plays.row(play_id)?.rehearsal.number
 }
 
 pub spec fn State.has_moment(self, play_id: Str, id: Str) -> Bool {

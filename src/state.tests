@@ -14,8 +14,8 @@ const vow = SignedMoment {
 }
 
 const blocked = Report { verdict: :blocked, staging: 2, at: Moment.epoch() }
-const anns: ReportKey = ("play", "vow", "left", "ann")
-const bos: ReportKey = ("play", "vow", "left", "bo")
+const anns: ReportKey = ("play", "vow", "left", 1, "ann")
+const bos: ReportKey = ("play", "vow", "left", 1, "bo")
 
 fn front_section(name: house.SectionName, from: house.Side, to: house.Side) -> Section {
   require Int(from) <= Int(to)
@@ -34,7 +34,10 @@ fn rehearsal() -> State {
 
 // Returns whether the rules let this person make this edit to `rehearsal()`.
 fn is_allowed(user_id: Str, role: Role, make_edit: fn(edit State)) -> Bool {
-  before = rehearsal()
+  is_allowed_after(rehearsal(), user_id, role, make_edit)
+}
+
+fn is_allowed_after(before: State, user_id: Str, role: Role, make_edit: fn(edit State)) -> Bool {
   var after = copy before, tx = saved_state.fake_tx(user_id, Moment.epoch(), role.rank())
   make_edit(edit after)
   saved_state.run_rules(before, after, edit tx)
@@ -152,13 +155,32 @@ test "a report is on the current staging of a moment, from one of its play's sec
   expect not is_allowed(
     "bo",
     :watcher,
-    db => db.reports.put(("play", "gone", "left", "bo"), blocked),
+    db => db.reports.put(("play", "gone", "left", 1, "bo"), blocked),
   )
   expect not is_allowed(
     "bo",
     :watcher,
-    db => db.reports.put(("play", "vow", "gone", "bo"), blocked),
+    db => db.reports.put(("play", "vow", "gone", 1, "bo"), blocked),
   )
+}
+
+test "a closed rehearsal's reports can be taken back, but not added to or edited" {
+  var before = rehearsal()
+  before.plays.put("play", Play {
+    ..tempest,
+    rehearsal: Rehearsal { number: 2 },
+    closed: [Rehearsal {}],
+  })
+
+  (number, clear) = (each(1..=3), Report { ..blocked, verdict: :clear })
+  for watcher in ["ann", "bo"] {
+    key: ReportKey = ("play", "vow", "left", number, watcher)
+    expect is_allowed_after(before, watcher, :watcher, db => db.reports.put(key, clear))
+      == (number == 2)
+  }
+
+  expect is_allowed_after(before, "ann", :watcher, db => db.reports.remove(anns))
+  expect not is_allowed_after(before, "dee", :admin, db => db.reports.remove(anns))
 }
 
 test "a play, a moment or a section can't be removed without its rows" {

@@ -7,6 +7,7 @@ import ./account { signed_in }
 import ./company { Show, rehearsal }
 import ./main { play }
 import ./people { watcher }
+import ./reports
 
 with scenarios, test_tabs
 
@@ -197,9 +198,9 @@ test "a note reaches the director with its writer's name, and no other watcher" 
     address = "/plays/{show.id}/moments/{show.moment("Vow").id}"
     cells = css(".reports td:not(:last-child)")
     expect show.dee.open_tab(address).texts(cells)
-      == ["Left", "ann", "Blocked", "Kit stood in front.", "Right", "bo", "Clear", ""]
+      == ["Left", "ann", "Blocked", "Kit stood in front.", "1", "Right", "bo", "Clear", "", "1"]
     bos_tab = bo.open_tab(address)
-    expect bos_tab.texts(cells) == ["Right", "bo", "Clear", ""]
+    expect bos_tab.texts(cells) == ["Right", "bo", "Clear", "", "1"]
     expect not bos_tab.received_text().contains("Kit stood")
   })
 }
@@ -325,5 +326,70 @@ test "nobody is asked about a correction, or about a move from before they sat d
     expect becomes_true(15s, () => tab.texts(css("h1")) == ["Aisle"])
     tab.click("Too dim: Vow")
     expect show.tally("Vow", "Aisle") == Tally { too_dim: 1 }
+  })
+}
+
+test "an open marking screen names the new rehearsal, and starts blank" {
+  play(() => {
+    show = company.noted_rehearsal()
+    tab = seated(show, signed_in("ann"), "Left")
+    expect tab.texts(css(".seat-bar p")) == ["Rehearsal 1", "4 of 5 marked · The Tempest"]
+    show.start_rehearsal("Tech run")
+    wait(5s)
+    expect tab.texts(css(".seat-bar p")) == ["Rehearsal 2: Tech run", "0 of 5 marked · The Tempest"]
+    expect pressed(tab).is_empty() and tab.count(css(".note")) == 0
+
+    // Her note stays with her earlier verdict, and taking this one back leaves both.
+    tab.click("Clear: Vow")
+    expect pressed(tab) == ["Clear"] and tab.count(css(".note")) == 0
+    expect show.tally("Vow", "Left") == Tally { clear: 2, blocked: 1 }
+    tab.click("Take back Vow")
+    expect show.tally("Vow", "Left") == Tally { clear: 1, blocked: 1 }
+  })
+}
+
+type LateCall = verdict | note | taking_back
+
+test "a tap or a note that arrives after its rehearsal has closed is refused, with the reason" {
+  play(() => {
+    show = company.noted_rehearsal()
+    tab = seated(show, signed_in("ann"), "Left")
+    asking = Server.reports.on_moment(show.id, show.moment("Vow").id)
+    before = show.dee.send(asking)
+    tab.set_network(:late_request(5s))
+    match each(LateCall.all) {
+      :verdict => tab.click("Clear: Vow")
+      :note => {
+        tab.click("Edit note on Vow")
+        tab.type(css("textarea"), "It was the rigging")
+        tab.click("Save note")
+      }
+      :taking_back => {
+        tab.click("Take back Vow")
+        tab.click("Take both back")
+      }
+    }
+
+    show.start_rehearsal()
+    wait(15s)  // By now both the call and the page's repeat of it have arrived.
+    expect tab.screen().contains("Rehearsal 1 has been closed, so that wasn't saved.")
+    expect pressed(tab).is_empty() and show.dee.send(asking) == before
+  })
+}
+
+test "a question that was asked in one rehearsal doesn't take back a verdict in the next" {
+  play(() => {
+    (show, ann) = (company.noted_rehearsal(), signed_in("ann"))
+    tab = seated(show, ann, "Left")
+    tab.click("Take back Vow")
+
+    // Her card goes straight from one verdict to the other. If it were blank in between, the page
+    // would withdraw the question.
+    show.start_rehearsal()
+    show.mark(ann, "Vow", "Left", :too_dim)
+    wait(5s)
+    tab.click("Take both back")
+    expect show.tally("Vow", "Left") == Tally { clear: 1, blocked: 1, too_dim: 1 }
+    expect tab.screen().contains("Rehearsal 1 has been closed, so that wasn't saved.")
   })
 }

@@ -55,7 +55,7 @@ def rehearse(cookie):
              for i, moment in enumerate(moments) for j, section in enumerate(sections)}
 
     def mark(pair):
-        at = {"play_id": play, "moment_id": pair[0], "section_id": pair[1], "placing": 1}
+        at = {"play_id": play, "moment_id": pair[0], "section_id": pair[1], "placing": 1, "rehearsal": 1}
         call(cookie, "reports/mark", at=at, staging=1, verdict=given[pair])
 
     with ThreadPoolExecutor(8) as pool:

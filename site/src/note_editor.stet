@@ -9,7 +9,7 @@ pub view NoteEditor(at: Viewpoint, staging: Int, note: Remark, on.close) {
 
   <form
     edits={edit @draft}
-    key={"{at.section_id} {at.placing} {at.moment_id} {staging}"}
+    key={"{at.section_id} {at.placing} {at.moment_id} {staging} {at.rehearsal}"}
     on.submit={
       await Server.reports.set_note(at, staging, form)
       on.close()

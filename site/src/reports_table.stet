@@ -26,6 +26,7 @@ view Reports(title: Str, signed: List<SignedReport>, addresses: Map<Text, Text>)
     column("watcher", "Watcher"),
     column("verdict", "Verdict"),
     column("note", "Note", cell_class: "wrap"),
+    column("rehearsal", "Rehearsal"),
     column("at", "When"),
   ]
   live table = data_table.table(signed, report => report.id, @columns, default_sort: "-verdict")

@@ -22,6 +22,7 @@ view WatchScreen(id: Text, section_id: Text) at "/plays/{id}/watch/{section_id}"
       <div class="row">
         <hgroup>
           <h1>{@section_name}</h1>
+          <p class="rehearsal" role="status">{@board.rehearsal.name()}</p>
           <p role="status">
             "{@mine.size} of {@board.moments.size} marked · {@board.details.title}"
           </p>
@@ -67,6 +68,7 @@ view Marking(board: Board, section: Section, mine: List<OwnReport>) {
           moment_id: moment.id,
           section_id: section.id,
           placing: @placing,
+          rehearsal: board.rehearsal.number,
         }}
         moment={moment}
         is_on_stage={moment.id == board.on_stage_id}
