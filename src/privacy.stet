@@ -111,6 +111,24 @@ pub fn set_note_keeps(
   proof_only(identical(before, after))
 }
 
+pub fn take_back_keeps(
+  secret: Secret,
+  edit db: State,
+  user: User,
+  at: Viewpoint,
+  staging: Int,
+) -> ProofOnly<Bool> fails nothing {
+  claim result
+
+  if not secret.is_kept_from(user) { return proof_only(true) }
+  original = copy db
+  before = (reply_to(() => reports.take_back(user, edit db, at, staging)), own_report(db, user, at))
+  db = original
+  secret.save(edit db)
+  after = (reply_to(() => reports.take_back(user, edit db, at, staging)), own_report(db, user, at))
+  proof_only(identical(before, after))
+}
+
 fn own_report(db: State, user: User, at: Viewpoint) -> Report? {
   db.reports.get((at.play_id, at.moment_id, at.section_id, at.rehearsal, user.id))
 }

@@ -59,9 +59,11 @@ export query mine(user: User, db: State, play_id: Text, section_id: Text) -> Lis
 pub data SignedReport {
   key id: Text,
   rehearsal: Int,
+  section_id: Text,
   section: Text,
   watcher_id: Text,
   watcher: Text,
+  is_own: Bool,
   verdict: Verdict,
   note: Text,
   at: Moment,
@@ -82,9 +84,11 @@ export query on_moment(
     SignedReport {
       id: "{section_id} {rehearsal} {watcher_id}",
       rehearsal,
+      section_id,
       section: db.section(play_id, section_id).details.name,
       watcher_id,
       watcher: account.name_of(db, watcher_id),
+      is_own: watcher_id == user.id,
       verdict: report.verdict,
       note: access.note_of(user, report),
       at: report.at,
@@ -157,6 +161,38 @@ export mutation set_note(
   text = change.over(access.note_of(user, saved))
   db.reports.put(key, Report { ..saved, staging, note: Private(user.id, Note { text }) })
   text
+}
+
+// Takes back the user's verdict from a closed rehearsal. This isn't `mark`, which has to refuse a
+// late tap that was made while the rehearsal was open, and so was never confirmed.
+export mutation take_back(user: User, edit db: State, at: Viewpoint, staging: Int) {
+  spec own = (at.play_id, at.moment_id, at.section_id, at.rehearsal, user.id)
+
+  claim succeeds
+    == ((old db).current_rehearsal(at.play_id) is some(current)
+      and at.rehearsal < current
+      and may_report(old db, user, Viewpoint { ..at, rehearsal: current }, staging))
+  claim if fails { identical(db, old db) } else { db.reports.row(own) is none }
+  claim differs_only_in_report(old db, db, own)
+
+  key = access.own_report_key(user, at)
+  section = db.section(at.play_id, at.section_id)
+  moment = db.moment(at.play_id, at.moment_id)
+  if section.placing != at.placing {
+    fail calls.invalid("“{section.details.name}” has been moved, so that report has already gone.")
+  }
+
+  if moment.staging.number != staging {
+    fail calls.invalid(
+      "“{moment.details.title}” has been restaged, so that report can't be taken back."
+    )
+  }
+
+  if at.rehearsal >= db.play(at.play_id).rehearsal.number {
+    fail calls.invalid("That rehearsal hasn't been closed. Take it back where you marked it.")
+  }
+
+  db.reports.remove(key)
 }
 
 spec fn may_report(db: State, user: User, at: Viewpoint, staging: Int) -> Bool {

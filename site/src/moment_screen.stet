@@ -36,7 +36,7 @@ view MomentScreen(id: Text, moment_id: Text) at "/plays/{id}/moments/{moment_id}
       </div>
     </div>
     if not @signed.is_empty() {
-      <ReportsTable signed={@signed} is_everyones={@board.may_direct}/>
+      <ReportsTable board={@board} moment={moment} signed={@signed}/>
     }
     if not moment.earlier.is_empty() { <StagingHistory moment={moment}/> }
   } else {
