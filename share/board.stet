@@ -5,8 +5,9 @@ import ./rehearsal { Rehearsal }
 import ./staging { MomentDetails, PastStaging, Staging }
 import ./verdicts { Tally }
 
-// `placing` goes up each time that it's moved.
-pub data Section { key id: Text, details: SectionDetails, placing: Int }
+// `placing` goes up each time that it's moved. `history_count` is how many of its reports are on
+// earlier stagings.
+pub data Section { key id: Text, details: SectionDetails, placing: Int, history_count: Int }
 
 // `number` is its place in the story, from 1.
 pub data SignedMoment {
@@ -15,14 +16,19 @@ pub data SignedMoment {
   details: MomentDetails,
   staging: Staging,
   earlier: List<PastStaging>,  // oldest first
-  tallies: Map<Text, Tally>,   // by section id, and only of the current staging
+  tallies: Map<Text, Tally>,   // by section id, of every rehearsal but only the current staging
+  history_count: Int,          // how many reports its earlier stagings have
 }
 
 pub fn SignedMoment.tally(self, section: Section) -> Tally {
   @tallies.get(section.id) else Tally {}
 }
 
-pub fn SignedMoment.report_count(self) -> Int { @tallies.values().sum(tally => tally.total()) }
+// A restaging clears these.
+pub fn SignedMoment.verdict_count(self) -> Int { @tallies.values().sum(tally => tally.total()) }
+
+// A removal deletes these.
+pub fn SignedMoment.report_count(self) -> Int { @verdict_count() + @history_count }
 
 // As in "Act 1 · Ariel".
 pub fn SignedMoment.byline(self) -> Text {
@@ -41,7 +47,7 @@ pub data Board {
 }
 
 pub fn Board.reports_from(self, section: Section) -> Int {
-  @moments.sum(moment => moment.tally(section).total())
+  @moments.sum(moment => moment.tally(section).total()) + section.history_count
 }
 
 pub fn Board.report_count(self) -> Int { @moments.sum(moment => moment.report_count()) }

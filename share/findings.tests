@@ -9,6 +9,7 @@ fn section_of(id: Str, seats: SeatCount) -> Section {
     id,
     details: SectionDetails { name: "A", seats, tier: :front, from: :left, to: :left },
     placing: 1,
+    history_count: 0,
   }
 }
 
@@ -33,6 +34,7 @@ fn play_of(story: [Str]) -> Board {
     staging: Staging { spot: :center, since: Moment.epoch() },
     earlier: [],
     tallies: Map.of([0, 1, 2], at => (sections[at].id, tally_for(story[i][at]))),
+    history_count: 0,
   })
 
   Board {

@@ -23,6 +23,6 @@ pub table Spot | label: Str         | across: Int | forward: Int {
 // `change` says how this differs from the staging before it.
 pub data Staging { number: Int = 1, spot: Spot, change: Remark = "", since: Moment }
 
-// All that's kept of a staging that has been replaced. `lost_in` names the sections that lost it,
-// so that people know where to look first. It never counts as a verdict.
+// A staging that has been replaced. `lost_in` names the sections that lost it, so that people know
+// where to look first. It never counts as a verdict.
 pub data PastStaging { staging: Staging, lost_in: List<Text> }

@@ -36,6 +36,7 @@ spec fn are_the_sections(db: State, play_id: Str, sections: [Section]) -> Bool {
     db.sections.row((play_id, section.id)) is some(saved)
       and section.details == saved.details
       and section.placing == saved.placing
+      and section.history_count == db.history_count_from(play_id, section.id)
   }
 
   are_all_there = every id: Text {
@@ -61,6 +62,7 @@ spec fn are_the_moments(db: State, play_id: Str, moments: [SignedMoment]) -> Boo
       and moment.details == saved.details
       and moment.staging == saved.staging
       and moment.earlier == saved.earlier
+      and moment.history_count == db.history.count_under((play_id, moment.id))
   }
 
   are_all_there = every id: Text {

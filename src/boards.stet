@@ -44,6 +44,7 @@ pub fn sections_of(db: State, play_id: Str) -> List<Section> {
     id: key.1,
     details: saved.details,
     placing: saved.placing,
+    history_count: db.history_count_from(play_id, key.1),
   })
 
   sections.sorted_by(
@@ -66,6 +67,7 @@ fn moments_of(db: State, play_id: Str, sections: [Section]) -> List<SignedMoment
       staging: saved.staging,
       earlier: saved.earlier,
       tallies: tallies_of(db, play_id, id, sections),
+      history_count: db.history.count_under((play_id, id)),
     })
   }
 

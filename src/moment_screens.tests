@@ -80,7 +80,7 @@ test "a director restages a moment, and its diagram starts over" {
     tab = show.dee.open_tab(address)
     expect tab.attribute(css(".signer"), "transform") == "translate(0 54)"
     tab.click("Restage")
-    expect tab.has_text(css("dialog .alert"), "This clears its 3 verdicts for good.")
+    expect tab.has_text(css("dialog .alert"), "This clears its 3 verdicts, from every rehearsal.")
     tab.type(css("textarea"), "The mast is struck first.")
     tab.click("Downstage left")
     tab.set_network(:lost_reply(1))

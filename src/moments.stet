@@ -5,7 +5,7 @@ import server/store
 import ../share/removals { MomentRemoval }
 import ../share/staging { MomentDetails, Spot, Staging }
 import ./restaging
-import ./state { SignedMoment, State }
+import ./state { HistoryKey, SignedMoment, State }
 
 type Moments = store.Table<(Text, Text), SignedMoment>
 
@@ -143,10 +143,12 @@ spec fn only_positions_differ(before: Moments, after: Moments, play_id: Str) -> 
 }
 
 export mutation remove(_: Staff, edit db: State, play_id: Text, seen: Seen<MomentRemoval>) {
-  // It goes with its own reports and no others, and the rest of the story keeps its order.
+  // It goes with its own reports and history and no others, and the rest of the story keeps its
+  // order.
   claim if succeeds and (old db).has_moment(play_id, seen.value.id) {
     not db.has_moment(play_id, seen.value.id)
       and restaging.are_cleared(old db, db, play_id, seen.value.id)
+      and is_history_removed(old db, db, play_id, seen.value.id)
   } else {
     identical(db, old db)
   }
@@ -157,13 +159,26 @@ export mutation remove(_: Staff, edit db: State, play_id: Text, seen: Seen<Momen
   }
 
   claim db.moments.differs_only_at((old db).moments, (play_id, seen.value.id))
-  claim identical(db, State { ..old db, moments: db.moments, reports: db.reports })
+  claim identical(db, State {
+    ..old db,
+    moments: db.moments,
+    reports: db.reports,
+    history: db.history,
+  })
 
   id = seen.value.id
   saved = db.moments.get((play_id, id)) else return
-  report_count = db.reports.count_under((play_id, id))
+  report_count = db.reports.count_under((play_id, id)) + db.history.count_under((play_id, id))
   staging = saved.staging.number
   seen.check_unchanged(MomentRemoval { id, details: saved.details, staging, report_count })
   _ = db.reports.remove_range(:under((play_id, id)))
+  _ = db.history.remove_range(:under((play_id, id)))
   db.moments.remove((play_id, id))
+}
+
+spec fn is_history_removed(before: State, after: State, play_id: Str, id: Str) -> Bool {
+  every key: HistoryKey {
+    is_its_own = key.0 == play_id and key.1 == id
+    identical(after.history.row(key), if is_its_own { none } else { before.history.row(key) })
+  }
 }

@@ -8,7 +8,7 @@ import ../share/removals { PlayRemoval }
 import ./access
 import ./boards
 import ./roles { Role }
-import ./state { Play, ReportKey, State }
+import ./state { HistoryKey, Play, ReportKey, State }
 
 export query list(user: User, now: Now, db: State) -> List<Board> {
   claim succeeds == (user.role >= Role.watcher.rank())
@@ -77,12 +77,20 @@ export mutation remove(_: Staff, now: Now, edit db: State, seen: Seen<PlayRemova
     )
   }
 
+  claim every key: HistoryKey {
+    identical(
+      db.history.row(key),
+      if is_removed and key.0 == seen.value.id { none } else { (old db).history.row(key) },
+    )
+  }
+
   claim if is_removed { has_all_the_setup(seen.value, old db) }
 
   id = seen.value.id
   if not db.plays.has(id) { return }
   seen.check_unchanged(PlayRemoval(boards.build(db, id, now, may_direct: true)))
   _ = db.reports.remove_range(:under(id))
+  _ = db.history.remove_range(:under(id))
   _ = db.moments.remove_range(:under(id))
   _ = db.sections.remove_range(:under(id))
   db.plays.remove(id)

@@ -1,10 +1,10 @@
-// A director restages a moment, and its verdicts start over.
+// A director restages a moment. Its verdicts start over, and the reports so far become history.
 import calls { Seen }
 import server/backend { Staff, Tx }
 import ../share/play { Remark }
 import ../share/staging { PastStaging, Spot, Staging }
 import ./boards
-import ./state { ReportKey, State }
+import ./state { HistoryKey, ReportKey, State }
 
 // `seen` is the number of the staging that's being replaced. So if two directors record the same
 // restaging, the second doesn't clear the verdicts that have come in since the first.
@@ -36,13 +36,22 @@ export mutation restage(
   // Every verdict on it goes, and every verdict on another stays, whoever gave it.
   claim if succeeds { are_cleared(old db, db, play_id, id) }
 
+  // Each of those becomes history just as it was, and no other history changes.
+  claim if succeeds { are_kept(old db, db, play_id, id, seen.value) }
+
   // Nothing else changes, so no other moment is restaged.
   claim db.moments.differs_only_at((old db).moments, (play_id, id))
-  claim identical(db, State { ..old db, moments: db.moments, reports: db.reports })
+  claim identical(db, State {
+    ..old db,
+    moments: db.moments,
+    reports: db.reports,
+    history: db.history,
+  })
 
   var moment = db.moment(play_id, id)
   seen.check_unchanged(moment.staging.number, message: already_restaged)
   moment.earlier.push(PastStaging { staging: moment.staging, lost_in: lost_in(db, play_id, id) })
+  keep_as_history(edit db, play_id, id, moment.staging.number)
   moment.staging = Staging { number: moment.staging.number + 1, spot, change, since: tx.now }
   db.moments.put((play_id, id), moment)
   clear_reports(edit db, play_id, id)
@@ -61,6 +70,26 @@ fn lost_in(db: State, play_id: Str, id: Str) -> List<Text> {
   boards.sections_of(db, play_id)
     .filter(section => boards.tally_of(db, play_id, id, section.id).outcome() == :lost)
     .map(section => Text(section.details.name))
+}
+
+fn keep_as_history(edit db: State, play_id: Str, id: Str, staging: Int) {
+  claim are_kept(old db, db, play_id, id, staging)
+  claim identical(db, State { ..old db, history: db.history })
+
+  for (key, report) in db.reports.all().under((play_id, id)).to_list() {
+    db.history.insert(state.history_key(key, staging), report)
+  }
+}
+
+spec fn are_kept(before: State, after: State, play_id: Str, id: Str, staging: Int) -> Bool {
+  every key: HistoryKey {
+    if (key.0, key.1, key.3) == (play_id, id, staging)
+        and before.reports.row((key.0, key.1, key.2, key.4, key.5)) is some(report) {
+      before.history.row(key) is none and identical(after.history.row(key), some(report))
+    } else {
+      identical(after.history.row(key), before.history.row(key))
+    }
+  }
 }
 
 fn clear_reports(edit db: State, play_id: Str, id: Str) {

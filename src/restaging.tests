@@ -19,7 +19,7 @@ test "restaging clears that moment's verdicts from every section, and no other m
     show.restage("Vow")
 
     vow = show.moment("Vow")
-    expect vow.report_count() == 0 and vow.staging.number == 2 and vow.staging.spot == :down_center
+    expect vow.verdict_count() == 0 and vow.staging.number == 2 and vow.staging.spot == :down_center
     expect vow.earlier.size == 1 and vow.earlier[0].lost_in == ["Left"]
     expect show.tally("Feast", "Left") == Tally { too_dim: 1 }
     expect show.tally("Storm", "Left") == Tally { clear: 1 }

@@ -9,7 +9,7 @@ pub State is saved_state.Stored {
 
   fn rules(before: State, after: State, edit tx: saved_state.Tx) {
     // A new table won't compile until it's listed here.
-    State { names, plays, sections, moments, reports } = after
+    State { names, plays, sections, moments, reports, history } = after
     is_director = tx.role >= Role.director.rank()
 
     only_own_name = names.all_changes(before.names, (member_id, _, _) => member_id == tx.user_id)
@@ -54,6 +54,19 @@ pub State is saved_state.Stored {
       tx.keeps_rule("a closed rehearsal's reports aren't added to or edited", is_in_time)
     proved require kept_closed
 
+    kept_restaged =
+      tx.keeps_rule("a restaging keeps its reports as history", become_history(before, after))
+    proved require kept_restaged
+
+    is_history_fixed = history.all_changes(before.history, (key, was, report) => {
+      if report is none { return is_deleted(before, after, key.0, key.1, key.2) }
+      was is none and report == restaged_report(before, after, key)
+    })
+
+    kept_history =
+      tx.keeps_rule("nobody adds to history, edits it or takes it back", is_history_fixed)
+    proved require kept_history
+
     is_let_in =
       tx.role >= Role.watcher.rank() or reports.all_changes(before.reports, (_, _, _) => false)
     kept_let_in = tx.keeps_rule("nobody reports until they've been let in", is_let_in)
@@ -95,10 +108,14 @@ pub State is saved_state.Stored {
     kept_section =
       checks.keeps_rule("a section's reports go with it", go_with_section(before, after))
     proved require kept_section
+
+    kept_past = checks.keeps_rule("history is on an earlier staging", is_past(before, after))
+    proved require kept_past
   }
 }
 
-// Every report is on its moment's current staging, and no row outlives what it belongs to.
+// Every report is on its moment's current staging, all history is on an earlier one, and no row
+// outlives what it belongs to.
 spec fn State.is_valid(self) -> Bool {
   are_in_plays = every key: (Text, Text) {
     if @sections.row(key) is not none or @moments.row(key) is not none {
@@ -106,7 +123,15 @@ spec fn State.is_valid(self) -> Bool {
     }
   }
 
-  are_in_plays and every key: ReportKey {
+  is_history_past = every key: HistoryKey {
+    if @history.row(key) is not none {
+      @moments.row((key.0, key.1)) is some(moment)
+        and key.3 < moment.staging.number
+        and @sections.row((key.0, key.2)) is not none
+    }
+  }
+
+  are_in_plays and is_history_past and every key: ReportKey {
     if @reports.row(key) is some(report) {
       @moments.row((key.0, key.1))?.staging.number == report.staging
         and @sections.row((key.0, key.2)) is not none
@@ -163,18 +188,50 @@ fn moves_start_over(before: State, after: State) -> Bool {
     was = old_section else return true
     section = new_section else return true
     if section.details.has_same_place(was.details) { return section.placing == was.placing }
-    section.placing > was.placing and after.reports_from(key.0, key.1).is_empty()
+    section.placing > was.placing and after.report_count_from(key.0, key.1) == 0
   })
 }
 
 // Whether this change has ended the staging that a report was on, or moved or removed its section.
 fn is_cleared(before: State, after: State, key: ReportKey) -> Bool {
   (play_id, moment_id, section_id, _, _) = key
-  number = after.staging_number(play_id, moment_id) else return true
+  before.staging_number(play_id, moment_id) != after.staging_number(play_id, moment_id)
+    or is_deleted(before, after, play_id, moment_id, section_id)
+}
+
+// Whether the moment or the section has gone, or this change has moved the section.
+fn is_deleted(before: State, after: State, play_id: Str, moment_id: Str, section_id: Str) -> Bool {
   section = after.sections.get((play_id, section_id)) else return true
-  before.staging_number(play_id, moment_id) != number
+  not after.moments.has((play_id, moment_id))
     or (before.sections.get((play_id, section_id)) is some(was)
       and not section.details.has_same_place(was.details))
+}
+
+fn become_history(before: State, after: State) -> Bool {
+  after.reports.all_changes(before.reports, (key, was, _) => {
+    staging = before.staging_number(key.0, key.1) else return true
+    was is none
+      or after.staging_number(key.0, key.1) == staging
+      or is_deleted(before, after, key.0, key.1, key.2)
+      or after.history.get(history_key(key, staging)) == was
+  })
+}
+
+// The report that belongs under this key, if this change has ended its staging.
+fn restaged_report(before: State, after: State, key: HistoryKey) -> Report? {
+  (play_id, moment_id, section_id, staging, rehearsal, watcher_id) = key
+  if before.staging_number(play_id, moment_id) != staging { return none }
+  if after.staging_number(play_id, moment_id) == staging { return none }
+  before.reports.get((play_id, moment_id, section_id, rehearsal, watcher_id))
+}
+
+fn is_past(before: State, after: State) -> Bool {
+  after.history.all_changes(before.history, (key, _, report) => {
+    report is none
+      or (after.staging_number(key.0, key.1) is some(current)
+        and key.3 < current
+        and after.sections.has((key.0, key.2)))
+  })
 }
 
 fn are_current(before: State, after: State) -> Bool {
@@ -194,6 +251,7 @@ fn go_with_play(before: State, after: State) -> Bool {
 
 fn go_with_staging(before: State, after: State) -> Bool {
   after.moments.all_changes(before.moments, (key, was, moment) => {
+    if moment is none and after.history.count_under(key) > 0 { return false }
     was is none
       or was?.staging.number == moment?.staging.number
       or after.reports.count_under(key) == 0
@@ -202,6 +260,6 @@ fn go_with_staging(before: State, after: State) -> Bool {
 
 fn go_with_section(before: State, after: State) -> Bool {
   after.sections.all_changes(before.sections, (key, _, section) => {
-    section is not none or after.reports_from(key.0, key.1).is_empty()
+    section is not none or after.report_count_from(key.0, key.1) == 0
   })
 }

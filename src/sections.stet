@@ -4,7 +4,7 @@ import server/backend { Staff, Tx }
 import server/store
 import ../share/house { SectionDetails }
 import ../share/removals { SectionRemoval }
-import ./state { Report, ReportKey, Section, State }
+import ./state { History, HistoryKey, Report, ReportKey, Section, State }
 
 type Reports = store.Table<ReportKey, Report>
 
@@ -45,34 +45,42 @@ export mutation update(
       and change.over(was.details) returns details
       and fits(old db, play_id, id, details)
       and (details.has_same_place(was.details)
-        or (old db).reports_from(play_id, id).size == warned.value))
+        or (old db).report_count_from(play_id, id) == warned.value))
   claim if fails { identical(db, old db) }
 
   claim if succeeds {
     db.sections.row((play_id, id))?.details == result and fits(old db, play_id, id, result)
   }
 
-  // A correction keeps every report. A move clears this section's and no others, and begins a new
-  // placing.
+  // A correction keeps every report. A move clears this section's and no others, history included,
+  // and begins a new placing.
   claim if succeeds and (old db).sections.row((play_id, id)) is some(was) {
     if result.has_same_place(was.details) {
       identical(db.reports, (old db).reports)
+        and identical(db.history, (old db).history)
         and db.sections.row((play_id, id))?.placing == was.placing
     } else {
       are_removed((old db).reports, db.reports, play_id, id)
+        and is_history_removed((old db).history, db.history, play_id, id)
         and db.sections.row((play_id, id))?.placing == was.placing + 1
     }
   }
 
   claim db.sections.differs_only_at((old db).sections, (play_id, id))
-  claim identical(db, State { ..old db, sections: db.sections, reports: db.reports })
+  claim identical(db, State {
+    ..old db,
+    sections: db.sections,
+    reports: db.reports,
+    history: db.history,
+  })
 
   var section = db.section(play_id, id)
   details = change.over(section.details)
   check_fits(db, play_id, id, details)
   if not details.has_same_place(section.details) {
-    warned.check_unchanged(db.reports_from(play_id, id).size, message: reports_have_changed)
+    warned.check_unchanged(db.report_count_from(play_id, id), message: reports_have_changed)
     remove_reports(edit db.reports, play_id, id)
+    remove_history(edit db.history, play_id, id)
     section.placing += 1
   }
 
@@ -85,10 +93,11 @@ const reports_have_changed =
   "Its number of reports has just changed, so it wasn't moved. Save again to see how many would go."
 
 export mutation remove(_: Staff, edit db: State, play_id: Text, seen: Seen<SectionRemoval>) {
-  // It goes with its own reports, and no others.
+  // It goes with its own reports and history, and no others.
   claim if succeeds and (old db).sections.row((play_id, seen.value.id)) is not none {
     db.sections.row((play_id, seen.value.id)) is none
       and are_removed((old db).reports, db.reports, play_id, seen.value.id)
+      and is_history_removed((old db).history, db.history, play_id, seen.value.id)
   } else {
     identical(db, old db)
   }
@@ -99,13 +108,19 @@ export mutation remove(_: Staff, edit db: State, play_id: Text, seen: Seen<Secti
   }
 
   claim db.sections.differs_only_at((old db).sections, (play_id, seen.value.id))
-  claim identical(db, State { ..old db, sections: db.sections, reports: db.reports })
+  claim identical(db, State {
+    ..old db,
+    sections: db.sections,
+    reports: db.reports,
+    history: db.history,
+  })
 
   id = seen.value.id
   saved = db.sections.get((play_id, id)) else return
-  report_count = db.reports_from(play_id, id).size
+  report_count = db.report_count_from(play_id, id)
   seen.check_unchanged(SectionRemoval { id, details: saved.details, report_count })
   remove_reports(edit db.reports, play_id, id)
+  remove_history(edit db.history, play_id, id)
   db.sections.remove((play_id, id))
 }
 
@@ -132,6 +147,21 @@ fn remove_reports(edit reports: Reports, play_id: Str, section_id: Str) {
     }
 
     if key.2 == section_id { reports.remove(key) }
+  }
+}
+
+spec fn is_history_removed(before: History, after: History, play_id: Str, section_id: Str) -> Bool {
+  every key: HistoryKey {
+    is_its_own = key.0 == play_id and key.2 == section_id
+    identical(after.row(key), if is_its_own { none } else { before.row(key) })
+  }
+}
+
+fn remove_history(edit history: History, play_id: Str, section_id: Str) {
+  claim is_history_removed(old history, history, play_id, section_id)
+
+  for key in history.all_with_key(it => it.section, (play_id, section_id)).keys() {
+    history.remove(key)
   }
 }
 

@@ -45,6 +45,22 @@ pub data SignedMoment {
 // to each other.
 pub type ReportKey = (Text, Text, Text, Int, Text)
 
+// A report becomes history when its moment is restaged. Its key then has the number of the staging
+// that it was on, just before the rehearsal's.
+pub type HistoryKey = (Text, Text, Text, Int, Int, Text)
+
+pub fn history_key(key: ReportKey, staging: Int) -> HistoryKey {
+  (key.0, key.1, key.2, staging, key.3, key.4)
+}
+
+pub type History = store.Table<HistoryKey, Report, store.InMemory, HistoryIndexes>
+
+pub data HistoryIndexes { section: store.Index<(Text, Text)> }
+
+pub HistoryIndexes is store.Indexes<HistoryKey, Report> {
+  fn add_keys(edit self, key: HistoryKey, _report: Report) { @section.add((key.0, key.2)) }
+}
+
 // `staging` is the number of the one that was watched.
 pub data Report { verdict: Verdict, staging: Int, at: Moment, note: Private<Note>? = none }
 
@@ -57,7 +73,10 @@ pub type State {
   pub plays: store.Table<Text, Play> = store.Table(),                    // by id
   pub sections: store.Table<(Text, Text), Section> = store.Table(),      // by play and id
   pub moments: store.Table<(Text, Text), SignedMoment> = store.Table(),  // by play and id
-  pub reports: store.Table<ReportKey, Report> = store.Table(),
+  pub reports: store.Table<ReportKey, Report> = store.Table(),           // on the current stagings
+
+  // This is apart from `reports`, so that nothing which adds those up can count it by mistake.
+  pub history: History = store.Table(),
 }
 
 pub State is store.Tables { reports as store.key_version(2, by: in_first_rehearsal) }
@@ -153,6 +172,15 @@ pub fn State.reports_from(self, play_id: Str, section_id: Str) -> List<ReportKey
   claim result.all_distinct(key => key)
 
   @reports.keys_in(:under(play_id)).filter(key => key.2 == section_id)
+}
+
+pub fn State.history_count_from(self, play_id: Str, section_id: Str) -> Int {
+  @history.count_by(it => it.section, (play_id, section_id))
+}
+
+// How many reports a move or a removal of this section would delete.
+pub fn State.report_count_from(self, play_id: Str, section_id: Str) -> Int {
+  @reports_from(play_id, section_id).size + @history_count_from(play_id, section_id)
 }
 
 pub fn have_same_name(a: SectionDetails, b: SectionDetails) -> Bool {

@@ -194,11 +194,56 @@ fn restage(edit db: State, number: Int) {
   db.moments.put(("play", "vow"), SignedMoment { ..vow, staging })
 }
 
-test "a restaging has to clear the moment's reports" {
-  expect not is_allowed("dee", :director, db => restage(edit db, 3))
-  expect is_allowed("dee", :director, db => {
+const anns_history: HistoryKey = ("play", "vow", "left", 2, 1, "ann")
+
+test "a restaging has to clear the moment's reports, and keep them as they were" {
+  (clears, kept) =
+    (each(false, true), each(none, some(blocked), some(Report { ..blocked, verdict: :clear })))
+  key = each(anns_history, history_key(anns, 1), history_key(bos, 2))
+  is_right = clears and kept == blocked and key == anns_history
+  expect is_right == is_allowed("dee", :director, db => {
     restage(edit db, 3)
-    db.reports.remove(anns)
+    if clears { db.reports.remove(anns) }
+    if kept is some(report) { db.history.put(key, report) }
+  })
+}
+
+// Ann's report has become history.
+fn restaged() -> State {
+  var db = rehearsal()
+  restage(edit db, 3)
+  db.reports.remove(anns)
+  db.history.insert(anns_history, blocked)
+  db
+}
+
+test "nobody adds to history, edits it or takes it back" {
+  (person, clear) = (each("ann", "dee"), Report { ..blocked, verdict: :clear })
+  expect not is_allowed_after(restaged(), person, :admin, db => db.history.remove(anns_history))
+  expect not is_allowed_after(restaged(), person, :admin, db => {
+    db.history.put(each(anns_history, history_key(bos, 2)), clear)
+  })
+
+  expect not is_allowed(
+    person,
+    :admin,
+    db => db.history.put(history_key(anns, each(1, 2)), blocked),
+  )
+}
+
+type Deletion = move_section | remove_section | remove_moment
+
+test "history has to go with its moment, its section or its section's place" {
+  (deletion, clears) = (each(Deletion.all), each(false, true))
+  moved = Section { details: SectionDetails { ..left.details, tier: :rear }, placing: 2 }
+  expect clears == is_allowed_after(restaged(), "dee", :director, db => {
+    match deletion {
+      :move_section => db.sections.put(("play", "left"), moved)
+      :remove_section => db.sections.remove(("play", "left"))
+      :remove_moment => db.moments.remove(("play", "vow"))
+    }
+
+    if clears { db.history.remove(anns_history) }
   })
 }
 
@@ -207,6 +252,9 @@ test "a staging can't change under its own number, or go back to an earlier one"
     restage(edit db, each(1, 2))
     db.reports.remove(anns)
   })
+
+  // With no reports, no other rule can be what refuses it.
+  expect not is_allowed_after(restaged(), "dee", :director, db => restage(edit db, 2))
 }
 
 // Whether a director may give Left these details and this placing, with or without Ann's report.

@@ -34,7 +34,7 @@ pub view RestageButton(play_id: Text, moment: SignedMoment) {
         </label>
         <SpotPicker first={moment.staging.spot}/>
         <p class="alert warning">
-          "This clears its {moment.report_count().with_noun("verdict", "verdicts")} for good. Any more that come in for staging {moment.staging.number} will be refused."
+          "This clears its {moment.verdict_count().with_noun("verdict", "verdicts")}, from every rehearsal. The sheets keep them as history. Any more that come in for staging {moment.staging.number} will be refused."
         </p>
         <DialogButtons accept="Restage and clear" on.cancel={@is_open = false}/>
       </form>

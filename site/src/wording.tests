@@ -3,7 +3,7 @@ fn unwatched_in(marks: Str) -> Text {
   details = SectionDetails { name: "A", seats: 1, tier: :front, from: :left, to: :left }
   outcomes = marks.bytes.map(mark => if mark == '?' { Outcome.unwatched } else { :lost })
   journey = Journey {
-    section: Section { id: "", details, placing: 1 },
+    section: Section { id: "", details, placing: 1, history_count: 0 },
     outcomes,
     missed: runs.longest_missed(outcomes),
     possible: runs.longest_possible(outcomes),
