@@ -24,5 +24,6 @@ pub table Spot | label: Str         | across: Int | forward: Int {
 pub data Staging { number: Int = 1, spot: Spot, change: Remark = "", since: Moment }
 
 // A staging that has been replaced. `lost_in` names the sections that lost it, so that people know
-// where to look first. It never counts as a verdict.
-pub data PastStaging { staging: Staging, lost_in: List<Text> }
+// where to look first. It never counts as a verdict. A restaging once deleted the reports, and
+// `has_history` is false for those.
+pub data PastStaging { staging: Staging, lost_in: List<Text>, has_history: Bool = false }

@@ -75,3 +75,6 @@ pub fn Tally.troubles(self) -> List<Verdict> {
 
   Verdict.all.filter(verdict => verdict != :clear and @count(verdict) > 0)
 }
+
+// What was reported of one of a moment's stagings, from one section.
+pub data Sighting { staging: Int, section_id: Text, tally: Tally }

@@ -5,9 +5,11 @@ import server/backend { User }
 import server/private_rows
 import ../share/board { Board }
 import ../share/play { Remark }
+import ../share/verdicts { Sighting }
 import ./boards
 import ./reports { Viewpoint }
 import ./roles { Role }
+import ./sightings
 import ./state { Report, ReportKey, State }
 
 pub fn is_director(user: User) -> Bool { user.role >= Role.director.rank() }
@@ -40,6 +42,13 @@ pub fn board_of(db: State, user: User, play_id: Str, now: Moment) -> Board {
 
   check_let_in(user)
   boards.build(db, play_id, now, may_direct: is_director(user))
+}
+
+pub fn previous_staging(db: State, user: User, play_id: Str, moment_id: Str) -> List<Sighting> {
+  claim succeeds == (user.role >= Role.watcher.rank())
+
+  check_let_in(user)
+  sightings.on_previous_staging(db, play_id, moment_id)
 }
 
 // The user's reports from one section in the current rehearsal, each with its moment's id.

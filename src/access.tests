@@ -93,7 +93,8 @@ fn look_for_reports(outsider: TestClient, at: reports.Viewpoint) {
 const for_any_account =
   "/_calls/account/* /_calls/reset/* /_calls/session /_calls/sign_out /_calls/live"
 
-const for_watchers = "/_calls/plays/list /_calls/plays/one /_calls/reports/*"
+const for_watchers =
+  "/_calls/plays/list /_calls/plays/one /_calls/reports/* /_calls/restaging/previous"
 
 const only_for_admins = """
   /_calls/people/* except /_calls/people/list /_calls/people/invite /_calls/people/withdraw

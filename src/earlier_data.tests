@@ -12,6 +12,7 @@ import ../share/staging { MomentDetails, Staging }
 import ../share/verdicts { Tally }
 import ./account { signed_in }
 import ./company { Show, moment_called, section_at, tempest }
+import ./comparison { compared }
 import ./main
 import ./roles { Role }
 import ./state { Call, Note, Report, UserName }
@@ -131,6 +132,11 @@ test "data from before rehearsals opens in the first, with its marks lit and its
     tab.visit("/plays/play/rehearsals")
     expect tab.texts(css(".rehearsals li > div")) == ["Rehearsal 1"]
     tab.visit("/plays/play/moments/vow")
+    expect tab.is_visible("Was lost in Pit") and tab.count(css(".comparison")) == 0
+
+    show.restage("Vow")
+    tab.reload()
+    expect compared(tab) == ["Rear left, Too dim, Unwatched", "Rear left, Blocked, Unwatched"]
     expect tab.is_visible("Was lost in Pit")
   })
 }

@@ -1,10 +1,17 @@
 // A director restages a moment. Its verdicts start over, and the reports so far become history.
 import calls { Seen }
-import server/backend { Staff, Tx }
+import server/backend { Staff, Tx, User }
 import ../share/play { Remark }
 import ../share/staging { PastStaging, Spot, Staging }
+import ../share/verdicts { Sighting }
+import ./access
 import ./boards
 import ./state { HistoryKey, ReportKey, State }
+
+// This isn't part of a board, since only a moment's own screen shows it.
+export query previous(user: User, db: State, play_id: Text, id: Text) -> List<Sighting> {
+  access.previous_staging(db, user, play_id, id)
+}
 
 // `seen` is the number of the staging that's being replaced. So if two directors record the same
 // restaging, the second doesn't clear the verdicts that have come in since the first.
@@ -28,8 +35,13 @@ export mutation restage(
       and now.staging == Staging { number: now.staging.number, spot, change, since: tx.now }
       and now.staging.number == was.staging.number + 1
       and now.earlier
-        == was.earlier
-          + [PastStaging { staging: was.staging, lost_in: lost_in(old db, play_id, id) }]
+        == was.earlier + [
+          PastStaging {
+            staging: was.staging,
+            lost_in: lost_in(old db, play_id, id),
+            has_history: true,
+          },
+        ]
       and (now.position, now.details) == (was.position, was.details)
   }
 
@@ -50,7 +62,12 @@ export mutation restage(
 
   var moment = db.moment(play_id, id)
   seen.check_unchanged(moment.staging.number, message: already_restaged)
-  moment.earlier.push(PastStaging { staging: moment.staging, lost_in: lost_in(db, play_id, id) })
+  moment.earlier.push(PastStaging {
+    staging: moment.staging,
+    lost_in: lost_in(db, play_id, id),
+    has_history: true,
+  })
+
   keep_as_history(edit db, play_id, id, moment.staging.number)
   moment.staging = Staging { number: moment.staging.number + 1, spot, change, since: tx.now }
   db.moments.put((play_id, id), moment)

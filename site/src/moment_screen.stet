@@ -1,10 +1,13 @@
 // One moment: its diagram, and what each section reported.
 import icons { Icon }
 import ../../share/board { Board, Section, SignedMoment }
+import ../../share/comparison
 import ../../share/findings
 import ../../share/verdicts { Tally, Verdict }
 import ../../src/plays
 import ../../src/reports
+import ../../src/restaging
+import ./comparison_table { ComparisonTable }
 import ./moment_parts { MomentDiagram, StandingBadge }
 import ./on_stage_bar { CallButton }
 import ./play_header { PlayHeader }
@@ -16,6 +19,7 @@ import ./tones { TallyChips }
 view MomentScreen(id: Text, moment_id: Text) at "/plays/{id}/moments/{moment_id}" in Shell {
   live board = await Server.plays.one(id)
   live signed = await Server.reports.on_moment(id, moment_id)
+  live previous = await Server.restaging.previous(id, moment_id)
 
   <PlayHeader board={@board} current={:moments}/>
   if @board.moment(moment_id) is some(moment) {
@@ -35,6 +39,9 @@ view MomentScreen(id: Text, moment_id: Text) at "/plays/{id}/moments/{moment_id}
         </ul>
       </div>
     </div>
+    if comparison.as_it_was(moment, @previous) is some(before) and @board.is_set_up() {
+      <ComparisonTable board={@board} before={before} now={moment}/>
+    }
     if not @signed.is_empty() {
       <ReportsTable board={@board} moment={moment} signed={@signed}/>
     }

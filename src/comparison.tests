@@ -1,0 +1,78 @@
+// Scenes that read back whether a restaging helped.
+import test_tabs { BrowserTab, css, wait }
+import server/scenarios { kill, start }
+import ./account { signed_in }
+import ./company { Show, noted_rehearsal }
+import ./main { play }
+
+with scenarios, test_tabs
+
+fn vow_screen(show: Show) -> BrowserTab {
+  signed_in("bo").open_tab("/plays/{show.id}/moments/{show.moment("Vow").id}")
+}
+
+// Gives each section's name, its result before and its result now.
+pub fn compared(tab: BrowserTab) -> List<Text> {
+  var found = List<Text>()
+  for row in 1..=tab.count(css(".comparison tbody tr")) {
+    cells = ".comparison tbody tr:nth-child({row}) :is(td:first-child, .verdict, .badge)"
+    found.push(tab.texts(css(cells)).join(", "))
+  }
+
+  found
+}
+
+fn seats_lost(tab: BrowserTab) -> List<Text> { tab.texts(css(".comparison dt + dd")) }
+
+test "a section is fixed once it's clear on the new staging, if it lost the one before" {
+  play(() => {
+    (show, ann, bo) = (noted_rehearsal(), signed_in("ann"), signed_in("bo"))
+    tab = vow_screen(show)
+    expect tab.count(css(".comparison")) == 0
+    show.start_rehearsal()
+    show.mark(bo, "Vow", "Balcony", :blocked)
+    show.restage("Vow")
+    wait(5s)
+    expect compared(tab)
+      == ["Left, Blocked, Unwatched", "Right, Unwatched, Unwatched", "Balcony, Blocked, Unwatched"]
+
+    show.mark(ann, "Vow", "Left", :clear)
+    show.mark(bo, "Vow", "Right", :turned_away)
+    show.mark(bo, "Vow", "Balcony", :too_dim)
+    if each(false, true) {
+      kill()
+      start([])
+      tab.reload()
+    }
+
+    wait(5s)
+    expect compared(tab) == [
+      "Left, Blocked, Clear, Fixed",
+      "Right, Unwatched, Turned away",
+      "Balcony, Blocked, Too dim",
+    ]
+    expect seats_lost(tab) == ["50", "60"]
+
+    // Only the staging just before the current one is compared.
+    show.restage("Vow")
+    for name in ["Left", "Right"] { show.mark(ann, "Vow", name, :clear) }
+    wait(5s)
+    expect compared(tab)
+      == ["Left, Clear, Clear", "Right, Turned away, Clear, Fixed", "Balcony, Too dim, Unwatched"]
+    expect tab.texts(css(".comparison dd"))
+      == ["60", "Staging 2, 0 unwatched", "0", "Staging 3, 40 unwatched"]
+  })
+}
+
+test "a moved section's previous result is unwatched, so it can't be fixed" {
+  play(() => {
+    show = noted_rehearsal()
+    show.restage("Vow")
+    show.move_section("Left", :middle)
+    show.mark(signed_in("ann"), "Vow", "Left", :clear)
+    tab = vow_screen(show)
+    expect compared(tab)
+      == ["Right, Unwatched, Unwatched", "Left, Unwatched, Clear", "Balcony, Too dim, Unwatched"]
+    expect seats_lost(tab) == ["40", "0"] and tab.is_visible("Was lost in Left, Balcony")
+  })
+}
