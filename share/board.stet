@@ -30,10 +30,7 @@ pub fn SignedMoment.verdict_count(self) -> Int { @tallies.values().sum(tally => 
 // A removal deletes these.
 pub fn SignedMoment.report_count(self) -> Int { @verdict_count() + @history_count }
 
-// As in "Act 1 · Ariel".
-pub fn SignedMoment.byline(self) -> Text {
-  [@details.scene, @details.signer].filter(part => not part.is_blank()).join(" · ")
-}
+pub fn SignedMoment.byline(self) -> Text { @details.byline() }
 
 pub data Board {
   key id: Text,

@@ -6,6 +6,11 @@ pub type Label = Text where it.char_count() <= 60, "Keep this to 60 characters."
 // `cue` tells a watcher what to look for.
 pub data MomentDetails { title: Title, scene: Label, signer: Label, cue: Remark }
 
+// As in "Act 1 · Ariel".
+pub fn MomentDetails.byline(self) -> Text {
+  [@scene, @signer].filter(part => not part.is_blank()).join(" · ")
+}
+
 // Where the signer stands. As in any theater, left and right are the actor's, so stage left is on
 // the audience's right. `across` and `forward` place it as the audience sees it.
 pub table Spot | label: Str         | across: Int | forward: Int {

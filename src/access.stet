@@ -5,6 +5,7 @@ import server/backend { User }
 import server/private_rows
 import ../share/board { Board }
 import ../share/play { Remark }
+import ../share/sheet { Sheet }
 import ../share/verdicts { Sighting }
 import ./boards
 import ./reports { Viewpoint }
@@ -49,6 +50,13 @@ pub fn previous_staging(db: State, user: User, play_id: Str, moment_id: Str) -> 
 
   check_let_in(user)
   sightings.on_previous_staging(db, play_id, moment_id)
+}
+
+pub fn sheet_of(db: State, user: User, play_id: Str, rehearsal: Int) -> Sheet {
+  claim if succeeds { user.role >= Role.watcher.rank() }
+
+  check_let_in(user)
+  sightings.sheet(db, play_id, rehearsal)
 }
 
 // The user's reports from one section in the current rehearsal, each with its moment's id.
@@ -115,6 +123,31 @@ pub fn signed_reports(
   rows = db.reports.all().under((play_id, moment_id)).to_list()
   prove rows.strictly_sorted((a, b) => a.0 < b.0)
   rows.filter(row => row.0.4 == user.id or is_director(user))
+}
+
+// The same goes for each report of trouble in a rehearsal, whether or not it has become history.
+pub fn signed_troubles(
+  db: State,
+  user: User,
+  play_id: Str,
+  rehearsal: Int,
+) -> List<(ReportKey, Report)> {
+  claim succeeds == (user.role >= Role.watcher.rank())
+  claim if succeeds {
+    every (key, _) in result {
+      key.0 == play_id
+        and key.3 == rehearsal
+        and (key.4 == user.id or user.role >= Role.director.rank())
+    }
+  }
+
+  check_let_in(user)
+  past = db.history.all().under(play_id).to_list()
+  rows = past.map(((key, report)) => (state.report_key(key), report))
+    + db.reports.all().under(play_id).to_list()
+  rows.filter(((key, report)) => {
+    key.3 == rehearsal and report.verdict != :clear and (key.4 == user.id or is_director(user))
+  })
 }
 
 // This is empty if there's no note, or if the user may not read it.

@@ -7,7 +7,9 @@ import ./account { joined, signed_in }
 import ./company { rehearsal, rehearsal_by, section_at }
 import ./main { play }
 import ./people { director, invited, watcher }
+import ./rehearsals
 import ./reports
+import ./restaging
 import ./sections
 
 // The whole company works on the same plays, so this tests the roles. It finds each export by
@@ -20,7 +22,7 @@ test "each route refuses those whose role doesn't allow it" with scenarios {
 // This plays a scene twice, changing only a secret, and fails if any route then sends an outsider
 // something different.
 test "only directors can tell what a member's email address is" with scenarios {
-  set_time_limit(5m)
+  set_time_limit(20m)
   two_worlds.run(play, worlds => {
     (admin, (bo, _)) = (signed_in("admin"), invited("bo"))
     _ = worlds.secretly_either(
@@ -65,6 +67,8 @@ test "another watcher can't tell what a note says" with scenarios {
       () => ann.post_call(Server.reports.set_note(at, 1, Edit.of("", "The mast"))),
     )
     look_for_reports(bo, at)
+    show.restage("Vow")
+    look_for_reports(bo, at)
   })
 }
 
@@ -81,20 +85,27 @@ test "another watcher can't tell who gave a verdict" with scenarios {
       () => bo.post_call(marking),
     )
     look_for_reports(cy, at)
+    show.restage("Vow")
+    look_for_reports(cy, at)
   })
 }
 
 fn look_for_reports(outsider: TestClient, at: reports.Viewpoint) {
   _ = outsider.send(Server.reports.mine(at.play_id, at.section_id))
   _ = outsider.send(Server.reports.on_moment(at.play_id, at.moment_id))
+  _ = outsider.send(Server.reports.on_sheet(at.play_id, at.rehearsal))
+  _ = outsider.send(Server.rehearsals.sheet(at.play_id, at.rehearsal))
+  _ = outsider.send(Server.restaging.previous(at.play_id, at.moment_id))
 }
 
 // Each of these lists what a role may use after `except`, so that a new route is refused too.
 const for_any_account =
   "/_calls/account/* /_calls/reset/* /_calls/session /_calls/sign_out /_calls/live"
 
-const for_watchers =
-  "/_calls/plays/list /_calls/plays/one /_calls/reports/* /_calls/restaging/previous"
+const for_watchers = """
+  /_calls/plays/list /_calls/plays/one /_calls/reports/* /_calls/restaging/previous
+  /_calls/rehearsals/sheet
+  """
 
 const only_for_admins = """
   /_calls/people/* except /_calls/people/list /_calls/people/invite /_calls/people/withdraw

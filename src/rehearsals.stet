@@ -1,9 +1,15 @@
-// A director closes one rehearsal by starting the next.
+// Each rehearsal has a sheet, and a director closes one by starting the next.
 import calls { Seen }
-import server/backend { Staff, Tx }
+import server/backend { Staff, Tx, User }
 import ../share/rehearsal { Rehearsal }
+import ../share/sheet { Sheet }
 import ../share/staging { Label }
+import ./access
 import ./state { State }
+
+export query sheet(user: User, db: State, play_id: Text, number: Int) -> Sheet {
+  access.sheet_of(db, user, play_id, number)
+}
 
 // `seen` is the number of the rehearsal that's being closed. So if two directors close the same
 // one, the second doesn't close the one that the first has just started.

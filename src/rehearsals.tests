@@ -25,7 +25,7 @@ test "starting a rehearsal ends the run-through, and changes no section's result
     tab.click("Start the next rehearsal")
     tab.type("Label (optional)", "Tech run")
     tab.click("Close and start")
-    expect tab.texts(css(".rehearsals li strong")) == ["Rehearsal 2: Tech run", "Rehearsal 1"]
+    expect tab.texts(css(".rehearsals li a")) == ["Rehearsal 2: Tech run", "Rehearsal 1"]
     expect tab.texts(css(".rehearsals li small")).map(it => Text(it.first_bytes(17)))
       == ["Began Mar 2, 2027", "Began Mar 1, 2027"]
     expect tab.texts(css(".rehearsals li:first-child .badge")) == ["Current"]

@@ -56,9 +56,12 @@ export query mine(user: User, db: State, play_id: Text, section_id: Text) -> Lis
   })
 }
 
+// `id` tells it from the others on that staging of that moment.
 pub data SignedReport {
   key id: Text,
   rehearsal: Int,
+  moment_id: Text,
+  staging: Int,
   section_id: Text,
   section: Text,
   watcher_id: Text,
@@ -79,21 +82,32 @@ export query on_moment(
 ) -> List<SignedReport> {
   claim if succeeds { user.role >= Role.watcher.rank() }
 
-  access.signed_reports(db, user, play_id, moment_id).map(((key, report)) => {
-    (_, _, section_id, rehearsal, watcher_id) = key
-    SignedReport {
-      id: "{section_id} {rehearsal} {watcher_id}",
-      rehearsal,
-      section_id,
-      section: db.section(play_id, section_id).details.name,
-      watcher_id,
-      watcher: account.name_of(db, watcher_id),
-      is_own: watcher_id == user.id,
-      verdict: report.verdict,
-      note: access.note_of(user, report),
-      at: report.at,
-    }
-  })
+  access.signed_reports(db, user, play_id, moment_id).map(row => signed(db, user, row.0, row.1))
+}
+
+// The reports behind the trouble on a rehearsal's sheet.
+export query on_sheet(user: User, db: State, play_id: Text, rehearsal: Int) -> List<SignedReport> {
+  claim if succeeds { user.role >= Role.watcher.rank() }
+
+  access.signed_troubles(db, user, play_id, rehearsal).map(row => signed(db, user, row.0, row.1))
+}
+
+fn signed(db: State, user: User, key: ReportKey, report: Report) -> SignedReport {
+  (play_id, moment_id, section_id, rehearsal, watcher_id) = key
+  SignedReport {
+    id: "{section_id} {rehearsal} {watcher_id}",
+    rehearsal,
+    moment_id,
+    staging: report.staging,
+    section_id,
+    section: db.section(play_id, section_id).details.name,
+    watcher_id,
+    watcher: account.name_of(db, watcher_id),
+    is_own: watcher_id == user.id,
+    verdict: report.verdict,
+    note: access.note_of(user, report),
+    at: report.at,
+  }
 }
 
 // `staging` is the number of the one that they watched. With no verdict, this takes theirs back.

@@ -101,7 +101,7 @@ fn keep_as_history(edit db: State, play_id: Str, id: Str, staging: Int) {
 spec fn are_kept(before: State, after: State, play_id: Str, id: Str, staging: Int) -> Bool {
   every key: HistoryKey {
     if (key.0, key.1, key.3) == (play_id, id, staging)
-        and before.reports.row((key.0, key.1, key.2, key.4, key.5)) is some(report) {
+        and before.reports.row(state.report_key(key)) is some(report) {
       before.history.row(key) is none and identical(after.history.row(key), some(report))
     } else {
       identical(after.history.row(key), before.history.row(key))

@@ -219,10 +219,10 @@ fn become_history(before: State, after: State) -> Bool {
 
 // The report that belongs under this key, if this change has ended its staging.
 fn restaged_report(before: State, after: State, key: HistoryKey) -> Report? {
-  (play_id, moment_id, section_id, staging, rehearsal, watcher_id) = key
+  (play_id, moment_id, _, staging, _, _) = key
   if before.staging_number(play_id, moment_id) != staging { return none }
   if after.staging_number(play_id, moment_id) == staging { return none }
-  before.reports.get((play_id, moment_id, section_id, rehearsal, watcher_id))
+  before.reports.get(report_key(key))
 }
 
 fn is_past(before: State, after: State) -> Bool {

@@ -53,6 +53,8 @@ pub fn history_key(key: ReportKey, staging: Int) -> HistoryKey {
   (key.0, key.1, key.2, staging, key.3, key.4)
 }
 
+pub fn report_key(key: HistoryKey) -> ReportKey { (key.0, key.1, key.2, key.4, key.5) }
+
 pub type History = store.Table<HistoryKey, Report, store.InMemory, HistoryIndexes>
 
 pub data HistoryIndexes { section: store.Index<(Text, Text)> }

@@ -15,6 +15,7 @@ import ./rehearsals_screen
 import ./reset_screens
 import ./section_screen
 import ./setup_screen
+import ./sheet_screen
 import ./watch_screen
 import ./welcome { Welcome }
 

@@ -24,14 +24,20 @@ view RehearsalsScreen(id: Text) at "/plays/{id}/rehearsals" in Shell {
       for rehearsal in (@board.closed + [@board.rehearsal]).reversed() {
         <li>
           <div>
-            <strong>{rehearsal.name()}</strong>
-            if rehearsal.since is some(since) { <small>"Began {locale.date_time(since)}"</small> }
+            <a href="/plays/{id}/rehearsals/{rehearsal.number}">{rehearsal.name()}</a>
+            <Began rehearsal={rehearsal}/>
           </div>
           if rehearsal == @board.rehearsal { <span class="badge primary">"Current"</span> }
         </li>
       }
     </ol>
   </section>
+}
+
+pub view Began(rehearsal: Rehearsal) {
+  if rehearsal.since is some(since) {
+    <small class="muted">"Began {locale.date_time(since)}"</small>
+  }
 }
 
 view StartButton(board: Board) {

@@ -1,0 +1,162 @@
+// Scenes that read back a rehearsal's sheet. company.tests lays out the first one's verdicts.
+import calls
+import test_tabs { BrowserTab, css, wait }
+import server/scenarios { TestClient, kill, start }
+import ./account { signed_in }
+import ./company { Show, anns_note, noted_rehearsal }
+import ./main { play }
+import ./people { invited }
+import ./reports
+
+with scenarios, test_tabs
+
+fn open_sheet(show: Show, person: TestClient, number: Int) -> BrowserTab {
+  person.open_tab("/plays/{show.id}/rehearsals/{number}")
+}
+
+// All that the sheet says of how much was watched and what was wrong, but not who reported it.
+fn counts(tab: BrowserTab) -> Text {
+  parts = ".sheet :is(.watched, .empty, h3, h4 span, li strong, .verdict)"
+  tab.texts(css(parts)).join(" | ")
+}
+
+fn signed(tab: BrowserTab) -> List<Text> { tab.texts(css(".sheet .signed")) }
+
+const secret = "Secret | Left | Too dim × 1"
+const vow = "Vow | Left | Blocked × 1 | Balcony | Too dim × 1"
+const pardon = "Pardon | Left | Blocked × 1 | Too dim × 1 | Right | Turned away × 1"
+const nothing = "0 of 15 sightlines watched | Nothing was watched in this rehearsal."
+const anns_line = "ann: blocked. {anns_note}"
+
+test "each sheet has its own rehearsal's trouble, and follows it live" {
+  play(() => {
+    (show, ann) = (noted_rehearsal(), signed_in("ann"))
+    show.start_rehearsal("Tech run")
+    first = show.dee.open_tab("/plays/{show.id}/rehearsals")
+    first.click("Rehearsal 1")
+    expect counts(first) == "11 of 15 sightlines watched | {secret} | {vow} | {pardon}"
+    expect first.texts(css(".sheet article hgroup p"))
+      == ["Act 1 · Ariel", "Act 1 · Miranda", "Act 1 · Ariel"]
+    second = open_sheet(show, show.dee, 2)
+    expect second.is_visible("Rehearsal 2: Tech run") and counts(second) == nothing
+    expect not second.screen().lower_ascii().contains("trouble")
+
+    show.mark(ann, "Secret", "Left", :clear)
+    wait(5s)
+    untroubled = "1 of 15 sightlines watched | No trouble was reported in what was watched."
+    expect counts(second) == untroubled
+    expect counts(first) == "11 of 15 sightlines watched | {secret} | {vow} | {pardon}"
+
+    at = reports.Viewpoint { ..show.viewpoint("Secret", "Left"), rehearsal: 1 }
+    ann.send(Server.reports.take_back(at, 1))
+    wait(5s)
+    expect counts(first) == "10 of 15 sightlines watched | {vow} | {pardon}"
+    expect counts(second) == untroubled
+
+    second.visit("/plays/{show.id}/rehearsals/{each(0, 3)}")
+    expect second.is_visible("This play has had no such rehearsal.")
+  })
+}
+
+test "a verdict or a note that's too late for its rehearsal is on neither sheet" {
+  play(() => {
+    (show, ann) = (noted_rehearsal(), signed_in("ann"))
+    at = show.viewpoint("Vow", "Left")
+    show.start_rehearsal()
+    expect ann.send(Server.reports.mark(at, 1, :clear)) fails _
+    expect ann.send(Server.reports.set_note(at, 1, calls.Edit.of(anns_note, "No"))) fails _
+    expect signed(open_sheet(show, ann, 1)).has(anns_line)
+    expect counts(open_sheet(show, ann, 2)) == nothing
+  })
+}
+
+test "a restaged moment's reports stay on their sheets, by staging, even through a restart" {
+  play(() => {
+    (show, ann, bo) = (noted_rehearsal(), signed_in("ann"), signed_in("bo"))
+    at = show.viewpoint("Vow", "Left")
+    show.start_rehearsal()
+    show.mark(bo, "Vow", "Balcony", :blocked)
+    show.restage("Vow")
+    expect ann.send(Server.reports.take_back(at, 1)) fails e and e.message.contains("been restaged")
+    ann.send(Server.reports.take_back(at, 2))  // She has no such report on this staging.
+    show.mark(ann, "Vow", "Left", :clear)
+    show.mark(bo, "Vow", "Right", :turned_away)
+    show.mark(bo, "Vow", "Balcony", :too_dim)
+    if each(false, true) {
+      kill()
+      start([])
+    }
+
+    past = "Vow | Staging 1 | Restaged since"
+    first = open_sheet(show, show.dee, 1)
+    expect counts(first)
+      == "11 of 15 sightlines watched | {secret} | {past} | Left | Blocked × 1 | Balcony | Too dim × 1 | {pardon}"
+    expect signed(first).has(anns_line)
+    second = open_sheet(show, show.dee, 2)
+    expect counts(second)
+      == "3 of 15 sightlines watched | {past} | Balcony | Blocked × 1 | Staging 2 | Right | Turned away × 1 | Balcony | Too dim × 1"
+    expect signed(second) == ["bo: blocked", "bo: turned away", "bo: too dim"]
+  })
+}
+
+test "a move or a removal takes its reports off every sheet" {
+  play(() => {
+    (show, ann) = (noted_rehearsal(), signed_in("ann"))
+    show.restage("Vow")
+    show.start_rehearsal()
+    show.mark(ann, "Storm", "Left", :clear)
+    show.move_section("Left", :middle)
+    (first, rest) = (open_sheet(show, ann, 1), "Pardon | Right | Turned away × 1")
+    expect counts(first)
+      == "7 of 15 sightlines watched | Vow | Staging 1 | Restaged since | Balcony | Too dim × 1 | {rest}"
+    expect counts(open_sheet(show, ann, 2)) == nothing
+
+    show.remove_moment("Vow")
+    wait(5s)
+    expect counts(first) == "6 of 12 sightlines watched | {rest}"
+  })
+}
+
+test "a watcher's sheet has the director's counts, and nobody else's name or note" {
+  play(() => {
+    show = noted_rehearsal()
+    (zelda, zeldas_id) = invited("zelda")
+    show.mark(zelda, "Vow", "Left", :blocked)
+    (desk, anns, bos) = (
+      open_sheet(show, show.dee, 1),
+      open_sheet(show, signed_in("ann"), 1),
+      open_sheet(show, signed_in("bo"), 1),
+    )
+
+    for is_restaged in [false, true] {
+      if is_restaged { show.restage("Vow") }
+      wait(5s)
+      expect counts(bos) == counts(desk) and counts(bos).contains("Left | Blocked × 2")
+      expect counts(bos).contains("Restaged since") == is_restaged
+      expect signed(desk) == [
+        "ann: too dim",
+        anns_line, "zelda: blocked", "bo: too dim",
+        "ann: blocked", "bo: too dim", "bo: turned away",
+      ]
+
+      expect signed(anns) == ["ann: too dim", anns_line, "ann: blocked"]
+      expect signed(bos) == ["bo: too dim", "bo: too dim", "bo: turned away"]
+      for hidden in [`"ann"`, anns_note, "zelda", zeldas_id] {
+        expect not bos.received_text().contains(hidden)
+      }
+    }
+  })
+}
+
+test "a director's sheet tells namesakes apart, and a watcher's has no address" {
+  play(() => {
+    show = company.rehearsal()
+    sams = [invited("sam1", called: "Sam").0, invited("sam2", called: "sam").0]
+    for sam in sams { show.mark(sam, "Vow", "Left", :blocked) }
+    show.restage("Vow")
+    expect signed(open_sheet(show, show.dee, 1))
+      == ["Sam sam1@example.com: blocked", "sam sam2@example.com: blocked"]
+    tab = open_sheet(show, sams[0], 1)
+    expect signed(tab) == ["Sam: blocked"] and not tab.received_text().contains("sam2")
+  })
+}
