@@ -113,3 +113,8 @@ main:has(.on-stage-bar) { padding-bottom: 7rem }
   .journeys td:has(.strip) { display: block; flex-basis: 100%; grid-column: 1 / -1 }
   .journeys td:has(.strip)::before { content: none }
 }
+
+@media print {
+  :root { color-scheme: light }
+  .shell > header > :not(.brand) { display: none }
+}

@@ -7,6 +7,7 @@ import ./company { Show, anns_note, noted_rehearsal }
 import ./main { play }
 import ./people { invited }
 import ./reports
+import ./run_through
 
 with scenarios, test_tabs
 
@@ -158,5 +159,64 @@ test "a director's sheet tells namesakes apart, and a watcher's has no address" 
       == ["Sam sam1@example.com: blocked", "sam sam2@example.com: blocked"]
     tab = open_sheet(show, sams[0], 1)
     expect signed(tab) == ["Sam: blocked"] and not tab.received_text().contains("sam2")
+  })
+}
+
+const dim_only = "Only “too dim”"
+const whole = "11 of 15 sightlines watched"
+
+test "a sheet is narrowed to a signer however their name is typed, or to what's too dim" {
+  play(() => {
+    show = noted_rehearsal()
+    tab = open_sheet(show, show.dee, 1)
+    tab.type("Signer", "Miranda")
+    expect counts(tab) == "{whole} | {vow}"
+
+    show.set_signer("Pardon", each("MIRANDA", " Mir\u{200B}anda\u{A0}"))
+    show.set_signer("Feast", " ")
+    tab.reload()
+    expect tab.texts(css(".sheet option")) == ["Every signer", "Ariel", "Miranda"]
+    expect counts(tab) == "{whole} | {vow} | {pardon}"
+
+    tab.click(dim_only)
+    dim = "Vow | Balcony | Too dim × 1 | Pardon | Left | Too dim × 1"
+    expect counts(tab) == "{whole} | {dim}"
+    tab.type("Signer", "Every signer")
+    expect counts(tab) == "{whole} | {secret} | {dim}"
+    expect signed(tab) == ["ann: too dim", "bo: too dim", "bo: too dim"]
+  })
+}
+
+test "a narrowed sheet with nothing on it says whether anything was watched" {
+  play(() => {
+    show = noted_rehearsal()
+    show.start_rehearsal()
+    tab = open_sheet(show, show.dee, 2)
+    tab.type("Signer", "Miranda")
+    expect counts(tab) == nothing
+
+    show.mark(show.dee, "Storm", "Left", :blocked)
+    wait(5s)
+    expect tab.is_visible("Nothing that Miranda signs was watched in this rehearsal.")
+    show.set_signer("Vow", "Ferdinand")
+    wait(5s)
+    expect tab.value("Signer") == "miranda" and tab.count(css(".sheet article")) == 0
+
+    tab.type("Signer", "Ariel")
+    tab.click(dim_only)
+    expect tab.is_visible("Nothing that was watched was reported as too dim.")
+  })
+}
+
+test "a sheet prints as it's narrowed, with no menus" {
+  play(() => {
+    show = noted_rehearsal()
+    show.dee.send(Server.run_through.call(show.id, show.moment("Storm").id))
+    tab = open_sheet(show, show.dee, 1)
+    tab.type("Signer", "Miranda")
+    tab.set_printing(true)
+    expect counts(tab) == "{whole} | {vow}" and tab.is_visible("Only what Miranda signs.")
+    expect tab.is_visible("The Tempest") and tab.is_visible(anns_note)
+    expect tab.texts(css("nav, select, input, button, .on-stage-bar")) == []
   })
 }

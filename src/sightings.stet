@@ -36,6 +36,7 @@ pub fn sheet(db: State, play_id: Str, number: Int) -> Sheet {
       id,
       number: index + 1,
       details: saved.details,
+      signer_key: state.as_it_reads(saved.details.signer),
       staging: saved.staging.number,
       sightings: in_rehearsal(db, play_id, id, saved.staging.number, number, sections),
     })

@@ -34,3 +34,5 @@ nav :global(svg) { width: 1.1rem; height: 1.1rem }
   nav a { flex: 1; padding-inline: 0.25rem }
   nav :global(svg) { display: none }
 }
+
+@media print { nav { display: none } }

@@ -8,3 +8,16 @@ q { white-space: pre-line }
 
 .staging { display: grid; gap: 0.4rem; margin-inline-start: 2.65rem }
 .signed { flex-basis: 100%; max-width: none; margin: 0 }
+.controls { --gap: 0.5rem 1rem }
+.controls select { width: auto; max-width: 100% }
+.narrowed { font-weight: 600 }
+
+/* A verdict's word and icon say what it is, so on paper it needs no color. */
+@media print {
+  .controls { display: none }
+  .sheet, .sheet :global(*) { color: var(--foreground); background: none }
+  .sheet :global(:is(.verdict, .badge, .moment-number)) { border: 1px solid var(--foreground) }
+  .sheet a { text-decoration: none }
+  .moment-heading, h4 { break-after: avoid }
+  li { break-inside: avoid }
+}

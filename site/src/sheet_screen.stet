@@ -1,6 +1,8 @@
 // One rehearsal's sheet: how much was watched then, and the trouble that was reported.
-import ../../share/sheet { Sheet, SheetMoment }
-import ../../share/verdicts { Sighting }
+import icons { Icon }
+import ../../share/board { Board }
+import ../../share/sheet { Narrowing, Sheet, SheetMoment }
+import ../../share/verdicts { Tally, Verdict }
 import ../../src/plays
 import ../../src/rehearsals
 import ../../src/reports { SignedReport }
@@ -10,13 +12,23 @@ import ./reports_table { WatcherName }
 import ./shell { Shell }
 import ./tones { VerdictChip }
 
-view SheetScreen(id: Text, number: Int) at "/plays/{id}/rehearsals/{number}" in Shell {
+view SheetScreen(
+  id: Text,
+  number: Int,
+  edit signer: Text = "",
+  edit lighting: Bool = false,
+) at "/plays/{id}/rehearsals/{number}" in Shell {
   live board = await Server.plays.one(id)
   live found = await Server.rehearsals.sheet(id, number)
   live signed = await Server.reports.on_sheet(id, number)
   live coverage = @found.coverage()
-  live troubled =
-    @found.moments.filter(it => it.sightings.any(seen => seen.tally.outcome() == :lost))
+  live narrowing = Narrowing { signer_key: @signer, is_for_lighting: @lighting }
+  live troubled = @found.troubled(@narrowing)
+  live signers = @found.signers()
+
+  // The address may name a signer who has since been reworded away.
+  live chosen = @signers.first_where(it => it.id == @signer)
+  live signer_name = @chosen?.name else @signer
 
   <PlayHeader board={@board} current={:rehearsals}/>
   <title>"{@found.rehearsal.name()} · {@board.details.title}"</title>
@@ -26,40 +38,71 @@ view SheetScreen(id: Text, number: Int) at "/plays/{id}/rehearsals/{number}" in 
       <p class="watched">"{@coverage.watched} of {@coverage.sightlines} sightlines watched"</p>
       <Began rehearsal={@found.rehearsal}/>
     </hgroup>
-    if @coverage.watched == 0 {
-      <p class="empty">"Nothing was watched in this rehearsal."</p>
-    } else if @troubled.is_empty() {
-      <p class="empty">"No trouble was reported in what was watched."</p>
+    <div class="row controls">
+      <select aria-label="Signer" value={edit @signer}>
+        <option value="">"Every signer"</option>
+        for choice in @signers { <option value={choice.id}>{choice.name}</option> }
+        if @chosen is none and not @signer.is_empty() { <option value={@signer}>{@signer}</option> }
+      </select>
+      <label><input type="checkbox" checked={edit @lighting}/> "Only “too dim”"</label>
+      <button class="end" on.click={Window.print()}><Icon name={icons.printer}/>"Print"</button>
+    </div>
+
+    // A printout has no controls, so this is all that says what it leaves out.
+    if not @signer.is_empty() or @lighting {
+      <p class="narrowed">
+        if not @signer.is_empty() { "Only what {@signer_name} signs. " }
+        if @lighting { "Only “too dim”, for lighting." }
+      </p>
+    }
+    if @troubled.is_empty() {
+      <p class="empty">{why_empty(@found, @narrowing, @signer_name)}</p>
     }
     for moment in @troubled {
       <MomentTrouble
-        play_id={id}
+        board={@board}
         sheet={@found}
         moment={moment}
-        signed={@signed.filter(report => report.moment_id == moment.id)}
-        is_for_director={@board.may_direct}
+        narrowing={@narrowing}
+        signed={@signed.filter(
+          it => it.moment_id == moment.id and @narrowing.has_verdict(it.verdict)
+        )}
       />
     }
   </section>
 }
 
+// Silence is never taken for a clear view.
+fn why_empty(sheet: Sheet, narrowing: Narrowing, signer_name: Str) -> Text {
+  watched = sheet.moments.filter(moment => not moment.sightings.is_empty())
+  if watched.is_empty() { return "Nothing was watched in this rehearsal." }
+  if not watched.any(moment => narrowing.has_moment(moment)) {
+    return "Nothing that {signer_name} signs was watched in this rehearsal."
+  }
+
+  if narrowing.is_for_lighting { return "Nothing that was watched was reported as too dim." }
+  "No trouble was reported in what was watched."
+}
+
 view MomentTrouble(
-  play_id: Text,
+  board: Board,
   sheet: Sheet,
   moment: SheetMoment,
+  narrowing: Narrowing,
   signed: List<SignedReport>,
-  is_for_director: Bool,
 ) {
   <article>
     <div class="moment-heading">
       <span class="moment-number">{moment.number}</span>
       <hgroup>
-        <h3><a href="/plays/{play_id}/moments/{moment.id}">{moment.details.title}</a></h3>
+        <h3><a href="/plays/{board.id}/moments/{moment.id}">{moment.details.title}</a></h3>
         <p>{moment.details.byline()}</p>
       </hgroup>
     </div>
     for staging in 1..=moment.staging {
-      lost = moment.sightings.filter(it => it.staging == staging and it.tally.outcome() == :lost)
+      lost = moment.sightings.filter(
+        it => it.staging == staging and not narrowing.troubles(it).is_empty()
+      )
       if lost.is_empty() { continue }
       <div class="staging">
         if moment.staging > 1 {
@@ -72,11 +115,12 @@ view MomentTrouble(
           for sighting in lost key sighting.section_id {
             <SectionTrouble
               name={sheet.section_name(sighting.section_id)}
-              sighting={sighting}
+              tally={sighting.tally}
+              troubles={narrowing.troubles(sighting)}
               signed={signed.filter(
                 it => it.staging == staging and it.section_id == sighting.section_id
               )}
-              is_for_director={is_for_director}
+              is_for_director={board.may_direct}
             />
           }
         </ul>
@@ -88,15 +132,16 @@ view MomentTrouble(
 // The server sends a watcher only their own reports.
 view SectionTrouble(
   name: Text,
-  sighting: Sighting,
+  tally: Tally,
+  troubles: List<Verdict>,
   signed: List<SignedReport>,
   is_for_director: Bool,
 ) {
   <li>
     <strong>{name}</strong>
     <span class="chips">
-      for trouble in sighting.tally.troubles() {
-        <VerdictChip verdict={trouble} count={sighting.tally.count(trouble)}/>
+      for trouble in troubles {
+        <VerdictChip verdict={trouble} count={tally.count(trouble)}/>
       }
     </span>
     for report in signed {
