@@ -76,3 +76,18 @@ test "a moved section's previous result is unwatched, so it can't be fixed" {
     expect seats_lost(tab) == ["40", "0"] and tab.is_visible("Was lost in Left, Balcony")
   })
 }
+
+test "on a phone, both results are in view beside a long name" {
+  play(() => {
+    show = noted_rehearsal()
+    show.edit_section("Right", company.section_at("Rear mezzanine far right", 20, :front, :right))
+    for _ in 0..2 {
+      show.restage("Vow")
+      show.mark(show.dee, "Vow", "Rear mezzanine far right", :turned_away)
+    }
+
+    tab = vow_screen(show)
+    tab.resize(390, 800)
+    expect tab.bounding_boxes(css(".comparison .verdict")).all(it => it.x + it.width <= 390.0)
+  })
+}

@@ -13,7 +13,7 @@ Row is fields.Fields
 pub view ComparisonTable(board: Board, before: SignedMoment, now: SignedMoment) {
   live rows = board.sections.map(section => Row { id: section.id, name: section.details.name })
   live columns = [
-    column("name", "Section", sortable: false, cell_class: "wrap"),
+    column("name", "Section", sortable: false),
     column("before", "Before", has_data: false),
     column("now", "Now", has_data: false),
   ]
@@ -36,7 +36,7 @@ pub view ComparisonTable(board: Board, before: SignedMoment, now: SignedMoment) 
               <span class="badge success">"Fixed"</span>
             }
           </span>
-          else => "{row.name}"
+          else => <span class="name">{row.name}</span>
         }
       }
     </data_table.Table>

@@ -30,8 +30,8 @@ nav :global(svg) { width: 1.1rem; height: 1.1rem }
 @media (max-width: 40rem) {
   h1 { font-size: 1.6rem }
   hgroup { padding-bottom: 0 }
-  nav { width: 100% }
-  nav a { flex: 1; padding-inline: 0.25rem }
+  nav { width: 100%; flex-wrap: wrap }
+  nav a { flex: auto; padding-inline: 0.25rem }
   nav :global(svg) { display: none }
 }
 

@@ -1,0 +1,2 @@
+/* On a phone, the names wrap so that both results stay in view. */
+.name { white-space: normal; overflow-wrap: anywhere }
