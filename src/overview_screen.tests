@@ -6,6 +6,7 @@ import ./main { play }
 import ./moments
 import ./people { director }
 import ./plays
+import ./sample
 
 with scenarios, test_tabs
 
@@ -117,5 +118,21 @@ test "a play's card only calls a section clear once it's clear for every moment"
     tab = show.dee.open_tab("/")
     expect tab.texts(css(".diagram .caption")) == ["All clear", "4 unwatched", "5 unwatched"]
     expect tab.texts(css(".diagram .tone-clear .name")) == ["Left"]
+  })
+}
+
+test "on a phone, what needs restaging comes before the strips, with room for its titles" {
+  play(() => {
+    dee = director()
+    tab = dee.open_tab("/plays/{dee.send(Server.sample.add())}")
+    tab.resize(390, 800)
+    first_strip = tab.bounding_boxes(css(".strip"))[0]
+    titles = tab.bounding_boxes(css(".to-restage a"))
+    expect titles.size == 7 and titles[0].y < 800.0 and titles.all(it => it.y < first_strip.y)
+
+    // Each title is on one line, and nothing else is beside it.
+    expect titles.all(it => it.height < 30.0)
+    expect tab.bounding_boxes(css(".to-restage li > div")).all(it => it.width > 300.0)
+    expect not tab.overflows_horizontally(css("html"))
   })
 }

@@ -14,14 +14,12 @@ view OverviewScreen(id: Text) at "/plays/{id}" in Shell {
   <PlayHeader board={@board} current={:overview}/>
   if @board.is_set_up() {
     <Headlines board={@board}/>
+    <ToRestage board={@board}/>
     <section class="stack">
       <h2>"Each section, through the play"</h2>
       <JourneyTable board={@board}/>
     </section>
-    <div class="columns spaced">
-      <ToRestage board={@board}/>
-      <ToWatch board={@board}/>
-    </div>
+    <ToWatch board={@board}/>
   } else {
     <NotSetUp board={@board}/>
   }
