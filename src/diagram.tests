@@ -1,9 +1,10 @@
 // Scenes that measure the lettering of a diagram in a real browser.
-import test_tabs { BrowserTab, becomes_true, css }
+import test_tabs { BrowserTab, becomes_true, css, wait }
 import server/scenarios
-import ../share/house { SectionDetails, SectionName, Side }
+import ../share/house { SectionDetails, SectionName, Side, Tier }
 import ./company { rehearsal, section_at }
 import ./main { play }
+import ./sections
 
 with scenarios, test_tabs
 
@@ -70,5 +71,81 @@ test "no name leaves its wedge, whatever its letters and its length, or the wedg
     }
 
     expect spilled == []
+  })
+}
+
+// Drags the diagram with a finger until this name is as near its middle as it will go.
+fn bring_into_view(tab: BrowserTab, name: Str) {
+  frame = css(".zoomable-frame")
+  for _ in 0..8 {
+    (box, label) = (tab.bounding_box(frame), tab.bounding_box(css(".diagram .name", text: name)))
+    (x, y) = (box.width / 2.0, box.height / 2.0)
+    across = (box.x + x - label.x - label.width / 2.0).clamp(-150.0, 150.0)
+    down = (box.y + y - label.y - label.height / 2.0).clamp(-80.0, 80.0)
+    if across.abs() + down.abs() < 40.0 { return }
+    tab.finger_down(frame, x, y)
+    tab.finger_move(frame, x + across, y + down)
+    wait(1s)
+    tab.finger_up()
+  }
+}
+
+test "on a phone, an enlarged diagram has whole names that can be read, and a tap chooses one" {
+  set_time_limit(3m)
+  play(() => {
+    show = rehearsal()
+    for name in ["Left", "Right", "Balcony"] { show.remove_section(name) }
+    for tier in Tier.all {
+      for side in Side.all {
+        name = SectionName("{tier.label} mezzanine {side.label.lower_ascii()}")
+        _ = show.dee.send(Server.sections.add(show.id, section_at(name, 10, tier, side)))
+      }
+    }
+
+    tab = show.dee.open_tab("/plays/{show.id}/moments/{show.moment("Vow").id}")
+    tab.resize(390, 800)
+    buttons = tab.bounding_box("Zoom in")
+    expect not tab.bounding_boxes(css(".floor")).any(wedge => wedge.overlaps(buttons))
+    for _ in 0..2 {
+      tab.click("Zoom in")
+      wait(1s)
+    }
+
+    expect tab.texts(css(".diagram .name"))
+      == show.board().sections.map(it => Text(it.details.name))
+    expect spilling(tab, "name") == []
+
+    name = each("Rear mezzanine far left", "Rear mezzanine far right")
+    bring_into_view(tab, name)
+    target = css(".diagram .name", text: name)
+    (frame, label) = (tab.bounding_box(css(".zoomable-frame")), tab.bounding_box(target))
+    expect frame.x <= label.x and label.x + label.width <= frame.x + frame.width
+    expect frame.y <= label.y and label.y + label.height <= frame.y + frame.height
+
+    // The names' letters are then about as large as the page's own, which are 15 pixels.
+    size = tab.attribute(target, "font-size")?.to_float() else panic("a name has a size")
+    units =
+      tab.attribute(css(".diagram"), "viewBox")?.words().list()[2].to_float() else panic("a box")
+    expect size * tab.bounding_box(css(".diagram")).width / units >= 15.0
+
+    if each(true, false) { tab.tap(target) } else { tab.click(target) }
+    expect becomes_true(5s, () => tab.is_visible("The story from {name}"))
+  })
+}
+
+test "dragging an enlarged diagram with a mouse moves it, and doesn't choose a section" {
+  play(() => {
+    show = rehearsal()
+    tab = show.dee.open_tab("/plays/{show.id}/moments/{show.moment("Vow").id}")
+    (address, frame, balcony) = (tab.address(), css(".zoomable-frame"), "Balcony: Unwatched")
+    tab.click("Zoom in")
+    wait(1s)
+    (box, before) = (tab.bounding_box(frame), tab.bounding_box(balcony))
+    tab.point_at(frame, box.width / 2.0, box.height - 5.0)
+    tab.pointer_down()
+    for up in [50.0, 150.0] { tab.point_at(frame, box.width / 2.0, box.height - up) }
+    tab.pointer_up()
+    wait(1s)
+    expect tab.address() == address and tab.bounding_box(balcony).y < before.y - 100.0
   })
 }

@@ -6,7 +6,12 @@ import ./tones { Tone }
 
 pub data Shading { section: Section, tone: Tone = :plain, caption: Text, link: Href? = none }
 
-pub view Diagram(label: Str, shadings: List<Shading>, signer_at: Spot? = none) {
+pub view Diagram(
+  label: Str,
+  shadings: List<Shading>,
+  signer_at: Spot? = none,
+  is_enlarged: Bool = false,
+) {
   live fan = Fan(shadings.map(shading => shading.section.details))
 
   <svg class="diagram" viewBox={@fan.view_box()} role="group" aria-label={label}>
@@ -17,7 +22,11 @@ pub view Diagram(label: Str, shadings: List<Shading>, signer_at: Spot? = none) {
       <text class="stage-name" y="66">"STAGE"</text>
     }
     for shading in shadings key shading.section.id {
-      <Seats shading={shading} wedge={@fan.wedge(shading.section.details)}/>
+      <Seats
+        shading={shading}
+        wedge={@fan.wedge(shading.section.details)}
+        is_enlarged={is_enlarged}
+      />
     }
   </svg>
 }
@@ -31,10 +40,10 @@ view Signer(spot: Spot) {
   </g>
 }
 
-view Seats(shading: Shading, wedge: Wedge) {
+view Seats(shading: Shading, wedge: Wedge, is_enlarged: Bool) {
   live center = wedge.center()
-  live name = wedge.fit(shading.section.details.name, 22.0)
-  live caption = wedge.fit(shading.caption, min(19.0, @name.size))
+  live name = wedge.fit(shading.section.details.name, 22.0, is_enlarged: is_enlarged)
+  live caption = wedge.fit(shading.caption, min(19.0, @name.size), is_enlarged: is_enlarged)
 
   // Without the group around it, this link would be HTML's and not SVG's.
   <g>

@@ -87,10 +87,11 @@ fn arc(radius: F64, from: F64, to: F64) -> Text {
 // The diagram stretches or squeezes a label to `width`, since the reader's font isn't known here.
 pub data Lettering { text: Text, size: F64, width: F64 }
 
-// Shrinks a label to fit its wedge, and cuts it short if it would be too small to read.
-pub fn Wedge.fit(self, text: Str, largest: F64) -> Lettering {
+// Shrinks a label to fit its wedge, and cuts it short if it would be too small to read. Someone who
+// has enlarged the diagram can enlarge it further, so then nothing is cut.
+pub fn Wedge.fit(self, text: Str, largest: F64, is_enlarged: Bool = false) -> Lettering {
   (room, smallest) = (@room(), 14.0)
-  shown = cut_short(text, room / smallest)
+  shown = if is_enlarged { Text(text) } else { cut_short(text, room / smallest) }
   ems = ems_of(shown)
   size = if ems * largest > room { room / ems } else { largest }
   Lettering { text: shown, size, width: ems * size }

@@ -5,10 +5,16 @@ import ./diagram { Diagram, Shading }
 import ./tones { tone_of, word_for }
 
 // With `has_links`, each section leads to its own screen.
-pub view MomentDiagram(board: Board, moment: SignedMoment, has_links: Bool = false) {
+pub view MomentDiagram(
+  board: Board,
+  moment: SignedMoment,
+  has_links: Bool = false,
+  is_enlarged: Bool = false,
+) {
   <Diagram
     label="Who can see {moment.details.title}"
     signer_at={moment.staging.spot}
+    is_enlarged={is_enlarged}
     shadings={board.sections.map(section => shading_for(board, moment, section, has_links))}
   />
 }

@@ -1,5 +1,6 @@
 // One moment: its diagram, and what each section reported.
 import icons { Icon }
+import extra/zoomable { Zoom, Zoomable }
 import ../../share/board { Board, Section, SignedMoment }
 import ../../share/comparison
 import ../../share/findings
@@ -27,7 +28,7 @@ view MomentScreen(id: Text, moment_id: Text) at "/plays/{id}/moments/{moment_id}
     <Heading board={@board} moment={moment}/>
     <div class="beside-diagram">
       <div class="stack">
-        <MomentDiagram board={@board} moment={moment} has_links/>
+        <ZoomableDiagram board={@board} moment={moment}/>
         <SeatCounts board={@board} moment={moment}/>
       </div>
       <div class="stack">
@@ -101,6 +102,14 @@ view Neighbors(board: Board, moment: SignedMoment) {
       </a>
     }
   </nav>
+}
+
+view ZoomableDiagram(board: Board, moment: SignedMoment) {
+  var zoom = Zoom.new()
+
+  <Zoomable class="enlargeable" label="Seating diagram" zoom={edit @zoom}>
+    <MomentDiagram board={board} moment={moment} has_links is_enlarged={@zoom.scale > 1.0}/>
+  </Zoomable>
 }
 
 view SeatCounts(board: Board, moment: SignedMoment) {
