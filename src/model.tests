@@ -6,13 +6,15 @@ import ../share/board { Board }
 import ../share/findings { Journey }
 import ../share/house { SeatCount, SectionDetails, SectionName, Side, Tier }
 import ../share/play { Remark, Title }
-import ../share/verdicts { Outcome, Verdict }
+import ../share/verdicts { Outcome, Sighting, Verdict }
 import ./company { Show, moment_called, section_at }
 import ./main
 import ./moments
 import ./people { director, watcher }
 import ./plays
+import ./rehearsals
 import ./reports
+import ./restaging
 import ./sections
 
 // With so few of each, steps often name the same one.
@@ -44,7 +46,9 @@ table Alteration | is_move: Bool {
 
 // A late watcher reports on the staging before the current one. To walk is to give one verdict for
 // every moment, which makes runs. A toggle removes what's there, and adds what isn't. While a
-// section is altered, a watcher's verdict or taking back is on its way, and so is a note.
+// section is altered, a watcher's verdict or taking back is on its way, and so is a note. The same
+// goes for the start of a rehearsal. What's taken back is the seat's oldest verdict from a closed
+// one.
 type Step =
   | mark(Seat, Verdict?)
   | mark_late(Seat, Verdict?)
@@ -55,31 +59,47 @@ type Step =
   | toggle_moment(Scene)
   | toggle_section(Place)
   | alter(Alteration, Seat, Verdict?)
+  | next_rehearsal(Seat, Verdict?)
+  | take_back(Seat)
 
 type Steps = List<Step> where it.size <= 16
 
 // ## The model
 
-data Word { seat: Seat, verdict: Verdict, note: Text }
+data Word { seat: Seat, rehearsal: Int, staging: Int, verdict: Verdict, note: Text }
 
 data Model {
   story: List<Scene> = [],
   house: List<Place> = [],
   restagings: List<Scene> = [],
-  words: List<Word> = [],
+  rehearsal: Int = 1,
+  words: List<Word> = [],  // with those on earlier stagings
 }
 
 fn Model.staging(self, scene: Scene) -> Int { 1 + @restagings.count(it => it == scene) }
-fn Model.word(self, seat: Seat) -> Word? { @words.first_where(it => it.seat == seat) }
+fn Model.counting(self) -> List<Word> { @words.filter(it => it.staging == @staging(it.seat.scene)) }
+
+// The one that its watcher can still change.
+fn Model.word(self, seat: Seat) -> Word? {
+  @counting().first_where(it => it.seat == seat and it.rehearsal == @rehearsal)
+}
 
 fn Model.mark(edit self, seat: Seat, verdict: Verdict?) {
-  note = @word(seat)?.note else ""
-  @words.retain(it => it.seat != seat)
-  if verdict is some(given) { @words.push(Word { seat, verdict: given, note }) }
+  was = @word(seat)
+  @words.retain(it => it != was)
+  given = verdict else return
+  staging = @staging(seat.scene)
+  @words.push(Word {
+    seat,
+    rehearsal: @rehearsal,
+    staging,
+    verdict: given,
+    note: was?.note else "",
+  })
 }
 
 fn Model.verdicts(self, scene: Scene, place: Place) -> List<Verdict> {
-  @words.filter(it => it.seat.scene == scene and it.seat.place == place).map(it => it.verdict)
+  @counting().filter(it => it.seat.scene == scene and it.seat.place == place).map(it => it.verdict)
 }
 
 fn Model.outcome(self, scene: Scene, place: Place) -> Outcome {
@@ -118,6 +138,8 @@ fn Both.take_step(edit self, step: Step) {
     :toggle_moment(scene) => @toggle_moment(scene)
     :toggle_section(place) => @toggle_section(place)
     :alter(alteration, seat, verdict) => @alter(alteration, seat, verdict)
+    :next_rehearsal(seat, verdict) => @next_rehearsal(seat, verdict)
+    :take_back(seat) => @take_back(seat)
   }
 }
 
@@ -149,8 +171,9 @@ fn Both.add_to_note(edit self, seat: Seat) {
   change: Edit<Remark> = Edit.of(Remark(was else ""), Remark(text))
   noting = Server.reports.set_note(@viewpoint(seat), @model.staging(seat.scene), change)
   expect (@people[Int(seat.person)].send(noting) fails _) == (was is none)
+  noted = @model.word(seat)
   for edit word in @model.words {
-    if word.seat == seat { word.note = text }
+    if word == noted { word.note = text }
   }
 }
 
@@ -158,7 +181,28 @@ fn Both.restage(edit self, scene: Scene) {
   if not @model.story.has(scene) { return }
   @show.restage(scene.title)
   @model.restagings.push(scene)
-  @model.words.retain(it => it.seat.scene != scene)
+}
+
+fn Both.next_rehearsal(edit self, seat: Seat, verdict: Verdict?) {
+  at = if @has(seat) { some(@viewpoint(seat)) } else { none }
+  @show.start_rehearsal()
+  @model.rehearsal += 1
+  closed = at else return
+  (watcher, staging) = (copy @people[Int(seat.person)], @model.staging(seat.scene))
+  marking = Server.reports.mark(closed, staging, verdict)
+  noting = Server.reports.set_note(closed, staging, Edit.of("", "From last night"))
+  expect watcher.send(marking) fails e and e.message.contains("been closed")
+  expect watcher.send(noting) fails e and e.message.contains("been closed")
+}
+
+fn Both.take_back(edit self, seat: Seat) {
+  word =
+    @model.words.first_where(it => it.seat == seat and it.rehearsal < @model.rehearsal) else return
+  at = reports.Viewpoint { ..@viewpoint(seat), rehearsal: word.rehearsal }
+  is_history = word.staging < @model.staging(seat.scene)
+  expect (@people[Int(seat.person)].send(Server.reports.take_back(at, word.staging)) fails _)
+    == is_history
+  if not is_history { @model.words.retain(it => it != word) }
 }
 
 fn Both.move(edit self, scene: Scene, before: Scene?) {
@@ -243,6 +287,7 @@ fn expect_same_board(board: Board, model: Model) {
   expect board.sections.map(it => Text(it.details.name)) == model.house.map(it => Text(it.label))
   for row, scene in model.story {
     moment = board.moments[row]
+    expect moment.report_count() == model.words.count(it => it.seat.scene == scene)
     expect moment.number == row + 1 and moment.staging.number == model.staging(scene)
     for column, place in model.house {
       tally = moment.tally(board.sections[column])
@@ -258,6 +303,8 @@ fn expect_same_board(board: Board, model: Model) {
 
 fn expect_same_findings(board: Board, model: Model) {
   for column, place in model.house {
+    expect board.reports_from(board.sections[column])
+      == model.words.count(it => it.seat.place == place)
     missed = Journey(board, board.sections[column]).missed
     expect model.story[missed.start..missed.end] == model.longest_run(place)
   }
@@ -273,23 +320,85 @@ fn expect_same_findings(board: Board, model: Model) {
 
 // The director sees every report, and Ann only her own.
 fn Both.expect_same_reports(self) {
-  expect scenarios.stored_rows("reports").size == @model.words.size
+  expect scenarios.stored_rows("reports").size == @model.counting().size
+  expect scenarios.stored_rows("history").size == @model.words.size - @model.counting().size
   board = @show.board()
   for row, scene in @model.story {
     for person in Person.all {
       asking = Server.reports.on_moment(@show.id, board.moments[row].id)
       sent = @people[Int(person)].send(asking)
-      allowed = @model.words.filter(it => {
+      allowed = @model.counting().filter(it => {
         it.seat.scene == scene and (person == :dee or it.seat.person == person)
       })
 
-      expect sent.map(it => "{it.watcher} {it.section} {it.verdict.name} {it.note}").sorted()
+      expect sent
+          .map(it => "{it.watcher} {it.section} {it.verdict.name} {it.note} {it.rehearsal}")
+          .sorted()
         == allowed
           .map(it => {
-            "{it.seat.person.name} {it.seat.place.label} {it.verdict.name} {it.note}"
+            "{it.seat.person.name} {it.seat.place.label} {it.verdict.name} {it.note} {it.rehearsal}"
           })
           .sorted()
     }
+  }
+}
+
+// Gives a line for each verdict that's counted, in the order that they come.
+fn lines_of(board: Board, title: Str, sightings: [Sighting]) -> List<Text> {
+  var lines = List<Text>()
+  for seen in sightings {
+    name = board.section(seen.section_id)?.details.name else panic("no such section")
+    for verdict in Verdict.all {
+      for _ in 0..seen.tally.count(verdict) {
+        lines.push("{title} {seen.staging} {name} {verdict.name}")
+      }
+    }
+  }
+
+  lines
+}
+
+fn Word.line(self) -> Text {
+  "{@seat.scene.title} {@staging} {@seat.place.label} {@verdict.name}"
+}
+
+fn Both.expect_same_sheet(self, number: Int) {
+  (board, sheet) =
+    (@show.board(), @people[Int(Person.ann)].send(Server.rehearsals.sheet(@show.id, number)))
+  said = @model.words.filter(it => it.rehearsal == number).sorted_by(it => {
+    (
+      @model.story.find(it.seat.scene) else panic("no such scene"),
+      it.staging,
+      Int(it.seat.place),
+      Int(it.verdict),
+    )
+  })
+
+  expect sheet.moments.flat_map(it => lines_of(board, it.details.title, it.sightings))
+    == said.map(it => it.line())
+  expect sheet.coverage().watched == Set.of(said.map(it => (it.seat.scene, it.seat.place))).size
+  expect sheet.coverage().sightlines == @model.story.size * @model.house.size
+
+  for person in Person.all {
+    sent = @people[Int(person)].send(Server.reports.on_sheet(@show.id, number)).map(it => {
+      title = board.moment(it.moment_id)?.details.title else panic("no such moment")
+      "{title} {it.staging} {it.section} {it.verdict.name} {it.watcher} {it.note}"
+    })
+
+    allowed =
+      said.filter(it => it.verdict != :clear and (person == :dee or it.seat.person == person))
+    expect sent.sorted()
+      == allowed.map(it => "{it.line()} {it.seat.person.name} {it.note}").sorted()
+  }
+}
+
+fn Both.expect_same_previous_stagings(self) {
+  board = @show.board()
+  for row, scene in @model.story {
+    sent = @show.dee.send(Server.restaging.previous(@show.id, board.moments[row].id))
+    said =
+      @model.words.filter(it => it.seat.scene == scene and it.staging == @model.staging(scene) - 1)
+    expect lines_of(board, scene.title, sent).sorted() == said.map(it => it.line()).sorted()
   }
 }
 
@@ -308,6 +417,8 @@ fn compare(steps: [Step]) {
   }
 
   both.expect_same_reports()
+  both.expect_same_previous_stagings()
+  for number in 1..=both.model.rehearsal { both.expect_same_sheet(number) }
 }
 
 test "the board and the findings are what the brief says, whatever has happened" (steps: Steps)
@@ -347,4 +458,29 @@ test "only a move clears a section's reports, and refuses the calls that were on
   }
 
   main.play(() => compare(steps + [:alter(:change_tier, secret, none)]))
+}
+
+test "every sheet is right after each step of three rehearsals and three stagings" with scenarios {
+  set_time_limit(3m)
+  secret = Seat { person: :ann, scene: :secret, place: :left }
+  steps: List<Step> = [
+    :walk(:ann, :left, :blocked),
+    :walk(:dee, :balcony, :too_dim),
+    :note(secret),
+    :next_rehearsal(secret, :clear),
+    :walk(:ann, :left, :turned_away),
+    :restage(:secret),
+    :take_back(secret),
+    :take_back(Seat { ..secret, scene: :vow }),
+    :walk(:ann, :left, :clear),
+    :next_rehearsal(secret, none),
+    :mark(secret, :too_dim),
+    :restage(:secret),
+    :move(:secret, :storm),
+    :alter(:change_tier, secret, :clear),
+    :toggle_section(:balcony),
+    :toggle_moment(:secret),
+  ]
+
+  main.play(() => compare(steps[..each(4..=steps.size)]))
 }
