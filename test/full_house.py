@@ -1,7 +1,7 @@
 #!/usr/bin/env python3
 """Runs a very large play through the built server: all 20 sections, 100 moments and a verdict for
 each pair, sent eight at a time. Then it kills the server, checks that every verdict is back, and moves
-a section."""
+a section. A second play has 150 moments, which six watchers mark in each of 30 rehearsals."""
 import http.client, json, os, subprocess, tempfile, time, uuid
 from concurrent.futures import ThreadPoolExecutor
 
@@ -28,29 +28,34 @@ def call(cookie, name, **arguments):
     return json.loads(text) if text else None
 
 
-def start(folder):
-    settings = {"DATA": folder, "ADMIN_EMAIL": ADMIN["email"], "ADMIN_PASSWORD": ADMIN["password"]}
+def start(folder, admin):
+    settings = {"DATA": folder, "ADMIN_EMAIL": admin["email"], "ADMIN_PASSWORD": admin["password"]}
     return subprocess.Popen([os.environ["PROGRAM"]], env=os.environ | settings, stderr=subprocess.DEVNULL)
 
 
-def sign_in():
+def sign_in(admin):
     for _ in range(300):
         try:
-            reply, _ = send("POST", "/_calls/account/sign_in", json.dumps(ADMIN))
+            reply, _ = send("POST", "/_calls/account/sign_in", json.dumps(admin))
             return "; ".join(value.split(";")[0] for value in reply.headers.get_all("set-cookie"))
         except ConnectionError:
             time.sleep(0.1)
     raise SystemExit("the server didn't start")
 
 
-def rehearse(cookie):
-    """Returns the play's id, and the verdict that was given for each moment and section."""
+def set_up(cookie, moment_count):
     play = call(cookie, "plays/add", details={"title": "Hamlet", "venue": ""})
     places = [{"name": f"{tier} {side}", "seats": 50, "tier": tier, "from": side, "to": side}
               for tier in TIERS for side in SIDES]
     sections = [call(cookie, "sections/add", play_id=play, details=place) for place in places]
     details = {"title": "t" * 100, "scene": "s" * 60, "signer": "w" * 60, "cue": "c" * 500}
-    moments = [call(cookie, "moments/add", play_id=play, details=details, spot="center") for _ in range(100)]
+    moments = [call(cookie, "moments/add", play_id=play, details=details, spot="center") for _ in range(moment_count)]
+    return play, sections, moments
+
+
+def rehearse(cookie):
+    """Returns the play's id, and the verdict that was given for each moment and section."""
+    play, sections, moments = set_up(cookie, 100)
     given = {(moment, section): VERDICTS[(i + j * j) % 4]
              for i, moment in enumerate(moments) for j, section in enumerate(sections)}
 
@@ -88,10 +93,65 @@ def move(cookie, play, given):
                          if pair[1] not in (first["id"], second["id"])})
 
 
-def while_serving(folder, work):
-    server = start(folder)
+def timed(cookie, name, **arguments):
+    began = time.monotonic()
+    result = call(cookie, name, **arguments)
+    print(f"{name} took {time.monotonic() - began:.3f} s")
+    return result
+
+
+def rehearse_for_weeks(watchers):
+    """Each watcher has a section to themselves, and gives one verdict all through a rehearsal."""
+    play, sections, moments = set_up(watchers[0], 150)
+
+    def watch(seat, rehearsal):
+        for moment in moments:
+            at = {"play_id": play, "moment_id": moment, "section_id": sections[seat], "placing": 1,
+                  "rehearsal": rehearsal}
+            call(watchers[seat], "reports/mark", at=at, staging=1, verdict=VERDICTS[rehearsal % 4])
+
+    for rehearsal in range(1, 31):
+        if rehearsal > 1:
+            call(watchers[0], "rehearsals/start", play_id=play, seen=rehearsal - 1, label="l" * 60)
+        with ThreadPoolExecutor(6) as pool:
+            list(pool.map(watch, range(6), [rehearsal] * 6))
+    return play
+
+
+def check_sheets(cookie, play):
+    for rehearsal in range(1, 31):
+        ask, verdict = timed if rehearsal == 30 else call, VERDICTS[rehearsal % 4]
+        sheet = ask(cookie, "rehearsals/sheet", play_id=play, number=rehearsal)
+        tallies = [seen["tally"] for moment in sheet["moments"] for seen in moment["sightings"]]
+        assert (len(tallies), len(sheet["moments"]) * len(sheet["sections"])) == (900, 3000)
+        assert all(tally[verdict] == sum(tally.values()) == 1 for tally in tallies)
+        signed = ask(cookie, "reports/on_sheet", play_id=play, rehearsal=rehearsal)
+        assert len(signed) == (0 if verdict == "clear" else 900)
+
+
+def restage_and_remove(cookie, play):
+    """Turns all 27,000 reports into history, which has to leave the sheets' counts as they were."""
+    check_sheets(cookie, play)
+    for moment in timed(cookie, "plays/one", id=play)["moments"]:
+        call(cookie, "restaging/restage", play_id=play, id=moment["id"], seen=1, spot="left", change="")
+    check_sheets(cookie, play)
+    board = timed(cookie, "plays/one", id=play)
+    assert not any(sum(tally.values()) for it in board["moments"] for tally in it["tallies"].values())
+
+    first = board["sections"][0]
+    removal = {"id": first["id"], "details": first["details"], "report_count": 4500}
+    timed(cookie, "sections/remove", play_id=play, seen=removal)
+    moments = [{"id": it["id"], "details": it["details"], "staging": 2, "report_count": 150}
+               for it in board["moments"]]
+    timed(cookie, "plays/remove", seen={"id": play, "details": board["details"], "rehearsal": 30,
+                                        "sections": board["sections"][1:], "moments": moments})
+    assert play not in [it["id"] for it in call(cookie, "plays/list")]
+
+
+def while_serving(folder, work, admin=ADMIN):
+    server = start(folder, admin)
     try:
-        return work(sign_in())
+        return work(sign_in(admin))
     finally:
         server.kill()
         server.wait()
@@ -101,3 +161,9 @@ with tempfile.TemporaryDirectory() as folder:
     play, given = while_serving(folder, rehearse)
     while_serving(folder, lambda cookie: check(cookie, play, given))
     while_serving(folder, lambda cookie: move(cookie, play, given))
+
+    # This server has no mail, but a start with a new address adds an account.
+    watchers = [while_serving(folder, lambda cookie: cookie, ADMIN | {"email": f"{name}@example.com"})
+                for name in ["ann", "bo", "cy", "di", "ed", "flo"]]
+    play = while_serving(folder, lambda _: rehearse_for_weeks(watchers))
+    while_serving(folder, lambda cookie: restage_and_remove(cookie, play))
