@@ -124,17 +124,24 @@ pub spec fn times_given(
   })
 }
 
-// This and had_trouble go by any rehearsal and any watcher.
+// `by` is a rehearsal's number and a watcher's id.
+spec fn reported(
+  db: State,
+  play_id: Str,
+  moment_id: Str,
+  section_id: Str,
+  by: (Int, Text),
+) -> Verdict? {
+  db.reports.row((play_id, moment_id, section_id, by.0, by.1))?.verdict
+}
+
 spec fn was_watched(db: State, play_id: Str, moment_id: Str, section_id: Str) -> Bool {
-  any by: (Int, Text) {
-    db.reports.row((play_id, moment_id, section_id, by.0, by.1)) is not none
-  }
+  any by: (Int, Text) { reported(db, play_id, moment_id, section_id, by) is not none }
 }
 
 pub spec fn had_trouble(db: State, play_id: Str, moment_id: Str, section_id: Str) -> Bool {
   any by: (Int, Text) {
-    db.reports.row((play_id, moment_id, section_id, by.0, by.1)) is some(report)
-      and report.verdict != :clear
+    reported(db, play_id, moment_id, section_id, by) is some(verdict) and verdict != :clear
   }
 }
 

@@ -101,6 +101,15 @@ pub fn tally_of(db: State, play_id: Str, moment_id: Str, section_id: Str) -> Tal
     .filter(row => row.0.0 == play_id and row.0.1 == moment_id and row.0.2 == section_id)
   proof same_members_sorted(keys, rows.map(row => row.0), (a, b) => a < b)
   prove verdicts == rows.map(row => row.1.verdict)
+  prove every by: (Int, Text) {
+    key = (play_id, moment_id, section_id, by.0, by.1)
+    keys.has(key) == (db.reports.row(key) is not none)
+  }
+
+  prove every key in keys {
+    reported(db, play_id, moment_id, section_id, (key.3, key.4)) is not none
+  }
+
   prove was_watched(db, play_id, moment_id, section_id) == not keys.is_empty()
   prove had_trouble(db, play_id, moment_id, section_id) == verdicts.any(it => it != :clear)
   Tally(verdicts)

@@ -93,7 +93,18 @@ fn keep_as_history(edit db: State, play_id: Str, id: Str, staging: Int) {
   claim are_kept(old db, db, play_id, id, staging)
   claim identical(db, State { ..old db, history: db.history })
 
-  for (key, report) in db.reports.all().under((play_id, id)).to_list() {
+  keys = db.reports.keys_in(:under((play_id, id)))
+  for done, key in keys {
+    invariant every past: HistoryKey {
+      if past.3 == staging and keys[..done].has(state.report_key(past)) {
+        (old db).history.row(past) is none
+          and identical(db.history.row(past), db.reports.row(state.report_key(past)))
+      } else {
+        identical(db.history.row(past), (old db).history.row(past))
+      }
+    }
+
+    report = db.reports.get(key) else panic("its key was just listed")
     db.history.insert(state.history_key(key, staging), report)
   }
 }

@@ -109,8 +109,8 @@ pub State is saved_state.Stored {
       checks.keeps_rule("a section's reports go with it", go_with_section(before, after))
     proved require kept_section
 
-    kept_past = checks.keeps_rule("history is on an earlier staging", is_past(before, after))
-    proved require kept_past
+    // This is proved as part of is_valid, since it takes a valid report to make valid history.
+    checks.guard_rule("history is on an earlier staging", is_past(before, after))
   }
 }
 

@@ -160,7 +160,15 @@ spec fn is_history_removed(before: History, after: History, play_id: Str, sectio
 fn remove_history(edit history: History, play_id: Str, section_id: Str) {
   claim is_history_removed(old history, history, play_id, section_id)
 
-  for key in history.all_with_key(it => it.section, (play_id, section_id)).keys() {
+  keys = history.all_with_key(it => it.section, (play_id, section_id)).keys()
+  for done, key in keys {
+    invariant every other: HistoryKey {
+      identical(
+        history.row(other),
+        if keys[..done].has(other) { none } else { (old history).row(other) },
+      )
+    }
+
     history.remove(key)
   }
 }
