@@ -62,11 +62,26 @@ pub fn Narrowing.has_verdict(self, verdict: Verdict) -> Bool {
 
 // The kinds of trouble to list for a sighting.
 pub fn Narrowing.troubles(self, sighting: Sighting) -> List<Verdict> {
+  claim every verdict: Verdict {
+    is_wanted = if @is_for_lighting { verdict == :too_dim } else { verdict != :clear }
+    result.has(verdict) == (is_wanted and sighting.tally.count(verdict) > 0)
+  }
+
   sighting.tally.troubles().filter(verdict => @has_verdict(verdict))
 }
 
 // The moments to list, in the order of the story.
 pub fn Sheet.troubled(self, narrowing: Narrowing) -> List<SheetMoment> {
+  claim every moment in result { @moments.has(moment) }
+  claim every moment in @moments {
+    has_trouble = any seen in moment.sightings {
+      if narrowing.is_for_lighting { seen.tally.too_dim > 0 } else { seen.tally.outcome() == :lost }
+    }
+
+    result.has(moment)
+      == (has_trouble and (narrowing.signer_key == "" or narrowing.signer_key == moment.signer_key))
+  }
+
   @moments.filter(moment => {
     narrowing.has_moment(moment)
       and moment.sightings.any(it => not narrowing.troubles(it).is_empty())

@@ -47,13 +47,16 @@ pub fn board_of(db: State, user: User, play_id: Str, now: Moment) -> Board {
 
 pub fn previous_staging(db: State, user: User, play_id: Str, moment_id: Str) -> List<Sighting> {
   claim succeeds == (user.role >= Role.watcher.rank())
+  claim if succeeds { sightings.are_the_previous(db, play_id, moment_id, result) }
 
   check_let_in(user)
   sightings.on_previous_staging(db, play_id, moment_id)
 }
 
 pub fn sheet_of(db: State, user: User, play_id: Str, rehearsal: Int) -> Sheet {
-  claim if succeeds { user.role >= Role.watcher.rank() }
+  claim succeeds
+    == (user.role >= Role.watcher.rank() and sightings.has_rehearsal(db, play_id, rehearsal))
+  claim if succeeds { sightings.is_the_sheet(db, play_id, rehearsal, result) }
 
   check_let_in(user)
   sightings.sheet(db, play_id, rehearsal)

@@ -31,7 +31,7 @@ pub spec fn is_faithful(db: State, now: Moment, may_direct: Bool, board: Board) 
 }
 
 // Each of the play's sections is there once, from front to back and then from left to right.
-spec fn are_the_sections(db: State, play_id: Str, sections: [Section]) -> Bool {
+pub spec fn are_the_sections(db: State, play_id: Str, sections: [Section]) -> Bool {
   are_saved = every section in sections {
     db.sections.row((play_id, section.id)) is some(saved)
       and section.details == saved.details
@@ -143,6 +143,33 @@ pub spec fn had_trouble(db: State, play_id: Str, moment_id: Str, section_id: Str
   any by: (Int, Text) {
     reported(db, play_id, moment_id, section_id, by) is some(verdict) and verdict != :clear
   }
+}
+
+// ## The counts that sighting_claims.stet uses
+// Each counts a verdict among the rows whose keys begin with `prefix`.
+
+pub spec fn times_in_rehearsal(
+  db: State,
+  prefix: (Text, Text, Text, Int),
+  verdict: Verdict,
+) -> Int {
+  db.reports.entries()
+    .count(row => (row.0.0, row.0.1, row.0.2, row.0.3) == prefix and row.1.verdict == verdict)
+}
+
+pub spec fn times_on_staging(db: State, prefix: (Text, Text, Text, Int), verdict: Verdict) -> Int {
+  db.history.entries()
+    .count(row => (row.0.0, row.0.1, row.0.2, row.0.3) == prefix and row.1.verdict == verdict)
+}
+
+pub spec fn times_in_history(
+  db: State,
+  prefix: (Text, Text, Text, Int, Int),
+  verdict: Verdict,
+) -> Int {
+  db.history.entries().count(
+    row => (row.0.0, row.0.1, row.0.2, row.0.3, row.0.4) == prefix and row.1.verdict == verdict
+  )
 }
 
 // ## What a board doesn't show

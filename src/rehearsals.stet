@@ -5,9 +5,15 @@ import ../share/rehearsal { Rehearsal }
 import ../share/sheet { Sheet }
 import ../share/staging { Label }
 import ./access
+import ./roles { Role }
+import ./sightings
 import ./state { State }
 
 export query sheet(user: User, db: State, play_id: Text, number: Int) -> Sheet {
+  claim succeeds
+    == (user.role >= Role.watcher.rank() and sightings.has_rehearsal(db, play_id, number))
+  claim if succeeds { sightings.is_the_sheet(db, play_id, number, result) }
+
   access.sheet_of(db, user, play_id, number)
 }
 

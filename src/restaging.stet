@@ -6,10 +6,15 @@ import ../share/staging { PastStaging, Spot, Staging }
 import ../share/verdicts { Sighting }
 import ./access
 import ./boards
+import ./roles { Role }
+import ./sightings
 import ./state { HistoryKey, ReportKey, State }
 
 // This isn't part of a board, since only a moment's own screen shows it.
 export query previous(user: User, db: State, play_id: Text, id: Text) -> List<Sighting> {
+  claim succeeds == (user.role >= Role.watcher.rank())
+  claim if succeeds { sightings.are_the_previous(db, play_id, id, result) }
+
   access.previous_staging(db, user, play_id, id)
 }
 
