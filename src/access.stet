@@ -11,7 +11,7 @@ import ./boards
 import ./reports { Viewpoint }
 import ./roles { Role }
 import ./sightings
-import ./state { Report, ReportKey, State }
+import ./state { HistoryKey, Report, ReportKey, State }
 
 pub fn is_director(user: User) -> Bool { user.role >= Role.director.rank() }
 pub fn is_admin(user: User) -> Bool { user.role >= Role.admin.rank() }
@@ -137,20 +137,78 @@ pub fn signed_troubles(
 ) -> List<(ReportKey, Report)> {
   claim succeeds == (user.role >= Role.watcher.rank())
   claim if succeeds {
-    every (key, _) in result {
-      key.0 == play_id
-        and key.3 == rehearsal
-        and (key.4 == user.id or user.role >= Role.director.rank())
+    every (key, report) in result { is_on_sheet_for(user, play_id, rehearsal, key, report) }
+  }
+
+  claim if fails refusal { check_let_in(user) fails usual and identical(refusal, usual) }
+
+  check_let_in(user)
+  past = past_troubles(db, user, play_id, rehearsal)
+  past.map(row => (state.report_key(row.0), row.1)) + current_troubles(db, user, play_id, rehearsal)
+}
+
+spec fn is_on_sheet_for(
+  user: User,
+  play_id: Str,
+  rehearsal: Int,
+  key: ReportKey,
+  report: Report,
+) -> Bool {
+  (key.0, key.3) == (play_id, rehearsal)
+    and report.verdict != :clear
+    and (key.4 == user.id or user.role >= Role.director.rank())
+}
+
+pub fn current_troubles(
+  db: State,
+  user: User,
+  play_id: Str,
+  rehearsal: Int,
+) -> List<(ReportKey, Report)> {
+  claim result.strictly_sorted((a, b) => a.0 < b.0)
+  claim every (key, report) in result {
+    identical(db.reports.row(key), some(report))
+      and is_on_sheet_for(user, play_id, rehearsal, key, report)
+  }
+
+  claim every key: ReportKey {
+    if db.reports.row(key) is some(report)
+        and is_on_sheet_for(user, play_id, rehearsal, key, report) {
+      any row in result { row.0 == key }
     }
   }
 
-  check_let_in(user)
-  past = db.history.all().under(play_id).to_list()
-  rows = past.map(((key, report)) => (state.report_key(key), report))
-    + db.reports.all().under(play_id).to_list()
-  rows.filter(((key, report)) => {
-    key.3 == rehearsal and report.verdict != :clear and (key.4 == user.id or is_director(user))
-  })
+  rows = db.reports.all().under(play_id).to_list()
+  prove rows.strictly_sorted((a, b) => a.0 < b.0)
+  rows.filter(row => row.0.3 == rehearsal and may_see_trouble(user, row.0.4, row.1))
+}
+
+pub fn past_troubles(
+  db: State,
+  user: User,
+  play_id: Str,
+  rehearsal: Int,
+) -> List<(HistoryKey, Report)> {
+  claim result.strictly_sorted((a, b) => a.0 < b.0)
+  claim every (key, report) in result {
+    identical(db.history.row(key), some(report))
+      and is_on_sheet_for(user, play_id, rehearsal, state.report_key(key), report)
+  }
+
+  claim every key: HistoryKey {
+    if db.history.row(key) is some(report)
+        and is_on_sheet_for(user, play_id, rehearsal, state.report_key(key), report) {
+      any row in result { row.0 == key }
+    }
+  }
+
+  rows = db.history.all().under(play_id).to_list()
+  prove rows.strictly_sorted((a, b) => a.0 < b.0)
+  rows.filter(row => row.0.4 == rehearsal and may_see_trouble(user, row.0.5, row.1))
+}
+
+fn may_see_trouble(user: User, watcher_id: Str, report: Report) -> Bool {
+  report.verdict != :clear and (watcher_id == user.id or is_director(user))
 }
 
 // This is empty if there's no note, or if the user may not read it.

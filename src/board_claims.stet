@@ -36,7 +36,7 @@ pub spec fn are_the_sections(db: State, play_id: Str, sections: [Section]) -> Bo
     db.sections.row((play_id, section.id)) is some(saved)
       and section.details == saved.details
       and section.placing == saved.placing
-      and section.history_count == db.history_count_from(play_id, section.id)
+      and section.history_count == min(history_from(db, play_id, section.id), 1 << 50)
   }
 
   are_all_there = every id: Text {
@@ -48,7 +48,12 @@ pub spec fn are_the_sections(db: State, play_id: Str, sections: [Section]) -> Bo
   are_saved and are_all_there and sections.strictly_sorted(is_listed_before)
 }
 
-spec fn is_listed_before(a: Section, b: Section) -> Bool {
+// An index counts no higher than 1 << 50, which no server's memory could hold.
+pub spec fn history_from(db: State, play_id: Str, section_id: Str) -> Int {
+  db.history.rows_with(it => it.section, (play_id, section_id)).size()
+}
+
+pub spec fn is_listed_before(a: Section, b: Section) -> Bool {
   if a.details.tier != b.details.tier { return Int(a.details.tier) < Int(b.details.tier) }
   if a.details.from != b.details.from { return Int(a.details.from) < Int(b.details.from) }
   a.id < b.id
@@ -62,7 +67,7 @@ spec fn are_the_moments(db: State, play_id: Str, moments: [SignedMoment]) -> Boo
       and moment.details == saved.details
       and moment.staging == saved.staging
       and moment.earlier == saved.earlier
-      and moment.history_count == db.history.count_under((play_id, moment.id))
+      and moment.history_count == db.history.count_in(:under((play_id, moment.id)))
   }
 
   are_all_there = every id: Text {
@@ -176,10 +181,27 @@ pub spec fn times_in_history(
 
 // Whether these differ only in who gave each verdict, when, and with what note.
 pub spec fn have_same_counts(one: State, other: State) -> Bool {
-  identical(other, State { ..one, reports: other.reports })
+  identical(other, State { ..one, reports: other.reports, history: other.history })
+    and have_same_counts_by_staging(one, other)
     and every at: (Text, Text, Text, Verdict) {
       times_given(one, at.0, at.1, at.2, at.3) == times_given(other, at.0, at.1, at.2, at.3)
     }
+}
+
+spec fn have_same_counts_by_staging(one: State, other: State) -> Bool {
+  has_as_much_history = every at: (Text, Text) {
+    one.history.count_in(:under(at)) == other.history.count_in(:under(at))
+      and history_from(one, at.0, at.1) == history_from(other, at.0, at.1)
+  }
+
+  has_same_totals = every at: ((Text, Text, Text, Int), Verdict) {
+    times_in_rehearsal(one, at.0, at.1) == times_in_rehearsal(other, at.0, at.1)
+      and times_on_staging(one, at.0, at.1) == times_on_staging(other, at.0, at.1)
+  }
+
+  has_as_much_history and has_same_totals and every at: ((Text, Text, Text, Int, Int), Verdict) {
+    times_in_history(one, at.0, at.1) == times_in_history(other, at.0, at.1)
+  }
 }
 
 pub proof fn only_counts_show(

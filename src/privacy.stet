@@ -8,9 +8,12 @@ import ../share/verdicts { Verdict }
 import ./access
 import ./boards
 import ./plays
+import ./rehearsals
 import ./reports { Viewpoint }
+import ./restaging
 import ./roles { Role }
-import ./state { Report, ReportKey, State }
+import ./sightings
+import ./state { History, HistoryKey, Report, ReportKey, State }
 
 type Reply<T, E> = sent(T) | refused(E)
 
@@ -22,15 +25,25 @@ fn reply_to<T, E>(call: fn() -> T fails E) -> Reply<T, E> {
 // ## The calls about reports
 // These replies stay the same when another person's report is added, changed or removed.
 
-// With no report, this removes the one that's there.
-pub data Secret { key: ReportKey, report: Report? }
+// With no report, this removes the one that's there. With a staging, it's in that staging's
+// history.
+pub data Secret { key: ReportKey, staging: Int?, report: Report? }
 
 fn Secret.is_kept_from(self, user: User) -> Bool {
   @key.4 != user.id and user.role < Role.director.rank()
 }
 
 fn Secret.save(self, edit db: State) {
-  if @report is some(report) { db.reports.put(@key, report) } else { db.reports.remove(@key) }
+  claim identical(db, State { ..old db, reports: db.reports, history: db.history })
+  claim db.reports.differs_only_at((old db).reports, @key)
+  claim db.history.differs_only_at((old db).history, state.history_key(@key, @staging else 0))
+
+  if @staging is some(staging) {
+    key = state.history_key(@key, staging)
+    if @report is some(report) { db.history.put(key, report) } else { db.history.remove(key) }
+  } else {
+    if @report is some(report) { db.reports.put(@key, report) } else { db.reports.remove(@key) }
+  }
 }
 
 pub fn mine_keeps(secret: Secret, edit db: State, user: User, at: Viewpoint) -> ProofOnly<Bool>
@@ -60,6 +73,32 @@ pub fn on_moment_keeps(secret: Secret, edit db: State, user: User, at: Viewpoint
   }
 
   after = reply_to(() => reports.on_moment(user, db, at.play_id, at.moment_id))
+  proof_only(identical(before, after))
+}
+
+pub fn on_sheet_keeps(secret: Secret, edit db: State, user: User, at: Viewpoint) -> ProofOnly<Bool>
+    fails nothing {
+  claim result
+
+  if not secret.is_kept_from(user) { return proof_only(true) }
+  current = access.current_troubles(db, user, at.play_id, at.rehearsal)
+  past = access.past_troubles(db, user, at.play_id, at.rehearsal)
+  rows_before = reply_to(() => access.signed_troubles(db, user, at.play_id, at.rehearsal))
+  before = reply_to(() => reports.on_sheet(user, db, at.play_id, at.rehearsal))
+  secret.save(edit db)
+  proof same_members_sorted(
+    current,
+    access.current_troubles(db, user, at.play_id, at.rehearsal),
+    (x, y) => x.0 < y.0,
+  )
+  proof same_members_sorted(
+    past,
+    access.past_troubles(db, user, at.play_id, at.rehearsal),
+    (x, y) => x.0 < y.0,
+  )
+  rows_after = reply_to(() => access.signed_troubles(db, user, at.play_id, at.rehearsal))
+  prove identical(rows_before, rows_after)
+  after = reply_to(() => reports.on_sheet(user, db, at.play_id, at.rehearsal))
   proof_only(identical(before, after))
 }
 
@@ -133,15 +172,26 @@ fn own_report(db: State, user: User, at: Viewpoint) -> Report? {
   db.reports.get((at.play_id, at.moment_id, at.section_id, at.rehearsal, user.id))
 }
 
-// ## The calls about plays
+// ## The calls about plays, sheets and earlier stagings
 // These show how many gave each verdict. They stay the same when a report's note, time or watcher
 // changes.
 
 // A report as it might have been. It keeps its moment, its section, its rehearsal and its verdict.
-pub data Disguise { key: ReportKey, watcher: Text, report: Report }
+// With a staging, it's in that staging's history.
+pub data Disguise { key: ReportKey, staging: Int?, watcher: Text, report: Report }
 
 // Returns false, and changes nothing, if this would change a verdict or replace another report.
 fn Disguise.save(self, edit db: State) -> Bool {
+  claim boards.have_same_counts(old db, db)
+
+  if @staging is some(staging) {
+    @save_in_history(edit db, staging)
+  } else {
+    @save_in_reports(edit db)
+  }
+}
+
+fn Disguise.save_in_reports(self, edit db: State) -> Bool {
   claim boards.have_same_counts(old db, db)
 
   new_key: ReportKey = (@key.0, @key.1, @key.2, @key.3, @watcher)
@@ -150,6 +200,91 @@ fn Disguise.save(self, edit db: State) -> Bool {
   db.reports.remove(@key)
   db.reports.put(new_key, @report)
   true
+}
+
+fn Disguise.save_in_history(self, edit db: State, staging: Int) -> Bool {
+  claim boards.have_same_counts(old db, db)
+
+  key: HistoryKey = (@key.0, @key.1, @key.2, staging, @key.3, @key.4)
+  new_key: HistoryKey = (@key.0, @key.1, @key.2, staging, @key.3, @watcher)
+  if db.history.get(key)?.verdict != @report.verdict { return false }
+  if new_key != key and db.history.has(new_key) { return false }
+  db.history.remove(key)
+  db.history.put(new_key, @report)
+  prove every at: (Text, Text) {
+    boards.history_from(old db, at.0, at.1) == boards.history_from(db, at.0, at.1)
+  }
+
+  prove every at: ((Text, Text, Text, Int), Verdict) {
+    boards.times_on_staging(old db, at.0, at.1) == boards.times_on_staging(db, at.0, at.1)
+  } by {
+    count_is_kept(
+      (old db).history,
+      db.history,
+      key,
+      new_key,
+      row => (row.0.0, row.0.1, row.0.2, row.0.3) == at.0 and row.1.verdict == at.1,
+    )
+  }
+
+  prove every at: ((Text, Text, Text, Int, Int), Verdict) {
+    boards.times_in_history(old db, at.0, at.1) == boards.times_in_history(db, at.0, at.1)
+  } by {
+    count_is_kept(
+      (old db).history,
+      db.history,
+      key,
+      new_key,
+      row => (row.0.0, row.0.1, row.0.2, row.0.3, row.0.4) == at.0 and row.1.verdict == at.1,
+    )
+  }
+
+  true
+}
+
+// One row has taken another's place, and they're both counted or neither is.
+proof fn count_is_kept(
+  before: History,
+  after: History,
+  key: HistoryKey,
+  new_key: HistoryKey,
+  is_counted: fn((HistoryKey, Report)) -> Bool,
+) {
+  require before.row(key) is some(was)
+    and after.row(new_key) is some(now)
+    and is_counted((key, was)) == is_counted((new_key, now))
+  require every other: HistoryKey {
+    identical(
+      if other == key { none } else { before.row(other) },
+      if other == new_key { none } else { after.row(other) },
+    )
+  }
+
+  claim before.entries().count(is_counted) == after.entries().count(is_counted)
+
+  same_members_sorted(
+    before.entries().filter(row => row.0 != key),
+    after.entries().filter(row => row.0 != new_key),
+    (a, b) => a.0 < b.0,
+  )
+  count_without(before, key, is_counted)
+  count_without(after, new_key, is_counted)
+}
+
+proof fn count_without(
+  history: History,
+  key: HistoryKey,
+  is_counted: fn((HistoryKey, Report)) -> Bool,
+) {
+  require history.row(key) is not none
+  claim history.row(key) is some(report)
+    and history.entries().count(is_counted)
+      == history.entries().filter(row => row.0 != key).count(is_counted)
+        + Int(is_counted((key, report)))
+
+  rows = history.entries()
+  at = rows.find_where(row => row.0 == key) else return
+  count_differs_at(rows, at, is_counted, row => row.0 != key and is_counted(row))
 }
 
 pub fn one_keeps(
@@ -180,6 +315,43 @@ pub fn list_keeps(secret: Disguise, edit db: State, user: User, now: Now) -> Pro
   after = reply_to(() => plays.list(user, now, db))
   proof if before is :sent(a) and after is :sent(b) {
     boards.only_counts_show_in_all(old db, db, now, user.role >= Role.director.rank(), a, b)
+  }
+
+  proof_only(identical(before, after))
+}
+
+pub fn sheet_keeps(
+  secret: Disguise,
+  edit db: State,
+  user: User,
+  id: Text,
+  number: Int,
+) -> ProofOnly<Bool> fails nothing {
+  claim result
+
+  before = reply_to(() => rehearsals.sheet(user, db, id, number))
+  if not secret.save(edit db) { return proof_only(true) }
+  after = reply_to(() => rehearsals.sheet(user, db, id, number))
+  proof if before is :sent(a) and after is :sent(b) {
+    sightings.only_counts_show_on_sheet(old db, db, id, number, a, b)
+  }
+
+  proof_only(identical(before, after))
+}
+
+pub fn previous_keeps(
+  secret: Disguise,
+  edit db: State,
+  user: User,
+  at: Viewpoint,
+) -> ProofOnly<Bool> fails nothing {
+  claim result
+
+  before = reply_to(() => restaging.previous(user, db, at.play_id, at.moment_id))
+  if not secret.save(edit db) { return proof_only(true) }
+  after = reply_to(() => restaging.previous(user, db, at.play_id, at.moment_id))
+  proof if before is :sent(a) and after is :sent(b) {
+    sightings.only_counts_show_in_previous(old db, db, at.play_id, at.moment_id, a, b)
   }
 
   proof_only(identical(before, after))

@@ -31,6 +31,7 @@ pub spec fn has_rehearsal(db: State, play_id: Str, number: Int) -> Bool {
 }
 
 pub spec fn is_the_sheet(db: State, play_id: Str, number: Int, sheet: Sheet) -> Bool {
+  opaque
   play = db.plays.row(play_id) else return false
   (play.closed + [play.rehearsal]).first_where(it => it.number == number) == sheet.rehearsal
     and boards.are_the_sections(db, play_id, sheet.sections)
@@ -52,20 +53,50 @@ spec fn are_the_moments(
     (moment.id, moment.number, moment.staging) == (id, index + 1, saved.staging.number)
       and moment.details == saved.details
       and moment.signer_key == state.as_it_reads(saved.details.signer)
-      and moment.sightings == watched_up_to(db, entry, sections, entry.current)
+      and are_the_sightings(db, entry, sections, entry.current, moment.sightings)
   }
 }
 
-// The stagings up to `last`, oldest first, each from the sections that reported on it.
-spec fn watched_up_to(db: State, entry: Entry, sections: [Section], last: Int) -> [Sighting] {
-  if last < 1 { return [] }
-  all = sections.map(it => Sighting {
-    staging: last,
-    section_id: it.id,
-    tally: tally_of(db, entry, it.id, last),
-  })
+// Each section that reported on one of the stagings up to `last` is there once for that staging.
+spec fn are_the_sightings(
+  db: State,
+  entry: Entry,
+  sections: [Section],
+  last: Int,
+  sightings: [Sighting],
+) -> Bool {
+  are_right = every seen in sightings {
+    1 <= seen.staging <= last and is_reported(db, entry, sections, seen)
+  }
 
-  watched_up_to(db, entry, sections, last - 1) + all.filter(sighting => sighting.tally.total() > 0)
+  are_all_there = every staging in 1..=last {
+    every section in sections {
+      if any verdict: Verdict { times_on_sheet(db, entry, section.id, staging, verdict) > 0 } {
+        any seen in sightings { seen.staging == staging and seen.section_id == section.id }
+      }
+    }
+  }
+
+  are_right
+    and are_all_there
+    and sightings.strictly_sorted((a, b) => is_listed_before(sections, a, b))
+}
+
+spec fn is_reported(db: State, entry: Entry, sections: [Section], seen: Sighting) -> Bool {
+  is_in_house = any section in sections { section.id == seen.section_id }
+  is_in_house and seen.tally.total() > 0 and every verdict: Verdict {
+    seen.tally.count(verdict) == times_on_sheet(db, entry, seen.section_id, seen.staging, verdict)
+  }
+}
+
+// By staging, oldest first, and then in the order of the house.
+spec fn is_listed_before(sections: [Section], a: Sighting, b: Sighting) -> Bool {
+  if a.staging != b.staging { return a.staging < b.staging }
+  place_of(sections, a.section_id) < place_of(sections, b.section_id)
+}
+
+spec fn place_of(sections: [Section], id: Str) -> Int {
+  sections.find_where(it => it.id == id) else -1
 }
 
 // This counts the reports of the entry's rehearsal, and of no other.
@@ -81,5 +112,99 @@ spec fn times_on_sheet(
     boards.times_in_rehearsal(db, (play_id, moment_id, section_id, rehearsal), verdict)
   } else {
     boards.times_in_history(db, (play_id, moment_id, section_id, staging, rehearsal), verdict)
+  }
+}
+
+// ## What neither of them shows
+
+proof fn tallies_go_by_counts(a: Tally, b: Tally) {
+  require every verdict: Verdict { a.count(verdict) == b.count(verdict) }
+  claim a == b
+
+  prove Verdict.all.all(verdict => a.count(verdict) == b.count(verdict))
+}
+
+pub proof fn only_counts_show_in_previous(
+  one: State,
+  other: State,
+  play_id: Str,
+  moment_id: Str,
+  a: [Sighting],
+  b: [Sighting],
+) {
+  require boards.have_same_counts(one, other)
+  require are_the_previous(one, play_id, moment_id, a)
+    and are_the_previous(other, play_id, moment_id, b)
+  claim identical(a, b)
+
+  prove every i, seen in a { seen == b[i] } by {
+    prove seen.section_id == b[i].section_id
+    tallies_go_by_counts(seen.tally, b[i].tally)
+  }
+}
+
+pub proof fn only_counts_show_on_sheet(
+  one: State,
+  other: State,
+  play_id: Str,
+  number: Int,
+  a: Sheet,
+  b: Sheet,
+) {
+  require boards.have_same_counts(one, other)
+  require is_the_sheet(one, play_id, number, a) and is_the_sheet(other, play_id, number, b)
+  claim identical(a, b)
+
+  same_members_sorted(a.sections, b.sections, boards.is_listed_before)
+  prove identical(one.moments_in_order(play_id), other.moments_in_order(play_id))
+  prove every i, moment in a.moments { identical(moment, b.moments[i]) } by {
+    entry = Entry { play_id, moment_id: moment.id, current: moment.staging, rehearsal: number }
+    sightings_agree(one, other, entry, a.sections, moment.sightings, b.moments[i].sightings)
+  }
+}
+
+proof fn sightings_agree(
+  one: State,
+  other: State,
+  entry: Entry,
+  sections: [Section],
+  a: [Sighting],
+  b: [Sighting],
+) {
+  require boards.have_same_counts(one, other)
+  require are_the_sightings(one, entry, sections, entry.current, a)
+    and are_the_sightings(other, entry, sections, entry.current, b)
+  claim identical(a, b)
+
+  prove every seen in a { b.has(seen) } by { is_among(one, other, entry, sections, seen, b) }
+  prove every seen in b { a.has(seen) } by { is_among(other, one, entry, sections, seen, a) }
+
+  same_members_sorted(a, b, (x, y) => is_listed_before(sections, x, y))
+}
+
+proof fn is_among(
+  one: State,
+  other: State,
+  entry: Entry,
+  sections: [Section],
+  seen: Sighting,
+  all: [Sighting],
+) {
+  require every verdict: Verdict {
+    times_on_sheet(one, entry, seen.section_id, seen.staging, verdict)
+      == times_on_sheet(other, entry, seen.section_id, seen.staging, verdict)
+  }
+
+  require 1 <= seen.staging <= entry.current and is_reported(one, entry, sections, seen)
+  require are_the_sightings(other, entry, sections, entry.current, all)
+  claim all.has(seen)
+
+  prove Verdict.all.any(verdict => seen.tally.count(verdict) > 0)
+  prove every it in all {
+    it.staging != seen.staging or it.section_id != seen.section_id or it == seen
+  } by {
+    if it.staging == seen.staging and it.section_id == seen.section_id {
+      tallies_go_by_counts(it.tally, seen.tally)
+    }
   }
 }

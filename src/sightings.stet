@@ -2,7 +2,6 @@
 // that, and sighting_claims.stet says what it has to be.
 part sighting_claims
 
-import calls
 import ../share/board { Section }
 import ../share/sheet { Sheet, SheetMoment }
 import ../share/verdicts { Sighting, Tally, Verdict }
@@ -27,14 +26,13 @@ pub fn sheet(db: State, play_id: Str, number: Int) -> Sheet {
   claim succeeds == has_rehearsal(db, play_id, number)
   claim if succeeds { is_the_sheet(db, play_id, number, result) }
 
-  play = db.play(play_id)
-  rehearsal = (play.closed + [play.rehearsal]).first_where(it => it.number == number)
-    else fail calls.not_found("This play has had no such rehearsal.")
+  rehearsal = db.rehearsal(play_id, number)
   sections = boards.sections_of(db, play_id)
   Sheet { rehearsal, sections, moments: moments_of(db, play_id, number, sections) }
 }
 
 fn moments_of(db: State, play_id: Str, rehearsal: Int, sections: [Section]) -> List<SheetMoment> {
+  proved require sections.all_distinct(section => section.id)
   claim are_the_moments(db, play_id, rehearsal, sections, result)
 
   var moments = List<SheetMoment>()
@@ -60,22 +58,41 @@ fn moments_of(db: State, play_id: Str, rehearsal: Int, sections: [Section]) -> L
 data Entry { play_id: Text, moment_id: Text, current: Int, rehearsal: Int }
 
 fn sightings_of(db: State, entry: Entry, sections: [Section]) -> List<Sighting> {
-  claim result == watched_up_to(db, entry, sections, entry.current)
+  proved require sections.all_distinct(section => section.id)
+  claim are_the_sightings(db, entry, sections, entry.current, result)
 
   var found = List<Sighting>()
   for staging in 1..=entry.current {
-    invariant found == watched_up_to(db, entry, sections, staging - 1)
+    invariant are_the_sightings(db, entry, sections, staging - 1, found)
 
-    all = sections.map(it => Sighting {
-      staging,
-      section_id: it.id,
-      tally: tally_of(db, entry, it.id, staging),
-    })
-
-    found.append(all.filter(sighting => sighting.tally.total() > 0))
+    found.append(on_staging(db, entry, sections, staging))
   }
 
   found
+}
+
+fn on_staging(db: State, entry: Entry, sections: [Section], staging: Int) -> List<Sighting> {
+  proved require sections.all_distinct(section => section.id)
+  claim every seen in result {
+    seen.staging == staging and is_reported(db, entry, sections, seen)
+  }
+
+  claim result.strictly_sorted((a, b) => is_listed_before(sections, a, b))
+  claim every section in sections {
+    if any verdict: Verdict { times_on_sheet(db, entry, section.id, staging, verdict) > 0 } {
+      any seen in result { seen.section_id == section.id }
+    }
+  }
+
+  all = sections.map(it => Sighting {
+    staging,
+    section_id: it.id,
+    tally: tally_of(db, entry, it.id, staging),
+  })
+
+  prove every i, seen in all { place_of(sections, seen.section_id) == i }
+  prove all.strictly_sorted((a, b) => is_listed_before(sections, a, b))
+  all.filter(sighting => sighting.tally.total() > 0)
 }
 
 fn tally_of(db: State, entry: Entry, section_id: Str, staging: Int) -> Tally {

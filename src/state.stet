@@ -107,6 +107,12 @@ pub fn State.play(self, id: Str) -> Play {
   @plays.get(id) else fail calls.not_found("That play has been removed.")
 }
 
+pub fn State.rehearsal(self, play_id: Str, number: Int) -> Rehearsal {
+  play = @play(play_id)
+  (play.closed + [play.rehearsal]).first_where(it => it.number == number)
+    else fail calls.not_found("This play has had no such rehearsal.")
+}
+
 pub fn State.section(self, play_id: Str, id: Str) -> Section {
   @sections.get((play_id, id)) else fail calls.not_found("That section has been removed.")
 }
