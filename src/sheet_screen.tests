@@ -2,12 +2,16 @@
 import calls
 import test_tabs { BrowserTab, css, wait }
 import server/scenarios { TestClient, kill, start }
+import ../share/house { SectionName, Side, Tier }
 import ./account { signed_in }
 import ./company { Show, anns_note, noted_rehearsal }
 import ./main { play }
-import ./people { invited }
+import ./moments
+import ./people { director, invited }
+import ./plays
 import ./reports
 import ./run_through
+import ./sections
 
 with scenarios, test_tabs
 
@@ -218,5 +222,33 @@ test "a sheet prints as it's narrowed, with no menus" {
     expect counts(tab) == "{whole} | {vow}" and tab.is_visible("Only what Miranda signs.")
     expect tab.is_visible("The Tempest") and tab.is_visible(anns_note)
     expect tab.texts(css("nav, select, input, button, .on-stage-bar")) == []
+  })
+}
+
+// test/full_house.py does this for 30 rehearsals, without the page.
+test "a sheet for 20 sections and 150 moments has all of its 900 troubles" {
+  set_time_limit(5m)
+  play(() => {
+    dee = director()
+    show = Show { dee, id: dee.send(Server.plays.add(company.tempest)) }
+    var section_ids = List<Text>()
+    for tier in Tier.all {
+      for side in Side.all {
+        details = company.section_at(SectionName("{tier.label} {side.label}"), 10, tier, side)
+        section_ids.push(dee.send(Server.sections.add(show.id, details)))
+      }
+    }
+
+    for _ in 0..150 {
+      moment_id = dee.send(Server.moments.add(show.id, company.moment_called("Vow"), :center))
+      for section_id in section_ids[..6] {
+        at = reports.Viewpoint { play_id: show.id, moment_id, section_id, placing: 1, rehearsal: 1 }
+        dee.send(Server.reports.mark(at, 1, :blocked))
+      }
+    }
+
+    tab = open_sheet(show, dee, 1)
+    expect tab.texts(css(".watched")) == ["900 of 3,000 sightlines watched"]
+    expect tab.count(css(".sheet .verdict")) == 900 and tab.count(css(".sheet .signed")) == 900
   })
 }

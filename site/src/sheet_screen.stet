@@ -35,7 +35,9 @@ view SheetScreen(
   <section class="stack sheet">
     <hgroup>
       <h2>{@found.rehearsal.name()}</h2>
-      <p class="watched">"{@coverage.watched} of {@coverage.sightlines} sightlines watched"</p>
+      <p class="watched">
+        "{@coverage.watched.with_commas()} of {@coverage.sightlines.with_commas()} sightlines watched"
+      </p>
       <Began rehearsal={@found.rehearsal}/>
     </hgroup>
     <div class="row controls">
