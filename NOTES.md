@@ -116,8 +116,8 @@ One server is for one company.
   same, as sections' names do, "Who reported what" and a sheet show a director each one's email address.
   That's so even if the other has reported nothing, or is disabled.
 - A watcher who is disabled can't sign in. Their verdicts still count, since they did watch.
-- Every watcher sees each section's counts as they change, though a lone watcher's verdict can then be
-  guessed.
+- Every watcher sees each section's counts as they change, and on each sheet, though a lone watcher's
+  verdict can then be guessed.
 - In a play with no sections, a moment says "No sections yet". In one with no moments, a section says
   "No moments yet."
 - A verdict that can't reach the server within 30 seconds is dropped, and its watcher is told which.

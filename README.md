@@ -6,9 +6,13 @@ away. The app draws a seating diagram for every moment, follows each section thr
 shows what needs restaging, the longest run that a section misses, and where nobody has watched yet.
 During a run-through, the director can show every watcher which moment is on stage.
 
+A play is rehearsed many times, and the verdicts of all its rehearsals count together. Each rehearsal
+has a sheet of the trouble that was reported in it, which can be narrowed and printed. A restaged
+moment's reports stay on their sheets as history, and its screen shows whether the restaging helped.
+
 [NOTES.md](NOTES.md) has the rules, and who may see and do what.
 
-Restaging a moment, or moving a section, clears its reports. A watcher who had it on their marking
+Restaging a moment, or moving a section, clears its verdicts. A watcher who had it on their marking
 screen then has to say that they've watched the new staging, or are sitting in the new place. Someone
 who opens it for the first time on a browser isn't asked. The app can't know what they remember, so
 they could still mark it from an earlier staging, or from the old seats.
@@ -31,10 +35,17 @@ of a call that panics.
 - Anyone who has been let in gets every play, and nobody else gets one, or any report.
 - A play comes with each of its sections once, from front to back, and each of its moments once, in
   the order of the story.
-- For each moment and section, it has the number of saved reports that gave each verdict. The section
-  is clear just when someone reported from there and nobody reported trouble, and lost just when
-  someone did report trouble.
-- A watcher gets each of their own reports from the section that they ask about.
+- For each moment and section, it has the number of saved reports that gave each verdict, from every
+  rehearsal and never from history. The section is clear just when someone reported from there and
+  nobody reported trouble, and lost just when someone did report trouble.
+- A watcher gets each of their own reports in the current rehearsal, from the section that they ask about.
+- Anyone who has been let in gets the sheet of each rehearsal that a play has had. For each moment,
+  staging and section, it has the number of that rehearsal's reports that gave each verdict, history
+  included, and no other rehearsal's. They come in the order of the story, then of the stagings, and
+  then of the house.
+- The names and notes for a sheet come only from that rehearsal's reports of trouble. That none is left
+  out, and that each is shown under the right count, is only tested.
+- For the staging before a moment's current one, each section has the counts of its history.
 
 **What the page works out from that**
 - A moment's diagram picks the shade for "clear" or "unwatched" just when the section is that.
@@ -47,73 +58,90 @@ of a call that panics.
   is the longest of any section's.
 - "Where nobody has watched yet" has just the sections with an unwatched moment, the neediest first,
   and just their unwatched moments. The share that has been watched is 100% only when none is left.
+- Given a section's two tallies, it's "Fixed" just when the earlier is lost and the later is clear.
+  Matching the earlier tallies to their sections is only tested.
+- A narrowed sheet has just the moments with that signer and that kind of trouble. Whether two signers'
+  names count as the same is only tested.
 
-The diagram of a whole play on the first screen, and the "To restage" filter, are only tested.
+The diagram of a whole play on the first screen, the "To restage" filter, and a sheet's count of
+sightlines are only tested.
 
 **What each change does**
-- A verdict is accepted just when its watcher has been let in, and it names both the moment's current
-  staging and the section's current *placing*, a number that goes up at each move. It's saved as it
-  was given, and changes no other report. That the page names the staging which the watcher saw, and
-  the placing that they sat in, is only tested.
+- A verdict is accepted just when its watcher has been let in, and it names the current rehearsal, the
+  moment's current staging and the section's current *placing*, a number that goes up at each move.
+  It's saved as it was given, and changes no other report, not even its watcher's from another
+  rehearsal. That the page names the rehearsal and the staging which the watcher saw, and the placing
+  that they sat in, is only tested.
 - A note is accepted on the same terms, if its writer has a verdict there and the note hasn't changed
   since they saw it. A note never changes a verdict, and a changed verdict keeps its note.
+- Taking back a verdict from a closed rehearsal is accepted on the same terms, but for the rehearsal. It
+  removes the caller's own report and changes nothing else. That the page asks first is only tested.
+- A director's start of a rehearsal is accepted just when it names the current one. It closes that one,
+  ends "On stage now", and changes no report, section or moment.
 - A director's restaging is accepted just when it names the current staging. It replaces that staging,
-  clears all of that moment's reports, and changes nothing else.
+  turns all of that moment's reports into history just as they were, and changes nothing else.
 - A new moment goes last, and a moved one goes just where it was put. The others keep their order, and
   all keep their verdicts. So does a moment that's reworded.
 - A section that only gets a new name or number of seats keeps every report. Any other edit is a move,
-  which clears all of that section's reports, raises its placing, and changes no other row. A move is
-  refused unless it would clear just as many reports as the page says that the director was warned of,
+  which deletes all of that section's reports and history, raises its placing, and changes no other row.
+  A move is refused unless it would delete just as many as the page says that the director was warned of,
   and a refused edit changes nothing. That the page gives that warning is only tested.
 - Removing a play, a section or a moment removes all that belongs to it, and nothing else. It's refused
-  if a section, a moment or a staging that would go isn't as the director's page last had it. That a
-  new report stops it is only tested, and so is that a good removal or rewording is accepted.
+  if a section, a moment, a staging or the current rehearsal would go, and isn't as the director's page
+  last had it. That a new report stops it is only tested, and so is that a good removal or rewording is
+  accepted.
 - A section that a director adds or edits is refused if another has its name or its place. Whether two
   names count as the same is only tested. The rule is also checked on every save, and the sample play
   has only that check. A release's start checks the saved names too, for those that differ only in
   capitals or in the space around them.
 
 **What no mutation can do,** including any that's added later
-- Leave a report on any staging but the current one, or leave a row whose play, section or moment has
-  gone. Rows that another release saved are checked for that when the server starts, and not proved.
-- Change a staging without raising its number and clearing that moment's reports.
-- Move a section without raising its placing and clearing its reports, or change its placing without
-  moving it. A release that moves saved sections as it upgrades them isn't checked for that.
+- Leave a report on any staging but the current one, or history on any but an earlier one, or leave a
+  row whose play, section or moment has gone. Rows that another release saved are checked for that when
+  the server starts, and not proved.
+- Reopen, relabel or skip a rehearsal, or make or edit a report in any but the current one.
+- Change a staging without raising its number and turning that moment's reports into history.
+- Make history in any other way, edit it, or remove it while its moment and its section's place remain.
+- Move a section without raising its placing and deleting its reports and history, or change its placing
+  without moving it. A release that moves saved sections as it upgrades them isn't checked for that.
 - Let someone make or change another person's report. One can remove another's only by restaging or
   removing its moment, by moving or removing its section, or by removing its play.
 - Change a play, a section or a moment for anyone but a director, or a report for someone who is waiting.
 
 **What a watcher can't learn**
-- The four calls about reports give a watcher the same reply, or the same refusal, whatever anyone
-  else has reported. The two about plays give the same whoever gave each verdict, when, and with
+- The six calls about reports give a watcher the same reply, or the same refusal, whatever anyone
+  else has reported, history included. The four that give counts, for plays, sheets and earlier
+  stagings, give the same whoever gave each verdict, at whatever time in its rehearsal, and with
   whatever note.
 - Only one function can open a saved note, and only for the note's owner or a director.
 
-Those proofs cover the six calls in src/privacy.stet, and the other routes are only tested for leaks.
+Those proofs cover the ten calls in src/privacy.stet, and the other routes are only tested for leaks.
 They don't cover timing. Nor can they stop a guess: the counts are live, so a watcher who sees someone
-sitting alone in a section can tell what that person reported.
+sitting alone in a section can tell what that person reported. A sheet lets them tell afterward, too.
 
 That only a director can set someone else's name is checked on every save, and isn't proved.
 
 The rest is only tested, by `stet test`. That includes accounts and roles, sending the replies as JSON,
 the names, addresses and notes in a director's list of reports, that no watcher is sent another's
 address, the order of moments that lose as many seats, and how the page words and draws what it has
-worked out. That a name stays inside its wedge is measured in Chromium alone. A plain model is compared
-with the server while moments and sections are added, moved, marked, restaged and removed. The tests
-also try late, lost and simultaneous calls, in a few orders each, restarts, and data from an earlier
-release. `stet test --scripts` adds the built server, with 2,000 verdicts, and its start on saved names.
+worked out. That a name stays inside its wedge, the layout on a phone and a sheet's printout are tried in
+Chromium alone. A plain model is compared with the server while rehearsals are started, and moments and
+sections are added, moved, marked, restaged and removed. The tests also try late, lost and simultaneous
+calls, in a few orders each, restarts, and data from an earlier release. `stet test --scripts` adds the
+built server, with 27,000 reports in 30 rehearsals, and its start on saved names.
 
 ## The code
 - share/ has what the verdicts add up to, as plain functions. Start with verdicts.stet and runs.stet.
 - src/ is the server. state.stet has what's saved, rules.stet says how it may change, and access.stet
-  says who sees it. board_claims.stet and privacy.stet are only for proofs. The scenes in the .tests
+  says who sees it. boards.stet adds up the current stagings, and sightings.stet the sheets and the
+  earlier stagings. Their _claims files and privacy.stet are only for proofs. The scenes in the .tests
   files share the play in company.tests.
 - site/src/ is the page, with a file for each screen. fan.stet and diagram.stet draw the seating.
 - After changing a saved type, run `stet accept`, and commit what it writes.
 
-The page uses Stet's look, data_table, sortable, dialog, menus, toasts, tooltips and icons. It leaves
-out tabs, since each of a play's screens needs an address that can be linked to. It leaves out
-zoomable, since a diagram has at most 20 sections, and a tap on one has to choose it.
+The page uses Stet's look, data_table, sortable, zoomable, dialog, menus, toasts, tooltips and icons. It
+leaves out tabs, since each of a play's screens needs an address that can be linked to. A sheet isn't a
+data_table, since it nests moments, stagings, sections and notes in one fixed order.
 
 ## Putting it online
 Stet's pages are experimental, and `stet doc KNOWN.pages` lists their known bugs.
@@ -122,6 +150,6 @@ For a hosting service, run `stet release --verify --target x86_64-linux-gnu` and
 - HOST=0.0.0.0 serves other machines, and PORT is 8080 by default. HOSTS lists the names that people call it by, separated by commas, such as notes.example.com or a router's nas.lan or nas.fritz.box. The server refuses any other, apart from an address or a local name such as localhost.
 - STET_BEHIND_PROXY=https says that a proxy in front of it handles TLS. With no proxy, as on a local network, set it to `none`. Passwords and cookies then travel unencrypted.
 - DATA is the folder that it saves in, which has to be on a disk that lasts. After the first start, set DATA_THERE=1, so that it won't start empty if that disk is missing. Back it up with `out/backup --from FOLDER --to NEW_FOLDER`, and never with cp.
-- Back up before an upgrade. This release opens earlier data, but one from before sections had a placing may refuse what this one has saved.
+- Back up before an upgrade. This release opens earlier data, and converts its reports as it starts, so going back to one from before rehearsals takes that backup. A page that was open during that upgrade has to be reloaded before it can mark anything.
 - ADMIN_EMAIL and ADMIN_PASSWORD add an admin. Use an address that's yours, since its mail can reset the password. If no admin can sign in, a new address adds another.
 - SMTP is the mail relay's HOST:PORT, and SMTP_LOGIN is user:password@HOST if it needs a login. MAIL_FROM is the sender's address, and SITE_URL is where a mail's links lead.
