@@ -43,8 +43,8 @@ of a call that panics.
   staging and section, it has the number of that rehearsal's reports that gave each verdict, history
   included, and no other rehearsal's. They come in the order of the story, then of the stagings, and
   then of the house.
-- The names and notes for a sheet come only from that rehearsal's reports of trouble. That none is left
-  out, and that each is shown under the right count, is only tested.
+- The signed reports for a sheet are all of trouble in that rehearsal, and a watcher's are all their own.
+  That they're as they were saved, with none left out and each under the right count, is only tested.
 - For the staging before a moment's current one, each section has the counts of its history.
 
 **What the page works out from that**
@@ -74,7 +74,7 @@ sightlines are only tested.
   that they sat in, is only tested.
 - A note is accepted on the same terms, if its writer has a verdict there and the note hasn't changed
   since they saw it. A note never changes a verdict, and a changed verdict keeps its note.
-- Taking back a verdict from a closed rehearsal is accepted on the same terms, but for the rehearsal. It
+- A later taking back is accepted on a verdict's terms, except that it has to name a closed rehearsal. It
   removes the caller's own report and changes nothing else. That the page asks first is only tested.
 - A director's start of a rehearsal is accepted just when it names the current one. It closes that one,
   ends "On stage now", and changes no report, section or moment.

@@ -88,6 +88,13 @@ export query on_moment(
 // The reports behind the trouble on a rehearsal's sheet.
 export query on_sheet(user: User, db: State, play_id: Text, rehearsal: Int) -> List<SignedReport> {
   claim if succeeds { user.role >= Role.watcher.rank() }
+  claim if succeeds {
+    every sent in result {
+      sent.rehearsal == rehearsal
+        and sent.verdict != :clear
+        and (sent.watcher_id == user.id or user.role >= Role.director.rank())
+    }
+  }
 
   access.signed_troubles(db, user, play_id, rehearsal).map(row => signed(db, user, row.0, row.1))
 }
