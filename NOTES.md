@@ -1,9 +1,8 @@
 # Notes
 
 ## Open questions
-- Should a sheet also show a note that was left on a "clear" verdict? It lists only trouble, so it
-  doesn't. Such a note is in "Who reported what" until its moment is restaged, and is then saved as
-  history but shown nowhere.
+- Should "Mark the rest clear" count as saying that the watcher has seen a new staging? For now it
+  doesn't. It leaves out, and names, each restaged moment that they still have to answer for.
 
 ## Rules that must always hold
 
@@ -45,6 +44,8 @@ One server is for one company.
 18. History never makes a section clear, lost or watched for the current staging. Nobody can edit it or
     take it back.
 19. A sheet shows just what was reported in its rehearsal, and never gives a watcher another's name or note.
+20. "Mark the rest clear" never changes or removes a verdict or a note that anyone has already given.
+21. It marks nothing outside the chosen moments, and nothing from another section.
 
 ## Other rules that a user would notice
 - A house has four tiers and five places across, and a section covers one or more neighboring places
@@ -75,6 +76,16 @@ One server is for one company.
 - A watcher has one verdict and note for each moment and section in each rehearsal. Until that's closed,
   they may change it, even from trouble to "clear". The marking screen names the current rehearsal, and
   shows only its marks.
+- "Mark the rest clear" follows the last moment on the marking screen, while the watcher has something
+  unmarked from that section in this rehearsal. A tap that's still being saved counts as a mark.
+- It asks which moments they watched, from one to another, both included, and starts as the whole play.
+  It says how many it would mark, and can't be confirmed if that's none or the first comes after the last.
+- Confirming gives each of those an ordinary "clear", whatever anyone else has said, and the screen says
+  how many were marked. One that they've marked meanwhile, or that has been removed, is skipped.
+- That question is about the play as it stood when it was asked. A moment that's then added, moved into
+  the chosen stretch or taken back isn't marked.
+- The rest are saved together or not at all. They're all refused, with the reason, if the rehearsal has
+  closed, the section has been moved, or one of them is restaged before they arrive.
 - Verdicts from all rehearsals count together, so trouble in one outweighs "clear" in a later one.
 - Starting a rehearsal closes the current one and ends "On stage now". Its label is optional, and has up
   to 60 characters. If two directors close the same rehearsal, the second is refused.
@@ -86,6 +97,7 @@ One server is for one company.
 - A sheet counts a sightline once, on however many stagings it was watched, out of those that the play has
   now. It lists trouble by moment in story order, then by staging, oldest first, then by section in house
   order. It uses today's titles, signers and names.
+- A sheet lists only trouble, so a note on a "clear" stays off it.
 - A sheet can be narrowed to one signer, to "too dim", or both, and prints that way. Signers' names match
   as sections' names do. Narrowing doesn't change its count of sightlines.
 - A sheet with no reports says that nothing was watched, and never that there was no trouble. So does one
@@ -121,6 +133,7 @@ One server is for one company.
 - In a play with no sections, a moment says "No sections yet". In one with no moments, a section says
   "No moments yet."
 - A verdict that can't reach the server within 30 seconds is dropped, and its watcher is told which.
+  "Mark the rest clear" is dropped in the same way, with one notice, and its question stays open.
 - The marking screen is always dark, and doesn't show other people's verdicts.
 - "On stage now" lapses three hours after the director last called a moment.
 - The sample play is offered while there are no plays. Its verdicts are in the name of whoever loads it.
