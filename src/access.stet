@@ -16,7 +16,7 @@ import ./state { HistoryKey, Report, ReportKey, State }
 pub fn is_director(user: User) -> Bool { user.role >= Role.director.rank() }
 pub fn is_admin(user: User) -> Bool { user.role >= Role.admin.rank() }
 
-fn check_let_in(user: User) {
+pub fn check_let_in(user: User) {
   if user.role < Role.watcher.rank() {
     fail calls.forbidden("You've joined. Ask a director to let you in.").with_code("waiting")
   }

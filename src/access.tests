@@ -67,6 +67,7 @@ test "another watcher can't tell what a note says" with scenarios {
       () => ann.post_call(Server.reports.set_note(at, 1, Edit.of("", "The mast"))),
     )
     look_for_reports(bo, at)
+    _ = bo.send(Server.reports.mark_rest_clear(show.sitting("Left"), show.stagings()))
     show.restage("Vow")
     look_for_reports(bo, at)
   })
@@ -85,6 +86,7 @@ test "another watcher can't tell who gave a verdict" with scenarios {
       () => bo.post_call(marking),
     )
     look_for_reports(cy, at)
+    _ = cy.send(Server.reports.mark_rest_clear(show.sitting("Left"), show.stagings()))
     show.restage("Vow")
     look_for_reports(cy, at)
   })

@@ -12,7 +12,7 @@ import ./moments
 import ./people { director, watcher }
 import ./plays
 import ./rehearsals
-import ./reports { Viewpoint }
+import ./reports { Sitting, Viewpoint }
 import ./restaging
 import ./sections
 
@@ -133,6 +133,21 @@ pub fn Show.viewpoint(self, title: Str, section_name: Str) -> Viewpoint {
 pub fn Show.mark(self, watcher: TestClient, title: Str, section_name: Str, verdict: Verdict?) {
   staging = @moment(title).staging.number
   watcher.send(Server.reports.mark(@viewpoint(title, section_name), staging, verdict))
+}
+
+pub fn Show.sitting(self, section_name: Str) -> Sitting {
+  section = @section(section_name)
+  Sitting {
+    play_id: @id,
+    section_id: section.id,
+    placing: section.placing,
+    rehearsal: @board().rehearsal.number,
+  }
+}
+
+// The number of each moment's current staging, by its id.
+pub fn Show.stagings(self) -> Map<Text, Int> {
+  Map.of(@board().moments, it => (it.id, it.staging.number))
 }
 
 // Adds a first note to the watcher's verdict.

@@ -48,11 +48,12 @@ table Alteration | is_move: Bool {
 // every moment, which makes runs. A toggle removes what's there, and adds what isn't. While a
 // section is altered, a watcher's verdict or taking back is on its way, and so is a note. The same
 // goes for the start of a rehearsal. What's taken back is the seat's oldest verdict from a closed
-// one.
+// one. The rest are marked clear from a seat's moment to another.
 type Step =
   | mark(Seat, Verdict?)
   | mark_late(Seat, Verdict?)
   | walk(Person, Place, Verdict)
+  | mark_rest(Seat, Scene)
   | note(Seat)
   | restage(Scene)
   | move(Scene, Scene?)
@@ -132,6 +133,7 @@ fn Both.take_step(edit self, step: Step) {
     :walk(person, place, verdict) => for scene in Scene.all {
       @mark(Seat { person, scene, place }, verdict)
     }
+    :mark_rest(first, last) => @mark_rest(first, last)
     :note(seat) => @add_to_note(seat)
     :restage(scene) => @restage(scene)
     :move(scene, before) => @move(scene, before)
@@ -162,6 +164,21 @@ fn Both.mark_late(self, seat: Seat, verdict: Verdict?) {
   if not @has(seat) { return }
   marking = Server.reports.mark(@viewpoint(seat), @model.staging(seat.scene) - 1, verdict)
   expect @people[Int(seat.person)].send(marking) fails e and e.message.contains("been restaged")
+}
+
+// The call names the marked moments too, as it would from a screen that's out of date.
+fn Both.mark_rest(edit self, first: Seat, last: Scene) {
+  if not @has(first) { return }
+  from = @model.story.find(first.scene) else return
+  to = @model.story.find(last) else return
+  if from > to { return }
+
+  chosen = @model.story[from..to + 1].list()
+  watched = Map.of(chosen, it => (@show.moment(it.title).id, @model.staging(it)))
+  marking = Server.reports.mark_rest_clear(@show.sitting(first.place.label), watched)
+  unmarked = chosen.map(scene => Seat { ..first, scene }).filter(it => @model.word(it) is none)
+  expect @people[Int(first.person)].send(marking) == unmarked.size
+  for seat in unmarked { @model.mark(seat, :clear) }
 }
 
 fn Both.add_to_note(edit self, seat: Seat) {
@@ -483,4 +500,25 @@ test "every sheet is right after each step of three rehearsals and three staging
   ]
 
   main.play(() => compare(steps[..each(4..=steps.size)]))
+}
+
+test "the rest are one watcher's unmarked moments, from one section in one rehearsal"
+    with scenarios {
+  set_time_limit(3m)
+  secret = Seat { person: :ann, scene: :secret, place: :left }
+  steps: List<Step> = [
+    :walk(:dee, :left, :too_dim),
+    :walk(:ann, :right, :blocked),
+    :mark(secret, :blocked),
+    :note(secret),
+    :mark_rest(secret, :vow),
+    :next_rehearsal(secret, none),
+    :restage(:vow),
+    :move(:storm, :feast),
+    :mark_rest(secret, :storm),
+    :restage(:storm),
+    :mark_rest(secret, :feast),
+  ]
+
+  main.play(() => compare(steps[..each(5, 9, steps.size)]))
 }

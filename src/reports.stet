@@ -20,6 +20,19 @@ pub data Viewpoint {
   rehearsal: Int,
 }
 
+// The same for all of a play's moments.
+pub data Sitting { play_id: Text, section_id: Text, placing: Int, rehearsal: Int }
+
+fn Sitting.viewpoint(self, moment_id: Str) -> Viewpoint {
+  Viewpoint {
+    play_id: @play_id,
+    moment_id,
+    section_id: @section_id,
+    placing: @placing,
+    rehearsal: @rehearsal,
+  }
+}
+
 pub data OwnReport { key moment_id: Text, verdict: Verdict, note: Remark }
 
 export query mine(user: User, db: State, play_id: Text, section_id: Text) -> List<OwnReport> {
@@ -147,6 +160,56 @@ export mutation mark(
   given = verdict else return db.reports.remove(key)
   note = db.reports.get(key)?.note
   db.reports.put(key, Report { verdict: given, staging, at: tx.now, note })
+}
+
+// Gives "clear" to each of these moments that the user hasn't marked, and returns how many that is.
+// `watched` has the number of the staging that they saw, by the moment's id. It names each moment,
+// and not just the two ends, since the story may be reordered while the call is on its way.
+export mutation mark_rest_clear(
+  user: User,
+  edit db: State,
+  edit tx: Tx,
+  sitting: Sitting,
+  watched: Map<Text, Int>,
+) -> Int {
+  access.check_let_in(user)
+  check_all_current(db, sitting, watched)
+
+  var count = 0
+  for moment_id, staging in watched {
+    key = access.own_report_key(user, sitting.viewpoint(moment_id))
+    if db.reports.has(key) or not db.moments.has((sitting.play_id, moment_id)) { continue }
+    db.reports.insert(key, Report { verdict: :clear, staging, at: tx.now })
+    count += 1
+  }
+
+  count
+}
+
+// A moment that has been removed needs no verdict, so it doesn't hold up the others.
+fn check_all_current(db: State, sitting: Sitting, watched: Map<Text, Int>) {
+  section = db.section(sitting.play_id, sitting.section_id)
+  if section.placing != sitting.placing {
+    fail calls.invalid(
+      "“{section.details.name}” has been moved, so nothing was marked. Watch again from where the section is now."
+    )
+  }
+
+  current = db.play(sitting.play_id).rehearsal.number
+  if current != sitting.rehearsal {
+    fail calls.invalid(
+      "Rehearsal {sitting.rehearsal} has been closed, so nothing was marked. Mark the rest again once you've watched them in rehearsal {current}."
+    )
+  }
+
+  for moment_id, staging in watched {
+    moment = db.moments.get((sitting.play_id, moment_id)) else continue
+    if moment.staging.number != staging {
+      fail calls.invalid(
+        "“{moment.details.title}” has been restaged, so nothing was marked. You can still mark the others."
+      )
+    }
+  }
 }
 
 export mutation set_note(
