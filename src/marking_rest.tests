@@ -5,7 +5,6 @@ import ../share/verdicts { Tally }
 import ./account { joined, signed_in }
 import ./company { anns_note, noted_rehearsal, rehearsal }
 import ./main { play }
-import ./people { watcher }
 import ./reports
 
 with scenarios

@@ -31,9 +31,9 @@ pub view Narrow(children: view()) in Layout { <main class="flow narrow">children
 // the div.
 pub view Field(label: Str, ...input) {<div><label>{label} <input .../></label></div>}
 
-pub view DialogButtons(accept: Str, on.cancel) {
+pub view DialogButtons(accept: Str, is_disabled: Bool = false, on.cancel) {
   <footer>
     <button type="button" on.click={on.cancel()}>"Cancel"</button>
-    <button class="primary">{accept}</button>
+    <button class="primary" disabled={is_disabled}>{accept}</button>
   </footer>
 }

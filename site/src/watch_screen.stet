@@ -4,8 +4,9 @@ import icons { Icon }
 import widgets/relative_time { RelativeTime }
 import ../../share/board { Board, Section, SignedMoment }
 import ../../src/plays
-import ../../src/reports { OwnReport, Viewpoint }
+import ../../src/reports { OwnReport, Sitting, Viewpoint }
 import ./diagram { Diagram, Shading }
+import ./mark_rest { MarkRest }
 import ./on_stage_bar { OnStageBar }
 import ./shell { Shell }
 import ./verdict_buttons { VerdictButtons }
@@ -49,6 +50,27 @@ view Marking(board: Board, section: Section, mine: List<OwnReport>) {
   var placing = remembered("sat in {section.id}") else section.placing
   live is_moved = @placing != section.placing
 
+  // The staging that each card says was watched, by its moment's id.
+  var watched = Map<Text, Int>()
+
+  fn viewpoint(moment: SignedMoment) -> Viewpoint {
+    Viewpoint {
+      play_id: board.id,
+      moment_id: moment.id,
+      section_id: section.id,
+      placing: @placing,
+      rehearsal: board.rehearsal.number,
+    }
+  }
+
+  // A tap that's on its way counts. Otherwise, if it were dropped, its trouble could become "clear".
+  live unmarked = board.moments.filter(moment => {
+    match Server.reports.mark.pending_for(viewpoint(moment)) {
+      some(tap) => tap.verdict is none
+      none => not mine.any(report => report.moment_id == moment.id)
+    }
+  })
+
   task remember_placing {
     restart on @placing
 
@@ -63,19 +85,27 @@ view Marking(board: Board, section: Section, mine: List<OwnReport>) {
   <ol hidden={@is_moved}>
     for moment in board.moments {
       <MomentCard
-        at={Viewpoint {
-          play_id: board.id,
-          moment_id: moment.id,
-          section_id: section.id,
-          placing: @placing,
-          rehearsal: board.rehearsal.number,
-        }}
+        at={viewpoint(moment)}
         moment={moment}
         is_on_stage={moment.id == board.on_stage_id}
         report={mine.first_where(report => report.moment_id == moment.id)}
+        on.watch={@watched[moment.id] = value}
       />
     }
   </ol>
+  if not @is_moved {
+    <MarkRest
+      sitting={Sitting {
+        play_id: board.id,
+        section_id: section.id,
+        placing: @placing,
+        rehearsal: board.rehearsal.number,
+      }}
+      story={board.moments}
+      unmarked={@unmarked}
+      watched={@watched}
+    />
+  }
   <p class="muted" hidden={@is_moved}>
     "Each tap is saved. Skip any moment that you didn't watch."
   </p>
@@ -99,7 +129,13 @@ view NewPlace(board: Board, section: Section, on.sit) {
   </div>
 }
 
-view MomentCard(at: Viewpoint, moment: SignedMoment, is_on_stage: Bool, report: OwnReport?) {
+view MomentCard(
+  at: Viewpoint,
+  moment: SignedMoment,
+  is_on_stage: Bool,
+  report: OwnReport?,
+  on.watch: Int,
+) {
   // This doesn't follow a restaging by itself. If it did, a tap that was meant for the old staging
   // would be counted for the new one.
   var watched = remembered("watched {moment.id}") else moment.staging.number
@@ -108,6 +144,7 @@ view MomentCard(at: Viewpoint, moment: SignedMoment, is_on_stage: Bool, report: 
     restart on @watched
 
     remember("watched {moment.id}", @watched)
+    on.watch(@watched)
   }
 
   <li class="card stack" class.on-stage={is_on_stage} id="moment-{moment.id}" tabindex="-1">

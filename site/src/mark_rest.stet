@@ -1,0 +1,99 @@
+// Lets a watcher who has marked only the trouble give "clear" to the other moments they watched.
+import widgets/dialog
+import widgets/toasts
+import ../../share/board { SignedMoment }
+import ../../src/reports { Sitting }
+import ./layout { DialogButtons }
+import ./wording { moment_count }
+
+// The screen as it was when the button was pressed. This doesn't follow the board. If it did, a
+// watcher could confirm for a rehearsal, a place or a moment that they weren't asked about.
+data Question { sitting: Sitting, story: List<SignedMoment>, unmarked: List<SignedMoment> }
+
+// The number of the staging that a watcher has seen, by the moment's id.
+type Watched = Map<Text, Int>
+
+// `first` and `last` are moments' numbers. A moment drops out if it has since been marked, restaged
+// or removed.
+fn Question.to_mark(
+  self,
+  first: Int,
+  last: Int,
+  unmarked_now: [SignedMoment],
+  watched: Watched,
+) -> Watched {
+  watched.filter((id, staging) => {
+    @unmarked.any(it => it.id == id and first <= it.number <= last)
+      and unmarked_now.any(it => it.id == id and it.staging.number == staging)
+  })
+}
+
+pub view MarkRest(
+  sitting: Sitting,
+  story: List<SignedMoment>,
+  unmarked: List<SignedMoment>,
+  watched: Watched,
+) {
+  var question: Question? = none
+
+  if not unmarked.is_empty() {
+    <button class="mark-rest" on.click={@question = Question { sitting, story, unmarked }}>
+      "Mark the rest clear"
+    </button>
+  }
+  if @question is some(question) {
+    <RestDialog question={question} unmarked={unmarked} watched={watched} on.close={@question = none}/>
+  }
+}
+
+view RestDialog(question: Question, unmarked: List<SignedMoment>, watched: Watched, on.close) {
+  var first = 1
+  var last = question.story.size
+  live to_mark = question.to_mark(@first, @last, unmarked, watched)
+  live restaged = unmarked.filter(it => watched.get(it.id) != it.staging.number)
+  live left_out = question.story.filter(moment => {
+    @first <= moment.number <= @last and @restaged.any(it => it.id == moment.id)
+  })
+
+  <dialog.Dialog aria-label="The rest of the moments" on.close={on.close()}>
+    <form
+      data-never-store=""
+      on.submit={
+        count = await Server.reports.mark_rest_clear(question.sitting, @to_mark)
+        toasts.show("Marked {moment_count(count)} clear.", kind: :success)
+        await on.close()
+      }
+    >
+      <h2>"Which moments did you watch?"</h2>
+      <MomentField label="From" story={question.story} number={edit @first}/>
+      <MomentField label="To" story={question.story} number={edit @last}/>
+      <p role="status">
+        if @first > @last {
+          "The first moment comes after the last."
+        } else if @to_mark.is_empty() {
+          "There's nothing to mark in those moments."
+        } else {
+          "{moment_count(@to_mark.size)} that you haven't marked will be marked clear."
+        }
+      </p>
+      if not @left_out.is_empty() {
+        <p class="alert warning">
+          "Left out until you say that you've watched the new staging: {@left_out.map(name_of).join(", ")}"
+        </p>
+      }
+      <DialogButtons accept="Mark clear" is_disabled={@to_mark.is_empty()} on.cancel={on.close()}/>
+    </form>
+  </dialog.Dialog>
+}
+
+view MomentField(label: Str, story: List<SignedMoment>, edit number: Int) {
+  <label>
+    {label}
+    <select value={edit @number}>
+      for moment in story { <option value={moment.number}>{name_of(moment)}</option> }
+    </select>
+  </label>
+}
+
+// Two moments may have the same title.
+fn name_of(moment: SignedMoment) -> Text { "{moment.number}. {moment.details.title}" }
