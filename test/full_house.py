@@ -1,7 +1,8 @@
 #!/usr/bin/env python3
 """Runs a very large play through the built server: all 20 sections, 100 moments and a verdict for
 each pair, sent eight at a time. Then it kills the server, checks that every verdict is back, and moves
-a section. A second play has 150 moments, which six watchers mark in each of 30 rehearsals."""
+a section. A second play has 150 moments, which six watchers mark in each of 30 rehearsals. In a
+third, two phones mark the rest of 2,000 moments clear at once."""
 import http.client, json, os, subprocess, tempfile, time, uuid
 from concurrent.futures import ThreadPoolExecutor
 
@@ -148,6 +149,22 @@ def restage_and_remove(cookie, play):
     assert play not in [it["id"] for it in call(cookie, "plays/list")]
 
 
+def mark_the_rest(cookie):
+    """Returns the play's id, and the verdict that each moment should have from its first section."""
+    play, sections, moments = set_up(cookie, 2000)
+    sitting = {"play_id": play, "section_id": sections[0], "placing": 1, "rehearsal": 1}
+    blocked = moments[::100]
+    for moment in blocked:
+        call(cookie, "reports/mark", at=sitting | {"moment_id": moment}, staging=1, verdict="blocked")
+
+    def confirm(_):
+        return timed(cookie, "reports/mark_rest_clear", sitting=sitting, watched=dict.fromkeys(moments, 1))
+
+    with ThreadPoolExecutor(2) as pool:
+        assert sorted(pool.map(confirm, range(2))) == [0, 1980]
+    return play, {(moment, sections[0]): "blocked" if moment in blocked else "clear" for moment in moments}
+
+
 def while_serving(folder, work, admin=ADMIN):
     server = start(folder, admin)
     try:
@@ -167,3 +184,6 @@ with tempfile.TemporaryDirectory() as folder:
                 for name in ["ann", "bo", "cy", "di", "ed", "flo"]]
     play = while_serving(folder, lambda _: rehearse_for_weeks(watchers))
     while_serving(folder, lambda cookie: restage_and_remove(cookie, play))
+
+    play, given = while_serving(folder, mark_the_rest)
+    while_serving(folder, lambda cookie: check(cookie, play, given))
