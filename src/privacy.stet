@@ -9,7 +9,7 @@ import ./access
 import ./boards
 import ./plays
 import ./rehearsals
-import ./reports { Viewpoint }
+import ./reports { Sitting, Viewpoint }
 import ./restaging
 import ./roles { Role }
 import ./sightings
@@ -124,6 +124,33 @@ pub fn mark_keeps(
   secret.save(edit db)
   after = (
     reply_to(() => reports.mark(user, edit db, edit tx, at, staging, verdict)),
+    own_report(db, user, at),
+  )
+  proof_only(identical(before, after))
+}
+
+// `at` is any one of the watcher's reports.
+pub fn mark_rest_clear_keeps(
+  secret: Secret,
+  edit db: State,
+  edit tx: Tx,
+  user: User,
+  sitting: Sitting,
+  watched: Map<Text, Int>,
+  at: Viewpoint,
+) -> ProofOnly<Bool> fails nothing {
+  claim result
+
+  if not secret.is_kept_from(user) { return proof_only(true) }
+  original = copy db
+  before = (
+    reply_to(() => reports.mark_rest_clear(user, edit db, edit tx, sitting, watched)),
+    own_report(db, user, at),
+  )
+  db = original
+  secret.save(edit db)
+  after = (
+    reply_to(() => reports.mark_rest_clear(user, edit db, edit tx, sitting, watched)),
     own_report(db, user, at),
   )
   proof_only(identical(before, after))

@@ -172,6 +172,40 @@ export mutation mark_rest_clear(
   sitting: Sitting,
   watched: Map<Text, Int>,
 ) -> Int {
+  claim succeeds == (user.role >= Role.watcher.rank() and are_all_current(old db, sitting, watched))
+  claim if fails { identical(db, old db) }
+  claim identical(db, State { ..old db, reports: db.reports })
+
+  // No verdict or note that anyone has given is changed or removed.
+  claim every key: ReportKey {
+    if (old db).reports.row(key) is not none {
+      identical(db.reports.row(key), (old db).reports.row(key))
+    }
+  }
+
+  // Any new report is the user's own, on a chosen moment, from this section in this rehearsal.
+  claim every key: ReportKey {
+    if (old db).reports.row(key) is none and db.reports.row(key) is not none {
+      key == sitting.key(key.1, user) and watched.has(key.1) and db.has_moment(key.0, key.1)
+    }
+  }
+
+  // Each one that they hadn't marked gets what a tap on "Clear" would give it, and is counted.
+  claim if succeeds {
+    every id, staging in watched {
+      if is_unmarked(old db, user, sitting, id) {
+        identical(
+          db.reports.row(sitting.key(id, user)),
+          some(Report { verdict: :clear, staging, at: tx.now, note: none }),
+        )
+      }
+    }
+  }
+
+  claim if succeeds {
+    result == watched.keys().count(id => is_unmarked(old db, user, sitting, id))
+  }
+
   access.check_let_in(user)
   check_all_current(db, sitting, watched)
 
@@ -186,8 +220,26 @@ export mutation mark_rest_clear(
   count
 }
 
+spec fn Sitting.key(self, moment_id: Text, user: User) -> ReportKey {
+  (@play_id, moment_id, @section_id, @rehearsal, user.id)
+}
+
+spec fn is_unmarked(db: State, user: User, sitting: Sitting, moment_id: Text) -> Bool {
+  db.has_moment(sitting.play_id, moment_id) and db.reports.row(sitting.key(moment_id, user)) is none
+}
+
+spec fn are_all_current(db: State, sitting: Sitting, watched: Map<Text, Int>) -> Bool {
+  db.sections.row((sitting.play_id, sitting.section_id))?.placing == sitting.placing
+    and db.current_rehearsal(sitting.play_id) == sitting.rehearsal
+    and every id, staging in watched {
+      if db.moments.row((sitting.play_id, id)) is some(moment) { moment.staging.number == staging }
+    }
+}
+
 // A moment that has been removed needs no verdict, so it doesn't hold up the others.
 fn check_all_current(db: State, sitting: Sitting, watched: Map<Text, Int>) {
+  claim succeeds == are_all_current(db, sitting, watched)
+
   section = db.section(sitting.play_id, sitting.section_id)
   if section.placing != sitting.placing {
     fail calls.invalid(

@@ -22,6 +22,23 @@ fn Question.to_mark(
   unmarked_now: [SignedMoment],
   watched: Watched,
 ) -> Watched {
+  // Nothing is marked outside the chosen moments, or on a staging that the watcher hasn't seen.
+  claim every id, staging in result {
+    watched.get(id) == staging
+      and any asked in @unmarked { asked.id == id and first <= asked.number <= last }
+  }
+
+  claim if first > last { result.is_empty() }
+
+  // Each of those that was unmarked is marked just when it still is, and its staging has been seen.
+  claim every asked in @unmarked {
+    if first <= asked.number <= last {
+      result.has(asked.id) == any now in unmarked_now {
+        now.id == asked.id and watched.get(now.id) == now.staging.number
+      }
+    }
+  }
+
   watched.filter((id, staging) => {
     @unmarked.any(it => it.id == id and first <= it.number <= last)
       and unmarked_now.any(it => it.id == id and it.staging.number == staging)
@@ -42,7 +59,12 @@ pub view MarkRest(
     </button>
   }
   if @question is some(question) {
-    <RestDialog question={question} unmarked={unmarked} watched={watched} on.close={@question = none}/>
+    <RestDialog
+      question={question}
+      unmarked={unmarked}
+      watched={watched}
+      on.close={@question = none}
+    />
   }
 }
 

@@ -63,7 +63,8 @@ view Marking(board: Board, section: Section, mine: List<OwnReport>) {
     }
   }
 
-  // A tap that's on its way counts. Otherwise, if it were dropped, its trouble could become "clear".
+  // A tap that's on its way counts. Otherwise, if it were dropped, its trouble could become
+  // "clear".
   live unmarked = board.moments.filter(moment => {
     match Server.reports.mark.pending_for(viewpoint(moment)) {
       some(tap) => tap.verdict is none
