@@ -4,7 +4,8 @@ Rehearsal feedback for a Deaf theater company. A director lists a play's key sig
 seating sections. Watchers pick a section, and mark each moment as clear, blocked, too dim or turned
 away. The app draws a seating diagram for every moment, follows each section through the play, and
 shows what needs restaging, the longest run that a section misses, and where nobody has watched yet.
-During a run-through, the director can show every watcher which moment is on stage.
+During a run-through, the director can show every watcher which moment is on stage. A watcher can
+mark only the trouble as they watch, and then mark the rest of what they watched clear in one go.
 
 A play is rehearsed many times, and the verdicts of all its rehearsals count together. Each rehearsal
 has a sheet of the trouble that was reported in it, which can be narrowed and printed. A restaged
@@ -62,6 +63,10 @@ of a call that panics.
   Matching the earlier tallies to their sections is only tested.
 - A narrowed sheet has just the moments with that signer and that kind of trouble. Whether two signers'
   names count as the same is only tested.
+- Given the moments that are unmarked and the stagings that the watcher has seen, "Mark the rest clear"
+  picks just those from the first chosen moment to the last that were unmarked when it asked, still are,
+  and have been seen on their current staging. Finding which are unmarked and seen is only tested, and so
+  is that the page sends those, for the section and the rehearsal that it asked about.
 
 The diagram of a whole play on the first screen, the "To restage" filter, and a sheet's count of
 sightlines are only tested.
@@ -72,7 +77,11 @@ sightlines are only tested.
   It's saved as it was given, and changes no other report, not even its watcher's from another
   rehearsal. That the page names the rehearsal and the staging which the watcher saw, and the placing
   that they sat in, is only tested.
-- A note is accepted on the same terms, if its writer has a verdict there and the note hasn't changed
+- Marking the rest clear is accepted on a verdict's terms for every moment that it names, skipping any
+  that has been removed, and otherwise changes nothing. It never changes or removes anyone's verdict or
+  note. It adds the caller's own "clear", with no note, to just the named moments that they hadn't marked
+  from that section in that rehearsal, and says how many that is.
+- A note is accepted on a verdict's terms, if its writer has a verdict there and the note hasn't changed
   since they saw it. A note never changes a verdict, and a changed verdict keeps its note.
 - A later taking back is accepted on a verdict's terms, except that it has to name a closed rehearsal. It
   removes the caller's own report and changes nothing else. That the page asks first is only tested.
@@ -109,13 +118,13 @@ sightlines are only tested.
 - Change a play, a section or a moment for anyone but a director, or a report for someone who is waiting.
 
 **What a watcher can't learn**
-- The six calls about reports give a watcher the same reply, or the same refusal, whatever anyone
+- The seven calls about reports give a watcher the same reply, or the same refusal, whatever anyone
   else has reported, history included. The four that give counts, for plays, sheets and earlier
   stagings, give the same whoever gave each verdict, at whatever time in its rehearsal, and with
   whatever note.
 - Only one function can open a saved note, and only for the note's owner or a director.
 
-Those proofs cover the ten calls in src/privacy.stet, and the other routes are only tested for leaks.
+Those proofs cover the eleven calls in src/privacy.stet, and the other routes are only tested for leaks.
 They don't cover timing. Nor can they stop a guess: the counts are live, so a watcher who sees someone
 sitting alone in a section can tell what that person reported. A sheet lets them tell afterward, too.
 
@@ -126,9 +135,10 @@ the names, addresses and notes in a director's list of reports, that no watcher 
 address, the order of moments that lose as many seats, and how the page words and draws what it has
 worked out. That a name stays inside its wedge, the layout on a phone and a sheet's printout are tried in
 Chromium alone. A plain model is compared with the server while rehearsals are started, and moments and
-sections are added, moved, marked, restaged and removed. The tests also try late, lost and simultaneous
-calls, in a few orders each, restarts, and data from an earlier release. `stet test --scripts` adds the
-built server, with 27,000 reports in 30 rehearsals, and its start on saved names.
+sections are added, moved, marked one by one or together, restaged and removed. The tests also try late,
+lost and simultaneous calls, in a few orders each, restarts, and data from an earlier release.
+`stet test --scripts` adds the built server, with 27,000 reports in 30 rehearsals, 2,000 moments marked
+in one go, and its start on saved names.
 
 ## The code
 - share/ has what the verdicts add up to, as plain functions. Start with verdicts.stet and runs.stet.
@@ -141,7 +151,9 @@ built server, with 27,000 reports in 30 rehearsals, and its start on saved names
 
 The page uses Stet's look, data_table, sortable, zoomable, dialog, menus, toasts, tooltips and icons. It
 leaves out tabs, since each of a play's screens needs an address that can be linked to. A sheet isn't a
-data_table, since it nests moments, stagings, sections and notes in one fixed order.
+data_table, since it nests moments, stagings, sections and notes in one fixed order. "Mark the rest
+clear" uses plain selects and not combobox, since a watcher picks from the story in order, on a phone
+where typing would bring up a keyboard.
 
 ## Putting it online
 Stet's pages are experimental, and `stet doc KNOWN.pages` lists their known bugs.
