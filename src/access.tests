@@ -46,6 +46,7 @@ test "a watcher can't tell the address of someone who shares their name" with sc
       () => admin.post_call(Server.people.invite("Sam", "sam2@example.com", :watcher)),
     )
     look_for_reports(sam, show.viewpoint("Vow", "Left"))
+    _ = sam.send(Server.reports.mark_rest_clear(show.sitting("Left"), show.stagings()))
 
     // The test can't make this call by itself, since a section's ends have to agree.
     left = show.section("Left")
@@ -132,6 +133,7 @@ fn set_up_users(name: Str) -> Customer {
   _ = member.send(
     Server.reports.set_note(show.viewpoint("Vow", "Left"), 1, Edit.of("", "By {name}"))
   )
+  _ = member.send(Server.reports.mark_rest_clear(show.sitting("Right"), show.stagings()))
   Customer {
     people: [admin, copy boss, copy member],
     refused: [
