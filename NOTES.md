@@ -83,7 +83,10 @@ One server is for one company.
 - Confirming gives each of those an ordinary "clear", whatever anyone else has said, and the screen says
   how many were marked. One that they've marked meanwhile, or that has been removed, is skipped.
 - That question is about the play as it stood when it was asked. A moment that's then added, moved into
-  the chosen stretch or taken back isn't marked.
+  the chosen stretch or taken back isn't marked. If the section is moved, the question is withdrawn, and
+  the button waits until the watcher says that they're sitting there.
+- A restaged moment is left out of the rest and of their count, and is named, until the watcher says that
+  they've watched its new staging.
 - The rest are saved together or not at all. They're all refused, with the reason, if the rehearsal has
   closed, the section has been moved, or one of them is restaged before they arrive.
 - Verdicts from all rehearsals count together, so trouble in one outweighs "clear" in a later one.
