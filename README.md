@@ -30,7 +30,8 @@ until there's an admin. Any admin can demote or disable another.
 
 ## What's proved, and what's only tested
 `stet prove` shows these for every input. It takes Stet's store and sign-in on trust, and says nothing
-of a call that panics.
+of a call that panics. The rules are about the reports that reached the server. A tap that's dropped for
+lack of a signal leaves its moment as it was, so "Mark the rest clear" can then mark it clear.
 
 **What the server sends**
 - Anyone who has been let in gets every play, and nobody else gets one, or any report.
@@ -44,9 +45,10 @@ of a call that panics.
   staging and section, it has the number of that rehearsal's reports that gave each verdict, history
   included, and no other rehearsal's. They come in the order of the story, then of the stagings, and
   then of the house.
-- The signed reports for a sheet are all of trouble in that rehearsal, and a watcher's are all their own.
-  That they're as they were saved, with none left out and each under the right count, is only tested.
-- For the staging before a moment's current one, each section has the counts of its history.
+- The reports that a sheet lists by name are all of trouble in that rehearsal, and a watcher gets only
+  their own. That they're as they were saved, with none left out and each under the right count, is only
+  tested.
+- A restaged moment comes with each section's counts for its previous staging.
 
 **What the page works out from that**
 - A moment's diagram picks the shade for "clear" or "unwatched" just when the section is that.
@@ -59,14 +61,15 @@ of a call that panics.
   is the longest of any section's.
 - "Where nobody has watched yet" has just the sections with an unwatched moment, the neediest first,
   and just their unwatched moments. The share that has been watched is 100% only when none is left.
-- Given a section's two tallies, it's "Fixed" just when the earlier is lost and the later is clear.
-  Matching the earlier tallies to their sections is only tested.
+- A section is "Fixed" just when its earlier counts say lost and its current ones say clear. Matching
+  the earlier counts to their sections is only tested.
 - A narrowed sheet has just the moments with that signer and that kind of trouble. Whether two signers'
   names count as the same is only tested.
-- Given the moments that are unmarked and the stagings that the watcher has seen, "Mark the rest clear"
-  picks just those from the first chosen moment to the last that were unmarked when it asked, still are,
-  and have been seen on their current staging. Finding which are unmarked and seen is only tested, and so
-  is that the page sends those, for the section and the rehearsal that it asked about.
+- "Mark the rest clear" picks just the moments in the chosen stretch that were unmarked when it asked,
+  and still are. It leaves out any restaged one that the watcher still has to say they've watched.
+  Finding the unmarked and the restaged ones is only tested, and so is sending what it picked for the
+  right section and rehearsal. A restaging from before that browser first showed the moment isn't asked
+  about, so that moment is picked like any other.
 
 The diagram of a whole play on the first screen, the "To restage" filter, and a sheet's count of
 sightlines are only tested.
@@ -77,10 +80,10 @@ sightlines are only tested.
   It's saved as it was given, and changes no other report, not even its watcher's from another
   rehearsal. That the page names the rehearsal and the staging which the watcher saw, and the placing
   that they sat in, is only tested.
-- Marking the rest clear is accepted on a verdict's terms for every moment that it names, skipping any
-  that has been removed, and otherwise changes nothing. It never changes or removes anyone's verdict or
-  note. It adds the caller's own "clear", with no note, to just the named moments that they hadn't marked
-  from that section in that rehearsal, and says how many that is.
+- Marking the rest clear never changes or removes anyone's saved verdict or note. It adds the caller's
+  own "clear" to just the moments that it names and they hadn't marked from that section in that
+  rehearsal, and says how many that is. It skips a moment that has been removed. It's accepted on a
+  verdict's terms, and if any moment fails those, nothing is marked.
 - A note is accepted on a verdict's terms, if its writer has a verdict there and the note hasn't changed
   since they saw it. A note never changes a verdict, and a changed verdict keeps its note.
 - A later taking back is accepted on a verdict's terms, except that it has to name a closed rehearsal. It
@@ -94,11 +97,12 @@ sightlines are only tested.
 - A section that only gets a new name or number of seats keeps every report. Any other edit is a move,
   which deletes all of that section's reports and history, raises its placing, and changes no other row.
   A move is refused unless it would delete just as many as the page says that the director was warned of,
-  and a refused edit changes nothing. That the page gives that warning is only tested.
+  and a refused edit changes nothing. That the page gives that warning is only tested, and so is that an
+  edit saves the name, the seats and the place that the director typed.
 - Removing a play, a section or a moment removes all that belongs to it, and nothing else. It's refused
-  if a section, a moment, a staging or the current rehearsal would go, and isn't as the director's page
-  last had it. That a new report stops it is only tested, and so is that a good removal or rewording is
-  accepted.
+  if it would take a section, a moment, a staging or a rehearsal that's new or edited since the
+  director's page last had it. That a new report stops it is only tested, and so is that a good removal
+  or rewording is accepted.
 - A section that a director adds or edits is refused if another has its name or its place. Whether two
   names count as the same is only tested. The rule is also checked on every save, and the sample play
   has only that check. A release's start checks the saved names too, for those that differ only in
@@ -120,8 +124,7 @@ sightlines are only tested.
 **What a watcher can't learn**
 - The seven calls about reports give a watcher the same reply, or the same refusal, whatever anyone
   else has reported, history included. The four that give counts, for plays, sheets and earlier
-  stagings, give the same whoever gave each verdict, at whatever time in its rehearsal, and with
-  whatever note.
+  stagings, don't reveal who gave a verdict, when in its rehearsal they gave it, or what its note says.
 - Only one function can open a saved note, and only for the note's owner or a director.
 
 Those proofs cover the eleven calls in src/privacy.stet, and the other routes are only tested for leaks.
