@@ -55,3 +55,69 @@ These follow README.md and NOTES.md, but could hurt. I tried each but the last, 
   reload during a save, and a phone locked overnight. Two directors editing, moving and removing at once.
   Odd seat counts and section names. The longest text on a phone and in print, and HTML in a note.
 - I didn't try a real mail relay, a backup, an upgrade, or any browser but Chromium.
+
+## 2027-01-09, a second look, where the first didn't
+Three bugs, all on the page, of which the last two are small. I found none in the server. The program
+hasn't changed since the review above, so its two bugs and five questions are still open.
+
+The steps use the plays in src/company.tests. I ran them as scenes, or in Chromium against the built server.
+
+### Bug 3: when a page is closed with several taps unsent, the watcher is told of only "your last change"
+- **Input.** In `rehearsal()`, Ann opens Left and loses her signal. She taps "Blocked" on Storm and then on
+  Vow. Within 30 seconds the tab is closed or reloaded. Later, with a signal, she opens Left again.
+- **Right answer.** She's told that both were lost, and which they were. NOTES.md says that a verdict which
+  can't reach the server "is dropped, and its watcher is told which".
+- **What it did.** Both were lost, and the only notice was "Your last change wasn't saved before you
+  left." That names neither, and reads as if Storm had been saved. "Mark the rest clear" then counted both
+  among "5 moments", and saved "clear" for each.
+- The page did ask her to keep it open, but a phone can discard a tab without asking. This isn't bug 1:
+  had the page stayed open, these two taps would each have been named.
+- A tap that's made just after a session ends is lost unnamed too. Once she has signed in again, the notice
+  is "You're signed in now. Please try again."
+
+### Bug 4 (small): of two equal runs, the overview can show the later
+- **Input.** In `rehearsal()`, Ann marks Storm and Secret blocked from Left, and Feast and Pardon blocked
+  from Balcony. She opens the overview.
+- **Right answer.** "Left loses 1–2". NOTES.md says "Of two equal runs, the earlier is shown", with no
+  exception for runs in different sections.
+- **What it did.** "Longest run missed" said "Balcony loses 4–5". Balcony has more seats, and the owner may
+  prefer that. If so, it's NOTES.md that's wrong.
+
+### Bug 5 (small): a sheet says that a signer wasn't watched, if their name in its address has a capital
+- **Input.** In `noted_rehearsal()`, the director narrows sheet 1 to Ariel, and then changes the end of its
+  address from `?signer=ariel` to `?signer=Miranda`, as she might to send Miranda a link.
+- **Right answer.** Vow, blocked from Left and too dim from Balcony. NOTES.md says that signers' names match
+  as sections' names do, which is whatever their capitals.
+- **What it did.** It said "Only what Miranda signs" and "Nothing that Miranda signs was watched in this
+  rehearsal." Choosing a signer from the list works.
+
+### For the owner to decide
+These follow NOTES.md, but could mislead. I tried each.
+
+6. **Should a moment with two signers be on each one's sheet?** With "Ariel and Miranda" signing Pardon and
+   "Caliban, Ariel" signing Secret, each pair counts as another person. Both moments were lost, yet Ariel's
+   sheet said "Only what Ariel signs. No trouble was reported in what was watched."
+7. **Should "Was lost in" follow a section's new name?** Left loses Secret, which is restaged. The director
+   then finds that she had left and right backward, and swaps the two names. Secret's screen says "Was lost
+   in Left", just under a comparison in which Left was "Clear" and Right was "Too dim".
+8. **Should a staging that nobody watched say so?** Restage Vow twice in a row, and "Stagings" says "No
+   trouble was reported" of staging 2, as it would if everyone had seen it clearly. A sheet is careful to
+   tell those apart.
+
+### What else I tried, and found right
+- **Upgrades.** Data from builds of 051a92f and d1c798b opened with the same counts, marks and note. A page
+  that was left open asked to be reloaded. The earlier builds then refused the converted data, and left it whole.
+- **Accounts, with mail over SMTP to a small local relay.** Joining, with a reload before the code. Joining
+  when already invited, or in other capitals. Withdrawn and disabled people's links. A director inviting
+  someone again to demote them. Two admins demoting each other at once. A director's open sheet loses its
+  names and notes when she's demoted.
+- **A local network.** Signing in and marking over plain HTTP, at a name in HOSTS.
+- **Marking.** Outages of 10 to 28 seconds, a refused tap ahead of good ones, and signing out with a tap
+  unsent. Double taps, and the screen before its script has loaded. "On stage now" leads to its card, and
+  lapses on a page that's left open. The "Marked 20 moments clear" message covers it for about four seconds.
+- **Directing.** Forms and a drag while verdicts arrive, a restaging during another's, and an added moment
+  whose reply is lost. A list of 72 reports, long names at 390 wide, another time zone, and wrong addresses.
+- **Size.** With 150 moments, 20 sections and 1,200 reports, six of the play's screens each took under two
+  seconds of the browser's time to open, and at most a quarter of a second to follow a new verdict.
+- I couldn't try a backup, since this copy of Stet lacks the tool that `stet deploy docker` needs. I didn't
+  try a relay with TLS or a login, or any browser but Chromium.
