@@ -15,11 +15,11 @@ with scenarios, test_tabs
 
 const button = "Mark the rest clear"
 
-fn seated(show: Show, section_name: Str) -> BrowserTab {
+pub fn seated(show: Show, section_name: Str) -> BrowserTab {
   signed_in("ann").open_tab("/plays/{show.id}/watch/{show.section(section_name).id}")
 }
 
-fn asked(show: Show, section_name: Str) -> BrowserTab {
+pub fn asked(show: Show, section_name: Str) -> BrowserTab {
   tab = seated(show, section_name)
   tab.click(button)
   tab
@@ -30,16 +30,16 @@ fn choose(tab: BrowserTab, first: Str, last: Str) {
   tab.type("To", last)
 }
 
-fn asks_about(tab: BrowserTab, moments: Str) -> Bool {
+pub fn asks_about(tab: BrowserTab, moments: Str) -> Bool {
   tab.is_visible("{moments} that you haven't marked will be marked clear.")
 }
 
-fn has_marked(tab: BrowserTab, share: Str) -> Bool {
+pub fn has_marked(tab: BrowserTab, share: Str) -> Bool {
   tab.is_visible("{share} marked · The Tempest")
 }
 
 // As in "Vow Blocked", for each moment that has a verdict.
-fn marks(tab: BrowserTab) -> List<Text> {
+pub fn marks(tab: BrowserTab) -> List<Text> {
   parts = tab.texts(css("li:has([aria-pressed=true]) :is(h2, [aria-pressed=true])"))
   var found = List<Text>()
   for pair in parts.chunks(2) { found.push(pair.join(" ")) }
@@ -47,7 +47,7 @@ fn marks(tab: BrowserTab) -> List<Text> {
 }
 
 // How much the overview says was watched, and then what it says to restage.
-fn overview(show: Show) -> Text {
+pub fn overview(show: Show) -> Text {
   tab = show.dee.open_tab("/plays/{show.id}")
   lost = tab.texts(css(".to-restage :is(a, small)")).map(it => Text(it.cut(':').0))
   "{tab.texts(css(".headlines dd")).last() else ""}: {lost.join(" ")}"

@@ -1,0 +1,131 @@
+// Scenes in which a watcher's tap never reaches the server, or its reply never comes back.
+// company.tests lays out the verdicts before that.
+import test_tabs { BrowserTab, css, wait }
+import server/scenarios
+import ../share/verdicts { Tally }
+import ./account { sign_in_by_form, signed_in }
+import ./company { noted_rehearsal }
+import ./main { play }
+import ./mark_rest_screen { asked, asks_about, has_marked, marks, overview, seated }
+import ./people { id_of }
+
+with scenarios, test_tabs
+
+const button = "Mark the rest clear"
+const left_out = "Left out, since you tapped trouble that hasn't been saved:"
+const lost_feast = "“Blocked” on Feast wasn't saved."
+
+pub fn named(tab: BrowserTab) -> List<Text> { tab.texts(css(".lost-taps strong")) }
+
+// Presses these with no signal, for long enough that the page gives up.
+pub fn lose(tab: BrowserTab, labels: [Text]) {
+  tab.set_network(:offline)
+  for label in labels { tab.click(label) }
+  wait(2m)
+  tab.set_network(:ok)
+  wait(15s)
+}
+
+test "a lost tap of trouble is named, and stays out of the rest until it's marked again" {
+  play(() => {
+    show = noted_rehearsal()
+    tab = seated(show, "Balcony")
+    tab.set_network(:offline)
+    tab.click("Blocked: Feast")
+    wait(2m)
+    expect named(tab) == [lost_feast]
+    expect tab.texts(css(".lost-taps small")) == ["Moment 4, from Balcony, in rehearsal 1."]
+
+    tab.set_network(:ok)
+    wait(15s)
+    tab.click("Dismiss the unsaved taps")
+    tab.reload()
+    expect named(tab) == []
+    tab.click(button)
+    expect asks_about(tab, "3 moments") and tab.is_visible("{left_out} 4. Feast")
+    tab.click("Mark clear")
+    expect has_marked(tab, "4 of 5") and show.tally("Feast", "Balcony") == Tally {}
+    expect overview(show).starts_with("12 of 15 sightlines")
+
+    tab.click("Blocked: Feast")
+    expect overview(show)
+      == "13 of 15 sightlines: Vow 50 seats Feast 40 seats Pardon 30 seats Secret 10 seats"
+  })
+}
+
+test "taps that were unsent when their tab was closed are each named on the next visit" {
+  play(() => {
+    (show, ann) = (noted_rehearsal(), signed_in("ann"))
+    closed = seated(show, "Balcony")
+    closed.set_network(:offline)
+    for label in ["Clear: Secret", "Blocked: Feast", "Too dim: Pardon"] { closed.click(label) }
+    wait(5s)
+    closed.close()
+
+    tab = ann.open_tab("/")
+    tab.set_network(:ok)
+    tab.visit("/plays/{show.id}/watch/{show.section("Balcony").id}")
+    expect named(tab).size == 3
+    tab.click(button)
+    expect asks_about(tab, "2 moments") and tab.is_visible("{left_out} 4. Feast, 5. Pardon")
+    wait(15s)
+    expect marks(tab) == ["Storm Clear"]
+    expect named(tab)
+      == ["“Clear” on Secret wasn't saved.", lost_feast, "“Too dim” on Pardon wasn't saved."]
+
+    right = asked(show, "Right")
+    expect asks_about(right, "4 moments") and right.count(css("dialog .alert")) == 0
+    show.start_rehearsal()
+    expect asks_about(asked(show, "Balcony"), "5 moments")
+  })
+}
+
+test "a lost change leaves the verdict as it was, and a tap that only lost its reply isn't named" {
+  play(() => {
+    show = noted_rehearsal()
+    tab = seated(show, "Left")
+    lose(tab, ["Blocked: Storm"])
+    lost_storm = "“Blocked” on Storm wasn't saved."
+    expect named(tab) == [lost_storm] and marks(tab)[0] == "Storm Clear"
+
+    tab.visit("/plays/{show.id}/watch/{show.section("Balcony").id}")
+    tab.set_network(each(:lost_reply(1), :late_reply(5s)))
+    tab.click("Blocked: Feast")
+    tab.reload()
+    for _ in 0..20 {
+      expect marks(tab) == ["Storm Clear", "Feast Blocked"] and named(tab) == [lost_storm]
+      wait(1s)
+    }
+  })
+}
+
+type WayBack = same_page | reload | sign_out
+
+test "a tap that's lost with its session is named once its watcher has signed in again" {
+  play(() => {
+    (show, admin, way) = (noted_rehearsal(), signed_in("admin"), each(WayBack.all))
+    tab = seated(show, "Balcony")
+    address = tab.address()
+    tab.set_network(:offline)
+    tab.click("Blocked: Feast")
+    if way == :sign_out {
+      tab.click("Your account")
+      tab.click("Sign out")
+      wait(1m)
+    } else {
+      for is_disabled in [true, false] {
+        admin.send(Server.people.set_disabled(id_of(admin, "ann"), is_disabled))
+      }
+    }
+
+    tab.set_network(:ok)
+    wait(15s)
+    if way != :same_page { tab.visit(address) }
+    expect named(tab) == []
+    sign_in_by_form(tab, "ann", "a-password")
+    wait(15s)
+    expect named(tab) == [lost_feast]
+    tab.click(button)
+    expect asks_about(tab, "3 moments") and tab.is_visible("{left_out} 4. Feast")
+  })
+}
