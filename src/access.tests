@@ -95,6 +95,7 @@ test "another watcher can't tell who gave a verdict" with scenarios {
 
 fn look_for_reports(outsider: TestClient, at: reports.Viewpoint) {
   _ = outsider.send(Server.reports.mine(at.play_id, at.section_id))
+  _ = outsider.send(Server.reports.given(at, 1))
   _ = outsider.send(Server.reports.on_moment(at.play_id, at.moment_id))
   _ = outsider.send(Server.reports.on_sheet(at.play_id, at.rehearsal))
   _ = outsider.send(Server.rehearsals.sheet(at.play_id, at.rehearsal))

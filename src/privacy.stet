@@ -57,6 +57,17 @@ pub fn mine_keeps(secret: Secret, edit db: State, user: User, at: Viewpoint) -> 
   proof_only(identical(before, after))
 }
 
+pub fn given_keeps(secret: Secret, edit db: State, user: User, at: Viewpoint, staging: Int) -> ProofOnly<Bool>
+    fails nothing {
+  claim result
+
+  if not secret.is_kept_from(user) { return proof_only(true) }
+  before = reply_to(() => reports.given(user, db, at, staging))
+  secret.save(edit db)
+  after = reply_to(() => reports.given(user, db, at, staging))
+  proof_only(identical(before, after))
+}
+
 pub fn on_moment_keeps(secret: Secret, edit db: State, user: User, at: Viewpoint) -> ProofOnly<Bool>
     fails nothing {
   claim result

@@ -69,6 +69,33 @@ export query mine(user: User, db: State, play_id: Text, section_id: Text) -> Lis
   })
 }
 
+// The user's own verdict on one staging, even if its rehearsal has closed or it has become history.
+// A page asks this to learn what became of a tap that got no reply.
+export query given(user: User, db: State, at: Viewpoint, staging: Int) -> Verdict? {
+  spec own = (at.play_id, at.moment_id, at.section_id, at.rehearsal, user.id)
+
+  claim succeeds
+    == (user.role >= Role.watcher.rank()
+      and db.sections.row((at.play_id, at.section_id))?.placing == at.placing
+      and db.has_moment(at.play_id, at.moment_id))
+  claim if succeeds {
+    is_current = db.moments.row((at.play_id, at.moment_id))?.staging.number == staging
+    past = (own.0, own.1, own.2, staging, own.3, own.4)
+    result == if is_current { db.reports.row(own)?.verdict } else { db.history.row(past)?.verdict }
+  }
+
+  key = access.own_report_key(user, at)
+  if db.section(at.play_id, at.section_id).placing != at.placing {
+    fail calls.not_found("That section has been moved, so its reports have gone.")
+  }
+
+  if db.moment(at.play_id, at.moment_id).staging.number == staging {
+    db.reports.get(key)?.verdict
+  } else {
+    db.history.get(state.history_key(key, staging))?.verdict
+  }
+}
+
 // `id` tells it from the others on that staging of that moment.
 pub data SignedReport {
   key id: Text,

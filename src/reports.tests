@@ -1,7 +1,7 @@
 import tasks
 import server/scenarios { anonymous, power_loss, start }
 import ../share/verdicts { Tally }
-import ./account { joined }
+import ./account { joined, signed_in }
 import ./company { rehearsal }
 import ./main { play }
 import ./people { watcher }
@@ -113,5 +113,22 @@ test "a note and a verdict each stay when the other changes, and so do the watch
       OwnReport { moment_id: storm.moment_id, verdict: :too_dim, note: "No spot" },
       OwnReport { moment_id: vow.moment_id, verdict: :turned_away, note: "The mast" },
     ]
+  })
+}
+
+test "a watcher can ask for their own verdict, until its section is moved" {
+  play(() => {
+    (show, ann, bo) = (company.watched_rehearsal(), signed_in("ann"), signed_in("bo"))
+    (vow, feast) = (show.viewpoint("Vow", "Left"), show.viewpoint("Feast", "Right"))
+    show.start_rehearsal()
+    show.restage("Vow")
+    expect ann.send(Server.reports.given(vow, 1)) == :blocked
+    expect bo.send(Server.reports.given(vow, 1)) == :clear
+    expect ann.send(Server.reports.given(vow, 2)) is none
+    expect bo.send(Server.reports.given(feast, 1)) == :clear
+    expect ann.send(Server.reports.given(feast, 1)) is none
+
+    show.move_section("Left", :rear)
+    expect ann.send(Server.reports.given(vow, 1)) fails e and e.kind is :not_found
   })
 }
