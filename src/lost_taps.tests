@@ -1,6 +1,6 @@
 // Scenes in which a watcher's tap never reaches the server, or its reply never comes back.
 // company.tests lays out the verdicts before that.
-import test_tabs { BrowserTab, css, wait }
+import test_tabs { BrowserTab, becomes_true, css, wait }
 import server/scenarios
 import ../share/verdicts { Tally }
 import ./account { sign_in_by_form, signed_in }
@@ -14,6 +14,7 @@ with scenarios, test_tabs
 const button = "Mark the rest clear"
 const left_out = "Left out, since you tapped trouble that hasn't been saved:"
 const lost_feast = "“Blocked” on Feast wasn't saved."
+const doubted_feast = "“Blocked” on Feast may not have been saved."
 
 pub fn named(tab: BrowserTab) -> List<Text> { tab.texts(css(".lost-taps strong")) }
 
@@ -127,5 +128,67 @@ test "a tap that's lost with its session is named once its watcher has signed in
     expect named(tab) == [lost_feast]
     tab.click(button)
     expect asks_about(tab, "3 moments") and tab.is_visible("{left_out} 4. Feast")
+  })
+}
+
+test "a tap that's still on its way when its page is reloaded is called lost only if it never arrives" {
+  set_time_limit(2m)
+  play(() => {
+    (show, delay) = (noted_rehearsal(), each(5s, 9s, 20s))
+    tab = seated(show, "Balcony")
+    tab.set_network(:late_request(delay))
+    tab.click("Blocked: Feast")
+    tab.reload()
+    expect named(tab) == [doubted_feast]
+    was_called_lost = becomes_true(40s, () => named(tab) == [lost_feast])
+    wait(40s)
+    is_saved = delay < 10s
+    expect show.tally("Feast", "Balcony") == Tally { blocked: Int(is_saved) }
+    expect was_called_lost != is_saved and named(tab).is_empty() == is_saved
+  })
+}
+
+test "a tap with no reply is told from a lost one, whatever has happened to the play since" {
+  set_time_limit(2m)
+  play(() => {
+    (show, is_saved) = (noted_rehearsal(), each(true, false))
+    closed = seated(show, "Balcony")
+    closed.set_network(if is_saved { :lost_reply(1) } else { :lost_request(1) })
+    closed.click("Blocked: Feast")
+    closed.close()
+
+    // The last two leave nothing to tell them apart by.
+    var expected: List<Text> = if is_saved { [] } else { [lost_feast] }
+    match each(0..4) {
+      0 => show.restage("Feast")
+      1 => show.start_rehearsal()
+      2 => {
+        show.move_section("Balcony", :rear)
+        expected = [doubted_feast]
+      }
+      else => {
+        show.mark(signed_in("ann"), "Feast", "Balcony", :clear)
+        expected = [doubted_feast]
+      }
+    }
+
+    tab = signed_in("ann").open_tab("/")
+    wait(15s)
+    expect named(tab) == expected
+  })
+}
+
+test "quick taps and a taking back are each named, and only to their own watcher" {
+  play(() => {
+    show = noted_rehearsal()
+    tab = seated(show, "Balcony")
+    lose(tab, ["Take back Storm", "Clear: Feast", "Blocked: Feast"])
+    expect named(tab)
+      == ["“Take back” on Storm wasn't saved.", "“Clear” on Feast wasn't saved.", lost_feast]
+
+    tab.click("Your account")
+    tab.click("Sign out")
+    sign_in_by_form(tab, "bo", "a-password")
+    expect tab.is_visible("The Tempest") and named(tab) == []
   })
 }

@@ -3,6 +3,7 @@ import router
 import widgets/dialog
 import widgets/toasts
 import widgets/tooltips
+import ./lost_taps { LostTaps }
 import ./sign_in { SignInAgain }
 
 pub view Layout(children: view()) {
@@ -15,6 +16,7 @@ pub view Layout(children: view()) {
   // An invisible screen keeps its typing and its scroll position.
   <div class.signed-out={Server.session_ended} class.dark={@is_marking}>
     children()
+    <LostTaps/>
     <dialog.ConfirmDialog/>
     <toasts.ToastList/>
     <tooltips.Tooltips/>

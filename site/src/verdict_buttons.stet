@@ -1,12 +1,15 @@
 // The buttons with which a watcher gives a verdict on one moment, adds a note, or takes both back.
+import page
 import widgets/dialog
 import ../../share/verdicts { Verdict }
 import ../../src/reports { OwnReport, Viewpoint }
+import ./lost_taps
 import ./note_editor { NoteEditor }
+import ./taps { Tap }
 import ./tones { VerdictIcon, tone_of }
 
-// A tap shows at once, and goes back by itself if the server refuses it.
-pub view VerdictButtons(at: Viewpoint, title: Str, staging: Int, report: OwnReport?) {
+// A tap shows at once, and goes back by itself if it's lost. `place` is for the notice of that.
+pub view VerdictButtons(at: Viewpoint, title: Str, place: Str, staging: Int, report: OwnReport?) {
   live pending = Server.reports.mark.pending_for(at)
   live chosen = if @pending is some(call) and call.staging == staging {
     call.verdict
@@ -20,7 +23,10 @@ pub view VerdictButtons(at: Viewpoint, title: Str, staging: Int, report: OwnRepo
         class="plain tone-{tone_of(verdict).name}"
         aria-label="{verdict.label}: {title}"
         aria-pressed={@chosen == verdict}
-        on.click={Server.reports.mark(at, staging, verdict)}
+        on.click={
+          before: List<Verdict?> = [report?.verdict]
+          lost_taps.send(Tap { id: page.uuid(), at, staging, verdict, title, place, before })
+        }
       >
         <VerdictIcon verdict={verdict}/>
         {verdict.label}
@@ -31,6 +37,7 @@ pub view VerdictButtons(at: Viewpoint, title: Str, staging: Int, report: OwnRepo
     <AfterVerdict
       at={at}
       title={title}
+      place={place}
       staging={staging}
       report={own}
       is_saving={@pending is not none}
@@ -44,7 +51,7 @@ pub view VerdictButtons(at: Viewpoint, title: Str, staging: Int, report: OwnRepo
   }
 }
 
-view AfterVerdict(at: Viewpoint, title: Str, staging: Int, report: OwnReport, is_saving: Bool) {
+view AfterVerdict(at: Viewpoint, title: Str, place: Str, staging: Int, report: OwnReport, is_saving: Bool) {
   live has_note = not report.note.is_blank()
   live verb = if @has_note { "Edit note" } else { "Add a note" }
   var is_writing = false
@@ -65,7 +72,8 @@ view AfterVerdict(at: Viewpoint, title: Str, staging: Int, report: OwnReport, is
         aria-label="Take back {title}"
         on.click={
           if not @has_note or await confirm_losing_note() {
-            await Server.reports.mark(at, staging, none)
+            before: List<Verdict?> = [report.verdict]
+            lost_taps.send(Tap { id: page.uuid(), at, staging, verdict: none, title, place, before })
           }
         }
       >

@@ -6,6 +6,7 @@ import ../../share/board { Board, Section, SignedMoment }
 import ../../src/plays
 import ../../src/reports { OwnReport, Sitting, Viewpoint }
 import ./diagram { Diagram, Shading }
+import ./lost_taps
 import ./mark_rest { MarkRest }
 import ./on_stage_bar { OnStageBar }
 import ./shell { Shell }
@@ -53,6 +54,13 @@ view Marking(board: Board, section: Section, mine: List<OwnReport>) {
   // The staging that each card says was watched, by its moment's id.
   var watched = Map<Text, Int>()
 
+  live sitting = Sitting {
+    play_id: board.id,
+    section_id: section.id,
+    placing: @placing,
+    rehearsal: board.rehearsal.number,
+  }
+
   fn viewpoint(moment: SignedMoment) -> Viewpoint {
     Viewpoint {
       play_id: board.id,
@@ -78,6 +86,12 @@ view Marking(board: Board, section: Section, mine: List<OwnReport>) {
     remember("sat in {section.id}", @placing)
   }
 
+  task hear_of_marks {
+    restart on mine
+
+    lost_taps.catch_up(@sitting, mine)
+  }
+
   if @is_moved {
     <NewPlace board={board} section={section} on.sit={@placing = section.placing}/>
   }
@@ -87,6 +101,7 @@ view Marking(board: Board, section: Section, mine: List<OwnReport>) {
     for moment in board.moments {
       <MomentCard
         at={viewpoint(moment)}
+        section_name={section.details.name}
         moment={moment}
         is_on_stage={moment.id == board.on_stage_id}
         report={mine.first_where(report => report.moment_id == moment.id)}
@@ -96,12 +111,7 @@ view Marking(board: Board, section: Section, mine: List<OwnReport>) {
   </ol>
   if not @is_moved {
     <MarkRest
-      sitting={Sitting {
-        play_id: board.id,
-        section_id: section.id,
-        placing: @placing,
-        rehearsal: board.rehearsal.number,
-      }}
+      sitting={@sitting}
       story={board.moments}
       unmarked={@unmarked}
       watched={@watched}
@@ -132,6 +142,7 @@ view NewPlace(board: Board, section: Section, on.sit) {
 
 view MomentCard(
   at: Viewpoint,
+  section_name: Str,
   moment: SignedMoment,
   is_on_stage: Bool,
   report: OwnReport?,
@@ -167,7 +178,7 @@ view MomentCard(
       </p>
     }
     if @watched == moment.staging.number {
-      <VerdictButtons at={at} title={moment.details.title} staging={@watched} report={report}/>
+      <VerdictButtons at={at} title={moment.details.title} place="Moment {moment.number}, from {section_name}, in rehearsal {at.rehearsal}." staging={@watched} report={report}/>
     } else {
       <div class="question stack" role="alert">
         <strong>"This has been restaged, so its verdicts were cleared."</strong>
