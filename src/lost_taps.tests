@@ -192,3 +192,59 @@ test "quick taps and a taking back are each named, and only to their own watcher
     expect tab.is_visible("The Tempest") and named(tab) == []
   })
 }
+
+test "trouble that's lost after the question is asked, even in another tab, is left out of it" {
+  play(() => {
+    show = noted_rehearsal()
+    (tab, other) = (asked(show, "Balcony"), seated(show, "Balcony"))
+    other.set_network(:offline)
+    other.click("Blocked: Feast")
+    wait(each(1s, 1m))
+    other.close()
+    tab.set_network(:ok)
+    expect asks_about(tab, "3 moments") and tab.is_visible("{left_out} 4. Feast")
+    tab.click("Mark clear")
+    wait(30s)
+    expect has_marked(tab, "4 of 5") and named(tab) == [lost_feast]
+  })
+}
+
+test "a second tab doesn't call a tap lost while the first is still sending it" {
+  play(() => {
+    show = noted_rehearsal()
+    (tab, other) = (seated(show, "Balcony"), seated(show, "Left"))
+    tab.set_network(:offline)
+    tab.click("Blocked: Feast")
+    wait(20s)
+    tab.set_network(:ok)
+    expect not becomes_true(1m, () => named(other).has(lost_feast))
+    expect named(other) == [] and show.tally("Feast", "Balcony") == Tally { blocked: 1 }
+  })
+}
+
+test "a mark from another phone ends the leaving out, but the lost tap is still named" {
+  play(() => {
+    show = noted_rehearsal()
+    tab = seated(show, "Balcony")
+    lose(tab, ["Blocked: Feast"])
+    show.mark(signed_in("ann"), "Feast", "Balcony", :clear)
+    wait(5s)
+    expect named(tab) == [lost_feast]
+    tab.click("Take back Feast")
+    tab.click(button)
+    expect asks_about(tab, "4 moments")
+  })
+}
+
+test "a browser that can't store anything still minds a lost tap while its page is open" {
+  play(() => {
+    show = noted_rehearsal()
+    tab = seated(show, "Balcony")
+    tab.set_storage_full(true)
+    lose(tab, ["Blocked: Feast"])
+    tab.click("Too dim: Vow")
+    expect named(tab) == [lost_feast]
+    tab.click(button)
+    expect asks_about(tab, "2 moments") and tab.is_visible("{left_out} 4. Feast")
+  })
+}

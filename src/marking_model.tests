@@ -3,7 +3,6 @@
 import test_tabs { BrowserTab, css, in_row, wait }
 import server/scenarios
 import ../share/verdicts { Verdict }
-import ./account { signed_in }
 import ./company { Show, rehearsal }
 import ./lost_taps { lose, named }
 import ./main { play }
@@ -103,8 +102,8 @@ fn Evening.tap(edit self, scene: Scene, verdict: Verdict, luck: Luck) {
       @tab.set_network(:offline)
       @tab.click(label)
       @tab.close()
-      @tab.set_network(:ok)
       @tab = seated(@show, "Left")
+      @tab.set_network(:ok)
     }
   }
 

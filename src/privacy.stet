@@ -57,8 +57,13 @@ pub fn mine_keeps(secret: Secret, edit db: State, user: User, at: Viewpoint) -> 
   proof_only(identical(before, after))
 }
 
-pub fn given_keeps(secret: Secret, edit db: State, user: User, at: Viewpoint, staging: Int) -> ProofOnly<Bool>
-    fails nothing {
+pub fn given_keeps(
+  secret: Secret,
+  edit db: State,
+  user: User,
+  at: Viewpoint,
+  staging: Int,
+) -> ProofOnly<Bool> fails nothing {
   claim result
 
   if not secret.is_kept_from(user) { return proof_only(true) }

@@ -72,7 +72,9 @@ pub view LostTaps() {
           </li>
         }
       </ul>
-      <button class="small" aria-label="Dismiss the unsaved taps" on.click={dismiss()}>"Dismiss"</button>
+      <button class="small" aria-label="Dismiss the unsaved taps" on.click={dismiss()}>
+        "Dismiss"
+      </button>
     </div>
   }
 }
@@ -94,7 +96,10 @@ view Inquiry(tap: Tap) {
 
       if found == tap.verdict { return note_saved(tap) }
       misses += 1
-      if misses == 5 { return note_fate(tap, if tap.before.has(found) { :lost("") } else { :unknown }) }
+      if misses == 5 {
+        return note_fate(tap, if tap.before.has(found) { :lost("") } else { :unknown })
+      }
+
       @doubted.add(tap.id)
       await sleep(3s)
     }

@@ -4,6 +4,8 @@ import widgets/toasts
 import ../../share/board { SignedMoment }
 import ../../src/reports { Sitting }
 import ./layout { DialogButtons }
+import ./lost_taps
+import ./taps { Taps }
 import ./wording { moment_count }
 
 // The screen as it was when the button was pressed. This doesn't follow the board. If it did, a
@@ -14,13 +16,14 @@ data Question { sitting: Sitting, story: List<SignedMoment>, unmarked: List<Sign
 type Watched = Map<Text, Int>
 
 // `first` and `last` are moments' numbers. A moment drops out if it has since been marked, restaged
-// or removed.
+// or removed, or if it has a tap of trouble that isn't known to be saved.
 fn Question.to_mark(
   self,
   first: Int,
   last: Int,
   unmarked_now: [SignedMoment],
   watched: Watched,
+  unsaved: Taps,
 ) -> Watched {
   // Nothing is marked outside the chosen moments, or on a staging that the watcher hasn't seen.
   claim every id, staging in result {
@@ -30,11 +33,22 @@ fn Question.to_mark(
 
   claim if first > last { result.is_empty() }
 
-  // Each of those that was unmarked is marked just when it still is, and its staging has been seen.
+  // No tap of trouble that this browser has lost is covered over, until it's been marked again.
+  claim every tap in unsaved.all {
+    if tap.verdict is some(verdict) and verdict != :clear and not tap.is_marked_elsewhere {
+      (tap.at.section_id, tap.at.placing, tap.at.rehearsal, some(tap.staging))
+        != (@sitting.section_id, @sitting.placing, @sitting.rehearsal, result.get(tap.at.moment_id))
+    }
+  }
+
+  // Each of those that was unmarked is marked just when it still is, its staging has been seen, and
+  // it has no such tap.
   claim every asked in @unmarked {
     if first <= asked.number <= last {
       result.has(asked.id) == any now in unmarked_now {
-        now.id == asked.id and watched.get(now.id) == now.staging.number
+        now.id == asked.id
+          and watched.get(now.id) == now.staging.number
+          and not unsaved.has_trouble(@sitting, now.id, now.staging.number)
       }
     }
   }
@@ -42,6 +56,7 @@ fn Question.to_mark(
   watched.filter((id, staging) => {
     @unmarked.any(it => it.id == id and first <= it.number <= last)
       and unmarked_now.any(it => it.id == id and it.staging.number == staging)
+      and not unsaved.has_trouble(@sitting, id, staging)
   })
 }
 
@@ -71,11 +86,11 @@ pub view MarkRest(
 view RestDialog(question: Question, unmarked: List<SignedMoment>, watched: Watched, on.close) {
   var first = 1
   var last = question.story.size
-  live to_mark = question.to_mark(@first, @last, unmarked, watched)
+  live to_mark = question.to_mark(@first, @last, unmarked, watched, lost_taps.taps)
   live restaged = unmarked.filter(it => watched.get(it.id) != it.staging.number)
-  live left_out = question.story.filter(moment => {
-    @first <= moment.number <= @last and @restaged.any(it => it.id == moment.id)
-  })
+  live troubled =
+    unmarked.filter(it => lost_taps.taps.has_trouble(question.sitting, it.id, it.staging.number))
+  live chosen = question.story.filter(it => @first <= it.number <= @last)
 
   <dialog.Dialog aria-label="The rest of the moments" on.close={on.close()}>
     <form
@@ -98,14 +113,25 @@ view RestDialog(question: Question, unmarked: List<SignedMoment>, watched: Watch
           "{moment_count(@to_mark.size)} that you haven't marked will be marked clear."
         }
       </p>
-      if not @left_out.is_empty() {
-        <p class="alert warning">
-          "Left out until you say that you've watched the new staging: {@left_out.map(name_of).join(", ")}"
-        </p>
-      }
+      <LeftOut
+        why="Left out until you say that you've watched the new staging"
+        moments={@restaged}
+        chosen={@chosen}
+      />
+      <LeftOut
+        why="Left out, since you tapped trouble that hasn't been saved"
+        moments={@troubled}
+        chosen={@chosen}
+      />
       <DialogButtons accept="Mark clear" is_disabled={@to_mark.is_empty()} on.cancel={on.close()}/>
     </form>
   </dialog.Dialog>
+}
+
+view LeftOut(why: Str, moments: List<SignedMoment>, chosen: List<SignedMoment>) {
+  live names = chosen.filter(moment => moments.any(it => it.id == moment.id)).map(name_of)
+
+  if not @names.is_empty() { <p class="alert warning">"{why}: {@names.join(", ")}"</p> }
 }
 
 view MomentField(label: Str, story: List<SignedMoment>, edit number: Int) {

@@ -3,8 +3,8 @@ import json { Json }
 import ../../share/verdicts { Verdict }
 import ../../src/reports { OwnReport, Sitting, Viewpoint }
 
-// A tap's fate is unknown if it got no reply, and what it would have saved has since been changed or
-// deleted. `reason` is empty unless the server refused it.
+// A tap's fate is unknown if it got no reply, and what it would have saved has since been changed
+// or deleted. `reason` is empty unless the server refused it.
 pub type Fate = unanswered | lost(reason: Text) | unknown
 
 // With no verdict, it takes one back. It has its own words, since any screen may have to name it.
@@ -37,7 +37,8 @@ fn Tap.has_sightline(self, at: Viewpoint) -> Bool {
 }
 
 fn Tap.is_from(self, sitting: Sitting) -> Bool {
-  (@at.section_id, @at.placing, @at.rehearsal) == (sitting.section_id, sitting.placing, sitting.rehearsal)
+  (@at.section_id, @at.placing, @at.rehearsal)
+    == (sitting.section_id, sitting.placing, sitting.rehearsal)
 }
 
 fn Tap.is_needed(self) -> Bool { not @is_dismissed or @is_open_trouble() }
@@ -47,9 +48,14 @@ pub data Taps { all: List<Tap> = [] }
 
 pub Taps is Json
 
-// A restaging, a move or a new rehearsal changes `staging` or `at`, and so ends this.
-pub fn Taps.has_trouble(self, at: Viewpoint, staging: Int) -> Bool {
-  @all.any(tap => tap.at == at and tap.staging == staging and tap.is_open_trouble())
+// Whether "clear" would cover over a tap of trouble. A restaging, a move or a new rehearsal changes
+// what's asked, and so ends that.
+pub fn Taps.has_trouble(self, sitting: Sitting, moment_id: Str, staging: Int) -> Bool {
+  @all.any(tap => {
+    tap.is_open_trouble()
+      and tap.is_from(sitting)
+      and (tap.at.moment_id, tap.staging) == (moment_id, staging)
+  })
 }
 
 pub fn Taps.add(edit self, take tap: Tap) {
@@ -80,14 +86,16 @@ pub fn Taps.dismiss(edit self, ids: [Text]) {
   @all = marked.filter(it => it.is_needed())
 }
 
-// Takes in what the watcher has marked from a section, perhaps on another phone. A tap is still named
-// if that's a different verdict, since it may be a "clear" that was given with the rest.
+// Takes in what the watcher has marked from a section, perhaps on another phone. A tap is still
+// named if that's a different verdict, since it may be a "clear" that was given with the rest.
 pub fn Taps.catch_up(edit self, sitting: Sitting, mine: [OwnReport]) {
-  @all = @all.filter_map(tap => {
-    if tap.fate is :unanswered or not tap.is_from(sitting) { return copy tap }
-    now = mine.first_where(it => it.moment_id == tap.at.moment_id)?.verdict
-    if now == tap.verdict { return none }
-    is_marked = now is not none and not tap.before.has(now)
-    Tap { ..tap, is_marked_elsewhere: tap.is_marked_elsewhere or is_marked }
-  }).filter(it => it.is_needed())
+  @all = @all
+    .filter_map(tap => {
+      if tap.fate is :unanswered or not tap.is_from(sitting) { return copy tap }
+      now = mine.first_where(it => it.moment_id == tap.at.moment_id)?.verdict
+      if now == tap.verdict { return none }
+      is_marked = now is not none and not tap.before.has(now)
+      Tap { ..tap, is_marked_elsewhere: tap.is_marked_elsewhere or is_marked }
+    })
+    .filter(it => it.is_needed())
 }

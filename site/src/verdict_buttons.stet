@@ -51,7 +51,14 @@ pub view VerdictButtons(at: Viewpoint, title: Str, place: Str, staging: Int, rep
   }
 }
 
-view AfterVerdict(at: Viewpoint, title: Str, place: Str, staging: Int, report: OwnReport, is_saving: Bool) {
+view AfterVerdict(
+  at: Viewpoint,
+  title: Str,
+  place: Str,
+  staging: Int,
+  report: OwnReport,
+  is_saving: Bool,
+) {
   live has_note = not report.note.is_blank()
   live verb = if @has_note { "Edit note" } else { "Add a note" }
   var is_writing = false
@@ -73,7 +80,15 @@ view AfterVerdict(at: Viewpoint, title: Str, place: Str, staging: Int, report: O
         on.click={
           if not @has_note or await confirm_losing_note() {
             before: List<Verdict?> = [report.verdict]
-            lost_taps.send(Tap { id: page.uuid(), at, staging, verdict: none, title, place, before })
+            lost_taps.send(Tap {
+              id: page.uuid(),
+              at,
+              staging,
+              verdict: none,
+              title,
+              place,
+              before,
+            })
           }
         }
       >

@@ -71,8 +71,7 @@ view Marking(board: Board, section: Section, mine: List<OwnReport>) {
     }
   }
 
-  // A tap that's on its way counts. Otherwise, if it were dropped, its trouble could become
-  // "clear".
+  // A tap that's on its way counts as a mark.
   live unmarked = board.moments.filter(moment => {
     match Server.reports.mark.pending_for(viewpoint(moment)) {
       some(tap) => tap.verdict is none
@@ -110,12 +109,7 @@ view Marking(board: Board, section: Section, mine: List<OwnReport>) {
     }
   </ol>
   if not @is_moved {
-    <MarkRest
-      sitting={@sitting}
-      story={board.moments}
-      unmarked={@unmarked}
-      watched={@watched}
-    />
+    <MarkRest sitting={@sitting} story={board.moments} unmarked={@unmarked} watched={@watched}/>
   }
   <p class="muted" hidden={@is_moved}>
     "Each tap is saved. Skip any moment that you didn't watch."
@@ -178,7 +172,13 @@ view MomentCard(
       </p>
     }
     if @watched == moment.staging.number {
-      <VerdictButtons at={at} title={moment.details.title} place="Moment {moment.number}, from {section_name}, in rehearsal {at.rehearsal}." staging={@watched} report={report}/>
+      <VerdictButtons
+        at={at}
+        title={moment.details.title}
+        place="Moment {moment.number}, from {section_name}, in rehearsal {at.rehearsal}."
+        staging={@watched}
+        report={report}
+      />
     } else {
       <div class="question stack" role="alert">
         <strong>"This has been restaged, so its verdicts were cleared."</strong>
