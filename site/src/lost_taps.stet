@@ -43,7 +43,17 @@ pub fn catch_up(sitting: Sitting, mine: List<OwnReport>) {
   @kept.change(it => it.catch_up(sitting, mine))
 }
 
+// The server can't see a browser's storage, and a first screen that it drew from a wrong guess
+// wouldn't show until the script had come. So this waits for the script.
 pub view LostTaps() {
+  var has_script = false
+
+  task start { @has_script = true }
+
+  if @has_script { <TapList/> }
+}
+
+view TapList() {
   live named = @taps.all.filter(tap => {
     not tap.is_dismissed and (tap.fate is not :unanswered or @doubted.has(tap.id))
   })
