@@ -41,8 +41,6 @@ fn Tap.is_from(self, sitting: Sitting) -> Bool {
     == (sitting.section_id, sitting.placing, sitting.rehearsal)
 }
 
-fn Tap.is_needed(self) -> Bool { not @is_dismissed or @is_open_trouble() }
-
 // Oldest first.
 pub data Taps { all: List<Tap> = [] }
 
@@ -58,19 +56,33 @@ pub fn Taps.has_trouble(self, sitting: Sitting, moment_id: Str, staging: Int) ->
   })
 }
 
-pub fn Taps.add(edit self, take tap: Tap) {
-  for earlier in @all {
-    if earlier.fate is :unanswered and earlier.has_sightline(tap.at) {
-      tap.before.push(earlier.verdict)
+// Whether this tap, if it's trouble, still keeps its moment out of the rest.
+spec fn Taps.minds(self, tap: Tap) -> Bool {
+  if tap.is_open_trouble() {
+    any kept in @all {
+      kept.is_open_trouble() and (kept.at, kept.staging) == (tap.at, tap.staging)
     }
   }
+}
 
-  @all.push(tap)
+pub fn Taps.add(edit self, tap: Tap) {
+  claim @minds(tap)
+  claim every earlier in old @all { @all.has(earlier) }
+
+  on_their_way = @all.filter(it => it.fate is :unanswered and it.has_sightline(tap.at))
+  before = tap.before + on_their_way.map(it => it.verdict)
+  @all.push(Tap { ..tap, before })
 }
 
 // A verdict that's saved takes the place of the earlier taps on its moment from its section. A
 // taking back doesn't, since it leaves the moment for the rest.
 pub fn Taps.note_saved(edit self, id: Str) {
+  claim every i, tap in old @all {
+    tap.id == id or @all.has(tap) or any j, later in old @all {
+      i < j and later.id == id and later.verdict is not none and tap.has_sightline(later.at)
+    }
+  }
+
   index = @all.find_where(it => it.id == id) else return
   saved = copy @all[index]
   earlier = @all[..index].filter(it => saved.verdict is none or not it.has_sightline(saved.at))
@@ -78,24 +90,38 @@ pub fn Taps.note_saved(edit self, id: Str) {
 }
 
 pub fn Taps.note_fate(edit self, id: Str, fate: Fate) {
+  claim every tap in old @all { @minds(tap) }
+
   @all = @all.map(it => if it.id == id { Tap { ..it, fate } } else { copy it })
 }
 
 pub fn Taps.dismiss(edit self, ids: [Text]) {
+  claim every tap in old @all { @minds(tap) }
+
   marked = @all.map(it => Tap { ..it, is_dismissed: it.is_dismissed or ids.has(it.id) })
-  @all = marked.filter(it => it.is_needed())
+  @all = marked.filter(it => not it.is_dismissed or it.is_open_trouble())
 }
 
-// Takes in what the watcher has marked from a section, perhaps on another phone. A tap is still
-// named if that's a different verdict, since it may be a "clear" that was given with the rest.
+// Takes in what the watcher has marked from a section, perhaps on another phone.
 pub fn Taps.catch_up(edit self, sitting: Sitting, mine: [OwnReport]) {
-  @all = @all
-    .filter_map(tap => {
-      if tap.fate is :unanswered or not tap.is_from(sitting) { return copy tap }
-      now = mine.first_where(it => it.moment_id == tap.at.moment_id)?.verdict
-      if now == tap.verdict { return none }
-      is_marked = now is not none and not tap.before.has(now)
-      Tap { ..tap, is_marked_elsewhere: tap.is_marked_elsewhere or is_marked }
-    })
-    .filter(it => it.is_needed())
+  claim every tap in old @all {
+    @minds(tap)
+      or (tap.at.play_id == sitting.play_id and tap.at.rehearsal < sitting.rehearsal)
+      or (tap.is_from(sitting) and any report in mine { report.moment_id == tap.at.moment_id })
+  }
+
+  @all = @all.filter_map(tap => tap.caught_up(sitting, mine))
+}
+
+// Returns none if the tap no longer matters. It's still named after a different verdict, since that
+// may be a "clear" that another phone gave with the rest.
+fn Tap.caught_up(self, sitting: Sitting, mine: [OwnReport]) -> Tap? {
+  is_past = @at.play_id == sitting.play_id and @at.rehearsal < sitting.rehearsal
+  if is_past and @is_dismissed { return none }
+  if @fate is :unanswered or not @is_from(sitting) { return copy self }
+
+  now = mine.first_where(it => it.moment_id == @at.moment_id)?.verdict
+  if now == @verdict { return none }
+  if now is none or @before.has(now) { return copy self }
+  if @is_dismissed { none } else { Tap { ..self, is_marked_elsewhere: true } }
 }
