@@ -191,6 +191,54 @@ test "a sheet is narrowed to a signer however their name is typed, or to what's 
   })
 }
 
+test "a moment that several people sign is on each one's sheet" {
+  play(() => {
+    show = noted_rehearsal()
+    show.set_signer("Secret", "Caliban, Ariel")
+    show.set_signer("Feast", "Ferdinand & ariel")
+    show.set_signer("Pardon", "Ariel and Miranda")
+    tab = open_sheet(show, show.dee, 1)
+    expect tab.texts(css(".sheet option"))
+      == ["Every signer", "Ariel", "Caliban", "Miranda", "Ferdinand"]
+
+    tab.type("Signer", "Ariel")
+    expect counts(tab) == "{whole} | {secret} | {pardon}"
+    expect tab.texts(css(".sheet article hgroup p"))
+      == ["Act 1 · Caliban, Ariel", "Act 1 · Ariel and Miranda"]
+    tab.type("Signer", "Caliban")
+    expect counts(tab) == "{whole} | {secret}"
+    tab.type("Signer", "Ferdinand")
+    expect counts(tab) == "{whole} | No trouble was reported in what was watched."
+    tab.type("Signer", "Miranda")
+    expect counts(tab) == "{whole} | {vow} | {pardon}"
+    tab.click(dim_only)
+    expect counts(tab) == "{whole} | Vow | Balcony | Too dim × 1 | Pardon | Left | Too dim × 1"
+  })
+}
+
+test "a signer in a sheet's address matches as other names do, or else the sheet says that none does" {
+  play(() => {
+    show = noted_rehearsal()
+    address = "/plays/{show.id}/rehearsals"
+    tab = show.dee.open_tab(
+      "{address}/1?signer={each("Miranda", "MIRANDA", "%20Mir%E2%80%8Banda")}"
+    )
+    expect counts(tab) == "{whole} | {vow}" and tab.is_visible("Only what Miranda signs.")
+    expect tab.value("Signer") == "miranda" and tab.count(css(".sheet option")) == 3
+
+    tab.visit("{address}/1?signer=Prospero")
+    expect counts(tab) == "{whole} | No moment has that signer."
+    expect tab.is_visible("Only what Prospero signs.")
+    show.start_rehearsal()
+    tab.visit("{address}/2?signer=Prospero")
+    expect counts(tab) == "0 of 15 sightlines watched | No moment has that signer."
+
+    tab.visit("{address}/1?signer=%20")
+    expect counts(tab) == "{whole} | {secret} | {vow} | {pardon}"
+    expect tab.value("Signer") == "" and tab.count(css(".narrowed")) == 0
+  })
+}
+
 test "a narrowed sheet with nothing on it says whether anything was watched" {
   play(() => {
     show = noted_rehearsal()
