@@ -3,6 +3,7 @@ import calls
 import test_tabs { BrowserTab, css, wait }
 import server/scenarios { TestClient, kill, start }
 import ../share/house { SectionName, Side, Tier }
+import ../share/staging { Label }
 import ./account { signed_in }
 import ./company { Show, anns_note, noted_rehearsal }
 import ./main { play }
@@ -236,6 +237,50 @@ test "a signer in a sheet's address matches as other names do, or else the sheet
     tab.visit("{address}/1?signer=%20")
     expect counts(tab) == "{whole} | {secret} | {vow} | {pardon}"
     expect tab.value("Signer") == "" and tab.count(css(".narrowed")) == 0
+  })
+}
+
+// These have "and" at their start, at their end and inside them, and one has two words.
+table Actor | spellings: [Str; 3] {
+  andy      | ["Andy", "ANDY", " an\u{200B}dy"]
+  ferdinand | ["Ferdinand", "ferdinand", "Ferdinand\u{A0}"]
+  miranda   | ["Miranda Lee", "miranda  lee", "MIRANDA\u{A0}Lee"]
+}
+
+const joints: [Str] = [",", ", ", "&", " & ", " and ", " AND ", ", and ", "\u{A0}And\u{A0}"]
+
+type Spelling = Int where 0 <= it < 3
+type Joint = Int where 0 <= it < 8
+data Credit { first: (Actor, Spelling), joint: Joint, second: (Actor, Spelling), is_solo: Bool }
+
+test "a signer's sheet has the trouble in just the moments that they sign, however that's typed" (
+  credits: [Credit; 3],
+  in_address: Spelling,
+) {
+  set_time_limit(3m)
+  play(() => {
+    show = noted_rehearsal()
+    lost = [("Secret", secret), ("Vow", vow), ("Pardon", pardon)]
+    var expected = Map<Actor, Text>()
+    for i, credit in credits {
+      cast = [credit.first, credit.second][..if credit.is_solo { 1 } else { 2 }].list()
+      typed = cast.map(((actor, spelling)) => actor.spellings[spelling]).join(joints[credit.joint])
+      show.set_signer(lost[i].0, Label(typed))
+      for actor in Actor.all {
+        if cast.any(it => it.0 == actor) {
+          expected.get_or_insert(actor, whole).add(" | {lost[i].1}")
+        }
+      }
+    }
+
+    // "Every signer" and Ariel are offered too.
+    tab = open_sheet(show, show.dee, 1)
+    expect tab.count(css(".sheet option")) == expected.size + 2
+    for actor in Actor.all {
+      name = actor.spellings[in_address].percent_encode()
+      tab.visit("/plays/{show.id}/rehearsals/1?signer={name}")
+      expect counts(tab) == (expected.get(actor) else "{whole} | No moment has that signer.")
+    }
   })
 }
 
