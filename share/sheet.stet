@@ -1,17 +1,17 @@
 // What was found in one rehearsal. It's the same for the whole company, and names nobody.
 import ./board { Section }
 import ./findings { Coverage }
+import ./names { Signer }
 import ./rehearsal { Rehearsal }
 import ./staging { MomentDetails }
 import ./verdicts { Sighting, Verdict }
 
-// `number` is its place in the story, and `staging` is the number of its current one. Two moments
-// have the same `signer_key` just when their signers' names read the same.
+// `number` is its place in the story, and `staging` is the number of its current one.
 pub data SheetMoment {
   key id: Text,
   number: Int,
   details: MomentDetails,
-  signer_key: Text,
+  signers: List<Signer>,
   staging: Int,
   sightings: List<Sighting>,  // those that had a report, by staging and then in the house's order
 }
@@ -35,25 +35,21 @@ pub fn Sheet.section_name(self, id: Str) -> Text {
   @sections.first_where(it => it.id == id)?.details.name else panic("a sheet has all its sections")
 }
 
-// `name` is spelled as it is in the first of their moments.
-pub data Signer { key id: Text, name: Text }
-
-// In the order that they first sign.
+// In the order that they first sign, and spelled as they are there.
 pub fn Sheet.signers(self) -> List<Signer> {
-  var found = List<Signer>()
+  var found = Map<Text, Signer>()
   for moment in @moments {
-    if moment.signer_key.is_empty() or found.any(it => it.id == moment.signer_key) { continue }
-    found.push(Signer { id: moment.signer_key, name: moment.details.signer })
+    for signer in moment.signers { _ = found.get_or_insert(signer.id, signer) }
   }
 
-  found
+  found.values()
 }
 
 // An empty `signer_key` stands for every signer.
 pub data Narrowing { signer_key: Text, is_for_lighting: Bool }
 
 pub fn Narrowing.has_moment(self, moment: SheetMoment) -> Bool {
-  @signer_key.is_empty() or moment.signer_key == @signer_key
+  @signer_key.is_empty() or moment.signers.any(it => it.id == @signer_key)
 }
 
 pub fn Narrowing.has_verdict(self, verdict: Verdict) -> Bool {
@@ -78,8 +74,8 @@ pub fn Sheet.troubled(self, narrowing: Narrowing) -> List<SheetMoment> {
       if narrowing.is_for_lighting { seen.tally.too_dim > 0 } else { seen.tally.outcome() == :lost }
     }
 
-    result.has(moment)
-      == (has_trouble and (narrowing.signer_key == "" or narrowing.signer_key == moment.signer_key))
+    is_theirs = any signer in moment.signers { signer.id == narrowing.signer_key }
+    result.has(moment) == (has_trouble and (narrowing.signer_key == "" or is_theirs))
   }
 
   @moments.filter(moment => {

@@ -9,6 +9,7 @@ import fields
 import server/backend { After, Staff, Tx }
 import server/members
 import server/password_reset
+import ../share/names
 import ./account
 import ./account { UserName }
 import ./account_mail
@@ -58,7 +59,7 @@ export query namesakes(_: Staff) -> Map<Text, Text> {
   (db, accounts) = (database.state(), database.members().list().items)
   var by_name = Map<Text, List<members.Member>>()
   for member in accounts {
-    by_name.get_or_insert(state.as_it_reads(account.name_of(db, member.id)), []).push(member)
+    by_name.get_or_insert(names.as_it_reads(account.name_of(db, member.id)), []).push(member)
   }
 
   sharing = by_name.values().filter(group => group.size > 1).flat_map(group => copy group)

@@ -52,7 +52,7 @@ spec fn are_the_moments(
     entry = Entry { play_id, moment_id: id, current: saved.staging.number, rehearsal }
     (moment.id, moment.number, moment.staging) == (id, index + 1, saved.staging.number)
       and moment.details == saved.details
-      and moment.signer_key == state.as_it_reads(saved.details.signer)
+      and moment.signers == names.signers_in(saved.details.signer)
       and are_the_sightings(db, entry, sections, entry.current, moment.sightings)
   }
 }

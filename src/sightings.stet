@@ -3,6 +3,7 @@
 part sighting_claims
 
 import ../share/board { Section }
+import ../share/names
 import ../share/sheet { Sheet, SheetMoment }
 import ../share/verdicts { Sighting, Tally, Verdict }
 import ./boards
@@ -41,7 +42,7 @@ fn moments_of(db: State, play_id: Str, rehearsal: Int, sections: [Section]) -> L
       id,
       number: index + 1,
       details: saved.details,
-      signer_key: state.as_it_reads(saved.details.signer),
+      signers: names.signers_in(saved.details.signer),
       staging: saved.staging.number,
       sightings: sightings_of(
         db,

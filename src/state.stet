@@ -9,6 +9,7 @@ import server/private_rows { Private }
 import server/saved_state
 import server/store
 import ../share/house { SectionDetails }
+import ../share/names { as_it_reads }
 import ../share/play { PlayDetails, Remark }
 import ../share/rehearsal { Rehearsal }
 import ../share/staging { MomentDetails, PastStaging, Staging }
@@ -193,14 +194,4 @@ pub fn State.report_count_from(self, play_id: Str, section_id: Str) -> Int {
 
 pub fn have_same_name(a: SectionDetails, b: SectionDetails) -> Bool {
   as_it_reads(a.name) == as_it_reads(b.name)
-}
-
-// A browser draws any gap as one space, and some characters as nothing.
-pub fn as_it_reads(name: Str) -> Text {
-  var visible = ""
-  for letter in name.chars {
-    if not unicode.is_default_ignorable(letter) { visible.push_char(letter) }
-  }
-
-  unicode.name_key(unicode.words(visible).join(" "))
 }

@@ -1,6 +1,7 @@
 // One rehearsal's sheet: how much was watched then, and the trouble that was reported.
 import icons { Icon }
 import ../../share/board { Board }
+import ../../share/names
 import ../../share/sheet { Narrowing, Sheet, SheetMoment }
 import ../../share/verdicts { Tally, Verdict }
 import ../../src/plays
@@ -22,12 +23,13 @@ view SheetScreen(
   live found = await Server.rehearsals.sheet(id, number)
   live signed = await Server.reports.on_sheet(id, number)
   live coverage = @found.coverage()
-  live narrowing = Narrowing { signer_key: @signer, is_for_lighting: @lighting }
+  live signer_key = names.as_it_reads(@signer)
+  live narrowing = Narrowing { signer_key: @signer_key, is_for_lighting: @lighting }
   live troubled = @found.troubled(@narrowing)
   live signers = @found.signers()
 
-  // The address may name a signer who has since been reworded away.
-  live chosen = @signers.first_where(it => it.id == @signer)
+  // The address may name someone who signs nothing, or has since been reworded away.
+  live chosen = @signers.first_where(it => it.id == @signer_key)
   live signer_name = @chosen?.name else @signer
 
   <PlayHeader board={@board} current={:rehearsals}/>
@@ -41,19 +43,21 @@ view SheetScreen(
       <Began rehearsal={@found.rehearsal}/>
     </hgroup>
     <div class="row controls">
-      <select aria-label="Signer" value={edit @signer}>
+      <select aria-label="Signer" value={@signer_key} on.change={@signer = value}>
         <option value="">"Every signer"</option>
         for choice in @signers { <option value={choice.id}>{choice.name}</option> }
-        if @chosen is none and not @signer.is_empty() { <option value={@signer}>{@signer}</option> }
+        if @chosen is none and not @signer_key.is_empty() {
+          <option value={@signer_key}>{@signer}</option>
+        }
       </select>
       <label><input type="checkbox" checked={edit @lighting}/> "Only “too dim”"</label>
       <button class="end" on.click={Window.print()}><Icon name={icons.printer}/>"Print"</button>
     </div>
 
     // A printout has no controls, so this is all that says what it leaves out.
-    if not @signer.is_empty() or @lighting {
+    if not @signer_key.is_empty() or @lighting {
       <p class="narrowed">
-        if not @signer.is_empty() { "Only what {@signer_name} signs. " }
+        if not @signer_key.is_empty() { "Only what {@signer_name} signs. " }
         if @lighting { "Only “too dim”, for lighting." }
       </p>
     }
@@ -76,6 +80,10 @@ view SheetScreen(
 
 // Silence is never taken for a clear view.
 fn why_empty(sheet: Sheet, narrowing: Narrowing, signer_name: Str) -> Text {
+  if not narrowing.signer_key.is_empty() and not sheet.moments.any(it => narrowing.has_moment(it)) {
+    return "No moment has that signer."
+  }
+
   watched = sheet.moments.filter(moment => not moment.sightings.is_empty())
   if watched.is_empty() { return "Nothing was watched in this rehearsal." }
   if not watched.any(moment => narrowing.has_moment(moment)) {
