@@ -199,6 +199,37 @@ test "a restaged moment is left out, by name, until the watcher says that they'v
   })
 }
 
+test "a first visit asks about a restaging in this rehearsal, so nobody fixes what they didn't see" {
+  play(() => {
+    show = noted_rehearsal()
+    show.restage("Vow")
+    address = "/plays/{show.id}/watch/{show.section("Left").id}"
+    tab = watcher("cy").open_tab(address)
+    answer = in_row("Vow", "I've watched the new staging")
+    expect tab.is_visible(answer)
+    tab.reload()
+    tab.click(button)
+    expect asks_about(tab, "4 moments")
+      and tab.is_visible("Left out until you say that you've watched the new staging: 3. Vow")
+    tab.click("Mark clear")
+    desk = show.dee.open_tab("/plays/{show.id}/moments/{show.moment("Vow").id}")
+    expect show.tally("Vow", "Left") == Tally {} and not desk.is_visible("Fixed")
+
+    wait(1s)
+    tab.click(answer)
+    tab.click(button)
+    expect asks_about(tab, "1 moment")
+    tab.click("Mark clear")
+    expect becomes_true(5s, () => desk.is_visible("Fixed"))
+
+    show.start_rehearsal()
+    eves = watcher("eve").open_tab(address)
+    expect eves.is_visible("Clear: Vow")
+    eves.click(button)
+    expect asks_about(eves, "5 moments")
+  })
+}
+
 test "a restaging that overtakes the call stops it, and the others can then be marked" {
   play(() => {
     show = noted_rehearsal()
