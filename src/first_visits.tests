@@ -1,0 +1,72 @@
+// Compares what a watcher is asked with a plain model, while she comes and goes on several phones.
+// The model goes by the order of events, and uses no clock and none of the app's code.
+import test_tabs { css, in_row, wait }
+import server/scenarios
+import ./company { rehearsal }
+import ./main { play }
+import ./people { watcher }
+
+with scenarios, test_tabs
+
+type News = nothing | restaging | new_rehearsal
+type Phone = own | spare | borrowed
+
+// After the news, she opens her section on a phone, answers or not, and marks the rest.
+data Visit { news: [News; 2], phone: Phone, would_answer: Bool }
+
+fn compare(visits: [Visit]) {
+  (show, cy) = (rehearsal(), watcher("cy"))
+  var is_restaged_tonight = false
+
+  // For each phone that she has used, whether it's still owed an answer about Vow.
+  var owed = Map<Phone, Bool>()
+  for visit in visits {
+    for news in visit.news {
+      match news {
+        :nothing => {}
+        :restaging => {
+          show.restage("Vow")
+          is_restaged_tonight = true
+          for phone in owed.keys() { owed[phone] = true }
+        }
+        :new_rehearsal => {
+          show.start_rehearsal()
+          is_restaged_tonight = false
+        }
+      }
+    }
+
+    is_asked = owed.get(visit.phone) else is_restaged_tonight
+    tab = cy.open_tab("/plays/{show.id}/watch/{show.section("Left").id}", browser: visit.phone.name)
+    answer = "I've watched the new staging"
+    expect tab.count(css("button", text: answer)) == Int(is_asked)
+    if is_asked and visit.would_answer { tab.click(in_row("Vow", answer)) }
+    is_owed = is_asked and not visit.would_answer
+    owed[visit.phone] = is_owed
+
+    tab.click("Mark the rest clear")
+    expect tab.texts(css("dialog .alert")).any(it => it.ends_with("3. Vow")) == is_owed
+    if not tab.is_disabled("Mark clear") { tab.click("Mark clear") }
+    expect show.tally("Vow", "Left").clear == Int(not is_owed)
+    show.mark(cy, "Vow", "Left", none)
+    tab.close()
+  }
+}
+
+test "the rest never marks a staging that its watcher still has to answer for" (
+  visits: [Visit; 5],
+) {
+  set_time_limit(5m)
+  play(() => compare(visits))
+}
+
+// Generated visits seldom line up like this.
+test "a question that isn't answered outlasts its rehearsal, but only on the phone that asked it" {
+  play(() => compare([
+    Visit { news: [:new_rehearsal, :restaging], phone: :own, would_answer: false },
+    Visit { news: [:nothing, :nothing], phone: :own, would_answer: false },
+    Visit { news: [:nothing, :new_rehearsal], phone: :own, would_answer: false },
+    Visit { news: [:restaging, :new_rehearsal], phone: :spare, would_answer: false },
+    Visit { news: [:nothing, :nothing], phone: :own, would_answer: true },
+  ]))
+}
