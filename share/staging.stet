@@ -28,6 +28,16 @@ pub table Spot | label: Str         | across: Int | forward: Int {
 // `change` says how this differs from the staging before it.
 pub data Staging { number: Int = 1, spot: Spot, change: Remark = "", since: Moment }
 
+// The number of the last staging that a watcher is taken to have seen, on a browser's first visit.
+// They may have watched earlier in this rehearsal, so a restaging since it began isn't taken as
+// seen. If its beginning isn't known, it's the play's first, and every restaging was in it.
+pub fn Staging.taken_as_seen(self, rehearsal_began: Moment?) -> Int {
+  claim (result == @number) == (@number <= 1 or (rehearsal_began is some(began) and @since < began))
+
+  is_new = @number > 1 and @since >= (rehearsal_began else @since)
+  if is_new { @number - 1 } else { @number }
+}
+
 // A staging that has been replaced. `lost_in` names the sections that lost it, so that people know
 // where to look first. It never counts as a verdict. A restaging once deleted the reports, and
 // `has_history` is false for those.

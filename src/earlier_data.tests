@@ -125,6 +125,7 @@ test "data from before rehearsals opens in the first, with its marks lit and its
 
     expect show.board().rehearsal == Rehearsal { number: 1, label: "", since: none }
     tab = show.dee.open_tab("/plays/play/watch/0")
+    tab.click("I've watched the new staging")  // Vow was restaged after its play was added.
     expect tab.texts(css(".verdicts [aria-pressed=true], .note")) == ["Blocked", "The mast"]
     tab.click("Too dim: Vow")
     expect show.tally("Vow", "Rear left") == Tally { too_dim: 1 }

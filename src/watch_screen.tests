@@ -220,10 +220,11 @@ test "taking back a verdict asks first if that would delete a note" {
   })
 }
 
-test "someone who sits down after a restaging can mark it at once" {
+test "someone who sits down after a restaging in an earlier rehearsal can mark it at once" {
   play(() => {
     show = rehearsal()
     show.restage("Vow")
+    show.start_rehearsal()
     seated(show, watcher("ann"), "Left").click("Too dim: Vow")
     expect show.tally("Vow", "Left") == Tally { too_dim: 1 }
   })

@@ -102,6 +102,7 @@ view Marking(board: Board, section: Section, mine: List<OwnReport>) {
         at={viewpoint(moment)}
         section_name={section.details.name}
         moment={moment}
+        rehearsal_began={board.rehearsal.since}
         is_on_stage={moment.id == board.on_stage_id}
         report={mine.first_where(report => report.moment_id == moment.id)}
         on.watch={@watched[moment.id] = value}
@@ -138,13 +139,14 @@ view MomentCard(
   at: Viewpoint,
   section_name: Str,
   moment: SignedMoment,
+  rehearsal_began: Moment?,
   is_on_stage: Bool,
   report: OwnReport?,
   on.watch: Int,
 ) {
   // This doesn't follow a restaging by itself. If it did, a tap that was meant for the old staging
   // would be counted for the new one.
-  var watched = remembered("watched {moment.id}") else moment.staging.number
+  var watched = remembered("watched {moment.id}") else moment.staging.taken_as_seen(rehearsal_began)
 
   task remember_staging {
     restart on @watched
