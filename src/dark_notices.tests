@@ -1,0 +1,60 @@
+// Scenes that measure the marking screen's notices on a phone. test/dark_screen.py has their
+// colors.
+import test_tabs { BrowserTab, css, wait }
+import server/scenarios
+import ./company { moment_called, noted_rehearsal }
+import ./lost_taps { lose, named }
+import ./main { play }
+import ./mark_rest_screen { seated }
+import ./moments
+import ./run_through
+
+with scenarios, test_tabs
+
+// From the top of the highest notice to the foot of the lowest is a quarter of the screen at most,
+// and all of that is above the bar.
+fn expect_room(tab: BrowserTab, screen_height: Int) {
+  boxes = tab.bounding_boxes(css(".lost-taps, #notices:has(p), .toasts:has(.toast)"))
+  top = boxes.map(box => box.y).min() else panic("there's always one")
+  foot = boxes.map(box => box.y + box.height).max() else panic("there's always one")
+  expect 0.0 <= top and foot - top <= F64(screen_height) / 4.0
+  expect foot <= tab.bounding_box(css(".on-stage-bar")).y
+  for i, box in boxes { expect not boxes[..i].any(other => box.overlaps(other)) }
+}
+
+test "14 lost taps and the message after the rest leave “On stage now” to be read and pressed" {
+  set_time_limit(5m)
+  play(() => {
+    show = noted_rehearsal()
+    var labels = List<Text>()
+    for number in 6..=19 {
+      _ = show.dee.send(Server.moments.add(show.id, moment_called("Beat {number}"), :center))
+      labels.push("Blocked: Beat {number}")
+    }
+
+    show.dee.send(Server.run_through.call(show.id, show.moment("Vow").id))
+    tab = seated(show, "Balcony")
+    tab.resize(390, 800)
+    tab.set_dark_mode(each(false, true))
+    tab.set_network(:offline)
+    tab.click(labels[0])
+    wait(1m)
+    expect_room(tab, 800)
+    lose(tab, labels[1..])
+    expect_room(tab, 800)
+    tab.click("3. Vow")
+    expect tab.is_focused(css(".on-stage"))
+
+    // The last is out of sight until the list is scrolled.
+    expect named(tab).size == 14 and named(tab)[13] == "“Blocked” on Beat 19 wasn't saved."
+    tab.scroll_by(css(".lost-taps"), 0.0, 2000.0)
+    wait(1s)
+    expect tab.bounding_box(css(".lost-taps li:last-child"))
+      .overlaps(tab.bounding_box(css(".lost-taps")))
+
+    tab.click("Mark the rest clear")
+    tab.click("Mark clear")
+    expect tab.is_visible("Marked 4 moments clear.")
+    expect_room(tab, 800)
+  })
+}
