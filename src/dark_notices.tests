@@ -2,6 +2,8 @@
 // colors.
 import test_tabs { BrowserTab, css, wait }
 import server/scenarios
+import ../share/verdicts { Verdict }
+import ./account { signed_in }
 import ./company { moment_called, noted_rehearsal }
 import ./lost_taps { lose, named }
 import ./main { play }
@@ -56,5 +58,44 @@ test "14 lost taps and the message after the rest leave “On stage now” to be
     tab.click("Mark clear")
     expect tab.is_visible("Marked 4 moments clear.")
     expect_room(tab, 800)
+  })
+}
+
+fn expect_room_on_any_screen(tab: BrowserTab, showing: [Str]) {
+  for selector in showing { expect tab.is_visible(css(selector)) }
+  for (width, height) in [(320, 568), (800, 390), (1280, 800), (390, 800)] {
+    tab.resize(width, height)
+    expect_room(tab, height)
+  }
+}
+
+// A director's bar is higher up on a phone, over her menu.
+test "any mix of notices keeps to a quarter of the screen, above the bar" {
+  set_time_limit(10m)
+  play(() => {
+    show = noted_rehearsal()
+    show.dee.send(Server.run_through.call(show.id, show.moment("Vow").id))
+    person = if each(false, true) { copy show.dee } else { signed_in("ann") }
+    tab = person.open_tab("/plays/{show.id}/watch/{show.section("Right").id}")
+
+    // Stet's own notices come first, then lost taps, and then a message.
+    tab.set_network(:offline)
+    for verdict in Verdict.all { tab.click("{verdict.label}: Feast") }
+    wait(10s)
+    expect_room_on_any_screen(tab, ["#notices p"])
+    wait(30s)
+    expect_room_on_any_screen(tab, ["#notices p", ".lost-taps"])
+
+    tab.click("Clear: Storm")
+    tab.set_network(:ok)
+    wait(15s)
+    expect_room_on_any_screen(tab, [".lost-taps"])
+    tab.click("Mark the rest clear")
+    tab.click("Mark clear")
+    tab.set_network(:offline)
+    tab.click("Blocked: Storm")
+    tab.hover(css(".toast"))  // This keeps it there.
+    wait(10s)
+    expect_room_on_any_screen(tab, ["#notices p", ".lost-taps", ".toast"])
   })
 }

@@ -174,7 +174,7 @@ def while_serving(folder, work, admin=ADMIN):
         server.wait()
 
 
-with tempfile.TemporaryDirectory() as folder:
+def main(folder):
     play, given = while_serving(folder, rehearse)
     while_serving(folder, lambda cookie: check(cookie, play, given))
     while_serving(folder, lambda cookie: move(cookie, play, given))
@@ -187,3 +187,8 @@ with tempfile.TemporaryDirectory() as folder:
 
     play, given = while_serving(folder, mark_the_rest)
     while_serving(folder, lambda cookie: check(cookie, play, given))
+
+
+if __name__ == "__main__":
+    with tempfile.TemporaryDirectory() as data:
+        main(data)
