@@ -21,7 +21,7 @@ fn expect_room(tab: BrowserTab, screen_height: Int) {
   foot = boxes.map(box => box.y + box.height).max() else panic("there's always one")
   expect 0.0 <= top and foot - top <= F64(screen_height) / 4.0
   expect foot <= tab.bounding_box(css(".on-stage-bar")).y
-  for i, box in boxes { expect not boxes[..i].any(other => box.overlaps(other)) }
+  for i, box in boxes { expect boxes[..i].filter(other => box.overlaps(other)) == [] }
 }
 
 test "14 lost taps and the message after the rest leave “On stage now” to be read and pressed" {

@@ -76,14 +76,14 @@ view TapList() {
               if tap.fate is :lost(_) { "wasn't saved." } else { "may not have been saved." }
             </strong>
             <small>
-              {tap.place}
+              " {tap.place}"
               if tap.fate is :lost(reason) and not reason.is_empty() { " {reason}" }
             </small>
           </li>
         }
       </ul>
       <button class="small" aria-label="Dismiss the unsaved taps" on.click={dismiss()}>
-        "Dismiss"
+        if @named.size == 1 { "Dismiss" } else { "Dismiss all\u{A0}{@named.size}" }
       </button>
     </div>
   }
