@@ -1,9 +1,10 @@
 // Scenes in which something changes while a director is being asked whether to remove it.
 import calls { Edit }
-import test_tabs { wait }
+import test_tabs { css, wait }
 import server/scenarios
 import ../share/house { SectionDetails }
-import ../share/play { PlayDetails }
+import ../share/play { PlayDetails, Remark, Title }
+import ../share/staging { Label, MomentDetails }
 import ./company { Show, moment_called, rehearsal_by, section_at, tempest }
 import ./main
 import ./people { director }
@@ -89,6 +90,41 @@ test "a director's own changes don't stop them from removing the play" {
     wait(5s)
     tab.click("Remove this play")
     tab.click("Remove")
+    expect row_count() == 0
+  })
+}
+
+// These letters take four bytes each.
+test "a very large play's removal is stopped once by a rewording, and then leaves nothing" {
+  set_time_limit(10m)
+  main.play(() => {
+    dee = director()
+    show = Show { dee, id: dee.send(Server.plays.add(tempest)) }
+    longest = MomentDetails {
+      title: Title("🤟".repeat(100)),
+      scene: Label("🤟".repeat(60)),
+      signer: Label("🤟".repeat(60)),
+      cue: Remark("🤟".repeat(500)),
+    }
+
+    var last_id = ""
+    for _ in 0..3_000 {
+      last_id = dee.send(Server.moments.add(show.id, longest, :center))
+    }
+
+    tab = director("eve").open_tab("/plays/{show.id}/setup")
+    tab.click("Remove this play")
+    _ = dee.send(Server.moments.update(show.id, last_id, Edit.of(longest, moment_called("Bows"))))
+    wait(2s)
+    tab.click("Remove")
+    expect row_count() == 3_001
+
+    wait(2s)
+    tab.click("Remove this play")
+    tab.click("Remove")
+    expect tab.texts(css("[role=alert]")) == []
+    scenarios.kill()
+    scenarios.start([])
     expect row_count() == 0
   })
 }
