@@ -1,5 +1,6 @@
 // What a director saw of something when they chose to remove it. The server compares that with
 // what's saved, so each has all that would be deleted, though of the reports only their number.
+import json { Json }
 import ./board { Board, Section, SignedMoment }
 import ./house { SectionDetails }
 import ./play { PlayDetails }
@@ -35,6 +36,8 @@ pub data PlayRemoval {
   sections: List<Section>,
   moments: List<MomentRemoval>,
 }
+
+pub PlayRemoval is Json
 
 pub fn PlayRemoval.new(board: Board) -> PlayRemoval {
   PlayRemoval {
