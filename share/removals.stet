@@ -1,6 +1,8 @@
 // What a director saw of something when they chose to remove it. The server compares that with
 // what's saved, so each has all that would be deleted, though of the reports only their number.
+import codec
 import json { Json }
+import sha256
 import ./board { Board, Section, SignedMoment }
 import ./house { SectionDetails }
 import ./play { PlayDetails }
@@ -29,22 +31,34 @@ pub fn MomentRemoval.new(moment: SignedMoment) -> MomentRemoval {
 }
 
 // `rehearsal` is the number of the current one.
-pub data PlayRemoval {
-  id: Text,
+pub data PlaySetup {
   details: PlayDetails,
   rehearsal: Int,
   sections: List<Section>,
   moments: List<MomentRemoval>,
 }
 
-pub PlayRemoval is Json
+PlaySetup is Json
 
-pub fn PlayRemoval.new(board: Board) -> PlayRemoval {
-  PlayRemoval {
-    id: board.id,
+pub fn PlaySetup.new(board: Board) -> PlaySetup {
+  PlaySetup {
     details: board.details,
     rehearsal: board.rehearsal.number,
     sections: board.sections,
     moments: board.moments.map(moment => MomentRemoval(moment)),
   }
+}
+
+// A large play's setup wouldn't fit in a request, so this has its digest.
+pub data PlayRemoval { id: Text, digest: Text }
+
+pub PlayRemoval is Json
+
+pub fn PlayRemoval.new(board: Board) -> PlayRemoval {
+  PlayRemoval { id: board.id, digest: codec.hex(sha256.sha256(json.encode(PlaySetup(board)))) }
+}
+
+// So two setups can only have the same digest if SHA-256 gives it to two different texts.
+pub proof fn setups_are_written_apart(a: PlaySetup, b: PlaySetup) {
+  claim if json.encode(a) == json.encode(b) { a == b }
 }

@@ -4,7 +4,7 @@ import server/backend { Now, Staff, Tx, User }
 import ../share/board { Board }
 import ../share/play { PlayDetails }
 import ../share/rehearsal { Rehearsal }
-import ../share/removals { PlayRemoval }
+import ../share/removals { PlayRemoval, PlaySetup }
 import ./access
 import ./boards
 import ./roles { Role }
@@ -84,7 +84,12 @@ export mutation remove(_: Staff, now: Now, edit db: State, seen: Seen<PlayRemova
     )
   }
 
-  claim if is_removed { has_all_the_setup(seen.value, old db) }
+  // The director's page had the digest of a setup with all that's saved in it.
+  claim if is_removed {
+    boards.build(old db, seen.value.id, now, may_direct: true) returns board
+      and seen.value == PlayRemoval(board)
+      and has_all_the_setup(PlaySetup(board), old db, seen.value.id)
+  }
 
   id = seen.value.id
   if not db.plays.has(id) { return }
@@ -96,16 +101,16 @@ export mutation remove(_: Staff, now: Now, edit db: State, seen: Seen<PlayRemova
   db.plays.remove(id)
 }
 
-// Whether the director saw the play, and each of its sections and moments, as it's saved.
-spec fn has_all_the_setup(seen: PlayRemoval, db: State) -> Bool {
+// Whether this has the play, and each of its sections and moments, as it's saved.
+spec fn has_all_the_setup(seen: PlaySetup, db: State, play_id: Str) -> Bool {
   has_sections = every id: Text {
-    if db.sections.row((seen.id, id)) is some(saved) {
+    if db.sections.row((play_id, id)) is some(saved) {
       any section in seen.sections { section.id == id and section.details == saved.details }
     }
   }
 
   has_moments = every id: Text {
-    if db.moments.row((seen.id, id)) is some(saved) {
+    if db.moments.row((play_id, id)) is some(saved) {
       any moment in seen.moments {
         moment.id == id
           and moment.details == saved.details
@@ -114,7 +119,7 @@ spec fn has_all_the_setup(seen: PlayRemoval, db: State) -> Bool {
     }
   }
 
-  db.plays.row(seen.id) is some(play)
+  db.plays.row(play_id) is some(play)
     and (play.details, play.rehearsal.number) == (seen.details, seen.rehearsal)
     and has_sections
     and has_moments

@@ -2,8 +2,8 @@
 """Runs a very large play through the built server: all 20 sections, 100 moments and a verdict for
 each pair, sent eight at a time. Then it kills the server, checks that every verdict is back, and moves
 a section. A second play has 150 moments, which six watchers mark in each of 30 rehearsals. In a
-third, two phones mark the rest of 2,000 moments clear at once."""
-import http.client, json, os, subprocess, tempfile, time, uuid
+third, two phones mark the rest of 2,000 moments clear at once. A fourth has 3,000, and is removed."""
+import hashlib, http.client, json, os, subprocess, tempfile, time, uuid
 from concurrent.futures import ThreadPoolExecutor
 
 TIERS = ["front", "middle", "rear", "balcony"]
@@ -142,11 +142,24 @@ def restage_and_remove(cookie, play):
     first = board["sections"][0]
     removal = {"id": first["id"], "details": first["details"], "report_count": 4500}
     timed(cookie, "sections/remove", play_id=play, seen=removal)
-    moments = [{"id": it["id"], "details": it["details"], "staging": 2, "report_count": 150}
-               for it in board["moments"]]
-    timed(cookie, "plays/remove", seen={"id": play, "details": board["details"], "rehearsal": 30,
-                                        "sections": board["sections"][1:], "moments": moments})
-    assert play not in [it["id"] for it in call(cookie, "plays/list")]
+    remove(cookie, board | {"sections": board["sections"][1:]}, report_count=150)
+
+
+def remove(cookie, board, report_count):
+    """Each of the play's moments has to have that many reports."""
+    moments = [{"id": it["id"], "details": it["details"], "staging": it["staging"]["number"],
+                "report_count": report_count} for it in board["moments"]]
+    setup = {"details": board["details"], "rehearsal": board["rehearsal"]["number"],
+             "sections": board["sections"], "moments": moments}
+    digest = hashlib.sha256(json.dumps(setup, separators=(",", ":")).encode()).hexdigest()
+    timed(cookie, "plays/remove", seen={"id": board["id"], "digest": digest})
+    assert board["id"] not in [it["id"] for it in call(cookie, "plays/list")]
+
+
+def remove_a_large_play(cookie):
+    play, _, _ = set_up(cookie, 3000)
+    timed(cookie, "rehearsals/sheet", play_id=play, number=1)
+    remove(cookie, timed(cookie, "plays/one", id=play), report_count=0)
 
 
 def mark_the_rest(cookie):
@@ -187,6 +200,7 @@ def main(folder):
 
     play, given = while_serving(folder, mark_the_rest)
     while_serving(folder, lambda cookie: check(cookie, play, given))
+    while_serving(folder, remove_a_large_play)
 
 
 if __name__ == "__main__":
