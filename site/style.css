@@ -110,31 +110,40 @@ main:has(.on-stage-bar) { padding-bottom: 7rem }
 
 /* ## Notices on the marking screen
    They share a quarter of the screen, just above "On stage now", and each kind scrolls in its part of
-   that. Messages are lowest, then come Stet's own notices, and lost_taps.css takes what's left. */
-:root { --notices-floor: 6rem; --notices-room: 24dvh; --toasts-part: 0px; --stet-part: 0px }
-:root:has(.dark .toast) { --toasts-part: min(3.5rem, 7dvh) }
-:root:has(.dark):has(#notices > p, #reload-notice) { --stet-part: calc(var(--notices-room) - var(--toasts-part)) }
-:root:has(.dark .lost-taps):has(#notices > p, #reload-notice) { --stet-part: min(4.5rem, 9dvh) }
+   that. Messages are lowest, then come Stet's own notices, and lost_taps.css takes what's left.
+   A rule such as `body:has(.toast) main` would have the browser restyle every card at each tap. */
+body { --notices-floor: 6rem; --notices-room: 24dvh; --toasts-part: 0px; --stet-part: 0px }
+body:has(.dark .toast) { --toasts-part: min(3.5rem, 7dvh) }
+body:has(.dark):has(#notices > p, #reload-notice) { --stet-part: calc(var(--notices-room) - var(--toasts-part)) }
+body:has(.dark .lost-taps):has(#notices > p, #reload-notice) { --stet-part: min(4.5rem, 9dvh) }
 
 /* On a phone, a director's bar is higher up. */
-@media (max-width: 48rem) { :root:has(.on-stage-bar button) { --notices-floor: 9.75rem } }
+@media (max-width: 48rem) { body:has(.on-stage-bar button) { --notices-floor: 9.75rem } }
 
-:root:has(.dark) :is(#notices, #reload-notice, .toasts) { width: auto; max-width: 30rem; margin: 0 auto; overflow-y: auto }
-
-/* The list of toasts has a height in its own style attribute. */
-.dark .toasts { --toasts-inset: auto 0.75rem var(--notices-floor); max-height: calc(var(--toasts-part) - 0.25rem) !important }
-
-:root:has(.dark) :is(#notices, #reload-notice) {
+/* Stet moves its notices into any dialog that's open. */
+.dark ~ :is(#notices, #reload-notice),
+:is(.dark, .sign-in-again:has(~ .dark)) :is(#notices, #reload-notice) {
   inset: auto 0.75rem calc(var(--notices-floor) + var(--toasts-part));
+  width: auto;
+  max-width: 30rem;
   max-height: calc(var(--stet-part) - 0.25rem);
+  overflow-y: auto;
   border: 1px solid var(--input);
   background: var(--popover);
   color: var(--foreground);
 }
 
+.dark .toasts {
+  --toasts-inset: auto 0.75rem var(--notices-floor);
+  width: auto;
+  max-width: 30rem;
+  max-height: calc(var(--toasts-part) - 0.25rem) !important; /* It has one in its style attribute. */
+  margin: 0 auto;
+  overflow-y: auto;
+}
+
 /* The end of the screen can be scrolled clear of them. */
-:root:has(.lost-taps, .dark .toast) main,
-:root:has(.dark):has(#notices > p) main { padding-bottom: calc(var(--notices-floor) + var(--notices-room)) }
+.dark main.flow { padding-bottom: calc(var(--notices-floor) + var(--notices-room)) }
 
 /* When a section's row becomes a card, its moments need the card's whole width. */
 @media (max-width: 48rem) {

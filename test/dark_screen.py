@@ -86,8 +86,17 @@ def watch(phone, cookie):
 
     phone.click(".mark-rest")
     phone.expect_dark("dialog .alert")
+    phone.wait_for("!document.querySelector('#notices p')")
+    set_offline(True)
     phone.click("dialog .primary")
+    phone.expect_dark("#notices p")
+    set_offline(False)
     phone.expect_dark(".toast")
+
+    # Her session ends.
+    phone.send("Network.clearBrowserCookies")
+    phone.click(".verdicts .tone-blocked")
+    phone.expect_dark(".sign-in-again")
 
 
 chromium = next(filter(None, map(shutil.which, ["chromium", "chromium-browser", "google-chrome"])), None)
