@@ -248,3 +248,30 @@ test "a browser that can't store anything still minds a lost tap while its page 
     expect asks_about(tab, "2 moments") and tab.is_visible("{left_out} 4. Feast")
   })
 }
+
+test "a lost taking back is named until it's made again, even if a restaging has overtaken it" {
+  play(() => {
+    show = noted_rehearsal()
+    tab = seated(show, "Left")
+    lose(tab, ["Take back Storm", "Take back Secret"])
+    show.restage("Secret")
+    wait(5s)
+    tab.click("Take back Storm")
+    expect named(tab) == ["“Take back” on Secret wasn't saved."]
+  })
+}
+
+test "every quick touch counts, even on a button whose last one is still being saved" {
+  play(() => {
+    show = noted_rehearsal()
+    tab = seated(show, "Balcony")
+    tab.set_network(:offline)
+    for label in ["Blocked: Feast", "Clear: Feast", "Blocked: Feast", "Too dim: Vow"] {
+      tab.tap(label)
+    }
+
+    tab.set_network(:ok)
+    wait(15s)
+    expect marks(tab) == ["Storm Clear", "Vow Too dim", "Feast Blocked"] and named(tab) == []
+  })
+}

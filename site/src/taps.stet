@@ -74,18 +74,24 @@ pub fn Taps.add(edit self, tap: Tap) {
   @all.push(Tap { ..tap, before })
 }
 
-// A verdict that's saved takes the place of the earlier taps on its moment from its section. A
-// taking back doesn't, since it leaves the moment for the rest.
+// A tap that's saved takes the place of the earlier ones on its moment from its section. But a
+// taking back replaces no verdict, since it leaves the moment for the rest.
 pub fn Taps.note_saved(edit self, id: Str) {
   claim every i, tap in old @all {
     tap.id == id or @all.has(tap) or any j, later in old @all {
-      i < j and later.id == id and later.verdict is not none and tap.has_sightline(later.at)
+      i < j
+        and later.id == id
+        and tap.has_sightline(later.at)
+        and (later.verdict is not none or tap.verdict is none)
     }
   }
 
   index = @all.find_where(it => it.id == id) else return
   saved = copy @all[index]
-  earlier = @all[..index].filter(it => saved.verdict is none or not it.has_sightline(saved.at))
+  earlier = @all[..index].filter(it => {
+    not it.has_sightline(saved.at) or (saved.verdict is none and it.verdict is not none)
+  })
+
   @all = earlier + @all[index + 1..]
 }
 
@@ -120,8 +126,8 @@ fn Tap.caught_up(self, sitting: Sitting, mine: [OwnReport]) -> Tap? {
   if is_past and @is_dismissed { return none }
   if @fate is :unanswered or not @is_from(sitting) { return copy self }
 
-  now = mine.first_where(it => it.moment_id == @at.moment_id)?.verdict
-  if now == @verdict { return none }
-  if now is none or @before.has(now) { return copy self }
+  now = mine.first_where(it => it.moment_id == @at.moment_id)?.verdict else return copy self
+  if @verdict == now { return none }
+  if @before.has(now) { return copy self }
   if @is_dismissed { none } else { Tap { ..self, is_marked_elsewhere: true } }
 }
