@@ -58,7 +58,6 @@ pub fn PlayRemoval.new(board: Board) -> PlayRemoval {
   PlayRemoval { id: board.id, digest: codec.hex(sha256.sha256(json.encode(PlaySetup(board)))) }
 }
 
-// So two setups can only have the same digest if SHA-256 gives it to two different texts.
-pub proof fn setups_are_written_apart(a: PlaySetup, b: PlaySetup) {
-  claim if json.encode(a) == json.encode(b) { a == b }
-}
+// The text that's digested reads back as the whole setup. So two setups can only have the same
+// digest if SHA-256 gives it to two different texts.
+pub proof fn is_written_in_full(setup: PlaySetup) { claim json.spells(json.encode(setup), setup) }
