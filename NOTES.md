@@ -1,8 +1,8 @@
 # Notes
 
 ## Open questions
-- Should "Mark the rest clear" count as saying that the watcher has seen a new staging? For now it
-  doesn't. It leaves out, and names, each restaged moment that they still have to answer for.
+- Should a first visit ask about a restaging that the watcher has already marked, as on another phone or
+  before signing out? For now it does, and that card shows their verdict once they've answered.
 
 ## Rules that must always hold
 
@@ -46,6 +46,10 @@ One server is for one company.
 19. A sheet shows just what was reported in its rehearsal, and never gives a watcher another's name or note.
 20. "Mark the rest clear" never changes or removes a verdict or a note that anyone has already given.
 21. It marks nothing outside the chosen moments, and nothing from another section.
+22. It never covers over a tap of trouble that this browser lost, or marks a moment whose new staging the
+    watcher still has to answer for. Confirming it never counts as having watched a new staging.
+23. A signer's sheet has all of that rehearsal's trouble in every moment that they sign.
+24. A removal never takes setup that its director hasn't seen.
 
 ## Other rules that a user would notice
 - A house has four tiers and five places across, and a section covers one or more neighboring places
@@ -72,7 +76,8 @@ One server is for one company.
   does a restaging.
 - A run counts only moments that were reported lost, one after another, so an unwatched moment ends it.
   Where the unwatched ones could make it longer, the app also says how long it could be.
-- A run is counted in moments, and not in minutes. Of two equal runs, the earlier is shown.
+- A run is counted in moments, and not in minutes. Of a section's two equal runs, the earlier is shown.
+  Of equal runs in different sections, the overview shows the one with more seats.
 - A watcher has one verdict and note for each moment and section in each rehearsal. Until that's closed,
   they may change it, even from trouble to "clear". The marking screen names the current rehearsal, and
   shows only its marks.
@@ -87,13 +92,16 @@ One server is for one company.
   the button waits until the watcher says that they're sitting there.
 - A restaged moment is left out of the rest and of their count, and is named, until the watcher says that
   they've watched its new staging.
+- So is a moment with a tap of trouble from that section that's lost or in doubt, even once its notice is
+  dismissed. That ends when a verdict of theirs is saved there, or with a restaging, a move or a new
+  rehearsal. A taking back doesn't end it, and nor does a later tap that's lost too.
 - The rest are saved together or not at all. They're all refused, with the reason, if the rehearsal has
   closed, the section has been moved, or one of them is restaged before they arrive.
 - Verdicts from all rehearsals count together, so trouble in one outweighs "clear" in a later one.
 - Starting a rehearsal closes the current one and ends "On stage now". Its label is optional, and has up
   to 60 characters. If two directors close the same rehearsal, the second is refused.
 - Rehearsal 1 begins when its play is added. For a play from before there were rehearsals, that time isn't
-  known, and all of its reports are in rehearsal 1.
+  known, and all of its reports and restagings until then are in rehearsal 1.
 - A watcher can take back their own verdict from a closed rehearsal, after confirming, in "What you
   reported" or "Who reported what". It leaves that sheet too. A late "Take back" from the marking screen
   is refused, as a late verdict is. Those two lists have only the current staging's reports.
@@ -102,7 +110,10 @@ One server is for one company.
   order. It uses today's titles, signers and names.
 - A sheet lists only trouble, so a note on a "clear" stays off it.
 - A sheet can be narrowed to one signer, to "too dim", or both, and prints that way. Signers' names match
-  as sections' names do. Narrowing doesn't change its count of sightlines.
+  as sections' names do, in its address too. Narrowing doesn't change its count of sightlines.
+- A sheet offers each signer once, in the order that they first sign, and spelled as they are there. A
+  moment still shows its signers as the director typed them. If no moment has the signer in the address,
+  the sheet says so.
 - A sheet with no reports says that nothing was watched, and never that there was no trouble. So does one
   that's narrowed to a signer whose moments weren't watched.
 - A restaged moment's screen compares each section's result on the previous staging with its result now,
@@ -118,8 +129,8 @@ One server is for one company.
 - If a moment is restaged after a watcher has had it on their marking screen, they have to say that
   they've watched the new staging before they can mark it. Their browser remembers that until they
   sign out, through a reload or a change of seat.
-- Someone who opens a restaged moment, or a moved section, for the first time on a browser isn't asked
-  about it.
+- A browser's first visit asks that too, of a moment that was restaged in the current rehearsal. The
+  question then stays until it's answered, even into later rehearsals.
 - If two directors restage the same staging, the second is refused.
 - A removal is stopped once if someone else has added to or edited what it would delete, or its number
   of reports has changed, since the director saw it. So a new rehearsal stops its play's removal. A
@@ -135,8 +146,16 @@ One server is for one company.
   verdict can then be guessed.
 - In a play with no sections, a moment says "No sections yet". In one with no moments, a section says
   "No moments yet."
-- A verdict that can't reach the server within 30 seconds is dropped, and its watcher is told which.
-  "Mark the rest clear" is dropped in the same way, with one notice, and its question stays open.
-- The marking screen is always dark, and doesn't show other people's verdicts.
+- A verdict or a taking back that can't reach the server within 30 seconds is dropped. "Mark the rest
+  clear" is dropped in the same way, with one notice, and its question stays open.
+- Each tap that's dropped, refused or left unsent is named, with its moment, verdict, section and
+  rehearsal. That shows on every screen, to its own watcher, until they dismiss it or tap there again
+  and that's saved. A different verdict from another phone leaves it named.
+- A tap that got no reply is checked with the server, and isn't named if it was saved. Otherwise it "may
+  not have been saved" for 12 seconds, since it could still arrive, and then it "wasn't saved". It keeps
+  the first wording if its section has been moved, its moment removed, or its verdict changed elsewhere.
+- The marking screen is always dark, and doesn't show other people's verdicts. Its notices and messages
+  are dark too, and sit above "On stage now". Together they take a quarter of the screen at most, and
+  scroll if there are more. A form's own error stays in that form.
 - "On stage now" lapses three hours after the director last called a moment.
 - The sample play is offered while there are no plays. Its verdicts are in the name of whoever loads it.

@@ -10,13 +10,24 @@ mark only the trouble as they watch, and then mark the rest of what they watched
 A play is rehearsed many times, and the verdicts of all its rehearsals count together. Each rehearsal
 has a sheet of the trouble that was reported in it, which can be narrowed and printed. A restaged
 moment's reports stay on their sheets as history, and its screen shows whether the restaging helped.
+Several people can sign a moment. A comma, "&" or the word "and" separates their names, and the moment
+is then on each one's sheet.
 
 [NOTES.md](NOTES.md) has the rules, and who may see and do what.
 
-Restaging a moment, or moving a section, clears its verdicts. A watcher who had it on their marking
-screen then has to say that they've watched the new staging, or are sitting in the new place. Someone
-who opens it for the first time on a browser isn't asked. The app can't know what they remember, so
-they could still mark it from an earlier staging, or from the old seats.
+Restaging a moment, or moving a section, clears its verdicts. A watcher who had it on their marking screen
+then has to say that they've watched the new staging, or are sitting in the new place. A browser's first
+visit also asks about any restaging in the current rehearsal. It doesn't ask about one from before this
+rehearsal began, or about a move. The app can't know what a watcher remembers, so they could then still
+mark from an earlier staging, or from the old seats.
+
+A tap that's lost, as for lack of a signal, is named until it's dismissed, even after a reload, a closed
+tab or signing in again. If it was trouble, "Mark the rest clear" leaves that moment out. **Only the
+browser that lost a tap can know of it,** so marking the rest on another phone, or after clearing the
+browser's data, can still give that moment "clear". A browser that can't store anything remembers only
+while the page is open. Lost taps stay in its storage after a sign-out, though no other account is shown
+them. If a tap is saved with no reply, and is taken back on another phone before this browser has
+checked, it looks just like a lost one, and is named as that.
 
 ## Starting it
 It's written in Stet, and `stet run --watch` and the tests need Node 22.15 or later.
@@ -30,8 +41,7 @@ until there's an admin. Any admin can demote or disable another.
 
 ## What's proved, and what's only tested
 `stet prove` shows these for every input. It takes Stet's store and sign-in on trust, and says nothing
-of a call that panics. The rules are about the reports that reached the server. A tap that's dropped for
-lack of a signal leaves its moment as it was, so "Mark the rest clear" can then mark it clear.
+of a call that panics. The server's rules are about the reports that reached it.
 
 **What the server sends**
 - Anyone who has been let in gets every play, and nobody else gets one, or any report.
@@ -41,6 +51,7 @@ lack of a signal leaves its moment as it was, so "Mark the rest clear" can then 
   rehearsal and never from history. The section is clear just when someone reported from there and
   nobody reported trouble, and lost just when someone did report trouble.
 - A watcher gets each of their own reports in the current rehearsal, from the section that they ask about.
+  Asked about one tap, the server gives their own saved verdict on that staging in that rehearsal.
 - Anyone who has been let in gets the sheet of each rehearsal that a play has had. For each moment,
   staging and section, it has the number of that rehearsal's reports that gave each verdict, history
   included, and no other rehearsal's. They come in the order of the story, then of the stagings, and
@@ -63,13 +74,18 @@ lack of a signal leaves its moment as it was, so "Mark the rest clear" can then 
   and just their unwatched moments. The share that has been watched is 100% only when none is left.
 - A section is "Fixed" just when its earlier counts say lost and its current ones say clear. Matching
   the earlier counts to their sections is only tested.
-- A narrowed sheet has just the moments with that signer and that kind of trouble. Whether two signers'
-  names count as the same is only tested.
+- A narrowed sheet has just the moments that have that signer among theirs, and that kind of trouble.
+  Splitting what the director typed into signers is only tested, and so is whether two names count as
+  the same.
 - "Mark the rest clear" picks just the moments in the chosen stretch that were unmarked when it asked,
-  and still are. It leaves out any restaged one that the watcher still has to say they've watched.
-  Finding the unmarked and the restaged ones is only tested, and so is sending what it picked for the
-  right section and rehearsal. A restaging from before that browser first showed the moment isn't asked
-  about, so that moment is picked like any other.
+  and still are. It leaves out any restaged one that the watcher still has to say they've watched, and
+  any with a tap of trouble in the browser's list of unsaved taps. Finding the unmarked and the restaged
+  ones is only tested, and so is sending what it picked for the right section and rehearsal.
+- A tap of trouble counts in that list until it's noted as saved, the watcher has a verdict there, or
+  its rehearsal has closed. Dismissing it doesn't end that. Putting each tap in the list, storing it,
+  telling a saved tap from a lost one, and naming the lost ones are only tested.
+- A first visit takes a restaging as watched just when the server's clock put it before the current
+  rehearsal began. That the card then asks is only tested.
 
 The diagram of a whole play on the first screen, the "To restage" filter, and a sheet's count of
 sightlines are only tested.
@@ -99,10 +115,11 @@ sightlines are only tested.
   A move is refused unless it would delete just as many as the page says that the director was warned of,
   and a refused edit changes nothing. That the page gives that warning is only tested, and so is that an
   edit saves the name, the seats and the place that the director typed.
-- Removing a play, a section or a moment removes all that belongs to it, and nothing else. It's refused
-  if it would take a section, a moment, a staging or a rehearsal that's new or edited since the
-  director's page last had it. That a new report stops it is only tested, and so is that a good removal
-  or rewording is accepted.
+- Removing a play, a section or a moment removes all that belongs to it, and nothing else. It's refused if
+  it would take a section, a moment, a staging or a rehearsal that's new or edited since the director's
+  page last had it. For a play that goes by a digest of its setup, so it takes on trust that SHA-256
+  doesn't give two setups the same one. That a new report stops it is only tested, and so is that a good
+  removal or rewording is accepted.
 - A section that a director adds or edits is refused if another has its name or its place. Whether two
   names count as the same is only tested. The rule is also checked on every save, and the sample play
   has only that check. A release's start checks the saved names too, for those that differ only in
@@ -122,26 +139,27 @@ sightlines are only tested.
 - Change a play, a section or a moment for anyone but a director, or a report for someone who is waiting.
 
 **What a watcher can't learn**
-- The seven calls about reports give a watcher the same reply, or the same refusal, whatever anyone
+- The eight calls about reports give a watcher the same reply, or the same refusal, whatever anyone
   else has reported, history included. The four that give counts, for plays, sheets and earlier
   stagings, don't reveal who gave a verdict, when in its rehearsal they gave it, or what its note says.
 - Only one function can open a saved note, and only for the note's owner or a director.
 
-Those proofs cover the eleven calls in src/privacy.stet, and the other routes are only tested for leaks.
+Those proofs cover the twelve calls in src/privacy.stet, and the other routes are only tested for leaks.
 They don't cover timing. Nor can they stop a guess: the counts are live, so a watcher who sees someone
 sitting alone in a section can tell what that person reported. A sheet lets them tell afterward, too.
 
 That only a director can set someone else's name is checked on every save, and isn't proved.
 
-The rest is only tested, by `stet test`. That includes accounts and roles, sending the replies as JSON,
-the names, addresses and notes in a director's list of reports, that no watcher is sent another's
-address, the order of moments that lose as many seats, and how the page words and draws what it has
-worked out. That a name stays inside its wedge, the layout on a phone and a sheet's printout are tried in
-Chromium alone. A plain model is compared with the server while rehearsals are started, and moments and
-sections are added, moved, marked one by one or together, restaged and removed. The tests also try late,
-lost and simultaneous calls, in a few orders each, restarts, and data from an earlier release.
-`stet test --scripts` adds the built server, with 27,000 reports in 30 rehearsals, 2,000 moments marked
-in one go, and its start on saved names.
+The rest is only tested, by `stet test`. That includes accounts and roles, sending the replies as JSON, the
+names, addresses and notes in a director's list of reports, that no watcher is sent another's address, the
+order of moments that lose as many seats, and how the page words and draws what it has worked out. That a
+name stays inside its wedge, the layout on a phone, the notices' size and color, and a sheet's printout are
+tried in Chromium alone. A plain model is compared with the server while rehearsals are started, and
+moments and sections are added, moved, marked one by one or together, restaged and removed. Two more are
+compared with the marking screen, while taps are lost and while a watcher changes phones. The tests also
+try late, lost and simultaneous calls, in a few orders each, restarts, and data from an earlier release.
+`stet test --scripts` adds the built server, with 27,000 reports in 30 rehearsals, 2,000 moments marked in
+one go, the removal of 3,000, and its start on saved names.
 
 ## The code
 - share/ has what the verdicts add up to, as plain functions. Start with verdicts.stet and runs.stet.
@@ -150,13 +168,15 @@ in one go, and its start on saved names.
   earlier stagings. Their _claims files and privacy.stet are only for proofs. The scenes in the .tests
   files share the play in company.tests.
 - site/src/ is the page, with a file for each screen. fan.stet and diagram.stet draw the seating.
+  taps.stet has the rules for unsaved taps, and lost_taps.stet sends, keeps and names them.
 - After changing a saved type, run `stet accept`, and commit what it writes.
 
 The page uses Stet's look, data_table, sortable, zoomable, dialog, menus, toasts, tooltips and icons. It
 leaves out tabs, since each of a play's screens needs an address that can be linked to. A sheet isn't a
 data_table, since it nests moments, stagings, sections and notes in one fixed order. "Mark the rest
 clear" uses plain selects and not combobox, since a watcher picks from the story in order, on a phone
-where typing would bring up a keyboard.
+where typing would bring up a keyboard. Lost taps aren't toasts, since those would cover the question
+about the rest, and each would need dismissing.
 
 ## Putting it online
 Stet's pages are experimental, and `stet doc KNOWN.pages` lists their known bugs.
