@@ -2,7 +2,7 @@
 """Opens the marking screen in Chromium on a phone, brings up each kind of notice, and checks that
 nothing on the screen has a light background, in light mode or in dark. A scene can't read colors."""
 import itertools, json, os, shutil, subprocess, sys, tempfile, time
-from full_house import call, set_up, while_serving
+from built_server import call, set_up, while_serving
 
 # A pressed verdict is meant to stand out. A canvas turns any CSS color into red, green and blue.
 FIND_LIGHT = """(() => {

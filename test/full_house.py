@@ -3,55 +3,11 @@
 each pair, sent eight at a time. Then it kills the server, checks that every verdict is back, and moves
 a section. A second play has 150 moments, which six watchers mark in each of 30 rehearsals. In a
 third, two phones mark the rest of 2,000 moments clear at once. A fourth has 3,000, and is removed."""
-import hashlib, http.client, json, os, subprocess, tempfile, time, uuid
+import hashlib, json, tempfile, time
 from concurrent.futures import ThreadPoolExecutor
+from built_server import ADMIN, call, set_up, while_serving
 
-TIERS = ["front", "middle", "rear", "balcony"]
-SIDES = ["far_left", "left", "center", "right", "far_right"]
 VERDICTS = ["clear", "blocked", "too_dim", "turned_away"]
-ADMIN = {"email": "admin@example.com", "password": "a-long-password"}
-
-
-def send(method, path, body=None, cookie=""):
-    connection = http.client.HTTPConnection("127.0.0.1", int(os.environ["PORT"]), timeout=30)
-    headers = {"content-type": "application/json", "idempotency-key": str(uuid.uuid4()),
-               "origin": os.environ["URL"], "cookie": cookie}
-    connection.request(method, path, body, headers)
-    reply = connection.getresponse()
-    text = reply.read()
-    connection.close()
-    assert reply.status < 300, (path, reply.status, text)
-    return reply, text
-
-
-def call(cookie, name, **arguments):
-    _, text = send("POST", f"/_calls/{name}", json.dumps(arguments), cookie)
-    return json.loads(text) if text else None
-
-
-def start(folder, admin):
-    settings = {"DATA": folder, "ADMIN_EMAIL": admin["email"], "ADMIN_PASSWORD": admin["password"]}
-    return subprocess.Popen([os.environ["PROGRAM"]], env=os.environ | settings, stderr=subprocess.DEVNULL)
-
-
-def sign_in(admin):
-    for _ in range(300):
-        try:
-            reply, _ = send("POST", "/_calls/account/sign_in", json.dumps(admin))
-            return "; ".join(value.split(";")[0] for value in reply.headers.get_all("set-cookie"))
-        except ConnectionError:
-            time.sleep(0.1)
-    raise SystemExit("the server didn't start")
-
-
-def set_up(cookie, moment_count):
-    play = call(cookie, "plays/add", details={"title": "Hamlet", "venue": ""})
-    places = [{"name": f"{tier} {side}", "seats": 50, "tier": tier, "from": side, "to": side}
-              for tier in TIERS for side in SIDES]
-    sections = [call(cookie, "sections/add", play_id=play, details=place) for place in places]
-    details = {"title": "t" * 100, "scene": "s" * 60, "signer": "w" * 60, "cue": "c" * 500}
-    moments = [call(cookie, "moments/add", play_id=play, details=details, spot="center") for _ in range(moment_count)]
-    return play, sections, moments
 
 
 def rehearse(cookie):
@@ -178,15 +134,6 @@ def mark_the_rest(cookie):
     return play, {(moment, sections[0]): "blocked" if moment in blocked else "clear" for moment in moments}
 
 
-def while_serving(folder, work, admin=ADMIN):
-    server = start(folder, admin)
-    try:
-        return work(sign_in(admin))
-    finally:
-        server.kill()
-        server.wait()
-
-
 def main(folder):
     play, given = while_serving(folder, rehearse)
     while_serving(folder, lambda cookie: check(cookie, play, given))
@@ -203,6 +150,5 @@ def main(folder):
     while_serving(folder, remove_a_large_play)
 
 
-if __name__ == "__main__":
-    with tempfile.TemporaryDirectory() as data:
-        main(data)
+with tempfile.TemporaryDirectory() as data:
+    main(data)
