@@ -4,7 +4,7 @@ import server/scenarios { TestClient, anonymous }
 import server/two_worlds
 import ../share/house { SectionName, Side }
 import ./account { joined, signed_in }
-import ./company { rehearsal, rehearsal_by, section_at }
+import ./company { play_directed_by, section_at, unwatched_play }
 import ./main { play }
 import ./people { director, invited, watcher }
 import ./rehearsals
@@ -37,7 +37,7 @@ test "only directors can tell what a member's email address is" with scenarios {
 test "a watcher can't tell the address of someone who shares their name" with scenarios {
   set_time_limit(5m)
   two_worlds.run(play, worlds => {
-    (show, admin, sam) = (rehearsal(), signed_in("admin"), watcher("sam"))
+    (show, admin, sam) = (unwatched_play(), signed_in("admin"), watcher("sam"))
     show.mark(sam, "Vow", "Left", :blocked)
     _ = worlds.secretly_either(
       owner: admin,
@@ -58,7 +58,7 @@ test "a watcher can't tell the address of someone who shares their name" with sc
 test "another watcher can't tell what a note says" with scenarios {
   set_time_limit(5m)
   two_worlds.run(play, worlds => {
-    (show, ann, bo) = (rehearsal(), watcher("ann"), watcher("bo"))
+    (show, ann, bo) = (unwatched_play(), watcher("ann"), watcher("bo"))
     at = show.viewpoint("Vow", "Left")
     for person in [copy ann, copy bo] { show.mark(person, "Vow", "Left", :blocked) }
     _ = worlds.secretly_either(
@@ -77,7 +77,7 @@ test "another watcher can't tell what a note says" with scenarios {
 test "another watcher can't tell who gave a verdict" with scenarios {
   set_time_limit(5m)
   two_worlds.run(play, worlds => {
-    (show, ann, bo, cy) = (rehearsal(), watcher("ann"), watcher("bo"), watcher("cy"))
+    (show, ann, bo, cy) = (unwatched_play(), watcher("ann"), watcher("bo"), watcher("cy"))
     at = show.viewpoint("Vow", "Left")
     marking = Server.reports.mark(at, 1, :blocked)
     _ = worlds.secretly_either(
@@ -123,7 +123,7 @@ fn set_up_users(name: Str) -> Customer {
   (leaver, leaver_id) = invited("left-{name}", :director)
   expect signed_out.post("/_calls/sign_out", "").status() == 204
   admin.send(Server.people.set_disabled(leaver_id, true))
-  show = rehearsal_by(boss)
+  show = play_directed_by(boss)
 
   // The test can't find these by itself, since a section's ends have to agree.
   for side in [Side.center, :far_right] {

@@ -29,9 +29,9 @@ pub fn moment_called(title: Title) -> MomentDetails {
 }
 
 // Dee directs. The sections differ in size, so that a wrong sum of seats shows.
-pub fn rehearsal() -> Show { rehearsal_by(director()) }
+pub fn unwatched_play() -> Show { play_directed_by(director()) }
 
-pub fn rehearsal_by(dee: TestClient) -> Show {
+pub fn play_directed_by(dee: TestClient) -> Show {
   id = dee.send(Server.plays.add(tempest))
   for details in [
     SectionDetails { name: "Balcony", seats: 40, tier: :balcony, from: :left, to: :right },
@@ -55,8 +55,8 @@ pub fn rehearsal_by(dee: TestClient) -> Show {
 //   Left      clear  too dim  blocked, clear   -      blocked, too dim
 //   Right     clear  clear    -                clear  turned away
 //   Balcony   clear  clear    too dim          -      -
-pub fn watched_rehearsal() -> Show {
-  (show, ann, bo) = (rehearsal(), watcher("ann"), watcher("bo"))
+pub fn watched_play() -> Show {
+  (show, ann, bo) = (unwatched_play(), watcher("ann"), watcher("bo"))
   for name in ["Left", "Right", "Balcony"] { show.mark(ann, "Storm", name, :clear) }
   show.mark(ann, "Secret", "Left", :too_dim)
   for name in ["Right", "Balcony"] { show.mark(bo, "Secret", name, :clear) }
@@ -73,8 +73,8 @@ pub fn watched_rehearsal() -> Show {
 pub const anns_note: Remark = "Mast hides her hands"
 
 // The same, but Miranda signs Vow, and Ann has left a note on it.
-pub fn noted_rehearsal() -> Show {
-  show = watched_rehearsal()
+pub fn noted_play() -> Show {
+  show = watched_play()
   show.set_signer("Vow", "Miranda")
   show.note(signed_in("ann"), "Vow", "Left", anns_note)
   show

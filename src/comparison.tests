@@ -2,7 +2,7 @@
 import test_tabs { BrowserTab, css, wait }
 import server/scenarios { kill, start }
 import ./account { signed_in }
-import ./company { Show, noted_rehearsal }
+import ./company { Show, noted_play }
 import ./main { play }
 
 with scenarios, test_tabs
@@ -26,7 +26,7 @@ fn seats_lost(tab: BrowserTab) -> List<Text> { tab.texts(css(".comparison dt + d
 
 test "a section is fixed once it's clear on the new staging, if it lost the one before" {
   play(() => {
-    (show, ann, bo) = (noted_rehearsal(), signed_in("ann"), signed_in("bo"))
+    (show, ann, bo) = (noted_play(), signed_in("ann"), signed_in("bo"))
     tab = vow_screen(show)
     expect tab.count(css(".comparison")) == 0
     show.start_rehearsal()
@@ -66,7 +66,7 @@ test "a section is fixed once it's clear on the new staging, if it lost the one 
 
 test "a moved section's previous result is unwatched, so it can't be fixed" {
   play(() => {
-    show = noted_rehearsal()
+    show = noted_play()
     show.restage("Vow")
     show.move_section("Left", :middle)
     show.mark(signed_in("ann"), "Vow", "Left", :clear)
@@ -79,7 +79,7 @@ test "a moved section's previous result is unwatched, so it can't be fixed" {
 
 test "on a phone, both results are in view beside a long name" {
   play(() => {
-    show = noted_rehearsal()
+    show = noted_play()
     show.edit_section("Right", company.section_at("Rear mezzanine far right", 20, :front, :right))
     for _ in 0..2 {
       show.restage("Vow")

@@ -2,7 +2,7 @@
 import test_tabs { BrowserTab, becomes_true, css, wait }
 import server/scenarios
 import ../share/house { SectionDetails, SectionName, Side, Tier }
-import ./company { rehearsal, section_at }
+import ./company { section_at, unwatched_play }
 import ./main { play }
 import ./sections
 
@@ -23,7 +23,7 @@ fn spilling(tab: BrowserTab, kind: Str) -> List<Text> {
 
 test "names in capitals stay inside their wedges, on a laptop and on a phone" {
   play(() => {
-    show = rehearsal()
+    show = unwatched_play()
     show.edit_section("Left", section_at("HOUSE LEFT", 10, :front, :left))
     show.edit_section("Balcony", section_at("WHEELCHAIR ROW", 4, :front, :center))
     show.edit_section("Right", section_at("WOMEN'S BOX", 20, :front, :right))
@@ -52,7 +52,7 @@ fn is_inside(tab: BrowserTab, kind: Str) -> Bool {
 test "no name leaves its wedge, whatever its letters and its length, or the wedge's width" {
   set_time_limit(5m)
   play(() => {
-    show = rehearsal()
+    show = unwatched_play()
     for name in ["Right", "Balcony"] { show.remove_section(name) }
     tab = show.dee.open_tab("/plays/{show.id}/moments/{show.moment("Vow").id}")
     tab.resize(each(1280, 390), 800)
@@ -93,7 +93,7 @@ fn bring_into_view(tab: BrowserTab, name: Str) {
 test "on a phone, an enlarged diagram has whole names that can be read, and a tap chooses one" {
   set_time_limit(3m)
   play(() => {
-    show = rehearsal()
+    show = unwatched_play()
     for name in ["Left", "Right", "Balcony"] { show.remove_section(name) }
     for tier in Tier.all {
       for side in Side.all {
@@ -135,7 +135,7 @@ test "on a phone, an enlarged diagram has whole names that can be read, and a ta
 
 test "dragging an enlarged diagram with a mouse moves it, and doesn't choose a section" {
   play(() => {
-    show = rehearsal()
+    show = unwatched_play()
     tab = show.dee.open_tab("/plays/{show.id}/moments/{show.moment("Vow").id}")
     (address, frame, balcony) = (tab.address(), css(".zoomable-frame"), "Balcony: Unwatched")
     tab.click("Zoom in")

@@ -2,7 +2,7 @@
 // The model goes by the order of events, and uses no clock and none of the app's code.
 import test_tabs { css, in_row, wait }
 import server/scenarios
-import ./company { rehearsal }
+import ./company { unwatched_play }
 import ./main { play }
 import ./people { watcher }
 
@@ -15,7 +15,7 @@ type Phone = own | spare | borrowed
 data Visit { news: [News; 2], phone: Phone, would_answer: Bool }
 
 fn compare(visits: [Visit]) {
-  (show, cy) = (rehearsal(), watcher("cy"))
+  (show, cy) = (unwatched_play(), watcher("cy"))
   var is_restaged_tonight = false
 
   // For each phone that she has used, whether it's still owed an answer about Vow.

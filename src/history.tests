@@ -3,14 +3,14 @@ import test_tabs { css }
 import server/scenarios { stored_rows }
 import ../share/verdicts { Tally }
 import ./account { signed_in }
-import ./company { Show, noted_rehearsal }
+import ./company { Show, noted_play }
 import ./main { play }
 
 with scenarios, test_tabs
 
 test "a restaging clears the verdicts of every rehearsal, and its history counts for nothing" {
   play(() => {
-    show = noted_rehearsal()
+    show = noted_play()
     show.start_rehearsal()
     show.mark(signed_in("bo"), "Vow", "Balcony", :blocked)
     tab = show.dee.open_tab("/plays/{show.id}/moments/{show.moment("Vow").id}")
@@ -30,7 +30,7 @@ test "a restaging clears the verdicts of every rehearsal, and its history counts
 
 // Left has 5 reports and 2 in history, and Vow has only its 3 in history.
 fn with_history() -> Show {
-  show = noted_rehearsal()
+  show = noted_play()
   show.restage("Vow")
   show.start_rehearsal()
   show.mark(signed_in("ann"), "Storm", "Left", :clear)

@@ -5,7 +5,7 @@ import server/scenarios
 import ../share/house { SectionDetails }
 import ../share/play { PlayDetails, Remark, Title }
 import ../share/staging { Label, MomentDetails }
-import ./company { Show, moment_called, rehearsal_by, section_at, tempest }
+import ./company { Show, moment_called, play_directed_by, section_at, tempest }
 import ./main
 import ./people { director }
 import ./plays
@@ -60,7 +60,7 @@ test "a removal is stopped just when it would delete work that was done since it
     // A page that's offline doesn't hear of the work, so then it's the server that has to notice.
     is_offline = each(false, true)
     for work in Work.all {
-      show = rehearsal_by(dee)
+      show = play_directed_by(dee)
       tab.visit("/plays/{show.id}/setup")
       tab.click(button)
 
@@ -84,7 +84,7 @@ test "a removal is stopped just when it would delete work that was done since it
 
 test "a director's own changes don't stop them from removing the play" {
   main.play(() => {
-    show = company.rehearsal()
+    show = company.unwatched_play()
     tab = show.dee.open_tab("/plays/{show.id}/setup")
     for step in each(["Remove Vow", "Remove"], ["Remove Left", "Remove"]) { tab.click(step) }
     wait(5s)

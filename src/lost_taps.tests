@@ -4,7 +4,7 @@ import test_tabs { BrowserTab, becomes_true, css, wait }
 import server/scenarios
 import ../share/verdicts { Tally }
 import ./account { sign_in_by_form, signed_in }
-import ./company { noted_rehearsal }
+import ./company { noted_play }
 import ./main { play }
 import ./mark_rest_screen { asked, asks_about, has_marked, marks, overview, seated }
 import ./people { id_of }
@@ -29,7 +29,7 @@ pub fn lose(tab: BrowserTab, labels: [Text]) {
 
 test "a lost tap of trouble is named, and stays out of the rest until it's marked again" {
   play(() => {
-    show = noted_rehearsal()
+    show = noted_play()
     tab = seated(show, "Balcony")
     tab.set_network(:offline)
     tab.click("Blocked: Feast")
@@ -56,7 +56,7 @@ test "a lost tap of trouble is named, and stays out of the rest until it's marke
 
 test "taps that were unsent when their tab was closed are each named on the next visit" {
   play(() => {
-    (show, ann) = (noted_rehearsal(), signed_in("ann"))
+    (show, ann) = (noted_play(), signed_in("ann"))
     closed = seated(show, "Balcony")
     closed.set_network(:offline)
     for label in ["Clear: Secret", "Blocked: Feast", "Too dim: Pardon"] { closed.click(label) }
@@ -83,7 +83,7 @@ test "taps that were unsent when their tab was closed are each named on the next
 
 test "a lost change leaves the verdict as it was, and a tap that only lost its reply isn't named" {
   play(() => {
-    show = noted_rehearsal()
+    show = noted_play()
     tab = seated(show, "Left")
     lose(tab, ["Blocked: Storm"])
     lost_storm = "“Blocked” on Storm wasn't saved."
@@ -104,7 +104,7 @@ type WayBack = same_page | reload | sign_out
 
 test "a tap that's lost with its session is named once its watcher has signed in again" {
   play(() => {
-    (show, admin, way) = (noted_rehearsal(), signed_in("admin"), each(WayBack.all))
+    (show, admin, way) = (noted_play(), signed_in("admin"), each(WayBack.all))
     tab = seated(show, "Balcony")
     address = tab.address()
     tab.set_network(:offline)
@@ -134,7 +134,7 @@ test "a tap that's lost with its session is named once its watcher has signed in
 test "a tap that's still on its way when its page is reloaded is called lost only if it never arrives" {
   set_time_limit(2m)
   play(() => {
-    (show, delay) = (noted_rehearsal(), each(5s, 9s, 20s))
+    (show, delay) = (noted_play(), each(5s, 9s, 20s))
     tab = seated(show, "Balcony")
     tab.set_network(:late_request(delay))
     tab.click("Blocked: Feast")
@@ -151,7 +151,7 @@ test "a tap that's still on its way when its page is reloaded is called lost onl
 test "a tap with no reply is told from a lost one, whatever has happened to the play since" {
   set_time_limit(2m)
   play(() => {
-    (show, is_saved) = (noted_rehearsal(), each(true, false))
+    (show, is_saved) = (noted_play(), each(true, false))
     closed = seated(show, "Balcony")
     closed.set_network(if is_saved { :lost_reply(1) } else { :lost_request(1) })
     closed.click("Blocked: Feast")
@@ -180,7 +180,7 @@ test "a tap with no reply is told from a lost one, whatever has happened to the 
 
 test "quick taps and a taking back are each named, and only to their own watcher" {
   play(() => {
-    show = noted_rehearsal()
+    show = noted_play()
     tab = seated(show, "Balcony")
     lose(tab, ["Take back Storm", "Clear: Feast", "Blocked: Feast"])
     expect named(tab)
@@ -195,7 +195,7 @@ test "quick taps and a taking back are each named, and only to their own watcher
 
 test "trouble that's lost after the question is asked, even in another tab, is left out of it" {
   play(() => {
-    show = noted_rehearsal()
+    show = noted_play()
     (tab, other) = (asked(show, "Balcony"), seated(show, "Balcony"))
     other.set_network(:offline)
     other.click("Blocked: Feast")
@@ -211,7 +211,7 @@ test "trouble that's lost after the question is asked, even in another tab, is l
 
 test "a second tab doesn't call a tap lost while the first is still sending it" {
   play(() => {
-    show = noted_rehearsal()
+    show = noted_play()
     (tab, other) = (seated(show, "Balcony"), seated(show, "Left"))
     tab.set_network(:offline)
     tab.click("Blocked: Feast")
@@ -224,7 +224,7 @@ test "a second tab doesn't call a tap lost while the first is still sending it" 
 
 test "a mark from another phone ends the leaving out, but the lost tap is still named" {
   play(() => {
-    show = noted_rehearsal()
+    show = noted_play()
     tab = seated(show, "Balcony")
     lose(tab, ["Blocked: Feast"])
     show.mark(signed_in("ann"), "Feast", "Balcony", :clear)
@@ -238,7 +238,7 @@ test "a mark from another phone ends the leaving out, but the lost tap is still 
 
 test "a browser that can't store anything still minds a lost tap while its page is open" {
   play(() => {
-    show = noted_rehearsal()
+    show = noted_play()
     tab = seated(show, "Balcony")
     tab.set_storage_full(true)
     lose(tab, ["Blocked: Feast"])
@@ -251,7 +251,7 @@ test "a browser that can't store anything still minds a lost tap while its page 
 
 test "a lost taking back is named until it's made again, even if a restaging has overtaken it" {
   play(() => {
-    show = noted_rehearsal()
+    show = noted_play()
     tab = seated(show, "Left")
     lose(tab, ["Take back Storm", "Take back Secret"])
     show.restage("Secret")
@@ -263,7 +263,7 @@ test "a lost taking back is named until it's made again, even if a restaging has
 
 test "every quick touch counts, even on a button whose last one is still being saved" {
   play(() => {
-    show = noted_rehearsal()
+    show = noted_play()
     tab = seated(show, "Balcony")
     tab.set_network(:offline)
     for label in ["Blocked: Feast", "Clear: Feast", "Blocked: Feast", "Too dim: Vow"] {

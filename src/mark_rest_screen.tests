@@ -3,7 +3,7 @@ import test_tabs { BrowserTab, becomes_true, css, in_row, wait }
 import server/scenarios { kill, start, stored_rows }
 import ../share/verdicts { Tally }
 import ./account { signed_in }
-import ./company { Show, anns_note, moment_called, noted_rehearsal }
+import ./company { Show, anns_note, moment_called, noted_play }
 import ./main { play }
 import ./moments
 import ./people { director, watcher }
@@ -60,7 +60,7 @@ fn sheet(show: Show, number: Int) -> List<Text> {
 
 test "cancelling marks nothing, and confirming leaves the watcher's verdicts and note alone" {
   play(() => {
-    show = noted_rehearsal()
+    show = noted_play()
     before = stored_rows("reports")
     tab = asked(show, "Left")
     expect asks_about(tab, "1 moment")
@@ -80,7 +80,7 @@ test "cancelling marks nothing, and confirming leaves the watcher's verdicts and
 
 test "the rest are ordinary verdicts, whatever anyone else has said" {
   play(() => {
-    show = noted_rehearsal()
+    show = noted_play()
     tab = asked(show, "Balcony")
     tab.click("Mark clear")
     expect tab.is_visible("Marked 4 moments clear.")
@@ -109,7 +109,7 @@ test "the rest are ordinary verdicts, whatever anyone else has said" {
 
 test "only the chosen moments are marked, and the choice starts as the whole play each time" {
   play(() => {
-    show = noted_rehearsal()
+    show = noted_play()
     tab = asked(show, "Right")
     choose(tab, "1. Storm", "1. Storm")
     expect tab.is_disabled("Mark clear")
@@ -130,7 +130,7 @@ test "only the chosen moments are marked, and the choice starts as the whole pla
 
 test "in a new rehearsal, the rest go on its sheet and outweigh no earlier trouble" {
   play(() => {
-    show = noted_rehearsal()
+    show = noted_play()
     show.start_rehearsal()
     tab = seated(show, "Left")
     tab.click("Turned away: Pardon")
@@ -151,7 +151,7 @@ test "in a new rehearsal, the rest go on its sheet and outweigh no earlier troub
 
 test "a verdict from a second phone stays, whether or not the first has heard of it" {
   play(() => {
-    (show, has_heard) = (noted_rehearsal(), each(true, false))
+    (show, has_heard) = (noted_play(), each(true, false))
     tab = asked(show, "Balcony")
     expect asks_about(tab, "4 moments")
     if not has_heard { tab.set_network(:offline) }
@@ -171,7 +171,7 @@ test "a verdict from a second phone stays, whether or not the first has heard of
 
 test "a restaged moment is left out, by name, until the watcher says that they've seen it" {
   play(() => {
-    show = noted_rehearsal()
+    show = noted_play()
     tab = signed_in("ann").open_tab("/account")
     is_storage_full = each(false, true)
     tab.set_storage_full(is_storage_full)
@@ -201,7 +201,7 @@ test "a restaged moment is left out, by name, until the watcher says that they'v
 
 test "a first visit asks about a restaging in this rehearsal, so nobody fixes what they didn't see" {
   play(() => {
-    show = noted_rehearsal()
+    show = noted_play()
     show.restage("Vow")
     address = "/plays/{show.id}/watch/{show.section("Left").id}"
     tab = watcher("cy").open_tab(address)
@@ -232,7 +232,7 @@ test "a first visit asks about a restaging in this rehearsal, so nobody fixes wh
 
 test "a restaging that overtakes the call stops it, and the others can then be marked" {
   play(() => {
-    show = noted_rehearsal()
+    show = noted_play()
     tab = asked(show, "Balcony")
     tab.set_network(:late_request(5s))
     tab.click("Mark clear")
@@ -247,7 +247,7 @@ test "a restaging that overtakes the call stops it, and the others can then be m
 
 test "a question that was asked in one rehearsal marks nothing in the next" {
   play(() => {
-    show = noted_rehearsal()
+    show = noted_play()
     (tab, before) = (asked(show, "Balcony"), stored_rows("reports"))
     show.start_rehearsal()
     wait(5s)
@@ -264,7 +264,7 @@ test "a question that was asked in one rehearsal marks nothing in the next" {
 
 test "a move withdraws the question and the button, until the watcher is sitting there" {
   play(() => {
-    show = noted_rehearsal()
+    show = noted_play()
     tab = asked(show, "Balcony")
     show.move_section("Balcony", :rear)
     wait(5s)
@@ -279,7 +279,7 @@ test "a move withdraws the question and the button, until the watcher is sitting
 
 test "a moment that's added, moved in or taken back while she's being asked isn't marked" {
   play(() => {
-    show = noted_rehearsal()
+    show = noted_play()
     tab = asked(show, "Balcony")
     choose(tab, "1. Storm", "4. Feast")
     added = show.dee.send(Server.moments.add(show.id, moment_called("Masque"), :center))
@@ -304,7 +304,7 @@ test "a moment that's added, moved in or taken back while she's being asked isn'
 
 test "a play with no moments has no button" {
   play(() => {
-    show = noted_rehearsal()
+    show = noted_play()
     for moment in show.board().moments { show.remove_moment(moment.details.title) }
     tab = seated(show, "Left")
     expect has_marked(tab, "0 of 0") and not tab.is_visible(button)
@@ -315,7 +315,7 @@ test "a play with no moments has no button" {
 
 test "a tap of trouble that's on its way never becomes clear, even if it's then dropped" {
   play(() => {
-    (show, is_dropped) = (noted_rehearsal(), each(false, true))
+    (show, is_dropped) = (noted_play(), each(false, true))
     tab = seated(show, "Balcony")
     tab.set_network(:offline)
     tab.click("Blocked: Vow")
@@ -332,7 +332,7 @@ test "a tap of trouble that's on its way never becomes clear, even if it's then 
 
 test "a call that's sent twice says how many it marked, and doesn't undo a later taking back" {
   play(() => {
-    show = noted_rehearsal()
+    show = noted_play()
     tab = asked(show, "Balcony")
     tab.set_network(each(:lost_reply(1), :late_request(20s), :repeat(20s)))
     tab.click("Mark clear")

@@ -3,7 +3,7 @@
 import test_tabs { BrowserTab, css, in_row, wait }
 import server/scenarios
 import ../share/verdicts { Verdict }
-import ./company { Show, rehearsal }
+import ./company { Show, unwatched_play }
 import ./lost_taps { lose, named }
 import ./main { play }
 import ./mark_rest_screen { seated }
@@ -133,7 +133,7 @@ fn Evening.mark_rest(edit self) {
 }
 
 fn compare(steps: [Step]) {
-  (show, ann) = (rehearsal(), watcher("ann"))
+  (show, ann) = (unwatched_play(), watcher("ann"))
   var evening = Evening { show, tab: seated(show, "Left") }
   for step in steps + [:mark_rest] {
     evening.take_step(step)

@@ -3,7 +3,7 @@ import tasks
 import server/scenarios { anonymous, power_loss, start, stored_rows }
 import ../share/verdicts { Tally }
 import ./account { joined, signed_in }
-import ./company { anns_note, noted_rehearsal, rehearsal }
+import ./company { anns_note, noted_play, unwatched_play }
 import ./main { play }
 import ./reports
 
@@ -11,7 +11,7 @@ with scenarios
 
 test "nobody marks the rest until they've been let in, even if that's no moments" {
   play(() => {
-    show = rehearsal()
+    show = unwatched_play()
     watched = if each(true, false) { show.stagings() } else { Map() }
     marking = Server.reports.mark_rest_clear(show.sitting("Left"), watched)
     expect joined("new").send(marking) fails e and e.message.contains("Ask a director")
@@ -28,7 +28,7 @@ table Change | reason: Str {
 
 test "a call that's too late for its staging, its place or its rehearsal marks nothing" {
   play(() => {
-    (show, change) = (noted_rehearsal(), each(Change.all))
+    (show, change) = (noted_play(), each(Change.all))
     marking = Server.reports.mark_rest_clear(show.sitting("Balcony"), show.stagings())
     match change {
       :restaging => show.restage("Pardon")
@@ -48,9 +48,9 @@ test "a call that's too late for its staging, its place or its rehearsal marks n
 
 test "a moment that has been removed, or is another play's, is skipped" {
   play(() => {
-    show = rehearsal()
+    show = unwatched_play()
     var watched = show.stagings()
-    watched[company.rehearsal_by(show.dee).moment("Vow").id] = 1
+    watched[company.play_directed_by(show.dee).moment("Vow").id] = 1
     show.remove_moment("Secret")
     expect show.dee.send(Server.reports.mark_rest_clear(show.sitting("Left"), watched)) == 4
     expect stored_rows("reports").size == 4
@@ -59,7 +59,7 @@ test "a moment that has been removed, or is another play's, is skipped" {
 
 test "whichever comes first, a tap is kept and each of the rest is marked once" {
   play(() => {
-    (show, ann, bo) = (noted_rehearsal(), signed_in("ann"), signed_in("bo"))
+    (show, ann, bo) = (noted_play(), signed_in("ann"), signed_in("bo"))
     marking = Server.reports.mark_rest_clear(show.sitting("Left"), show.stagings())
     tapping = Server.reports.mark(show.viewpoint("Feast", "Left"), 1, :blocked)
     simulate(only: [], () => {

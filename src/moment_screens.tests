@@ -1,7 +1,7 @@
 // Scenes that read back the diagrams, and the figures beside them.
 import test_tabs { BrowserTab, becomes_true, css, role, wait }
 import server/scenarios
-import ./company { Show, rehearsal }
+import ./company { Show, unwatched_play }
 import ./main { play }
 import ./people { director, watcher }
 
@@ -19,7 +19,7 @@ fn shadings(tab: BrowserTab) -> List<Text> {
 
 test "every moment has a diagram, and the filters pick the right ones" {
   play(() => {
-    show = company.watched_rehearsal()
+    show = company.watched_play()
     tab = watcher("cy").open_tab("/plays/{show.id}/moments")
     expect tab.count(css(".diagram")) == 5
     expect tab.texts(css(".cards .badge")) == [
@@ -39,7 +39,7 @@ test "every moment has a diagram, and the filters pick the right ones" {
 
 test "a moment's screen shows each section's verdicts, and one trouble outweighs a clear" {
   play(() => {
-    show = company.watched_rehearsal()
+    show = company.watched_play()
     tab = watcher("cy").open_tab("/plays/{show.id}/moments")
     tab.click("Vow")
     expect shadings(tab) == ["Left blocked", "Balcony too_dim", "Right unwatched"]
@@ -62,7 +62,7 @@ test "a moment's screen shows each section's verdicts, and one trouble outweighs
 
 test "a diagram follows the verdicts as they come in" {
   play(() => {
-    show = rehearsal()
+    show = unwatched_play()
     tab = show.dee.open_tab("/plays/{show.id}/moments/{show.moment("Vow").id}")
     show.mark(watcher("ann"), "Vow", "Right", :turned_away)
     expect becomes_true(15s, () => shadings(tab).has("Right turned_away"))
@@ -73,7 +73,7 @@ test "a diagram follows the verdicts as they come in" {
 
 test "a director restages a moment, and its diagram starts over" {
   play(() => {
-    show = company.watched_rehearsal()
+    show = company.watched_play()
     address = "/plays/{show.id}/moments/{show.moment("Vow").id}"
     expect not watcher("cy").open_tab(address).is_visible(role(:button, "Restage"))
 
@@ -100,7 +100,7 @@ test "a director restages a moment, and its diagram starts over" {
 
 test "a director whose form was open during another's restaging is stopped" {
   play(() => {
-    show = rehearsal()
+    show = unwatched_play()
     tab = director("eve").open_tab("/plays/{show.id}/moments/{show.moment("Vow").id}")
     tab.click("Restage")
     show.restage("Vow")
@@ -112,7 +112,7 @@ test "a director whose form was open during another's restaging is stopped" {
 
 test "the diagram draws each section where it is in the house" {
   play(() => {
-    show = rehearsal()
+    show = unwatched_play()
     tab = show.dee.open_tab("/plays/{show.id}/moments/{show.moment("Vow").id}")
     stage = tab.bounding_box(css(".stage"))
     [left, right, balcony] = tab.bounding_boxes(css(".diagram .name")) else panic("three sections")
@@ -122,7 +122,7 @@ test "the diagram draws each section where it is in the house" {
 
 test "a restaging leaves the signer where they were, unless the director moves them" {
   play(() => {
-    show = rehearsal()
+    show = unwatched_play()
     show.restage("Vow")
     tab = show.dee.open_tab("/plays/{show.id}/moments/{show.moment("Vow").id}")
     tab.click("Restage")
@@ -133,7 +133,7 @@ test "a restaging leaves the signer where they were, unless the director moves t
 
 test "a moment in a play with no sections says so" {
   play(() => {
-    show = rehearsal()
+    show = unwatched_play()
     for name in ["Left", "Right", "Balcony"] { show.remove_section(name) }
     tab = show.dee.open_tab("/plays/{show.id}/moments/{show.moment("Vow").id}")
     expect tab.texts(css(".moment-heading .badge")) == ["No sections yet"]
@@ -142,7 +142,7 @@ test "a moment in a play with no sections says so" {
 
 test "no screen of a play that lacks sections or moments says how much has been watched" {
   play(() => {
-    show = rehearsal()
+    show = unwatched_play()
     (vow, left) = (copy show.moment("Vow").id, copy show.section("Left").id)
     (has_sections, has_moments) = each((false, true), (true, false), (false, false))
     board = show.board()

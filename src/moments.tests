@@ -1,6 +1,6 @@
 import tasks
 import server/scenarios
-import ./company { Show, moment_called, rehearsal }
+import ./company { Show, moment_called, unwatched_play }
 import ./main { play }
 import ./people { director }
 
@@ -12,7 +12,7 @@ fn running_order(show: Show) -> Text {
 
 test "a moment can be moved to the start, the middle or the end" {
   play(() => {
-    show = rehearsal()
+    show = unwatched_play()
     (storm, vow) = (show.moment("Storm").id, show.moment("Vow").id)
     expect running_order(show) == "1 Storm, 2 Secret, 3 Vow, 4 Feast, 5 Pardon"
     show.dee.send(Server.moments.move(show.id, vow, storm))
@@ -27,7 +27,7 @@ test "a moment can be moved to the start, the middle or the end" {
 
 test "removing a moment closes the gap, and a new one goes last" {
   play(() => {
-    show = rehearsal()
+    show = unwatched_play()
     show.remove_moment("Storm")
     show.remove_moment("Vow")
     _ = show.dee.send(Server.moments.add(show.id, moment_called("Bows"), :center))
@@ -37,7 +37,7 @@ test "removing a moment closes the gap, and a new one goes last" {
 
 test "a move from an old screen is refused if either moment has gone" {
   play(() => {
-    show = rehearsal()
+    show = unwatched_play()
     (storm, vow) = (show.moment("Storm").id, show.moment("Vow").id)
     show.remove_moment("Storm")
     expect show.dee.send(Server.moments.move(show.id, vow, storm)) fails e
@@ -49,7 +49,7 @@ test "a move from an old screen is refused if either moment has gone" {
 
 test "a rewording from an old screen doesn't overwrite a newer one" {
   play(() => {
-    show = rehearsal()
+    show = unwatched_play()
     seen = show.moment("Vow")
     _ = show.dee.send(
       Server.moments.update(show.id, seen.id, Edit.of(seen.details, moment_called("Oath")))
@@ -63,7 +63,7 @@ test "a rewording from an old screen doesn't overwrite a newer one" {
 
 test "two moves and a new moment at once all take effect" {
   play(() => {
-    (show, eve, flo) = (rehearsal(), director("eve"), director("flo"))
+    (show, eve, flo) = (unwatched_play(), director("eve"), director("flo"))
     ids = show.board().moments.map(it => copy it.id)
     simulate(only: [], () => {
       _ = tasks.all(

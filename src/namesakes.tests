@@ -2,7 +2,7 @@
 import test_tabs { BrowserTab, css, wait }
 import server/scenarios { TestClient }
 import ./account { signed_in }
-import ./company { Show, rehearsal }
+import ./company { Show, unwatched_play }
 import ./main { play }
 import ./people { invited }
 import ./roles { Role }
@@ -19,7 +19,7 @@ fn watchers_listed(tab: BrowserTab) -> List<Text> {
 
 test "a director can tell two Sams apart, and no watcher is sent another's address" {
   play(() => {
-    show = rehearsal()
+    show = unwatched_play()
     accounts = [("sam1", "Sam"), ("sam2", "sam"), ("ann", "Ann")]
     people = accounts.map(((login, name)) => invited(login, called: name).0)
     for person in people { show.mark(person, "Vow", "Left", :clear) }
@@ -48,7 +48,7 @@ table Spelling    | text: Str         | reads_the_same: Bool {
 test "an address is shown just when another account's name reads the same, whoever has it" {
   set_time_limit(3m)
   play(() => {
-    (show, spelling) = (rehearsal(), each(Spelling.all))
+    (show, spelling) = (unwatched_play(), each(Spelling.all))
     show.mark(invited("zoe", called: "Zoë Lee").0, "Vow", "Left", :blocked)
     tab = vow_screen(show, show.dee)
     expect watchers_listed(tab) == ["Zoë Lee"]

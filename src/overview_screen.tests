@@ -1,7 +1,7 @@
 // Scenes that read back what a play's verdicts add up to. company.tests lays those verdicts out.
 import test_tabs { css }
 import server/scenarios
-import ./company { rehearsal, watched_rehearsal }
+import ./company { unwatched_play, watched_play }
 import ./main { play }
 import ./moments
 import ./people { director }
@@ -12,7 +12,7 @@ with scenarios, test_tabs
 
 test "the overview says what to restage, who misses the most, and what's unwatched" {
   play(() => {
-    show = watched_rehearsal()
+    show = watched_play()
     tab = show.dee.open_tab("/")
     expect tab.texts(css(".cards .badge")) == ["3 to restage", "73% watched"]
     expect tab.texts(css(".diagram .caption")) == ["Loses 3", "Loses 1", "Loses 1"]
@@ -34,7 +34,7 @@ test "the overview says what to restage, who misses the most, and what's unwatch
 
 test "each section's row shows its moments, its longest run and its counts" {
   play(() => {
-    show = watched_rehearsal()
+    show = watched_play()
     tab = show.dee.open_tab("/plays/{show.id}")
     left = "tbody tr:has([href$='{show.section("Left").id}'])"
     expect tab.texts(css("{left} .tone-clear")) == ["1"]
@@ -50,7 +50,7 @@ test "each section's row shows its moments, its longest run and its counts" {
 
 test "a run follows the order of the story, and a restaging breaks it" {
   play(() => {
-    show = watched_rehearsal()
+    show = watched_play()
     show.dee.send(Server.moments.move(show.id, show.moment("Feast").id, none))
     tab = show.dee.open_tab("/plays/{show.id}")
     expect tab.is_visible("Left loses 2–4")
@@ -63,7 +63,7 @@ test "a run follows the order of the story, and a restaging breaks it" {
 
 test "a play that nobody has watched isn't called clear" {
   play(() => {
-    show = rehearsal()
+    show = unwatched_play()
     tab = show.dee.open_tab("/plays/{show.id}")
     expect tab.texts(css(".headlines dd"))
       == ["0 moments", "0 of 5 clear everywhere", "None so far", "0%", "0 of 15 sightlines"]
@@ -85,7 +85,7 @@ test "a new play's screens say what it needs" {
 
 test "a section's screen follows it through the story" {
   play(() => {
-    show = watched_rehearsal()
+    show = watched_play()
     tab = show.dee.open_tab("/plays/{show.id}")
     tab.click("Left")
     expect tab.texts(css(".summary p")) == [
@@ -109,7 +109,7 @@ test "a section's screen follows it through the story" {
 
 test "a play's card only calls a section clear once it's clear for every moment" {
   play(() => {
-    show = rehearsal()
+    show = unwatched_play()
     for title in ["Storm", "Secret", "Vow", "Feast", "Pardon"] {
       show.mark(show.dee, title, "Left", :clear)
     }

@@ -1,7 +1,7 @@
 import tasks
 import test_tabs { css, wait }
 import server/scenarios { kill, start }
-import ./company { rehearsal, watched_rehearsal }
+import ./company { unwatched_play, watched_play }
 import ./main { play }
 import ./people { director, watcher }
 import ./reports
@@ -11,7 +11,7 @@ with scenarios, test_tabs
 
 test "starting a rehearsal ends the run-through, and changes no section's result" {
   play(() => {
-    show = watched_rehearsal()
+    show = watched_play()
     show.dee.send(Server.run_through.call(show.id, show.moment("Secret").id))
     before = show.board()
     tab = show.dee.open_tab("/plays/{show.id}")
@@ -41,7 +41,7 @@ test "starting a rehearsal ends the run-through, and changes no section's result
 
 test "a label may have 60 characters, and no more" {
   play(() => {
-    show = rehearsal()
+    show = unwatched_play()
     tab = show.dee.open_tab("/plays/{show.id}/rehearsals")
     tab.click("Start the next rehearsal")
     tab.type("Label (optional)", "é".repeat(61))
@@ -57,7 +57,7 @@ test "a label may have 60 characters, and no more" {
 
 test "a director who was confirming the same close is refused, however often they press" {
   play(() => {
-    show = rehearsal()
+    show = unwatched_play()
     tab = director("eve").open_tab("/plays/{show.id}/rehearsals")
     tab.click("Start the next rehearsal")
     show.start_rehearsal("Tech run")
@@ -72,7 +72,7 @@ test "a director who was confirming the same close is refused, however often the
 
 test "of two directors who close a rehearsal at once, one is refused" {
   play(() => {
-    show = rehearsal()
+    show = unwatched_play()
     directors = [copy show.dee, director("eve")]
     var statuses = List<Int>()
     simulate(only: [], () => {
@@ -87,7 +87,7 @@ test "of two directors who close a rehearsal at once, one is refused" {
 
 test "a watcher sees the rehearsals, and can't start one" {
   play(() => {
-    (show, ann) = (rehearsal(), watcher("ann"))
+    (show, ann) = (unwatched_play(), watcher("ann"))
     tab = ann.open_tab("/plays/{show.id}/rehearsals")
     expect tab.is_visible("Rehearsal 1") and not tab.is_visible("Start the next rehearsal")
     expect ann.send(Server.rehearsals.start(show.id, Seen.of(1), "")) fails e
@@ -97,7 +97,7 @@ test "a watcher sees the rehearsals, and can't start one" {
 
 test "a verdict that races a start is either in the closed rehearsal or refused" {
   play(() => {
-    (show, ann) = (rehearsal(), watcher("ann"))
+    (show, ann) = (unwatched_play(), watcher("ann"))
     at = show.viewpoint("Vow", "Left")
     var status = 0
     simulate(only: [], () => {

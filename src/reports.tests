@@ -2,7 +2,7 @@ import tasks
 import server/scenarios { anonymous, power_loss, start }
 import ../share/verdicts { Tally }
 import ./account { joined, signed_in }
-import ./company { rehearsal }
+import ./company { unwatched_play }
 import ./main { play }
 import ./people { watcher }
 
@@ -10,7 +10,7 @@ with scenarios
 
 test "a verdict counts for its own moment and section, and for no other" {
   play(() => {
-    (show, ann, bo) = (rehearsal(), watcher("ann"), watcher("bo"))
+    (show, ann, bo) = (unwatched_play(), watcher("ann"), watcher("bo"))
     show.mark(ann, "Vow", "Left", :clear)
     show.mark(bo, "Vow", "Left", :too_dim)
     show.mark(ann, "Vow", "Right", :clear)
@@ -24,7 +24,7 @@ test "a verdict counts for its own moment and section, and for no other" {
 
 test "a watcher can change or take back their own verdict, and nobody else's" {
   play(() => {
-    (show, ann, bo) = (rehearsal(), watcher("ann"), watcher("bo"))
+    (show, ann, bo) = (unwatched_play(), watcher("ann"), watcher("bo"))
     show.mark(ann, "Vow", "Left", :blocked)
     show.mark(bo, "Vow", "Left", :blocked)
     show.mark(ann, "Vow", "Left", :clear)
@@ -37,7 +37,7 @@ test "a watcher can change or take back their own verdict, and nobody else's" {
 
 test "nobody reports until they've been let in" {
   play(() => {
-    marking = Server.reports.mark(rehearsal().viewpoint("Vow", "Left"), 1, :blocked)
+    marking = Server.reports.mark(unwatched_play().viewpoint("Vow", "Left"), 1, :blocked)
     expect joined("new").send(marking) fails e and e.message.contains("Ask a director")
     expect anonymous().send(marking) fails e and e.kind is :signed_out
   })
@@ -45,8 +45,8 @@ test "nobody reports until they've been let in" {
 
 test "a report can't name another play's section, or a staging that's yet to come" {
   play(() => {
-    show = rehearsal()
-    other_section = company.rehearsal_by(show.dee).section("Left")
+    show = unwatched_play()
+    other_section = company.play_directed_by(show.dee).section("Left")
     at = show.viewpoint("Vow", "Left")
     mixed = Viewpoint { ..at, section_id: other_section.id }
     expect show.dee.send(Server.reports.mark(mixed, 1, :clear)) fails e and e.kind is :not_found
@@ -56,7 +56,7 @@ test "a report can't name another play's section, or a staging that's yet to com
 
 test "verdicts that are given at once are all kept, even through a power cut" {
   play(() => {
-    (show, watchers) = (rehearsal(), [watcher("ann"), watcher("bo"), watcher("cy")])
+    (show, watchers) = (unwatched_play(), [watcher("ann"), watcher("bo"), watcher("cy")])
     at = show.viewpoint("Vow", "Left")
     simulate(only: [], () => {
       _ = tasks.map_index(3, i => watchers[i].send(Server.reports.mark(at, 1, Verdict.all[i])))
@@ -70,7 +70,7 @@ test "verdicts that are given at once are all kept, even through a power cut" {
 
 test "removing a moment or a section removes its reports, and no others" {
   play(() => {
-    (show, ann) = (rehearsal(), watcher("ann"))
+    (show, ann) = (unwatched_play(), watcher("ann"))
     for title in ["Storm", "Vow"] {
       for name in ["Left", "Right"] { show.mark(ann, title, name, :blocked) }
     }
@@ -84,7 +84,7 @@ test "removing a moment or a section removes its reports, and no others" {
 
 test "a note needs a verdict on the current staging, and is cleared with it" {
   play(() => {
-    (show, ann) = (rehearsal(), watcher("ann"))
+    (show, ann) = (unwatched_play(), watcher("ann"))
     noting = Server.reports.set_note(show.viewpoint("Vow", "Left"), 1, Edit.of("", "The mast"))
     expect ann.send(noting) fails e and e.message == "Give your verdict before you add a note."
     show.mark(ann, "Vow", "Left", :blocked)
@@ -99,7 +99,7 @@ test "a note needs a verdict on the current staging, and is cleared with it" {
 
 test "a note and a verdict each stay when the other changes, and so do the watcher's other reports" {
   play(() => {
-    (show, ann) = (rehearsal(), watcher("ann"))
+    (show, ann) = (unwatched_play(), watcher("ann"))
     (storm, vow) = (show.viewpoint("Storm", "Left"), show.viewpoint("Vow", "Left"))
     show.mark(ann, "Storm", "Left", :too_dim)
     show.mark(ann, "Vow", "Left", :blocked)
@@ -118,7 +118,7 @@ test "a note and a verdict each stay when the other changes, and so do the watch
 
 test "a watcher can ask for their own verdict, until its section is moved" {
   play(() => {
-    (show, ann, bo) = (company.watched_rehearsal(), signed_in("ann"), signed_in("bo"))
+    (show, ann, bo) = (company.watched_play(), signed_in("ann"), signed_in("bo"))
     (vow, feast) = (show.viewpoint("Vow", "Left"), show.viewpoint("Feast", "Right"))
     show.start_rehearsal()
     show.restage("Vow")

@@ -1,7 +1,7 @@
 import tasks
 import server/scenarios { kill, start }
 import ../share/verdicts { Tally }
-import ./company { rehearsal }
+import ./company { unwatched_play }
 import ./main { play }
 import ./moments
 import ./people { director, watcher }
@@ -11,7 +11,7 @@ with scenarios
 
 test "restaging clears that moment's verdicts from every section, and no other moment's" {
   play(() => {
-    (show, ann) = (rehearsal(), watcher("ann"))
+    (show, ann) = (unwatched_play(), watcher("ann"))
     show.mark(ann, "Vow", "Left", :blocked)
     show.mark(ann, "Vow", "Right", :clear)
     show.mark(ann, "Feast", "Left", :too_dim)
@@ -28,7 +28,7 @@ test "restaging clears that moment's verdicts from every section, and no other m
 
 test "a report on the earlier staging is refused, even after a restart" {
   play(() => {
-    (show, ann) = (rehearsal(), watcher("ann"))
+    (show, ann) = (unwatched_play(), watcher("ann"))
     at = show.viewpoint("Vow", "Left")
     show.restage("Vow")
     kill()
@@ -46,7 +46,7 @@ test "a report on the earlier staging is refused, even after a restart" {
 
 test "a report that's sent again after a restaging doesn't come back" {
   play(() => {
-    (show, ann) = (rehearsal(), watcher("ann").with_header("idempotency-key", "k1"))
+    (show, ann) = (unwatched_play(), watcher("ann").with_header("idempotency-key", "k1"))
     marking = Server.reports.mark(show.viewpoint("Vow", "Left"), 1, :clear)
     ann.send(marking)
     show.restage("Vow")
@@ -57,7 +57,7 @@ test "a report that's sent again after a restaging doesn't come back" {
 
 test "a report that races a restaging never counts for the new staging" {
   play(() => {
-    (show, ann) = (rehearsal(), watcher("ann"))
+    (show, ann) = (unwatched_play(), watcher("ann"))
     at = show.viewpoint("Vow", "Left")
     simulate(only: [], () => {
       _ = tasks.all(
@@ -72,7 +72,7 @@ test "a report that races a restaging never counts for the new staging" {
 
 test "a second director can't repeat a restaging, and so clear the new verdicts" {
   play(() => {
-    show = rehearsal()
+    show = unwatched_play()
     repeat = Server.restaging.restage(show.id, show.moment("Vow").id, Seen.of(1), :left, "")
     show.restage("Vow")
     show.mark(show.dee, "Vow", "Left", :clear)
@@ -83,7 +83,7 @@ test "a second director can't repeat a restaging, and so clear the new verdicts"
 
 test "of two directors who restage at once, one is refused" {
   play(() => {
-    show = rehearsal()
+    show = unwatched_play()
     (directors, id) = ([copy show.dee, director("eve")], copy show.moment("Vow").id)
     spots = [Spot.left, :right]
     var statuses = List<Int>()
@@ -102,7 +102,7 @@ test "of two directors who restage at once, one is refused" {
 
 test "rewording or moving a moment keeps its verdicts" {
   play(() => {
-    show = rehearsal()
+    show = unwatched_play()
     show.mark(show.dee, "Vow", "Left", :blocked)
     vow = show.moment("Vow")
     rewording = calls.Edit.of(vow.details, company.moment_called("Oath"))

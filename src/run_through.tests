@@ -1,6 +1,6 @@
 import test_tabs { becomes_true, css }
 import server/scenarios { move_clock }
-import ./company { rehearsal }
+import ./company { unwatched_play }
 import ./main { play }
 import ./people { watcher }
 
@@ -8,7 +8,7 @@ with scenarios
 
 test "a watcher's screen follows the director through a run-through" with test_tabs {
   play(() => {
-    show = rehearsal()
+    show = unwatched_play()
     phone = watcher("ann").open_tab("/plays/{show.id}/watch/{show.section("Left").id}")
     desk = show.dee.open_tab("/plays/{show.id}/moments")
     desk.click("Start a run-through")
@@ -27,7 +27,7 @@ test "a watcher's screen follows the director through a run-through" with test_t
 
 test "a call that was left on lapses after three hours" {
   play(() => {
-    show = rehearsal()
+    show = unwatched_play()
     show.dee.send(Server.run_through.call(show.id, show.moment("Vow").id))
     move_clock(179m)
     expect show.board().moment_on_stage()?.details.title == "Vow"
@@ -38,7 +38,7 @@ test "a call that was left on lapses after three hours" {
 
 test "only a director calls a moment, and a removed one isn't on stage" {
   play(() => {
-    show = rehearsal()
+    show = unwatched_play()
     calling = Server.run_through.call(show.id, show.moment("Vow").id)
     expect watcher("ann").send(calling) fails e and e.kind is :forbidden
     show.dee.send(calling)

@@ -5,7 +5,7 @@ import test_tabs { BrowserTab, css, wait }
 import server/scenarios { kill, start }
 import ../share/house { SectionDetails }
 import ./account { signed_in }
-import ./company { Show, rehearsal, watched_rehearsal }
+import ./company { Show, unwatched_play, watched_play }
 import ./main { play }
 import ./people { watcher }
 import ./reports
@@ -15,7 +15,7 @@ with scenarios, test_tabs
 
 test "seats that nobody has sat in aren't shown as clear" {
   play(() => {
-    show = rehearsal()
+    show = unwatched_play()
     show.remove_section("Balcony")
     show.mark(watcher("ann"), "Vow", "Left", :clear)
     balcony = SectionDetails {
@@ -54,7 +54,7 @@ fn report_counts(show: Show) -> List<Text> {
 
 test "a director is told what a move will clear, and can cancel it" {
   play(() => {
-    show = watched_rehearsal()
+    show = watched_play()
     before = show.board()
     tab = save_edit(show, "Left", "Tier", "Middle")
     expect warns_of(tab, "6 reports")
@@ -87,7 +87,7 @@ test "a director is told what a move will clear, and can cancel it" {
 
 test "a correction and a refused move keep a section's reports, and narrowing it doesn't" {
   play(() => {
-    show = watched_rehearsal()
+    show = watched_play()
     tab = show.dee.open_tab("/plays/{show.id}/setup")
     tab.click("Edit Left")
     tab.type("Name", "House left")
@@ -114,7 +114,7 @@ test "a correction and a refused move keep a section's reports, and narrowing it
 
 test "a move is stopped once if a report comes in while the director is being asked" {
   play(() => {
-    show = watched_rehearsal()
+    show = watched_play()
     tab = save_edit(show, "Left", "Tier", "Middle")
     expect warns_of(tab, "6 reports")
 
@@ -140,7 +140,7 @@ test "a move is stopped once if a report comes in while the director is being as
 
 test "a section with no reports moves with no question, unless its first is on the way" {
   play(() => {
-    show = rehearsal()
+    show = unwatched_play()
     tab = save_edit(show, "Left", "Tier", "Middle")
     expect tab.count(css("dialog")) == 0 and show.section("Left").details.tier == :middle
 
@@ -158,7 +158,7 @@ test "a section with no reports moves with no question, unless its first is on t
 
 test "a director who agrees to a move doesn't undo one that another has just made" {
   play(() => {
-    show = watched_rehearsal()
+    show = watched_play()
     tab = save_edit(show, "Left", "Tier", "Middle")
     show.move_section("Left", :rear)
     for title in ["Storm", "Secret", "Vow"] {
@@ -174,7 +174,7 @@ test "a director who agrees to a move doesn't undo one that another has just mad
 
 test "a move clears the section's notes, and leaves the history of earlier stagings" {
   play(() => {
-    show = watched_rehearsal()
+    show = watched_play()
     show.restage("Vow")
     (ann, at) = (signed_in("ann"), show.viewpoint("Secret", "Left"))
     _ = ann.send(Server.reports.set_note(at, 1, Edit.of("", "No spot")))
@@ -188,7 +188,7 @@ test "a move clears the section's notes, and leaves the history of earlier stagi
 
 test "of a verdict and a move that race, just one goes through" {
   play(() => {
-    (show, ann) = (rehearsal(), watcher("ann"))
+    (show, ann) = (unwatched_play(), watcher("ann"))
     left = show.section("Left")
     marking = Server.reports.mark(show.viewpoint("Vow", "Left"), 1, :clear)
     change = Edit.of(left.details, SectionDetails { ..left.details, tier: :rear })

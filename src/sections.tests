@@ -1,6 +1,6 @@
 import tasks
 import server/scenarios
-import ./company { rehearsal, section_at }
+import ./company { section_at, unwatched_play }
 import ./main { play }
 import ./people { director }
 
@@ -8,14 +8,14 @@ with scenarios
 
 test "sections are listed from front to back, and then from left to right" {
   play(() => {
-    expect rehearsal().board().sections.map(it => Text(it.details.name))
+    expect unwatched_play().board().sections.map(it => Text(it.details.name))
       == ["Left", "Right", "Balcony"]
   })
 }
 
 test "a section can't take another's name or place, but may keep its own" {
   play(() => {
-    show = rehearsal()
+    show = unwatched_play()
     expect show.dee.send(Server.sections.add(show.id, section_at(" LEFT", 5, :rear, :left))) fails e
       and e.message == "There's already a section called Left."
     expect show.dee.send(
@@ -32,7 +32,7 @@ test "a section can't take another's name or place, but may keep its own" {
 
 test "a second space doesn't make a new name" {
   play(() => {
-    show = rehearsal()
+    show = unwatched_play()
     _ = show.dee.send(Server.sections.add(show.id, section_at("Rear left", 5, :rear, :left)))
     expect show.dee.send(
       Server.sections.add(show.id, section_at("Rear  left", 5, :rear, :right))
@@ -42,7 +42,7 @@ test "a second space doesn't make a new name" {
 
 test "of two directors who fill the same place at once, one is refused" {
   play(() => {
-    show = rehearsal()
+    show = unwatched_play()
     directors = [copy show.dee, director("eve")]
     simulate(only: [], () => {
       _ = tasks.map_index(2, i => {
@@ -57,7 +57,7 @@ test "of two directors who fill the same place at once, one is refused" {
 
 test "a section isn't removed if it has changed since the director saw it" {
   play(() => {
-    show = rehearsal()
+    show = unwatched_play()
     seen = show.section("Left")
     renaming = Edit.of(seen.details, SectionDetails { ..seen.details, name: "Aisle" })
     _ = show.dee.send(Server.sections.update(show.id, seen.id, Seen.of(0), renaming))

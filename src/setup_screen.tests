@@ -1,7 +1,7 @@
 // Scenes in which a director sets up a play on the page.
 import test_tabs { css, wait }
 import server/scenarios
-import ./company { rehearsal }
+import ./company { unwatched_play }
 import ./main { play }
 import ./people { director, watcher }
 import ./moments
@@ -10,7 +10,7 @@ with scenarios, test_tabs
 
 test "a director adds a section, which starts in the first free place" {
   play(() => {
-    show = rehearsal()
+    show = unwatched_play()
     tab = show.dee.open_tab("/plays/{show.id}/setup")
     tab.click("Add a section")
     tab.type("Name", "Pit")
@@ -38,7 +38,7 @@ test "a director adds a section, which starts in the first free place" {
 
 test "a director renames a section, and is told what removing it will delete" {
   play(() => {
-    show = rehearsal()
+    show = unwatched_play()
     show.mark(show.dee, "Vow", "Left", :blocked)
     show.mark(show.dee, "Feast", "Left", :clear)
     show.mark(show.dee, "Feast", "Right", :clear)
@@ -55,14 +55,14 @@ test "a director renames a section, and is told what removing it will delete" {
 
 test "a watcher isn't offered the setup" {
   play(() => {
-    tab = watcher("ann").open_tab("/plays/{rehearsal().id}/setup")
+    tab = watcher("ann").open_tab("/plays/{unwatched_play().id}/setup")
     expect tab.is_visible("Only a director can set up a play.") and not tab.is_visible("Set up")
   })
 }
 
 test "a director adds, rewords, drags and removes moments" {
   play(() => {
-    show = rehearsal()
+    show = unwatched_play()
     tab = show.dee.open_tab("/plays/{show.id}/setup")
     tab.click("Add a moment")
     expect tab.value("Scene") == "Act 1"
@@ -89,8 +89,8 @@ test "a director adds, rewords, drags and removes moments" {
 
 test "a director renames a play and removes it, which leaves only the other play's rows" {
   play(() => {
-    show = rehearsal()
-    other = company.rehearsal_by(show.dee)
+    show = unwatched_play()
+    other = company.play_directed_by(show.dee)
     for each_show in [copy show, other] { each_show.mark(show.dee, "Vow", "Left", :blocked) }
     tab = show.dee.open_tab("/plays/{show.id}/setup")
     tab.type("Play's title", "Caliban")
@@ -108,7 +108,7 @@ test "a director renames a play and removes it, which leaves only the other play
 
 test "a play isn't removed along with a moment that another director has just added" {
   play(() => {
-    show = rehearsal()
+    show = unwatched_play()
     tab = director("eve").open_tab("/plays/{show.id}/setup")
     tab.click("Remove this play")
     _ = show.dee.send(Server.moments.add(show.id, company.moment_called("Bows"), :center))

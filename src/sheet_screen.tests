@@ -5,7 +5,7 @@ import server/scenarios { TestClient, kill, start }
 import ../share/house { SectionName, Side, Tier }
 import ../share/staging { Label }
 import ./account { signed_in }
-import ./company { Show, anns_note, noted_rehearsal }
+import ./company { Show, anns_note, noted_play }
 import ./main { play }
 import ./moments
 import ./people { director, invited }
@@ -36,7 +36,7 @@ const anns_line = "ann: blocked. {anns_note}"
 
 test "each sheet has its own rehearsal's trouble, and follows it live" {
   play(() => {
-    (show, ann) = (noted_rehearsal(), signed_in("ann"))
+    (show, ann) = (noted_play(), signed_in("ann"))
     show.start_rehearsal("Tech run")
     first = show.dee.open_tab("/plays/{show.id}/rehearsals")
     first.click("Rehearsal 1")
@@ -66,7 +66,7 @@ test "each sheet has its own rehearsal's trouble, and follows it live" {
 
 test "a verdict or a note that's too late for its rehearsal is on neither sheet" {
   play(() => {
-    (show, ann) = (noted_rehearsal(), signed_in("ann"))
+    (show, ann) = (noted_play(), signed_in("ann"))
     at = show.viewpoint("Vow", "Left")
     show.start_rehearsal()
     expect ann.send(Server.reports.mark(at, 1, :clear)) fails _
@@ -78,7 +78,7 @@ test "a verdict or a note that's too late for its rehearsal is on neither sheet"
 
 test "a restaged moment's reports stay on their sheets, by staging, even through a restart" {
   play(() => {
-    (show, ann, bo) = (noted_rehearsal(), signed_in("ann"), signed_in("bo"))
+    (show, ann, bo) = (noted_play(), signed_in("ann"), signed_in("bo"))
     at = show.viewpoint("Vow", "Left")
     show.start_rehearsal()
     show.mark(bo, "Vow", "Balcony", :blocked)
@@ -107,7 +107,7 @@ test "a restaged moment's reports stay on their sheets, by staging, even through
 
 test "a move or a removal takes its reports off every sheet" {
   play(() => {
-    (show, ann) = (noted_rehearsal(), signed_in("ann"))
+    (show, ann) = (noted_play(), signed_in("ann"))
     show.restage("Vow")
     show.start_rehearsal()
     show.mark(ann, "Storm", "Left", :clear)
@@ -125,7 +125,7 @@ test "a move or a removal takes its reports off every sheet" {
 
 test "a watcher's sheet has the director's counts, and nobody else's name or note" {
   play(() => {
-    show = noted_rehearsal()
+    show = noted_play()
     (zelda, zeldas_id) = invited("zelda")
     show.mark(zelda, "Vow", "Left", :blocked)
     (desk, anns, bos) = (
@@ -156,7 +156,7 @@ test "a watcher's sheet has the director's counts, and nobody else's name or not
 
 test "a director's sheet tells namesakes apart, and a watcher's has no address" {
   play(() => {
-    show = company.rehearsal()
+    show = company.unwatched_play()
     sams = [invited("sam1", called: "Sam").0, invited("sam2", called: "sam").0]
     for sam in sams { show.mark(sam, "Vow", "Left", :blocked) }
     show.restage("Vow")
@@ -172,7 +172,7 @@ const whole = "11 of 15 sightlines watched"
 
 test "a sheet is narrowed to a signer however their name is typed, or to what's too dim" {
   play(() => {
-    show = noted_rehearsal()
+    show = noted_play()
     tab = open_sheet(show, show.dee, 1)
     tab.type("Signer", "Miranda")
     expect counts(tab) == "{whole} | {vow}"
@@ -194,7 +194,7 @@ test "a sheet is narrowed to a signer however their name is typed, or to what's 
 
 test "a moment that several people sign is on each one's sheet" {
   play(() => {
-    show = noted_rehearsal()
+    show = noted_play()
     show.set_signer("Secret", "Caliban, Ariel")
     show.set_signer("Feast", "Ferdinand & ariel")
     show.set_signer("Pardon", "Ariel and Miranda")
@@ -219,7 +219,7 @@ test "a moment that several people sign is on each one's sheet" {
 
 test "a signer in a sheet's address matches as other names do, or else the sheet says that none does" {
   play(() => {
-    show = noted_rehearsal()
+    show = noted_play()
     address = "/plays/{show.id}/rehearsals"
     tab = show.dee.open_tab(
       "{address}/1?signer={each("Miranda", "MIRANDA", "%20Mir%E2%80%8Banda")}"
@@ -259,7 +259,7 @@ test "a signer's sheet has the trouble in just the moments that they sign, howev
 ) {
   set_time_limit(3m)
   play(() => {
-    show = noted_rehearsal()
+    show = noted_play()
     lost = [("Secret", secret), ("Vow", vow), ("Pardon", pardon)]
     var expected = Map<Actor, Text>()
     for i, credit in credits {
@@ -286,7 +286,7 @@ test "a signer's sheet has the trouble in just the moments that they sign, howev
 
 test "a narrowed sheet with nothing on it says whether anything was watched" {
   play(() => {
-    show = noted_rehearsal()
+    show = noted_play()
     show.start_rehearsal()
     tab = open_sheet(show, show.dee, 2)
     tab.type("Signer", "Miranda")
@@ -307,7 +307,7 @@ test "a narrowed sheet with nothing on it says whether anything was watched" {
 
 test "a sheet prints as it's narrowed, with no menus" {
   play(() => {
-    show = noted_rehearsal()
+    show = noted_play()
     show.dee.send(Server.run_through.call(show.id, show.moment("Storm").id))
     tab = open_sheet(show, show.dee, 1)
     tab.type("Signer", "Miranda")

@@ -23,7 +23,7 @@ fn front_section(name: house.SectionName, from: house.Side, to: house.Side) -> S
   Section { details: SectionDetails { name, seats: 10, tier: :front, from, to } }
 }
 
-fn rehearsal() -> State {
+fn saved_play() -> State {
   var db = State {}
   db.plays.insert("play", tempest)
   db.sections.insert(("play", "left"), left)
@@ -32,9 +32,9 @@ fn rehearsal() -> State {
   db
 }
 
-// Returns whether the rules let this person make this edit to `rehearsal()`.
+// Returns whether the rules let this person make this edit to `saved_play()`.
 fn is_allowed(user_id: Str, role: Role, make_edit: fn(edit State)) -> Bool {
-  is_allowed_after(rehearsal(), user_id, role, make_edit)
+  is_allowed_after(saved_play(), user_id, role, make_edit)
 }
 
 fn is_allowed_after(before: State, user_id: Str, role: Role, make_edit: fn(edit State)) -> Bool {
@@ -165,7 +165,7 @@ test "a report is on the current staging of a moment, from one of its play's sec
 }
 
 test "a closed rehearsal's reports can be taken back, but not added to or edited" {
-  var before = rehearsal()
+  var before = saved_play()
   before.plays.put("play", Play {
     ..tempest,
     rehearsal: Rehearsal { number: 2 },
@@ -210,7 +210,7 @@ test "a restaging has to clear the moment's reports, and keep them as they were"
 
 // Ann's report has become history.
 fn restaged() -> State {
-  var db = rehearsal()
+  var db = saved_play()
   restage(edit db, 3)
   db.reports.remove(anns)
   db.history.insert(anns_history, blocked)
@@ -282,7 +282,7 @@ test "a correction can't clear another's report, or change the placing" (other: 
 }
 
 test "moving one section can't clear another's reports" {
-  var before = rehearsal()
+  var before = saved_play()
   before.sections.insert(("play", "right"), right)
   var after = copy before, tx = saved_state.fake_tx("dee", Moment.epoch(), Role.director.rank())
   moved = Section { details: SectionDetails { ..right.details, tier: :rear }, placing: 2 }

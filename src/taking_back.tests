@@ -3,7 +3,7 @@ import test_tabs { BrowserTab, css, wait }
 import server/scenarios { TestClient }
 import ../share/verdicts { Tally }
 import ./account { joined, signed_in }
-import ./company { Show, noted_rehearsal }
+import ./company { Show, noted_play }
 import ./main { play }
 import ./reports
 
@@ -23,7 +23,7 @@ fn rows(tab: BrowserTab) -> List<Text> {
 
 test "Monday's trouble outweighs Tuesday's clear, until its watcher takes it back" {
   play(() => {
-    (show, ann) = (noted_rehearsal(), signed_in("ann"))
+    (show, ann) = (noted_play(), signed_in("ann"))
     show.start_rehearsal()
     show.mark(ann, "Secret", "Left", :clear)
     expect show.tally("Secret", "Left") == Tally { clear: 1, too_dim: 1 }
@@ -52,7 +52,7 @@ test "Monday's trouble outweighs Tuesday's clear, until its watcher takes it bac
 
 test "a director takes back their own verdict in the list of everyone's" {
   play(() => {
-    show = noted_rehearsal()
+    show = noted_play()
     show.mark(show.dee, "Secret", "Right", :blocked)
     show.note(show.dee, "Secret", "Right", "A pillar")
     tab = secret_screen(show, show.dee)
@@ -69,7 +69,7 @@ test "a director takes back their own verdict in the list of everyone's" {
 
 test "a taking back is refused for an open rehearsal, an earlier place or an earlier staging" {
   play(() => {
-    (show, ann) = (noted_rehearsal(), signed_in("ann"))
+    (show, ann) = (noted_play(), signed_in("ann"))
     taking_back = Server.reports.take_back(show.viewpoint("Secret", "Left"), 1)
     expect ann.send(taking_back) fails e and e.message.contains("hasn't been closed")
     show.start_rehearsal()

@@ -4,7 +4,7 @@ import server/scenarios { TestClient }
 import ../share/house { Tier }
 import ../share/verdicts { Tally }
 import ./account { signed_in }
-import ./company { Show, rehearsal }
+import ./company { Show, unwatched_play }
 import ./main { play }
 import ./people { watcher }
 import ./reports
@@ -19,7 +19,7 @@ fn pressed(tab: BrowserTab) -> List<Text> { tab.texts(css(".verdicts [aria-press
 
 test "a watcher is sent where they'd help most, and marks moments from there" {
   play(() => {
-    show = rehearsal()
+    show = unwatched_play()
     for title in ["Storm", "Vow"] { show.mark(show.dee, title, "Left", :clear) }
     show.mark(show.dee, "Storm", "Balcony", :blocked)
     tab = watcher("ann").open_tab("/plays/{show.id}/watch")
@@ -46,7 +46,7 @@ test "a watcher is sent where they'd help most, and marks moments from there" {
 
 test "after a restaging, a watcher has to say that they've seen it before they mark it" {
   play(() => {
-    show = rehearsal()
+    show = unwatched_play()
     tab = seated(show, watcher("ann"), "Left")
     tab.click("Blocked: Vow")
     show.restage("Vow")
@@ -62,7 +62,7 @@ test "after a restaging, a watcher has to say that they've seen it before they m
 
 test "a reload doesn't say for a watcher that they've seen the new staging" {
   play(() => {
-    show = rehearsal()
+    show = unwatched_play()
     tab = seated(show, watcher("ann"), "Left")
     show.restage("Vow")
     expect becomes_true(15s, () => tab.is_visible("I've watched the new staging"))
@@ -107,7 +107,7 @@ fn held_back(tab: BrowserTab) -> List<Text> { tab.texts(css("li:not(:has(.verdic
 test "however a watcher leaves and comes back, only they can say that they've seen a staging" {
   set_time_limit(3m)
   play(() => {
-    (show, ann, absence) = (rehearsal(), watcher("ann"), each(Absence.all))
+    (show, ann, absence) = (unwatched_play(), watcher("ann"), each(Absence.all))
     var tab = seated(show, ann, "Left")
 
     // One moment is restaged before they leave, and another while they're away.
@@ -129,7 +129,7 @@ test "however a watcher leaves and comes back, only they can say that they've se
 
 test "a watcher whose browser can't store anything is still asked, and can still answer" {
   play(() => {
-    show = rehearsal()
+    show = unwatched_play()
     tab = watcher("ann").open_tab("/account")
     tab.set_storage_full(true)
     tab.visit("/plays/{show.id}/watch/{show.section("Left").id}")
@@ -144,7 +144,7 @@ test "a watcher whose browser can't store anything is still asked, and can still
 
 test "a tap that arrives after a restaging is refused, and the watcher is told why" {
   play(() => {
-    show = rehearsal()
+    show = unwatched_play()
     tab = seated(show, watcher("ann"), "Left")
     tab.set_network(:late_request(5s))
     tab.click("Clear: Vow")
@@ -161,7 +161,7 @@ test "a tap that arrives after a restaging is refused, and the watcher is told w
 
 test "on a bad network, the last tap is the one that counts" {
   play(() => {
-    show = rehearsal()
+    show = unwatched_play()
     tab = seated(show, watcher("ann"), "Left")
     tab.set_network(each(:lost_reply(1), :late_request(5s), :offline))
     tab.click("Clear: Vow")
@@ -175,7 +175,7 @@ test "on a bad network, the last tap is the one that counts" {
 
 test "a watcher whose section is removed is told so" {
   play(() => {
-    show = rehearsal()
+    show = unwatched_play()
     tab = seated(show, watcher("ann"), "Left")
     show.remove_section("Left")
     expect becomes_true(15s, () => tab.is_visible("That section has been removed."))
@@ -184,7 +184,7 @@ test "a watcher whose section is removed is told so" {
 
 test "a note reaches the director with its writer's name, and no other watcher" {
   play(() => {
-    show = rehearsal()
+    show = unwatched_play()
     tab = seated(show, watcher("ann"), "Left")
     tab.click("Too dim: Vow")
     tab.click("Add a note on Vow")
@@ -207,7 +207,7 @@ test "a note reaches the director with its writer's name, and no other watcher" 
 
 test "taking back a verdict asks first if that would delete a note" {
   play(() => {
-    show = rehearsal()
+    show = unwatched_play()
     tab = seated(show, watcher("ann"), "Left")
     tab.click("Blocked: Vow")
     tab.click("Add a note on Vow")
@@ -222,7 +222,7 @@ test "taking back a verdict asks first if that would delete a note" {
 
 test "someone who sits down after a restaging in an earlier rehearsal can mark it at once" {
   play(() => {
-    show = rehearsal()
+    show = unwatched_play()
     show.restage("Vow")
     show.start_rehearsal()
     seated(show, watcher("ann"), "Left").click("Too dim: Vow")
@@ -232,7 +232,7 @@ test "someone who sits down after a restaging in an earlier rehearsal can mark i
 
 test "a tap that arrives after its section was moved and moved back is refused" {
   play(() => {
-    show = rehearsal()
+    show = unwatched_play()
     tab = seated(show, watcher("ann"), "Left")
     tab.set_network(:late_request(5s))
     tab.click("Clear: Feast")
@@ -246,7 +246,7 @@ test "a tap that arrives after its section was moved and moved back is refused" 
 
 test "a watcher whose section is moved can't go on marking from their old seat" {
   play(() => {
-    show = company.watched_rehearsal()
+    show = company.watched_play()
     (tab, bos_tab) =
       (seated(show, signed_in("ann"), "Left"), seated(show, signed_in("bo"), "Right"))
     show.move_section("Left", :rear)
@@ -274,7 +274,7 @@ fn may_mark(tab: BrowserTab) -> Bool { tab.is_visible("Clear: Storm") }
 test "however a watcher leaves and comes back, only they can say that they're in the new place" {
   set_time_limit(3m)
   play(() => {
-    (show, ann, absence) = (rehearsal(), watcher("ann"), each(Absence.all))
+    (show, ann, absence) = (unwatched_play(), watcher("ann"), each(Absence.all))
     var tab = seated(show, ann, "Left")
     address = tab.address()
 
@@ -303,7 +303,7 @@ test "however a watcher leaves and comes back, only they can say that they're in
 
 test "a move and a restaging are each asked about, even if the browser can't store anything" {
   play(() => {
-    show = rehearsal()
+    show = unwatched_play()
     tab = watcher("ann").open_tab("/account")
     tab.set_storage_full(each(false, true))
     tab.visit("/plays/{show.id}/watch/{show.section("Left").id}")
@@ -320,7 +320,7 @@ test "a move and a restaging are each asked about, even if the browser can't sto
 
 test "nobody is asked about a correction, or about a move from before they sat down" {
   play(() => {
-    show = rehearsal()
+    show = unwatched_play()
     show.move_section("Left", :rear)
     tab = seated(show, watcher("ann"), "Left")
     show.edit_section("Left", company.section_at("Aisle", 12, :rear, :left))
@@ -332,7 +332,7 @@ test "nobody is asked about a correction, or about a move from before they sat d
 
 test "an open marking screen names the new rehearsal, and starts blank" {
   play(() => {
-    show = company.noted_rehearsal()
+    show = company.noted_play()
     tab = seated(show, signed_in("ann"), "Left")
     expect tab.texts(css(".seat-bar p")) == ["Rehearsal 1", "4 of 5 marked · The Tempest"]
     show.start_rehearsal("Tech run")
@@ -353,7 +353,7 @@ type LateCall = verdict | note | taking_back
 
 test "a tap or a note that arrives after its rehearsal has closed is refused, with the reason" {
   play(() => {
-    show = company.noted_rehearsal()
+    show = company.noted_play()
     tab = seated(show, signed_in("ann"), "Left")
     asking = Server.reports.on_moment(show.id, show.moment("Vow").id)
     before = show.dee.send(asking)
@@ -380,7 +380,7 @@ test "a tap or a note that arrives after its rehearsal has closed is refused, wi
 
 test "a question that was asked in one rehearsal doesn't take back a verdict in the next" {
   play(() => {
-    (show, ann) = (company.noted_rehearsal(), signed_in("ann"))
+    (show, ann) = (company.noted_play(), signed_in("ann"))
     tab = seated(show, ann, "Left")
     tab.click("Take back Vow")
 

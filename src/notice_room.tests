@@ -4,7 +4,7 @@ import test_tabs { BrowserTab, css, wait }
 import server/scenarios
 import ../share/verdicts { Verdict }
 import ./account { signed_in }
-import ./company { moment_called, noted_rehearsal }
+import ./company { moment_called, noted_play }
 import ./lost_taps { lose, named }
 import ./main { play }
 import ./mark_rest_screen { seated }
@@ -27,7 +27,7 @@ fn expect_room(tab: BrowserTab, screen_height: Int) {
 test "14 lost taps and the message after the rest leave “On stage now” to be read and pressed" {
   set_time_limit(5m)
   play(() => {
-    show = noted_rehearsal()
+    show = noted_play()
     var labels = List<Text>()
     for number in 6..=19 {
       _ = show.dee.send(Server.moments.add(show.id, moment_called("Beat {number}"), :center))
@@ -73,7 +73,7 @@ fn expect_room_on_any_screen(tab: BrowserTab, showing: [Str]) {
 test "any mix of notices keeps to a quarter of the screen, above the bar" {
   set_time_limit(10m)
   play(() => {
-    show = noted_rehearsal()
+    show = noted_play()
     show.dee.send(Server.run_through.call(show.id, show.moment("Vow").id))
     person = if each(false, true) { copy show.dee } else { signed_in("ann") }
     tab = person.open_tab("/plays/{show.id}/watch/{show.section("Right").id}")
