@@ -1,5 +1,6 @@
 // A small play for scenes to work on.
 import calls
+import test_tabs { BrowserTab }
 import server/scenarios { TestClient }
 import ../share/board { Board }
 import ../share/house { SectionDetails, SectionName, SeatCount, Side, Tier }
@@ -88,6 +89,34 @@ pub fn Show.section(self, name: Str) -> board.Section {
 
 pub fn Show.moment(self, title: Str) -> board.SignedMoment {
   @board().moments.first_where(it => it.details.title == title) else panic("no such moment")
+}
+
+// A moment goes by its title, a section by its name, and a sheet by its rehearsal's number.
+pub type Screen =
+  | overview
+  | moments
+  | moment(title: Text)
+  | choose_seat
+  | marking(section_name: Text)
+  | rehearsals
+  | sheet(number: Int)
+  | setup
+
+pub fn Show.address(self, screen: Screen) -> Text {
+  "/plays/{@id}" + match screen {
+    :overview => ""
+    :moments => "/moments"
+    :moment(title) => "/moments/{@moment(title).id}"
+    :choose_seat => "/watch"
+    :marking(section_name) => "/watch/{@section(section_name).id}"
+    :rehearsals => "/rehearsals"
+    :sheet(number) => "/rehearsals/{number}"
+    :setup => "/setup"
+  }
+}
+
+pub fn Show.open(self, person: TestClient, screen: Screen) -> BrowserTab {
+  person.open_tab(@address(screen))
 }
 
 pub fn Show.set_signer(self, title: Str, signer: Label) {

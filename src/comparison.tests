@@ -7,10 +7,6 @@ import ./main { play }
 
 with scenarios, test_tabs
 
-fn vow_screen(show: Show) -> BrowserTab {
-  signed_in("bo").open_tab("/plays/{show.id}/moments/{show.moment("Vow").id}")
-}
-
 // Gives each section's name, its result before and its result now.
 pub fn compared(tab: BrowserTab) -> List<Text> {
   var found = List<Text>()
@@ -27,7 +23,7 @@ fn seats_lost(tab: BrowserTab) -> List<Text> { tab.texts(css(".comparison dt + d
 test "a section is fixed once it's clear on the new staging, if it lost the one before" {
   play(() => {
     (show, ann, bo) = (noted_play(), signed_in("ann"), signed_in("bo"))
-    tab = vow_screen(show)
+    tab = show.open(signed_in("bo"), :moment("Vow"))
     expect tab.count(css(".comparison")) == 0
     show.start_rehearsal()
     show.mark(bo, "Vow", "Balcony", :blocked)
@@ -70,7 +66,7 @@ test "a moved section's previous result is unwatched, so it can't be fixed" {
     show.restage("Vow")
     show.move_section("Left", :middle)
     show.mark(signed_in("ann"), "Vow", "Left", :clear)
-    tab = vow_screen(show)
+    tab = show.open(signed_in("bo"), :moment("Vow"))
     expect compared(tab)
       == ["Right, Unwatched, Unwatched", "Left, Unwatched, Clear", "Balcony, Too dim, Unwatched"]
     expect seats_lost(tab) == ["40", "0"] and tab.is_visible("Was lost in Left, Balcony")
@@ -86,7 +82,7 @@ test "on a phone, both results are in view beside a long name" {
       show.mark(show.dee, "Vow", "Rear mezzanine far right", :turned_away)
     }
 
-    tab = vow_screen(show)
+    tab = show.open(signed_in("bo"), :moment("Vow"))
     tab.resize(390, 800)
     expect tab.bounding_boxes(css(".comparison .verdict")).all(it => it.x + it.width <= 390.0)
   })

@@ -27,7 +27,7 @@ test "names in capitals stay inside their wedges, on a laptop and on a phone" {
     show.edit_section("Left", section_at("HOUSE LEFT", 10, :front, :left))
     show.edit_section("Balcony", section_at("WHEELCHAIR ROW", 4, :front, :center))
     show.edit_section("Right", section_at("WOMEN'S BOX", 20, :front, :right))
-    tab = show.dee.open_tab("/plays/{show.id}/moments/{show.moment("Vow").id}")
+    tab = show.open(show.dee, :moment("Vow"))
     tab.resize(each(1280, 390), 800)
     expect tab.texts(css(".diagram .name")) == ["HOUSE LEFT", "WHEELCHAIR ROW", "WOMEN'S BOX"]
     expect spilling(tab, "name") == []
@@ -54,7 +54,7 @@ test "no name leaves its wedge, whatever its letters and its length, or the wedg
   play(() => {
     show = unwatched_play()
     for name in ["Right", "Balcony"] { show.remove_section(name) }
-    tab = show.dee.open_tab("/plays/{show.id}/moments/{show.moment("Vow").id}")
+    tab = show.open(show.dee, :moment("Vow"))
     tab.resize(each(1280, 390), 800)
     (from, to) = each((Side.center, Side.center), (:left, :right), (:far_left, :far_right))
     var spilled = List<Text>()
@@ -102,7 +102,7 @@ test "on a phone, an enlarged diagram has whole names that can be read, and a ta
       }
     }
 
-    tab = show.dee.open_tab("/plays/{show.id}/moments/{show.moment("Vow").id}")
+    tab = show.open(show.dee, :moment("Vow"))
     tab.resize(390, 800)
     buttons = tab.bounding_box("Zoom in")
     expect not tab.bounding_boxes(css(".floor")).any(wedge => wedge.overlaps(buttons))
@@ -136,7 +136,7 @@ test "on a phone, an enlarged diagram has whole names that can be read, and a ta
 test "dragging an enlarged diagram with a mouse moves it, and doesn't choose a section" {
   play(() => {
     show = unwatched_play()
-    tab = show.dee.open_tab("/plays/{show.id}/moments/{show.moment("Vow").id}")
+    tab = show.open(show.dee, :moment("Vow"))
     (address, frame, balcony) = (tab.address(), css(".zoomable-frame"), "Balcony: Unwatched")
     tab.click("Zoom in")
     wait(1s)

@@ -124,15 +124,15 @@ test "data from before rehearsals opens in the first, with its marks lit and its
     }
 
     expect show.board().rehearsal == Rehearsal { number: 1, label: "", since: none }
-    tab = show.dee.open_tab("/plays/play/watch/0")
+    tab = show.open(show.dee, :marking("Rear left"))
     tab.click("I've watched the new staging")  // Vow was restaged after its play was added.
     expect tab.texts(css(".verdicts [aria-pressed=true], .note")) == ["Blocked", "The mast"]
     tab.click("Too dim: Vow")
     expect show.tally("Vow", "Rear left") == Tally { too_dim: 1 }
 
-    tab.visit("/plays/play/rehearsals")
+    tab.visit(show.address(:rehearsals))
     expect tab.texts(css(".rehearsals li > div")) == ["Rehearsal 1"]
-    tab.visit("/plays/play/moments/vow")
+    tab.visit(show.address(:moment("Vow")))
     expect tab.is_visible("Was lost in Pit") and tab.count(css(".comparison")) == 0
 
     show.restage("Vow")

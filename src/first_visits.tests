@@ -37,7 +37,7 @@ fn compare(visits: [Visit]) {
     }
 
     is_asked = owed.get(visit.phone) else is_restaged_tonight
-    tab = cy.open_tab("/plays/{show.id}/watch/{show.section("Left").id}", browser: visit.phone.name)
+    tab = cy.open_tab(show.address(:marking("Left")), browser: visit.phone.name)
     answer = "I've watched the new staging"
     expect tab.count(css("button", text: answer)) == Int(is_asked)
     if is_asked and visit.would_answer { tab.click(in_row("Vow", answer)) }

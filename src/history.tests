@@ -13,7 +13,7 @@ test "a restaging clears the verdicts of every rehearsal, and its history counts
     show = noted_play()
     show.start_rehearsal()
     show.mark(signed_in("bo"), "Vow", "Balcony", :blocked)
-    tab = show.dee.open_tab("/plays/{show.id}/moments/{show.moment("Vow").id}")
+    tab = show.open(show.dee, :moment("Vow"))
     tab.click("Restage")
     expect tab.has_text(css("dialog .alert"), "This clears its 4 verdicts")
     tab.click("Restage and clear")
@@ -23,7 +23,7 @@ test "a restaging clears the verdicts of every rehearsal, and its history counts
     // A second restaging has no verdicts to clear.
     tab.click("Restage")
     expect tab.has_text(css("dialog .alert"), "This clears its 0 verdicts")
-    tab.visit("/plays/{show.id}")
+    tab.visit(show.address(:overview))
     expect tab.is_visible("9 of 15 sightlines")
   })
 }
@@ -47,7 +47,7 @@ table Removal | button: Str        | warned: Int | history_left: Int {
 test "a removal deletes as many reports as it warns of, from every rehearsal and from history" {
   play(() => {
     (show, removal) = (with_history(), each(Removal.all))
-    tab = show.dee.open_tab("/plays/{show.id}/setup")
+    tab = show.open(show.dee, :setup)
     tab.click(removal.button)
     expect tab.is_visible("Its {removal.warned} reports will be deleted too.")
     tab.click("Remove")
@@ -59,7 +59,7 @@ test "a removal deletes as many reports as it warns of, from every rehearsal and
 test "a move deletes its section's reports from every rehearsal and from history" {
   play(() => {
     show = with_history()
-    tab = show.dee.open_tab("/plays/{show.id}/setup")
+    tab = show.open(show.dee, :setup)
     tab.click("Edit Left")
     tab.type("Tier", "Middle")
     tab.click("Save")
@@ -68,7 +68,7 @@ test "a move deletes its section's reports from every rehearsal and from history
     expect stored_rows("history").size == 1 and show.tally("Storm", "Left") == Tally {}
 
     show.mark(signed_in("ann"), "Vow", "Left", :clear)
-    tab.visit("/plays/{show.id}/moments/{show.moment("Vow").id}")
+    tab.visit(show.address(:moment("Vow")))
     expect tab.is_visible("Was lost in Left, Balcony")
     tab.click("Set up")
     tab.click("Remove Vow")

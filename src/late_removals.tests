@@ -61,7 +61,7 @@ test "a removal is stopped just when it would delete work that was done since it
     is_offline = each(false, true)
     for work in Work.all {
       show = play_directed_by(dee)
-      tab.visit("/plays/{show.id}/setup")
+      tab.visit(show.address(:setup))
       tab.click(button)
 
       if is_offline { tab.set_network(:offline) }
@@ -85,7 +85,7 @@ test "a removal is stopped just when it would delete work that was done since it
 test "a director's own changes don't stop them from removing the play" {
   main.play(() => {
     show = company.unwatched_play()
-    tab = show.dee.open_tab("/plays/{show.id}/setup")
+    tab = show.open(show.dee, :setup)
     for step in each(["Remove Vow", "Remove"], ["Remove Left", "Remove"]) { tab.click(step) }
     wait(5s)
     tab.click("Remove this play")
@@ -112,7 +112,7 @@ test "a very large play's removal is stopped once by a rewording, and then leave
       last_id = dee.send(Server.moments.add(show.id, longest, :center))
     }
 
-    tab = director("eve").open_tab("/plays/{show.id}/setup")
+    tab = show.open(director("eve"), :setup)
     tab.click("Remove this play")
     _ = dee.send(Server.moments.update(show.id, last_id, Edit.of(longest, moment_called("Bows"))))
     wait(2s)

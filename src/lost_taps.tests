@@ -65,7 +65,7 @@ test "taps that were unsent when their tab was closed are each named on the next
 
     tab = ann.open_tab("/")
     tab.set_network(:ok)
-    tab.visit("/plays/{show.id}/watch/{show.section("Balcony").id}")
+    tab.visit(show.address(:marking("Balcony")))
     expect named(tab).size == 3
     tab.click(button)
     expect asks_about(tab, "2 moments") and tab.is_visible("{left_out} 4. Feast, 5. Pardon")
@@ -89,7 +89,7 @@ test "a lost change leaves the verdict as it was, and a tap that only lost its r
     lost_storm = "“Blocked” on Storm wasn't saved."
     expect named(tab) == [lost_storm] and marks(tab)[0] == "Storm Clear"
 
-    tab.visit("/plays/{show.id}/watch/{show.section("Balcony").id}")
+    tab.visit(show.address(:marking("Balcony")))
     tab.set_network(each(:lost_reply(1), :late_reply(5s)))
     tab.click("Blocked: Feast")
     tab.reload()

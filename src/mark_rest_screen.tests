@@ -16,7 +16,7 @@ with scenarios, test_tabs
 const button = "Mark the rest clear"
 
 pub fn seated(show: Show, section_name: Str) -> BrowserTab {
-  signed_in("ann").open_tab("/plays/{show.id}/watch/{show.section(section_name).id}")
+  show.open(signed_in("ann"), :marking(section_name))
 }
 
 pub fn asked(show: Show, section_name: Str) -> BrowserTab {
@@ -48,14 +48,14 @@ pub fn marks(tab: BrowserTab) -> List<Text> {
 
 // How much the overview says was watched, and then what it says to restage.
 pub fn overview(show: Show) -> Text {
-  tab = show.dee.open_tab("/plays/{show.id}")
+  tab = show.open(show.dee, :overview)
   lost = tab.texts(css(".to-restage :is(a, small)")).map(it => Text(it.cut(':').0))
   "{tab.texts(css(".headlines dd")).last() else ""}: {lost.join(" ")}"
 }
 
-fn sheet(show: Show, number: Int) -> List<Text> {
-  tab = show.dee.open_tab("/plays/{show.id}/rehearsals/{number}")
-  tab.texts(css(".sheet :is(.watched, h3, li strong)"))
+// How much a sheet says was watched, and then its moments and sections.
+fn outline(sheet: BrowserTab) -> List<Text> {
+  sheet.texts(css(".sheet :is(.watched, h3, li strong)"))
 }
 
 test "cancelling marks nothing, and confirming leaves the watcher's verdicts and note alone" {
@@ -86,8 +86,8 @@ test "the rest are ordinary verdicts, whatever anyone else has said" {
     expect tab.is_visible("Marked 4 moments clear.")
     expect show.tally("Vow", "Balcony") == Tally { clear: 1, too_dim: 1 }
     expect overview(show) == "13 of 15 sightlines: Vow 50 seats Pardon 30 seats Secret 10 seats"
-    expect sheet(show, 1)[0] == "13 of 15 sightlines watched"
-    feast = show.dee.open_tab("/plays/{show.id}/moments/{show.moment("Feast").id}")
+    expect outline(show.open(show.dee, :sheet(1)))[0] == "13 of 15 sightlines watched"
+    feast = show.open(show.dee, :moment("Feast"))
     expect feast.texts(css(".reports td:not(:last-child)"))
       == ["Balcony", "ann", "Clear", "", "1", "Right", "bo", "Clear", "", "1"]
 
@@ -103,7 +103,7 @@ test "the rest are ordinary verdicts, whatever anyone else has said" {
     tab.type(css("textarea"), "Only just")
     tab.click("Save note")
     expect tab.texts(css(".note")) == ["Only just"]
-    expect not show.dee.open_tab("/plays/{show.id}/rehearsals/1").screen().contains("Only just")
+    expect not show.open(show.dee, :sheet(1)).screen().contains("Only just")
   })
 }
 
@@ -138,10 +138,11 @@ test "in a new rehearsal, the rest go on its sheet and outweigh no earlier troub
     expect asks_about(tab, "4 moments")
     tab.click("Mark clear")
     expect tab.is_visible("Marked 4 moments clear.")
-    expect sheet(show, 2) == ["5 of 15 sightlines watched", "Pardon", "Left"]
-    expect sheet(show, 1)[0] == "11 of 15 sightlines watched"
+    expect outline(show.open(show.dee, :sheet(2)))
+      == ["5 of 15 sightlines watched", "Pardon", "Left"]
+    expect outline(show.open(show.dee, :sheet(1)))[0] == "11 of 15 sightlines watched"
 
-    desk = show.dee.open_tab("/plays/{show.id}")
+    desk = show.open(show.dee, :overview)
     expect desk.texts(css(".to-restage a")) == ["Vow", "Pardon", "Secret"]
     expect desk.texts(css(".to-restage small"))
       == ["50 seats: Left, Balcony", "30 seats: Left, Right", "10 seats: Left"]
@@ -175,7 +176,7 @@ test "a restaged moment is left out, by name, until the watcher says that they'v
     tab = signed_in("ann").open_tab("/account")
     is_storage_full = each(false, true)
     tab.set_storage_full(is_storage_full)
-    tab.visit("/plays/{show.id}/watch/{show.section("Balcony").id}")
+    tab.visit(show.address(:marking("Balcony")))
 
     // One is restaged before she's asked, and one while she is.
     show.restage("Vow")
@@ -203,7 +204,7 @@ test "a first visit asks about a restaging in this rehearsal, so nobody fixes wh
   play(() => {
     show = noted_play()
     show.restage("Vow")
-    address = "/plays/{show.id}/watch/{show.section("Left").id}"
+    address = show.address(:marking("Left"))
     tab = watcher("cy").open_tab(address)
     answer = in_row("Vow", "I've watched the new staging")
     expect tab.is_visible(answer)
@@ -212,7 +213,7 @@ test "a first visit asks about a restaging in this rehearsal, so nobody fixes wh
     expect asks_about(tab, "4 moments")
       and tab.is_visible("Left out until you say that you've watched the new staging: 3. Vow")
     tab.click("Mark clear")
-    desk = show.dee.open_tab("/plays/{show.id}/moments/{show.moment("Vow").id}")
+    desk = show.open(show.dee, :moment("Vow"))
     expect show.tally("Vow", "Left") == Tally {} and not desk.is_visible("Fixed")
 
     wait(1s)
@@ -355,7 +356,7 @@ test "147 moments are dropped together with no signal, and then saved together, 
     }
 
     dee.send(Server.run_through.call(show.id, show.moment("Beat 150").id))
-    tab = watcher("ann").open_tab("/plays/{show.id}/watch/{show.section("Left").id}")
+    tab = show.open(watcher("ann"), :marking("Left"))
     tab.resize(390, 800)
     for number in [1, 75, 150] { tab.click("Blocked: Beat {number}") }
 

@@ -20,7 +20,7 @@ fn shadings(tab: BrowserTab) -> List<Text> {
 test "every moment has a diagram, and the filters pick the right ones" {
   play(() => {
     show = company.watched_play()
-    tab = watcher("cy").open_tab("/plays/{show.id}/moments")
+    tab = show.open(watcher("cy"), :moments)
     expect tab.count(css(".diagram")) == 5
     expect tab.texts(css(".cards .badge")) == [
       "Clear everywhere",
@@ -40,7 +40,7 @@ test "every moment has a diagram, and the filters pick the right ones" {
 test "a moment's screen shows each section's verdicts, and one trouble outweighs a clear" {
   play(() => {
     show = company.watched_play()
-    tab = watcher("cy").open_tab("/plays/{show.id}/moments")
+    tab = show.open(watcher("cy"), :moments)
     tab.click("Vow")
     expect shadings(tab) == ["Left blocked", "Balcony too_dim", "Right unwatched"]
     expect tab.texts(css(".diagram .caption")) == ["Blocked", "Unwatched", "Too dim"]
@@ -63,7 +63,7 @@ test "a moment's screen shows each section's verdicts, and one trouble outweighs
 test "a diagram follows the verdicts as they come in" {
   play(() => {
     show = unwatched_play()
-    tab = show.dee.open_tab("/plays/{show.id}/moments/{show.moment("Vow").id}")
+    tab = show.open(show.dee, :moment("Vow"))
     show.mark(watcher("ann"), "Vow", "Right", :turned_away)
     expect becomes_true(15s, () => shadings(tab).has("Right turned_away"))
     show.remove_moment("Vow")
@@ -74,7 +74,7 @@ test "a diagram follows the verdicts as they come in" {
 test "a director restages a moment, and its diagram starts over" {
   play(() => {
     show = company.watched_play()
-    address = "/plays/{show.id}/moments/{show.moment("Vow").id}"
+    address = show.address(:moment("Vow"))
     expect not watcher("cy").open_tab(address).is_visible(role(:button, "Restage"))
 
     tab = show.dee.open_tab(address)
@@ -101,7 +101,7 @@ test "a director restages a moment, and its diagram starts over" {
 test "a director whose form was open during another's restaging is stopped" {
   play(() => {
     show = unwatched_play()
-    tab = director("eve").open_tab("/plays/{show.id}/moments/{show.moment("Vow").id}")
+    tab = show.open(director("eve"), :moment("Vow"))
     tab.click("Restage")
     show.restage("Vow")
     wait(each(0s, 20s))
@@ -113,7 +113,7 @@ test "a director whose form was open during another's restaging is stopped" {
 test "the diagram draws each section where it is in the house" {
   play(() => {
     show = unwatched_play()
-    tab = show.dee.open_tab("/plays/{show.id}/moments/{show.moment("Vow").id}")
+    tab = show.open(show.dee, :moment("Vow"))
     stage = tab.bounding_box(css(".stage"))
     [left, right, balcony] = tab.bounding_boxes(css(".diagram .name")) else panic("three sections")
     expect left.x < balcony.x < right.x and stage.y + stage.height < left.y < balcony.y
@@ -124,7 +124,7 @@ test "a restaging leaves the signer where they were, unless the director moves t
   play(() => {
     show = unwatched_play()
     show.restage("Vow")
-    tab = show.dee.open_tab("/plays/{show.id}/moments/{show.moment("Vow").id}")
+    tab = show.open(show.dee, :moment("Vow"))
     tab.click("Restage")
     tab.click("Restage and clear")
     expect tab.texts(css(".stagings strong")).first() == "Staging 3: Downstage center"
@@ -135,7 +135,7 @@ test "a moment in a play with no sections says so" {
   play(() => {
     show = unwatched_play()
     for name in ["Left", "Right", "Balcony"] { show.remove_section(name) }
-    tab = show.dee.open_tab("/plays/{show.id}/moments/{show.moment("Vow").id}")
+    tab = show.open(show.dee, :moment("Vow"))
     expect tab.texts(css(".moment-heading .badge")) == ["No sections yet"]
   })
 }

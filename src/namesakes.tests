@@ -9,10 +9,6 @@ import ./roles { Role }
 
 with scenarios, test_tabs
 
-fn vow_screen(show: Show, person: TestClient) -> BrowserTab {
-  person.open_tab("/plays/{show.id}/moments/{show.moment("Vow").id}")
-}
-
 fn watchers_listed(tab: BrowserTab) -> List<Text> {
   tab.texts(css(".reports td:nth-child(2)")).sorted()
 }
@@ -23,11 +19,11 @@ test "a director can tell two Sams apart, and no watcher is sent another's addre
     accounts = [("sam1", "Sam"), ("sam2", "sam"), ("ann", "Ann")]
     people = accounts.map(((login, name)) => invited(login, called: name).0)
     for person in people { show.mark(person, "Vow", "Left", :clear) }
-    expect watchers_listed(vow_screen(show, show.dee))
+    expect watchers_listed(show.open(show.dee, :moment("Vow")))
       == ["Ann", "Sam sam1@example.com", "sam sam2@example.com"]
 
     for index, (login, name) in accounts {
-      tab = vow_screen(show, people[index])
+      tab = show.open(people[index], :moment("Vow"))
       expect watchers_listed(tab) == [Text(name)]
       expect not tab.received_text().replace("{login}@example.com", "").contains("@example.com")
     }
@@ -50,7 +46,7 @@ test "an address is shown just when another account's name reads the same, whoev
   play(() => {
     (show, spelling) = (unwatched_play(), each(Spelling.all))
     show.mark(invited("zoe", called: "Zoë Lee").0, "Vow", "Left", :blocked)
-    tab = vow_screen(show, show.dee)
+    tab = show.open(show.dee, :moment("Vow"))
     expect watchers_listed(tab) == ["Zoë Lee"]
 
     // The other hasn't reported anything, but the director could still ask them by mistake.

@@ -76,7 +76,7 @@ test "any mix of notices keeps to a quarter of the screen, above the bar" {
     show = noted_play()
     show.dee.send(Server.run_through.call(show.id, show.moment("Vow").id))
     person = if each(false, true) { copy show.dee } else { signed_in("ann") }
-    tab = person.open_tab("/plays/{show.id}/watch/{show.section("Right").id}")
+    tab = show.open(person, :marking("Right"))
 
     // Stet's own notices come first, then lost taps, and then a message.
     tab.set_network(:offline)

@@ -35,7 +35,7 @@ test "the overview says what to restage, who misses the most, and what's unwatch
 test "each section's row shows its moments, its longest run and its counts" {
   play(() => {
     show = watched_play()
-    tab = show.dee.open_tab("/plays/{show.id}")
+    tab = show.open(show.dee, :overview)
     left = "tbody tr:has([href$='{show.section("Left").id}'])"
     expect tab.texts(css("{left} .tone-clear")) == ["1"]
       and tab.texts(css("{left} .tone-too_dim")) == ["2"]
@@ -52,7 +52,7 @@ test "a run follows the order of the story, and a restaging breaks it" {
   play(() => {
     show = watched_play()
     show.dee.send(Server.moments.move(show.id, show.moment("Feast").id, none))
-    tab = show.dee.open_tab("/plays/{show.id}")
+    tab = show.open(show.dee, :overview)
     expect tab.is_visible("Left loses 2–4")
     show.restage("Vow")
     tab.reload()
@@ -64,7 +64,7 @@ test "a run follows the order of the story, and a restaging breaks it" {
 test "a play that nobody has watched isn't called clear" {
   play(() => {
     show = unwatched_play()
-    tab = show.dee.open_tab("/plays/{show.id}")
+    tab = show.open(show.dee, :overview)
     expect tab.texts(css(".headlines dd"))
       == ["0 moments", "0 of 5 clear everywhere", "None so far", "0%", "0 of 15 sightlines"]
     expect tab.count(css(".strip .tone-unwatched")) == 15
@@ -86,7 +86,7 @@ test "a new play's screens say what it needs" {
 test "a section's screen follows it through the story" {
   play(() => {
     show = watched_play()
-    tab = show.dee.open_tab("/plays/{show.id}")
+    tab = show.open(show.dee, :overview)
     tab.click("Left")
     expect tab.texts(css(".summary p")) == [
       "1 clear, 3 lost and 1 unwatched.",

@@ -14,7 +14,7 @@ test "starting a rehearsal ends the run-through, and changes no section's result
     show = watched_play()
     show.dee.send(Server.run_through.call(show.id, show.moment("Secret").id))
     before = show.board()
-    tab = show.dee.open_tab("/plays/{show.id}")
+    tab = show.open(show.dee, :overview)
     tab.click("Rehearsals")
     tab.click("Start the next rehearsal")
     tab.click("Cancel")
@@ -42,7 +42,7 @@ test "starting a rehearsal ends the run-through, and changes no section's result
 test "a label may have 60 characters, and no more" {
   play(() => {
     show = unwatched_play()
-    tab = show.dee.open_tab("/plays/{show.id}/rehearsals")
+    tab = show.open(show.dee, :rehearsals)
     tab.click("Start the next rehearsal")
     tab.type("Label (optional)", "é".repeat(61))
     tab.click("Close and start")
@@ -58,7 +58,7 @@ test "a label may have 60 characters, and no more" {
 test "a director who was confirming the same close is refused, however often they press" {
   play(() => {
     show = unwatched_play()
-    tab = director("eve").open_tab("/plays/{show.id}/rehearsals")
+    tab = show.open(director("eve"), :rehearsals)
     tab.click("Start the next rehearsal")
     show.start_rehearsal("Tech run")
     wait(each(0s, 20s))
@@ -88,7 +88,7 @@ test "of two directors who close a rehearsal at once, one is refused" {
 test "a watcher sees the rehearsals, and can't start one" {
   play(() => {
     (show, ann) = (unwatched_play(), watcher("ann"))
-    tab = ann.open_tab("/plays/{show.id}/rehearsals")
+    tab = show.open(ann, :rehearsals)
     expect tab.is_visible("Rehearsal 1") and not tab.is_visible("Start the next rehearsal")
     expect ann.send(Server.rehearsals.start(show.id, Seen.of(1), "")) fails e
       and e.kind is :forbidden

@@ -9,8 +9,8 @@ with scenarios
 test "a watcher's screen follows the director through a run-through" with test_tabs {
   play(() => {
     show = unwatched_play()
-    phone = watcher("ann").open_tab("/plays/{show.id}/watch/{show.section("Left").id}")
-    desk = show.dee.open_tab("/plays/{show.id}/moments")
+    phone = show.open(watcher("ann"), :marking("Left"))
+    desk = show.open(show.dee, :moments)
     desk.click("Start a run-through")
     expect becomes_true(15s, () => phone.texts(css(".on-stage-bar a")) == ["1. Storm"])
     desk.click("Call the next moment")

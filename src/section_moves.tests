@@ -27,7 +27,7 @@ test "seats that nobody has sat in aren't shown as clear" {
     }
 
     show.edit_section("Left", balcony)
-    tab = show.dee.open_tab("/plays/{show.id}/moments/{show.moment("Vow").id}")
+    tab = show.open(show.dee, :moment("Vow"))
     expect tab.texts(css(".diagram .caption")) == ["Unwatched", "Unwatched"]
     expect tab.texts(css(".seat-counts dd")) == ["0", "0", "320"]
   })
@@ -35,7 +35,7 @@ test "seats that nobody has sat in aren't shown as clear" {
 
 // Opens the section's form, changes one field, and saves.
 fn save_edit(show: Show, name: Str, field: Str, choice: Str) -> BrowserTab {
-  tab = show.dee.open_tab("/plays/{show.id}/setup")
+  tab = show.open(show.dee, :setup)
   tab.click("Edit {name}")
   tab.type(field, choice)
   tab.click("Save")
@@ -60,7 +60,7 @@ test "a director is told what a move will clear, and can cancel it" {
     expect warns_of(tab, "6 reports")
     tab.click(css("dialog:not([aria-label='Edit section']) button", text: "Cancel"))
     expect show.board() == before
-    expect show.dee.open_tab("/plays/{show.id}").is_visible("11 of 15 sightlines")
+    expect show.open(show.dee, :overview).is_visible("11 of 15 sightlines")
 
     tab.click("Save")
     tab.click("Move and clear")
@@ -70,7 +70,7 @@ test "a director is told what a move will clear, and can cancel it" {
       start([])
     }
 
-    tab.visit("/plays/{show.id}")
+    tab.visit(show.address(:overview))
     expect tab.texts(css(".headlines dd")) == [
       "2 moments", "0 of 5 clear everywhere",
       "1 moment", "Balcony loses 3",
@@ -88,7 +88,7 @@ test "a director is told what a move will clear, and can cancel it" {
 test "a correction and a refused move keep a section's reports, and narrowing it doesn't" {
   play(() => {
     show = watched_play()
-    tab = show.dee.open_tab("/plays/{show.id}/setup")
+    tab = show.open(show.dee, :setup)
     tab.click("Edit Left")
     tab.type("Name", "House left")
     tab.type("Seats", "12")

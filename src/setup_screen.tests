@@ -11,7 +11,7 @@ with scenarios, test_tabs
 test "a director adds a section, which starts in the first free place" {
   play(() => {
     show = unwatched_play()
-    tab = show.dee.open_tab("/plays/{show.id}/setup")
+    tab = show.open(show.dee, :setup)
     tab.click("Add a section")
     tab.type("Name", "Pit")
     tab.type("Seats", "0")
@@ -42,7 +42,7 @@ test "a director renames a section, and is told what removing it will delete" {
     show.mark(show.dee, "Vow", "Left", :blocked)
     show.mark(show.dee, "Feast", "Left", :clear)
     show.mark(show.dee, "Feast", "Right", :clear)
-    tab = show.dee.open_tab("/plays/{show.id}/setup")
+    tab = show.open(show.dee, :setup)
     tab.click("Edit Left")
     tab.type("Name", "Aisle")
     tab.click("Save")
@@ -55,7 +55,7 @@ test "a director renames a section, and is told what removing it will delete" {
 
 test "a watcher isn't offered the setup" {
   play(() => {
-    tab = watcher("ann").open_tab("/plays/{unwatched_play().id}/setup")
+    tab = unwatched_play().open(watcher("ann"), :setup)
     expect tab.is_visible("Only a director can set up a play.") and not tab.is_visible("Set up")
   })
 }
@@ -63,7 +63,7 @@ test "a watcher isn't offered the setup" {
 test "a director adds, rewords, drags and removes moments" {
   play(() => {
     show = unwatched_play()
-    tab = show.dee.open_tab("/plays/{show.id}/setup")
+    tab = show.open(show.dee, :setup)
     tab.click("Add a moment")
     expect tab.value("Scene") == "Act 1"
     tab.type("Title", "Bows")
@@ -92,7 +92,7 @@ test "a director renames a play and removes it, which leaves only the other play
     show = unwatched_play()
     other = company.play_directed_by(show.dee)
     for each_show in [copy show, other] { each_show.mark(show.dee, "Vow", "Left", :blocked) }
-    tab = show.dee.open_tab("/plays/{show.id}/setup")
+    tab = show.open(show.dee, :setup)
     tab.type("Play's title", "Caliban")
     tab.click("Save details")
     expect tab.texts(css("h1")) == ["Caliban"]
@@ -101,7 +101,7 @@ test "a director renames a play and removes it, which leaves only the other play
     tab.click("Remove")
     expect tab.texts(css(".cards h2")) == ["The Tempest"]
     expect ["sections", "moments", "reports"].map(it => scenarios.stored_rows(it).size) == [3, 5, 1]
-    tab.visit("/plays/{show.id}/setup")
+    tab.visit(show.address(:setup))
     expect tab.is_visible("That play has been removed.")
   })
 }
@@ -109,7 +109,7 @@ test "a director renames a play and removes it, which leaves only the other play
 test "a play isn't removed along with a moment that another director has just added" {
   play(() => {
     show = unwatched_play()
-    tab = director("eve").open_tab("/plays/{show.id}/setup")
+    tab = show.open(director("eve"), :setup)
     tab.click("Remove this play")
     _ = show.dee.send(Server.moments.add(show.id, company.moment_called("Bows"), :center))
     tab.click("Remove")

@@ -16,10 +16,6 @@ import ./sections
 
 with scenarios, test_tabs
 
-fn open_sheet(show: Show, person: TestClient, number: Int) -> BrowserTab {
-  person.open_tab("/plays/{show.id}/rehearsals/{number}")
-}
-
 // All that the sheet says of how much was watched and what was wrong, but not who reported it.
 fn counts(tab: BrowserTab) -> Text {
   parts = ".sheet :is(.watched, .empty, h3, h4 span, li strong, .verdict)"
@@ -38,12 +34,12 @@ test "each sheet has its own rehearsal's trouble, and follows it live" {
   play(() => {
     (show, ann) = (noted_play(), signed_in("ann"))
     show.start_rehearsal("Tech run")
-    first = show.dee.open_tab("/plays/{show.id}/rehearsals")
+    first = show.open(show.dee, :rehearsals)
     first.click("Rehearsal 1")
     expect counts(first) == "11 of 15 sightlines watched | {secret} | {vow} | {pardon}"
     expect first.texts(css(".sheet article hgroup p"))
       == ["Act 1 · Ariel", "Act 1 · Miranda", "Act 1 · Ariel"]
-    second = open_sheet(show, show.dee, 2)
+    second = show.open(show.dee, :sheet(2))
     expect second.is_visible("Rehearsal 2: Tech run") and counts(second) == nothing
     expect not second.screen().lower_ascii().contains("trouble")
 
@@ -59,7 +55,7 @@ test "each sheet has its own rehearsal's trouble, and follows it live" {
     expect counts(first) == "10 of 15 sightlines watched | {vow} | {pardon}"
     expect counts(second) == untroubled
 
-    second.visit("/plays/{show.id}/rehearsals/{each(0, 3)}")
+    second.visit(show.address(:sheet(each(0, 3))))
     expect second.is_visible("This play has had no such rehearsal.")
   })
 }
@@ -71,8 +67,8 @@ test "a verdict or a note that's too late for its rehearsal is on neither sheet"
     show.start_rehearsal()
     expect ann.send(Server.reports.mark(at, 1, :clear)) fails _
     expect ann.send(Server.reports.set_note(at, 1, calls.Edit.of(anns_note, "No"))) fails _
-    expect signed(open_sheet(show, ann, 1)).has(anns_line)
-    expect counts(open_sheet(show, ann, 2)) == nothing
+    expect signed(show.open(ann, :sheet(1))).has(anns_line)
+    expect counts(show.open(ann, :sheet(2))) == nothing
   })
 }
 
@@ -94,11 +90,11 @@ test "a restaged moment's reports stay on their sheets, by staging, even through
     }
 
     past = "Vow | Staging 1 | Restaged since"
-    first = open_sheet(show, show.dee, 1)
+    first = show.open(show.dee, :sheet(1))
     expect counts(first)
       == "11 of 15 sightlines watched | {secret} | {past} | Left | Blocked × 1 | Balcony | Too dim × 1 | {pardon}"
     expect signed(first).has(anns_line)
-    second = open_sheet(show, show.dee, 2)
+    second = show.open(show.dee, :sheet(2))
     expect counts(second)
       == "3 of 15 sightlines watched | {past} | Balcony | Blocked × 1 | Staging 2 | Right | Turned away × 1 | Balcony | Too dim × 1"
     expect signed(second) == ["bo: blocked", "bo: turned away", "bo: too dim"]
@@ -112,10 +108,10 @@ test "a move or a removal takes its reports off every sheet" {
     show.start_rehearsal()
     show.mark(ann, "Storm", "Left", :clear)
     show.move_section("Left", :middle)
-    (first, rest) = (open_sheet(show, ann, 1), "Pardon | Right | Turned away × 1")
+    (first, rest) = (show.open(ann, :sheet(1)), "Pardon | Right | Turned away × 1")
     expect counts(first)
       == "7 of 15 sightlines watched | Vow | Staging 1 | Restaged since | Balcony | Too dim × 1 | {rest}"
-    expect counts(open_sheet(show, ann, 2)) == nothing
+    expect counts(show.open(ann, :sheet(2))) == nothing
 
     show.remove_moment("Vow")
     wait(5s)
@@ -129,9 +125,9 @@ test "a watcher's sheet has the director's counts, and nobody else's name or not
     (zelda, zeldas_id) = invited("zelda")
     show.mark(zelda, "Vow", "Left", :blocked)
     (desk, anns, bos) = (
-      open_sheet(show, show.dee, 1),
-      open_sheet(show, signed_in("ann"), 1),
-      open_sheet(show, signed_in("bo"), 1),
+      show.open(show.dee, :sheet(1)),
+      show.open(signed_in("ann"), :sheet(1)),
+      show.open(signed_in("bo"), :sheet(1)),
     )
 
     for is_restaged in [false, true] {
@@ -160,9 +156,9 @@ test "a director's sheet tells namesakes apart, and a watcher's has no address" 
     sams = [invited("sam1", called: "Sam").0, invited("sam2", called: "sam").0]
     for sam in sams { show.mark(sam, "Vow", "Left", :blocked) }
     show.restage("Vow")
-    expect signed(open_sheet(show, show.dee, 1))
+    expect signed(show.open(show.dee, :sheet(1)))
       == ["Sam sam1@example.com: blocked", "sam sam2@example.com: blocked"]
-    tab = open_sheet(show, sams[0], 1)
+    tab = show.open(sams[0], :sheet(1))
     expect signed(tab) == ["Sam: blocked"] and not tab.received_text().contains("sam2")
   })
 }
@@ -173,7 +169,7 @@ const whole = "11 of 15 sightlines watched"
 test "a sheet is narrowed to a signer however their name is typed, or to what's too dim" {
   play(() => {
     show = noted_play()
-    tab = open_sheet(show, show.dee, 1)
+    tab = show.open(show.dee, :sheet(1))
     tab.type("Signer", "Miranda")
     expect counts(tab) == "{whole} | {vow}"
 
@@ -198,7 +194,7 @@ test "a moment that several people sign is on each one's sheet" {
     show.set_signer("Secret", "Caliban, Ariel")
     show.set_signer("Feast", "Ferdinand & ariel")
     show.set_signer("Pardon", "Ariel and Miranda")
-    tab = open_sheet(show, show.dee, 1)
+    tab = show.open(show.dee, :sheet(1))
     expect tab.texts(css(".sheet option"))
       == ["Every signer", "Ariel", "Caliban", "Miranda", "Ferdinand"]
 
@@ -220,21 +216,19 @@ test "a moment that several people sign is on each one's sheet" {
 test "a signer in a sheet's address matches as other names do, or else the sheet says that none does" {
   play(() => {
     show = noted_play()
-    address = "/plays/{show.id}/rehearsals"
-    tab = show.dee.open_tab(
-      "{address}/1?signer={each("Miranda", "MIRANDA", "%20Mir%E2%80%8Banda")}"
-    )
+    address = show.address(:sheet(1))
+    tab = show.dee.open_tab("{address}?signer={each("Miranda", "MIRANDA", "%20Mir%E2%80%8Banda")}")
     expect counts(tab) == "{whole} | {vow}" and tab.is_visible("Only what Miranda signs.")
     expect tab.value("Signer") == "miranda" and tab.count(css(".sheet option")) == 3
 
-    tab.visit("{address}/1?signer=Prospero")
+    tab.visit("{address}?signer=Prospero")
     expect counts(tab) == "{whole} | No moment has that signer."
     expect tab.is_visible("Only what Prospero signs.")
     show.start_rehearsal()
-    tab.visit("{address}/2?signer=Prospero")
+    tab.visit("{show.address(:sheet(2))}?signer=Prospero")
     expect counts(tab) == "0 of 15 sightlines watched | No moment has that signer."
 
-    tab.visit("{address}/1?signer=%20")
+    tab.visit("{address}?signer=%20")
     expect counts(tab) == "{whole} | {secret} | {vow} | {pardon}"
     expect tab.value("Signer") == "" and tab.count(css(".narrowed")) == 0
   })
@@ -274,11 +268,11 @@ test "a signer's sheet has the trouble in just the moments that they sign, howev
     }
 
     // "Every signer" and Ariel are offered too.
-    tab = open_sheet(show, show.dee, 1)
+    tab = show.open(show.dee, :sheet(1))
     expect tab.count(css(".sheet option")) == expected.size + 2
     for actor in Actor.all {
       name = actor.spellings[in_address].percent_encode()
-      tab.visit("/plays/{show.id}/rehearsals/1?signer={name}")
+      tab.visit("{show.address(:sheet(1))}?signer={name}")
       expect counts(tab) == (expected.get(actor) else "{whole} | No moment has that signer.")
     }
   })
@@ -288,7 +282,7 @@ test "a narrowed sheet with nothing on it says whether anything was watched" {
   play(() => {
     show = noted_play()
     show.start_rehearsal()
-    tab = open_sheet(show, show.dee, 2)
+    tab = show.open(show.dee, :sheet(2))
     tab.type("Signer", "Miranda")
     expect counts(tab) == nothing
 
@@ -309,7 +303,7 @@ test "a sheet prints as it's narrowed, with no menus" {
   play(() => {
     show = noted_play()
     show.dee.send(Server.run_through.call(show.id, show.moment("Storm").id))
-    tab = open_sheet(show, show.dee, 1)
+    tab = show.open(show.dee, :sheet(1))
     tab.type("Signer", "Miranda")
     tab.set_printing(true)
     expect counts(tab) == "{whole} | {vow}" and tab.is_visible("Only what Miranda signs.")
@@ -340,7 +334,7 @@ test "a sheet for 20 sections and 150 moments has all of its 900 troubles" {
       }
     }
 
-    tab = open_sheet(show, dee, 1)
+    tab = show.open(dee, :sheet(1))
     expect tab.texts(css(".watched")) == ["900 of 3,000 sightlines watched"]
     expect tab.count(css(".sheet .verdict")) == 900 and tab.count(css(".sheet .signed")) == 900
   })

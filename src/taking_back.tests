@@ -9,10 +9,6 @@ import ./reports
 
 with scenarios, test_tabs
 
-fn secret_screen(show: Show, person: TestClient) -> BrowserTab {
-  person.open_tab("/plays/{show.id}/moments/{show.moment("Secret").id}")
-}
-
 // Gives each row's section, watcher, verdict and rehearsal.
 fn rows(tab: BrowserTab) -> List<Text> {
   cells = tab.texts(css(".reports td:is(:nth-child(-n + 3), :nth-child(5))"))
@@ -27,9 +23,9 @@ test "Monday's trouble outweighs Tuesday's clear, until its watcher takes it bac
     show.start_rehearsal()
     show.mark(ann, "Secret", "Left", :clear)
     expect show.tally("Secret", "Left") == Tally { clear: 1, too_dim: 1 }
-    expect ann.open_tab("/plays/{show.id}").is_visible("Left loses 2–3")
+    expect show.open(ann, :overview).is_visible("Left loses 2–3")
 
-    desk = secret_screen(show, show.dee)
+    desk = show.open(show.dee, :moment("Secret"))
     expect rows(desk)
       == ["Balcony bo Clear 1", "Left ann Clear 2", "Left ann Too dim 1", "Right bo Clear 1"]
     expect desk.count(css(".reports td button")) == 0
@@ -38,7 +34,7 @@ test "Monday's trouble outweighs Tuesday's clear, until its watcher takes it bac
     at = reports.Viewpoint { ..show.viewpoint("Secret", "Left"), rehearsal: 1 }
     show.dee.send(Server.reports.take_back(at, 1))
 
-    phone = secret_screen(show, ann)
+    phone = show.open(ann, :moment("Secret"))
     expect rows(phone) == ["Left ann Clear 2", "Left ann Too dim 1"]
     expect phone.count(css(".reports td button")) == 1
     phone.click("Take back Left, rehearsal 1")
@@ -55,7 +51,7 @@ test "a director takes back their own verdict in the list of everyone's" {
     show = noted_play()
     show.mark(show.dee, "Secret", "Right", :blocked)
     show.note(show.dee, "Secret", "Right", "A pillar")
-    tab = secret_screen(show, show.dee)
+    tab = show.open(show.dee, :moment("Secret"))
     expect tab.count(css(".reports td button")) == 0
     show.start_rehearsal()
     wait(5s)

@@ -11,10 +11,6 @@ import ./reports
 
 with scenarios, test_tabs
 
-fn seated(show: Show, person: TestClient, section_name: Str) -> BrowserTab {
-  person.open_tab("/plays/{show.id}/watch/{show.section(section_name).id}")
-}
-
 fn pressed(tab: BrowserTab) -> List<Text> { tab.texts(css(".verdicts [aria-pressed=true]")) }
 
 test "a watcher is sent where they'd help most, and marks moments from there" {
@@ -22,7 +18,7 @@ test "a watcher is sent where they'd help most, and marks moments from there" {
     show = unwatched_play()
     for title in ["Storm", "Vow"] { show.mark(show.dee, title, "Left", :clear) }
     show.mark(show.dee, "Storm", "Balcony", :blocked)
-    tab = watcher("ann").open_tab("/plays/{show.id}/watch")
+    tab = show.open(watcher("ann"), :choose_seat)
     expect tab.is_visible("If you're free to choose, you'd help most in Right.")
     expect tab.texts(css("main li small")) == ["3 unwatched", "5 unwatched", "4 unwatched"]
 
@@ -47,7 +43,7 @@ test "a watcher is sent where they'd help most, and marks moments from there" {
 test "after a restaging, a watcher has to say that they've seen it before they mark it" {
   play(() => {
     show = unwatched_play()
-    tab = seated(show, watcher("ann"), "Left")
+    tab = show.open(watcher("ann"), :marking("Left"))
     tab.click("Blocked: Vow")
     show.restage("Vow")
     expect becomes_true(15s, () => not tab.is_visible("Clear: Vow"))
@@ -63,7 +59,7 @@ test "after a restaging, a watcher has to say that they've seen it before they m
 test "a reload doesn't say for a watcher that they've seen the new staging" {
   play(() => {
     show = unwatched_play()
-    tab = seated(show, watcher("ann"), "Left")
+    tab = show.open(watcher("ann"), :marking("Left"))
     show.restage("Vow")
     expect becomes_true(15s, () => tab.is_visible("I've watched the new staging"))
     tab.reload()
@@ -92,8 +88,8 @@ fn Absence.take_place(
   match self {
     :reload => tab.reload()
     :back => tab.back()
-    :other_seat => tab.visit("/plays/{show.id}/watch/{show.section("Right").id}")
-    :new_tab => return seated(show, person, "Left")
+    :other_seat => tab.visit(show.address(:marking("Right")))
+    :new_tab => return show.open(person, :marking("Left"))
     :locked_phone => tab.show()
   }
 
@@ -108,7 +104,7 @@ test "however a watcher leaves and comes back, only they can say that they've se
   set_time_limit(3m)
   play(() => {
     (show, ann, absence) = (unwatched_play(), watcher("ann"), each(Absence.all))
-    var tab = seated(show, ann, "Left")
+    var tab = show.open(ann, :marking("Left"))
 
     // One moment is restaged before they leave, and another while they're away.
     show.restage("Vow")
@@ -132,7 +128,7 @@ test "a watcher whose browser can't store anything is still asked, and can still
     show = unwatched_play()
     tab = watcher("ann").open_tab("/account")
     tab.set_storage_full(true)
-    tab.visit("/plays/{show.id}/watch/{show.section("Left").id}")
+    tab.visit(show.address(:marking("Left")))
     show.restage("Vow")
     expect becomes_true(15s, () => held_back(tab) == ["Vow"])
     wait(1s)
@@ -145,7 +141,7 @@ test "a watcher whose browser can't store anything is still asked, and can still
 test "a tap that arrives after a restaging is refused, and the watcher is told why" {
   play(() => {
     show = unwatched_play()
-    tab = seated(show, watcher("ann"), "Left")
+    tab = show.open(watcher("ann"), :marking("Left"))
     tab.set_network(:late_request(5s))
     tab.click("Clear: Vow")
     expect pressed(tab) == ["Clear"] and tab.is_visible("Saving…")
@@ -162,7 +158,7 @@ test "a tap that arrives after a restaging is refused, and the watcher is told w
 test "on a bad network, the last tap is the one that counts" {
   play(() => {
     show = unwatched_play()
-    tab = seated(show, watcher("ann"), "Left")
+    tab = show.open(watcher("ann"), :marking("Left"))
     tab.set_network(each(:lost_reply(1), :late_request(5s), :offline))
     tab.click("Clear: Vow")
     wait(1s)
@@ -176,7 +172,7 @@ test "on a bad network, the last tap is the one that counts" {
 test "a watcher whose section is removed is told so" {
   play(() => {
     show = unwatched_play()
-    tab = seated(show, watcher("ann"), "Left")
+    tab = show.open(watcher("ann"), :marking("Left"))
     show.remove_section("Left")
     expect becomes_true(15s, () => tab.is_visible("That section has been removed."))
   })
@@ -185,7 +181,7 @@ test "a watcher whose section is removed is told so" {
 test "a note reaches the director with its writer's name, and no other watcher" {
   play(() => {
     show = unwatched_play()
-    tab = seated(show, watcher("ann"), "Left")
+    tab = show.open(watcher("ann"), :marking("Left"))
     tab.click("Too dim: Vow")
     tab.click("Add a note on Vow")
     tab.type(css("textarea"), "Kit stood in front.")
@@ -195,7 +191,7 @@ test "a note reaches the director with its writer's name, and no other watcher" 
 
     bo = watcher("bo")
     show.mark(bo, "Vow", "Right", :clear)
-    address = "/plays/{show.id}/moments/{show.moment("Vow").id}"
+    address = show.address(:moment("Vow"))
     cells = css(".reports td:not(:last-child)")
     expect show.dee.open_tab(address).texts(cells)
       == ["Left", "ann", "Blocked", "Kit stood in front.", "1", "Right", "bo", "Clear", "", "1"]
@@ -208,7 +204,7 @@ test "a note reaches the director with its writer's name, and no other watcher" 
 test "taking back a verdict asks first if that would delete a note" {
   play(() => {
     show = unwatched_play()
-    tab = seated(show, watcher("ann"), "Left")
+    tab = show.open(watcher("ann"), :marking("Left"))
     tab.click("Blocked: Vow")
     tab.click("Add a note on Vow")
     tab.type(css("textarea"), "The mast.")
@@ -225,7 +221,7 @@ test "someone who sits down after a restaging in an earlier rehearsal can mark i
     show = unwatched_play()
     show.restage("Vow")
     show.start_rehearsal()
-    seated(show, watcher("ann"), "Left").click("Too dim: Vow")
+    show.open(watcher("ann"), :marking("Left")).click("Too dim: Vow")
     expect show.tally("Vow", "Left") == Tally { too_dim: 1 }
   })
 }
@@ -233,7 +229,7 @@ test "someone who sits down after a restaging in an earlier rehearsal can mark i
 test "a tap that arrives after its section was moved and moved back is refused" {
   play(() => {
     show = unwatched_play()
-    tab = seated(show, watcher("ann"), "Left")
+    tab = show.open(watcher("ann"), :marking("Left"))
     tab.set_network(:late_request(5s))
     tab.click("Clear: Feast")
     show.move_section("Left", :middle)
@@ -248,7 +244,7 @@ test "a watcher whose section is moved can't go on marking from their old seat" 
   play(() => {
     show = company.watched_play()
     (tab, bos_tab) =
-      (seated(show, signed_in("ann"), "Left"), seated(show, signed_in("bo"), "Right"))
+      (show.open(signed_in("ann"), :marking("Left")), show.open(signed_in("bo"), :marking("Right")))
     show.move_section("Left", :rear)
     expect becomes_true(15s, () => not tab.is_visible("Clear: Vow"))
     tab.reload()
@@ -275,7 +271,7 @@ test "however a watcher leaves and comes back, only they can say that they're in
   set_time_limit(3m)
   play(() => {
     (show, ann, absence) = (unwatched_play(), watcher("ann"), each(Absence.all))
-    var tab = seated(show, ann, "Left")
+    var tab = show.open(ann, :marking("Left"))
     address = tab.address()
 
     // The section is moved before they leave, moved back while they're away, or left alone.
@@ -306,7 +302,7 @@ test "a move and a restaging are each asked about, even if the browser can't sto
     show = unwatched_play()
     tab = watcher("ann").open_tab("/account")
     tab.set_storage_full(each(false, true))
-    tab.visit("/plays/{show.id}/watch/{show.section("Left").id}")
+    tab.visit(show.address(:marking("Left")))
     show.move_section("Left", :rear)
     expect becomes_true(15s, () => not may_mark(tab))
     show.restage("Vow")
@@ -322,7 +318,7 @@ test "nobody is asked about a correction, or about a move from before they sat d
   play(() => {
     show = unwatched_play()
     show.move_section("Left", :rear)
-    tab = seated(show, watcher("ann"), "Left")
+    tab = show.open(watcher("ann"), :marking("Left"))
     show.edit_section("Left", company.section_at("Aisle", 12, :rear, :left))
     expect becomes_true(15s, () => tab.texts(css("h1")) == ["Aisle"])
     tab.click("Too dim: Vow")
@@ -333,7 +329,7 @@ test "nobody is asked about a correction, or about a move from before they sat d
 test "an open marking screen names the new rehearsal, and starts blank" {
   play(() => {
     show = company.noted_play()
-    tab = seated(show, signed_in("ann"), "Left")
+    tab = show.open(signed_in("ann"), :marking("Left"))
     expect tab.texts(css(".seat-bar p")) == ["Rehearsal 1", "4 of 5 marked · The Tempest"]
     show.start_rehearsal("Tech run")
     wait(5s)
@@ -354,7 +350,7 @@ type LateCall = verdict | note | taking_back
 test "a tap or a note that arrives after its rehearsal has closed is refused, with the reason" {
   play(() => {
     show = company.noted_play()
-    tab = seated(show, signed_in("ann"), "Left")
+    tab = show.open(signed_in("ann"), :marking("Left"))
     asking = Server.reports.on_moment(show.id, show.moment("Vow").id)
     before = show.dee.send(asking)
     tab.set_network(:late_request(5s))
@@ -381,7 +377,7 @@ test "a tap or a note that arrives after its rehearsal has closed is refused, wi
 test "a question that was asked in one rehearsal doesn't take back a verdict in the next" {
   play(() => {
     (show, ann) = (company.noted_play(), signed_in("ann"))
-    tab = seated(show, ann, "Left")
+    tab = show.open(ann, :marking("Left"))
     tab.click("Take back Vow")
 
     // Her card goes straight from one verdict to the other. If it were blank in between, the page
