@@ -4,19 +4,9 @@ import server/scenarios { kill, start }
 import ./account { signed_in }
 import ./company { Show, noted_play }
 import ./main { play }
+import ./screens { compared }
 
 with scenarios, test_tabs
-
-// Gives each section's name, its result before and its result now.
-pub fn compared(tab: BrowserTab) -> List<Text> {
-  var found = List<Text>()
-  for row in 1..=tab.count(css(".comparison tbody tr")) {
-    cells = ".comparison tbody tr:nth-child({row}) :is(td:first-child, .verdict, .badge)"
-    found.push(tab.texts(css(cells)).join(", "))
-  }
-
-  found
-}
 
 fn seats_lost(tab: BrowserTab) -> List<Text> { tab.texts(css(".comparison dt + dd")) }
 

@@ -12,9 +12,9 @@ import ../share/staging { MomentDetails, Staging }
 import ../share/verdicts { Tally }
 import ./account { signed_in }
 import ./company { Show, moment_called, section_at, tempest }
-import ./comparison { compared }
 import ./main
 import ./roles { Role }
+import ./screens { compared }
 import ./state { Call, Note, Report, UserName }
 
 with scenarios, test_tabs

@@ -5,6 +5,7 @@ import server/scenarios
 import ./company { unwatched_play }
 import ./main { play }
 import ./people { watcher }
+import ./screens { rest_button }
 
 with scenarios, test_tabs
 
@@ -44,7 +45,7 @@ fn compare(visits: [Visit]) {
     is_owed = is_asked and not visit.would_answer
     owed[visit.phone] = is_owed
 
-    tab.click("Mark the rest clear")
+    tab.click(rest_button)
     expect tab.texts(css("dialog .alert")).any(it => it.ends_with("3. Vow")) == is_owed
     if not tab.is_disabled("Mark clear") { tab.click("Mark clear") }
     expect show.tally("Vow", "Left").clear == Int(not is_owed)

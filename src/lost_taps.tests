@@ -6,26 +6,16 @@ import ../share/verdicts { Tally }
 import ./account { sign_in_by_form, signed_in }
 import ./company { noted_play }
 import ./main { play }
-import ./mark_rest_screen { asked, asks_about, has_marked, marks, overview, seated }
 import ./people { id_of }
+import ./screens {
+  asked, asks_about, has_marked, lose, marks, named, overview, rest_button, seated,
+}
 
 with scenarios, test_tabs
 
-const button = "Mark the rest clear"
 const left_out = "Left out, since you tapped trouble that hasn't been saved:"
 const lost_feast = "“Blocked” on Feast wasn't saved."
 const doubted_feast = "“Blocked” on Feast may not have been saved."
-
-pub fn named(tab: BrowserTab) -> List<Text> { tab.texts(css(".lost-taps strong")) }
-
-// Presses these with no signal, for long enough that the page gives up.
-pub fn lose(tab: BrowserTab, labels: [Text]) {
-  tab.set_network(:offline)
-  for label in labels { tab.click(label) }
-  wait(2m)
-  tab.set_network(:ok)
-  wait(15s)
-}
 
 test "a lost tap of trouble is named, and stays out of the rest until it's marked again" {
   play(() => {
@@ -42,7 +32,7 @@ test "a lost tap of trouble is named, and stays out of the rest until it's marke
     tab.click("Dismiss the unsaved taps")
     tab.reload()
     expect named(tab) == []
-    tab.click(button)
+    tab.click(rest_button)
     expect asks_about(tab, "3 moments") and tab.is_visible("{left_out} 4. Feast")
     tab.click("Mark clear")
     expect has_marked(tab, "4 of 5") and show.tally("Feast", "Balcony") == Tally {}
@@ -67,7 +57,7 @@ test "taps that were unsent when their tab was closed are each named on the next
     tab.set_network(:ok)
     tab.visit(show.address(:marking("Balcony")))
     expect named(tab).size == 3
-    tab.click(button)
+    tab.click(rest_button)
     expect asks_about(tab, "2 moments") and tab.is_visible("{left_out} 4. Feast, 5. Pardon")
     wait(15s)
     expect marks(tab) == ["Storm Clear"]
@@ -126,7 +116,7 @@ test "a tap that's lost with its session is named once its watcher has signed in
     sign_in_by_form(tab, "ann", "a-password")
     wait(15s)
     expect named(tab) == [lost_feast]
-    tab.click(button)
+    tab.click(rest_button)
     expect asks_about(tab, "3 moments") and tab.is_visible("{left_out} 4. Feast")
   })
 }
@@ -231,7 +221,7 @@ test "a mark from another phone ends the leaving out, but the lost tap is still 
     wait(5s)
     expect named(tab) == [lost_feast]
     tab.click("Take back Feast")
-    tab.click(button)
+    tab.click(rest_button)
     expect asks_about(tab, "4 moments")
   })
 }
@@ -244,7 +234,7 @@ test "a browser that can't store anything still minds a lost tap while its page 
     lose(tab, ["Blocked: Feast"])
     tab.click("Too dim: Vow")
     expect named(tab) == [lost_feast]
-    tab.click(button)
+    tab.click(rest_button)
     expect asks_about(tab, "2 moments") and tab.is_visible("{left_out} 4. Feast")
   })
 }

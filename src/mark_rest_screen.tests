@@ -9,48 +9,14 @@ import ./moments
 import ./people { director, watcher }
 import ./plays
 import ./run_through
+import ./screens { asked, asks_about, has_marked, marks, overview, rest_button, seated }
 import ./sections
 
 with scenarios, test_tabs
 
-const button = "Mark the rest clear"
-
-pub fn seated(show: Show, section_name: Str) -> BrowserTab {
-  show.open(signed_in("ann"), :marking(section_name))
-}
-
-pub fn asked(show: Show, section_name: Str) -> BrowserTab {
-  tab = seated(show, section_name)
-  tab.click(button)
-  tab
-}
-
 fn choose(tab: BrowserTab, first: Str, last: Str) {
   tab.type("From", first)
   tab.type("To", last)
-}
-
-pub fn asks_about(tab: BrowserTab, moments: Str) -> Bool {
-  tab.is_visible("{moments} that you haven't marked will be marked clear.")
-}
-
-pub fn has_marked(tab: BrowserTab, share: Str) -> Bool {
-  tab.is_visible("{share} marked · The Tempest")
-}
-
-// As in "Vow Blocked", for each moment that has a verdict.
-pub fn marks(tab: BrowserTab) -> List<Text> {
-  parts = tab.texts(css("li:has([aria-pressed=true]) :is(h2, [aria-pressed=true])"))
-  var found = List<Text>()
-  for pair in parts.chunks(2) { found.push(pair.join(" ")) }
-  found
-}
-
-// How much the overview says was watched, and then what it says to restage.
-pub fn overview(show: Show) -> Text {
-  tab = show.open(show.dee, :overview)
-  lost = tab.texts(css(".to-restage :is(a, small)")).map(it => Text(it.cut(':').0))
-  "{tab.texts(css(".headlines dd")).last() else ""}: {lost.join(" ")}"
 }
 
 // How much a sheet says was watched, and then its moments and sections.
@@ -67,10 +33,10 @@ test "cancelling marks nothing, and confirming leaves the watcher's verdicts and
     tab.click("Cancel")
     expect has_marked(tab, "4 of 5") and stored_rows("reports") == before
 
-    tab.click(button)
+    tab.click(rest_button)
     tab.click("Mark clear")
     expect tab.is_visible("Marked 1 moment clear.") and tab.count(css("dialog")) == 0
-    expect has_marked(tab, "5 of 5") and not tab.is_visible(button)
+    expect has_marked(tab, "5 of 5") and not tab.is_visible(rest_button)
     expect marks(tab)
       == ["Storm Clear", "Secret Too dim", "Vow Blocked", "Feast Clear", "Pardon Blocked"]
     expect tab.texts(css(".note")) == [anns_note]
@@ -92,9 +58,9 @@ test "the rest are ordinary verdicts, whatever anyone else has said" {
       == ["Balcony", "ann", "Clear", "", "1", "Right", "bo", "Clear", "", "1"]
 
     tab.click("Blocked: Feast")
-    expect not tab.is_visible(button)
+    expect not tab.is_visible(rest_button)
     tab.click("Take back Pardon")
-    expect tab.is_visible(button)
+    expect tab.is_visible(rest_button)
     expect overview(show)
       == "12 of 15 sightlines: Vow 50 seats Feast 40 seats Pardon 30 seats Secret 10 seats"
 
@@ -123,7 +89,7 @@ test "only the chosen moments are marked, and the choice starts as the whole pla
     expect has_marked(tab, "3 of 5") and marks(tab) == ["Storm Clear", "Secret Clear", "Vow Clear"]
     expect overview(show).starts_with("12 of 15 sightlines")
 
-    tab.click(button)
+    tab.click(rest_button)
     expect (tab.value("From"), tab.value("To")) == ("1", "5") and asks_about(tab, "2 moments")
   })
 }
@@ -134,7 +100,7 @@ test "in a new rehearsal, the rest go on its sheet and outweigh no earlier troub
     show.start_rehearsal()
     tab = seated(show, "Left")
     tab.click("Turned away: Pardon")
-    tab.click(button)
+    tab.click(rest_button)
     expect asks_about(tab, "4 moments")
     tab.click("Mark clear")
     expect tab.is_visible("Marked 4 moments clear.")
@@ -182,7 +148,7 @@ test "a restaged moment is left out, by name, until the watcher says that they'v
     show.restage("Vow")
     wait(5s)
     if not is_storage_full { tab.reload() }
-    tab.click(button)
+    tab.click(rest_button)
     show.restage("Feast")
     wait(5s)
     left_out = "Left out until you say that you've watched the new staging:"
@@ -194,7 +160,7 @@ test "a restaged moment is left out, by name, until the watcher says that they'v
     expect marks(tab) == ["Storm Clear", "Secret Clear", "Pardon Clear"]
 
     tab.click(in_row("Vow", "I've watched the new staging"))
-    tab.click(button)
+    tab.click(rest_button)
     tab.click("Mark clear")
     expect marks(tab) == ["Storm Clear", "Secret Clear", "Vow Clear", "Pardon Clear"]
   })
@@ -209,7 +175,7 @@ test "a first visit asks about a restaging in this rehearsal, so nobody fixes wh
     answer = in_row("Vow", "I've watched the new staging")
     expect tab.is_visible(answer)
     tab.reload()
-    tab.click(button)
+    tab.click(rest_button)
     expect asks_about(tab, "4 moments")
       and tab.is_visible("Left out until you say that you've watched the new staging: 3. Vow")
     tab.click("Mark clear")
@@ -218,7 +184,7 @@ test "a first visit asks about a restaging in this rehearsal, so nobody fixes wh
 
     wait(1s)
     tab.click(answer)
-    tab.click(button)
+    tab.click(rest_button)
     expect asks_about(tab, "1 moment")
     tab.click("Mark clear")
     expect becomes_true(5s, () => desk.is_visible("Fixed"))
@@ -226,7 +192,7 @@ test "a first visit asks about a restaging in this rehearsal, so nobody fixes wh
     show.start_rehearsal()
     eves = watcher("eve").open_tab(address)
     expect eves.is_visible("Clear: Vow")
-    eves.click(button)
+    eves.click(rest_button)
     expect asks_about(eves, "5 moments")
   })
 }
@@ -257,7 +223,7 @@ test "a question that was asked in one rehearsal marks nothing in the next" {
     expect stored_rows("reports") == before
 
     tab.click("Cancel")
-    tab.click(button)
+    tab.click(rest_button)
     tab.click("Mark clear")
     expect has_marked(tab, "5 of 5")
   })
@@ -272,7 +238,7 @@ test "a move withdraws the question and the button, until the watcher is sitting
     expect tab.texts(css("main button")) == ["I'm sitting there"]
     tab.click("I'm sitting there")
     expect tab.count(css("dialog")) == 0
-    tab.click(button)
+    tab.click(rest_button)
     tab.click("Mark clear")
     expect tab.is_visible("Marked 5 moments clear.")
   })
@@ -296,7 +262,7 @@ test "a moment that's added, moved in or taken back while she's being asked isn'
     expect marks(tab) == ["Secret Clear", "Feast Clear"]
 
     // The next question follows the new order.
-    tab.click(button)
+    tab.click(rest_button)
     choose(tab, "3. Masque", "5. Feast")
     tab.click("Mark clear")
     expect marks(tab) == ["Secret Clear", "Masque Clear", "Pardon Clear", "Feast Clear"]
@@ -308,7 +274,7 @@ test "a play with no moments has no button" {
     show = noted_play()
     for moment in show.board().moments { show.remove_moment(moment.details.title) }
     tab = seated(show, "Left")
-    expect has_marked(tab, "0 of 0") and not tab.is_visible(button)
+    expect has_marked(tab, "0 of 0") and not tab.is_visible(rest_button)
   })
 }
 
@@ -320,7 +286,7 @@ test "a tap of trouble that's on its way never becomes clear, even if it's then 
     tab = seated(show, "Balcony")
     tab.set_network(:offline)
     tab.click("Blocked: Vow")
-    tab.click(button)
+    tab.click(rest_button)
     expect asks_about(tab, "3 moments")
     if is_dropped { wait(1m) }
     tab.set_network(:ok)
@@ -362,10 +328,10 @@ test "147 moments are dropped together with no signal, and then saved together, 
 
     tab.scroll_by(css("main"), 0.0, 100000.0)
     wait(1s)
-    (box, bar) = (tab.bounding_box(button), tab.bounding_box(css(".on-stage-bar")))
+    (box, bar) = (tab.bounding_box(rest_button), tab.bounding_box(css(".on-stage-bar")))
     last_card = tab.bounding_box(css(".on-stage"))
     expect last_card.y + last_card.height <= box.y and 0.0 < box.y and box.y + box.height < bar.y
-    tab.click(button)
+    tab.click(rest_button)
     expect asks_about(tab, "147 moments") and not tab.overflows_horizontally(css("dialog"))
 
     tab.set_network(:offline)
@@ -383,7 +349,7 @@ test "147 moments are dropped together with no signal, and then saved together, 
     kill()
     start([])
     tab.reload()
-    expect has_marked(tab, "150 of 150") and not tab.is_visible(button)
+    expect has_marked(tab, "150 of 150") and not tab.is_visible(rest_button)
     expect marks(tab).filter(it => not it.ends_with("Clear"))
       == ["Beat 1 Blocked", "Beat 75 Blocked", "Beat 150 Blocked"]
   })

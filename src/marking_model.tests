@@ -4,11 +4,10 @@ import test_tabs { BrowserTab, css, in_row, wait }
 import server/scenarios
 import ../share/verdicts { Verdict }
 import ./company { Show, unwatched_play }
-import ./lost_taps { lose, named }
 import ./main { play }
-import ./mark_rest_screen { seated }
 import ./people { watcher }
 import ./reports
+import ./screens { lose, named, rest_button, seated }
 
 with scenarios, test_tabs
 
@@ -122,7 +121,7 @@ fn Evening.mark_rest(edit self) {
   unmarked = Scene.all.filter(scene => not @marks.has(scene))
   if unmarked.is_empty() { return }
 
-  @tab.click("Mark the rest clear")
+  @tab.click(rest_button)
   named_as_left_out = @tab.texts(css("dialog .alert")).join(" ")
   for scene in unmarked {
     expect named_as_left_out.contains(scene.label) == @lost_troubles.has(scene)

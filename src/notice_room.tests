@@ -5,11 +5,10 @@ import server/scenarios
 import ../share/verdicts { Verdict }
 import ./account { signed_in }
 import ./company { moment_called, noted_play }
-import ./lost_taps { lose, named }
 import ./main { play }
-import ./mark_rest_screen { seated }
 import ./moments
 import ./run_through
+import ./screens { lose, named, rest_button, seated }
 
 with scenarios, test_tabs
 
@@ -54,7 +53,7 @@ test "14 lost taps and the message after the rest leave “On stage now” to be
     expect tab.bounding_box(css(".lost-taps li:last-child"))
       .overlaps(tab.bounding_box(css(".lost-taps")))
 
-    tab.click("Mark the rest clear")
+    tab.click(rest_button)
     tab.click("Mark clear")
     expect tab.is_visible("Marked 4 moments clear.")
     expect_room(tab, 800)
@@ -90,7 +89,7 @@ test "any mix of notices keeps to a quarter of the screen, above the bar" {
     tab.set_network(:ok)
     wait(15s)
     expect_room_on_any_screen(tab, [".lost-taps"])
-    tab.click("Mark the rest clear")
+    tab.click(rest_button)
     tab.click("Mark clear")
     tab.set_network(:offline)
     tab.click("Blocked: Storm")

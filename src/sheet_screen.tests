@@ -12,15 +12,10 @@ import ./people { director, invited }
 import ./plays
 import ./reports
 import ./run_through
+import ./screens { counts }
 import ./sections
 
 with scenarios, test_tabs
-
-// All that the sheet says of how much was watched and what was wrong, but not who reported it.
-fn counts(tab: BrowserTab) -> Text {
-  parts = ".sheet :is(.watched, .empty, h3, h4 span, li strong, .verdict)"
-  tab.texts(css(parts)).join(" | ")
-}
 
 fn signed(tab: BrowserTab) -> List<Text> { tab.texts(css(".sheet .signed")) }
 

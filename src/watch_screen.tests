@@ -8,6 +8,7 @@ import ./company { Show, unwatched_play }
 import ./main { play }
 import ./people { watcher }
 import ./reports
+import ./screens { held_back }
 
 with scenarios, test_tabs
 
@@ -96,9 +97,6 @@ fn Absence.take_place(
   wait(5s)
   copy tab
 }
-
-// The moments that can't be marked until the watcher says that they've seen a new staging.
-fn held_back(tab: BrowserTab) -> List<Text> { tab.texts(css("li:not(:has(.verdicts)) h2")) }
 
 test "however a watcher leaves and comes back, only they can say that they've seen a staging" {
   set_time_limit(3m)
