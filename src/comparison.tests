@@ -4,7 +4,7 @@ import server/scenarios { kill, start }
 import ./account { signed_in }
 import ./company { Show, noted_play }
 import ./main { play }
-import ./screens { compared }
+import ./screens { compared, counts }
 
 with scenarios, test_tabs
 
@@ -75,5 +75,28 @@ test "on a phone, both results are in view beside a long name" {
     tab = show.open(signed_in("bo"), :moment("Vow"))
     tab.resize(390, 800)
     expect tab.bounding_boxes(css(".comparison .verdict")).all(it => it.x + it.width <= 390.0)
+  })
+}
+
+test "a comparison counts the earlier staging in every rehearsal, and a sheet only in its own" {
+  play(() => {
+    (show, ann, bo) = (noted_play(), signed_in("ann"), signed_in("bo"))
+    show.start_rehearsal()
+    show.mark(ann, "Vow", "Right", :turned_away)
+    show.restage("Vow")
+    show.mark(bo, "Vow", "Right", :clear)
+    show.mark(bo, "Vow", "Left", :too_dim)
+
+    tab = show.open(bo, :moment("Vow"))
+    expect tab.texts(css(".comparison dd"))
+      == ["70", "Staging 1, 0 unwatched", "10", "Staging 2, 40 unwatched"]
+    expect compared(tab) == [
+      "Left, Blocked, Too dim",
+      "Right, Turned away, Clear, Fixed",
+      "Balcony, Too dim, Unwatched",
+    ]
+
+    expect counts(show.open(bo, :sheet(2)))
+      == "2 of 15 sightlines watched | Vow | Staging 1 | Restaged since | Right | Turned away × 1 | Staging 2 | Left | Too dim × 1"
   })
 }

@@ -2,10 +2,11 @@
 // The model goes by the order of events, and uses no clock and none of the app's code.
 import test_tabs { css, in_row, wait }
 import server/scenarios
-import ./company { unwatched_play }
+import ./account { signed_in }
+import ./company { noted_play, unwatched_play }
 import ./main { play }
 import ./people { watcher }
-import ./screens { rest_button }
+import ./screens { asks_about, has_marked, held_back, marks, rest_button }
 
 with scenarios, test_tabs
 
@@ -70,4 +71,19 @@ test "a question that isn't answered outlasts its rehearsal, but only on the pho
     Visit { news: [:restaging, :new_rehearsal], phone: :spare, would_answer: false },
     Visit { news: [:nothing, :nothing], phone: :own, would_answer: true },
   ]))
+}
+
+test "a first visit asks about a restaging that its watcher has already marked on another phone" {
+  play(() => {
+    (show, ann) = (noted_play(), signed_in("ann"))
+    show.restage("Vow")
+    show.mark(ann, "Vow", "Left", :too_dim)
+    tab = ann.open_tab(show.address(:marking("Left")), browser: "spare")
+    expect has_marked(tab, "4 of 5") and held_back(tab) == ["Vow"]
+    tab.click(rest_button)
+    expect asks_about(tab, "1 moment") and tab.count(css("dialog .alert")) == 0
+    tab.click("Cancel")
+    tab.click("I've watched the new staging")
+    expect marks(tab).has("Vow Too dim")
+  })
 }

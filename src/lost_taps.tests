@@ -1,5 +1,6 @@
 // Scenes in which a watcher's tap never reaches the server, or its reply never comes back.
 // company.tests lays out the verdicts before that.
+import json
 import test_tabs { BrowserTab, becomes_true, css, wait }
 import server/scenarios
 import ../share/verdicts { Tally }
@@ -8,12 +9,13 @@ import ./company { noted_play }
 import ./main { play }
 import ./people { id_of }
 import ./screens {
-  asked, asks_about, has_marked, lose, marks, named, overview, rest_button, seated,
+  asked, asks_about, has_marked, held_back, lose, marks, named, overview, rest_button, seated,
 }
 
 with scenarios, test_tabs
 
 const left_out = "Left out, since you tapped trouble that hasn't been saved:"
+const unseen = "Left out until you say that you've watched the new staging:"
 const lost_feast = "“Blocked” on Feast wasn't saved."
 const doubted_feast = "“Blocked” on Feast may not have been saved."
 
@@ -263,5 +265,65 @@ test "every quick touch counts, even on a button whose last one is still being s
     tab.set_network(:ok)
     wait(15s)
     expect marks(tab) == ["Storm Clear", "Vow Too dim", "Feast Blocked"] and named(tab) == []
+  })
+}
+
+test "a restaging ends a lost tap's hold on the rest, though the tap is still named" {
+  play(() => {
+    show = noted_play()
+    tab = seated(show, "Balcony")
+    lose(tab, ["Blocked: Feast", "Too dim: Pardon"])
+    both: List<Text> = [lost_feast, "“Too dim” on Pardon wasn't saved."]
+    expect named(tab) == both
+    show.restage("Feast")
+    wait(5s)
+    tab.click(rest_button)
+    expect asks_about(tab, "2 moments") and named(tab) == both
+    expect tab.texts(css("dialog .alert")) == ["{unseen} 4. Feast", "{left_out} 5. Pardon"]
+
+    tab.click("Cancel")
+    tab.click("I've watched the new staging")
+    tab.click(rest_button)
+    expect asks_about(tab, "3 moments") and named(tab) == both
+    expect tab.texts(css("dialog .alert")) == ["{left_out} 5. Pardon"]
+  })
+}
+
+test "a tap that the server doesn't have is in doubt for 12 seconds" {
+  play(() => {
+    tab = seated(noted_play(), "Balcony")
+    tab.set_network(:lost_request(1))
+    tab.click("Blocked: Feast")
+    tab.reload()
+    wait(11s)
+    expect named(tab) == [doubted_feast]
+    wait(2s)
+    expect named(tab) == [lost_feast]
+  })
+}
+
+// This spells out what a browser keeps, so that a later release can't come to keep it another way.
+test "a lost tap and a question that an earlier release left in the browser are still there" {
+  play(() => {
+    show = noted_play()
+    (feast, vow, balcony) = (show.moment("Feast"), show.moment("Vow"), show.section("Balcony"))
+    show.restage("Vow")
+    show.restage("Secret")
+    tab = signed_in("ann").open_tab("/account")
+    tab.store(:local, "watched {vow.id}", "1")
+    tab.store(:local, "watched {show.moment("Secret").id}", "2")  // She answered for this one.
+    taps: json.Template<(Text, Text, Text)> = `
+      {"all":[{"id":"1","at":{"play_id":?,"moment_id":?,"section_id":?,"placing":1,"rehearsal":1},
+      "staging":1,"verdict":"blocked","title":"Feast","place":"Moment 4, from Balcony, in rehearsal 1.",
+      "before":[null],"fate":{"lost":""},"is_dismissed":false,"is_marked_elsewhere":false}]}
+      `
+    tab.store(:unsent, "taps", json.fill(taps, show.id, feast.id, balcony.id))
+
+    tab.visit(show.address(:marking("Balcony")))
+    expect named(tab) == [lost_feast] and held_back(tab) == ["Vow"]
+    expect tab.texts(css(".lost-taps small")) == ["Moment 4, from Balcony, in rehearsal 1."]
+    tab.click(rest_button)
+    expect asks_about(tab, "2 moments")
+    expect tab.texts(css("dialog .alert")) == ["{unseen} 3. Vow", "{left_out} 4. Feast"]
   })
 }

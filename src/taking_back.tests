@@ -76,3 +76,18 @@ test "a taking back is refused for an open rehearsal, an earlier place or an ear
     expect ann.send(taking_back) fails e and e.message.contains("has been moved")
   })
 }
+
+test "a verdict from a section's new place can be taken back once its rehearsal has closed" {
+  play(() => {
+    (show, ann) = (noted_play(), signed_in("ann"))
+    show.move_section("Left", :middle)
+    show.mark(ann, "Storm", "Left", :blocked)
+    show.start_rehearsal()
+    tab = show.open(ann, :moment("Storm"))
+    expect tab.texts(css(".seat-counts dd")) == ["10", "60", "0"]
+    tab.click("Take back Left, rehearsal 1")
+    tab.click("Take it back")
+    expect tab.texts(css(".seat-counts dd")) == ["0", "60", "10"]
+    expect show.open(ann, :sheet(1)).is_visible("7 of 15 sightlines watched")
+  })
+}

@@ -6,6 +6,7 @@ import ../share/verdicts { Tally }
 import ./account { signed_in }
 import ./company { Show, unwatched_play }
 import ./main { play }
+import ./moments
 import ./people { watcher }
 import ./reports
 import ./screens { held_back }
@@ -309,6 +310,43 @@ test "a move and a restaging are each asked about, even if the browser can't sto
     expect held_back(tab) == ["Vow"]
     tab.click("Clear: Storm")
     expect show.tally("Storm", "Left") == Tally { clear: 1 }
+  })
+}
+
+test "a moment that's added while the screen is open is asked about once it's restaged" {
+  play(() => {
+    (show, is_moved, is_storage_full) = (unwatched_play(), each(false, true), each(false, true))
+    tab = watcher("ann").open_tab("/account")
+    tab.set_storage_full(is_storage_full)
+    tab.visit(show.address(:marking("Left")))
+    if is_moved { show.move_section("Left", :rear) }
+    _ = show.dee.send(Server.moments.add(show.id, company.moment_called("Masque"), :center))
+    wait(5s)
+    expect tab.is_visible("Clear: Masque") != is_moved
+
+    // A first visit wouldn't ask about this restaging, since it's not in the current rehearsal.
+    show.restage("Masque")
+    show.start_rehearsal()
+    wait(5s)
+    if not is_storage_full { tab.reload() }
+    if is_moved { tab.click("I'm sitting there") }
+    expect held_back(tab) == ["Masque"]
+  })
+}
+
+test "an answer about a restaging isn't undone by another tab that's still asking" {
+  play(() => {
+    (show, ann) = (unwatched_play(), watcher("ann"))
+    (tab, other) = (show.open(ann, :marking("Left")), show.open(ann, :marking("Right")))
+    for title in ["Vow", "Feast"] { show.restage(title) }
+    wait(5s)
+    tab.click(in_row("Vow", "I've watched the new staging"))
+    other.click(in_row("Feast", "I've watched the new staging"))
+    _ = show.dee.send(Server.moments.add(show.id, company.moment_called("Masque"), :center))
+    wait(5s)
+    expect held_back(tab) == ["Feast"] and held_back(other) == ["Vow"]
+    tab.reload()
+    expect held_back(tab) == []
   })
 }
 
