@@ -7,8 +7,8 @@ import ../share/board { Board }
 import ../share/play { Remark }
 import ../share/sheet { Sheet }
 import ../share/verdicts { Sighting }
+import ../share/viewpoints { Viewpoint }
 import ./boards
-import ./reports { Viewpoint }
 import ./roles { Role }
 import ./sightings
 import ./state { HistoryKey, Report, ReportKey, State }

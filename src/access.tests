@@ -3,6 +3,7 @@ import server/access_test { Customer }
 import server/scenarios { TestClient, anonymous }
 import server/two_worlds
 import ../share/house { SectionName, Side }
+import ../share/viewpoints { Viewpoint }
 import ./account { joined, signed_in }
 import ./company { play_directed_by, section_at, unwatched_play }
 import ./main { play }
@@ -93,7 +94,7 @@ test "another watcher can't tell who gave a verdict" with scenarios {
   })
 }
 
-fn look_for_reports(outsider: TestClient, at: reports.Viewpoint) {
+fn look_for_reports(outsider: TestClient, at: Viewpoint) {
   _ = outsider.send(Server.reports.mine(at.play_id, at.section_id))
   _ = outsider.send(Server.reports.given(at, 1))
   _ = outsider.send(Server.reports.on_moment(at.play_id, at.moment_id))

@@ -8,12 +8,13 @@ import ../share/play { PlayDetails, Remark, Title }
 import ../share/removals { MomentRemoval, SectionRemoval }
 import ../share/staging { Label, MomentDetails }
 import ../share/verdicts { Tally, Verdict }
+import ../share/viewpoints { Sitting, Viewpoint }
 import ./account { signed_in }
 import ./moments
 import ./people { director, watcher }
 import ./plays
 import ./rehearsals
-import ./reports { Sitting, Viewpoint }
+import ./reports
 import ./restaging
 import ./sections
 
@@ -148,14 +149,7 @@ pub fn Show.move_section(self, name: Str, tier: Tier) {
 }
 
 pub fn Show.viewpoint(self, title: Str, section_name: Str) -> Viewpoint {
-  section = @section(section_name)
-  Viewpoint {
-    play_id: @id,
-    moment_id: @moment(title).id,
-    section_id: section.id,
-    placing: section.placing,
-    rehearsal: @board().rehearsal.number,
-  }
+  @sitting(section_name).viewpoint(@moment(title).id)
 }
 
 // Gives a verdict on the moment's current staging.

@@ -7,6 +7,7 @@ import ../share/findings { Journey }
 import ../share/house { SeatCount, SectionDetails, SectionName, Side, Tier }
 import ../share/play { Remark, Title }
 import ../share/verdicts { Outcome, Sighting, Verdict }
+import ../share/viewpoints { Viewpoint }
 import ./company { Show, moment_called, section_at }
 import ./main
 import ./moments
@@ -149,7 +150,7 @@ fn Both.has(self, seat: Seat) -> Bool {
   @model.story.has(seat.scene) and @model.house.has(seat.place)
 }
 
-fn Both.viewpoint(self, seat: Seat) -> reports.Viewpoint {
+fn Both.viewpoint(self, seat: Seat) -> Viewpoint {
   @show.viewpoint(seat.scene.title, seat.place.label)
 }
 
@@ -215,7 +216,7 @@ fn Both.next_rehearsal(edit self, seat: Seat, verdict: Verdict?) {
 fn Both.take_back(edit self, seat: Seat) {
   word =
     @model.words.first_where(it => it.seat == seat and it.rehearsal < @model.rehearsal) else return
-  at = reports.Viewpoint { ..@viewpoint(seat), rehearsal: word.rehearsal }
+  at = Viewpoint { ..@viewpoint(seat), rehearsal: word.rehearsal }
   is_history = word.staging < @model.staging(seat.scene)
   expect (@people[Int(seat.person)].send(Server.reports.take_back(at, word.staging)) fails _)
     == is_history

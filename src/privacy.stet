@@ -5,11 +5,12 @@ import calls { Edit }
 import server/backend { Now, Tx, User }
 import ../share/play { Remark }
 import ../share/verdicts { Verdict }
+import ../share/viewpoints { Sitting, Viewpoint }
 import ./access
 import ./boards
 import ./plays
 import ./rehearsals
-import ./reports { Sitting, Viewpoint }
+import ./reports
 import ./restaging
 import ./roles { Role }
 import ./sightings

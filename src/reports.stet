@@ -5,33 +5,11 @@ import server/backend { Tx, User }
 import server/private_rows { Private }
 import ../share/play { Remark }
 import ../share/verdicts { Verdict }
+import ../share/viewpoints { Sitting, Viewpoint }
 import ./access
 import ./account
 import ./roles { Role }
 import ./state { Note, Report, ReportKey, State }
-
-// One moment, as it's seen from one section in one rehearsal. `placing` is the one that the watcher
-// is sitting in.
-pub data Viewpoint {
-  play_id: Text,
-  moment_id: Text,
-  section_id: Text,
-  placing: Int,
-  rehearsal: Int,
-}
-
-// The same for all of a play's moments.
-pub data Sitting { play_id: Text, section_id: Text, placing: Int, rehearsal: Int }
-
-fn Sitting.viewpoint(self, moment_id: Str) -> Viewpoint {
-  Viewpoint {
-    play_id: @play_id,
-    moment_id,
-    section_id: @section_id,
-    placing: @placing,
-    rehearsal: @rehearsal,
-  }
-}
 
 pub data OwnReport { key moment_id: Text, verdict: Verdict, note: Remark }
 
@@ -213,7 +191,7 @@ export mutation mark_rest_clear(
   // Any new report is the user's own, on a chosen moment, from this section in this rehearsal.
   claim every key: ReportKey {
     if (old db).reports.row(key) is none and db.reports.row(key) is not none {
-      key == sitting.key(key.1, user) and watched.has(key.1) and db.has_moment(key.0, key.1)
+      key == own_key(user, sitting, key.1) and watched.has(key.1) and db.has_moment(key.0, key.1)
     }
   }
 
@@ -222,7 +200,7 @@ export mutation mark_rest_clear(
     every id, staging in watched {
       if is_unmarked(old db, user, sitting, id) {
         identical(
-          db.reports.row(sitting.key(id, user)),
+          db.reports.row(own_key(user, sitting, id)),
           some(Report { verdict: :clear, staging, at: tx.now, note: none }),
         )
       }
@@ -247,12 +225,13 @@ export mutation mark_rest_clear(
   count
 }
 
-spec fn Sitting.key(self, moment_id: Text, user: User) -> ReportKey {
-  (@play_id, moment_id, @section_id, @rehearsal, user.id)
+spec fn own_key(user: User, sitting: Sitting, moment_id: Text) -> ReportKey {
+  (sitting.play_id, moment_id, sitting.section_id, sitting.rehearsal, user.id)
 }
 
 spec fn is_unmarked(db: State, user: User, sitting: Sitting, moment_id: Text) -> Bool {
-  db.has_moment(sitting.play_id, moment_id) and db.reports.row(sitting.key(moment_id, user)) is none
+  db.has_moment(sitting.play_id, moment_id)
+    and db.reports.row(own_key(user, sitting, moment_id)) is none
 }
 
 spec fn are_all_current(db: State, sitting: Sitting, watched: Map<Text, Int>) -> Bool {

@@ -5,7 +5,8 @@ import ../share/play { PlayDetails, Remark, Title }
 import ../share/rehearsal { Rehearsal }
 import ../share/staging { Label, MomentDetails, Spot, Staging }
 import ../share/verdicts { Verdict }
-import ./reports { Viewpoint }
+import ../share/viewpoints { Sitting }
+import ./reports
 import ./state { Play, Report, ReportKey, Section, SignedMoment, State }
 
 const seating = [
@@ -58,14 +59,8 @@ fn add_verdicts(edit db: State, tx: Tx, play_id: Str) {
   for row, moment_key in db.moments.keys_in(:under(play_id)) {
     for column, section_key in section_keys {
       verdict = verdict_for(Beat.all[row].marks[column]) else continue
-      at = Viewpoint {
-        play_id,
-        moment_id: moment_key.1,
-        section_id: section_key.1,
-        placing: 1,
-        rehearsal: 1,
-      }
-
+      sitting = Sitting { play_id, section_id: section_key.1, placing: 1, rehearsal: 1 }
+      at = sitting.viewpoint(moment_key.1)
       reports.check_is_current(db, at, 1)
       key: ReportKey = (at.play_id, at.moment_id, at.section_id, at.rehearsal, tx.user_id)
       db.reports.put(key, Report { verdict, staging: 1, at: tx.now })

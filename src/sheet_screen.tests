@@ -4,6 +4,7 @@ import test_tabs { BrowserTab, css, wait }
 import server/scenarios { TestClient, kill, start }
 import ../share/house { SectionName, Side, Tier }
 import ../share/staging { Label }
+import ../share/viewpoints { Viewpoint }
 import ./account { signed_in }
 import ./company { Show, anns_note, noted_play }
 import ./main { play }
@@ -44,7 +45,7 @@ test "each sheet has its own rehearsal's trouble, and follows it live" {
     expect counts(second) == untroubled
     expect counts(first) == "11 of 15 sightlines watched | {secret} | {vow} | {pardon}"
 
-    at = reports.Viewpoint { ..show.viewpoint("Secret", "Left"), rehearsal: 1 }
+    at = Viewpoint { ..show.viewpoint("Secret", "Left"), rehearsal: 1 }
     ann.send(Server.reports.take_back(at, 1))
     wait(5s)
     expect counts(first) == "10 of 15 sightlines watched | {vow} | {pardon}"
@@ -324,7 +325,7 @@ test "a sheet for 20 sections and 150 moments has all of its 900 troubles" {
     for _ in 0..150 {
       moment_id = dee.send(Server.moments.add(show.id, company.moment_called("Vow"), :center))
       for section_id in section_ids[..6] {
-        at = reports.Viewpoint { play_id: show.id, moment_id, section_id, placing: 1, rehearsal: 1 }
+        at = Viewpoint { play_id: show.id, moment_id, section_id, placing: 1, rehearsal: 1 }
         dee.send(Server.reports.mark(at, 1, :blocked))
       }
     }

@@ -2,6 +2,7 @@
 import test_tabs { BrowserTab, css, wait }
 import server/scenarios { TestClient }
 import ../share/verdicts { Tally }
+import ../share/viewpoints { Viewpoint }
 import ./account { joined, signed_in }
 import ./company { Show, noted_play }
 import ./main { play }
@@ -31,7 +32,7 @@ test "Monday's trouble outweighs Tuesday's clear, until its watcher takes it bac
     expect desk.count(css(".reports td button")) == 0
 
     // The director's call can only name a report of the director's own.
-    at = reports.Viewpoint { ..show.viewpoint("Secret", "Left"), rehearsal: 1 }
+    at = Viewpoint { ..show.viewpoint("Secret", "Left"), rehearsal: 1 }
     show.dee.send(Server.reports.take_back(at, 1))
 
     phone = show.open(ann, :moment("Secret"))

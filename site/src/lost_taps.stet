@@ -2,7 +2,8 @@
 // since a phone may close the page at any time.
 import storage
 import tab
-import ../../src/reports { OwnReport, Sitting }
+import ../../share/viewpoints { Sitting }
+import ../../src/reports { OwnReport }
 import ./taps { Fate, Tap, Taps }
 
 // `:unsent` outlasts a sign-out and a crash. If the browser refuses, marking still works.

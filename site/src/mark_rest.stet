@@ -2,7 +2,8 @@
 import widgets/dialog
 import widgets/toasts
 import ../../share/board { SignedMoment }
-import ../../src/reports { Sitting }
+import ../../share/viewpoints { Sitting, Viewpoint }
+import ../../src/reports
 import ./layout { DialogButtons }
 import ./lost_taps
 import ./taps { Taps }
@@ -36,8 +37,9 @@ fn Question.to_mark(
   // No tap of trouble that this browser has lost is covered over, until it's been marked again.
   claim every tap in unsaved.all {
     if tap.verdict is some(verdict) and verdict != :clear and not tap.is_marked_elsewhere {
-      (tap.at.section_id, tap.at.placing, tap.at.rehearsal, some(tap.staging))
-        != (@sitting.section_id, @sitting.placing, @sitting.rehearsal, result.get(tap.at.moment_id))
+      Viewpoint { play_id, moment_id, section_id, placing, rehearsal } = tap.at
+      @sitting != Sitting { play_id, section_id, placing, rehearsal }
+        or result.get(moment_id) != tap.staging
     }
   }
 
@@ -48,7 +50,7 @@ fn Question.to_mark(
       result.has(asked.id) == any now in unmarked_now {
         now.id == asked.id
           and watched.get(now.id) == now.staging.number
-          and not unsaved.has_trouble(@sitting, now.id, now.staging.number)
+          and not unsaved.has_trouble(@sitting.viewpoint(now.id), now.staging.number)
       }
     }
   }
@@ -56,7 +58,7 @@ fn Question.to_mark(
   watched.filter((id, staging) => {
     @unmarked.any(it => it.id == id and first <= it.number <= last)
       and unmarked_now.any(it => it.id == id and it.staging.number == staging)
-      and not unsaved.has_trouble(@sitting, id, staging)
+      and not unsaved.has_trouble(@sitting.viewpoint(id), staging)
   })
 }
 
@@ -88,8 +90,9 @@ view RestDialog(question: Question, unmarked: List<SignedMoment>, watched: Watch
   var last = question.story.size
   live to_mark = question.to_mark(@first, @last, unmarked, watched, lost_taps.taps)
   live restaged = unmarked.filter(it => watched.get(it.id) != it.staging.number)
-  live troubled =
-    unmarked.filter(it => lost_taps.taps.has_trouble(question.sitting, it.id, it.staging.number))
+  live troubled = unmarked.filter(
+    it => lost_taps.taps.has_trouble(question.sitting.viewpoint(it.id), it.staging.number)
+  )
   live chosen = question.story.filter(it => @first <= it.number <= @last)
 
   <dialog.Dialog aria-label="The rest of the moments" on.close={on.close()}>

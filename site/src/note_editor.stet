@@ -1,7 +1,8 @@
 // A watcher's note to the directors, about one of their verdicts.
 import editing { Draft }
 import ../../share/play { Remark }
-import ../../src/reports { Viewpoint }
+import ../../share/viewpoints { Viewpoint }
+import ../../src/reports
 import ./layout { DialogButtons }
 
 pub view NoteEditor(at: Viewpoint, staging: Int, note: Remark, on.close) {

@@ -3,8 +3,9 @@ import extra/data_table { column }
 import widgets/dialog
 import widgets/relative_time { RelativeTime }
 import ../../share/board { Board, SignedMoment }
+import ../../share/viewpoints { Viewpoint }
 import ../../src/people
-import ../../src/reports { SignedReport, Viewpoint }
+import ../../src/reports { SignedReport }
 import ./tones { VerdictChip }
 
 pub view ReportsTable(board: Board, moment: SignedMoment, signed: List<SignedReport>) {

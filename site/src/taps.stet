@@ -1,7 +1,8 @@
 // The taps that a browser doesn't know to have been saved. lost_taps.stet keeps and shows them.
 import json { Json }
 import ../../share/verdicts { Verdict }
-import ../../src/reports { OwnReport, Sitting, Viewpoint }
+import ../../share/viewpoints { Sitting, Viewpoint }
+import ../../src/reports { OwnReport }
 
 // A tap's fate is unknown if it got no reply, and what it would have saved has since been changed
 // or deleted. `reason` is empty unless the server refused it.
@@ -36,11 +37,6 @@ fn Tap.has_sightline(self, at: Viewpoint) -> Bool {
   (@at.moment_id, @at.section_id) == (at.moment_id, at.section_id)
 }
 
-fn Tap.is_from(self, sitting: Sitting) -> Bool {
-  (@at.section_id, @at.placing, @at.rehearsal)
-    == (sitting.section_id, sitting.placing, sitting.rehearsal)
-}
-
 // Oldest first.
 pub data Taps { all: List<Tap> = [] }
 
@@ -48,12 +44,8 @@ pub Taps is Json
 
 // Whether "clear" would cover over a tap of trouble. A restaging, a move or a new rehearsal changes
 // what's asked, and so ends that.
-pub fn Taps.has_trouble(self, sitting: Sitting, moment_id: Str, staging: Int) -> Bool {
-  @all.any(tap => {
-    tap.is_open_trouble()
-      and tap.is_from(sitting)
-      and (tap.at.moment_id, tap.staging) == (moment_id, staging)
-  })
+pub fn Taps.has_trouble(self, at: Viewpoint, staging: Int) -> Bool {
+  @all.any(tap => tap.is_open_trouble() and tap.at == at and tap.staging == staging)
 }
 
 // Whether this tap, if it's trouble, still keeps its moment out of the rest.
@@ -113,7 +105,8 @@ pub fn Taps.catch_up(edit self, sitting: Sitting, mine: [OwnReport]) {
   claim every tap in old @all {
     @minds(tap)
       or (tap.at.play_id == sitting.play_id and tap.at.rehearsal < sitting.rehearsal)
-      or (tap.is_from(sitting) and any report in mine { report.moment_id == tap.at.moment_id })
+      or (tap.at.sitting() == sitting
+        and any report in mine { report.moment_id == tap.at.moment_id })
   }
 
   @all = @all.filter_map(tap => tap.caught_up(sitting, mine))
@@ -124,7 +117,7 @@ pub fn Taps.catch_up(edit self, sitting: Sitting, mine: [OwnReport]) {
 fn Tap.caught_up(self, sitting: Sitting, mine: [OwnReport]) -> Tap? {
   is_past = @at.play_id == sitting.play_id and @at.rehearsal < sitting.rehearsal
   if is_past and @is_dismissed { return none }
-  if @fate is :unanswered or not @is_from(sitting) { return copy self }
+  if @fate is :unanswered or @at.sitting() != sitting { return copy self }
 
   now = mine.first_where(it => it.moment_id == @at.moment_id)?.verdict else return copy self
   if @verdict == now { return none }

@@ -2,7 +2,8 @@
 import page
 import widgets/dialog
 import ../../share/verdicts { Verdict }
-import ../../src/reports { OwnReport, Viewpoint }
+import ../../share/viewpoints { Viewpoint }
+import ../../src/reports { OwnReport }
 import ./lost_taps
 import ./note_editor { NoteEditor }
 import ./taps { Tap }

@@ -3,8 +3,9 @@
 import icons { Icon }
 import widgets/relative_time { RelativeTime }
 import ../../share/board { Board, Section, SignedMoment }
+import ../../share/viewpoints { Sitting, Viewpoint }
 import ../../src/plays
-import ../../src/reports { OwnReport, Sitting, Viewpoint }
+import ../../src/reports { OwnReport }
 import ./diagram { Diagram, Shading }
 import ./lost_taps
 import ./mark_rest { MarkRest }
@@ -61,19 +62,9 @@ view Marking(board: Board, section: Section, mine: List<OwnReport>) {
     rehearsal: board.rehearsal.number,
   }
 
-  fn viewpoint(moment: SignedMoment) -> Viewpoint {
-    Viewpoint {
-      play_id: board.id,
-      moment_id: moment.id,
-      section_id: section.id,
-      placing: @placing,
-      rehearsal: board.rehearsal.number,
-    }
-  }
-
   // A tap that's on its way counts as a mark.
   live unmarked = board.moments.filter(moment => {
-    match Server.reports.mark.pending_for(viewpoint(moment)) {
+    match Server.reports.mark.pending_for(@sitting.viewpoint(moment.id)) {
       some(tap) => tap.verdict is none
       none => not mine.any(report => report.moment_id == moment.id)
     }
@@ -99,7 +90,7 @@ view Marking(board: Board, section: Section, mine: List<OwnReport>) {
   <ol hidden={@is_moved}>
     for moment in board.moments {
       <MomentCard
-        at={viewpoint(moment)}
+        at={@sitting.viewpoint(moment.id)}
         section_name={section.details.name}
         moment={moment}
         rehearsal_began={board.rehearsal.since}
