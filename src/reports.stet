@@ -8,6 +8,7 @@ import ../share/verdicts { Verdict }
 import ../share/viewpoints { Sitting, Viewpoint }
 import ./access
 import ./account
+import ./late_calls
 import ./roles { Role }
 import ./state { Note, Report, ReportKey, State }
 
@@ -161,7 +162,7 @@ export mutation mark(
   claim differs_only_in_report(old db, db, own)
 
   key = access.own_report_key(user, at)
-  check_is_current(db, at, staging)
+  late_calls.check_mark(db, at, staging)
   given = verdict else return db.reports.remove(key)
   note = db.reports.get(key)?.note
   db.reports.put(key, Report { verdict: given, staging, at: tx.now, note })
@@ -177,7 +178,8 @@ export mutation mark_rest_clear(
   sitting: Sitting,
   watched: Map<Text, Int>,
 ) -> Int {
-  claim succeeds == (user.role >= Role.watcher.rank() and are_all_current(old db, sitting, watched))
+  claim succeeds
+    == (user.role >= Role.watcher.rank() and late_calls.are_all_current(old db, sitting, watched))
   claim if fails { identical(db, old db) }
   claim identical(db, State { ..old db, reports: db.reports })
 
@@ -212,7 +214,7 @@ export mutation mark_rest_clear(
   }
 
   access.check_let_in(user)
-  check_all_current(db, sitting, watched)
+  late_calls.check_mark_rest(db, sitting, watched)
 
   var count = 0
   for moment_id, staging in watched {
@@ -232,42 +234,6 @@ spec fn own_key(user: User, sitting: Sitting, moment_id: Text) -> ReportKey {
 spec fn is_unmarked(db: State, user: User, sitting: Sitting, moment_id: Text) -> Bool {
   db.has_moment(sitting.play_id, moment_id)
     and db.reports.row(own_key(user, sitting, moment_id)) is none
-}
-
-spec fn are_all_current(db: State, sitting: Sitting, watched: Map<Text, Int>) -> Bool {
-  db.sections.row((sitting.play_id, sitting.section_id))?.placing == sitting.placing
-    and db.current_rehearsal(sitting.play_id) == sitting.rehearsal
-    and every id, staging in watched {
-      if db.moments.row((sitting.play_id, id)) is some(moment) { moment.staging.number == staging }
-    }
-}
-
-// A moment that has been removed needs no verdict, so it doesn't hold up the others.
-fn check_all_current(db: State, sitting: Sitting, watched: Map<Text, Int>) {
-  claim succeeds == are_all_current(db, sitting, watched)
-
-  section = db.section(sitting.play_id, sitting.section_id)
-  if section.placing != sitting.placing {
-    fail calls.invalid(
-      "“{section.details.name}” has been moved, so nothing was marked. Watch again from where the section is now."
-    )
-  }
-
-  current = db.play(sitting.play_id).rehearsal.number
-  if current != sitting.rehearsal {
-    fail calls.invalid(
-      "Rehearsal {sitting.rehearsal} has been closed, so nothing was marked. Mark the rest again once you've watched them in rehearsal {current}."
-    )
-  }
-
-  for moment_id, staging in watched {
-    moment = db.moments.get((sitting.play_id, moment_id)) else continue
-    if moment.staging.number != staging {
-      fail calls.invalid(
-        "“{moment.details.title}” has been restaged, so nothing was marked. You can still mark the others."
-      )
-    }
-  }
 }
 
 export mutation set_note(
@@ -298,7 +264,7 @@ export mutation set_note(
   claim differs_only_in_report(old db, db, own)
 
   key = access.own_report_key(user, at)
-  check_is_current(db, at, staging)
+  late_calls.check_mark(db, at, staging)
   saved = db.reports.get(key) else fail calls.invalid("Give your verdict before you add a note.")
   text = change.over(access.note_of(user, saved))
   db.reports.put(key, Report { ..saved, staging, note: Private(user.id, Note { text }) })
@@ -318,22 +284,7 @@ export mutation take_back(user: User, edit db: State, at: Viewpoint, staging: In
   claim differs_only_in_report(old db, db, own)
 
   key = access.own_report_key(user, at)
-  section = db.section(at.play_id, at.section_id)
-  moment = db.moment(at.play_id, at.moment_id)
-  if section.placing != at.placing {
-    fail calls.invalid("“{section.details.name}” has been moved, so that report has already gone.")
-  }
-
-  if moment.staging.number != staging {
-    fail calls.invalid(
-      "“{moment.details.title}” has been restaged, so that report can't be taken back."
-    )
-  }
-
-  if at.rehearsal >= db.play(at.play_id).rehearsal.number {
-    fail calls.invalid("That rehearsal hasn't been closed. Take it back where you marked it.")
-  }
-
+  late_calls.check_take_back(db, at, staging)
   db.reports.remove(key)
 }
 
@@ -347,33 +298,4 @@ spec fn may_report(db: State, user: User, at: Viewpoint, staging: Int) -> Bool {
 spec fn differs_only_in_report(before: State, after: State, key: ReportKey) -> Bool {
   after.reports.differs_only_at(before.reports, key)
     and identical(after, State { ..before, reports: after.reports })
-}
-
-// The saved rules would all hold if every report were refused, so this claims just when one isn't.
-pub fn check_is_current(db: State, at: Viewpoint, staging: Int) {
-  claim succeeds
-    == (db.sections.row((at.play_id, at.section_id))?.placing == at.placing
-      and db.moments.row((at.play_id, at.moment_id))?.staging.number == staging
-      and db.current_rehearsal(at.play_id) == at.rehearsal)
-
-  section = db.section(at.play_id, at.section_id)
-  moment = db.moment(at.play_id, at.moment_id)
-  if section.placing != at.placing {
-    fail calls.invalid(
-      "“{section.details.name}” has been moved, so that wasn't saved. Watch “{moment.details.title}” from where the section is now, and mark it again."
-    )
-  }
-
-  if moment.staging.number != staging {
-    fail calls.invalid(
-      "“{moment.details.title}” has been restaged, so that wasn't saved. Watch the new staging, and mark it again."
-    )
-  }
-
-  current = db.play(at.play_id).rehearsal.number
-  if current != at.rehearsal {
-    fail calls.invalid(
-      "Rehearsal {at.rehearsal} has been closed, so that wasn't saved. Mark “{moment.details.title}” again once you've watched it in rehearsal {current}."
-    )
-  }
 }

@@ -6,7 +6,7 @@ import ../share/rehearsal { Rehearsal }
 import ../share/staging { Label, MomentDetails, Spot, Staging }
 import ../share/verdicts { Verdict }
 import ../share/viewpoints { Sitting }
-import ./reports
+import ./late_calls
 import ./state { Play, Report, ReportKey, Section, SignedMoment, State }
 
 const seating = [
@@ -61,7 +61,7 @@ fn add_verdicts(edit db: State, tx: Tx, play_id: Str) {
       verdict = verdict_for(Beat.all[row].marks[column]) else continue
       sitting = Sitting { play_id, section_id: section_key.1, placing: 1, rehearsal: 1 }
       at = sitting.viewpoint(moment_key.1)
-      reports.check_is_current(db, at, 1)
+      late_calls.check_mark(db, at, 1)
       key: ReportKey = (at.play_id, at.moment_id, at.section_id, at.rehearsal, tx.user_id)
       db.reports.put(key, Report { verdict, staging: 1, at: tx.now })
     }
