@@ -110,7 +110,7 @@ main:has(.on-stage-bar) { padding-bottom: 7rem }
 
 /* ## Notices on the marking screen
    They share a quarter of the screen, just above "On stage now", and each kind scrolls in its part of
-   that. Messages are lowest, then come Stet's own notices, and lost_taps.css takes what's left.
+   that. Messages are lowest, then come Stet's own notices, and lost_taps_notice.css takes what's left.
    A rule such as `body:has(.toast) main` would have the browser restyle every card at each tap. */
 body { --notices-floor: 6rem; --notices-room: 24dvh; --toasts-part: 0px; --stet-part: 0px }
 body:has(.dark .toast) { --toasts-part: min(3.5rem, 7dvh) }

@@ -3,7 +3,7 @@ import router
 import widgets/dialog
 import widgets/toasts
 import widgets/tooltips
-import ./lost_taps { LostTaps }
+import ./lost_taps_notice { LostTapsNotice }
 import ./sign_in { SignInAgain }
 
 pub view Layout(children: view()) {
@@ -16,7 +16,7 @@ pub view Layout(children: view()) {
   // An invisible screen keeps its typing and its scroll position.
   <div class.signed-out={Server.session_ended} class.dark={@is_marking}>
     children()
-    <LostTaps/>
+    <LostTapsNotice/>
     <dialog.ConfirmDialog/>
     <toasts.ToastList/>
     <tooltips.Tooltips/>

@@ -5,8 +5,8 @@ import ../../share/board { SignedMoment }
 import ../../share/viewpoints { Sitting, Viewpoint }
 import ../../src/reports
 import ./layout { DialogButtons }
-import ./lost_taps
-import ./taps { Taps }
+import ./tap_sender
+import ./unsaved_taps { UnsavedTaps }
 import ./wording { moment_count }
 
 // The screen as it was when the button was pressed. This doesn't follow the board. If it did, a
@@ -24,7 +24,7 @@ fn Question.to_mark(
   last: Int,
   unmarked_now: [SignedMoment],
   watched: Watched,
-  unsaved: Taps,
+  unsaved: UnsavedTaps,
 ) -> Watched {
   // Nothing is marked outside the chosen moments, or on a staging that the watcher hasn't seen.
   claim every id, staging in result {
@@ -88,10 +88,10 @@ pub view MarkRest(
 view RestDialog(question: Question, unmarked: List<SignedMoment>, watched: Watched, on.close) {
   var first = 1
   var last = question.story.size
-  live to_mark = question.to_mark(@first, @last, unmarked, watched, lost_taps.taps)
+  live to_mark = question.to_mark(@first, @last, unmarked, watched, tap_sender.unsaved)
   live restaged = unmarked.filter(it => watched.get(it.id) != it.staging.number)
   live troubled = unmarked.filter(
-    it => lost_taps.taps.has_trouble(question.sitting.viewpoint(it.id), it.staging.number)
+    it => tap_sender.unsaved.has_trouble(question.sitting.viewpoint(it.id), it.staging.number)
   )
   live chosen = question.story.filter(it => @first <= it.number <= @last)
 

@@ -4,30 +4,44 @@ import widgets/dialog
 import ../../share/verdicts { Verdict }
 import ../../share/viewpoints { Viewpoint }
 import ../../src/reports { OwnReport }
-import ./lost_taps
 import ./note_editor { NoteEditor }
-import ./taps { Tap }
+import ./tap_sender
 import ./tones { VerdictIcon, tone_of }
+import ./unsaved_taps { Tap }
 
-// A tap shows at once, and goes back by itself if it's lost. `place` is for the notice of that.
-pub view VerdictButtons(at: Viewpoint, title: Str, place: Str, staging: Int, report: OwnReport?) {
-  live pending = Server.reports.mark.pending_for(at)
-  live chosen = if @pending is some(call) and call.staging == staging {
+// What one card's buttons give a verdict on, and the words that would name a lost tap on them.
+pub data Target { at: Viewpoint, staging: Int, title: Text, notice_detail: Text }
+
+fn Target.tap(self, verdict: Verdict?, showing: Verdict?) {
+  Target { at, staging, title, notice_detail } = self
+  would_replace: List<Verdict?> = [showing]
+  tap_sender.send(Tap {
+    id: page.uuid(),
+    at,
+    staging,
+    verdict,
+    title,
+    notice_detail,
+    would_replace,
+  })
+}
+
+// A tap shows at once, and goes back by itself if it's lost.
+pub view VerdictButtons(target: Target, report: OwnReport?) {
+  live pending = Server.reports.mark.pending_for(target.at)
+  live chosen = if @pending is some(call) and call.staging == target.staging {
     call.verdict
   } else {
     report?.verdict
   }
 
-  <div class="verdicts" role="group" aria-label="Could you see the signing in {title}?">
+  <div class="verdicts" role="group" aria-label="Could you see the signing in {target.title}?">
     for verdict in Verdict.all {
       <button
         class="plain tone-{tone_of(verdict).name}"
-        aria-label="{verdict.label}: {title}"
+        aria-label="{verdict.label}: {target.title}"
         aria-pressed={@chosen == verdict}
-        on.click={
-          before: List<Verdict?> = [report?.verdict]
-          lost_taps.send(Tap { id: page.uuid(), at, staging, verdict, title, place, before })
-        }
+        on.click={target.tap(verdict, report?.verdict)}
       >
         <VerdictIcon verdict={verdict}/>
         {verdict.label}
@@ -35,14 +49,7 @@ pub view VerdictButtons(at: Viewpoint, title: Str, place: Str, staging: Int, rep
     }
   </div>
   if report is some(own) {
-    <AfterVerdict
-      at={at}
-      title={title}
-      place={place}
-      staging={staging}
-      report={own}
-      is_saving={@pending is not none}
-    />
+    <AfterVerdict target={target} report={own} is_saving={@pending is not none}/>
   } else {
     <div class="row after-verdict">
       <small class="muted">
@@ -52,45 +59,32 @@ pub view VerdictButtons(at: Viewpoint, title: Str, place: Str, staging: Int, rep
   }
 }
 
-view AfterVerdict(
-  at: Viewpoint,
-  title: Str,
-  place: Str,
-  staging: Int,
-  report: OwnReport,
-  is_saving: Bool,
-) {
+view AfterVerdict(target: Target, report: OwnReport, is_saving: Bool) {
   live has_note = not report.note.is_blank()
   live verb = if @has_note { "Edit note" } else { "Add a note" }
   var is_writing = false
 
   if @is_writing {
-    <NoteEditor at={at} staging={staging} note={report.note} on.close={@is_writing = false}/>
+    <NoteEditor
+      at={target.at}
+      staging={target.staging}
+      note={report.note}
+      on.close={@is_writing = false}
+    />
   } else {
     if @has_note { <blockquote class="note">{report.note}</blockquote> }
     <div class="row after-verdict">
       <small class="muted">
         if is_saving { "Saving…" } else { "Saved" }
       </small>
-      <button class="link end" aria-label="{@verb} on {title}" on.click={@is_writing = true}>
+      <button class="link end" aria-label="{@verb} on {target.title}" on.click={@is_writing = true}>
         {@verb}
       </button>
       <button
         class="link"
-        aria-label="Take back {title}"
+        aria-label="Take back {target.title}"
         on.click={
-          if not @has_note or await confirm_losing_note() {
-            before: List<Verdict?> = [report.verdict]
-            lost_taps.send(Tap {
-              id: page.uuid(),
-              at,
-              staging,
-              verdict: none,
-              title,
-              place,
-              before,
-            })
-          }
+          if not @has_note or await confirm_losing_note() { target.tap(none, report.verdict) }
         }
       >
         "Take back"

@@ -7,11 +7,11 @@ import ../../share/viewpoints { Sitting, Viewpoint }
 import ../../src/plays
 import ../../src/reports { OwnReport }
 import ./diagram { Diagram, Shading }
-import ./lost_taps
 import ./mark_rest { MarkRest }
 import ./on_stage_bar { OnStageBar }
 import ./shell { Shell }
-import ./verdict_buttons { VerdictButtons }
+import ./tap_sender
+import ./verdict_buttons { Target, VerdictButtons }
 import ./wording { place_of }
 
 view WatchScreen(id: Text, section_id: Text) at "/plays/{id}/watch/{section_id}" in Shell {
@@ -79,7 +79,7 @@ view Marking(board: Board, section: Section, mine: List<OwnReport>) {
   task hear_of_marks {
     restart on mine
 
-    lost_taps.catch_up(@sitting, mine)
+    tap_sender.catch_up(@sitting, mine)
   }
 
   if @is_moved {
@@ -166,10 +166,12 @@ view MomentCard(
     }
     if @watched == moment.staging.number {
       <VerdictButtons
-        at={at}
-        title={moment.details.title}
-        place="Moment {moment.number}, from {section_name}, in rehearsal {at.rehearsal}."
-        staging={@watched}
+        target={Target {
+          at,
+          staging: @watched,
+          title: moment.details.title,
+          notice_detail: "Moment {moment.number}, from {section_name}, in rehearsal {at.rehearsal}.",
+        }}
         report={report}
       />
     } else {
