@@ -1,6 +1,5 @@
 .watching { display: grid; grid-template-columns: minmax(0, 1fr); gap: 1rem; width: 100%; max-width: 40rem; margin-inline: auto }
 ol { display: grid; grid-template-columns: minmax(0, 1fr); gap: 1rem; margin: 0; padding: 0; list-style: none }
-ol[hidden] { display: none }
 li { --gap: 0.75rem; scroll-margin-top: 11rem; overflow-wrap: anywhere }
 h1 { font-size: 1.5rem }
 h2 { font-size: 1.25rem }

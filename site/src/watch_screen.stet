@@ -47,14 +47,13 @@ view WatchScreen(id: Text, section_id: Text) at "/plays/{id}/watch/{section_id}"
 }
 
 view Marking(board: Board, section: Section, mine: List<OwnReport>) {
-  // This doesn't follow a move by itself. If it did, a tap from the old seats would be counted for
-  // the new ones.
+  // The place that the watcher sat in, and the staging that they've watched of each moment, by its
+  // id. These don't follow a move or a restaging by themselves. If they did, a tap that was meant
+  // for the old seats or the old staging would be counted for the new.
   var placing = remembered("sat in {section.id}") else section.placing
-  live is_moved = @placing != section.placing
+  var watched = Map.of(board.moments, moment => (moment.id, last_watched(board, moment)))
 
-  // The staging that each card says was watched, by its moment's id.
-  var watched = Map<Text, Int>()
-
+  live moment_ids = board.moments.map(moment => copy moment.id)
   live sitting = Sitting {
     play_id: board.id,
     section_id: section.id,
@@ -76,36 +75,49 @@ view Marking(board: Board, section: Section, mine: List<OwnReport>) {
     remember("sat in {section.id}", @placing)
   }
 
+  // This leaves alone what's already remembered, since another tab may have a later answer.
+  task remember_new_moments {
+    restart on @moment_ids
+
+    for moment in board.moments {
+      if not @watched.has(moment.id) { @watched[moment.id] = last_watched(board, moment) }
+      if remembered("watched {moment.id}") is none and @watched.get(moment.id) is some(staging) {
+        remember("watched {moment.id}", staging)
+      }
+    }
+  }
+
+  fn note_watched(moment: SignedMoment) {
+    @watched[moment.id] = moment.staging.number
+    remember("watched {moment.id}", moment.staging.number)
+  }
+
   task hear_of_marks {
     restart on mine
 
     tap_sender.catch_up(@sitting, mine)
   }
 
-  if @is_moved {
+  if @placing != section.placing {
     <NewPlace board={board} section={section} on.sit={@placing = section.placing}/>
-  }
-
-  // The cards are only hidden, so that each still knows which staging was watched.
-  <ol hidden={@is_moved}>
-    for moment in board.moments {
-      <MomentCard
-        at={@sitting.viewpoint(moment.id)}
-        section_name={section.details.name}
-        moment={moment}
-        rehearsal_began={board.rehearsal.since}
-        is_on_stage={moment.id == board.on_stage_id}
-        report={mine.first_where(report => report.moment_id == moment.id)}
-        on.watch={@watched[moment.id] = value}
-      />
-    }
-  </ol>
-  if not @is_moved {
+  } else {
+    <ol>
+      for moment in board.moments {
+        staging = @watched.get(moment.id) else continue
+        <MomentCard
+          at={@sitting.viewpoint(moment.id)}
+          section_name={section.details.name}
+          moment={moment}
+          is_watched={staging == moment.staging.number}
+          is_on_stage={moment.id == board.on_stage_id}
+          report={mine.first_where(report => report.moment_id == moment.id)}
+          on.watch={note_watched(moment)}
+        />
+      }
+    </ol>
     <MarkRest sitting={@sitting} story={board.moments} unmarked={@unmarked} watched={@watched}/>
+    <p class="muted">"Each tap is saved. Skip any moment that you didn't watch."</p>
   }
-  <p class="muted" hidden={@is_moved}>
-    "Each tap is saved. Skip any moment that you didn't watch."
-  </p>
 }
 
 view NewPlace(board: Board, section: Section, on.sit) {
@@ -130,22 +142,11 @@ view MomentCard(
   at: Viewpoint,
   section_name: Str,
   moment: SignedMoment,
-  rehearsal_began: Moment?,
+  is_watched: Bool,
   is_on_stage: Bool,
   report: OwnReport?,
-  on.watch: Int,
+  on.watch,
 ) {
-  // This doesn't follow a restaging by itself. If it did, a tap that was meant for the old staging
-  // would be counted for the new one.
-  var watched = remembered("watched {moment.id}") else moment.staging.taken_as_seen(rehearsal_began)
-
-  task remember_staging {
-    restart on @watched
-
-    remember("watched {moment.id}", @watched)
-    on.watch(@watched)
-  }
-
   <li class="card stack" class.on-stage={is_on_stage} id="moment-{moment.id}" tabindex="-1">
     <div class="moment-heading">
       <span class="moment-number">{moment.number}</span>
@@ -164,11 +165,11 @@ view MomentCard(
         </span>
       </p>
     }
-    if @watched == moment.staging.number {
+    if is_watched {
       <VerdictButtons
         target={Target {
           at,
-          staging: @watched,
+          staging: moment.staging.number,
           title: moment.details.title,
           notice_detail: "Moment {moment.number}, from {section_name}, in rehearsal {at.rehearsal}.",
         }}
@@ -177,10 +178,14 @@ view MomentCard(
     } else {
       <div class="question stack" role="alert">
         <strong>"This has been restaged, so its verdicts were cleared."</strong>
-        <button on.click={@watched = moment.staging.number}>"I've watched the new staging"</button>
+        <button on.click={on.watch()}>"I've watched the new staging"</button>
       </div>
     }
   </li>
+}
+
+fn last_watched(board: Board, moment: SignedMoment) -> Int {
+  remembered("watched {moment.id}") else moment.staging.taken_as_seen(board.rehearsal.since)
 }
 
 // The browser keeps these for each account, since a phone may reload the page at any time.
