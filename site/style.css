@@ -1,4 +1,5 @@
 @import "stet/look";
+@import "./floating.css";
 
 /* The plum of a house curtain. It's kept apart from the verdicts' colors, which carry meaning. */
 @palette { color: #6b2a63; gray: warm }
@@ -105,45 +106,7 @@ dialog:has(> form) { width: 32rem }
 
 /* ## What asks for attention */
 .on-stage { outline: 3px solid light-dark(#d99a00, var(--limelight)); outline-offset: -1px }
-main:has(.on-stage-bar) { padding-bottom: 7rem }
 .shell nav .badge { background: var(--limelight); color: #2b1d2a }
-
-/* ## Notices on the marking screen
-   They share a quarter of the screen, just above "On stage now", and each kind scrolls in its part of
-   that. Messages are lowest, then come Stet's own notices, and lost_taps_notice.css takes what's left.
-   A rule such as `body:has(.toast) main` would have the browser restyle every card at each tap. */
-body { --notices-floor: 6rem; --notices-room: 24dvh; --toasts-part: 0px; --stet-part: 0px }
-body:has(.dark .toast) { --toasts-part: min(3.5rem, 7dvh) }
-body:has(.dark):has(#notices > p, #reload-notice) { --stet-part: calc(var(--notices-room) - var(--toasts-part)) }
-body:has(.dark .lost-taps):has(#notices > p, #reload-notice) { --stet-part: min(4.5rem, 9dvh) }
-
-/* On a phone, a director's bar is higher up. */
-@media (max-width: 48rem) { body:has(.on-stage-bar button) { --notices-floor: 9.75rem } }
-
-/* Stet moves its notices into any dialog that's open. */
-.dark ~ :is(#notices, #reload-notice),
-:is(.dark, .sign-in-again:has(~ .dark)) :is(#notices, #reload-notice) {
-  inset: auto 0.75rem calc(var(--notices-floor) + var(--toasts-part));
-  width: auto;
-  max-width: 30rem;
-  max-height: calc(var(--stet-part) - 0.25rem);
-  overflow-y: auto;
-  border: 1px solid var(--input);
-  background: var(--popover);
-  color: var(--foreground);
-}
-
-.dark .toasts {
-  --toasts-inset: auto 0.75rem var(--notices-floor);
-  width: auto;
-  max-width: 30rem;
-  max-height: calc(var(--toasts-part) - 0.25rem) !important; /* It has one in its style attribute. */
-  margin: 0 auto;
-  overflow-y: auto;
-}
-
-/* The end of the screen can be scrolled clear of them. */
-.dark main.flow { padding-bottom: calc(var(--notices-floor) + var(--notices-room)) }
 
 /* When a section's row becomes a card, its moments need the card's whole width. */
 @media (max-width: 48rem) {

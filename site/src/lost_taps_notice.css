@@ -1,15 +1,9 @@
+/* floating.css places this, and limits its height. */
 .lost-taps {
-  position: fixed;
-  inset: auto 0.75rem calc(var(--notices-floor) + var(--toasts-part) + var(--stet-part));
-  z-index: 5;
   display: flex;
   gap: 0.75rem;
   align-items: start;
-  max-width: 30rem;
-  max-height: calc(var(--notices-room) - var(--toasts-part) - var(--stet-part));
-  margin: 0 auto;
   padding: 0.6rem 0.75rem;
-  overflow-y: auto;
   border: 1px solid var(--destructive);
   border-radius: var(--radius);
   background: var(--popover);

@@ -1,12 +1,8 @@
+/* floating.css places this. If you make it taller, raise --bar-height there. */
 .on-stage-bar {
-  position: fixed;
-  inset: auto 0.75rem 0.75rem;
-  z-index: 5;
   display: flex;
   gap: 0.5rem;
   align-items: center;
-  max-width: 30rem;
-  margin: 0 auto;
   padding: 0.6rem 0.75rem 0.6rem 1rem;
   border: 2px solid var(--limelight);
   border-radius: var(--radius);
@@ -20,6 +16,4 @@ a { overflow: hidden; color: var(--limelight); font-size: 1.15rem; font-weight: 
 .on-stage-bar button { background: #fff2; color: #fff }
 .on-stage-bar button:hover { background: #fff3 }
 
-/* On a phone, a director's menu is at the bottom too. */
-@media (max-width: 48rem) { .on-stage-bar:has(button) { bottom: 4.5rem } }
 @media print { .on-stage-bar { display: none } }
