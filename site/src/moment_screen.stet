@@ -9,6 +9,7 @@ import ../../src/plays
 import ../../src/reports
 import ../../src/restaging
 import ./comparison_table { ComparisonTable }
+import ./moment_heading { MomentHeading }
 import ./moment_parts { MomentDiagram, StandingBadge }
 import ./on_stage_bar { CallButton }
 import ./play_header { PlayHeader }
@@ -54,20 +55,12 @@ view MomentScreen(id: Text, moment_id: Text) at "/plays/{id}/moments/{moment_id}
 
 view Heading(board: Board, moment: SignedMoment) {
   <div class="row">
-    <div class="moment-heading">
-      <span class="moment-number">{moment.number}</span>
-      <hgroup>
-        <div class="row">
-          <h2>{moment.details.title}</h2><StandingBadge board={board} moment={moment}/>
-        </div>
-        <p>
-          {[moment.byline(), Text(moment.staging.spot.label)]
-            .filter(it => not it.is_empty())
-            .join(" · ")}
-        </p>
-        if not moment.details.cue.is_blank() { <p>{moment.details.cue}</p> }
-      </hgroup>
-    </div>
+    <MomentHeading number={moment.number} details={moment.details} spot={moment.staging.spot}>
+      view title(text) {
+        <div class="row"><h2>{text}</h2><StandingBadge board={board} moment={moment}/></div>
+      }
+      if not moment.details.cue.is_blank() { <p>{moment.details.cue}</p> }
+    </MomentHeading>
     <div class="row">
       if board.may_direct {
         <CallButton board={board} moment={moment} label="Put on stage"/>

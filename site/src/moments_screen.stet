@@ -2,6 +2,7 @@
 import ../../share/board { Board, SignedMoment }
 import ../../share/findings
 import ../../src/plays
+import ./moment_heading { MomentHeading }
 import ./moment_parts { MomentDiagram, StandingBadge }
 import ./on_stage_bar { CallButton }
 import ./play_header { NotSetUp, PlayHeader }
@@ -58,13 +59,9 @@ view MomentsScreen(id: Text, edit show: Filter = :every_moment) at "/plays/{id}/
 
 view MomentCard(board: Board, moment: SignedMoment) {
   <li class="card linked-card" class.on-stage={moment.id == board.on_stage_id}>
-    <div class="moment-heading">
-      <span class="moment-number">{moment.number}</span>
-      <hgroup>
-        <h2><a href="/plays/{board.id}/moments/{moment.id}">{moment.details.title}</a></h2>
-        <p>{moment.byline()}</p>
-      </hgroup>
-    </div>
+    <MomentHeading number={moment.number} details={moment.details}>
+      view title(text) { <h2><a href="/plays/{board.id}/moments/{moment.id}">{text}</a></h2> }
+    </MomentHeading>
     <MomentDiagram board={board} moment={moment}/>
     <div class="row">
       <StandingBadge board={board} moment={moment}/>

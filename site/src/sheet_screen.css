@@ -18,6 +18,6 @@ q { white-space: pre-line }
   .sheet, .sheet :global(*) { color: var(--foreground); background: none }
   .sheet :global(:is(.verdict, .badge, .moment-number)) { border: 1px solid var(--foreground) }
   .sheet a { text-decoration: none }
-  .moment-heading, h4 { break-after: avoid }
+  article :global(.moment-heading), h4 { break-after: avoid }
   li { break-inside: avoid }
 }

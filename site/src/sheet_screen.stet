@@ -7,6 +7,7 @@ import ../../share/verdicts { Tally, Verdict }
 import ../../src/plays
 import ../../src/rehearsals
 import ../../src/reports { SignedReport }
+import ./moment_heading { MomentHeading }
 import ./play_header { PlayHeader }
 import ./rehearsals_screen { Began }
 import ./reports_table { WatcherName }
@@ -102,13 +103,9 @@ view MomentTrouble(
   signed: List<SignedReport>,
 ) {
   <article>
-    <div class="moment-heading">
-      <span class="moment-number">{moment.number}</span>
-      <hgroup>
-        <h3><a href="/plays/{board.id}/moments/{moment.id}">{moment.details.title}</a></h3>
-        <p>{moment.details.byline()}</p>
-      </hgroup>
-    </div>
+    <MomentHeading number={moment.number} details={moment.details}>
+      view title(text) { <h3><a href="/plays/{board.id}/moments/{moment.id}">{text}</a></h3> }
+    </MomentHeading>
     for staging in 1..=moment.staging {
       lost = moment.sightings.filter(
         it => it.staging == staging and not narrowing.troubles(it).is_empty()

@@ -10,5 +10,5 @@ progress { width: 100% }
 .restaged { display: flex; gap: 0.5rem; color: var(--primary-text) }
 .restaged :global(svg) { flex: none; width: 1rem; height: 1rem; margin-top: 0.2rem }
 .question { padding: 0.9rem; border: 2px solid var(--primary); border-radius: var(--radius) }
-.moment-heading { flex: none }
+li :global(.moment-heading) { flex: none }
 .seat-bar .rehearsal { color: var(--foreground); font-weight: 600; overflow-wrap: anywhere }

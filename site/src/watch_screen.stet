@@ -8,6 +8,7 @@ import ../../src/plays
 import ../../src/reports { OwnReport }
 import ./diagram { Diagram, Shading }
 import ./mark_rest { MarkRest }
+import ./moment_heading { MomentHeading }
 import ./on_stage_bar { OnStageBar }
 import ./shell { Shell }
 import ./tap_sender
@@ -148,13 +149,9 @@ view MomentCard(
   on.watch,
 ) {
   <li class="card stack" class.on-stage={is_on_stage} id="moment-{moment.id}" tabindex="-1">
-    <div class="moment-heading">
-      <span class="moment-number">{moment.number}</span>
-      <hgroup>
-        <h2>{moment.details.title}</h2>
-        <p>{moment.byline()}</p>
-      </hgroup>
-    </div>
+    <MomentHeading number={moment.number} details={moment.details}>
+      view title(text) { <h2>{text}</h2> }
+    </MomentHeading>
     if not moment.details.cue.is_blank() { <p>{moment.details.cue}</p> }
     if moment.staging.number > 1 {
       <p class="restaged">
