@@ -98,7 +98,7 @@ pub fn signed_reports(
 ) -> List<(ReportKey, Report)> {
   claim succeeds == (user.role >= Role.watcher.rank())
   claim if succeeds {
-    every row in result { row.0.4 == user.id or user.role >= Role.director.rank() }
+    every (key, _) in result { may_know_of(user, key) }
   }
 
   // They're this moment's, as they were saved, and none that the user may see is left out.
@@ -110,8 +110,8 @@ pub fn signed_reports(
 
   claim if succeeds {
     every key: ReportKey {
-      may_see = key.4 == user.id or user.role >= Role.director.rank()
-      if key.0 == play_id and key.1 == moment_id and db.reports.row(key) is not none and may_see {
+      is_on_moment = key.0 == play_id and key.1 == moment_id and db.reports.row(key) is not none
+      if is_on_moment and may_know_of(user, key) {
         any row in result { row.0 == key }
       }
     }
@@ -125,7 +125,15 @@ pub fn signed_reports(
   check_let_in(user)
   rows = db.reports.all().under((play_id, moment_id)).to_list()
   prove rows.strictly_sorted((a, b) => a.0 < b.0)
-  rows.filter(row => row.0.4 == user.id or is_director(user))
+  rows.filter(row => {
+    (_, _, _, _, watcher_id) = row.0
+    watcher_id == user.id or is_director(user)
+  })
+}
+
+spec fn may_know_of(user: User, key: ReportKey) -> Bool {
+  (_, _, _, _, watcher_id) = key
+  watcher_id == user.id or user.role >= Role.director.rank()
 }
 
 // The same goes for each report of trouble in a rehearsal, whether or not it has become history.
@@ -154,9 +162,10 @@ spec fn is_on_sheet_for(
   key: ReportKey,
   report: Report,
 ) -> Bool {
-  (key.0, key.3) == (play_id, rehearsal)
+  (its_play_id, _, _, its_rehearsal, _) = key
+  (its_play_id, its_rehearsal) == (play_id, rehearsal)
     and report.verdict != :clear
-    and (key.4 == user.id or user.role >= Role.director.rank())
+    and may_know_of(user, key)
 }
 
 pub fn current_troubles(
@@ -180,7 +189,10 @@ pub fn current_troubles(
 
   rows = db.reports.all().under(play_id).to_list()
   prove rows.strictly_sorted((a, b) => a.0 < b.0)
-  rows.filter(row => row.0.3 == rehearsal and may_see_trouble(user, row.0.4, row.1))
+  rows.filter(row => {
+    (_, _, _, its_rehearsal, watcher_id) = row.0
+    its_rehearsal == rehearsal and may_see_trouble(user, watcher_id, row.1)
+  })
 }
 
 pub fn past_troubles(
@@ -204,7 +216,10 @@ pub fn past_troubles(
 
   rows = db.history.all().under(play_id).to_list()
   prove rows.strictly_sorted((a, b) => a.0 < b.0)
-  rows.filter(row => row.0.4 == rehearsal and may_see_trouble(user, row.0.5, row.1))
+  rows.filter(row => {
+    (_, _, _, _staging, its_rehearsal, watcher_id) = row.0
+    its_rehearsal == rehearsal and may_see_trouble(user, watcher_id, row.1)
+  })
 }
 
 fn may_see_trouble(user: User, watcher_id: Str, report: Report) -> Bool {

@@ -31,7 +31,8 @@ fn reply_to<T, E>(call: fn() -> T fails E) -> Reply<T, E> {
 pub data Secret { key: ReportKey, staging: Int?, report: Report? }
 
 fn Secret.is_kept_from(self, user: User) -> Bool {
-  @key.4 != user.id and user.role < Role.director.rank()
+  (_, _, _, _, watcher_id) = @key
+  watcher_id != user.id and user.role < Role.director.rank()
 }
 
 fn Secret.save(self, edit db: State) {
@@ -238,7 +239,8 @@ fn Disguise.save(self, edit db: State) -> Bool {
 fn Disguise.save_in_reports(self, edit db: State) -> Bool {
   claim boards.have_same_counts(old db, db)
 
-  new_key: ReportKey = (@key.0, @key.1, @key.2, @key.3, @watcher)
+  (play_id, moment_id, section_id, rehearsal, _) = @key
+  new_key: ReportKey = (play_id, moment_id, section_id, rehearsal, @watcher)
   if db.reports.get(@key)?.verdict != @report.verdict { return false }
   if new_key != @key and db.reports.has(new_key) { return false }
   db.reports.remove(@key)
@@ -249,8 +251,9 @@ fn Disguise.save_in_reports(self, edit db: State) -> Bool {
 fn Disguise.save_in_history(self, edit db: State, staging: Int) -> Bool {
   claim boards.have_same_counts(old db, db)
 
-  key: HistoryKey = (@key.0, @key.1, @key.2, staging, @key.3, @key.4)
-  new_key: HistoryKey = (@key.0, @key.1, @key.2, staging, @key.3, @watcher)
+  (play_id, moment_id, section_id, rehearsal, watcher_id) = @key
+  key: HistoryKey = (play_id, moment_id, section_id, staging, rehearsal, watcher_id)
+  new_key: HistoryKey = (play_id, moment_id, section_id, staging, rehearsal, @watcher)
   if db.history.get(key)?.verdict != @report.verdict { return false }
   if new_key != key and db.history.has(new_key) { return false }
   db.history.remove(key)

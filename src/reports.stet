@@ -59,7 +59,7 @@ export query given(user: User, db: State, at: Viewpoint, staging: Int) -> Verdic
       and db.has_moment(at.play_id, at.moment_id))
   claim if succeeds {
     is_current = db.moments.row((at.play_id, at.moment_id))?.staging.number == staging
-    past = (own.0, own.1, own.2, staging, own.3, own.4)
+    past = (at.play_id, at.moment_id, at.section_id, staging, at.rehearsal, user.id)
     result == if is_current { db.reports.row(own)?.verdict } else { db.history.row(past)?.verdict }
   }
 

@@ -101,7 +101,8 @@ fn keep_as_history(edit db: State, play_id: Str, id: Str, staging: Int) {
   keys = db.reports.keys_in(:under((play_id, id)))
   for done, key in keys {
     invariant every past: HistoryKey {
-      if past.3 == staging and keys[..done].has(state.report_key(past)) {
+      (_, _, _, its_staging, _, _) = past
+      if its_staging == staging and keys[..done].has(state.report_key(past)) {
         (old db).history.row(past) is none
           and identical(db.history.row(past), db.reports.row(state.report_key(past)))
       } else {
@@ -116,7 +117,8 @@ fn keep_as_history(edit db: State, play_id: Str, id: Str, staging: Int) {
 
 spec fn are_kept(before: State, after: State, play_id: Str, id: Str, staging: Int) -> Bool {
   every key: HistoryKey {
-    if (key.0, key.1, key.3) == (play_id, id, staging)
+    (its_play_id, its_moment_id, _, its_staging, _, _) = key
+    if (its_play_id, its_moment_id, its_staging) == (play_id, id, staging)
         and before.reports.row(state.report_key(key)) is some(report) {
       before.history.row(key) is none and identical(after.history.row(key), some(report))
     } else {

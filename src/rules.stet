@@ -40,14 +40,16 @@ pub State is saved_state.Stored {
     proved require kept_places
 
     only_own_reports = reports.all_changes(before.reports, (key, _, report) => {
-      key.4 == tx.user_id or (report is none and is_cleared(before, after, key))
+      (_, _, _, _, watcher_id) = key
+      watcher_id == tx.user_id or (report is none and is_cleared(before, after, key))
     })
 
     kept_reports = tx.keeps_rule("only its watcher can make or change a report", only_own_reports)
     proved require kept_reports
 
     is_in_time = reports.all_changes(before.reports, (key, _, report) => {
-      report is none or plays.get(key.0)?.rehearsal.number == key.3
+      (play_id, _, _, rehearsal, _) = key
+      report is none or plays.get(play_id)?.rehearsal.number == rehearsal
     })
 
     kept_closed =
@@ -124,10 +126,11 @@ spec fn State.is_valid(self) -> Bool {
   }
 
   is_history_past = every key: HistoryKey {
+    (play_id, moment_id, section_id, staging, _, _) = key
     if @history.row(key) is not none {
-      @moments.row((key.0, key.1)) is some(moment)
-        and key.3 < moment.staging.number
-        and @sections.row((key.0, key.2)) is not none
+      @moments.row((play_id, moment_id)) is some(moment)
+        and staging < moment.staging.number
+        and @sections.row((play_id, section_id)) is not none
     }
   }
 
@@ -227,10 +230,11 @@ fn restaged_report(before: State, after: State, key: HistoryKey) -> Report? {
 
 fn is_past(before: State, after: State) -> Bool {
   after.history.all_changes(before.history, (key, _, report) => {
+    (play_id, moment_id, section_id, staging, _, _) = key
     report is none
-      or (after.staging_number(key.0, key.1) is some(current)
-        and key.3 < current
-        and after.sections.has((key.0, key.2)))
+      or (after.staging_number(play_id, moment_id) is some(current)
+        and staging < current
+        and after.sections.has((play_id, section_id)))
   })
 }
 

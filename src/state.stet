@@ -47,14 +47,19 @@ pub data SignedMoment {
 pub type ReportKey = (Text, Text, Text, Int, Text)
 
 // A report becomes history when its moment is restaged. Its key then has the number of the staging
-// that it was on, just before the rehearsal's.
+// that it was on, just before the rehearsal's. So the two kinds of key differ after their first
+// three parts. Take those out by name, with a pattern, and not as `.3` or `.4`.
 pub type HistoryKey = (Text, Text, Text, Int, Int, Text)
 
 pub fn history_key(key: ReportKey, staging: Int) -> HistoryKey {
-  (key.0, key.1, key.2, staging, key.3, key.4)
+  (play_id, moment_id, section_id, rehearsal, watcher_id) = key
+  (play_id, moment_id, section_id, staging, rehearsal, watcher_id)
 }
 
-pub fn report_key(key: HistoryKey) -> ReportKey { (key.0, key.1, key.2, key.4, key.5) }
+pub fn report_key(key: HistoryKey) -> ReportKey {
+  (play_id, moment_id, section_id, _staging, rehearsal, watcher_id) = key
+  (play_id, moment_id, section_id, rehearsal, watcher_id)
+}
 
 pub type History = store.Table<HistoryKey, Report, store.InMemory, HistoryIndexes>
 
