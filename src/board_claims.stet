@@ -150,58 +150,20 @@ pub spec fn had_trouble(db: State, play_id: Str, moment_id: Str, section_id: Str
   }
 }
 
-// ## The counts that sighting_claims.stet uses
-// Each counts a verdict among the rows whose keys begin with `prefix`.
-
-pub spec fn times_in_rehearsal(
-  db: State,
-  prefix: (Text, Text, Text, Int),
-  verdict: Verdict,
-) -> Int {
-  db.reports.entries()
-    .count(row => (row.0.0, row.0.1, row.0.2, row.0.3) == prefix and row.1.verdict == verdict)
-}
-
-pub spec fn times_on_staging(db: State, prefix: (Text, Text, Text, Int), verdict: Verdict) -> Int {
-  db.history.entries()
-    .count(row => (row.0.0, row.0.1, row.0.2, row.0.3) == prefix and row.1.verdict == verdict)
-}
-
-pub spec fn times_in_history(
-  db: State,
-  prefix: (Text, Text, Text, Int, Int),
-  verdict: Verdict,
-) -> Int {
-  db.history.entries().count(
-    row => (row.0.0, row.0.1, row.0.2, row.0.3, row.0.4) == prefix and row.1.verdict == verdict
-  )
-}
-
 // ## What a board doesn't show
 
 // Whether these differ only in who gave each verdict, when, and with what note.
 pub spec fn have_same_counts(one: State, other: State) -> Bool {
-  identical(other, State { ..one, reports: other.reports, history: other.history })
-    and have_same_counts_by_staging(one, other)
-    and every at: (Text, Text, Text, Verdict) {
-      times_given(one, at.0, at.1, at.2, at.3) == times_given(other, at.0, at.1, at.2, at.3)
-    }
-}
-
-spec fn have_same_counts_by_staging(one: State, other: State) -> Bool {
   has_as_much_history = every at: (Text, Text) {
     one.history.count_in(:under(at)) == other.history.count_in(:under(at))
       and history_from(one, at.0, at.1) == history_from(other, at.0, at.1)
   }
 
-  has_same_totals = every at: ((Text, Text, Text, Int), Verdict) {
-    times_in_rehearsal(one, at.0, at.1) == times_in_rehearsal(other, at.0, at.1)
-      and times_on_staging(one, at.0, at.1) == times_on_staging(other, at.0, at.1)
-  }
-
-  has_as_much_history and has_same_totals and every at: ((Text, Text, Text, Int, Int), Verdict) {
-    times_in_history(one, at.0, at.1) == times_in_history(other, at.0, at.1)
-  }
+  identical(other, State { ..one, reports: other.reports, history: other.history })
+    and has_as_much_history
+    and every at: (Text, Text, Text, Verdict) {
+      times_given(one, at.0, at.1, at.2, at.3) == times_given(other, at.0, at.1, at.2, at.3)
+    }
 }
 
 pub proof fn only_counts_show(

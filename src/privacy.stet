@@ -13,7 +13,7 @@ import ./rehearsals
 import ./reports
 import ./restaging
 import ./roles { Role }
-import ./sightings
+import ./sightings { Rehearsals, Sightline }
 import ./state { History, HistoryKey, Report, ReportKey, State }
 
 type Reply<T, E> = sent(T) | refused(E)
@@ -227,7 +227,7 @@ pub data Disguise { key: ReportKey, staging: Int?, watcher: Text, report: Report
 
 // Returns false, and changes nothing, if this would change a verdict or replace another report.
 fn Disguise.save(self, edit db: State) -> Bool {
-  claim boards.have_same_counts(old db, db)
+  claim sightings.have_same_counts(old db, db)
 
   if @staging is some(staging) {
     @save_in_history(edit db, staging)
@@ -237,7 +237,7 @@ fn Disguise.save(self, edit db: State) -> Bool {
 }
 
 fn Disguise.save_in_reports(self, edit db: State) -> Bool {
-  claim boards.have_same_counts(old db, db)
+  claim sightings.have_same_counts(old db, db)
 
   (play_id, moment_id, section_id, rehearsal, _) = @key
   new_key: ReportKey = (play_id, moment_id, section_id, rehearsal, @watcher)
@@ -249,7 +249,7 @@ fn Disguise.save_in_reports(self, edit db: State) -> Bool {
 }
 
 fn Disguise.save_in_history(self, edit db: State, staging: Int) -> Bool {
-  claim boards.have_same_counts(old db, db)
+  claim sightings.have_same_counts(old db, db)
 
   (play_id, moment_id, section_id, rehearsal, watcher_id) = @key
   key: HistoryKey = (play_id, moment_id, section_id, staging, rehearsal, watcher_id)
@@ -262,28 +262,15 @@ fn Disguise.save_in_history(self, edit db: State, staging: Int) -> Bool {
     boards.history_from(old db, at.0, at.1) == boards.history_from(db, at.0, at.1)
   }
 
-  prove every at: ((Text, Text, Text, Int), Verdict) {
-    boards.times_on_staging(old db, at.0, at.1) == boards.times_on_staging(db, at.0, at.1)
+  prove every count: (Sightline, Int, Rehearsals, Verdict) {
+    (sightline, number, rehearsals, verdict) = count
+    sightings.times_on_earlier_staging(old db, sightline, number, rehearsals, verdict)
+      == sightings.times_on_earlier_staging(db, sightline, number, rehearsals, verdict)
   } by {
-    count_is_kept(
-      (old db).history,
-      db.history,
-      key,
-      new_key,
-      row => (row.0.0, row.0.1, row.0.2, row.0.3) == at.0 and row.1.verdict == at.1,
-    )
-  }
-
-  prove every at: ((Text, Text, Text, Int, Int), Verdict) {
-    boards.times_in_history(old db, at.0, at.1) == boards.times_in_history(db, at.0, at.1)
-  } by {
-    count_is_kept(
-      (old db).history,
-      db.history,
-      key,
-      new_key,
-      row => (row.0.0, row.0.1, row.0.2, row.0.3, row.0.4) == at.0 and row.1.verdict == at.1,
-    )
+    (sightline, number, rehearsals, verdict) = count
+    count_is_kept((old db).history, db.history, key, new_key, row => {
+      sightings.is_history_of(row.0, sightline, number, rehearsals) and row.1.verdict == verdict
+    })
   }
 
   true

@@ -1,6 +1,46 @@
 // What the claims in sightings.stet say, in terms of the saved rows. None of this runs.
 part of sightings
 
+// ## How many times a verdict was given
+
+spec fn times_on_current_staging(
+  db: State,
+  sightline: Sightline,
+  rehearsal: Int,
+  verdict: Verdict,
+) -> Int {
+  db.reports.entries()
+    .count(row => is_report_of(row.0, sightline, rehearsal) and row.1.verdict == verdict)
+}
+
+spec fn is_report_of(key: ReportKey, sightline: Sightline, rehearsal: Int) -> Bool {
+  (play_id, moment_id, section_id, its_rehearsal, _) = key
+  Sightline { play_id, moment_id, section_id } == sightline and its_rehearsal == rehearsal
+}
+
+pub spec fn times_on_earlier_staging(
+  db: State,
+  sightline: Sightline,
+  staging: Int,
+  rehearsals: Rehearsals,
+  verdict: Verdict,
+) -> Int {
+  db.history.entries()
+    .count(row => is_history_of(row.0, sightline, staging, rehearsals) and row.1.verdict == verdict)
+}
+
+pub spec fn is_history_of(
+  key: HistoryKey,
+  sightline: Sightline,
+  staging: Int,
+  rehearsals: Rehearsals,
+) -> Bool {
+  (play_id, moment_id, section_id, its_staging, its_rehearsal, _) = key
+  Sightline { play_id, moment_id, section_id } == sightline
+    and its_staging == staging
+    and (rehearsals == :all or rehearsals == :only(its_rehearsal))
+}
+
 // ## What a comparison has to show
 
 // Each section is there once, with the history of the last staging that was replaced.
@@ -14,11 +54,9 @@ pub spec fn are_the_previous(
   sightings.map(it => it.section_id) == db.sections.keys_in(:under(play_id)).map(key => key.1)
     and every seen in sightings {
       seen.staging == past.staging.number and every verdict: Verdict {
-        seen.tally.count(verdict) == boards.times_on_staging(
-          db,
-          (play_id, moment_id, seen.section_id, seen.staging),
-          verdict,
-        )
+        sightline = Sightline { play_id, moment_id, section_id: seen.section_id }
+        seen.tally.count(verdict)
+          == times_on_earlier_staging(db, sightline, seen.staging, :all, verdict)
       }
     }
 }
@@ -108,14 +146,32 @@ spec fn times_on_sheet(
   verdict: Verdict,
 ) -> Int {
   Entry { play_id, moment_id, current, rehearsal } = entry
+  sightline = Sightline { play_id, moment_id, section_id }
   if staging == current {
-    boards.times_in_rehearsal(db, (play_id, moment_id, section_id, rehearsal), verdict)
+    times_on_current_staging(db, sightline, rehearsal, verdict)
   } else {
-    boards.times_in_history(db, (play_id, moment_id, section_id, staging, rehearsal), verdict)
+    times_on_earlier_staging(db, sightline, staging, :only(rehearsal), verdict)
   }
 }
 
 // ## What neither of them shows
+
+// Whether these differ only in who gave each verdict, when in its rehearsal, and with what note.
+pub spec fn have_same_counts(one: State, other: State) -> Bool {
+  have_same_reports = every count: (Sightline, Int, Verdict) {
+    (sightline, rehearsal, verdict) = count
+    times_on_current_staging(one, sightline, rehearsal, verdict)
+      == times_on_current_staging(other, sightline, rehearsal, verdict)
+  }
+
+  have_same_history = every count: (Sightline, Int, Rehearsals, Verdict) {
+    (sightline, staging, rehearsals, verdict) = count
+    times_on_earlier_staging(one, sightline, staging, rehearsals, verdict)
+      == times_on_earlier_staging(other, sightline, staging, rehearsals, verdict)
+  }
+
+  boards.have_same_counts(one, other) and have_same_reports and have_same_history
+}
 
 proof fn tallies_go_by_counts(a: Tally, b: Tally) {
   require every verdict: Verdict { a.count(verdict) == b.count(verdict) }
@@ -132,7 +188,7 @@ pub proof fn only_counts_show_in_previous(
   a: [Sighting],
   b: [Sighting],
 ) {
-  require boards.have_same_counts(one, other)
+  require have_same_counts(one, other)
   require are_the_previous(one, play_id, moment_id, a)
     and are_the_previous(other, play_id, moment_id, b)
   claim identical(a, b)
@@ -151,7 +207,7 @@ pub proof fn only_counts_show_on_sheet(
   a: Sheet,
   b: Sheet,
 ) {
-  require boards.have_same_counts(one, other)
+  require have_same_counts(one, other)
   require is_the_sheet(one, play_id, number, a) and is_the_sheet(other, play_id, number, b)
   claim identical(a, b)
 
@@ -171,7 +227,7 @@ proof fn sightings_agree(
   a: [Sighting],
   b: [Sighting],
 ) {
-  require boards.have_same_counts(one, other)
+  require have_same_counts(one, other)
   require are_the_sightings(one, entry, sections, entry.current, a)
     and are_the_sightings(other, entry, sections, entry.current, b)
   claim identical(a, b)

@@ -7,7 +7,7 @@ import ../share/names
 import ../share/sheet { Sheet, SheetMoment }
 import ../share/verdicts { Sighting, Tally, Verdict }
 import ./boards
-import ./state { State }
+import ./state { HistoryKey, ReportKey, State }
 
 // Every section's tally on the staging before the current one, from all rehearsals.
 pub fn on_previous_staging(db: State, play_id: Str, moment_id: Str) -> List<Sighting> {
@@ -19,7 +19,12 @@ pub fn on_previous_staging(db: State, play_id: Str, moment_id: Str) -> List<Sigh
   db.sections.keys_in(:under(play_id)).map(key => Sighting {
     staging,
     section_id: key.1,
-    tally: staging_tally(db, (play_id, moment_id, key.1, staging)),
+    tally: earlier_staging_tally(
+      db,
+      Sightline { play_id, moment_id, section_id: key.1 },
+      staging,
+      :all,
+    ),
   })
 }
 
@@ -102,45 +107,51 @@ fn tally_of(db: State, entry: Entry, section_id: Str, staging: Int) -> Tally {
   }
 
   Entry { play_id, moment_id, current, rehearsal } = entry
+  sightline = Sightline { play_id, moment_id, section_id }
   if staging == current {
-    current_tally(db, (play_id, moment_id, section_id, rehearsal))
+    current_staging_tally(db, sightline, rehearsal)
   } else {
-    past_tally(db, (play_id, moment_id, section_id, staging, rehearsal))
+    earlier_staging_tally(db, sightline, staging, :only(rehearsal))
   }
 }
 
-// Each of these counts the rows whose keys begin with `prefix`.
+// One moment, as it's seen from one section.
+pub data Sightline { play_id: Str, moment_id: Str, section_id: Str }
 
-fn current_tally(db: State, prefix: (Text, Text, Text, Int)) -> Tally {
+// A comparison counts an earlier staging's reports from all rehearsals, and a sheet only its own.
+pub type Rehearsals = all | only(Int)
+
+fn current_staging_tally(db: State, sightline: Sightline, rehearsal: Int) -> Tally {
   claim every verdict: Verdict {
-    result.count(verdict) == boards.times_in_rehearsal(db, prefix, verdict)
+    result.count(verdict) == times_on_current_staging(db, sightline, rehearsal, verdict)
   }
 
-  rows = db.reports.all().under(prefix).to_list()
-  spec wanted = db.reports.entries().filter(row => (row.0.0, row.0.1, row.0.2, row.0.3) == prefix)
+  Sightline { play_id, moment_id, section_id } = sightline
+  rows = db.reports.all().under((play_id, moment_id, section_id, rehearsal)).to_list()
+  spec wanted = db.reports.entries().filter(row => is_report_of(row.0, sightline, rehearsal))
   proof same_members_sorted(rows, wanted, (a, b) => a.0 < b.0)
   Tally(rows.map(row => row.1.verdict))
 }
 
-fn past_tally(db: State, prefix: (Text, Text, Text, Int, Int)) -> Tally {
+fn earlier_staging_tally(
+  db: State,
+  sightline: Sightline,
+  staging: Int,
+  rehearsals: Rehearsals,
+) -> Tally {
   claim every verdict: Verdict {
-    result.count(verdict) == boards.times_in_history(db, prefix, verdict)
+    result.count(verdict) == times_on_earlier_staging(db, sightline, staging, rehearsals, verdict)
   }
 
-  rows = db.history.all().under(prefix).to_list()
+  Sightline { play_id, moment_id, section_id } = sightline
+  rows = match rehearsals {
+    :all => db.history.all().under((play_id, moment_id, section_id, staging)).to_list()
+    :only(number) =>
+      db.history.all().under((play_id, moment_id, section_id, staging, number)).to_list()
+  }
+
   spec wanted =
-    db.history.entries().filter(row => (row.0.0, row.0.1, row.0.2, row.0.3, row.0.4) == prefix)
-  proof same_members_sorted(rows, wanted, (a, b) => a.0 < b.0)
-  Tally(rows.map(row => row.1.verdict))
-}
-
-fn staging_tally(db: State, prefix: (Text, Text, Text, Int)) -> Tally {
-  claim every verdict: Verdict {
-    result.count(verdict) == boards.times_on_staging(db, prefix, verdict)
-  }
-
-  rows = db.history.all().under(prefix).to_list()
-  spec wanted = db.history.entries().filter(row => (row.0.0, row.0.1, row.0.2, row.0.3) == prefix)
+    db.history.entries().filter(row => is_history_of(row.0, sightline, staging, rehearsals))
   proof same_members_sorted(rows, wanted, (a, b) => a.0 < b.0)
   Tally(rows.map(row => row.1.verdict))
 }

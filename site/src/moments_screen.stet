@@ -60,7 +60,9 @@ view MomentsScreen(id: Text, edit show: Filter = :every_moment) at "/plays/{id}/
 view MomentCard(board: Board, moment: SignedMoment) {
   <li class="card linked-card" class.on-stage={moment.id == board.on_stage_id}>
     <MomentHeading number={moment.number} details={moment.details}>
-      view title(text) { <h2><a href="/plays/{board.id}/moments/{moment.id}">{text}</a></h2> }
+      view title(text) {
+        <h2><a href="/plays/{board.id}/moments/{moment.id}">{text}</a></h2>
+      }
     </MomentHeading>
     <MomentDiagram board={board} moment={moment}/>
     <div class="row">

@@ -104,7 +104,9 @@ view MomentTrouble(
 ) {
   <article>
     <MomentHeading number={moment.number} details={moment.details}>
-      view title(text) { <h3><a href="/plays/{board.id}/moments/{moment.id}">{text}</a></h3> }
+      view title(text) {
+        <h3><a href="/plays/{board.id}/moments/{moment.id}">{text}</a></h3>
+      }
     </MomentHeading>
     for staging in 1..=moment.staging {
       lost = moment.sightings.filter(

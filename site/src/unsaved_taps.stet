@@ -62,7 +62,9 @@ pub fn UnsavedTaps.has_trouble(self, at: Viewpoint, staging: Int) -> Bool {
 
 // Whether this tap, or another like it, keeps its moment out of the rest.
 spec fn UnsavedTaps.keeps_out_of_rest(self, tap: Tap) -> Bool {
-  any it in @all { it.is_open_trouble() and (it.at, it.staging) == (tap.at, tap.staging) }
+  any it in @all {
+    it.is_open_trouble() and (it.at, it.staging) == (tap.at, tap.staging)
+  }
 }
 
 pub fn UnsavedTaps.add(edit self, tap: Tap) {
