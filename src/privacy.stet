@@ -318,6 +318,9 @@ proof fn count_without(
 
   rows = history.entries()
   at = rows.find_where(row => row.0 == key) else return
+  prove history.row(key) is some(report) and identical(rows[at], (key, report))
+  prove rows.filter(row => row.0 != key).count(is_counted)
+    == rows.count(row => row.0 != key and is_counted(row))
   count_differs_at(rows, at, is_counted, row => row.0 != key and is_counted(row))
 }
 

@@ -152,6 +152,7 @@ fn earlier_staging_tally(
 
   spec wanted =
     db.history.entries().filter(row => is_history_of(row.0, sightline, staging, rehearsals))
+  prove every row in rows { is_history_of(row.0, sightline, staging, rehearsals) }
   proof same_members_sorted(rows, wanted, (a, b) => a.0 < b.0)
   Tally(rows.map(row => row.1.verdict))
 }
