@@ -55,6 +55,10 @@ pub data PlayRemoval { id: Text, digest: Text }
 pub PlayRemoval is Json
 
 pub fn PlayRemoval.new(board: Board) -> PlayRemoval {
+  // It's the digest of the whole setup. plays.remove claims that this has all that's saved.
+  claim result.id == board.id
+    and result.digest == codec.hex(sha256.sha256(json.encode(PlaySetup(board))))
+
   PlayRemoval { id: board.id, digest: codec.hex(sha256.sha256(json.encode(PlaySetup(board)))) }
 }
 
