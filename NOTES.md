@@ -27,9 +27,9 @@ One server is for one company. Nobody sees or does more than their row says.
    every moment that they sign.
 
 ### When the play changes
-6. A verdict only ever counts for the staging, the place in the house and the rehearsal that it was given
-   for. So a verdict, a note or a taking back from the marking screen is refused if its moment has been
-   restaged, its section moved or its rehearsal closed, however late it arrives.
+6. A verdict only ever counts for the staging and the place in the house that it was given for. A verdict,
+   a note or a taking back from the marking screen is refused if its moment has been restaged, its section
+   moved or its rehearsal closed, however late it arrives.
 7. A staging changes only by a restaging, and an earlier one never comes back. A restaging clears all of
    that moment's verdicts, from every rehearsal, and no other moment's.
 8. Those reports stay on their sheets as history, with their notes. History never makes a section clear,
